@@ -1,0 +1,73 @@
+// A link is one word of 64 bits, whose lowest two say what the rest hold.
+//
+//   empty      | 0                                                | 00
+//   stored     | segment: 32 | index: 16 | uses: 14               | 01
+//   rewritten  | position: 31            | offset / 8: 31         | 10
+//
+// The counter and the bookkeeping share the word with the target, so following a link reads nothing
+// else.
+
+must not panic
+
+pub const max_threshold = 1 << 14
+pub const max_buffer_bytes = 1 << 34
+
+// A record's permanent identifier: its segment, and how many records were added there before it.
+pub data RecordId { segment: u32, index: u16 }
+
+RecordId is Shown {
+  fn text(self) -> Text { "{@segment}:{@index}" }
+}
+
+// How many times a link has to be followed before it's rewritten.
+pub type Threshold = Int where 1 <= it <= max_threshold
+pub type Uses = Int where 0 <= it < max_threshold
+
+// A place in the working buffer, in bytes. Only a multiple of 8 can go in a link.
+pub type Offset = Int where 0 <= it < max_buffer_bytes
+
+// Where a rewritten link is in the list that tracks it. The largest buffer has 2^31 words.
+pub type Position = Int where 0 <= it < 1 << 31
+
+pub type Link = empty | stored(RecordId, Uses) | rewritten(Offset, Position)
+
+pub inline fn pack(link: Link) -> u64 {
+  match link {
+    :empty => 0
+    :stored(id, uses) => (u64(id.segment) << 32) | (u64(id.index) << 16) | (u64(uses) << 2) | 1
+    :rewritten(offset, position) => (u64(position) << 33) | ((u64(offset) >> 3) << 2) | 2
+  }
+}
+
+pub inline fn unpack(word: u64) -> Link {
+  if (word & 2) != 0 {
+    return :rewritten(Int((word & 0x1_ffff_fffc) << 1), Int(word >> 33))
+  }
+
+  if (word & 1) == 0 { return :empty }
+  :stored(
+    RecordId { segment: u32(word >> 32), index: u16.wrap(word >> 16) },
+    Int((word & 0xffff) >> 2),
+  )
+}
+
+// The only form that a link may have in a saved segment.
+pub inline fn permanent(target: RecordId?) -> u64 {
+  claim is_permanent(result)
+  claim unpack(result) == if target is some(id) { Link.stored(id, 0) } else { Link.empty }
+
+  if target is some(id) { pack(:stored(id, 0)) } else { pack(:empty) }
+}
+
+// Whether a word is empty, or is an identifier whose counter is 0.
+pub inline fn is_permanent(word: u64) -> Bool {
+  claim if result { unpack(word) is :empty | :stored(_, 0) }
+
+  word == 0 or (word & 0xffff) == 1
+}
+
+// No two links share a word, so an identifier is never mistaken for an offset or for another one.
+pub proof fn unpack_undoes_pack(link: Link) {
+  require if link is :rewritten(offset, _) { offset % 8 == 0 }
+  claim unpack(pack(link)) == link
+}
