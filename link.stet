@@ -45,10 +45,12 @@ pub inline fn unpack(word: u64) -> Link {
   }
 
   if (word & 1) == 0 { return :empty }
-  :stored(
-    RecordId { segment: u32(word >> 32), index: u16.wrap(word >> 16) },
-    Int((word & 0xffff) >> 2),
-  )
+  :stored(id_in(word), Int((word & 0xffff) >> 2))
+}
+
+// The identifier in a word that's known to be a stored link.
+pub inline fn id_in(word: u64) -> RecordId {
+  RecordId { segment: u32(word >> 32), index: u16.wrap(word >> 16) }
 }
 
 // The only form that a link may have in a saved segment.
