@@ -1,0 +1,126 @@
+// The working buffer: one block of memory, divided into equal frames that each hold one segment.
+// Nothing here reads or writes a store.
+
+import ./image
+import ./link { Link, Offset, RecordId }
+import ./record
+
+// A power of two, so that a shift finds the frame that an offset is in.
+pub type FrameBytes = Int where record.header_bytes <= it <= 1 << 32 and it.is_power_of_two()
+
+pub type Frame {
+  pub readonly segment: u32? = none,
+
+  // Whether the segment differs from what the store has.
+  pub readonly is_changed: Bool = false,
+  used_bytes: Size = 0,
+
+  // Where each record starts, counted from the start of the frame.
+  starts: List<u32> = [],
+}
+
+pub unique type Buffer {
+  pub readonly bytes: List<u8>,
+  pub readonly frames: List<Frame>,
+  frame_shift: Int where 0 <= it <= 32,
+  frame_by_segment: Map<u32, Size>,
+  vacant: List<Size>,
+}
+
+pub fn Buffer.new(frame_count: Size, frame_bytes: FrameBytes) -> Buffer {
+  Buffer {
+    bytes: List.filled(frame_count * frame_bytes, u8(0)),
+    frames: List.filled(frame_count, Frame {}),
+    frame_shift: u64(frame_bytes).trailing_zeros(),
+    frame_by_segment: Map(),
+    vacant: List.filled_by(frame_count, i => frame_count - 1 - i),
+  }
+}
+
+pub fn Buffer.frame_bytes(self) -> Size { 1 << @frame_shift }
+
+fn Buffer.start_of(self, frame: Size) -> Offset { frame << @frame_shift }
+
+inline fn Buffer.frame_at(self, at: Offset) -> Size { at >> @frame_shift }
+
+pub fn Buffer.frame_of(self, segment: u32) -> Size? { try @frame_by_segment.get(segment) }
+
+pub fn Buffer.is_full(self) -> Bool { @vacant.is_empty() }
+
+// Gives a vacant frame to a segment that isn't loaded, and returns that frame.
+pub fn Buffer.load(edit self, segment: u32, take checked: image.Checked) -> Size {
+  require checked.records.size <= @frame_bytes()
+
+  frame = @vacant.pop() else panic("the caller has made room")
+  start = @start_of(frame)
+  used_bytes = checked.records.size
+  @bytes[start..start + used_bytes].copy_from(checked.records)
+  @frames[frame] = Frame { segment, used_bytes, starts: checked.starts }
+  @frame_by_segment[segment] = frame
+  frame
+}
+
+// The same, for a new segment with no records.
+pub fn Buffer.create(edit self, segment: u32) {
+  frame = @vacant.pop() else panic("the caller has made room")
+  @frames[frame] = Frame { segment, is_changed: true }
+  @frame_by_segment[segment] = frame
+}
+
+// Empties a frame. Its changes have to be saved first.
+pub fn Buffer.release(edit self, frame: Size) {
+  require frame < @frames.size and not @frames[frame].is_changed
+
+  @frame_by_segment.swap_remove(@segment_in(frame))
+  @frames[frame] = Frame {}
+  @vacant.push(frame)
+}
+
+pub fn Buffer.segment_in(self, frame: Size) -> u32 {
+  @frames[frame].segment else panic("the frame is in use")
+}
+
+// A frame's segment, as it should be saved.
+pub fn Buffer.image_of(self, frame: Size) -> List<u8> {
+  start = @start_of(frame)
+  image.encode(@segment_in(frame), @bytes[start..start + @frames[frame].used_bytes])
+}
+
+pub fn Buffer.mark_saved(edit self, frame: Size) { @frames[frame].is_changed = false }
+
+// Adds a record to a frame's segment and returns its offset, or none if it doesn't fit.
+pub fn Buffer.add(edit self, frame: Size, link_count: u32, data: [u8]) -> Offset? {
+  used_bytes = @frames[frame].used_bytes
+  size = record.size(link_count, try u32.of(data.size))
+  index = try u16.of(@frames[frame].starts.size)
+  if size > @frame_bytes() - used_bytes { return none }
+
+  at = @start_of(frame) + used_bytes
+  id = RecordId { segment: @segment_in(frame), index }
+  record.write(edit @bytes[at..at + size], id, link_count, data)
+  @frames[frame].starts.push(u32(used_bytes))
+  @frames[frame].used_bytes += size
+  @frames[frame].is_changed = true
+  at
+}
+
+pub fn Buffer.offset_of(self, frame: Size, index: u16) -> Offset? {
+  @start_of(frame) + try @frames[frame].starts.get(index)
+}
+
+// Whether a record that was once at an offset is there now. The identifier alone can't tell, since
+// another segment's data might spell it. A segment's records never move within it.
+pub inline fn Buffer.holds(self, at: Offset, id: RecordId) -> Bool {
+  @frames.get(@frame_at(at))?.segment == id.segment and record.has_id(@bytes, at, id)
+}
+
+pub inline fn Buffer.data(self, at: Offset) -> [u8] {
+  start = record.link_at(at, record.link_count(@bytes, at))
+  @bytes[start..start + record.data_size(@bytes, at)]
+}
+
+pub fn Buffer.edit_data(edit self, at: Offset) -> edit [u8] {
+  @frames[@frame_at(at)].is_changed = true
+  start = record.link_at(at, record.link_count(@bytes, at))
+  @bytes[start..start + record.data_size(@bytes, at)]
+}

@@ -1,0 +1,40 @@
+import swizzle { Options, RecordId, Store, Workspace }
+
+pub data StoreDown {}
+
+// A store that can be told to fail, and that counts its writes.
+pub data TestStore {
+  segments: Map<u32, List<u8>> = Map(),
+  writes: Int = 0,
+  can_read: Bool = true,
+  can_write: Bool = true,
+}
+
+pub TestStore is Store {
+  fn read(edit self, segment: u32) -> List<u8>? fails StoreDown {
+    if not @can_read { fail StoreDown {} }
+    try @segments.get(segment)
+  }
+
+  fn write(edit self, segment: u32, bytes: [u8]) fails StoreDown {
+    if not @can_write { fail StoreDown {} }
+    @segments[segment] = copy bytes
+    @writes += 1
+  }
+}
+
+pub fn id(segment: u32, index: u16) -> RecordId { RecordId { segment, index } }
+
+// A workspace with nothing loaded. Its store has segments 0 to 3, each with two records that have
+// two empty links. A record's data is its identifier, as in "3:1".
+pub fn sample(frames: Size) -> Workspace<TestStore> {
+  var space = Workspace.new(TestStore {}, Options { frames, frame_bytes: 256 })
+  for segment in u32(0)..4 {
+    space.create(segment)
+    for index in 0..2 { _ = space.add(segment, 2, "{segment}:{index}") }
+    space.release(segment)
+  }
+
+  space.store.writes = 0
+  space
+}

@@ -1,0 +1,97 @@
+import swizzle { MemoryStore, Options, Problem, Workspace }
+import ./helpers { StoreDown, id, sample }
+
+test "a segment is loaded when one of its records is wanted" {
+  var space = sample(2)
+  expect not space.is_loaded(3)
+  record = space.find(id(3, 1))
+  expect space.is_loaded(3) and not space.is_loaded(2)
+  expect record.id == id(3, 1) and space.data(record) == "3:1"
+}
+
+test "what's missing is named" {
+  var space = sample(2)
+  expect space.find(id(9, 0)) fails Problem.no_such_segment(9)
+  expect space.add(9, 0, "") fails Problem.no_such_segment(9)
+  expect space.find(id(0, 2)) fails Problem.no_such_record(_)
+}
+
+test "a segment can't be created over one that's stored or loaded" {
+  var space = sample(2)
+  space.create(9)
+  expect space.create(each(u32(0), 9)) fails Problem.segment_exists(_)
+}
+
+test "changes reach a later workspace, whose frames may have another size" {
+  var space = sample(2)
+  record = space.find(id(0, 0))
+  space.edit_data(record).copy_from("new")
+  expect space.add(1, 0, "third").id == id(1, 2)
+  space.save_all()
+
+  var later = Workspace.new(space.store, Options { frames: 2, frame_bytes: 1024 })
+  expect later.data(record) == "new"
+  third = later.find(id(1, 2))
+  expect later.data(third) == "third"
+}
+
+test "only a changed segment is written, and only once" {
+  var space = sample(2)
+  _ = space.find(id(0, 0))
+  _ = space.add(1, 0, "")
+  space.save_all()
+  for segment in u32(0)..4 { space.release(segment) }
+  expect space.store.writes == 1
+}
+
+test "a segment that can't be saved stays, with its changes" {
+  var space = sample(2)
+  record = space.add(0, 0, "keep me")
+  space.store.can_write = false
+  expect space.release(0) fails StoreDown {}
+  expect space.is_loaded(0)
+
+  space.store.can_write = true
+  space.release(0)
+  expect not space.is_loaded(0) and space.data(record) == "keep me"
+}
+
+test "a Record isn't fooled by data that mimics it in its old place" {
+  var space = sample(1)
+  record = space.find(id(0, 1))  // It's 40 bytes into the frame.
+  space.release(0)
+
+  var mimic = List.filled(64, u8(0))
+  mimic.store_le64(40 - 16, 0x0001_0001)
+  space.create(9)
+  _ = space.add(9, 0, mimic)
+  expect space.data(record) fails Problem.buffer_full
+}
+
+test "a segment fills its frame exactly, and no further" {
+  var space = sample(2)
+  space.create(9)
+  expect space.add(9, 0xffff_ffff, "") fails Problem.segment_full(9)
+  expect space.add(9, 1, "x".repeat(233)) fails Problem.segment_full(9)
+  record = space.add(9, 1, "x".repeat(232))
+  expect space.add(9, 0, "") fails Problem.segment_full(9)
+  space.release(9)
+  expect space.data(record) == "x".repeat(232)
+}
+
+test "a segment has at most 65,536 records, so no identifier is used twice" {
+  var space = Workspace.new(MemoryStore {}, Options { frames: 1, frame_bytes: 1 << 21 })
+  space.create(0)
+  for _ in 0..65_536 { _ = space.add(0, 0, "") }
+  expect space.add(0, 0, "") fails Problem.segment_full(0)
+  space.release(0)
+  expect space.find(id(0, 65_535)).id == id(0, 65_535)
+}
+
+test "a segment that's damaged or too large isn't loaded" {
+  var space = Workspace.new(sample(1).store, Options { frames: 1, frame_bytes: 64 })
+  space.store.segments[1][20] ^= 1
+  expect space.find(id(0, 0)) fails Problem.segment_too_large(0)
+  expect space.find(id(1, 0)) fails Problem.damaged(1, :bad_checksum)
+  expect not space.is_loaded(0) and not space.is_loaded(1)
+}
