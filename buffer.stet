@@ -13,6 +13,10 @@ pub type Frame {
 
   // Whether the segment differs from what the store has.
   pub readonly is_changed: Bool = false,
+  pub readonly pins: Size = 0,
+
+  // Whether the segment has been used since the clock's hand last passed it.
+  is_recent: Bool = false,
   used_bytes: Size = 0,
 
   // Where each record starts, counted from the start of the frame.
@@ -25,6 +29,9 @@ pub unique type Buffer {
   frame_shift: Int where 0 <= it <= 32,
   frame_by_segment: Map<u32, Size>,
   vacant: List<Size>,
+
+  // The next frame that `victim` will look at.
+  hand: Size = 0,
 }
 
 pub fn Buffer.new(frame_count: Size, frame_bytes: FrameBytes) -> Buffer {
@@ -41,7 +48,7 @@ pub fn Buffer.frame_bytes(self) -> Size { 1 << @frame_shift }
 
 fn Buffer.start_of(self, frame: Size) -> Offset { frame << @frame_shift }
 
-inline fn Buffer.frame_at(self, at: Offset) -> Size { at >> @frame_shift }
+pub inline fn Buffer.frame_at(self, at: Offset) -> Size { at >> @frame_shift }
 
 pub fn Buffer.frame_of(self, segment: u32) -> Size? { try @frame_by_segment.get(segment) }
 
@@ -55,7 +62,7 @@ pub fn Buffer.load(edit self, segment: u32, take checked: image.Checked) -> Size
   start = @start_of(frame)
   used_bytes = checked.records.size
   @bytes[start..start + used_bytes].copy_from(checked.records)
-  @frames[frame] = Frame { segment, used_bytes, starts: checked.starts }
+  @frames[frame] = Frame { segment, is_recent: true, used_bytes, starts: checked.starts }
   @frame_by_segment[segment] = frame
   frame
 }
@@ -63,17 +70,37 @@ pub fn Buffer.load(edit self, segment: u32, take checked: image.Checked) -> Size
 // The same, for a new segment with no records.
 pub fn Buffer.create(edit self, segment: u32) {
   frame = @vacant.pop() else panic("the caller has made room")
-  @frames[frame] = Frame { segment, is_changed: true }
+  @frames[frame] = Frame { segment, is_changed: true, is_recent: true }
   @frame_by_segment[segment] = frame
 }
 
-// Empties a frame. Its changes have to be saved first.
+// Empties a frame that isn't pinned. Its changes have to be saved first.
 pub fn Buffer.release(edit self, frame: Size) {
-  require frame < @frames.size and not @frames[frame].is_changed
+  require frame < @frames.size and not @frames[frame].is_changed and @frames[frame].pins == 0
 
   @frame_by_segment.swap_remove(@segment_in(frame))
   @frames[frame] = Frame {}
   @vacant.push(frame)
+}
+
+pub fn Buffer.pin(edit self, frame: Size) { @frames[frame].pins += 1 }
+
+pub fn Buffer.unpin(edit self, frame: Size) { @frames[frame].pins -= 1 }
+
+pub inline fn Buffer.mark_used(edit self, frame: Size) { @frames[frame].is_recent = true }
+
+// Chooses a frame of a full buffer to release, by the clock algorithm, or returns none if they're
+// all pinned. The hand's first turn may only clear the marks of recent use, so it can take two.
+pub fn Buffer.victim(edit self) -> Size? {
+  for _ in 0..2 * @frames.size {
+    frame = @hand
+    @hand = (frame + 1) % @frames.size
+    if @frames[frame].pins > 0 { continue }
+    if not @frames[frame].is_recent { return frame }
+    @frames[frame].is_recent = false
+  }
+
+  none
 }
 
 pub fn Buffer.segment_in(self, frame: Size) -> u32 {

@@ -29,7 +29,9 @@ pub type Problem =
   | segment_full(u32)
   | segment_too_large(u32)
   | damaged(u32, Damage)
-  | buffer_full
+  | pinned(u32)
+  | not_pinned(u32)
+  | all_pinned
 
 Problem is Shown {
   fn text(self) -> Text {
@@ -40,12 +42,17 @@ Problem is Shown {
       :segment_full(segment) => "the record doesn't fit in segment {segment}"
       :segment_too_large(segment) => "segment {segment} is larger than frame_bytes"
       :damaged(segment, damage) => "segment {segment} is damaged: {damage.reason}"
-      :buffer_full => "every frame is in use"
+      :pinned(segment) => "segment {segment} is pinned"
+      :not_pinned(segment) => "segment {segment} isn't pinned"
+      :all_pinned => "the buffer is full, and every segment in it is pinned"
     }
   }
 }
 
-// A working buffer and the store behind it. Nothing else may change the store's segments while the
+// A working buffer and the store behind it. A call that needs a frame when none is vacant releases
+// an unpinned segment that hasn't been used lately.
+//
+// Nothing else may change the store's segments while the
 // workspace is in use. Dropping it drops the changes that haven't been saved.
 pub unique type Workspace<S: Store> { pub store: S, buffer: Buffer }
 
@@ -101,6 +108,22 @@ pub fn Workspace.edit_data(edit self, record: Record) -> edit [u8] fails Problem
 
 pub fn Workspace.is_loaded(self, segment: u32) -> Bool { @buffer.frame_of(segment) is not none }
 
+pub fn Workspace.is_pinned(self, segment: u32) -> Bool {
+  @buffer.frame_of(segment) is some(frame) and @buffer.frames[frame].pins > 0
+}
+
+// Loads a segment if need be, and keeps it loaded until each pin has had its `unpin`.
+pub fn Workspace.pin(edit self, segment: u32) fails Problem | S.Failure {
+  frame = @frame_for(segment)
+  @buffer.pin(frame)
+}
+
+pub fn Workspace.unpin(edit self, segment: u32) fails Problem {
+  frame = @buffer.frame_of(segment) else fail :not_pinned(segment)
+  if @buffer.frames[frame].pins == 0 { fail :not_pinned(segment) }
+  @buffer.unpin(frame)
+}
+
 // Writes each changed segment to the store, and leaves it loaded. It stops at the first failure,
 // and can be called again.
 pub fn Workspace.save_all(edit self) fails S.Failure {
@@ -109,7 +132,8 @@ pub fn Workspace.save_all(edit self) fails S.Failure {
 
 // Takes a segment out of the buffer, if it's there, after saving any changes. If the save fails,
 // the segment stays.
-pub fn Workspace.release(edit self, segment: u32) fails S.Failure {
+pub fn Workspace.release(edit self, segment: u32) fails Problem | S.Failure {
+  if @is_pinned(segment) { fail Problem.pinned(segment) }
   frame = @buffer.frame_of(segment) else return
   @release_frame(frame)
 }
@@ -120,13 +144,18 @@ inline fn Workspace.record_at(self, offset: Offset) -> Record {
 
 // Where a record is now.
 inline fn Workspace.locate(edit self, record: Record) -> Offset {
-  if @buffer.holds(record.offset, record.id) { record.offset } else { @find(record.id).offset }
+  if not @buffer.holds(record.offset, record.id) { return @find(record.id).offset }
+  @buffer.mark_used(@buffer.frame_at(record.offset))
+  record.offset
 }
 
 fn Workspace.frame_for(edit self, segment: u32) -> Size {
-  @buffer.frame_of(segment) else { @load(segment) }
+  frame = @buffer.frame_of(segment) else return @load(segment)
+  @buffer.mark_used(frame)
+  frame
 }
 
+// Room is made last, so that a segment that can't be loaded doesn't push another one out.
 fn Workspace.load(edit self, segment: u32) -> Size {
   bytes = @store.read(segment) else fail Problem.no_such_segment(segment)
   checked = image.decode(segment, bytes) catch damage { fail Problem.damaged(segment, damage) }
@@ -136,7 +165,9 @@ fn Workspace.load(edit self, segment: u32) -> Size {
 }
 
 fn Workspace.make_room(edit self) {
-  if @buffer.is_full() { fail Problem.buffer_full }
+  if not @buffer.is_full() { return }
+  frame = @buffer.victim() else fail Problem.all_pinned
+  @release_frame(frame)
 }
 
 fn Workspace.release_frame(edit self, frame: Size) {

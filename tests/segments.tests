@@ -65,7 +65,7 @@ test "a Record isn't fooled by data that mimics it in its old place" {
   mimic.store_le64(40 - 16, 0x0001_0001)
   space.create(9)
   _ = space.add(9, 0, mimic)
-  expect space.data(record) fails Problem.buffer_full
+  expect space.data(record) == "0:1"
 }
 
 test "a segment fills its frame exactly, and no further" {
