@@ -151,3 +151,24 @@ pub fn Buffer.edit_data(edit self, at: Offset) -> edit [u8] {
   start = record.link_at(at, record.link_count(@bytes, at))
   @bytes[start..start + record.data_size(@bytes, at)]
 }
+
+// The place of a record's link, if it has one of that number.
+pub inline fn Buffer.link_place(self, at: Offset, number: Int) -> Offset? {
+  if 0 <= number < record.link_count(@bytes, at) { record.link_at(at, u32(number)) } else { none }
+}
+
+pub inline fn Buffer.link(self, place: Offset) -> Link { link.unpack(@bytes.load_le64(place)) }
+
+// The record that a link leads to.
+pub fn Buffer.target(self, place: Offset) -> RecordId? {
+  match @link(place) {
+    :empty => none
+    :stored(id, _) => id
+    :rewritten(at, _) => record.id(@bytes, at)
+  }
+}
+
+pub fn Buffer.set_link(edit self, place: Offset, target: RecordId?) {
+  @bytes.store_le64(place, link.permanent(target))
+  @frames[@frame_at(place)].is_changed = true
+}

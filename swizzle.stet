@@ -25,6 +25,7 @@ pub type Record { pub readonly id: RecordId, offset: Offset }
 pub type Problem =
   | no_such_segment(u32)
   | no_such_record(RecordId)
+  | no_such_link(RecordId, Int)
   | segment_exists(u32)
   | segment_full(u32)
   | segment_too_large(u32)
@@ -38,6 +39,7 @@ Problem is Shown {
     match self {
       :no_such_segment(segment) => "there's no segment {segment}"
       :no_such_record(id) => "there's no record {id}"
+      :no_such_link(id, number) => "record {id} has no link {number}"
       :segment_exists(segment) => "segment {segment} already exists"
       :segment_full(segment) => "the record doesn't fit in segment {segment}"
       :segment_too_large(segment) => "segment {segment} is larger than frame_bytes"
@@ -106,6 +108,32 @@ pub fn Workspace.edit_data(edit self, record: Record) -> edit [u8] fails Problem
   @buffer.edit_data(at)
 }
 
+// Returns the record that a link leads to, loading it if need be, or none if the link is empty.
+pub fn Workspace.follow(edit self, record: Record, number: Int) -> Record?
+    fails Problem | S.Failure {
+  @find(try @link(record, number))
+}
+
+// How many links a record has, counting the empty ones. They're numbered from 0.
+pub inline fn Workspace.link_count(edit self, record: Record) -> Int fails Problem | S.Failure {
+  at = @locate(record)
+  layout.link_count(@buffer.bytes, at)
+}
+
+// The identifier that a link leads to. This doesn't load the target, or count as a use.
+pub fn Workspace.link(edit self, record: Record, number: Int) -> RecordId?
+    fails Problem | S.Failure {
+  place = @locate_link(record, number)
+  @buffer.target(place)
+}
+
+// Points a link at a record, or empties it. The target needn't exist until the link is followed.
+pub fn Workspace.set_link(edit self, record: Record, number: Int, target: RecordId?)
+    fails Problem | S.Failure {
+  place = @locate_link(record, number)
+  @buffer.set_link(place, target)
+}
+
 pub fn Workspace.is_loaded(self, segment: u32) -> Bool { @buffer.frame_of(segment) is not none }
 
 pub fn Workspace.is_pinned(self, segment: u32) -> Bool {
@@ -147,6 +175,11 @@ inline fn Workspace.locate(edit self, record: Record) -> Offset {
   if not @buffer.holds(record.offset, record.id) { return @find(record.id).offset }
   @buffer.mark_used(@buffer.frame_at(record.offset))
   record.offset
+}
+
+inline fn Workspace.locate_link(edit self, record: Record, number: Int) -> Offset {
+  at = @locate(record)
+  @buffer.link_place(at, number) else fail Problem.no_such_link(record.id, number)
 }
 
 fn Workspace.frame_for(edit self, segment: u32) -> Size {

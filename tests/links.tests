@@ -1,0 +1,41 @@
+import swizzle { Problem }
+import ./helpers { id, sample }
+
+test "following a link loads its target, even in place of its source" {
+  var space = sample(each(1, 2))
+  source = space.find(id(0, 0))
+  space.set_link(source, 1, id(2, 1))
+  expect space.link(source, 1) == id(2, 1) and not space.is_loaded(2)
+
+  target = try space.follow(source, 1)
+  expect target.id == id(2, 1) and space.data(target) == "2:1"
+  expect space.link(source, 1) == id(2, 1)
+}
+
+test "a link starts empty, and can be emptied again" {
+  var space = sample(2)
+  source = space.find(id(0, 0))
+  expect space.link_count(source) == 2 and space.follow(source, 0) is none
+  space.set_link(source, 0, id(0, 1))
+  space.set_link(source, 0, none)
+  expect space.follow(source, 0) is none
+}
+
+test "a link's number is checked" {
+  var space = sample(2)
+  source = space.find(id(0, 0))
+  number = each(-1, 2, 1 << 32, Int.min_value(), Int.max_value())
+  expect space.follow(source, number) fails Problem.no_such_link(_, _)
+  expect space.set_link(source, number, none) fails Problem.no_such_link(_, _)
+}
+
+test "a link may be set before its target exists" {
+  var space = sample(2)
+  source = space.find(id(0, 0))
+  space.set_link(source, 0, id(9, 0))
+  expect space.follow(source, 0) fails Problem.no_such_segment(9)
+  space.create(9)
+  expect space.follow(source, 0) fails Problem.no_such_record(_)
+  _ = space.add(9, 0, "")
+  expect space.follow(source, 0)?.id == id(9, 0)
+}
