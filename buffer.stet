@@ -2,8 +2,9 @@
 // Nothing here reads or writes a store.
 
 import ./image
-import ./link { Link, Offset, RecordId }
+import ./link { Link, Offset, Position, RecordId, Threshold }
 import ./record
+import ./tracker { Tracker }
 
 // A power of two, so that a shift finds the frame that an offset is in.
 pub type FrameBytes = Int where record.header_bytes <= it <= 1 << 32 and it.is_power_of_two()
@@ -21,11 +22,15 @@ pub type Frame {
 
   // Where each record starts, counted from the start of the frame.
   starts: List<u32> = [],
+
+  // The rewritten links that lead into this frame, from anywhere in the buffer.
+  incoming: Tracker = Tracker.new(),
 }
 
 pub unique type Buffer {
   pub readonly bytes: List<u8>,
   pub readonly frames: List<Frame>,
+  pub readonly threshold: Threshold,
   frame_shift: Int where 0 <= it <= 32,
   frame_by_segment: Map<u32, Size>,
   vacant: List<Size>,
@@ -34,10 +39,11 @@ pub unique type Buffer {
   hand: Size = 0,
 }
 
-pub fn Buffer.new(frame_count: Size, frame_bytes: FrameBytes) -> Buffer {
+pub fn Buffer.new(frame_count: Size, frame_bytes: FrameBytes, threshold: Threshold) -> Buffer {
   Buffer {
     bytes: List.filled(frame_count * frame_bytes, u8(0)),
     frames: List.filled(frame_count, Frame {}),
+    threshold,
     frame_shift: u64(frame_bytes).trailing_zeros(),
     frame_by_segment: Map(),
     vacant: List.filled_by(frame_count, i => frame_count - 1 - i),
@@ -74,9 +80,21 @@ pub fn Buffer.create(edit self, segment: u32) {
   @frame_by_segment[segment] = frame
 }
 
-// Empties a frame that isn't pinned. Its changes have to be saved first.
+// Empties a frame that isn't pinned, and restores the identifier in each link that leads into it.
+// Its changes have to be saved first.
 pub fn Buffer.release(edit self, frame: Size) {
   require frame < @frames.size and not @frames[frame].is_changed and @frames[frame].pins == 0
+
+  for position in 0..@frames[frame].incoming.size() {
+    place = @frames[frame].incoming.place(position)
+    @bytes.store_le64(place, link.permanent(@target(place)))
+  }
+
+  // Other frames have to forget this one's links, or they'd later write over what takes its place.
+  for index in 0..@frames[frame].starts.size {
+    at = @start_of(frame) + @frames[frame].starts[index]
+    for number in 0..record.link_count(@bytes, at) { @untrack(record.link_at(at, number)) }
+  }
 
   @frame_by_segment.swap_remove(@segment_in(frame))
   @frames[frame] = Frame {}
@@ -107,10 +125,19 @@ pub fn Buffer.segment_in(self, frame: Size) -> u32 {
   @frames[frame].segment else panic("the frame is in use")
 }
 
-// A frame's segment, as it should be saved.
+// A frame's segment, as it should be saved. The links are restored in a copy, so those in the
+// buffer stay fast.
 pub fn Buffer.image_of(self, frame: Size) -> List<u8> {
   start = @start_of(frame)
-  image.encode(@segment_in(frame), @bytes[start..start + @frames[frame].used_bytes])
+  var records = copy @bytes[start..start + @frames[frame].used_bytes]
+  for at in @frames[frame].starts {
+    for number in 0..record.link_count(records, at) {
+      place = record.link_at(at, number)
+      records.store_le64(place, link.permanent(@target(start + place)))
+    }
+  }
+
+  image.encode(@segment_in(frame), records)
 }
 
 pub fn Buffer.mark_saved(edit self, frame: Size) { @frames[frame].is_changed = false }
@@ -169,6 +196,33 @@ pub fn Buffer.target(self, place: Offset) -> RecordId? {
 }
 
 pub fn Buffer.set_link(edit self, place: Offset, target: RecordId?) {
+  @untrack(place)
   @bytes.store_le64(place, link.permanent(target))
   @frames[@frame_at(place)].is_changed = true
+}
+
+// Counts a use of a stored link, whose target is at `target`, and rewrites the link if that brings
+// it to the threshold.
+pub fn Buffer.count_use(edit self, place: Offset, target: Offset) {
+  :stored(id, uses) = @link(place) else panic("only a stored link is counted")
+  if uses + 1 < @threshold {
+    @put_link(place, :stored(id, uses + 1))
+  } else {
+    position = @frames[@frame_at(target)].incoming.add(place)
+    @put_link(place, :rewritten(target, position))
+  }
+}
+
+pub fn Buffer.rewritten_count(self) -> Int { @frames.sum(frame => frame.incoming.size()) }
+
+// If a link is rewritten, stops tracking it. The caller then overwrites or discards it.
+inline fn Buffer.untrack(edit self, place: Offset) {
+  :rewritten(target, position) = @link(place) else return
+  moved = @frames[@frame_at(target)].incoming.swap_remove(position) else return
+  :rewritten(moved_target, _) = @link(moved) else panic("a tracked link is rewritten")
+  @put_link(moved, :rewritten(moved_target, position))
+}
+
+inline fn Buffer.put_link(edit self, place: Offset, value: Link) {
+  @bytes.store_le64(place, link.pack(value))
 }

@@ -1,4 +1,6 @@
-// Loads linked records on demand into a working buffer of a fixed size.
+// Loads linked records on demand into a working buffer of a fixed size. A link that's followed
+// often enough is rewritten to its target's offset in the buffer, which saves looking the target
+// up, and gets its permanent identifier back when that target is released.
 
 pub module
 
@@ -11,11 +13,13 @@ import ./store
 pub trait Store = store.Store
 pub type MemoryStore = store.MemoryStore
 pub type RecordId = link.RecordId
+pub type Threshold = link.Threshold
 pub type Damage = image.Damage
 pub type FrameBytes = buffer.FrameBytes
 
-// The buffer holds `frames` segments at a time, each of up to `frame_bytes`.
-pub data Options { frames: Size, frame_bytes: FrameBytes = 65_536 }
+// The buffer holds `frames` segments at a time, each of up to `frame_bytes`. A link is rewritten
+// once it has been followed `threshold` times.
+pub data Options { frames: Size, frame_bytes: FrameBytes = 65_536, threshold: Threshold = 2 }
   where 1 <= frames <= link.max_buffer_bytes / frame_bytes
 
 // Refers to a record, and remembers where it was in the buffer. It stays good after its segment is
@@ -59,7 +63,7 @@ Problem is Shown {
 pub unique type Workspace<S: Store> { pub store: S, buffer: Buffer }
 
 pub fn Workspace.new(take store: S, options: Options) -> Workspace<S> {
-  Workspace { store, buffer: Buffer.new(options.frames, options.frame_bytes) }
+  Workspace { store, buffer: Buffer.new(options.frames, options.frame_bytes, options.threshold) }
 }
 
 // Starts a segment with no records.
@@ -109,9 +113,14 @@ pub fn Workspace.edit_data(edit self, record: Record) -> edit [u8] fails Problem
 }
 
 // Returns the record that a link leads to, loading it if need be, or none if the link is empty.
-pub fn Workspace.follow(edit self, record: Record, number: Int) -> Record?
+pub inline fn Workspace.follow(edit self, record: Record, number: Int) -> Record?
     fails Problem | S.Failure {
-  @find(try @link(record, number))
+  place = @locate_link(record, number)
+  match @buffer.link(place) {
+    :rewritten(offset, _) => @record_at(offset)
+    :stored(id, _) => @follow_stored(record.id.segment, place, id)
+    :empty => none
+  }
 }
 
 // How many links a record has, counting the empty ones. They're numbered from 0.
@@ -127,12 +136,23 @@ pub fn Workspace.link(edit self, record: Record, number: Int) -> RecordId?
   @buffer.target(place)
 }
 
-// Points a link at a record, or empties it. The target needn't exist until the link is followed.
+// Points a link at a record, or empties it, and starts its count again. The target needn't exist
+// until the link is followed.
 pub fn Workspace.set_link(edit self, record: Record, number: Int, target: RecordId?)
     fails Problem | S.Failure {
   place = @locate_link(record, number)
   @buffer.set_link(place, target)
 }
+
+// Whether a link holds an offset now. It never does if its record isn't loaded.
+pub fn Workspace.is_rewritten(self, id: RecordId, number: Int) -> Bool {
+  frame = @buffer.frame_of(id.segment) else return false
+  at = @buffer.offset_of(frame, id.index) else return false
+  @buffer.link_place(at, number) is some(place) and @buffer.link(place) is :rewritten(_, _)
+}
+
+// How many links hold an offset now.
+pub fn Workspace.rewritten_count(self) -> Int { @buffer.rewritten_count() }
 
 pub fn Workspace.is_loaded(self, segment: u32) -> Bool { @buffer.frame_of(segment) is not none }
 
@@ -180,6 +200,17 @@ inline fn Workspace.locate(edit self, record: Record) -> Offset {
 inline fn Workspace.locate_link(edit self, record: Record, number: Int) -> Offset {
   at = @locate(record)
   @buffer.link_place(at, number) else fail Problem.no_such_link(record.id, number)
+}
+
+fn Workspace.follow_stored(edit self, source: u32, place: Offset, id: RecordId) -> Record {
+  target = @find(id)
+
+  // Loading the target may have pushed the link's own segment out.
+  if @buffer.frames[@buffer.frame_at(place)].segment == source {
+    @buffer.count_use(place, target.offset)
+  }
+
+  target
 }
 
 fn Workspace.frame_for(edit self, segment: u32) -> Size {

@@ -1,4 +1,4 @@
-import swizzle { Options, RecordId, Store, Workspace }
+import swizzle { Options, RecordId, Store, Threshold, Workspace }
 
 pub data StoreDown {}
 
@@ -27,8 +27,8 @@ pub fn id(segment: u32, index: u16) -> RecordId { RecordId { segment, index } }
 
 // A workspace with nothing loaded. Its store has segments 0 to 3, each with two records that have
 // two empty links. A record's data is its identifier, as in "3:1".
-pub fn sample(frames: Size) -> Workspace<TestStore> {
-  var space = Workspace.new(TestStore {}, Options { frames, frame_bytes: 256 })
+pub fn sample(frames: Size, threshold: Threshold = 1) -> Workspace<TestStore> {
+  var space = Workspace.new(TestStore {}, Options { frames, frame_bytes: 256, threshold })
   for segment in u32(0)..4 {
     space.create(segment)
     for index in 0..2 { _ = space.add(segment, 2, "{segment}:{index}") }
