@@ -2,9 +2,10 @@ import swizzle { Options, RecordId, Store, Threshold, Workspace }
 
 pub data StoreDown {}
 
-// A store that can be told to fail, and that counts its writes.
+// A store that can be told to fail, and that records its use.
 pub data TestStore {
   segments: Map<u32, List<u8>> = Map(),
+  reads: List<u32> = [],
   writes: Int = 0,
   can_read: Bool = true,
   can_write: Bool = true,
@@ -13,6 +14,7 @@ pub data TestStore {
 pub TestStore is Store {
   fn read(edit self, segment: u32) -> List<u8>? fails StoreDown {
     if not @can_read { fail StoreDown {} }
+    @reads.push(segment)
     try @segments.get(segment)
   }
 

@@ -1,0 +1,245 @@
+// Compares a workspace with a plain version, which keeps every record in a Map and has no offsets.
+
+import random
+import swizzle { Problem, Record, RecordId, Workspace }
+import ./helpers { StoreDown, TestStore, id, sample }
+
+const segment_count = 4
+
+type Segment = u32 where it < segment_count
+type OneToFour = Int where 1 <= it <= 4
+
+// A u8 picks one of the records that there are so far, or one of its links.
+type Step =
+  | follow(u8, u8)
+  | set_link(u8, u8, u8)
+  | clear_link(u8, u8)
+  | fill(u8, u8)
+  | read(u8)
+  | add(Segment, OneToFour)
+  | pin(Segment)
+  | unpin(Segment)
+  | release(Segment)
+  | save_all
+
+type Outage = up | no_reads | no_writes
+
+data PlainLink { target: RecordId? = none, uses: Int = 0 }
+data PlainRecord { data: List<u8>, links: List<PlainLink> }
+
+type Trial {
+  space: Workspace<TestStore>,
+  frames: Int,
+  threshold: Int,
+  plain: Map<RecordId, PlainRecord> = Map(),
+  pins: [Int; segment_count] = [0; segment_count],
+
+  // These are kept from the start, so their offsets are often stale.
+  records: List<Record> = [],
+}
+
+fn Trial.new(frames: OneToFour, threshold: OneToFour) -> Trial {
+  var trial = Trial { space: sample(frames, threshold), frames, threshold }
+  for n in 0..2 * segment_count {
+    record = trial.space.find(id(u32(n / 2), u16(n % 2)))
+    target = id(u32(n % segment_count), 0)
+    trial.space.set_link(record, 0, target)
+    trial.records.push(record)
+    trial.plain[record.id] = PlainRecord {
+      data: copy "{n / 2}:{n % 2}".bytes,
+      links: [PlainLink { target }, PlainLink {}],
+    }
+  }
+
+  trial
+}
+
+fn Trial.pick(self, n: u8) -> Record { @records[Int(n) % @records.size] }
+
+fn Trial.pick_link(self, n: u8, link: u8) -> (Record, Int) {
+  (@pick(n), Int(link) % @plain[@pick(n).id].links.size)
+}
+
+// Takes a step in both versions. The plain one is left alone if the workspace fails.
+fn Trial.apply(edit self, step: Step) {
+  match step {
+    :follow(n, link) => {
+      (record, number) = @pick_link(n, link)
+      found = @space.follow(record, number)
+      expect found?.id == @plain[record.id].links[number].target
+      target = found else return
+      @forget_released()
+      if @space.is_loaded(record.id.segment) { @plain[record.id].links[number].uses += 1 }
+      expect @space.data(target) == @plain[target.id].data
+    }
+    :set_link(n, link, target) => @set_link(n, link, @pick(target).id)
+    :clear_link(n, link) => @set_link(n, link, none)
+    :fill(n, byte) => {
+      record = @pick(n)
+      @space.edit_data(record).fill(byte)
+      @plain[record.id].data.fill(byte)
+    }
+    :read(n) => @compare(@pick(n))
+    :add(segment, size) => {
+      data = List.filled(3 * size, u8(0xfe))
+      fits = @plain_bytes(segment).size + 16 + 8 * size + data.size <= 256
+      record = @space.add(segment, u32(size), data) catch Problem.segment_full(_) {
+        expect not fits
+        return
+      }
+
+      expect fits
+      expect record.id == id(segment, u16(@plain.count((key, _) => key.segment == segment)))
+      @records.push(record)
+      @plain[record.id] = PlainRecord { data, links: List.filled(size, PlainLink {}) }
+    }
+    :pin(segment) => {
+      @space.pin(segment)
+      @forget_released()  // This pin only holds from now on.
+      @pins[segment] += 1
+    }
+    :unpin(segment) => {
+      @space.unpin(segment)
+      @pins[segment] -= 1
+    }
+    :release(segment) => {
+      @space.release(segment)
+      expect not @space.is_loaded(segment)
+    }
+    :save_all => {
+      @space.save_all()
+      for segment in u32(0)..segment_count {
+        saved = @space.store.segments[segment]
+        expect saved[8..saved.size - 4] == @plain_bytes(segment)
+      }
+    }
+  }
+}
+
+fn Trial.set_link(edit self, n: u8, link: u8, target: RecordId?) {
+  (record, number) = @pick_link(n, link)
+  @space.set_link(record, number, target)
+  @plain[record.id].links[number] = PlainLink { target }
+}
+
+fn Trial.compare(edit self, record: Record) {
+  data = @space.data(record)  // This can fail, if it has to load the record.
+  expect data == @plain[record.id].data
+  expect @space.link_count(record) == @plain[record.id].links.size
+  for number, link in @plain[record.id].links { expect @space.link(record, number) == link.target }
+}
+
+// What a saved segment's records should be, byte for byte, from identifiers alone.
+fn Trial.plain_bytes(self, segment: u32) -> List<u8> {
+  var bytes = List<u8>()
+  for key, record in @plain {
+    if key.segment != segment { continue }
+    put_id(edit bytes, key)
+    bytes.put_le32(u32(record.links.size))
+    bytes.put_le32(u32(record.data.size))
+    for link in record.links {
+      if link.target is some(target) { put_id(edit bytes, target) } else { bytes.put_le64(0) }
+    }
+
+    bytes.extend(record.data)
+    while bytes.size % 8 != 0 { bytes.push(0) }
+  }
+
+  bytes
+}
+
+fn put_id(edit bytes: List<u8>, key: RecordId) {
+  bytes.put_le16(1)
+  bytes.put_le16(key.index)
+  bytes.put_le32(key.segment)
+}
+
+// A link's count starts again when its own segment leaves memory, or when it's restored because its
+// target's does. A segment that the store was asked for had left, even if it's back.
+fn Trial.forget_released(edit self) {
+  var gone = @space.store.reads.take()
+  for segment in u32(0)..segment_count {
+    if not @space.is_loaded(segment) { gone.push(segment) }
+    expect @pins[segment] == 0 or not gone.has(segment)
+  }
+
+  for key, edit record in @plain {
+    for edit link in record.links {
+      target = link.target else continue
+      is_restored = link.uses >= @threshold and gone.has(target.segment)
+      if is_restored or gone.has(key.segment) { link.uses = 0 }
+    }
+  }
+}
+
+fn Trial.step(edit self, step: Step, outage: Outage) {
+  @space.store.can_read = outage != :no_reads
+  @space.store.can_write = outage != :no_writes
+  @apply(step) catch e {
+    expect match e {
+      StoreDown(_) => outage != :up
+      Problem(:all_pinned) => @pins.count(pins => pins > 0) == @frames
+      Problem(:pinned(segment)) => step is :release(_) and @pins[segment] > 0
+      Problem(:not_pinned(segment)) => step is :unpin(_) and @pins[segment] == 0
+      Problem(_) => false
+    }
+  }
+
+  @forget_released()
+  var rewritten = 0
+  for key, record in @plain {
+    for number, link in record.links {
+      expect @space.is_rewritten(key, number) == (link.uses >= @threshold)
+      if link.uses >= @threshold { rewritten += 1 }
+    }
+  }
+
+  expect @space.rewritten_count() == rewritten
+  for segment, pins in @pins { expect @space.is_pinned(u32(segment)) == (pins > 0) }
+}
+
+// Nothing has been lost, in the buffer or in the store.
+fn Trial.finish(edit self) {
+  for segment in u32(0)..segment_count {
+    while @pins[segment] > 0 { @step(:unpin(segment), :up) }
+  }
+
+  for n in 0..@records.size { @step(:read(u8(n)), :up) }
+  @step(:save_all, :up)
+}
+
+test "it agrees with the plain version" (
+  frames: OneToFour,
+  threshold: OneToFour,
+  steps: List<(Step, Outage)>,
+) {
+  var trial = Trial.new(frames, threshold)
+  for (step, outage) in steps { trial.step(step, outage) }
+  trial.finish()
+}
+
+// Generated lists are short. These runs are mostly follows, so that many links reach the threshold.
+test "it agrees with the plain version over a long run" (seed: u64) {
+  var rng = random.new(seed)
+  var trial = Trial.new(1 + rng.below(4), 1 + rng.below(4))
+  for _ in 0..500 {
+    (a, b, c) = (u8(rng.below(256)), u8(rng.below(256)), u8(rng.below(256)))
+    segment = u32(rng.below(segment_count))
+    step: Step = match rng.below(40) {
+      0 => :pin(segment)
+      1..=3 => :unpin(segment)
+      4 => :release(segment)
+      5 => :save_all
+      6 => :add(segment, 1 + rng.below(4))
+      7 => :fill(a, b)
+      8 => :read(a)
+      9 => :clear_link(a, b)
+      10..=14 => :set_link(a, b, c)
+      else => :follow(a, b)
+    }
+
+    trial.step(step, if rng.below(8) == 0 { Outage.all[1 + rng.below(2)] } else { :up })
+  }
+
+  trial.finish()
+}
