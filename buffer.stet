@@ -2,7 +2,7 @@
 // Nothing here reads or writes a store.
 
 import ./image
-import ./link { Link, Offset, Position, RecordId, Threshold }
+import ./link { Link, Offset, RecordId, Threshold }
 import ./record
 import ./tracker { Tracker }
 
@@ -38,6 +38,18 @@ pub unique type Buffer {
   // The next frame that `victim` will look at.
   hand: Size = 0,
 }
+  // The directory and the frames agree on where each segment is.
+  claim every segment, frame in @frame_by_segment {
+    frame < @frames.size and @frames[frame].segment == segment
+  }
+  claim every index, frame in @frames {
+    if frame.segment is some(segment) { @frame_by_segment.get(segment) == index }
+  }
+  // A frame that's listed as vacant is, and is listed once.
+  claim every frame in @vacant { frame < @frames.size and @frames[frame].segment is none }
+  claim every j in 0..@vacant.size {
+    every i in 0..j { @vacant[i] != @vacant[j] }
+  }
 
 pub fn Buffer.new(frame_count: Size, frame_bytes: FrameBytes, threshold: Threshold) -> Buffer {
   Buffer {
@@ -63,6 +75,7 @@ pub fn Buffer.is_full(self) -> Bool { @vacant.is_empty() }
 // Gives a vacant frame to a segment that isn't loaded, and returns that frame.
 pub fn Buffer.load(edit self, segment: u32, take checked: image.Checked) -> Size {
   require checked.records.size <= @frame_bytes()
+  proved require @frame_of(segment) is none
 
   frame = @vacant.pop() else panic("the caller has made room")
   start = @start_of(frame)
@@ -75,6 +88,8 @@ pub fn Buffer.load(edit self, segment: u32, take checked: image.Checked) -> Size
 
 // The same, for a new segment with no records.
 pub fn Buffer.create(edit self, segment: u32) {
+  proved require @frame_of(segment) is none
+
   frame = @vacant.pop() else panic("the caller has made room")
   @frames[frame] = Frame { segment, is_changed: true, is_recent: true }
   @frame_by_segment[segment] = frame
@@ -83,7 +98,8 @@ pub fn Buffer.create(edit self, segment: u32) {
 // Empties a frame that isn't pinned, and restores the identifier in each link that leads into it.
 // Its changes have to be saved first.
 pub fn Buffer.release(edit self, frame: Size) {
-  require frame < @frames.size and not @frames[frame].is_changed and @frames[frame].pins == 0
+  proved require frame < @frames.size and not @frames[frame].is_changed and @frames[frame].pins == 0
+  claim @keeps_pins_of(old self)
 
   for position in 0..@frames[frame].incoming.size() {
     place = @frames[frame].incoming.place(position)
@@ -101,6 +117,20 @@ pub fn Buffer.release(edit self, frame: Size) {
   @vacant.push(frame)
 }
 
+pub spec fn Buffer.pins_of(self, segment: u32) -> Int {
+  if @frame_of(segment) is some(frame) { @frames[frame].pins } else { 0 }
+}
+
+// Each segment that was pinned is in the same frame, and has lost none of its pins.
+pub spec fn Buffer.keeps_pins_of(self, before: Buffer) -> Bool {
+  every segment: u32 {
+    if before.pins_of(segment) > 0 {
+      @frame_of(segment) == before.frame_of(segment)
+        and @pins_of(segment) >= before.pins_of(segment)
+    }
+  }
+}
+
 pub fn Buffer.pin(edit self, frame: Size) { @frames[frame].pins += 1 }
 
 pub fn Buffer.unpin(edit self, frame: Size) { @frames[frame].pins -= 1 }
@@ -110,6 +140,9 @@ pub inline fn Buffer.mark_used(edit self, frame: Size) { @frames[frame].is_recen
 // Chooses a frame of a full buffer to release, by the clock algorithm, or returns none if they're
 // all pinned. The hand's first turn may only clear the marks of recent use, so it can take two.
 pub fn Buffer.victim(edit self) -> Size? {
+  claim if result is some(frame) { frame < @frames.size and @frames[frame].pins == 0 }
+  claim @keeps_pins_of(old self)
+
   for _ in 0..2 * @frames.size {
     frame = @hand
     @hand = (frame + 1) % @frames.size
@@ -144,6 +177,8 @@ pub fn Buffer.mark_saved(edit self, frame: Size) { @frames[frame].is_changed = f
 
 // Adds a record to a frame's segment and returns its offset, or none if it doesn't fit.
 pub fn Buffer.add(edit self, frame: Size, link_count: u32, data: [u8]) -> Offset? {
+  claim @keeps_pins_of(old self)
+
   used_bytes = @frames[frame].used_bytes
   size = record.size(link_count, try u32.of(data.size))
   index = try u16.of(@frames[frame].starts.size)

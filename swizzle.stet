@@ -58,9 +58,11 @@ Problem is Shown {
 // A working buffer and the store behind it. A call that needs a frame when none is vacant releases
 // an unpinned segment that hasn't been used lately.
 //
-// Nothing else may change the store's segments while the
-// workspace is in use. Dropping it drops the changes that haven't been saved.
+// Nothing else may change the store's segments while the workspace is in use. Dropping it drops the
+// changes that haven't been saved.
 pub unique type Workspace<S: Store> { pub store: S, buffer: Buffer }
+  // `unpin` has a claim of its own, and proved.stet has this one for `edit_data`.
+  claim every pub method except [unpin, edit_data] { @buffer.keeps_pins_of(old @buffer) }
 
 pub fn Workspace.new(take store: S, options: Options) -> Workspace<S> {
   Workspace { store, buffer: Buffer.new(options.frames, options.frame_bytes, options.threshold) }
@@ -162,11 +164,22 @@ pub fn Workspace.is_pinned(self, segment: u32) -> Bool {
 
 // Loads a segment if need be, and keeps it loaded until each pin has had its `unpin`.
 pub fn Workspace.pin(edit self, segment: u32) fails Problem | S.Failure {
+  claim if succeeds {
+    @is_pinned(segment) and @buffer.pins_of(segment) == (old @buffer).pins_of(segment) + 1
+  }
+
   frame = @frame_for(segment)
   @buffer.pin(frame)
 }
 
 pub fn Workspace.unpin(edit self, segment: u32) fails Problem {
+  claim fails == not (old self).is_pinned(segment)
+  claim every other: u32 {
+    @buffer.frame_of(other) == (old @buffer).frame_of(other)
+      and @buffer.pins_of(other)
+        == (old @buffer).pins_of(other) - Int(succeeds and other == segment)
+  }
+
   frame = @buffer.frame_of(segment) else fail :not_pinned(segment)
   if @buffer.frames[frame].pins == 0 { fail :not_pinned(segment) }
   @buffer.unpin(frame)
@@ -181,6 +194,8 @@ pub fn Workspace.save_all(edit self) fails S.Failure {
 // Takes a segment out of the buffer, if it's there, after saving any changes. If the save fails,
 // the segment stays.
 pub fn Workspace.release(edit self, segment: u32) fails Problem | S.Failure {
+  claim succeeds == not @is_loaded(segment)
+
   if @is_pinned(segment) { fail Problem.pinned(segment) }
   frame = @buffer.frame_of(segment) else return
   @release_frame(frame)
@@ -221,6 +236,10 @@ fn Workspace.frame_for(edit self, segment: u32) -> Size {
 
 // Room is made last, so that a segment that can't be loaded doesn't push another one out.
 fn Workspace.load(edit self, segment: u32) -> Size {
+  proved require not @is_loaded(segment)
+  claim @buffer.keeps_pins_of(old @buffer)
+  claim if succeeds { @buffer.frame_of(segment) == result }
+
   bytes = @store.read(segment) else fail Problem.no_such_segment(segment)
   checked = image.decode(segment, bytes) catch damage { fail Problem.damaged(segment, damage) }
   if checked.records.size > @buffer.frame_bytes() { fail Problem.segment_too_large(segment) }
@@ -229,12 +248,19 @@ fn Workspace.load(edit self, segment: u32) -> Size {
 }
 
 fn Workspace.make_room(edit self) {
+  claim @buffer.keeps_pins_of(old @buffer)
+  claim every segment: u32 {
+    if @is_loaded(segment) { (old self).is_loaded(segment) }
+  }
+
   if not @buffer.is_full() { return }
   frame = @buffer.victim() else fail Problem.all_pinned
   @release_frame(frame)
 }
 
 fn Workspace.release_frame(edit self, frame: Size) {
+  proved require frame < @buffer.frames.size and @buffer.frames[frame].pins == 0
+
   @save_frame(frame)
   @buffer.release(frame)
 }
