@@ -239,6 +239,13 @@ pub fn Buffer.set_link(edit self, place: Offset, target: RecordId?) {
 // Counts a use of a stored link, whose target is at `target`, and rewrites the link if that brings
 // it to the threshold.
 pub fn Buffer.count_use(edit self, place: Offset, target: Offset) {
+  claim (old self).link(place) is :stored(id, uses)
+    and if uses + 1 < @threshold {
+      @link(place) is :stored(same, more) and same == id and more == uses + 1
+    } else {
+      @link(place) is :rewritten(at, _) and if target % 8 == 0 { at == target }
+    }
+
   :stored(id, uses) = @link(place) else panic("only a stored link is counted")
   if uses + 1 < @threshold {
     @put_link(place, :stored(id, uses + 1))

@@ -229,6 +229,9 @@ fn Workspace.follow_stored(edit self, source: u32, place: Offset, id: RecordId) 
 }
 
 fn Workspace.frame_for(edit self, segment: u32) -> Size {
+  claim @buffer.keeps_pins_of(old @buffer)
+  claim if succeeds { @buffer.frame_of(segment) == result }
+
   frame = @buffer.frame_of(segment) else return @load(segment)
   @buffer.mark_used(frame)
   frame
