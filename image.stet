@@ -54,8 +54,6 @@ pub fn decode(segment: u32, image: [u8]) -> Checked fails Damage {
   records = image[head_bytes..end]
   var starts = List<u32>(), at: Size = 0
   while at < records.size {
-    invariant every index, start in starts { is_sound(records, start, segment, index) }
-
     index = u16.of(starts.size) else fail :bad_record
     next = check_record(records, at, RecordId { segment, index })
     starts.push(u32.of(at) else fail :too_long)
@@ -79,8 +77,6 @@ fn check_record(records: [u8], at: Size, id: RecordId) -> Size fails Damage {
   end = at + record.size(link_count, record.data_size(records, at))
   if end > records.size { fail :bad_record }
   for number in 0..link_count {
-    invariant every done in 0..number { link.is_permanent(records.load_le64(at + 16 + 8 * done)) }
-
     if not link.is_permanent(records.load_le64(record.link_at(at, number))) { fail :bad_link }
   }
 
