@@ -95,3 +95,8 @@ test "a segment that's damaged or too large isn't loaded" {
   expect space.find(id(1, 0)) fails Problem.damaged(1, :bad_checksum)
   expect not space.is_loaded(0) and not space.is_loaded(1)
 }
+
+test "a problem says which record or segment it's about" {
+  expect "{Problem.no_such_link(id(3, 1), 2)}" == "record 3:1 has no link 2"
+  expect "{Problem.damaged(3, :bad_checksum)}" == "segment 3 is damaged: its checksum is wrong"
+}
