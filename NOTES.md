@@ -11,3 +11,13 @@
 4. A pinned segment is never released.
 5. Releasing a segment never loses a change, even if the store fails.
 6. A damaged segment is refused, and never crashes the program or gets into the buffer.
+
+## Other rules
+- Each link has its own counter. It starts again from 0 when the link is set, when it's restored, and when its own segment is released. Counters are never saved.
+- A `follow` that fails isn't counted, and nor is one whose load pushes out the link's own segment.
+- Counting or rewriting a link doesn't make its segment need saving. A call of `edit_data` does, even if it changes nothing.
+- A link may name a record that doesn't exist yet. Following it fails until the record does.
+- Records are never removed or resized, and `create` refuses a segment that exists.
+- Releasing a segment that isn't loaded does nothing. Releasing a pinned one fails, and so does unpinning one that has no pin.
+- A segment that's missing, damaged or too large for a frame pushes no other segment out.
+- Only one workspace may use a store at a time. The package doesn't check this.
