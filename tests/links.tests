@@ -1,4 +1,4 @@
-import swizzle { Problem }
+import swizzle { MemoryStore, Options, Problem, Workspace }
 import ./helpers { id, sample }
 
 test "following a link loads its target, even in place of its source" {
@@ -38,4 +38,24 @@ test "a link may be set before its target exists" {
   expect space.follow(source, 0) fails Problem.no_such_record(_)
   _ = space.add(9, 0, "")
   expect space.follow(source, 0)?.id == id(9, 0)
+}
+
+test "a record may have more links than fit in 16 bits" {
+  count = each(u32(65_534), 65_535, 65_536, 70_000)
+  var space = Workspace.new(MemoryStore {}, Options { frames: 1, frame_bytes: 1 << 21 })
+  space.create(0)
+  first = space.add(0, count, "first")
+  last = space.add(0, count + 1, "last")
+  space.set_link(first, count - 1, last.id)
+  space.set_link(last, count, first.id)
+  space.release(0)
+
+  for _ in 0..3 {
+    expect space.follow(first, count - 1)?.id == last.id
+    expect space.follow(last, count)?.id == first.id
+  }
+
+  expect space.link_count(first) == count and space.link_count(last) == count + 1
+  expect space.follow(first, count) fails Problem.no_such_link(_, _)
+  expect space.follow(last, count + 1) fails Problem.no_such_link(_, _)
 }

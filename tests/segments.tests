@@ -100,3 +100,14 @@ test "a problem says which record or segment it's about" {
   expect "{Problem.no_such_link(id(3, 1), 2)}" == "record 3:1 has no link 2"
   expect "{Problem.damaged(3, :bad_checksum)}" == "segment 3 is damaged: its checksum is wrong"
 }
+
+test "a Record that was never saved isn't found in a later workspace" {
+  var space = sample(1)
+  lost = space.add(1, 0, "lost")
+
+  // Another segment's third record has been in the same place.
+  var later = Workspace.new(space.store, Options { frames: 1, frame_bytes: 256 })
+  _ = later.add(0, 0, "kept")
+  _ = later.find(id(1, 0))
+  expect later.data(lost) fails Problem.no_such_record(_)
+}
