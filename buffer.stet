@@ -1,5 +1,9 @@
 // The working buffer: one block of memory, divided into equal frames that each hold one segment.
 // Nothing here reads or writes a store.
+//
+// A frame's links are packed from its start, in order, and its records from its end.
+//
+//   links of record 0 | links of record 1 | … free … | record 1 | record 0
 
 import ./image
 import ./link { Link, Offset, RecordId, Threshold }
@@ -18,9 +22,12 @@ pub type Frame {
 
   // Whether the segment has been used since the clock's hand last passed it.
   is_recent: Bool = false,
-  used_bytes: Size = 0,
 
-  // Where each record starts, counted from the start of the frame.
+  // The part of the buffer that's free, between the frame's links and its records.
+  links_end: Size = 0,
+  records_start: Size = 0,
+
+  // Where each record starts, divided by 8.
   starts: List<u32> = [],
 
   // The rewritten links that lead into this frame, from anywhere in the buffer.
@@ -39,15 +46,15 @@ pub unique type Buffer {
   hand: Size = 0,
 }
   // The directory and the frames agree on where each segment is.
-  claim every segment, frame in @frame_by_segment {
+  tested claim every segment, frame in @frame_by_segment {
     frame < @frames.size and @frames[frame].segment == segment
   }
-  claim every index, frame in @frames {
+  tested claim every index, frame in @frames {
     if frame.segment is some(segment) { @frame_by_segment.get(segment) == index }
   }
   // A frame that's listed as vacant is, and is listed once.
-  claim every frame in @vacant { frame < @frames.size and @frames[frame].segment is none }
-  claim every j in 0..@vacant.size {
+  tested claim every frame in @vacant { frame < @frames.size and @frames[frame].segment is none }
+  tested claim every j in 0..@vacant.size {
     every i in 0..j { @vacant[i] != @vacant[j] }
   }
 
@@ -73,16 +80,21 @@ pub fn Buffer.frame_of(self, segment: u32) -> Size? { try @frame_by_segment.get(
 pub fn Buffer.is_full(self) -> Bool { @vacant.is_empty() }
 
 // Gives a vacant frame to a segment that isn't loaded, and returns that frame.
-pub fn Buffer.load(edit self, segment: u32, take checked: image.Checked) -> Size {
+pub fn Buffer.load(edit self, segment: u32, checked: image.Checked) -> Size {
   require checked.records.size <= @frame_bytes()
   proved require @frame_of(segment) is none
 
-  frame = @vacant.pop() else panic("the caller has made room")
-  start = @start_of(frame)
-  used_bytes = checked.records.size
-  @bytes[start..start + used_bytes].copy_from(checked.records)
-  @frames[frame] = Frame { segment, is_recent: true, used_bytes, starts: checked.starts }
-  @frame_by_segment[segment] = frame
+  frame = @occupy(segment)
+  for start in checked.starts {
+    saved = checked.records[start..]
+    link_count = saved.load_le32(8)
+    links = saved[record.header_bytes..][..record.link_bytes * Int(link_count)]
+    data = saved[record.header_bytes + links.size..][..saved.load_le32(12)]
+    place = @frames[frame].links_end
+    _ = @append(frame, link_count, data) else panic("the segment fits")
+    @bytes[place..place + links.size].copy_from(links)
+  }
+
   frame
 }
 
@@ -90,16 +102,31 @@ pub fn Buffer.load(edit self, segment: u32, take checked: image.Checked) -> Size
 pub fn Buffer.create(edit self, segment: u32) {
   proved require @frame_of(segment) is none
 
+  frame = @occupy(segment)
+  @frames[frame].is_changed = true
+}
+
+fn Buffer.occupy(edit self, segment: u32) -> Size {
+  proved require @frame_of(segment) is none
+
   frame = @vacant.pop() else panic("the caller has made room")
-  @frames[frame] = Frame { segment, is_changed: true, is_recent: true }
+  start = @start_of(frame)
+  @frames[frame] = Frame {
+    segment,
+    is_recent: true,
+    links_end: start,
+    records_start: start + @frame_bytes(),
+  }
+
   @frame_by_segment[segment] = frame
+  frame
 }
 
 // Empties a frame that isn't pinned, and restores the identifier in each link that leads into it.
 // Its changes have to be saved first.
 pub fn Buffer.release(edit self, frame: Size) {
   proved require frame < @frames.size and not @frames[frame].is_changed and @frames[frame].pins == 0
-  claim @keeps_pins_of(old self)
+  tested claim @keeps_pins_of(old self)
 
   for position in 0..@frames[frame].incoming.size() {
     place = @frames[frame].incoming.place(position)
@@ -107,10 +134,7 @@ pub fn Buffer.release(edit self, frame: Size) {
   }
 
   // Other frames have to forget this one's links, or they'd later write over what takes its place.
-  for index in 0..@frames[frame].starts.size {
-    at = @start_of(frame) + @frames[frame].starts[index]
-    for number in 0..record.link_count(@bytes, at) { @untrack(record.link_at(at, number)) }
-  }
+  for place in @start_of(frame)..@frames[frame].links_end by record.link_bytes { @untrack(place) }
 
   @frame_by_segment.swap_remove(@segment_in(frame))
   @frames[frame] = Frame {}
@@ -140,8 +164,8 @@ pub inline fn Buffer.mark_used(edit self, frame: Size) { @frames[frame].is_recen
 // Chooses a frame of a full buffer to release, by the clock algorithm, or returns none if they're
 // all pinned. The hand's first turn may only clear the marks of recent use, so it can take two.
 pub fn Buffer.victim(edit self) -> Size? {
-  claim if result is some(frame) { frame < @frames.size and @frames[frame].pins == 0 }
-  claim @keeps_pins_of(old self)
+  tested claim if result is some(frame) { frame < @frames.size and @frames[frame].pins == 0 }
+  tested claim @keeps_pins_of(old self)
 
   for _ in 0..2 * @frames.size {
     frame = @hand
@@ -161,13 +185,19 @@ pub fn Buffer.segment_in(self, frame: Size) -> u32 {
 // A frame's segment, as it should be saved. The links are restored in a copy, so those in the
 // buffer stay fast.
 pub fn Buffer.image_of(self, frame: Size) -> List<u8> {
-  start = @start_of(frame)
-  var records = copy @bytes[start..start + @frames[frame].used_bytes]
-  for at in @frames[frame].starts {
-    for number in 0..record.link_count(records, at) {
-      place = record.link_at(at, number)
-      records.store_le64(place, link.permanent(@target(start + place)))
+  var records = List<u8>()
+  for start in @frames[frame].starts {
+    at = 8 * Int(start)
+    link_count = @link_count(at)
+    records.put_le64(link.permanent(record.id(@bytes, at)))
+    records.put_le32(link_count)
+    records.put_le32(record.data_size(@bytes, at))
+    for number in 0..link_count {
+      records.put_le64(link.permanent(@target(record.link_at(@bytes, at, number))))
     }
+
+    records.extend(@data(at))
+    records.grow_to(records.size.round_up(8), 0)
   }
 
   image.encode(@segment_in(frame), records)
@@ -177,24 +207,34 @@ pub fn Buffer.mark_saved(edit self, frame: Size) { @frames[frame].is_changed = f
 
 // Adds a record to a frame's segment and returns its offset, or none if it doesn't fit.
 pub fn Buffer.add(edit self, frame: Size, link_count: u32, data: [u8]) -> Offset? {
-  claim @keeps_pins_of(old self)
+  tested claim @keeps_pins_of(old self)
 
-  used_bytes = @frames[frame].used_bytes
-  size = record.size(link_count, try u32.of(data.size))
-  index = try u16.of(@frames[frame].starts.size)
-  if size > @frame_bytes() - used_bytes { return none }
-
-  at = @start_of(frame) + used_bytes
-  id = RecordId { segment: @segment_in(frame), index }
-  record.write(edit @bytes[at..at + size], id, link_count, data)
-  @frames[frame].starts.push(u32(used_bytes))
-  @frames[frame].used_bytes += size
+  links = @frames[frame].links_end
+  at = try @append(frame, link_count, data)
+  @bytes[links..@frames[frame].links_end].fill(0)
   @frames[frame].is_changed = true
   at
 }
 
-pub fn Buffer.offset_of(self, frame: Size, index: u16) -> Offset? {
-  @start_of(frame) + try @frames[frame].starts.get(index)
+// The same, but it leaves the caller to fill in the links.
+inline fn Buffer.append(edit self, frame: Size, link_count: u32, data: [u8]) -> Offset? {
+  links = @frames[frame].links_end
+  end = @frames[frame].records_start
+  data_size = try u32.of(data.size)
+  index = try u16.of(@frames[frame].starts.size)
+  if record.size(link_count, data_size) > end - links { return none }
+
+  at = end - record.size(0, data_size)
+  id = RecordId { segment: @segment_in(frame), index }
+  record.write(edit @bytes[at..end], id, link_count, links, data)
+  @frames[frame].starts.push(u32(at / 8))
+  @frames[frame].links_end += record.link_bytes * Int(link_count)
+  @frames[frame].records_start = at
+  at
+}
+
+pub fn Buffer.offset_of(self, frame: Size, index: Int) -> Offset? {
+  8 * Int(try @frames[frame].starts.get(index))
 }
 
 // Whether a record that was once at an offset is there now. The identifier alone can't tell, since
@@ -204,19 +244,32 @@ pub inline fn Buffer.holds(self, at: Offset, id: RecordId) -> Bool {
 }
 
 pub inline fn Buffer.data(self, at: Offset) -> [u8] {
-  start = record.link_at(at, record.link_count(@bytes, at))
+  start = at + record.header_bytes
   @bytes[start..start + record.data_size(@bytes, at)]
 }
 
 pub fn Buffer.edit_data(edit self, at: Offset) -> edit [u8] {
   @frames[@frame_at(at)].is_changed = true
-  start = record.link_at(at, record.link_count(@bytes, at))
+  start = at + record.header_bytes
   @bytes[start..start + record.data_size(@bytes, at)]
+}
+
+pub inline fn Buffer.link_count(self, at: Offset) -> u32 {
+  count = record.short_count(@bytes, at)
+  if count < record.many_links { count } else { @long_link_count(at) }
+}
+
+// A record's links end where the next record's begin.
+fn Buffer.long_link_count(self, at: Offset) -> u32 {
+  frame = @frame_at(at)
+  next = @offset_of(frame, Int(record.id(@bytes, at).index) + 1)
+  end = next.map(start => record.link_at(@bytes, start, 0)) else @frames[frame].links_end
+  u32((end - record.link_at(@bytes, at, 0)) / record.link_bytes)
 }
 
 // The place of a record's link, if it has one of that number.
 pub inline fn Buffer.link_place(self, at: Offset, number: Int) -> Offset? {
-  if 0 <= number < record.link_count(@bytes, at) { record.link_at(at, u32(number)) } else { none }
+  if 0 <= number < @link_count(at) { record.link_at(@bytes, at, u32(number)) } else { none }
 }
 
 pub inline fn Buffer.link(self, place: Offset) -> Link { link.unpack(@bytes.load_le64(place)) }
@@ -239,7 +292,7 @@ pub fn Buffer.set_link(edit self, place: Offset, target: RecordId?) {
 // Counts a use of a stored link, whose target is at `target`, and rewrites the link if that brings
 // it to the threshold.
 pub fn Buffer.count_use(edit self, place: Offset, target: Offset) {
-  claim (old self).link(place) is :stored(id, uses)
+  tested claim (old self).link(place) is :stored(id, uses)
     and if uses + 1 < @threshold {
       @link(place) is :stored(same, more) and same == id and more == uses + 1
     } else {

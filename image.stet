@@ -2,7 +2,9 @@
 //
 //   "SWZ1" | segment: 4 | records | CRC-32 of all that's before it: 4
 //
-// The records are laid out as in the working buffer, so one copy loads them all.
+// Each record has its links inside it, and zeros pad it to a multiple of 8 bytes.
+//
+//   identifier: 8 | number of links: 4 | size of the data: 4 | links: 8 each | data | padding
 
 must not panic
 
@@ -69,15 +71,16 @@ fn check_record(records: [u8], at: Size, id: RecordId) -> Size fails Damage {
     at < result <= records.size and is_sound(records, at, id.segment, id.index)
   }
 
-  if at > records.size - record.header_bytes or not record.has_id(records, at, id) {
+  if at > records.size - record.header_bytes or records.le64(at) != link.permanent(id) {
     fail :bad_record
   }
 
-  link_count = record.link_count(records, at)
-  end = at + record.size(link_count, record.data_size(records, at))
+  link_count = records.load_le32(at + 8)
+  end = at + record.size(link_count, records.load_le32(at + 12))
   if end > records.size { fail :bad_record }
   for number in 0..link_count {
-    if not link.is_permanent(records.load_le64(record.link_at(at, number))) { fail :bad_link }
+    place = at + record.header_bytes + record.link_bytes * Int(number)
+    if not link.is_permanent(records.load_le64(place)) { fail :bad_link }
   }
 
   end

@@ -2,10 +2,11 @@ import codec
 
 // Two records of segment 7. The first links to 9:2, and the second has three bytes of data.
 fn sample_records() -> List<u8> {
-  var records = List.filled(48, u8(0xff))
-  record.write(edit records[..24], RecordId { segment: 7, index: 0 }, 1, "")
-  record.write(edit records[24..], RecordId { segment: 7, index: 1 }, 0, "abc")
-  records.store_le64(16, link.permanent(RecordId { segment: 9, index: 2 }))
+  var records = List<u8>()
+  for word in [u64(0x7_0000_0001), 1, 0x9_0002_0001, 0x7_0001_0001, 3 << 32, 0x63_6261] {
+    records.put_le64(word)
+  }
+
   records
 }
 

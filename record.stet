@@ -1,53 +1,64 @@
-// A record's layout, which is the same in the working buffer and in a saved segment.
+// A record's layout in the working buffer.
 //
-//   identifier: 8 | number of links: 4 | size of the data: 4 | links: 8 each | data | padding
+//   segment: 4 | index: 2 | short count: 2 | size of the data: 4 | first link: 4 | data | padding
 //
-// Numbers are little-endian, and zeros pad a record to a multiple of 8 bytes. In each function,
-// `at` is where the record starts.
+// Its links are kept apart, so that reading the header and the data touches as few cache lines as
+// it can. The header has the first link's place, divided by 8. Numbers are little-endian, and zeros
+// pad a record to a multiple of 8 bytes. In each function, `at` is where the record starts.
 
-import ./link { RecordId }
+import ./link { Offset, RecordId }
 
 pub const header_bytes = 16
 pub const link_bytes = 8
 
-pub fn size(link_count: u32, data_size: u32) -> Int {
+// The short count is the number of links, unless there are this many or more.
+pub const many_links = 0xffff
+
+// How much of a frame a record takes, with its links.
+pub inline fn size(link_count: u32, data_size: u32) -> Int {
   header_bytes + link_bytes * Int(link_count) + Int(data_size).round_up(8)
 }
 
-// Writes a record whose links are all empty. It fills `place`, so nothing that was there before,
-// such as an old offset, can be saved in the padding.
-pub fn write(edit place: [u8], id: RecordId, link_count: u32, data: [u8]) {
-  require place.size == size(link_count, u32(data.size))
+// Fills `place`, so nothing that was there before, such as an old offset, is left in the padding.
+pub inline fn write(edit place: [u8], id: RecordId, link_count: u32, links: Offset, data: [u8]) {
+  require place.size == size(0, u32(data.size))
 
-  place.fill(0)
-  place.store_le64(0, link.permanent(id))
-  place.store_le32(8, link_count)
-  place.store_le32(12, u32(data.size))
-  start = link_at(0, link_count)
-  place[start..start + data.size].copy_from(data)
+  place.store_le64(place.size - 8, 0)
+  place.store_le32(0, id.segment)
+  place.store_le16(4, id.index)
+  place.store_le16(6, u16(min(link_count, many_links)))
+  place.store_le32(8, u32(data.size))
+  place.store_le32(12, u32(links / link_bytes))
+  place[header_bytes..header_bytes + data.size].copy_from(data)
 }
 
 pub inline fn has_id(bytes: [u8], at: Size, id: RecordId) -> Bool {
-  bytes.le64(at) == link.permanent(id)
+  at + header_bytes <= bytes.size
+    and bytes.load_le32(at) == id.segment
+    and bytes.load_le16(at + 4) == id.index
 }
 
 pub inline fn id(bytes: [u8], at: Size) -> RecordId {
-  require at + 8 <= bytes.size
-
-  link.id_in(bytes.load_le64(at))
-}
-
-pub inline fn link_count(bytes: [u8], at: Size) -> u32 {
   require at + header_bytes <= bytes.size
 
-  bytes.load_le32(at + 8)
+  RecordId { segment: bytes.load_le32(at), index: bytes.load_le16(at + 4) }
+}
+
+pub inline fn short_count(bytes: [u8], at: Size) -> u16 {
+  require at + header_bytes <= bytes.size
+
+  bytes.load_le16(at + 6)
 }
 
 pub inline fn data_size(bytes: [u8], at: Size) -> u32 {
   require at + header_bytes <= bytes.size
 
-  bytes.load_le32(at + 12)
+  bytes.load_le32(at + 8)
 }
 
-// Where a record's link is. The data starts where one more link would.
-pub inline fn link_at(at: Size, number: u32) -> Int { at + header_bytes + link_bytes * Int(number) }
+// Where a record's link is.
+pub inline fn link_at(bytes: [u8], at: Size, number: u32) -> Int {
+  require at + header_bytes <= bytes.size
+
+  link_bytes * (Int(bytes.load_le32(at + 12)) + Int(number))
+}

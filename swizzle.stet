@@ -128,7 +128,7 @@ pub inline fn Workspace.follow(edit self, record: Record, number: Int) -> Record
 // How many links a record has, counting the empty ones. They're numbered from 0.
 pub inline fn Workspace.link_count(edit self, record: Record) -> Int fails Problem | S.Failure {
   at = @locate(record)
-  layout.link_count(@buffer.bytes, at)
+  @buffer.link_count(at)
 }
 
 // The identifier that a link leads to. This doesn't load the target, or count as a use.
@@ -164,7 +164,7 @@ pub fn Workspace.is_pinned(self, segment: u32) -> Bool {
 
 // Loads a segment if need be, and keeps it loaded until each pin has had its `unpin`.
 pub fn Workspace.pin(edit self, segment: u32) fails Problem | S.Failure {
-  claim if succeeds {
+  tested claim if succeeds {
     @is_pinned(segment) and @buffer.pins_of(segment) == (old @buffer).pins_of(segment) + 1
   }
 
@@ -173,8 +173,8 @@ pub fn Workspace.pin(edit self, segment: u32) fails Problem | S.Failure {
 }
 
 pub fn Workspace.unpin(edit self, segment: u32) fails Problem {
-  claim fails == not (old self).is_pinned(segment)
-  claim every other: u32 {
+  tested claim fails == not (old self).is_pinned(segment)
+  tested claim every other: u32 {
     @buffer.frame_of(other) == (old @buffer).frame_of(other)
       and @buffer.pins_of(other)
         == (old @buffer).pins_of(other) - Int(succeeds and other == segment)
@@ -194,7 +194,7 @@ pub fn Workspace.save_all(edit self) fails S.Failure {
 // Takes a segment out of the buffer, if it's there, after saving any changes. If the save fails,
 // the segment stays.
 pub fn Workspace.release(edit self, segment: u32) fails Problem | S.Failure {
-  claim succeeds == not @is_loaded(segment)
+  tested claim succeeds == not @is_loaded(segment)
 
   if @is_pinned(segment) { fail Problem.pinned(segment) }
   frame = @buffer.frame_of(segment) else return
@@ -229,8 +229,8 @@ fn Workspace.follow_stored(edit self, source: u32, place: Offset, id: RecordId) 
 }
 
 fn Workspace.frame_for(edit self, segment: u32) -> Size {
-  claim @buffer.keeps_pins_of(old @buffer)
-  claim if succeeds { @buffer.frame_of(segment) == result }
+  tested claim @buffer.keeps_pins_of(old @buffer)
+  tested claim if succeeds { @buffer.frame_of(segment) == result }
 
   frame = @buffer.frame_of(segment) else return @load(segment)
   @buffer.mark_used(frame)
@@ -240,8 +240,8 @@ fn Workspace.frame_for(edit self, segment: u32) -> Size {
 // Room is made last, so that a segment that can't be loaded doesn't push another one out.
 fn Workspace.load(edit self, segment: u32) -> Size {
   proved require not @is_loaded(segment)
-  claim @buffer.keeps_pins_of(old @buffer)
-  claim if succeeds { @buffer.frame_of(segment) == result }
+  tested claim @buffer.keeps_pins_of(old @buffer)
+  tested claim if succeeds { @buffer.frame_of(segment) == result }
 
   bytes = @store.read(segment) else fail Problem.no_such_segment(segment)
   checked = image.decode(segment, bytes) catch damage { fail Problem.damaged(segment, damage) }
@@ -251,8 +251,8 @@ fn Workspace.load(edit self, segment: u32) -> Size {
 }
 
 fn Workspace.make_room(edit self) {
-  claim @buffer.keeps_pins_of(old @buffer)
-  claim every segment: u32 {
+  tested claim @buffer.keeps_pins_of(old @buffer)
+  tested claim every segment: u32 {
     if @is_loaded(segment) { (old self).is_loaded(segment) }
   }
 
