@@ -5,13 +5,18 @@
 //
 //   links of record 0 | links of record 1 | … free … | record 1 | record 0
 
+import hint
 import ./image
 import ./link { Link, Offset, RecordId, Threshold }
 import ./record
+import ./starts { Starts }
 import ./tracker { Tracker }
 
 // A power of two, so that a shift finds the frame that an offset is in.
 pub type FrameBytes = Int where record.header_bytes <= it <= 1 << 32 and it.is_power_of_two()
+
+// No segment has this number.
+const not_recent = -1
 
 pub type Frame {
   pub readonly segment: u32? = none,
@@ -20,15 +25,10 @@ pub type Frame {
   pub readonly is_changed: Bool = false,
   pub readonly pins: Size = 0,
 
-  // Whether the segment has been used since the clock's hand last passed it.
-  is_recent: Bool = false,
-
   // The part of the buffer that's free, between the frame's links and its records.
   links_end: Size = 0,
   records_start: Size = 0,
-
-  // Where each record starts, divided by 8.
-  starts: List<u32> = [],
+  starts: Starts = Starts.new(),
 
   // The rewritten links that lead into this frame, from anywhere in the buffer.
   incoming: Tracker = Tracker.new(),
@@ -42,6 +42,14 @@ pub unique type Buffer {
   frame_by_segment: Map<u32, Size>,
   vacant: List<Size>,
 
+  // Each frame's segment, if that's been used since the clock's hand last passed it, or else
+  // `not_recent`. So one comparison shows that a segment is in a frame and needs no marking.
+  recent: List<Int>,
+
+  // The frame where a segment with each hash was last found. It's quicker than `frame_by_segment`,
+  // but may be wrong, so it's checked against `recent`.
+  guesses: List<u32>,
+
   // The next frame that `victim` will look at.
   hand: Size = 0,
 }
@@ -51,6 +59,10 @@ pub unique type Buffer {
   }
   tested claim every index, frame in @frames {
     if frame.segment is some(segment) { @frame_by_segment.get(segment) == index }
+  }
+  tested claim @recent.size == @frames.size
+  tested claim every frame, segment in @recent {
+    segment == not_recent or (@frames[frame].segment is some(loaded) and loaded == segment)
   }
   // A frame that's listed as vacant is, and is listed once.
   tested claim every frame in @vacant { frame < @frames.size and @frames[frame].segment is none }
@@ -66,6 +78,8 @@ pub fn Buffer.new(frame_count: Size, frame_bytes: FrameBytes, threshold: Thresho
     frame_shift: u64(frame_bytes).trailing_zeros(),
     frame_by_segment: Map(),
     vacant: List.filled_by(frame_count, i => frame_count - 1 - i),
+    recent: List.filled(frame_count, not_recent),
+    guesses: List.filled(4 * frame_count, u32(0)),
   }
 }
 
@@ -76,6 +90,17 @@ fn Buffer.start_of(self, frame: Size) -> Offset { frame << @frame_shift }
 pub inline fn Buffer.frame_at(self, at: Offset) -> Size { at >> @frame_shift }
 
 pub fn Buffer.frame_of(self, segment: u32) -> Size? { try @frame_by_segment.get(segment) }
+
+// Returns a segment's frame if it's been used lately, though it may miss one that has.
+pub inline fn Buffer.recent_frame_of(self, segment: u32) -> Size? {
+  frame = @guesses[@guess_for(segment)]
+  if @recent.get(frame) == Int(segment) { frame } else { none }
+}
+
+// Fibonacci hashing, which spreads a run of numbers evenly.
+inline fn Buffer.guess_for(self, segment: u32) -> Int {
+  Int.wrap((u64(segment) *% 0x9e37_79b9_7f4a_7c15).mul_high(u64(@guesses.size)))
+}
 
 pub fn Buffer.is_full(self) -> Bool { @vacant.is_empty() }
 
@@ -111,14 +136,9 @@ fn Buffer.occupy(edit self, segment: u32) -> Size {
 
   frame = @vacant.pop() else panic("the caller has made room")
   start = @start_of(frame)
-  @frames[frame] = Frame {
-    segment,
-    is_recent: true,
-    links_end: start,
-    records_start: start + @frame_bytes(),
-  }
-
+  @frames[frame] = Frame { segment, links_end: start, records_start: start + @frame_bytes() }
   @frame_by_segment[segment] = frame
+  @mark_used(frame, segment)
   frame
 }
 
@@ -138,6 +158,7 @@ pub fn Buffer.release(edit self, frame: Size) {
 
   @frame_by_segment.swap_remove(@segment_in(frame))
   @frames[frame] = Frame {}
+  @recent[frame] = not_recent
   @vacant.push(frame)
 }
 
@@ -159,7 +180,12 @@ pub fn Buffer.pin(edit self, frame: Size) { @frames[frame].pins += 1 }
 
 pub fn Buffer.unpin(edit self, frame: Size) { @frames[frame].pins -= 1 }
 
-pub inline fn Buffer.mark_used(edit self, frame: Size) { @frames[frame].is_recent = true }
+pub fn Buffer.mark_used(edit self, frame: Size, segment: u32) {
+  proved require @frame_of(segment) == frame
+
+  @recent[frame] = segment
+  @guesses[@guess_for(segment)] = u32(frame)
+}
 
 // Chooses a frame of a full buffer to release, by the clock algorithm, or returns none if they're
 // all pinned. The hand's first turn may only clear the marks of recent use, so it can take two.
@@ -171,8 +197,8 @@ pub fn Buffer.victim(edit self) -> Size? {
     frame = @hand
     @hand = (frame + 1) % @frames.size
     if @frames[frame].pins > 0 { continue }
-    if not @frames[frame].is_recent { return frame }
-    @frames[frame].is_recent = false
+    if @recent[frame] == not_recent { return frame }
+    @recent[frame] = not_recent
   }
 
   none
@@ -186,8 +212,8 @@ pub fn Buffer.segment_in(self, frame: Size) -> u32 {
 // buffer stay fast.
 pub fn Buffer.image_of(self, frame: Size) -> List<u8> {
   var records = List<u8>()
-  for start in @frames[frame].starts {
-    at = 8 * Int(start)
+  for index in 0..@frames[frame].starts.size() {
+    at = @offset_of(frame, u16(index)) else panic("the frame has that many records")
     link_count = @link_count(at)
     records.put_le64(link.permanent(record.id(@bytes, at)))
     records.put_le32(link_count)
@@ -221,26 +247,28 @@ inline fn Buffer.append(edit self, frame: Size, link_count: u32, data: [u8]) -> 
   links = @frames[frame].links_end
   end = @frames[frame].records_start
   data_size = try u32.of(data.size)
-  index = try u16.of(@frames[frame].starts.size)
+  index = try u16.of(@frames[frame].starts.size())
   if record.size(link_count, data_size) > end - links { return none }
 
   at = end - record.size(0, data_size)
   id = RecordId { segment: @segment_in(frame), index }
   record.write(edit @bytes[at..end], id, link_count, links, data)
-  @frames[frame].starts.push(u32(at / 8))
+  @frames[frame].starts.push(at)
   @frames[frame].links_end += record.link_bytes * Int(link_count)
   @frames[frame].records_start = at
   at
 }
 
-pub fn Buffer.offset_of(self, frame: Size, index: Int) -> Offset? {
-  8 * Int(try @frames[frame].starts.get(index))
+pub inline fn Buffer.offset_of(self, frame: Size, index: u16) -> Offset? {
+  @frames[frame].starts.get(index)
 }
 
-// Whether a record that was once at an offset is there now. The identifier alone can't tell, since
-// another segment's data might spell it. A segment's records never move within it.
+// Whether a record that was once at an offset is there now, in a frame that's marked as used. The
+// identifier alone can't tell, since another segment's data might spell it. A segment's records
+// never move within it.
 pub inline fn Buffer.holds(self, at: Offset, id: RecordId) -> Bool {
-  @frames.get(@frame_at(at))?.segment == id.segment and record.has_id(@bytes, at, id)
+  frame = @frame_at(at)
+  frame < @recent.size and @recent[frame] == id.segment and record.has_id(@bytes, at, id)
 }
 
 pub inline fn Buffer.data(self, at: Offset) -> [u8] {
@@ -262,8 +290,13 @@ pub inline fn Buffer.link_count(self, at: Offset) -> u32 {
 // A record's links end where the next record's begin.
 fn Buffer.long_link_count(self, at: Offset) -> u32 {
   frame = @frame_at(at)
-  next = @offset_of(frame, Int(record.id(@bytes, at).index) + 1)
-  end = next.map(start => record.link_at(@bytes, start, 0)) else @frames[frame].links_end
+  end = if u16.of(Int(record.id(@bytes, at).index) + 1) is some(index)
+      and @offset_of(frame, index) is some(next) {
+    record.link_at(@bytes, next, 0)
+  } else {
+    @frames[frame].links_end
+  }
+
   u32((end - record.link_at(@bytes, at, 0)) / record.link_bytes)
 }
 
@@ -291,7 +324,7 @@ pub fn Buffer.set_link(edit self, place: Offset, target: RecordId?) {
 
 // Counts a use of a stored link, whose target is at `target`, and rewrites the link if that brings
 // it to the threshold.
-pub fn Buffer.count_use(edit self, place: Offset, target: Offset) {
+pub inline fn Buffer.count_use(edit self, place: Offset, target: Offset) {
   tested claim (old self).link(place) is :stored(id, uses)
     and if uses + 1 < @threshold {
       @link(place) is :stored(same, more) and same == id and more == uses + 1
@@ -299,13 +332,18 @@ pub fn Buffer.count_use(edit self, place: Offset, target: Offset) {
       @link(place) is :rewritten(at, _) and if target % 8 == 0 { at == target }
     }
 
-  :stored(id, uses) = @link(place) else panic("only a stored link is counted")
+  :stored(_, uses) = @link(place) else panic("only a stored link is counted")
   if uses + 1 < @threshold {
-    @put_link(place, :stored(id, uses + 1))
+    @bytes.store_le64(place, link.with_another_use(@bytes.load_le64(place)))
   } else {
-    position = @frames[@frame_at(target)].incoming.add(place)
-    @put_link(place, :rewritten(target, position))
+    @rewrite(place, target)
   }
+}
+
+fn Buffer.rewrite(edit self, place: Offset, target: Offset) {
+  hint.no_inline()
+  position = @frames[@frame_at(target)].incoming.add(place)
+  @put_link(place, :rewritten(target, position))
 }
 
 pub fn Buffer.rewritten_count(self) -> Int { @frames.sum(frame => frame.incoming.size()) }

@@ -53,6 +53,9 @@ pub inline fn id_in(word: u64) -> RecordId {
   RecordId { segment: u32(word >> 32), index: u16.wrap(word >> 16) }
 }
 
+// Adds one to the counter of a stored link, which mustn't be at its largest.
+pub inline fn with_another_use(word: u64) -> u64 { word +% (1 << 2) }
+
 // The only form that a link may have in a saved segment.
 pub inline fn permanent(target: RecordId?) -> u64 {
   claim is_permanent(result)

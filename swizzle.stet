@@ -4,6 +4,7 @@
 
 pub module
 
+import hint
 import ./buffer { Buffer }
 import ./image
 import ./link { Offset }
@@ -117,12 +118,23 @@ pub fn Workspace.edit_data(edit self, record: Record) -> edit [u8] fails Problem
 // Returns the record that a link leads to, loading it if need be, or none if the link is empty.
 pub inline fn Workspace.follow(edit self, record: Record, number: Int) -> Record?
     fails Problem | S.Failure {
-  place = @locate_link(record, number)
-  match @buffer.link(place) {
-    :rewritten(offset, _) => @record_at(offset)
-    :stored(id, _) => @follow_stored(record.id.segment, place, id)
-    :empty => none
+  // Most calls load nothing and mark nothing, and only that case is worth inlining.
+  if @buffer.holds(record.offset, record.id)
+      and 0 <= number < layout.short_count(@buffer.bytes, record.offset) {
+    place = layout.link_at(@buffer.bytes, record.offset, u32(number))
+    match @buffer.link(place) {
+      :empty => return none
+      :rewritten(offset, _) => return @record_at(offset)
+      :stored(id, _) => if @buffer.recent_frame_of(id.segment) is some(frame)
+          and @buffer.offset_of(frame, id.index) is some(offset) {
+        @buffer.count_use(place, offset)
+        return Record { id, offset }
+      }
+    }
   }
+
+  hint.cold_path()
+  @follow_any(record, number)
 }
 
 // How many links a record has, counting the empty ones. They're numbered from 0.
@@ -207,14 +219,24 @@ inline fn Workspace.record_at(self, offset: Offset) -> Record {
 
 // Where a record is now.
 inline fn Workspace.locate(edit self, record: Record) -> Offset {
-  if not @buffer.holds(record.offset, record.id) { return @find(record.id).offset }
-  @buffer.mark_used(@buffer.frame_at(record.offset))
-  record.offset
+  if @buffer.holds(record.offset, record.id) { return record.offset }
+  hint.cold_path()
+  @find(record.id).offset
 }
 
 inline fn Workspace.locate_link(edit self, record: Record, number: Int) -> Offset {
   at = @locate(record)
   @buffer.link_place(at, number) else fail Problem.no_such_link(record.id, number)
+}
+
+fn Workspace.follow_any(edit self, record: Record, number: Int) -> Record? {
+  hint.no_inline()
+  place = @locate_link(record, number)
+  match @buffer.link(place) {
+    :rewritten(offset, _) => @record_at(offset)
+    :stored(id, _) => @follow_stored(record.id.segment, place, id)
+    :empty => none
+  }
 }
 
 fn Workspace.follow_stored(edit self, source: u32, place: Offset, id: RecordId) -> Record {
@@ -232,8 +254,9 @@ fn Workspace.frame_for(edit self, segment: u32) -> Size {
   tested claim @buffer.keeps_pins_of(old @buffer)
   tested claim if succeeds { @buffer.frame_of(segment) == result }
 
+  if @buffer.recent_frame_of(segment) is some(frame) { return frame }
   frame = @buffer.frame_of(segment) else return @load(segment)
-  @buffer.mark_used(frame)
+  @buffer.mark_used(frame, segment)
   frame
 }
 
