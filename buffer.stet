@@ -15,6 +15,8 @@ import ./tracker { Tracker }
 // A power of two, so that a shift finds the frame that an offset is in.
 pub type FrameBytes = Int where record.header_bytes <= it <= 1 << 32 and it.is_power_of_two()
 
+type FrameShift = Int where 0 <= it <= 32
+
 // No segment has this number.
 const not_recent = -1
 
@@ -30,17 +32,18 @@ pub type Frame {
   records_start: Size = 0,
   starts: Starts = Starts.new(),
 
-  // The rewritten links that lead into this frame, from anywhere in the buffer.
-  incoming: Tracker = Tracker.new(),
+  // How many of the frame's own links are rewritten.
+  rewritten_count: Size = 0,
 }
 
 pub unique type Buffer {
   pub readonly bytes: List<u8>,
   pub readonly frames: List<Frame>,
   pub readonly threshold: Threshold,
-  frame_shift: Int where 0 <= it <= 32,
+  frame_shift: FrameShift,
   frame_by_segment: Map<u32, Size>,
   vacant: List<Size>,
+  tracker: Tracker,
 
   // Each frame's segment, if that's been used since the clock's hand last passed it, or else
   // `not_recent`. So one comparison shows that a segment is in a frame and needs no marking.
@@ -78,6 +81,7 @@ pub fn Buffer.new(frame_count: Size, frame_bytes: FrameBytes, threshold: Thresho
     frame_shift: u64(frame_bytes).trailing_zeros(),
     frame_by_segment: Map(),
     vacant: List.filled_by(frame_count, i => frame_count - 1 - i),
+    tracker: Tracker.new(frame_count),
     recent: List.filled(frame_count, not_recent),
     guesses: List.filled(4 * frame_count, u32(0)),
   }
@@ -99,7 +103,7 @@ pub inline fn Buffer.recent_frame_of(self, segment: u32) -> Size? {
 
 // Fibonacci hashing, which spreads a run of numbers evenly.
 inline fn Buffer.guess_for(self, segment: u32) -> Int {
-  Int.wrap((u64(segment) *% 0x9e37_79b9_7f4a_7c15).mul_high(u64(@guesses.size)))
+  Int((u64(segment) *% 0x9e37_79b9_7f4a_7c15).mul_high(u64(@guesses.size)))
 }
 
 pub fn Buffer.is_full(self) -> Bool { @vacant.is_empty() }
@@ -148,15 +152,19 @@ pub fn Buffer.release(edit self, frame: Size) {
   proved require frame < @frames.size and not @frames[frame].is_changed and @frames[frame].pins == 0
   tested claim @keeps_pins_of(old self)
 
-  for position in 0..@frames[frame].incoming.size() {
-    place = @frames[frame].incoming.place(position)
-    @bytes.store_le64(place, link.permanent(@target(place)))
-  }
+  segment = @segment_in(frame)
+  shift = @frame_shift
+  @tracker.release(
+    frame,
+    place => place >> shift,
+    place => {
+      index = index_into(@bytes, @frames, shift, place, frame) else return
+      @bytes.store_le64(place, link.permanent(RecordId { segment, index }))
+      @frames[place >> shift].rewritten_count -= 1
+    },
+  )
 
-  // Other frames have to forget this one's links, or they'd later write over what takes its place.
-  for place in @start_of(frame)..@frames[frame].links_end by record.link_bytes { @untrack(place) }
-
-  @frame_by_segment.swap_remove(@segment_in(frame))
+  @frame_by_segment.swap_remove(segment)
   @frames[frame] = Frame {}
   @recent[frame] = not_recent
   @vacant.push(frame)
@@ -312,14 +320,15 @@ pub fn Buffer.target(self, place: Offset) -> RecordId? {
   match @link(place) {
     :empty => none
     :stored(id, _) => id
-    :rewritten(at, _) => record.id(@bytes, at)
+    :rewritten(at, index) => RecordId { segment: @segment_in(@frame_at(at)), index }
   }
 }
 
 pub fn Buffer.set_link(edit self, place: Offset, target: RecordId?) {
-  @untrack(place)
+  frame = @frame_at(place)
+  if @link(place) is :rewritten(_, _) { @frames[frame].rewritten_count -= 1 }
   @bytes.store_le64(place, link.permanent(target))
-  @frames[@frame_at(place)].is_changed = true
+  @frames[frame].is_changed = true
 }
 
 // Counts a use of a stored link, whose target is at `target`, and rewrites the link if that brings
@@ -329,33 +338,49 @@ pub inline fn Buffer.count_use(edit self, place: Offset, target: Offset) {
     and if uses + 1 < @threshold {
       @link(place) is :stored(same, more) and same == id and more == uses + 1
     } else {
-      @link(place) is :rewritten(at, _) and if target % 8 == 0 { at == target }
+      @link(place) == :rewritten(target, id.index)
     }
 
-  :stored(_, uses) = @link(place) else panic("only a stored link is counted")
+  :stored(id, uses) = @link(place) else panic("only a stored link is counted")
   if uses + 1 < @threshold {
     @bytes.store_le64(place, link.with_another_use(@bytes.load_le64(place)))
   } else {
-    @rewrite(place, target)
+    @rewrite(place, target, id.index)
   }
 }
 
-fn Buffer.rewrite(edit self, place: Offset, target: Offset) {
+fn Buffer.rewrite(edit self, place: Offset, target: Offset, index: u16) {
   hint.no_inline()
-  position = @frames[@frame_at(target)].incoming.add(place)
-  @put_link(place, :rewritten(target, position))
+  @bytes.store_le64(place, link.pack(:rewritten(target, index)))
+  (source_frame, target_frame) = (@frame_at(place), @frame_at(target))
+  @frames[source_frame].rewritten_count += 1
+  if source_frame == target_frame { return }
+  @tracker.add(place, source_frame, target_frame)
+  if @tracker.needs_sweep() { @sweep() }
 }
 
-pub fn Buffer.rewritten_count(self) -> Int { @frames.sum(frame => frame.incoming.size()) }
-
-// If a link is rewritten, stops tracking it. The caller then overwrites or discards it.
-inline fn Buffer.untrack(edit self, place: Offset) {
-  :rewritten(target, position) = @link(place) else return
-  moved = @frames[@frame_at(target)].incoming.swap_remove(position) else return
-  :rewritten(moved_target, _) = @link(moved) else panic("a tracked link is rewritten")
-  @put_link(moved, :rewritten(moved_target, position))
+fn Buffer.sweep(edit self) {
+  hint.no_inline()
+  shift = @frame_shift
+  @tracker.sweep(
+    @rewritten_count(),
+    place => place >> shift,
+    (place, frame) => { index_into(@bytes, @frames, shift, place, frame) is not none },
+  )
 }
 
-inline fn Buffer.put_link(edit self, place: Offset, value: Link) {
-  @bytes.store_le64(place, link.pack(value))
+pub fn Buffer.rewritten_count(self) -> Int { @frames.sum(frame => frame.rewritten_count) }
+
+// If a place holds a rewritten link into a frame, returns its target's index. It may be any place,
+// so data that only looks like a link is ruled out first.
+inline fn index_into(
+  bytes: [u8],
+  frames: [Frame],
+  shift: FrameShift,
+  place: Offset,
+  frame: Size,
+) -> u16? {
+  if place >= frames[place >> shift].links_end { return none }
+  :rewritten(target, index) = link.unpack(bytes.load_le64(place)) else return none
+  if target >> shift == frame { index } else { none }
 }

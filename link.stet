@@ -2,10 +2,10 @@
 //
 //   empty      | 0                                                | 00
 //   stored     | segment: 32 | index: 16 | uses: 14               | 01
-//   rewritten  | position: 31            | offset / 8: 31         | 10
+//   rewritten  | offset: 34  | 0: 12     | index: 16              | 10
 //
-// The counter and the bookkeeping share the word with the target, so following a link reads nothing
-// else.
+// The counter shares the word with the target, so following a link reads nothing else. A rewritten
+// link keeps its target's index, so restoring it doesn't read the target.
 
 must not panic
 
@@ -23,28 +23,22 @@ RecordId is Shown {
 pub type Threshold = Int where 1 <= it <= max_threshold
 pub type Uses = Int where 0 <= it < max_threshold
 
-// A place in the working buffer, in bytes. Only a multiple of 8 can go in a link.
+// A place in the working buffer, in bytes.
 pub type Offset = Int where 0 <= it < max_buffer_bytes
 
-// Where a rewritten link is in the list that tracks it. The largest buffer has 2^31 words.
-pub type Position = Int where 0 <= it < 1 << 31
-
-pub type Link = empty | stored(RecordId, Uses) | rewritten(Offset, Position)
+pub type Link = empty | stored(RecordId, Uses) | rewritten(Offset, u16)
 
 pub inline fn pack(link: Link) -> u64 {
   match link {
     :empty => 0
     :stored(id, uses) => (u64(id.segment) << 32) | (u64(id.index) << 16) | (u64(uses) << 2) | 1
-    :rewritten(offset, position) => (u64(position) << 33) | ((u64(offset) >> 3) << 2) | 2
+    :rewritten(offset, index) => (u64(offset) << 30) | (u64(index) << 2) | 2
   }
 }
 
 pub inline fn unpack(word: u64) -> Link {
-  if (word & 2) != 0 {
-    return :rewritten(Int((word & 0x1_ffff_fffc) << 1), Int(word >> 33))
-  }
-
-  if (word & 1) == 0 { return :empty }
+  if word == 0 { return :empty }
+  if (word & 2) != 0 { return :rewritten(Int(word >> 30), u16.wrap(word >> 2)) }
   :stored(id_in(word), Int((word & 0xffff) >> 2))
 }
 
@@ -54,7 +48,7 @@ pub inline fn id_in(word: u64) -> RecordId {
 }
 
 // Adds one to the counter of a stored link, which mustn't be at its largest.
-pub inline fn with_another_use(word: u64) -> u64 { word +% (1 << 2) }
+pub inline fn with_another_use(word: u64) -> u64 { word + (1 << 2) }
 
 // The only form that a link may have in a saved segment.
 pub inline fn permanent(target: RecordId?) -> u64 {
@@ -72,7 +66,4 @@ pub inline fn is_permanent(word: u64) -> Bool {
 }
 
 // No two links share a word, so an identifier is never mistaken for an offset or for another one.
-pub proof fn unpack_undoes_pack(link: Link) {
-  require if link is :rewritten(offset, _) { offset % 8 == 0 }
-  claim unpack(pack(link)) == link
-}
+pub proof fn unpack_undoes_pack(link: Link) { claim unpack(pack(link)) == link }

@@ -1,40 +1,110 @@
-// The places of the rewritten links that lead into one frame. Each link holds its position in the
-// list, so it can be removed without a search.
+// The rewritten links that lead from one frame into another, listed by their target's frame. A link
+// within a frame needs no entry, since it goes when its target does.
+//
+// Removing an entry whenever its link goes would miss the cache each time. So entries are only
+// added, and those that are out of date are swept away once they may be half of the total. Until
+// then, a listed place may hold anything, and has to be checked before it's written to.
 
-import ./link { Offset, Position }
+import ./link { Offset }
 
-// A list this short isn't worth shrinking.
-const min_peak = 64
+// Sweeping fewer entries than this isn't worth it.
+const min_room = 64
 
-pub type Tracker {
-  // Each place is divided by 8, so that it fits in half the space.
-  words: List<u32> = [],
+// A link's place, divided by 8, and the generation that its own frame had when it was added.
+data Entry { word: u32, generation: u32 }
 
-  // The most words that there have been since the list was last shrunk.
+type Incoming {
+  entries: List<Entry> = [],
+
+  // The most entries that a sweep has found since the list was last shrunk.
   peak: Size = 0,
 }
 
-pub fn Tracker.new() -> Tracker { Tracker {} }
+pub type Tracker {
+  incoming: List<Incoming>,
 
-pub fn Tracker.size(self) -> Size { @words.size }
+  // How often each frame has been released. If one wraps, an old entry may be kept for longer.
+  generations: List<u32>,
 
-pub fn Tracker.place(self, position: Int) -> Offset { Int(@words[position]) * 8 }
-
-pub fn Tracker.add(edit self, place: Offset) -> Position {
-  @words.push(u32(place / 8))
-  @peak = max(@peak, @words.size)
-  @words.size - 1
+  // How many entries can be added before the next sweep.
+  room: Int,
 }
 
-// Removes a link. If the last one has to move into its position, this returns that one's place.
-pub fn Tracker.swap_remove(edit self, position: Position) -> Offset? {
-  @words.swap_remove(position)
+pub fn Tracker.new(frames: Size) -> Tracker {
+  Tracker {
+    incoming: List.filled(frames, Incoming {}),
+    generations: List.filled(frames, u32(0)),
+    room: frames + min_room,
+  }
+}
 
-  // Otherwise every frame could end up holding room for all of the buffer's links.
-  if @peak > min_peak and @words.size < @peak / 4 {
-    @words.shrink_to_fit()
-    @peak = @words.size
+pub inline fn Tracker.add(edit self, place: Offset, source_frame: Size, target_frame: Size) {
+  entry = Entry { word: u32(place >> 3), generation: @generations[source_frame] }
+  @incoming[target_frame].entries.push(entry)
+  @room -= 1
+}
+
+// Forgets the links into a frame and out of it. Each place that may hold a link into it is passed
+// to `restore`.
+pub inline fn Tracker.release(
+  edit self,
+  frame: Size,
+  frame_at: fn(Offset) -> Size,
+  restore: fn(Offset),
+) {
+  entries = replace(edit @incoming[frame], Incoming {}).entries
+  for entry in entries {
+    place = 8 * Int(entry.word)
+    if entry.generation == @generations[frame_at(place)] { restore(place) }
   }
 
-  if position < @words.size { @place(position) } else { none }
+  @room += entries.size
+  @generations[frame] +%= 1
+}
+
+pub inline fn Tracker.needs_sweep(self) -> Bool { @room <= 0 }
+
+// Drops the entries whose own frames have been released, which doesn't read any link. If that
+// leaves far more than `live_count`, links have been set since they were listed, so it also drops
+// repeats, and each place that doesn't lead into its list's frame.
+pub inline fn Tracker.sweep(
+  edit self,
+  live_count: Int,
+  frame_at: fn(Offset) -> Size,
+  leads_into: fn(Offset, Size) -> Bool,
+) {
+  for edit list in @incoming {
+    list.peak = max(list.peak, list.entries.size)
+    list.keep(entry => entry.generation == @generations[frame_at(8 * Int(entry.word))])
+  }
+
+  if @size() > 2 * live_count {
+    for frame, edit list in @incoming {
+      list.entries.sort_by_int(entry => entry.word)
+      list.entries.dedup_by(entry => entry.word)
+      list.keep(entry => leads_into(8 * Int(entry.word), frame))
+    }
+  }
+
+  @room = @size() + @incoming.size + min_room
+}
+
+fn Tracker.size(self) -> Int { @incoming.sum(list => list.entries.size) }
+
+// This is like `retain`, but has no branch to mispredict.
+inline fn Incoming.keep(edit self, is_wanted: fn(Entry) -> Bool) {
+  var kept: Size = 0
+  for i in 0..@entries.size {
+    entry = @entries[i]
+    @entries[kept] = entry
+    kept += Int(is_wanted(entry))
+  }
+
+  @entries.truncate(kept)
+
+  // Otherwise every frame could end up holding room for all of the buffer's links.
+  if kept < @peak / 4 {
+    @entries.shrink_to_fit()
+    @peak = kept
+  }
 }

@@ -105,3 +105,18 @@ test "an old offset isn't saved in a new record's padding" {
   space.save_all()
   expect space.store.segments[9][24..32] == "x\0\0\0\0\0\0\0"
 }
+
+test "links are still restored after many others have come and gone" {
+  var space = sample(4)
+  kept = connect(edit space, id(0, 0), id(1, 0))
+  for round in u32(0)..500 {
+    _ = connect(edit space, id(0, 1), id(1 + round % 2, 1))
+    _ = connect(edit space, id(3, 0), id(1, 0))
+    if round % 3 == 0 { space.release(3) }
+  }
+
+  expect space.rewritten_count() == 3
+  space.release(1)
+  expect space.rewritten_count() == 1 and space.is_rewritten(id(0, 1), 0)
+  expect space.link(kept, 0) == id(1, 0) and not space.is_rewritten(kept.id, 0)
+}
