@@ -7,6 +7,8 @@
 
 import hint
 import ./image
+import ./image_v1
+import ./image_v2
 import ./link { Link, Offset, RecordId, Threshold }
 import ./record
 import ./starts { Starts }
@@ -110,12 +112,46 @@ pub fn Buffer.is_full(self) -> Bool { @vacant.is_empty() }
 
 // Gives a vacant frame to a segment that isn't loaded, and returns that frame.
 pub fn Buffer.load(edit self, segment: u32, checked: image.Checked) -> Size {
-  require checked.records.size <= @frame_bytes()
+  require checked.loaded_bytes() <= @frame_bytes()
   proved require @frame_of(segment) is none
 
   frame = @occupy(segment)
-  for start in checked.starts {
-    saved = checked.records[start..]
+  match checked {
+    :v1(body) => @fill_from_v1(frame, body)
+    :v2(body) => @fill_from_v2(frame, segment, body)
+  }
+
+  frame
+}
+
+fn Buffer.fill_from_v2(edit self, frame: Size, segment: u32, body: image_v2.Checked) {
+  var links = @frames[frame].links_end, end = @frames[frame].records_start
+  body.unpack_links(segment, edit @bytes[links..links + record.link_bytes * Int(body.link_count)])
+  body.each_run(run => {
+    stride = record.size(0, run.data_size)
+    first = RecordId { segment, index: u16(@frames[frame].starts.size()) }
+    start = end - run.count * stride
+    record.write_run(
+      edit @bytes[start..end],
+      first,
+      run.count,
+      run.link_count,
+      links,
+      run.data_size,
+      run.data,
+    )
+    @frames[frame].starts.push_run(end - stride, stride, run.count)
+    links += run.count * record.link_bytes * Int(run.link_count)
+    end = start
+  })
+
+  @frames[frame].links_end = links
+  @frames[frame].records_start = end
+}
+
+fn Buffer.fill_from_v1(edit self, frame: Size, body: image_v1.Checked) {
+  for start in body.starts {
+    saved = body.records[start..]
     link_count = saved.load_le32(8)
     links = saved[record.header_bytes..][..record.link_bytes * Int(link_count)]
     data = saved[record.header_bytes + links.size..][..saved.load_le32(12)]
@@ -123,11 +159,9 @@ pub fn Buffer.load(edit self, segment: u32, checked: image.Checked) -> Size {
     _ = @append(frame, link_count, data) else panic("the segment fits")
     @bytes[place..place + links.size].copy_from(links)
   }
-
-  frame
 }
 
-// The same, for a new segment with no records.
+// Gives a vacant frame to a new segment with no records.
 pub fn Buffer.create(edit self, segment: u32) {
   proved require @frame_of(segment) is none
 
@@ -219,22 +253,18 @@ pub fn Buffer.segment_in(self, frame: Size) -> u32 {
 // A frame's segment, as it should be saved. The links are restored in a copy, so those in the
 // buffer stay fast.
 pub fn Buffer.image_of(self, frame: Size) -> List<u8> {
-  var records = List<u8>()
-  for index in 0..@frames[frame].starts.size() {
-    at = @offset_of(frame, u16(index)) else panic("the frame has that many records")
-    link_count = @link_count(at)
-    records.put_le64(link.permanent(record.id(@bytes, at)))
-    records.put_le32(link_count)
-    records.put_le32(record.data_size(@bytes, at))
-    for number in 0..link_count {
-      records.put_le64(link.permanent(@target(record.link_at(@bytes, at, number))))
+  segment = @segment_in(frame)
+  start = @start_of(frame)
+  link_count = u32((@frames[frame].links_end - start) / record.link_bytes)
+  image.encode(segment, (edit saved) => {
+    saved.reserve(@frame_bytes() - (@frames[frame].records_start - @frames[frame].links_end))
+    image_v2.put_links(edit saved, segment, link_count, n => @target(start + record.link_bytes * n))
+    var runs = image_v2.RunWriter.new()
+    for index in 0..@frames[frame].starts.size() {
+      at = @offset_of(frame, u16(index)) else panic("the frame has that many records")
+      runs.put(edit saved, @link_count(at), @data(at))
     }
-
-    records.extend(@data(at))
-    records.grow_to(records.size.round_up(8), 0)
-  }
-
-  image.encode(@segment_in(frame), records)
+  })
 }
 
 pub fn Buffer.mark_saved(edit self, frame: Size) { @frames[frame].is_changed = false }
@@ -316,7 +346,7 @@ pub inline fn Buffer.link_place(self, at: Offset, number: Int) -> Offset? {
 pub inline fn Buffer.link(self, place: Offset) -> Link { link.unpack(@bytes.load_le64(place)) }
 
 // The record that a link leads to.
-pub fn Buffer.target(self, place: Offset) -> RecordId? {
+pub inline fn Buffer.target(self, place: Offset) -> RecordId? {
   match @link(place) {
     :empty => none
     :stored(id, _) => id

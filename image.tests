@@ -1,36 +1,44 @@
 import codec
+import ./link
 
 // Two records of segment 7. The first links to 9:2, and the second has three bytes of data.
-fn sample_records() -> List<u8> {
-  var records = List<u8>()
-  for word in [u64(0x7_0000_0001), 1, 0x9_0002_0001, 0x7_0001_0001, 3 << 32, 0x63_6261] {
-    records.put_le64(word)
-  }
+fn sample(version: Int) -> List<u8> {
+  v1 = [
+    "53575a31", "07000000",
+    "0100000007000000", "01000000", "00000000", "0100020009000000",
+    "0100010007000000", "00000000", "03000000", "6162630000000000",
+    "3af26e60",
+  ]
 
-  records
+  v2 = [
+    "53575a32", "07000000",
+    "01000000", "0000000000000000", "0100000000000000", "020009000000",
+    "0000", "01000000", "00000000",
+    "0000", "00000000", "03000000", "616263",
+    "5d278ac3",
+  ]
+
+  codec.from_hex(if version == 1 { v1.join("") } else { v2.join("") }) else panic("it's hex")
 }
 
 test "the format is as documented" {
-  expect codec.hex(encode(7, sample_records()))
-    == [
-      "53575a31", "07000000",
-      "0100000007000000", "01000000", "00000000", "0100020009000000",
-      "0100010007000000", "00000000", "03000000", "6162630000000000",
-      "3af26e60",
-    ].join("")
+  image = encode(7, (edit body) => {
+    image_v2.put_links(edit body, 7, 1, _ => link.RecordId { segment: 9, index: 2 })
+    var runs = image_v2.RunWriter.new()
+    runs.put(edit body, 1, "")
+    runs.put(edit body, 0, "abc")
+  })
+
+  expect image == sample(2)
 }
 
-test "an image gives back its records" {
-  records = sample_records()
-  image = encode(7, records)
-  checked = decode(7, image)
-  expect checked.records == records and checked.starts == [0, 24]
+test "a segment takes as much of a frame in either version" {
+  image = sample(each(1, 2))
+  expect decode(7, image).loaded_bytes() == 48
 }
-
-test "a segment may have no records" { expect decode(7, encode(7, [])).starts.is_empty() }
 
 test "an image that's cut short, or has a bit flipped, is refused" {
-  image = encode(7, sample_records())
+  image = sample(each(1, 2))
   for size in 0..image.size { expect decode(7, image[..size]) fails _ }
   for bit in 0..8 * image.size {
     var damaged = copy image
@@ -40,18 +48,5 @@ test "an image that's cut short, or has a bit flipped, is refused" {
 }
 
 test "one segment can't pass for another" {
-  expect decode(8, encode(7, sample_records())) fails :wrong_segment
-}
-
-test "an offset or a count is refused, even under a good checksum" {
-  var records = sample_records()
-  bad = each(link.Link.rewritten(24, 0), link.Link.stored(RecordId { segment: 9, index: 2 }, 1))
-  records.store_le64(16, link.pack(bad))
-  expect decode(7, encode(7, records)) fails :bad_link
-}
-
-test "a wrong identifier or size is refused, even under a good checksum" {
-  var records = sample_records()
-  records.store_le32(each(0, 4, 8, 12, 24, 28, 32, 36), each(u32(9), 0xffff_ffff))
-  expect decode(7, encode(7, records)) fails :bad_record
+  expect decode(8, sample(each(1, 2))) fails :wrong_segment
 }

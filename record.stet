@@ -3,8 +3,8 @@
 //   segment: 4 | index: 2 | short count: 2 | size of the data: 4 | first link: 4 | data | padding
 //
 // Its links are kept apart, so that reading the header and the data touches as few cache lines as
-// it can. The header has the first link's place, divided by 8. Numbers are little-endian, and zeros
-// pad a record to a multiple of 8 bytes. In each function, `at` is where the record starts.
+// it can. The header has the first link's place, divided by 8. Numbers are little-endian, and a
+// record is padded to a multiple of 8 bytes. In each function, `at` is where the record starts.
 
 import ./link { Offset, RecordId }
 
@@ -19,17 +19,33 @@ pub inline fn size(link_count: u32, data_size: u32) -> Int {
   header_bytes + link_bytes * Int(link_count) + Int(data_size).round_up(8)
 }
 
-// Fills `place`, so nothing that was there before, such as an old offset, is left in the padding.
 pub inline fn write(edit place: [u8], id: RecordId, link_count: u32, links: Offset, data: [u8]) {
   require place.size == size(0, u32(data.size))
 
-  place.store_le64(place.size - 8, 0)
-  place.store_le32(0, id.segment)
-  place.store_le16(4, id.index)
-  place.store_le16(6, u16(min(link_count, many_links)))
-  place.store_le32(8, u32(data.size))
-  place.store_le32(12, u32(links / link_bytes))
+  short_count = u64(min(link_count, many_links))
+  place.store_le64(0, u64(id.segment) | (u64(id.index) << 32) | (short_count << 48))
+  place.store_le64(8, u64(data.size) | (u64(links >> 3) << 32))
   place[header_bytes..header_bytes + data.size].copy_from(data)
+}
+
+pub fn write_run(
+  edit place: [u8],
+  first: RecordId,
+  count: Size,
+  link_count: u32,
+  links: Offset,
+  data_size: u32,
+  data: [u8],
+) {
+  stride = size(0, data_size)
+  var end = place.size, from: Size = 0, next = links
+  for i in 0..count {
+    id = RecordId { segment: first.segment, index: u16(first.index + i) }
+    write(edit place[end - stride..end], id, link_count, next, data[from..from + data_size])
+    end -= stride
+    from += data_size
+    next += link_bytes * Int(link_count)
+  }
 }
 
 pub inline fn has_id(bytes: [u8], at: Size, id: RecordId) -> Bool {

@@ -34,3 +34,12 @@ pub inline fn Starts.push(edit self, at: Offset) {
     @rest.push(u32(at / 8))
   }
 }
+
+// Adds `count` records that are `stride` bytes apart, going down from `at`.
+pub inline fn Starts.push_run(edit self, at: Offset, stride: Size, count: Count) {
+  if @even_count == 0 and count > 1 {
+    (@first, @stride, @even_count) = (at, stride, count)
+  } else {
+    for i in 0..count { @push(at - i * stride) }
+  }
+}

@@ -268,7 +268,7 @@ fn Workspace.load(edit self, segment: u32) -> Size {
 
   bytes = @store.read(segment) else fail Problem.no_such_segment(segment)
   checked = image.decode(segment, bytes) catch damage { fail Problem.damaged(segment, damage) }
-  if checked.records.size > @buffer.frame_bytes() { fail Problem.segment_too_large(segment) }
+  if checked.loaded_bytes() > @buffer.frame_bytes() { fail Problem.segment_too_large(segment) }
   @make_room()
   @buffer.load(segment, checked)
 }

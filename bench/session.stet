@@ -135,9 +135,5 @@ fn main() {
   start = Clock.monotonic()
   sum = work(edit model)
   Log.line("worked in {Clock.monotonic() - start}")
-
-  // Each saved segment ends with its checksum, so two builds that print the same saved the same.
-  var checksums: u64 = 0
-  for _, image in model.store.segments { checksums += u64(image.load_le32(image.size - 4)) }
-  Console.print("sum {sum}, checksums {checksums}, {model.rewritten_count()} links hold offsets")
+  Console.print("The sum is {sum}, and {model.rewritten_count()} links hold offsets.")
 }

@@ -1,7 +1,8 @@
 // Compares a workspace with a plain version, which keeps every record in a Map and has no offsets.
 
+import crc
 import random
-import swizzle { Problem, Record, RecordId, Workspace }
+import swizzle { Options, Problem, Record, RecordId, Workspace }
 import ./helpers { StoreDown, TestStore, id, sample }
 
 const segment_count = 4
@@ -82,7 +83,7 @@ fn Trial.apply(edit self, step: Step) {
     :read(n) => @compare(@pick(n))
     :add(segment, size) => {
       data = List.filled(3 * size, u8(0xfe))
-      fits = @plain_bytes(segment).size + 16 + 8 * size + data.size <= 256
+      fits = @plain_v1(segment).size + 16 + 8 * size + data.size <= 256
       record = @space.add(segment, u32(size), data) catch Problem.segment_full(_) {
         expect not fits
         return
@@ -110,7 +111,7 @@ fn Trial.apply(edit self, step: Step) {
       @space.save_all()
       for segment in u32(0)..segment_count {
         saved = @space.store.segments[segment]
-        expect saved[8..saved.size - 4] == @plain_bytes(segment)
+        expect saved[8..saved.size - 4] == @plain_v2(segment)
       }
     }
   }
@@ -129,8 +130,41 @@ fn Trial.compare(edit self, record: Record) {
   for number, link in @plain[record.id].links { expect @space.link(record, number) == link.target }
 }
 
-// What a saved segment's records should be, byte for byte, from identifiers alone.
-fn Trial.plain_bytes(self, segment: u32) -> List<u8> {
+// What a saved segment's body should be, byte for byte, from identifiers alone.
+fn Trial.plain_v2(self, segment: u32) -> List<u8> {
+  records = @plain.filter((key, _) => key.segment == segment).values()
+  links = records.flat_map(record => record.links)
+  var bytes = List<u8>()
+  bytes.put_le32(u32(links.size))
+  for block in links.chunks(64) {
+    var near_mask: u64 = 0, far_mask: u64 = 0, near = List<u8>(), far = List<u8>()
+    for bit, link in block {
+      target = link.target else continue
+      if target.segment == segment {
+        near_mask |= u64(1) << bit
+        near.put_le16(target.index)
+      } else {
+        far_mask |= u64(1) << bit
+        far.put_le16(target.index)
+        far.put_le32(target.segment)
+      }
+    }
+
+    bytes.extend(concat([near_mask.le_bytes(), far_mask.le_bytes(), near, far]))
+  }
+
+  for run in records.chunks_by(record => (record.links.size, record.data.size)) {
+    bytes.put_le16(u16(run.size - 1))
+    bytes.put_le32(u32(run[0].links.size))
+    bytes.put_le32(u32(run[0].data.size))
+    for record in run { bytes.extend(record.data) }
+  }
+
+  bytes
+}
+
+// The same, as the package's first version saved it. This is also its size in a frame.
+fn Trial.plain_v1(self, segment: u32) -> List<u8> {
   var bytes = List<u8>()
   for key, record in @plain {
     if key.segment != segment { continue }
@@ -206,6 +240,22 @@ fn Trial.finish(edit self) {
 
   for n in 0..@records.size { @step(:read(u8(n)), :up) }
   @step(:save_all, :up)
+
+  // The same model opens from what the first version would have saved.
+  var store = TestStore {}
+  for segment in u32(0)..segment_count {
+    var image = concat(["SWZ1", segment.le_bytes(), @plain_v1(segment)])
+    image.put_le32(crc.crc32(0, image))
+    store.segments[segment] = image
+  }
+
+  @space = Workspace.new(store, Options { frames: @frames, frame_bytes: 256 })
+  for record in copy @records {
+    @compare(record)
+    _ = @space.edit_data(record).size  // This has it saved in the new form.
+  }
+
+  @apply(:save_all)
 }
 
 test "it agrees with the plain version" (

@@ -1,3 +1,4 @@
+import codec
 import swizzle { Problem, Record, RecordId, Workspace }
 import ./helpers { TestStore, id, sample }
 
@@ -96,14 +97,16 @@ test "counting and rewriting aren't changes that need saving" {
   expect space.store.writes == 1
 }
 
-test "an old offset isn't saved in a new record's padding" {
+test "an old offset isn't saved with a new record" {
   var space = sample(1)
   _ = connect(edit space, id(0, 0), id(0, 1))
   _ = space.add(0, 0, "")
   space.create(9)
-  _ = space.add(9, 0, "x")  // Its data is where the link was.
+  _ = space.add(9, 1, "x")  // Its link is where the rewritten one was.
   space.save_all()
-  expect space.store.segments[9][24..32] == "x\0\0\0\0\0\0\0"
+  saved = space.store.segments[9]
+  expect codec.hex(saved[8..saved.size - 4])
+    == "01000000" + "00".repeat(16) + "0000010000000100000078"
 }
 
 test "links are still restored after many others have come and gone" {

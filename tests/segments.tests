@@ -1,3 +1,4 @@
+import crc
 import swizzle { MemoryStore, Options, Problem, Workspace }
 import ./helpers { StoreDown, id, sample }
 
@@ -58,11 +59,11 @@ test "a segment that can't be saved stays, with its changes" {
 
 test "a Record isn't fooled by data that mimics it in its old place" {
   var space = sample(1)
-  record = space.find(id(0, 1))  // It's 40 bytes into the frame.
+  record = space.find(id(0, 1))  // It's 48 bytes from the frame's end.
   space.release(0)
 
   var mimic = List.filled(64, u8(0))
-  mimic.store_le64(40 - 16, 0x0001_0001)
+  mimic.store_le64(64 - 48, 0x0002_0001_0000_0000)
   space.create(9)
   _ = space.add(9, 0, mimic)
   expect space.data(record) == "0:1"
@@ -110,4 +111,27 @@ test "a Record that was never saved isn't found in a later workspace" {
   _ = later.add(0, 0, "kept")
   _ = later.find(id(1, 0))
   expect later.data(lost) fails Problem.no_such_record(_)
+}
+
+test "whatever is under a good checksum is either refused or usable" (changes: List<(u8, u8)>) {
+  var space = sample(2)
+  source = space.find(id(1, 0))
+  space.set_link(source, 0, id(1, 1))
+  space.set_link(source, 1, id(2, 0))
+  space.release(1)
+
+  edit saved = space.store.segments[1]
+  end = saved.size - 4
+  for (at, byte) in changes.first_items(2) { saved[8 + Int(at) % (end - 8)] = byte }
+  saved.store_le32(end, crc.crc32(0, saved[..end]))
+  space.pin(1) catch Problem.damaged(_, _) | Problem.segment_too_large(_) { return }
+
+  for index in u16(0)..16 {
+    record = space.find(id(1, index)) catch Problem.no_such_record(_) { break }
+    _ = space.edit_data(record).size
+    for number in 0..space.link_count(record) { _ = space.link(record, number) }
+  }
+
+  expect space.rewritten_count() == 0
+  space.save_all()
 }
