@@ -147,6 +147,15 @@ fn Buffer.fill_from_v2(edit self, frame: Size, segment: u32, body: image_v2.Chec
 
   @frames[frame].links_end = links
   @frames[frame].records_start = end
+  @prefetch_targets(body)
+}
+
+fn Buffer.prefetch_targets(self, body: image_v2.Checked) {
+  hint.no_inline()
+  body.each_far_target(id => {
+    frame = @recent_frame_of(id.segment) else return
+    @bytes.prefetch(@offset_of(frame, id.index) else return)
+  })
 }
 
 fn Buffer.fill_from_v1(edit self, frame: Size, body: image_v1.Checked) {

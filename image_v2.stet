@@ -81,6 +81,19 @@ pub inline fn Checked.each_run(self, use: fn(Run)) {
   }
 }
 
+// Passes the target of each far link to `use`.
+pub inline fn Checked.each_far_target(self, use: fn(RecordId)) {
+  var at: Size = 0
+  while at < @blocks.size {
+    (near, far) = (@blocks.load_le64(at), @blocks.load_le64(at + 8))
+    at += masks_bytes + near_bytes * near.count_ones()
+    for _ in 0..far.count_ones() {
+      use(RecordId { index: @blocks.load_le16(at), segment: @blocks.load_le32(at + 2) })
+      at += far_bytes
+    }
+  }
+}
+
 // Writes each of the segment's links as a word.
 pub fn Checked.unpack_links(self, segment: u32, edit words: [u8]) {
   require words.size == record.link_bytes * Int(@link_count)
