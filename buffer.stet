@@ -9,7 +9,7 @@ import hint
 import ./image
 import ./image_v1
 import ./image_v2
-import ./link { Link, Offset, RecordId, Threshold }
+import ./link { Link, RecordId, Threshold }
 import ./record
 import ./starts { Starts }
 import ./tracker { Tracker }
@@ -21,6 +21,9 @@ type FrameShift = Int where 0 <= it <= 32
 
 // No segment has this number.
 const not_recent = -1
+
+// No record has this key.
+const no_key: u64 = 1 << 48
 
 pub type Frame {
   pub readonly segment: u32? = none,
@@ -55,9 +58,15 @@ pub unique type Buffer {
   // but may be wrong, so it's checked against `recent`.
   guesses: List<u32>,
 
+  // The last record whose link was followed, since its other links often come next. It's forgotten
+  // whenever a frame may be released or lose its mark.
+  selected: u64 = no_key,
+  selected_links: Size = 0,
+  selected_count: Size = 0,
+
   // The next frame that `victim` will look at.
   hand: Size = 0,
-}
+} where selected_links + 8 * selected_count <= bytes.size
   // The directory and the frames agree on where each segment is.
   tested claim every segment, frame in @frame_by_segment {
     frame < @frames.size and @frames[frame].segment == segment
@@ -91,9 +100,9 @@ pub fn Buffer.new(frame_count: Size, frame_bytes: FrameBytes, threshold: Thresho
 
 pub fn Buffer.frame_bytes(self) -> Size { 1 << @frame_shift }
 
-fn Buffer.start_of(self, frame: Size) -> Offset { frame << @frame_shift }
+fn Buffer.start_of(self, frame: Size) -> Size { frame << @frame_shift }
 
-pub inline fn Buffer.frame_at(self, at: Offset) -> Size { at >> @frame_shift }
+pub inline fn Buffer.frame_at(self, at: Size) -> Size { at >> @frame_shift }
 
 pub fn Buffer.frame_of(self, segment: u32) -> Size? { try @frame_by_segment.get(segment) }
 
@@ -197,19 +206,16 @@ pub fn Buffer.release(edit self, frame: Size) {
 
   segment = @segment_in(frame)
   shift = @frame_shift
-  @tracker.release(
-    frame,
-    place => place >> shift,
-    place => {
-      index = index_into(@bytes, @frames, shift, place, frame) else return
-      @bytes.store_le64(place, link.permanent(RecordId { segment, index }))
-      @frames[place >> shift].rewritten_count -= 1
-    },
-  )
+  for place in @tracker.release(frame, place => place >> shift) {
+    index = index_into(@bytes, @frames, shift, place, frame) else continue
+    @bytes.store_le64(place, link.permanent(RecordId { segment, index }))
+    @frames[place >> shift].rewritten_count -= 1
+  }
 
   @frame_by_segment.swap_remove(segment)
   @frames[frame] = Frame {}
   @recent[frame] = not_recent
+  @selected = no_key
   @vacant.push(frame)
 }
 
@@ -244,6 +250,7 @@ pub fn Buffer.victim(edit self) -> Size? {
   tested claim if result is some(frame) { frame < @frames.size and @frames[frame].pins == 0 }
   tested claim @keeps_pins_of(old self)
 
+  @selected = no_key
   for _ in 0..2 * @frames.size {
     frame = @hand
     @hand = (frame + 1) % @frames.size
@@ -279,7 +286,7 @@ pub fn Buffer.image_of(self, frame: Size) -> List<u8> {
 pub fn Buffer.mark_saved(edit self, frame: Size) { @frames[frame].is_changed = false }
 
 // Adds a record to a frame's segment and returns its offset, or none if it doesn't fit.
-pub fn Buffer.add(edit self, frame: Size, link_count: u32, data: [u8]) -> Offset? {
+pub fn Buffer.add(edit self, frame: Size, link_count: u32, data: [u8]) -> Size? {
   tested claim @keeps_pins_of(old self)
 
   links = @frames[frame].links_end
@@ -290,7 +297,7 @@ pub fn Buffer.add(edit self, frame: Size, link_count: u32, data: [u8]) -> Offset
 }
 
 // The same, but it leaves the caller to fill in the links.
-inline fn Buffer.append(edit self, frame: Size, link_count: u32, data: [u8]) -> Offset? {
+inline fn Buffer.append(edit self, frame: Size, link_count: u32, data: [u8]) -> Size? {
   links = @frames[frame].links_end
   end = @frames[frame].records_start
   data_size = try u32.of(data.size)
@@ -306,36 +313,56 @@ inline fn Buffer.append(edit self, frame: Size, link_count: u32, data: [u8]) -> 
   at
 }
 
-pub inline fn Buffer.offset_of(self, frame: Size, index: u16) -> Offset? {
+pub inline fn Buffer.offset_of(self, frame: Size, index: u16) -> Size? {
   @frames[frame].starts.get(index)
 }
 
 // Whether a record that was once at an offset is there now, in a frame that's marked as used. The
 // identifier alone can't tell, since another segment's data might spell it. A segment's records
 // never move within it.
-pub inline fn Buffer.holds(self, at: Offset, id: RecordId) -> Bool {
+pub inline fn Buffer.holds(self, at: Size, id: RecordId) -> Bool {
   frame = @frame_at(at)
   frame < @recent.size and @recent[frame] == id.segment and record.has_id(@bytes, at, id)
 }
 
-pub inline fn Buffer.data(self, at: Offset) -> [u8] {
-  start = at + record.header_bytes
-  @bytes[start..start + record.data_size(@bytes, at)]
+// Selects a record if `holds` would be true of it, or if it's selected already.
+pub inline fn Buffer.select(edit self, at: Size, id: RecordId) -> Bool {
+  key = u64(id.segment) | (u64(id.index) << 32)
+  if key == @selected { return true }
+  if not @holds(at, id) { return false }
+  (links, count) = (record.link_at(@bytes, at, 0), record.short_count(@bytes, at))
+  if links + 8 * Int(count) > @bytes.size { panic("a record is inside the buffer") }
+  (@selected, @selected_links, @selected_count) = (key, links, count)
+  true
 }
 
-pub fn Buffer.edit_data(edit self, at: Offset) -> edit [u8] {
+// The place of one of the selected record's links. It may miss one whose number is very large.
+pub inline fn Buffer.selected_link(self, number: Int) -> Size? {
+  if 0 <= number < @selected_count { @selected_links + 8 * number } else { none }
+}
+
+pub inline fn Buffer.data(self, at: Size) -> [u8] {
+  start = at + record.header_bytes
+  end = start + record.data_size(@bytes, at)
+
+  // This is one comparison, where the slice's own guard is three.
+  if end > @bytes.size { panic("a record is inside the buffer") }
+  @bytes[start..end]
+}
+
+pub fn Buffer.edit_data(edit self, at: Size) -> edit [u8] {
   @frames[@frame_at(at)].is_changed = true
   start = at + record.header_bytes
   @bytes[start..start + record.data_size(@bytes, at)]
 }
 
-pub inline fn Buffer.link_count(self, at: Offset) -> u32 {
+pub inline fn Buffer.link_count(self, at: Size) -> u32 {
   count = record.short_count(@bytes, at)
   if count < record.many_links { count } else { @long_link_count(at) }
 }
 
 // A record's links end where the next record's begin.
-fn Buffer.long_link_count(self, at: Offset) -> u32 {
+fn Buffer.long_link_count(self, at: Size) -> u32 {
   frame = @frame_at(at)
   end = if u16.of(Int(record.id(@bytes, at).index) + 1) is some(index)
       and @offset_of(frame, index) is some(next) {
@@ -348,14 +375,14 @@ fn Buffer.long_link_count(self, at: Offset) -> u32 {
 }
 
 // The place of a record's link, if it has one of that number.
-pub inline fn Buffer.link_place(self, at: Offset, number: Int) -> Offset? {
+pub inline fn Buffer.link_place(self, at: Size, number: Int) -> Size? {
   if 0 <= number < @link_count(at) { record.link_at(@bytes, at, u32(number)) } else { none }
 }
 
-pub inline fn Buffer.link(self, place: Offset) -> Link { link.unpack(@bytes.load_le64(place)) }
+pub inline fn Buffer.link(self, place: Size) -> Link { link.unpack(@bytes.load_le64(place)) }
 
 // The record that a link leads to.
-pub inline fn Buffer.target(self, place: Offset) -> RecordId? {
+pub inline fn Buffer.target(self, place: Size) -> RecordId? {
   match @link(place) {
     :empty => none
     :stored(id, _) => id
@@ -363,16 +390,30 @@ pub inline fn Buffer.target(self, place: Offset) -> RecordId? {
   }
 }
 
-pub fn Buffer.set_link(edit self, place: Offset, target: RecordId?) {
+pub fn Buffer.set_link(edit self, place: Size, target: RecordId?) {
   frame = @frame_at(place)
   if @link(place) is :rewritten(_, _) { @frames[frame].rewritten_count -= 1 }
   @bytes.store_le64(place, link.permanent(target))
   @frames[frame].is_changed = true
 }
 
+// Counts a use of a stored link and returns its target's offset, if the target's frame is marked as
+// used. Otherwise it does nothing, and returns none.
+pub fn Buffer.follow_recent(edit self, place: Size) -> Size? {
+  require place + record.link_bytes <= @bytes.size
+
+  // Inlined, this would take registers from the commoner paths in the caller's loop.
+  hint.no_inline()
+  id = link.id_in(@bytes.load_le64(place))
+  target = try @offset_of(try @recent_frame_of(id.segment), id.index)
+  @count_use(place, target)
+  target
+}
+
 // Counts a use of a stored link, whose target is at `target`, and rewrites the link if that brings
 // it to the threshold.
-pub inline fn Buffer.count_use(edit self, place: Offset, target: Offset) {
+pub inline fn Buffer.count_use(edit self, place: Size, target: Size) {
+  proved require @link(place) is :stored(_, _)
   tested claim (old self).link(place) is :stored(id, uses)
     and if uses + 1 < @threshold {
       @link(place) is :stored(same, more) and same == id and more == uses + 1
@@ -380,15 +421,15 @@ pub inline fn Buffer.count_use(edit self, place: Offset, target: Offset) {
       @link(place) == :rewritten(target, id.index)
     }
 
-  :stored(id, uses) = @link(place) else panic("only a stored link is counted")
-  if uses + 1 < @threshold {
-    @bytes.store_le64(place, link.with_another_use(@bytes.load_le64(place)))
+  word = @bytes.load_le64(place)
+  if link.uses_in(word) + 1 < @threshold {
+    @bytes.store_le64(place, link.with_another_use(word))
   } else {
-    @rewrite(place, target, id.index)
+    @rewrite(place, target, link.id_in(word).index)
   }
 }
 
-fn Buffer.rewrite(edit self, place: Offset, target: Offset, index: u16) {
+fn Buffer.rewrite(edit self, place: Size, target: Size, index: u16) {
   hint.no_inline()
   @bytes.store_le64(place, link.pack(:rewritten(target, index)))
   (source_frame, target_frame) = (@frame_at(place), @frame_at(target))
@@ -416,7 +457,7 @@ inline fn index_into(
   bytes: [u8],
   frames: [Frame],
   shift: FrameShift,
-  place: Offset,
+  place: Size,
   frame: Size,
 ) -> u16? {
   if place >= frames[place >> shift].links_end { return none }

@@ -39,13 +39,16 @@ pub inline fn pack(link: Link) -> u64 {
 pub inline fn unpack(word: u64) -> Link {
   if word == 0 { return :empty }
   if (word & 2) != 0 { return :rewritten(Int(word >> 30), u16.wrap(word >> 2)) }
-  :stored(id_in(word), Int((word & 0xffff) >> 2))
+  :stored(id_in(word), uses_in(word))
 }
 
 // The identifier in a word that's known to be a stored link.
 pub inline fn id_in(word: u64) -> RecordId {
   RecordId { segment: u32(word >> 32), index: u16.wrap(word >> 16) }
 }
+
+// The counter in a word that's known to be a stored link.
+pub inline fn uses_in(word: u64) -> Uses { Int((word & 0xffff) >> 2) }
 
 // Adds one to the counter of a stored link, which mustn't be at its largest.
 pub inline fn with_another_use(word: u64) -> u64 { word + (1 << 2) }

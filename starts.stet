@@ -19,7 +19,7 @@ pub fn Starts.new() -> Starts { Starts {} }
 
 pub inline fn Starts.size(self) -> Int { @even_count + @rest.size }
 
-pub inline fn Starts.get(self, index: u16) -> Offset? {
+pub inline fn Starts.get(self, index: u16) -> Size? {
   if index < @even_count { return @first - Int(index) * @stride }
   8 * Int(try @rest.get(Int(index) - @even_count))
 }

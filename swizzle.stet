@@ -7,7 +7,7 @@ pub module
 import hint
 import ./buffer { Buffer }
 import ./image
-import ./link { Offset }
+import ./link
 import ./record as layout
 import ./store
 
@@ -25,7 +25,7 @@ pub data Options { frames: Size, frame_bytes: FrameBytes = 65_536, threshold: Th
 
 // Refers to a record, and remembers where it was in the buffer. It stays good after its segment is
 // released, since using it then finds the record again.
-pub type Record { pub readonly id: RecordId, offset: Offset }
+pub type Record { pub readonly id: RecordId, offset: Size }
 
 pub type Problem =
   | no_such_segment(u32)
@@ -100,7 +100,10 @@ pub inline fn Workspace.with_data<S: Store, R: Owned, E>(
   record: Record,
   use: fn([u8]) -> R fails E,
 ) -> R fails Problem | S.Failure | E {
-  at = @locate(record)
+  // With `locate`, the two paths would join, and the common one would repeat its checks.
+  if @buffer.holds(record.offset, record.id) { return use(@buffer.data(record.offset)) }
+  hint.cold_path()
+  at = @relocate(record.id)
   use(@buffer.data(at))
 }
 
@@ -118,23 +121,8 @@ pub fn Workspace.edit_data(edit self, record: Record) -> edit [u8] fails Problem
 // Returns the record that a link leads to, loading it if need be, or none if the link is empty.
 pub inline fn Workspace.follow(edit self, record: Record, number: Int) -> Record?
     fails Problem | S.Failure {
-  // Most calls load nothing and mark nothing, and only that case is worth inlining.
-  if @buffer.holds(record.offset, record.id)
-      and 0 <= number < layout.short_count(@buffer.bytes, record.offset) {
-    place = layout.link_at(@buffer.bytes, record.offset, u32(number))
-    match @buffer.link(place) {
-      :empty => return none
-      :rewritten(offset, _) => return @record_at(offset)
-      :stored(id, _) => if @buffer.recent_frame_of(id.segment) is some(frame)
-          and @buffer.offset_of(frame, id.index) is some(offset) {
-        @buffer.count_use(place, offset)
-        return Record { id, offset }
-      }
-    }
-  }
-
-  hint.cold_path()
-  @follow_any(record, number)
+  offset = try @target_offset(record, number)
+  @record_at(offset)
 }
 
 // How many links a record has, counting the empty ones. They're numbered from 0.
@@ -213,40 +201,56 @@ pub fn Workspace.release(edit self, segment: u32) fails Problem | S.Failure {
   @release_frame(frame)
 }
 
-inline fn Workspace.record_at(self, offset: Offset) -> Record {
+inline fn Workspace.record_at(self, offset: Size) -> Record {
   Record { id: layout.id(@buffer.bytes, offset), offset }
 }
 
 // Where a record is now.
-inline fn Workspace.locate(edit self, record: Record) -> Offset {
+inline fn Workspace.locate(edit self, record: Record) -> Size {
   if @buffer.holds(record.offset, record.id) { return record.offset }
   hint.cold_path()
-  @find(record.id).offset
+  @relocate(record.id)
 }
 
-inline fn Workspace.locate_link(edit self, record: Record, number: Int) -> Offset {
+fn Workspace.relocate(edit self, id: RecordId) -> Size {
+  hint.no_inline()
+  @find(id).offset
+}
+
+inline fn Workspace.locate_link(edit self, record: Record, number: Int) -> Size {
   at = @locate(record)
   @buffer.link_place(at, number) else fail Problem.no_such_link(record.id, number)
 }
 
-fn Workspace.follow_any(edit self, record: Record, number: Int) -> Record? {
+// Most calls load nothing and mark nothing, and only that case is worth inlining.
+inline fn Workspace.target_offset(edit self, record: Record, number: Int) -> Size? {
+  if @buffer.select(record.offset, record.id) and @buffer.selected_link(number) is some(place) {
+    match @buffer.link(place) {
+      :empty => return none
+      :rewritten(offset, _) => return offset
+      :stored(_, _) => if @buffer.follow_recent(place) is some(offset) { return offset }
+    }
+  }
+
+  hint.cold_path()
+  @follow_any(record, number)
+}
+
+fn Workspace.follow_any(edit self, record: Record, number: Int) -> Size? {
   hint.no_inline()
   place = @locate_link(record, number)
   match @buffer.link(place) {
-    :rewritten(offset, _) => @record_at(offset)
+    :rewritten(offset, _) => offset
     :stored(id, _) => @follow_stored(record.id.segment, place, id)
     :empty => none
   }
 }
 
-fn Workspace.follow_stored(edit self, source: u32, place: Offset, id: RecordId) -> Record {
-  target = @find(id)
+fn Workspace.follow_stored(edit self, source: u32, place: Size, id: RecordId) -> Size {
+  target = @find(id).offset
 
   // Loading the target may have pushed the link's own segment out.
-  if @buffer.frames[@buffer.frame_at(place)].segment == source {
-    @buffer.count_use(place, target.offset)
-  }
-
+  if @buffer.frames[@buffer.frame_at(place)].segment == source { @buffer.count_use(place, target) }
   target
 }
 

@@ -44,22 +44,15 @@ pub inline fn Tracker.add(edit self, place: Offset, source_frame: Size, target_f
   @room -= 1
 }
 
-// Forgets the links into a frame and out of it. Each place that may hold a link into it is passed
-// to `restore`.
-pub inline fn Tracker.release(
-  edit self,
-  frame: Size,
-  frame_at: fn(Offset) -> Size,
-  restore: fn(Offset),
-) {
+// Forgets the links into a frame and out of it, and returns each place that may hold one into it.
+pub fn Tracker.release(edit self, frame: Size, frame_at: fn(Offset) -> Size) -> List<Offset> {
   entries = replace(edit @incoming[frame], Incoming {}).entries
-  for entry in entries {
-    place = 8 * Int(entry.word)
-    if entry.generation == @generations[frame_at(place)] { restore(place) }
-  }
-
   @room += entries.size
   @generations[frame] +%= 1
+  entries.filter_map(entry => {
+    place = 8 * Int(entry.word)
+    if entry.generation == @generations[frame_at(place)] { place } else { none }
+  })
 }
 
 pub inline fn Tracker.needs_sweep(self) -> Bool { @room <= 0 }
