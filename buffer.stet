@@ -25,6 +25,11 @@ const not_recent = -1
 // No record has this key.
 const no_key: u64 = 1 << 48
 
+// A larger segment and its targets wouldn't stay in the processor's cache until they were used.
+const max_prefetch_bytes = 256 * 1024
+const max_prefetch_credit = 4
+const cache_line_bytes = 64
+
 pub type Frame {
   pub readonly segment: u32? = none,
 
@@ -63,6 +68,10 @@ pub unique type Buffer {
   selected: u64 = no_key,
   selected_links: Size = 0,
   selected_count: Size = 0,
+
+  // The frame that was last loaded or prefetched, and how many more may be prefetched.
+  last_prefetched: Size = 0,
+  prefetch_credit: Int = 0,
 
   // The next frame that `victim` will look at.
   hand: Size = 0,
@@ -130,6 +139,8 @@ pub fn Buffer.load(edit self, segment: u32, checked: image.Checked) -> Size {
     :v2(body) => @fill_from_v2(frame, segment, body)
   }
 
+  @last_prefetched = frame
+  @prefetch_credit = min(@prefetch_credit + 1, max_prefetch_credit)
   frame
 }
 
@@ -156,15 +167,7 @@ fn Buffer.fill_from_v2(edit self, frame: Size, segment: u32, body: image_v2.Chec
 
   @frames[frame].links_end = links
   @frames[frame].records_start = end
-  @prefetch_targets(body)
-}
-
-fn Buffer.prefetch_targets(self, body: image_v2.Checked) {
-  hint.no_inline()
-  body.each_far_target(id => {
-    frame = @recent_frame_of(id.segment) else return
-    @bytes.prefetch(@offset_of(frame, id.index) else return)
-  })
+  if body.loaded_bytes <= max_prefetch_bytes { body.each_far_target(id => @prefetch_target(id)) }
 }
 
 fn Buffer.fill_from_v1(edit self, frame: Size, body: image_v1.Checked) {
@@ -273,7 +276,7 @@ pub fn Buffer.image_of(self, frame: Size) -> List<u8> {
   start = @start_of(frame)
   link_count = u32((@frames[frame].links_end - start) / record.link_bytes)
   image.encode(segment, (edit saved) => {
-    saved.reserve(@frame_bytes() - (@frames[frame].records_start - @frames[frame].links_end))
+    saved.reserve(@used_bytes(frame))
     image_v2.put_links(edit saved, segment, link_count, n => @target(start + record.link_bytes * n))
     var runs = image_v2.RunWriter.new()
     for index in 0..@frames[frame].starts.size() {
@@ -447,6 +450,43 @@ fn Buffer.sweep(edit self) {
     place => place >> shift,
     (place, frame) => { index_into(@bytes, @frames, shift, place, frame) is not none },
   )
+}
+
+// Starts bringing a frame and its links' targets into the processor's cache, since a walk may be
+// about to begin there. That's only a guess, so it's made at most once for each load.
+pub inline fn Buffer.expect_walk(edit self, frame: Size) {
+  if frame != @last_prefetched and @prefetch_credit > 0 {
+    @last_prefetched = frame
+    @prefetch_credit -= 1
+    @prefetch_frame(frame)
+  }
+}
+
+fn Buffer.prefetch_frame(self, frame: Size) {
+  hint.no_inline()
+  if @used_bytes(frame) > max_prefetch_bytes { return }
+  start = @start_of(frame)
+  for at in start..@frames[frame].links_end by cache_line_bytes { @bytes.prefetch(at) }
+  for at in @frames[frame].records_start..start + @frame_bytes() by cache_line_bytes {
+    @bytes.prefetch(at)
+  }
+
+  for place in start..@frames[frame].links_end by record.link_bytes {
+    match @link(place) {
+      :empty => {}
+      :stored(id, _) => @prefetch_target(id)
+      :rewritten(at, _) => @bytes.prefetch(at)
+    }
+  }
+}
+
+inline fn Buffer.prefetch_target(self, id: RecordId) {
+  frame = @recent_frame_of(id.segment) else return
+  @bytes.prefetch(@offset_of(frame, id.index) else return)
+}
+
+fn Buffer.used_bytes(self, frame: Size) -> Int {
+  @frame_bytes() - (@frames[frame].records_start - @frames[frame].links_end)
 }
 
 pub fn Buffer.rewritten_count(self) -> Int { @frames.sum(frame => frame.rewritten_count) }

@@ -91,6 +91,7 @@ pub fn Workspace.add(edit self, segment: u32, link_count: u32, data: [u8]) -> Re
 pub fn Workspace.find(edit self, id: RecordId) -> Record fails Problem | S.Failure {
   frame = @frame_for(id.segment)
   offset = @buffer.offset_of(frame, id.index) else fail Problem.no_such_record(id)
+  @buffer.expect_walk(frame)
   Record { id, offset }
 }
 
