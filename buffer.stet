@@ -11,6 +11,7 @@ import ./image_v1
 import ./image_v2
 import ./link { Link, RecordId, Threshold }
 import ./record
+import ./shortcuts { Shortcuts }
 import ./starts { Starts }
 import ./tracker { Tracker }
 
@@ -59,12 +60,11 @@ pub unique type Buffer {
   // `not_recent`. So one comparison shows that a segment is in a frame and needs no marking.
   recent: List<Int>,
 
-  // The frame where a segment with each hash was last found. It's quicker than `frame_by_segment`,
-  // but may be wrong, so it's checked against `recent`.
-  guesses: List<u32>,
+  // These are only for segments that are marked in `recent`.
+  shortcuts: Shortcuts,
 
   // The last record whose link was followed, since its other links often come next. It's forgotten
-  // whenever a frame may be released or lose its mark.
+  // whenever a frame loses its mark.
   selected: u64 = no_key,
   selected_links: Size = 0,
   selected_count: Size = 0,
@@ -103,7 +103,7 @@ pub fn Buffer.new(frame_count: Size, frame_bytes: FrameBytes, threshold: Thresho
     vacant: List.filled_by(frame_count, i => frame_count - 1 - i),
     tracker: Tracker.new(frame_count),
     recent: List.filled(frame_count, not_recent),
-    guesses: List.filled(4 * frame_count, u32(0)),
+    shortcuts: Shortcuts.new(frame_count),
   }
 }
 
@@ -115,15 +115,16 @@ pub inline fn Buffer.frame_at(self, at: Size) -> Size { at >> @frame_shift }
 
 pub fn Buffer.frame_of(self, segment: u32) -> Size? { try @frame_by_segment.get(segment) }
 
-// Returns a segment's frame if it's been used lately, though it may miss one that has.
+// Returns a segment's frame if it's marked as used, though it may miss one that is.
 pub inline fn Buffer.recent_frame_of(self, segment: u32) -> Size? {
-  frame = @guesses[@guess_for(segment)]
-  if @recent.get(frame) == Int(segment) { frame } else { none }
+  frame = @frame_at(try @shortcuts.offset_of(segment, 0))
+  if frame < @recent.size and @recent[frame] == segment { frame } else { none }
 }
 
-// Fibonacci hashing, which spreads a run of numbers evenly.
-inline fn Buffer.guess_for(self, segment: u32) -> Int {
-  Int((u64(segment) *% 0x9e37_79b9_7f4a_7c15).mul_high(u64(@guesses.size)))
+// The same, for a record's offset.
+pub inline fn Buffer.recent_offset_of(self, id: RecordId) -> Size? {
+  if @shortcuts.offset_of(id.segment, id.index) is some(at) { return at }
+  @offset_of(try @recent_frame_of(id.segment), id.index)
 }
 
 pub fn Buffer.is_full(self) -> Bool { @vacant.is_empty() }
@@ -139,6 +140,7 @@ pub fn Buffer.load(edit self, segment: u32, checked: image.Checked) -> Size {
     :v2(body) => @fill_from_v2(frame, segment, body)
   }
 
+  @mark_used(frame, segment)
   @last_prefetched = frame
   @prefetch_credit = min(@prefetch_credit + 1, max_prefetch_credit)
   frame
@@ -188,6 +190,7 @@ pub fn Buffer.create(edit self, segment: u32) {
 
   frame = @occupy(segment)
   @frames[frame].is_changed = true
+  @mark_used(frame, segment)
 }
 
 fn Buffer.occupy(edit self, segment: u32) -> Size {
@@ -197,7 +200,6 @@ fn Buffer.occupy(edit self, segment: u32) -> Size {
   start = @start_of(frame)
   @frames[frame] = Frame { segment, links_end: start, records_start: start + @frame_bytes() }
   @frame_by_segment[segment] = frame
-  @mark_used(frame, segment)
   frame
 }
 
@@ -215,10 +217,9 @@ pub fn Buffer.release(edit self, frame: Size) {
     @frames[place >> shift].rewritten_count -= 1
   }
 
+  @clear_mark(frame)
   @frame_by_segment.swap_remove(segment)
   @frames[frame] = Frame {}
-  @recent[frame] = not_recent
-  @selected = no_key
   @vacant.push(frame)
 }
 
@@ -244,7 +245,13 @@ pub fn Buffer.mark_used(edit self, frame: Size, segment: u32) {
   proved require @frame_of(segment) == frame
 
   @recent[frame] = segment
-  @guesses[@guess_for(segment)] = u32(frame)
+  @shortcuts.set(segment, @frames[frame].starts)
+}
+
+fn Buffer.clear_mark(edit self, frame: Size) {
+  @recent[frame] = not_recent
+  @shortcuts.remove(@segment_in(frame))
+  @selected = no_key
 }
 
 // Chooses a frame of a full buffer to release, by the clock algorithm, or returns none if they're
@@ -253,13 +260,12 @@ pub fn Buffer.victim(edit self) -> Size? {
   tested claim if result is some(frame) { frame < @frames.size and @frames[frame].pins == 0 }
   tested claim @keeps_pins_of(old self)
 
-  @selected = no_key
   for _ in 0..2 * @frames.size {
     frame = @hand
     @hand = (frame + 1) % @frames.size
     if @frames[frame].pins > 0 { continue }
     if @recent[frame] == not_recent { return frame }
-    @recent[frame] = not_recent
+    @clear_mark(frame)
   }
 
   none
@@ -296,6 +302,7 @@ pub fn Buffer.add(edit self, frame: Size, link_count: u32, data: [u8]) -> Size? 
   at = try @append(frame, link_count, data)
   @bytes[links..@frames[frame].links_end].fill(0)
   @frames[frame].is_changed = true
+  @mark_used(frame, @segment_in(frame))
   at
 }
 
@@ -408,7 +415,7 @@ pub fn Buffer.follow_recent(edit self, place: Size) -> Size? {
   // Inlined, this would take registers from the commoner paths in the caller's loop.
   hint.no_inline()
   id = link.id_in(@bytes.load_le64(place))
-  target = try @offset_of(try @recent_frame_of(id.segment), id.index)
+  target = try @recent_offset_of(id)
   @count_use(place, target)
   target
 }
@@ -481,8 +488,7 @@ fn Buffer.prefetch_frame(self, frame: Size) {
 }
 
 inline fn Buffer.prefetch_target(self, id: RecordId) {
-  frame = @recent_frame_of(id.segment) else return
-  @bytes.prefetch(@offset_of(frame, id.index) else return)
+  @bytes.prefetch(@recent_offset_of(id) else return)
 }
 
 fn Buffer.used_bytes(self, frame: Size) -> Int {

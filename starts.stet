@@ -7,9 +7,9 @@ type Count = Int where 0 <= it <= 1 << 16
 
 pub type Starts {
   // The first `even_count` records are `stride` bytes apart, going down from `first`.
-  first: Offset = 0,
-  stride: Offset = 0,
-  even_count: Count = 0,
+  pub readonly first: Offset = 0,
+  pub readonly stride: Offset = 0,
+  pub readonly even_count: Count = 0,
 
   // Where the others start, divided by 8.
   rest: List<u32> = [],

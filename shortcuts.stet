@@ -1,0 +1,39 @@
+// Finds a record from its identifier with one read of a small table, for segments that are in use.
+// A segment's entry may be pushed out by another's at any time, so a miss means nothing.
+
+import ./starts { Starts }
+
+// Where a segment's evenly spaced records are. Offsets and strides are divided by 8, so that four
+// entries fit in a cache line. One with a count of 0 is vacant.
+data Shortcut { segment: u32 = 0, count: u32 = 0, first: u32 = 0, stride: u32 = 0 }
+
+pub type Shortcuts { slots: List<Shortcut>, shift: Int where 0 <= it <= 32 }
+
+// It has at least four slots for each frame, so few segments share one.
+pub fn Shortcuts.new(frames: Size) -> Shortcuts {
+  bits = u64(max(4 * frames - 1, 0)).bit_width()
+  Shortcuts { slots: List.filled(1 << bits, Shortcut {}), shift: 32 - bits }
+}
+
+pub inline fn Shortcuts.offset_of(self, segment: u32, index: u16) -> Size? {
+  slot = @slots[@slot_for(segment)]
+  if slot.segment != segment or index >= slot.count { return none }
+  8 * Int(slot.first - u32(index) * slot.stride)
+}
+
+pub inline fn Shortcuts.set(edit self, segment: u32, starts: Starts) {
+  @slots[@slot_for(segment)] = Shortcut {
+    segment,
+    count: u32(starts.even_count),
+    first: u32(starts.first >> 3),
+    stride: u32(starts.stride >> 3),
+  }
+}
+
+pub fn Shortcuts.remove(edit self, segment: u32) {
+  edit slot = @slots[@slot_for(segment)]
+  if slot.segment == segment { slot.count = 0 }
+}
+
+// Fibonacci hashing, which spreads a run of numbers evenly.
+inline fn Shortcuts.slot_for(self, segment: u32) -> Int { Int(segment *% 0x9e37_79b9) >> @shift }
