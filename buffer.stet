@@ -148,20 +148,16 @@ pub fn Buffer.load(edit self, segment: u32, checked: image.Checked) -> Size {
 
 fn Buffer.fill_from_v2(edit self, frame: Size, segment: u32, body: image_v2.Checked) {
   var links = @frames[frame].links_end, end = @frames[frame].records_start
-  body.unpack_links(segment, edit @bytes[links..links + record.link_bytes * Int(body.link_count)])
+  links_size = record.link_bytes * Int(body.link_count)
+  body.unpack_links(segment, edit @bytes[links..links + links_size])
+
+  // Filling memory doesn't have to fetch it, and leaves it in the cache for the smaller writes.
+  @bytes[end - (body.loaded_bytes - links_size)..end].fill(0)
   body.each_run(run => {
     stride = record.size(0, run.data_size)
     first = RecordId { segment, index: u16(@frames[frame].starts.size()) }
     start = end - run.count * stride
-    record.write_run(
-      edit @bytes[start..end],
-      first,
-      run.count,
-      run.link_count,
-      links,
-      run.data_size,
-      run.data,
-    )
+    write_run(edit @bytes[start..end], first, links, run)
     @frames[frame].starts.push_run(end - stride, stride, run.count)
     links += run.count * record.link_bytes * Int(run.link_count)
     end = start
@@ -169,7 +165,18 @@ fn Buffer.fill_from_v2(edit self, frame: Size, segment: u32, body: image_v2.Chec
 
   @frames[frame].links_end = links
   @frames[frame].records_start = end
-  if body.loaded_bytes <= max_prefetch_bytes { body.each_far_target(id => @prefetch_target(id)) }
+  if body.loaded_bytes <= max_prefetch_bytes { @prefetch_far_targets(body) }
+}
+
+fn Buffer.prefetch_far_targets(self, body: image_v2.Checked) {
+  hint.no_inline()
+  body.each_far_target(id => @prefetch_target(id))
+}
+
+fn write_run(edit place: [u8], first: RecordId, links: Size, run: image_v2.Run) {
+  // By itself, the loop has all the registers.
+  hint.no_inline()
+  record.write_run(edit place, first, run.link_count, links, run.data_size, run.data)
 }
 
 fn Buffer.fill_from_v1(edit self, frame: Size, body: image_v1.Checked) {
@@ -280,10 +287,14 @@ pub fn Buffer.segment_in(self, frame: Size) -> u32 {
 pub fn Buffer.image_of(self, frame: Size) -> List<u8> {
   segment = @segment_in(frame)
   start = @start_of(frame)
-  link_count = u32((@frames[frame].links_end - start) / record.link_bytes)
   image.encode(segment, (edit saved) => {
     saved.reserve(@used_bytes(frame))
-    image_v2.put_links(edit saved, segment, link_count, n => @target(start + record.link_bytes * n))
+    image_v2.put_links(
+      edit saved,
+      segment,
+      @bytes[start..@frames[frame].links_end],
+      word => @target_of(word),
+    )
     var runs = image_v2.RunWriter.new()
     for index in 0..@frames[frame].starts.size() {
       at = @offset_of(frame, u16(index)) else panic("the frame has that many records")
@@ -316,7 +327,7 @@ inline fn Buffer.append(edit self, frame: Size, link_count: u32, data: [u8]) -> 
 
   at = end - record.size(0, data_size)
   id = RecordId { segment: @segment_in(frame), index }
-  record.write(edit @bytes[at..end], id, link_count, links, data)
+  record.write_run(edit @bytes[at..end], id, link_count, links, data_size, data)
   @frames[frame].starts.push(at)
   @frames[frame].links_end += record.link_bytes * Int(link_count)
   @frames[frame].records_start = at
@@ -392,15 +403,17 @@ pub inline fn Buffer.link_place(self, at: Size, number: Int) -> Size? {
 pub inline fn Buffer.link(self, place: Size) -> Link { link.unpack(@bytes.load_le64(place)) }
 
 // The record that a link leads to.
-pub inline fn Buffer.target(self, place: Size) -> RecordId? {
-  match @link(place) {
+pub fn Buffer.target(self, place: Size) -> RecordId? { @target_of(@bytes.load_le64(place)) }
+
+inline fn Buffer.target_of(self, word: u64) -> RecordId? {
+  match link.unpack(word) {
     :empty => none
     :stored(id, _) => id
     :rewritten(at, index) => RecordId { segment: @segment_in(@frame_at(at)), index }
   }
 }
 
-pub fn Buffer.set_link(edit self, place: Size, target: RecordId?) {
+pub inline fn Buffer.set_link(edit self, place: Size, target: RecordId?) {
   frame = @frame_at(place)
   if @link(place) is :rewritten(_, _) { @frames[frame].rewritten_count -= 1 }
   @bytes.store_le64(place, link.permanent(target))

@@ -23,7 +23,7 @@ fn sample(version: Int) -> List<u8> {
 
 test "the format is as documented" {
   image = encode(7, (edit body) => {
-    image_v2.put_links(edit body, 7, 1, _ => link.RecordId { segment: 9, index: 2 })
+    image_v2.put_links(edit body, 7, u64(1).le_bytes(), _ => link.RecordId { segment: 9, index: 2 })
     var runs = image_v2.RunWriter.new()
     runs.put(edit body, 1, "")
     runs.put(edit body, 0, "abc")

@@ -9,6 +9,7 @@
 // The blocks hold all the records' links in order. A near link leads to this segment and a far one
 // to another, and a link that's in neither mask is empty. A run holds records of one shape.
 
+import hint
 import masks
 import ./image { Damage }
 import ./link { RecordId }
@@ -98,6 +99,7 @@ pub inline fn Checked.each_far_target(self, use: fn(RecordId)) {
 pub fn Checked.unpack_links(self, segment: u32, edit words: [u8]) {
   require words.size == record.link_bytes * Int(@link_count)
 
+  hint.no_inline()
   words.fill(0)
   var at: Size = 0
   for first in 0..Int(@link_count) by block_links {
@@ -119,24 +121,25 @@ pub fn Checked.unpack_links(self, segment: u32, edit words: [u8]) {
   }
 }
 
-// Begins a body, with the links whose targets `target_of` gives.
+// Begins a body, with a link for each word. `target_of` says where one that isn't 0 leads.
 pub inline fn put_links(
   edit image: List<u8>,
   segment: u32,
-  count: u32,
-  target_of: fn(Size) -> RecordId?,
+  words: [u8],
+  target_of: fn(u64) -> RecordId?,
 ) {
-  image.put_le32(count)
-  var far_links = [u8(0); block_links * far_bytes]
-  for first in 0..Int(count) by block_links {
-    masks_at = image.size
-    image.grow_by(masks_bytes, 0)
-    var near: u64 = 0, far: u64 = 0, far_size: Size = 0
-    for bit in 0..min(block_links, count - first) {
-      target = target_of(first + bit) else continue
+  image.put_le32(u32(words.size / record.link_bytes))
+  var near_links = [u8(0); block_links * near_bytes], far_links = [u8(0); block_links * far_bytes]
+  for block in words.chunks(block_links * record.link_bytes) {
+    set = nonzero_words(block)
+    var left = set, far: u64 = 0, near_size: Size = 0, far_size: Size = 0
+    while left != 0 {
+      bit = left.trailing_zeros()
+      left = masks.clear_first_set_bit(left)
+      target = target_of(block.load_le64(record.link_bytes * bit)) else panic("the link is set")
       if target.segment == segment {
-        near |= u64(1) << bit
-        image.put_le16(target.index)
+        near_links.store_le16(near_size, target.index)
+        near_size += near_bytes
       } else {
         far |= u64(1) << bit
         far_links.store_le16(far_size, target.index)
@@ -145,10 +148,19 @@ pub inline fn put_links(
       }
     }
 
+    image.put_le64(set ^ far)
+    image.put_le64(far)
+    image.extend(near_links[..near_size])
     image.extend(far_links[..far_size])
-    image.store_le64(masks_at, near)
-    image.store_le64(masks_at + 8, far)
   }
+}
+
+// Has a bit for each of up to 64 words.
+simd fn nonzero_words(block: [u8]) -> u64 {
+  if block.size == 8 * block_links { return masks.bitmask_x64(k => block.load_le64(8 * k) != 0) }
+  var mask: u64 = 0
+  for k in 0..block.size / 8 { mask |= u64(block.load_le64(8 * k) != 0) << k }
+  mask
 }
 
 // Adds the records to a body that has its links.

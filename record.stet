@@ -19,32 +19,43 @@ pub inline fn size(link_count: u32, data_size: u32) -> Int {
   header_bytes + link_bytes * Int(link_count) + Int(data_size).round_up(8)
 }
 
-pub inline fn write(edit place: [u8], id: RecordId, link_count: u32, links: Offset, data: [u8]) {
-  require place.size == size(0, u32(data.size))
-
-  short_count = u64(min(link_count, many_links))
-  place.store_le64(0, u64(id.segment) | (u64(id.index) << 32) | (short_count << 48))
-  place.store_le64(8, u64(data.size) | (u64(links >> 3) << 32))
-  place[header_bytes..header_bytes + data.size].copy_from(data)
-}
-
-pub fn write_run(
+// Fills `place` with records of one shape, going down from its end. They have the indexes from
+// `first` on, and the links from `links` on, and `data` has the data of each in turn.
+pub inline fn write_run(
   edit place: [u8],
   first: RecordId,
-  count: Size,
   link_count: u32,
   links: Offset,
   data_size: u32,
   data: [u8],
 ) {
+  short_count = u64(min(link_count, many_links))
+  var low = u64(first.segment) | (u64(first.index) << 32) | (short_count << 48)
+  var high = u64(data_size) | (u64(links >> 3) << 32)
+  var end: Size = place.size, rest = data
   stride = size(0, data_size)
-  var end = place.size, from: Size = 0, next = links
-  for i in 0..count {
-    id = RecordId { segment: first.segment, index: u16(first.index + i) }
-    write(edit place[end - stride..end], id, link_count, next, data[from..from + data_size])
+  while end >= stride {
+    edit record = place[end - stride..end]
+    record.store_le64(0, low)
+    record.store_le64(8, high)
+    copy_data(edit record[header_bytes..][..data_size], rest[..data_size])
     end -= stride
-    from += data_size
-    next += link_bytes * Int(link_count)
+    if end == 0 { break }
+    rest = rest[data_size..]
+    low += 1 << 32
+    high += u64(link_count) << 32
+  }
+}
+
+// `copy_from` is only inlined up to 32 bytes, and a call costs more than copying twice that.
+pub inline fn copy_data(edit to: [u8], from: [u8]) {
+  require to.size == from.size
+
+  if 32 < from.size <= 64 {
+    to[..32].copy_from(from[..32])
+    to[to.size - 32..].copy_from(from[from.size - 32..])
+  } else {
+    to.copy_from(from)
   }
 }
 

@@ -141,7 +141,7 @@ pub fn Workspace.link(edit self, record: Record, number: Int) -> RecordId?
 
 // Points a link at a record, or empties it, and starts its count again. The target needn't exist
 // until the link is followed.
-pub fn Workspace.set_link(edit self, record: Record, number: Int, target: RecordId?)
+pub inline fn Workspace.set_link(edit self, record: Record, number: Int, target: RecordId?)
     fails Problem | S.Failure {
   place = @locate_link(record, number)
   @buffer.set_link(place, target)
@@ -255,11 +255,15 @@ fn Workspace.follow_stored(edit self, source: u32, place: Size, id: RecordId) ->
   target
 }
 
-fn Workspace.frame_for(edit self, segment: u32) -> Size {
+inline fn Workspace.frame_for(edit self, segment: u32) -> Size {
+  @buffer.recent_frame_of(segment) else @mark_or_load(segment)
+}
+
+fn Workspace.mark_or_load(edit self, segment: u32) -> Size {
   tested claim @buffer.keeps_pins_of(old @buffer)
   tested claim if succeeds { @buffer.frame_of(segment) == result }
 
-  if @buffer.recent_frame_of(segment) is some(frame) { return frame }
+  hint.no_inline()
   frame = @buffer.frame_of(segment) else return @load(segment)
   @buffer.mark_used(frame, segment)
   frame
