@@ -219,8 +219,8 @@ pub fn Buffer.release(edit self, frame: Size) {
   segment = @segment_in(frame)
   shift = @frame_shift
   for place in @tracker.release(frame, place => place >> shift) {
-    index = index_into(@bytes, @frames, shift, place, frame) else continue
-    @bytes.store_le64(place, link.permanent(RecordId { segment, index }))
+    if not leads_into(@bytes, @frames, shift, place, frame) { continue }
+    @bytes.store_le64(place, link.permanent(@target(place)))
     @frames[place >> shift].rewritten_count -= 1
   }
 
@@ -346,12 +346,13 @@ pub inline fn Buffer.holds(self, at: Size, id: RecordId) -> Bool {
   frame < @recent.size and @recent[frame] == id.segment and record.has_id(@bytes, at, id)
 }
 
-// Selects a record if `holds` would be true of it, or if it's selected already.
-pub inline fn Buffer.select(edit self, at: Size, id: RecordId) -> Bool {
+// Selects a record if `holds` would be true of it, or if it's selected already. The caller gives
+// its first link, so that the processor can read a link while it waits for the header.
+pub inline fn Buffer.select(edit self, at: Size, id: RecordId, first_link: u32) -> Bool {
   key = u64(id.segment) | (u64(id.index) << 32)
   if key == @selected { return true }
-  if not @holds(at, id) { return false }
-  (links, count) = (record.link_at(@bytes, at, 0), record.short_count(@bytes, at))
+  if not @holds(at, id) or record.first_link(@bytes, at) != first_link { return false }
+  (links, count) = (8 * Int(first_link), record.short_count(@bytes, at))
   if links + 8 * Int(count) > @bytes.size { panic("a record is inside the buffer") }
   (@selected, @selected_links, @selected_count) = (key, links, count)
   true
@@ -409,7 +410,7 @@ inline fn Buffer.target_of(self, word: u64) -> RecordId? {
   match link.unpack(word) {
     :empty => none
     :stored(id, _) => id
-    :rewritten(at, index) => RecordId { segment: @segment_in(@frame_at(at)), index }
+    :rewritten(at, _) => record.id(@bytes, at)
   }
 }
 
@@ -441,20 +442,20 @@ pub inline fn Buffer.count_use(edit self, place: Size, target: Size) {
     and if uses + 1 < @threshold {
       @link(place) is :stored(same, more) and same == id and more == uses + 1
     } else {
-      @link(place) == :rewritten(target, id.index)
+      @link(place) is :rewritten(at, _) and if target % 8 == 0 { at == target }
     }
 
   word = @bytes.load_le64(place)
   if link.uses_in(word) + 1 < @threshold {
     @bytes.store_le64(place, link.with_another_use(word))
   } else {
-    @rewrite(place, target, link.id_in(word).index)
+    @rewrite(place, target)
   }
 }
 
-fn Buffer.rewrite(edit self, place: Size, target: Size, index: u16) {
+fn Buffer.rewrite(edit self, place: Size, target: Size) {
   hint.no_inline()
-  @bytes.store_le64(place, link.pack(:rewritten(target, index)))
+  @bytes.store_le64(place, link.pack(:rewritten(target, record.first_link(@bytes, target))))
   (source_frame, target_frame) = (@frame_at(place), @frame_at(target))
   @frames[source_frame].rewritten_count += 1
   if source_frame == target_frame { return }
@@ -468,7 +469,7 @@ fn Buffer.sweep(edit self) {
   @tracker.sweep(
     @rewritten_count(),
     place => place >> shift,
-    (place, frame) => { index_into(@bytes, @frames, shift, place, frame) is not none },
+    (place, frame) => { leads_into(@bytes, @frames, shift, place, frame) },
   )
 }
 
@@ -510,16 +511,16 @@ fn Buffer.used_bytes(self, frame: Size) -> Int {
 
 pub fn Buffer.rewritten_count(self) -> Int { @frames.sum(frame => frame.rewritten_count) }
 
-// If a place holds a rewritten link into a frame, returns its target's index. It may be any place,
-// so data that only looks like a link is ruled out first.
-inline fn index_into(
+// Whether a place holds a rewritten link into a frame. It may be any place, so data that only looks
+// like a link is ruled out first.
+inline fn leads_into(
   bytes: [u8],
   frames: [Frame],
   shift: FrameShift,
   place: Size,
   frame: Size,
-) -> u16? {
-  if place >= frames[place >> shift].links_end { return none }
-  :rewritten(target, index) = link.unpack(bytes.load_le64(place)) else return none
-  if target >> shift == frame { index } else { none }
+) -> Bool {
+  place < frames[place >> shift].links_end
+    and link.unpack(bytes.load_le64(place)) is :rewritten(target, _)
+    and target >> shift == frame
 }

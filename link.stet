@@ -2,10 +2,11 @@
 //
 //   empty      | 0                                                | 00
 //   stored     | segment: 32 | index: 16 | uses: 14               | 01
-//   rewritten  | offset: 34  | 0: 12     | index: 16              | 10
+//   rewritten  | offset / 8: 31          | first link / 8: 31     | 10
 //
 // The counter shares the word with the target, so following a link reads nothing else. A rewritten
-// link keeps its target's index, so restoring it doesn't read the target.
+// link also says where its target's links are, so the next hop needn't wait for the target's
+// header.
 
 must not panic
 
@@ -23,22 +24,29 @@ RecordId is Shown {
 pub type Threshold = Int where 1 <= it <= max_threshold
 pub type Uses = Int where 0 <= it < max_threshold
 
-// A place in the working buffer, in bytes.
+// A place in the working buffer, in bytes. Only a multiple of 8 can go in a link.
 pub type Offset = Int where 0 <= it < max_buffer_bytes
 
-pub type Link = empty | stored(RecordId, Uses) | rewritten(Offset, u16)
+// A place in the working buffer, divided by 8.
+pub type WordIndex = Int where 0 <= it < max_buffer_bytes / 8
+
+// A rewritten link has the places of its target and of that record's first link.
+pub type Link = empty | stored(RecordId, Uses) | rewritten(Offset, WordIndex)
 
 pub inline fn pack(link: Link) -> u64 {
   match link {
     :empty => 0
     :stored(id, uses) => (u64(id.segment) << 32) | (u64(id.index) << 16) | (u64(uses) << 2) | 1
-    :rewritten(offset, index) => (u64(offset) << 30) | (u64(index) << 2) | 2
+    :rewritten(offset, links) => ((u64(offset) >> 3) << 33) | (u64(links) << 2) | 2
   }
 }
 
 pub inline fn unpack(word: u64) -> Link {
   if word == 0 { return :empty }
-  if (word & 2) != 0 { return :rewritten(Int(word >> 30), u16.wrap(word >> 2)) }
+  if (word & 2) != 0 {
+    return :rewritten(Int((word >> 33) << 3), Int((word >> 2) & 0x7fff_ffff))
+  }
+
   :stored(id_in(word), uses_in(word))
 }
 
@@ -69,4 +77,7 @@ pub inline fn is_permanent(word: u64) -> Bool {
 }
 
 // No two links share a word, so an identifier is never mistaken for an offset or for another one.
-pub proof fn unpack_undoes_pack(link: Link) { claim unpack(pack(link)) == link }
+pub proof fn unpack_undoes_pack(link: Link) {
+  require if link is :rewritten(offset, _) { offset % 8 == 0 }
+  claim unpack(pack(link)) == link
+}

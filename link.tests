@@ -9,7 +9,7 @@ test permanent {
 test "the largest values fit in a word" {
   link = each(
     Link.stored(RecordId { segment: 0xffff_ffff, index: 0xffff }, max_threshold - 1),
-    Link.rewritten(max_buffer_bytes - 8, 0xffff),
+    Link.rewritten(max_buffer_bytes - 8, (1 << 31) - 1),
   )
 
   expect unpack(pack(link)) == link

@@ -83,9 +83,14 @@ pub inline fn data_size(bytes: [u8], at: Size) -> u32 {
   bytes.load_le32(at + 8)
 }
 
-// Where a record's link is.
-pub inline fn link_at(bytes: [u8], at: Size, number: u32) -> Int {
+// Where a record's first link is, divided by 8.
+pub inline fn first_link(bytes: [u8], at: Size) -> u32 {
   require at + header_bytes <= bytes.size
 
-  link_bytes * (Int(bytes.load_le32(at + 12)) + Int(number))
+  bytes.load_le32(at + 12)
+}
+
+// Where a record's link is.
+pub inline fn link_at(bytes: [u8], at: Size, number: u32) -> Int {
+  link_bytes * (Int(first_link(bytes, at)) + Int(number))
 }

@@ -25,7 +25,7 @@ pub data Options { frames: Size, frame_bytes: FrameBytes = 65_536, threshold: Th
 
 // Refers to a record, and remembers where it was in the buffer. It stays good after its segment is
 // released, since using it then finds the record again.
-pub type Record { pub readonly id: RecordId, offset: Size }
+pub type Record { pub readonly id: RecordId, offset: Size, first_link: u32 }
 
 pub type Problem =
   | no_such_segment(u32)
@@ -92,7 +92,7 @@ pub fn Workspace.find(edit self, id: RecordId) -> Record fails Problem | S.Failu
   frame = @frame_for(id.segment)
   offset = @buffer.offset_of(frame, id.index) else fail Problem.no_such_record(id)
   @buffer.expect_walk(frame)
-  Record { id, offset }
+  Record { id, offset, first_link: layout.first_link(@buffer.bytes, offset) }
 }
 
 // Lends a record's data to `use`, straight from the buffer, and returns what that returns.
@@ -122,8 +122,8 @@ pub fn Workspace.edit_data(edit self, record: Record) -> edit [u8] fails Problem
 // Returns the record that a link leads to, loading it if need be, or none if the link is empty.
 pub inline fn Workspace.follow(edit self, record: Record, number: Int) -> Record?
     fails Problem | S.Failure {
-  offset = try @target_offset(record, number)
-  @record_at(offset)
+  (offset, first_link) = try @find_target(record, number)
+  Record { id: layout.id(@buffer.bytes, offset), offset, first_link }
 }
 
 // How many links a record has, counting the empty ones. They're numbered from 0.
@@ -203,7 +203,15 @@ pub fn Workspace.release(edit self, segment: u32) fails Problem | S.Failure {
 }
 
 inline fn Workspace.record_at(self, offset: Size) -> Record {
-  Record { id: layout.id(@buffer.bytes, offset), offset }
+  Record {
+    id: layout.id(@buffer.bytes, offset),
+    offset,
+    first_link: layout.first_link(@buffer.bytes, offset),
+  }
+}
+
+inline fn Workspace.with_first_link(self, offset: Size) -> (Size, u32) {
+  (offset, layout.first_link(@buffer.bytes, offset))
 }
 
 // Where a record is now.
@@ -223,18 +231,22 @@ inline fn Workspace.locate_link(edit self, record: Record, number: Int) -> Size 
   @buffer.link_place(at, number) else fail Problem.no_such_link(record.id, number)
 }
 
-// Most calls load nothing and mark nothing, and only that case is worth inlining.
-inline fn Workspace.target_offset(edit self, record: Record, number: Int) -> Size? {
-  if @buffer.select(record.offset, record.id) and @buffer.selected_link(number) is some(place) {
+// Follows a link, and returns its target's offset and first link. Most calls load nothing and mark
+// nothing, and only that case is worth inlining.
+inline fn Workspace.find_target(edit self, record: Record, number: Int) -> (Size, u32)? {
+  if @buffer.select(record.offset, record.id, record.first_link)
+      and @buffer.selected_link(number) is some(place) {
     match @buffer.link(place) {
       :empty => return none
-      :rewritten(offset, _) => return offset
-      :stored(_, _) => if @buffer.follow_recent(place) is some(offset) { return offset }
+      :rewritten(offset, first_link) => return (offset, u32(first_link))
+      :stored(_, _) => if @buffer.follow_recent(place) is some(offset) {
+        return @with_first_link(offset)
+      }
     }
   }
 
   hint.cold_path()
-  @follow_any(record, number)
+  @with_first_link(try @follow_any(record, number))
 }
 
 fn Workspace.follow_any(edit self, record: Record, number: Int) -> Size? {
