@@ -29,6 +29,9 @@ const no_key: u64 = 1 << 48
 // A larger segment and its targets wouldn't stay in the processor's cache until they were used.
 const max_prefetch_bytes = 256 * 1024
 const max_prefetch_credit = 4
+
+// With fewer uses between loads than this, the caller isn't walking, and prefetching wouldn't pay.
+const min_walk_uses = 128
 const cache_line_bytes = 64
 
 pub type Frame {
@@ -72,6 +75,7 @@ pub unique type Buffer {
   // The frame that was last loaded or prefetched, and how many more may be prefetched.
   last_prefetched: Size = 0,
   prefetch_credit: Int = 0,
+  uses_since_load: Int = 0,
 
   // The next frame that `victim` will look at.
   hand: Size = 0,
@@ -141,8 +145,7 @@ pub fn Buffer.load(edit self, segment: u32, checked: image.Checked) -> Size {
   }
 
   @mark_used(frame, segment)
-  @last_prefetched = frame
-  @prefetch_credit = min(@prefetch_credit + 1, max_prefetch_credit)
+  @prefetch_after_load(frame, checked)
   frame
 }
 
@@ -165,16 +168,15 @@ fn Buffer.fill_from_v2(edit self, frame: Size, segment: u32, body: image_v2.Chec
 
   @frames[frame].links_end = links
   @frames[frame].records_start = end
-  if body.loaded_bytes <= max_prefetch_bytes { @prefetch_far_targets(body) }
 }
 
-fn Buffer.prefetch_far_targets(self, body: image_v2.Checked) {
-  hint.no_inline()
-  body.each_far_target(id => @prefetch_target(id))
+// A single record isn't worth a call, and a loop over many needs all the registers.
+inline fn write_run(edit place: [u8], first: RecordId, links: Size, run: image_v2.Run) {
+  if run.count > 1 { return write_long_run(edit place, first, links, run) }
+  record.write_run(edit place, first, run.link_count, links, run.data_size, run.data)
 }
 
-fn write_run(edit place: [u8], first: RecordId, links: Size, run: image_v2.Run) {
-  // By itself, the loop has all the registers.
+fn write_long_run(edit place: [u8], first: RecordId, links: Size, run: image_v2.Run) {
   hint.no_inline()
   record.write_run(edit place, first, run.link_count, links, run.data_size, run.data)
 }
@@ -430,6 +432,7 @@ pub fn Buffer.follow_recent(edit self, place: Size) -> Size? {
   hint.no_inline()
   id = link.id_in(@bytes.load_le64(place))
   target = try @recent_offset_of(id)
+  @uses_since_load += 1
   @count_use(place, target)
   target
 }
@@ -471,6 +474,17 @@ fn Buffer.sweep(edit self) {
     place => place >> shift,
     (place, frame) => { leads_into(@bytes, @frames, shift, place, frame) },
   )
+}
+
+// A frame that's just been loaded is in the processor's cache, but its links' targets may not be.
+fn Buffer.prefetch_after_load(edit self, frame: Size, checked: image.Checked) {
+  hint.no_inline()
+  @last_prefetched = frame
+  if replace(edit @uses_since_load, 0) < min_walk_uses { return }
+  @prefetch_credit = min(@prefetch_credit + 1, max_prefetch_credit)
+  if checked is :v2(body) and body.loaded_bytes <= max_prefetch_bytes {
+    body.each_far_target(id => @prefetch_target(id))
+  }
 }
 
 // Starts bringing a frame and its links' targets into the processor's cache, since a walk may be

@@ -59,3 +59,24 @@ test "a record may have more links than fit in 16 bits" {
   expect space.follow(first, count) fails Problem.no_such_link(_, _)
   expect space.follow(last, count + 1) fails Problem.no_such_link(_, _)
 }
+
+// Only walks as long as these set off prefetching.
+test "long walks reach the right records, through links that may dangle" {
+  var space = Workspace.new(MemoryStore {}, Options { frames: 3, frame_bytes: 8_192 })
+  for segment in u32(0)..4 {
+    space.create(segment)
+    for index in u16(0)..150 {
+      record = space.add(segment, 3, "")
+      space.set_link(record, 0, id(segment, index + 1))
+      space.set_link(record, 1, id((segment + 1) % 5, 2 * index))
+    }
+  }
+
+  for segment in [u32(0), 1, 0, 2, 1, 3, 2, 0, 3] {
+    var record = space.find(id(segment, 0))
+    for index in u16(1)..150 {
+      record = try space.follow(record, 0)
+      expect record.id == id(segment, index)
+    }
+  }
+}

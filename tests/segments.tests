@@ -135,3 +135,25 @@ test "whatever is under a good checksum is either refused or usable" (changes: L
   expect space.rewritten_count() == 0
   space.save_all()
 }
+
+test "data of any size, in runs of any length, comes back" (shapes: List<(u8, u8)>) {
+  var space = Workspace.new(MemoryStore {}, Options { frames: 1, frame_bytes: 1 << 17 })
+  var plain = List<List<u8>>()
+  space.create(0)
+  for (size, repeats) in shapes.first_items(50) {
+    for _ in 0..=repeats % 4 {
+      data = List.filled_by(size, i => u8.wrap(i + plain.size))
+      _ = space.add(0, size % 3, data)
+      plain.push(data)
+    }
+  }
+
+  for _ in 0..2 {
+    for index, data in plain {
+      record = space.find(id(0, u16(index)))
+      expect space.data(record) == data and space.link_count(record) == data.size % 3
+    }
+
+    space.release(0)
+  }
+}
