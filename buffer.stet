@@ -5,6 +5,8 @@
 //
 //   links of record 0 | links of record 1 | … free … | record 1 | record 0
 
+part buffer_images, buffer_links, buffer_prefetch
+
 import hint
 import ./image
 import ./image_v1
@@ -25,14 +27,6 @@ const not_recent = -1
 
 // No record has this key.
 const no_key: u64 = 1 << 48
-
-// A larger segment and its targets wouldn't stay in the processor's cache until they were used.
-const max_prefetch_bytes = 256 * 1024
-const max_prefetch_credit = 4
-
-// With fewer uses between loads than this, the caller isn't walking, and prefetching wouldn't pay.
-const min_walk_uses = 128
-const cache_line_bytes = 64
 
 pub type Frame {
   pub readonly segment: u32? = none,
@@ -131,6 +125,10 @@ pub inline fn Buffer.recent_offset_of(self, id: RecordId) -> Size? {
   @offset_of(try @recent_frame_of(id.segment), id.index)
 }
 
+fn Buffer.used_bytes(self, frame: Size) -> Int {
+  @frame_bytes() - (@frames[frame].records_start - @frames[frame].links_end)
+}
+
 pub fn Buffer.is_full(self) -> Bool { @vacant.is_empty() }
 
 // Gives a vacant frame to a segment that isn't loaded, and returns that frame.
@@ -147,50 +145,6 @@ pub fn Buffer.load(edit self, segment: u32, checked: image.Checked) -> Size {
   @mark_used(frame, segment)
   @prefetch_after_load(frame, checked)
   frame
-}
-
-fn Buffer.fill_from_v2(edit self, frame: Size, segment: u32, body: image_v2.Checked) {
-  var links = @frames[frame].links_end, end = @frames[frame].records_start
-  links_size = record.link_bytes * Int(body.link_count)
-  body.unpack_links(segment, edit @bytes[links..links + links_size])
-
-  // Filling memory doesn't have to fetch it, and leaves it in the cache for the smaller writes.
-  @bytes[end - (body.loaded_bytes - links_size)..end].fill(0)
-  body.each_run(run => {
-    stride = record.size(0, run.data_size)
-    first = RecordId { segment, index: u16(@frames[frame].starts.size()) }
-    start = end - run.count * stride
-    write_run(edit @bytes[start..end], first, links, run)
-    @frames[frame].starts.push_run(end - stride, stride, run.count)
-    links += run.count * record.link_bytes * Int(run.link_count)
-    end = start
-  })
-
-  @frames[frame].links_end = links
-  @frames[frame].records_start = end
-}
-
-// A single record isn't worth a call, and a loop over many needs all the registers.
-inline fn write_run(edit place: [u8], first: RecordId, links: Size, run: image_v2.Run) {
-  if run.count > 1 { return write_long_run(edit place, first, links, run) }
-  record.write_run(edit place, first, run.link_count, links, run.data_size, run.data)
-}
-
-fn write_long_run(edit place: [u8], first: RecordId, links: Size, run: image_v2.Run) {
-  hint.no_inline()
-  record.write_run(edit place, first, run.link_count, links, run.data_size, run.data)
-}
-
-fn Buffer.fill_from_v1(edit self, frame: Size, body: image_v1.Checked) {
-  for start in body.starts {
-    saved = body.records[start..]
-    link_count = saved.load_le32(8)
-    links = saved[record.header_bytes..][..record.link_bytes * Int(link_count)]
-    data = saved[record.header_bytes + links.size..][..saved.load_le32(12)]
-    place = @frames[frame].links_end
-    _ = @append(frame, link_count, data) else panic("the segment fits")
-    @bytes[place..place + links.size].copy_from(links)
-  }
 }
 
 // Gives a vacant frame to a new segment with no records.
@@ -284,27 +238,6 @@ pub fn Buffer.segment_in(self, frame: Size) -> u32 {
   @frames[frame].segment else panic("the frame is in use")
 }
 
-// A frame's segment, as it should be saved. The links are restored in a copy, so those in the
-// buffer stay fast.
-pub fn Buffer.image_of(self, frame: Size) -> List<u8> {
-  segment = @segment_in(frame)
-  start = @start_of(frame)
-  image.encode(segment, (edit saved) => {
-    saved.reserve(@used_bytes(frame))
-    image_v2.put_links(
-      edit saved,
-      segment,
-      @bytes[start..@frames[frame].links_end],
-      word => @target_of(word),
-    )
-    var runs = image_v2.RunWriter.new()
-    for index in 0..@frames[frame].starts.size() {
-      at = @offset_of(frame, u16(index)) else panic("the frame has that many records")
-      runs.put(edit saved, @link_count(at), @data(at))
-    }
-  })
-}
-
 pub fn Buffer.mark_saved(edit self, frame: Size) { @frames[frame].is_changed = false }
 
 // Adds a record to a frame's segment and returns its offset, or none if it doesn't fit.
@@ -348,23 +281,6 @@ pub inline fn Buffer.holds(self, at: Size, id: RecordId) -> Bool {
   frame < @recent.size and @recent[frame] == id.segment and record.has_id(@bytes, at, id)
 }
 
-// Selects a record if `holds` would be true of it, or if it's selected already. The caller gives
-// its first link, so that the processor can read a link while it waits for the header.
-pub inline fn Buffer.select(edit self, at: Size, id: RecordId, first_link: u32) -> Bool {
-  key = u64(id.segment) | (u64(id.index) << 32)
-  if key == @selected { return true }
-  if not @holds(at, id) or record.first_link(@bytes, at) != first_link { return false }
-  (links, count) = (8 * Int(first_link), record.short_count(@bytes, at))
-  if links + 8 * Int(count) > @bytes.size { panic("a record is inside the buffer") }
-  (@selected, @selected_links, @selected_count) = (key, links, count)
-  true
-}
-
-// The place of one of the selected record's links. It may miss one whose number is very large.
-pub inline fn Buffer.selected_link(self, number: Int) -> Size? {
-  if 0 <= number < @selected_count { @selected_links + 8 * number } else { none }
-}
-
 pub inline fn Buffer.data(self, at: Size) -> [u8] {
   start = at + record.header_bytes
   end = start + record.data_size(@bytes, at)
@@ -378,163 +294,4 @@ pub fn Buffer.edit_data(edit self, at: Size) -> edit [u8] {
   @frames[@frame_at(at)].is_changed = true
   start = at + record.header_bytes
   @bytes[start..start + record.data_size(@bytes, at)]
-}
-
-pub inline fn Buffer.link_count(self, at: Size) -> u32 {
-  count = record.short_count(@bytes, at)
-  if count < record.many_links { count } else { @long_link_count(at) }
-}
-
-// A record's links end where the next record's begin.
-fn Buffer.long_link_count(self, at: Size) -> u32 {
-  frame = @frame_at(at)
-  end = if u16.of(Int(record.id(@bytes, at).index) + 1) is some(index)
-      and @offset_of(frame, index) is some(next) {
-    record.link_at(@bytes, next, 0)
-  } else {
-    @frames[frame].links_end
-  }
-
-  u32((end - record.link_at(@bytes, at, 0)) / record.link_bytes)
-}
-
-// The place of a record's link, if it has one of that number.
-pub inline fn Buffer.link_place(self, at: Size, number: Int) -> Size? {
-  if 0 <= number < @link_count(at) { record.link_at(@bytes, at, u32(number)) } else { none }
-}
-
-pub inline fn Buffer.link(self, place: Size) -> Link { link.unpack(@bytes.load_le64(place)) }
-
-// The record that a link leads to.
-pub fn Buffer.target(self, place: Size) -> RecordId? { @target_of(@bytes.load_le64(place)) }
-
-inline fn Buffer.target_of(self, word: u64) -> RecordId? {
-  match link.unpack(word) {
-    :empty => none
-    :stored(id, _) => id
-    :rewritten(at, _) => record.id(@bytes, at)
-  }
-}
-
-pub inline fn Buffer.set_link(edit self, place: Size, target: RecordId?) {
-  frame = @frame_at(place)
-  if @link(place) is :rewritten(_, _) { @frames[frame].rewritten_count -= 1 }
-  @bytes.store_le64(place, link.permanent(target))
-  @frames[frame].is_changed = true
-}
-
-// Counts a use of a stored link and returns its target's offset, if the target's frame is marked as
-// used. Otherwise it does nothing, and returns none.
-pub fn Buffer.follow_recent(edit self, place: Size) -> Size? {
-  require place + record.link_bytes <= @bytes.size
-
-  // Inlined, this would take registers from the commoner paths in the caller's loop.
-  hint.no_inline()
-  id = link.id_in(@bytes.load_le64(place))
-  target = try @recent_offset_of(id)
-  @uses_since_load += 1
-  @count_use(place, target)
-  target
-}
-
-// Counts a use of a stored link, whose target is at `target`, and rewrites the link if that brings
-// it to the threshold.
-pub inline fn Buffer.count_use(edit self, place: Size, target: Size) {
-  proved require @link(place) is :stored(_, _)
-  tested claim (old self).link(place) is :stored(id, uses)
-    and if uses + 1 < @threshold {
-      @link(place) is :stored(same, more) and same == id and more == uses + 1
-    } else {
-      @link(place) is :rewritten(at, _) and if target % 8 == 0 { at == target }
-    }
-
-  word = @bytes.load_le64(place)
-  if link.uses_in(word) + 1 < @threshold {
-    @bytes.store_le64(place, link.with_another_use(word))
-  } else {
-    @rewrite(place, target)
-  }
-}
-
-fn Buffer.rewrite(edit self, place: Size, target: Size) {
-  hint.no_inline()
-  @bytes.store_le64(place, link.pack(:rewritten(target, record.first_link(@bytes, target))))
-  (source_frame, target_frame) = (@frame_at(place), @frame_at(target))
-  @frames[source_frame].rewritten_count += 1
-  if source_frame == target_frame { return }
-  @tracker.add(place, source_frame, target_frame)
-  if @tracker.needs_sweep() { @sweep() }
-}
-
-fn Buffer.sweep(edit self) {
-  hint.no_inline()
-  shift = @frame_shift
-  @tracker.sweep(
-    @rewritten_count(),
-    place => place >> shift,
-    (place, frame) => { leads_into(@bytes, @frames, shift, place, frame) },
-  )
-}
-
-// A frame that's just been loaded is in the processor's cache, but its links' targets may not be.
-fn Buffer.prefetch_after_load(edit self, frame: Size, checked: image.Checked) {
-  hint.no_inline()
-  @last_prefetched = frame
-  if replace(edit @uses_since_load, 0) < min_walk_uses { return }
-  @prefetch_credit = min(@prefetch_credit + 1, max_prefetch_credit)
-  if checked is :v2(body) and body.loaded_bytes <= max_prefetch_bytes {
-    body.each_far_target(id => @prefetch_target(id))
-  }
-}
-
-// Starts bringing a frame and its links' targets into the processor's cache, since a walk may be
-// about to begin there. That's only a guess, so it's made at most once for each load.
-pub inline fn Buffer.expect_walk(edit self, frame: Size) {
-  if frame != @last_prefetched and @prefetch_credit > 0 {
-    @last_prefetched = frame
-    @prefetch_credit -= 1
-    @prefetch_frame(frame)
-  }
-}
-
-fn Buffer.prefetch_frame(self, frame: Size) {
-  hint.no_inline()
-  if @used_bytes(frame) > max_prefetch_bytes { return }
-  start = @start_of(frame)
-  for at in start..@frames[frame].links_end by cache_line_bytes { @bytes.prefetch(at) }
-  for at in @frames[frame].records_start..start + @frame_bytes() by cache_line_bytes {
-    @bytes.prefetch(at)
-  }
-
-  for place in start..@frames[frame].links_end by record.link_bytes {
-    match @link(place) {
-      :empty => {}
-      :stored(id, _) => @prefetch_target(id)
-      :rewritten(at, _) => @bytes.prefetch(at)
-    }
-  }
-}
-
-inline fn Buffer.prefetch_target(self, id: RecordId) {
-  @bytes.prefetch(@recent_offset_of(id) else return)
-}
-
-fn Buffer.used_bytes(self, frame: Size) -> Int {
-  @frame_bytes() - (@frames[frame].records_start - @frames[frame].links_end)
-}
-
-pub fn Buffer.rewritten_count(self) -> Int { @frames.sum(frame => frame.rewritten_count) }
-
-// Whether a place holds a rewritten link into a frame. It may be any place, so data that only looks
-// like a link is ruled out first.
-inline fn leads_into(
-  bytes: [u8],
-  frames: [Frame],
-  shift: FrameShift,
-  place: Size,
-  frame: Size,
-) -> Bool {
-  place < frames[place >> shift].links_end
-    and link.unpack(bytes.load_le64(place)) is :rewritten(target, _)
-    and target >> shift == frame
 }
