@@ -75,19 +75,19 @@ pub unique type Buffer {
   hand: Size = 0,
 } where selected_links + 8 * selected_count <= bytes.size
   // The directory and the frames agree on where each segment is.
-  tested claim every segment, frame in @frame_by_segment {
+  claim every segment, frame in @frame_by_segment {
     frame < @frames.size and @frames[frame].segment == segment
   }
-  tested claim every index, frame in @frames {
+  claim every index, frame in @frames {
     if frame.segment is some(segment) { @frame_by_segment.get(segment) == index }
   }
-  tested claim @recent.size == @frames.size
-  tested claim every frame, segment in @recent {
+  claim @recent.size == @frames.size
+  claim every frame, segment in @recent {
     segment == not_recent or (@frames[frame].segment is some(loaded) and loaded == segment)
   }
   // A frame that's listed as vacant is, and is listed once.
-  tested claim every frame in @vacant { frame < @frames.size and @frames[frame].segment is none }
-  tested claim every j in 0..@vacant.size {
+  claim every frame in @vacant { frame < @frames.size and @frames[frame].segment is none }
+  claim every j in 0..@vacant.size {
     every i in 0..j { @vacant[i] != @vacant[j] }
   }
 
@@ -170,7 +170,7 @@ fn Buffer.occupy(edit self, segment: u32) -> Size {
 // Its changes have to be saved first.
 pub fn Buffer.release(edit self, frame: Size) {
   proved require frame < @frames.size and not @frames[frame].is_changed and @frames[frame].pins == 0
-  tested claim @keeps_pins_of(old self)
+  claim @keeps_pins_of(old self)
 
   segment = @segment_in(frame)
   shift = @frame_shift
@@ -220,8 +220,8 @@ fn Buffer.clear_mark(edit self, frame: Size) {
 // Chooses a frame of a full buffer to release, by the clock algorithm, or returns none if they're
 // all pinned. The hand's first turn may only clear the marks of recent use, so it can take two.
 pub fn Buffer.victim(edit self) -> Size? {
-  tested claim if result is some(frame) { frame < @frames.size and @frames[frame].pins == 0 }
-  tested claim @keeps_pins_of(old self)
+  claim if result is some(frame) { frame < @frames.size and @frames[frame].pins == 0 }
+  claim @keeps_pins_of(old self)
 
   for _ in 0..2 * @frames.size {
     frame = @hand
@@ -242,7 +242,7 @@ pub fn Buffer.mark_saved(edit self, frame: Size) { @frames[frame].is_changed = f
 
 // Adds a record to a frame's segment and returns its offset, or none if it doesn't fit.
 pub fn Buffer.add(edit self, frame: Size, link_count: u32, data: [u8]) -> Size? {
-  tested claim @keeps_pins_of(old self)
+  claim @keeps_pins_of(old self)
 
   links = @frames[frame].links_end
   at = try @append(frame, link_count, data)

@@ -65,7 +65,7 @@ pub inline fn Buffer.set_link(edit self, place: Size, target: RecordId?) {
 // Counts a use of a stored link and returns its target's offset, if the target's frame is marked as
 // used. Otherwise it does nothing, and returns none.
 pub fn Buffer.follow_recent(edit self, place: Size) -> Size? {
-  require place + record.link_bytes <= @bytes.size
+  require place + record.link_bytes <= @bytes.size and @link(place) is :stored(_, _)
 
   // Inlined, this would take registers from the commoner paths in the caller's loop.
   hint.no_inline()
@@ -79,8 +79,8 @@ pub fn Buffer.follow_recent(edit self, place: Size) -> Size? {
 // Counts a use of a stored link, whose target is at `target`, and rewrites the link if that brings
 // it to the threshold.
 pub inline fn Buffer.count_use(edit self, place: Size, target: Size) {
-  proved require @link(place) is :stored(_, _)
-  tested claim (old self).link(place) is :stored(id, uses)
+  require @link(place) is :stored(_, _)
+  claim (old self).link(place) is :stored(id, uses)
     and if uses + 1 < @threshold {
       @link(place) is :stored(same, more) and same == id and more == uses + 1
     } else {

@@ -4,8 +4,6 @@
 //
 // Both versions of the body can be loaded, but only the second is written.
 
-must not panic
-
 import crc
 import ./image_v1
 import ./image_v2
@@ -47,6 +45,8 @@ pub inline fn encode(segment: u32, put_body: fn(edit List<u8>)) -> List<u8> {
 }
 
 pub fn decode(segment: u32, image: [u8]) -> Checked fails Damage {
+  claim never panics
+
   is_v1 = image.starts_with(magic_v1)
   if image.size < head_bytes + checksum_bytes or not (is_v1 or image.starts_with(magic_v2)) {
     fail :not_a_segment

@@ -4,8 +4,6 @@
 //
 //   identifier: 8 | number of links: 4 | size of the data: 4 | links: 8 each | data | padding
 
-must not panic
-
 import ./image { Damage }
 import ./link { RecordId }
 import ./record
@@ -14,6 +12,7 @@ import ./record
 pub type Checked { pub readonly records: [u8], pub readonly starts: List<u32> }
 
 pub fn check(segment: u32, records: [u8]) -> Checked fails Damage {
+  claim never panics
   claim if succeeds {
     every index, start in result.starts { is_sound(result.records, start, segment, index) }
   }

@@ -55,6 +55,9 @@ pub fn check(body: [u8]) -> Checked fails Damage {
   runs = rest
   var records = 0, links = 0, loaded_bytes = 0
   while not rest.is_empty() {
+    invariant 0 <= records <= max_records
+    invariant 0 <= links <= records * (1 << 32) and 0 <= loaded_bytes <= records * (1 << 36)
+
     run = first_run(rest) else fail :bad_record
     if run.count > max_records - records { fail :bad_record }
     records += run.count
@@ -98,14 +101,19 @@ pub inline fn Checked.each_far_target(self, use: fn(RecordId)) {
 // Writes each of the segment's links as a word.
 pub fn Checked.unpack_links(self, segment: u32, edit words: [u8]) {
   require words.size == record.link_bytes * Int(@link_count)
+  claim all_permanent(words)
 
   hint.no_inline()
   words.fill(0)
   var at: Size = 0
   for first in 0..Int(@link_count) by block_links {
+    invariant all_permanent(words)
+
     var near = @blocks.load_le64(at), far = @blocks.load_le64(at + 8)
     at += masks_bytes
     while near != 0 {
+      invariant all_permanent(words)
+
       target = RecordId { segment, index: @blocks.load_le16(at) }
       words.store_le64(record.link_bytes * (first + near.trailing_zeros()), link.permanent(target))
       near = masks.clear_first_set_bit(near)
@@ -113,12 +121,19 @@ pub fn Checked.unpack_links(self, segment: u32, edit words: [u8]) {
     }
 
     while far != 0 {
+      invariant all_permanent(words)
+
       target = RecordId { index: @blocks.load_le16(at), segment: @blocks.load_le32(at + 2) }
       words.store_le64(record.link_bytes * (first + far.trailing_zeros()), link.permanent(target))
       far = masks.clear_first_set_bit(far)
       at += far_bytes
     }
   }
+}
+
+// No word is an offset or has a count.
+spec fn all_permanent(words: [u8]) -> Bool {
+  every n in 0..words.size / 8 { link.is_permanent(words.load_le64(8 * n)) }
 }
 
 // Begins a body, with a link for each word. `target_of` says where one that isn't 0 leads.

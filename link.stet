@@ -59,7 +59,11 @@ pub inline fn id_in(word: u64) -> RecordId {
 pub inline fn uses_in(word: u64) -> Uses { Int((word & 0xffff) >> 2) }
 
 // Adds one to the counter of a stored link, which mustn't be at its largest.
-pub inline fn with_another_use(word: u64) -> u64 { word + (1 << 2) }
+pub inline fn with_another_use(word: u64) -> u64 {
+  require word + (1 << 2) <= u64.max_value()
+
+  word + (1 << 2)
+}
 
 // The only form that a link may have in a saved segment.
 pub inline fn permanent(target: RecordId?) -> u64 {

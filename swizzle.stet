@@ -165,7 +165,7 @@ pub fn Workspace.is_pinned(self, segment: u32) -> Bool {
 
 // Loads a segment if need be, and keeps it loaded until each pin has had its `unpin`.
 pub fn Workspace.pin(edit self, segment: u32) fails Problem | S.Failure {
-  tested claim if succeeds {
+  claim if succeeds {
     @is_pinned(segment) and @buffer.pins_of(segment) == (old @buffer).pins_of(segment) + 1
   }
 
@@ -174,8 +174,8 @@ pub fn Workspace.pin(edit self, segment: u32) fails Problem | S.Failure {
 }
 
 pub fn Workspace.unpin(edit self, segment: u32) fails Problem {
-  tested claim fails == not (old self).is_pinned(segment)
-  tested claim every other: u32 {
+  claim fails == not (old self).is_pinned(segment)
+  claim every other: u32 {
     @buffer.frame_of(other) == (old @buffer).frame_of(other)
       and @buffer.pins_of(other)
         == (old @buffer).pins_of(other) - Int(succeeds and other == segment)
@@ -195,7 +195,7 @@ pub fn Workspace.save_all(edit self) fails S.Failure {
 // Takes a segment out of the buffer, if it's there, after saving any changes. If the save fails,
 // the segment stays.
 pub fn Workspace.release(edit self, segment: u32) fails Problem | S.Failure {
-  tested claim succeeds == not @is_loaded(segment)
+  claim succeeds == not @is_loaded(segment)
 
   if @is_pinned(segment) { fail Problem.pinned(segment) }
   frame = @buffer.frame_of(segment) else return
@@ -268,12 +268,17 @@ fn Workspace.follow_stored(edit self, source: u32, place: Size, id: RecordId) ->
 }
 
 inline fn Workspace.frame_for(edit self, segment: u32) -> Size {
+  claim @buffer.keeps_pins_of(old @buffer)
+  claim if succeeds { @buffer.frame_of(segment) == result }
+  claim @buffer.pins_of(segment) == (old @buffer).pins_of(segment)
+
   @buffer.recent_frame_of(segment) else @mark_or_load(segment)
 }
 
 fn Workspace.mark_or_load(edit self, segment: u32) -> Size {
-  tested claim @buffer.keeps_pins_of(old @buffer)
-  tested claim if succeeds { @buffer.frame_of(segment) == result }
+  claim @buffer.keeps_pins_of(old @buffer)
+  claim if succeeds { @buffer.frame_of(segment) == result }
+  claim @buffer.pins_of(segment) == (old @buffer).pins_of(segment)
 
   hint.no_inline()
   frame = @buffer.frame_of(segment) else return @load(segment)
@@ -284,8 +289,9 @@ fn Workspace.mark_or_load(edit self, segment: u32) -> Size {
 // Room is made last, so that a segment that can't be loaded doesn't push another one out.
 fn Workspace.load(edit self, segment: u32) -> Size {
   proved require not @is_loaded(segment)
-  tested claim @buffer.keeps_pins_of(old @buffer)
-  tested claim if succeeds { @buffer.frame_of(segment) == result }
+  claim @buffer.keeps_pins_of(old @buffer)
+  claim if succeeds { @buffer.frame_of(segment) == result }
+  claim @buffer.pins_of(segment) == (old @buffer).pins_of(segment)
 
   bytes = @store.read(segment) else fail Problem.no_such_segment(segment)
   checked = image.decode(segment, bytes) catch damage { fail Problem.damaged(segment, damage) }
@@ -295,8 +301,8 @@ fn Workspace.load(edit self, segment: u32) -> Size {
 }
 
 fn Workspace.make_room(edit self) {
-  tested claim @buffer.keeps_pins_of(old @buffer)
-  tested claim every segment: u32 {
+  claim @buffer.keeps_pins_of(old @buffer)
+  claim every segment: u32 {
     if @is_loaded(segment) { (old self).is_loaded(segment) }
   }
 
