@@ -7,7 +7,6 @@
 
 part buffer_images, buffer_links, buffer_prefetch
 
-import hint
 import ./image
 import ./image_v1
 import ./image_v2

@@ -29,8 +29,7 @@ inline fn write_run(edit place: [u8], first: RecordId, links: Size, run: image_v
   record.write_run(edit place, first, run.link_count, links, run.data_size, run.data)
 }
 
-fn write_long_run(edit place: [u8], first: RecordId, links: Size, run: image_v2.Run) {
-  hint.no_inline()
+simd fn write_long_run(edit place: [u8], first: RecordId, links: Size, run: image_v2.Run) {
   record.write_run(edit place, first, run.link_count, links, run.data_size, run.data)
 }
 

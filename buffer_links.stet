@@ -67,8 +67,6 @@ pub inline fn Buffer.set_link(edit self, place: Size, target: RecordId?) {
 pub fn Buffer.follow_recent(edit self, place: Size) -> Size? {
   require place + record.link_bytes <= @bytes.size and @link(place) is :stored(_, _)
 
-  // Inlined, this would take registers from the commoner paths in the caller's loop.
-  hint.no_inline()
   id = link.id_in(@bytes.load_le64(place))
   target = try @recent_offset_of(id)
   @uses_since_load += 1
@@ -95,8 +93,7 @@ pub inline fn Buffer.count_use(edit self, place: Size, target: Size) {
   }
 }
 
-fn Buffer.rewrite(edit self, place: Size, target: Size) {
-  hint.no_inline()
+inline fn Buffer.rewrite(edit self, place: Size, target: Size) {
   @bytes.store_le64(place, link.pack(:rewritten(target, record.first_link(@bytes, target))))
   (source_frame, target_frame) = (@frame_at(place), @frame_at(target))
   @frames[source_frame].rewritten_count += 1
@@ -105,8 +102,7 @@ fn Buffer.rewrite(edit self, place: Size, target: Size) {
   if @tracker.needs_sweep() { @sweep() }
 }
 
-fn Buffer.sweep(edit self) {
-  hint.no_inline()
+simd fn Buffer.sweep(edit self) {
   shift = @frame_shift
   @tracker.sweep(
     @rewritten_count(),

@@ -11,8 +11,7 @@ const min_walk_uses = 128
 const cache_line_bytes = 64
 
 // A frame that's just been loaded is in the processor's cache, but its links' targets may not be.
-fn Buffer.prefetch_after_load(edit self, frame: Size, checked: image.Checked) {
-  hint.no_inline()
+simd fn Buffer.prefetch_after_load(edit self, frame: Size, checked: image.Checked) {
   @last_prefetched = frame
   if replace(edit @uses_since_load, 0) < min_walk_uses { return }
   @prefetch_credit = min(@prefetch_credit + 1, max_prefetch_credit)
@@ -31,8 +30,7 @@ pub inline fn Buffer.expect_walk(edit self, frame: Size) {
   }
 }
 
-fn Buffer.prefetch_frame(self, frame: Size) {
-  hint.no_inline()
+simd fn Buffer.prefetch_frame(self, frame: Size) {
   if @used_bytes(frame) > max_prefetch_bytes { return }
   start = @start_of(frame)
   for at in start..@frames[frame].links_end by cache_line_bytes { @bytes.prefetch(at) }

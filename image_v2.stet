@@ -9,7 +9,6 @@
 // The blocks hold all the records' links in order. A near link leads to this segment and a far one
 // to another, and a link that's in neither mask is empty. A run holds records of one shape.
 
-import hint
 import masks
 import ./image { Damage }
 import ./link { RecordId }
@@ -99,11 +98,10 @@ pub inline fn Checked.each_far_target(self, use: fn(RecordId)) {
 }
 
 // Writes each of the segment's links as a word.
-pub fn Checked.unpack_links(self, segment: u32, edit words: [u8]) {
+pub simd fn Checked.unpack_links(self, segment: u32, edit words: [u8]) {
   require words.size == record.link_bytes * Int(@link_count)
   claim all_permanent(words)
 
-  hint.no_inline()
   words.fill(0)
   var at: Size = 0
   for first in 0..Int(@link_count) by block_links {

@@ -4,7 +4,6 @@
 
 pub module
 
-import hint
 import ./buffer { Buffer }
 import ./image
 import ./link
@@ -23,8 +22,8 @@ pub type FrameBytes = buffer.FrameBytes
 pub data Options { frames: Size, frame_bytes: FrameBytes = 65_536, threshold: Threshold = 2 }
   where 1 <= frames <= link.max_buffer_bytes / frame_bytes
 
-// Refers to a record, and remembers where it was in the buffer. It stays good after its segment is
-// released, since using it then finds the record again.
+// Refers to a record, and remembers where it and its links were in the buffer. It stays good after
+// its segment is released, since using it then finds the record again.
 pub type Record { pub readonly id: RecordId, offset: Size, first_link: u32 }
 
 pub type Problem =
@@ -103,7 +102,6 @@ pub inline fn Workspace.with_data<S: Store, R: Owned, E>(
 ) -> R fails Problem | S.Failure | E {
   // With `locate`, the two paths would join, and the common one would repeat its checks.
   if @buffer.holds(record.offset, record.id) { return use(@buffer.data(record.offset)) }
-  hint.cold_path()
   at = @relocate(record.id)
   use(@buffer.data(at))
 }
@@ -217,14 +215,12 @@ inline fn Workspace.with_first_link(self, offset: Size) -> (Size, u32) {
 // Where a record is now.
 inline fn Workspace.locate(edit self, record: Record) -> Size {
   if @buffer.holds(record.offset, record.id) { return record.offset }
-  hint.cold_path()
   @relocate(record.id)
 }
 
-fn Workspace.relocate(edit self, id: RecordId) -> Size {
-  hint.no_inline()
-  @find(id).offset
-}
+// This and `follow_any` are `simd` because that keeps them from being inlined into a caller's loop,
+// where they'd take registers from the common paths.
+simd fn Workspace.relocate(edit self, id: RecordId) -> Size { @find(id).offset }
 
 inline fn Workspace.locate_link(edit self, record: Record, number: Int) -> Size {
   at = @locate(record)
@@ -245,12 +241,10 @@ inline fn Workspace.find_target(edit self, record: Record, number: Int) -> (Size
     }
   }
 
-  hint.cold_path()
   @with_first_link(try @follow_any(record, number))
 }
 
-fn Workspace.follow_any(edit self, record: Record, number: Int) -> Size? {
-  hint.no_inline()
+simd fn Workspace.follow_any(edit self, record: Record, number: Int) -> Size? {
   place = @locate_link(record, number)
   match @buffer.link(place) {
     :rewritten(offset, _) => offset
@@ -280,7 +274,6 @@ fn Workspace.mark_or_load(edit self, segment: u32) -> Size {
   claim if succeeds { @buffer.frame_of(segment) == result }
   claim @buffer.pins_of(segment) == (old @buffer).pins_of(segment)
 
-  hint.no_inline()
   frame = @buffer.frame_of(segment) else return @load(segment)
   @buffer.mark_used(frame, segment)
   frame
