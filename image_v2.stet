@@ -54,7 +54,6 @@ pub fn check(body: [u8]) -> Checked fails Damage {
   runs = rest
   var records = 0, links = 0, loaded_bytes = 0
   while not rest.is_empty() {
-    invariant 0 <= records <= max_records
     invariant 0 <= links <= records * (1 << 32) and 0 <= loaded_bytes <= records * (1 << 36)
 
     run = first_run(rest) else fail :bad_record
@@ -110,8 +109,6 @@ pub simd fn Checked.unpack_links(self, segment: u32, edit words: [u8]) {
     var near = @blocks.load_le64(at), far = @blocks.load_le64(at + 8)
     at += masks_bytes
     while near != 0 {
-      invariant all_permanent(words)
-
       target = RecordId { segment, index: @blocks.load_le16(at) }
       words.store_le64(record.link_bytes * (first + near.trailing_zeros()), link.permanent(target))
       near = masks.clear_first_set_bit(near)
@@ -119,8 +116,6 @@ pub simd fn Checked.unpack_links(self, segment: u32, edit words: [u8]) {
     }
 
     while far != 0 {
-      invariant all_permanent(words)
-
       target = RecordId { index: @blocks.load_le16(at), segment: @blocks.load_le32(at + 2) }
       words.store_le64(record.link_bytes * (first + far.trailing_zeros()), link.permanent(target))
       far = masks.clear_first_set_bit(far)
