@@ -3,6 +3,7 @@
 ## Open questions
 - **May the package release a segment by itself?** SPEC.md has the caller release segments, but also loads on demand into a fixed buffer. For now, a load that finds the buffer full releases an unpinned segment that hasn't been used lately, saving it first if it has changed. The other choice is to fail, and have every caller release one and try again.
 - **Must a model survive a crash as a whole?** For now, no: segments are saved one at a time. If the program stops between two saves, a saved link may name a new record whose own segment wasn't saved, and the next record added there would get that identifier. A store that commits after `save_all` closes the gap.
+- **Does an older program have to read what this one saves?** For now, no. Segments are saved in a more compact form than the first version's, which refuses them as damaged. Its own segments still load.
 
 ## Rules that must always hold
 1. A link always reaches the same record, whether or not it has been rewritten, and whatever has been loaded or released since.
@@ -11,6 +12,7 @@
 4. A pinned segment is never released.
 5. Releasing a segment never loses a change, even if the store fails.
 6. A damaged segment is refused, and never crashes the program or gets into the buffer.
+7. A segment that an earlier version saved still loads.
 
 ## Other rules
 - Each link has its own counter. It starts again from 0 when the link is set, when it's restored, and when its own segment is released. Counters are never saved.

@@ -58,28 +58,34 @@ When the buffer is full, a load releases an unpinned segment that hasn't been us
 | `frame_bytes`: the most that a segment holds | 65,536 | A power of two, from 16 bytes to 4 GiB |
 | `threshold`: the use on which a link is rewritten | 2 | 1 to 16,384 |
 
-A record takes 16 bytes, 8 for each link, and its data rounded up to 8. A segment has at most 65,536 records. Outside the buffer, each loaded record and each rewritten link has an entry of 4 bytes in a list, and a load or a save briefly holds copies of one segment.
+In a frame, a record takes 16 bytes, 8 for each link, and its data rounded up to 8. A segment has at most 65,536 records. Outside the buffer, a frame takes about 250 bytes, and 4 for each record if their data varies in size. A link that's rewritten into another segment has an entry of 8 bytes in a list, which may outlast it for a while. A load or a save briefly holds copies of one segment.
+
+A saved segment is smaller, since it leaves out identifiers, empty links and repeated headers. Segments that the package's first version saved still load, and take the new form when they're next saved. That version can't read the new form.
 
 ## Speed
-`stet build bench/main.stet -o tmp/bench && tmp/bench` makes a model of 1 GiB, with 16 million records, and follows 50 million random links through a buffer of 64 MiB. On one server core, each link and a read of its target took:
+These times are from one core of a shared server, where they vary by up to twice from run to run.
+
+`stet build bench/session.stet -o tmp/session && tmp/session` builds a model of 400 MiB in a `MemoryStore`, and follows 200 million links through a buffer of 64 MiB, with some edits and saves. That took 5 s and 292 MiB of memory, where the first version took 17 s and 473 MiB.
+
+bench/main.stet makes a model of 1 GiB, with 16 million records, and follows chains of random links through the same buffer. Each link and a read of its target took:
 
 | The walk covers | With `follow` | By identifier alone |
 |-|-:|-:|
-| 512 KiB | 8 ns | 25 ns |
-| 64 MiB, mostly missing the processor's cache | 108 ns | 130 ns |
-| 1 GiB, with a million links in each 512 KiB that it visits | 11 ns | 26 ns |
-| 1 GiB, with ten thousand in each | 63 ns | 49 ns |
+| 512 KiB | 10 ns | 26 ns |
+| 64 MiB, mostly missing the processor's cache | 72 ns | 115 ns |
+| 1 GiB, with a million links in each 512 KiB that it visits | 12 ns | 26 ns |
+| 1 GiB, with ten thousand in each | 58 ns | 53 ns |
 
-In the last walk, links are released before their rewriting has paid off. Raise the threshold for a load like that.
+In the last walk, links are released before their rewriting has paid off. Raise the threshold for a load like that. Loads and lookups are fastest where all of a segment's records have one shape.
 
 ## What's proved
 - No call releases a pinned segment, whatever the store returns or fails with. `unpin` takes away just one pin, from the segment that it names.
 - A segment that's marked as changed is never released. Setting and clearing that mark is only tested.
 - Counting a use of a link adds one to its counter, or rewrites it if that reaches the threshold. That only a successful `follow` counts a use, and that nothing else rewrites a link, is only tested.
 - No identifier or offset is mistaken for another when it's packed into a link.
-- Checking a saved segment never panics. Each record that passes lies inside the segment, has the right identifier, and has no offset in any link. That a good segment passes is only tested.
+- Checking a saved segment never panics, and no link that's unpacked from one is an offset. In the first version's form, each record that passes lies inside the segment, has the right identifier, and has no offset in any link. That a good segment passes, and that one which passes is copied into its frame correctly, is only tested.
 
 ## What's only tested
-That a link always reaches the same record, that saved segments hold no offsets, and that no change is lost when the store fails. Random calls are compared with a plain version that has no offsets, down to each link's state and the saved bytes. Indexes into the buffer are checked at run time.
+That a link always reaches the same record, that saved segments hold no offsets, and that no change is lost when the store fails. Random calls are compared with a plain version that has no offsets, down to each link's state and the saved bytes, and with a plain version of the choice of which segment to release. Indexes into the buffer are checked at run time.
 
-test/large_model.stet follows three million links in a model 16 times the size of its buffer. slow/largest_buffer.stet tries the largest buffer and segment, and needs about 17 GiB of memory.
+test/large_model.stet follows three million links in a model 16 times the size of its buffer. slow/largest_buffer.stet tries the largest buffer and segment, and needs about 13 GiB of memory.
