@@ -272,12 +272,11 @@ pub inline fn Buffer.offset_of(self, frame: Size, index: u16) -> Size? {
   @frames[frame].starts.get(index)
 }
 
-// Whether a record that was once at an offset is there now, in a frame that's marked as used. The
-// identifier alone can't tell, since another segment's data might spell it. A segment's records
-// never move within it.
+// Whether a record is at an offset, in a frame that's marked as used. The offset may come from
+// another workspace, so the bytes there can't tell: any record's data might spell a header.
 pub inline fn Buffer.holds(self, at: Size, id: RecordId) -> Bool {
   frame = @frame_at(at)
-  frame < @recent.size and @recent[frame] == id.segment and record.has_id(@bytes, at, id)
+  frame < @recent.size and @recent[frame] == id.segment and @offset_of(frame, id.index) == at
 }
 
 pub inline fn Buffer.data(self, at: Size) -> [u8] {

@@ -59,12 +59,6 @@ pub inline fn copy_data(edit to: [u8], from: [u8]) {
   }
 }
 
-pub inline fn has_id(bytes: [u8], at: Size, id: RecordId) -> Bool {
-  at + header_bytes <= bytes.size
-    and bytes.load_le32(at) == id.segment
-    and bytes.load_le16(at + 4) == id.index
-}
-
 pub inline fn id(bytes: [u8], at: Size) -> RecordId {
   require at + header_bytes <= bytes.size
 

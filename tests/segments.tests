@@ -1,3 +1,4 @@
+import codec
 import crc
 import swizzle { MemoryStore, Options, Problem, Workspace }
 import ./helpers { StoreDown, id, sample }
@@ -67,6 +68,39 @@ test "a Record isn't fooled by data that mimics it in its old place" {
   space.create(9)
   _ = space.add(9, 0, mimic)
   expect space.data(record) == "0:1"
+}
+
+test "a Record from a workspace with smaller frames isn't fooled by its own segment's data" {
+  var space = Workspace.new(MemoryStore {}, Options { frames: 2, frame_bytes: 64 })
+  space.create(1)
+  space.create(5)
+  kept = space.add(5, 0, "AB")
+  space.save_all()
+
+  var mimic = try codec.from_hex("05000000000000000300000000000000")
+  mimic.extend("XYZ")
+  mimic.grow_to(128, 0)
+  var later = Workspace.new(space.store, Options { frames: 2, frame_bytes: 256 })
+  second = later.add(5, 0, mimic)
+  expect later.data(kept) == "AB"
+  later.edit_data(kept).fill('!')
+  expect later.data(kept) == "!!" and later.data(second) == mimic
+}
+
+test "a Record that was never saved isn't fooled by data in a frame of the same size" {
+  var space = sample(1)
+  space.create(9)
+  space.save_all()
+  _ = space.add(9, 0, "")
+  lost = space.add(9, 1, "")  // It's 32 bytes from the frame's end.
+
+  var mimic = List.filled(32, u8(0))
+  mimic.store_le64(0, 0x0001_0001_0000_0009)
+  var later = Workspace.new(space.store, Options { frames: 1, frame_bytes: 256 })
+  _ = later.add(9, 1, mimic)
+  expect later.data(lost) fails Problem.no_such_record(_)
+  expect later.follow(lost, 0) fails Problem.no_such_record(_)
+  expect later.set_link(lost, 0, id(0, 0)) fails Problem.no_such_record(_)
 }
 
 test "a segment fills its frame exactly, and no further" {
