@@ -122,7 +122,9 @@ inline fn leads_into(
   place: Size,
   frame: Size,
 ) -> Bool {
-  place < frames[place >> shift].links_end
-    and link.unpack(bytes.load_le64(place)) is :rewritten(target, _)
+  frames.get(place >> shift) is some(source)
+    and place < source.links_end
+    and bytes.le64(place) is some(word)
+    and link.unpack(word) is :rewritten(target, _)
     and target >> shift == frame
 }

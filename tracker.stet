@@ -11,7 +11,7 @@ import ./link { Offset }
 const min_room = 64
 
 // A link's place, divided by 8, and the generation that its own frame had when it was added.
-data Entry { word: u32, generation: u32 }
+data Entry { word: u32 where it < 1 << 31, generation: u32 }
 
 type Incoming {
   entries: List<Entry> = [],
@@ -29,6 +29,19 @@ pub type Tracker {
   // How many entries can be added before the next sweep.
   room: Int,
 }
+  claim @incoming.size == @generations.size
+
+// Whether the link at `place` in the frame `source` has an entry that releasing `target` will
+// return.
+pub spec fn Tracker.lists(self, place: Int, source: Int, target: Int) -> Bool {
+  opaque
+
+  0 <= source < @generations.size
+    and 0 <= target < @incoming.size
+    and any entry in @incoming[target].entries {
+      8 * entry.word == place and entry.generation == @generations[source]
+    }
+}
 
 pub fn Tracker.new(frames: Size) -> Tracker {
   Tracker {
@@ -39,6 +52,15 @@ pub fn Tracker.new(frames: Size) -> Tracker {
 }
 
 pub inline fn Tracker.add(edit self, place: Offset, source_frame: Size, target_frame: Size) {
+  claim if place % 8 == 0 { @lists(place, source_frame, target_frame) }
+  claim every other: Offset {
+    every source: Size {
+      every target: Size {
+        if (old self).lists(other, source, target) { @lists(other, source, target) }
+      }
+    }
+  }
+
   entry = Entry { word: u32(place >> 3), generation: @generations[source_frame] }
   @incoming[target_frame].entries.push(entry)
   @room -= 1
@@ -46,6 +68,17 @@ pub inline fn Tracker.add(edit self, place: Offset, source_frame: Size, target_f
 
 // Forgets the links into a frame and out of it, and returns each place that may hold one into it.
 pub fn Tracker.release(edit self, frame: Size, frame_at: fn(Offset) -> Size) -> List<Offset> {
+  // A link from any other frame is either returned or still listed.
+  claim every place: Offset {
+    every target: Size {
+      if frame_at(place) != frame and (old self).lists(place, frame_at(place), target) {
+        if target == frame { result.has(place) } else { @lists(place, frame_at(place), target) }
+      }
+    }
+  }
+
+  claim every place in result { place % 8 == 0 }
+
   entries = replace(edit @incoming[frame], Incoming {}).entries
   @room += entries.size
   @generations[frame] +%= 1
@@ -66,15 +99,40 @@ pub inline fn Tracker.sweep(
   frame_at: fn(Offset) -> Size,
   leads_into: fn(Offset, Size) -> Bool,
 ) {
-  for edit list in @incoming {
+  // A link that's still rewritten is still listed.
+  claim every place: Offset {
+    every target: Size {
+      if (old self).lists(place, frame_at(place), target) and leads_into(place, target) {
+        @lists(place, frame_at(place), target)
+      }
+    }
+  }
+
+  for frame, edit list in @incoming {
+    invariant every target in frame..@incoming.size { @incoming[target] == (old @incoming)[target] }
+    invariant every target in 0..frame {
+      every entry: Entry {
+        @incoming[target].entries.has(entry)
+          == ((old @incoming)[target].entries.has(entry)
+            and @generations.get(frame_at(8 * entry.word)) == entry.generation)
+      }
+    }
+
     list.peak = max(list.peak, list.entries.size)
-    list.keep(entry => entry.generation == @generations[frame_at(8 * Int(entry.word))])
+    list.keep(entry => @generations.get(frame_at(8 * Int(entry.word))) == entry.generation)
   }
 
   if @size() > 2 * live_count {
+    spec current = @incoming
     for frame, edit list in @incoming {
-      list.entries.sort_by_int(entry => entry.word)
-      list.entries.dedup_by(entry => entry.word)
+      invariant every target in frame..@incoming.size { @incoming[target] == current[target] }
+      invariant every target in 0..frame {
+        every entry in current[target].entries {
+          if leads_into(8 * Int(entry.word), target) { @incoming[target].entries.has(entry) }
+        }
+      }
+
+      list.drop_repeats()
       list.keep(entry => leads_into(8 * Int(entry.word), frame))
     }
   }
@@ -86,8 +144,13 @@ fn Tracker.size(self) -> Int { @incoming.sum(list => list.entries.size) }
 
 // This is like `retain`, but has no branch to mispredict.
 inline fn Incoming.keep(edit self, is_wanted: fn(Entry) -> Bool) {
+  claim @entries == (old @entries).filter(is_wanted)
+
   var kept: Size = 0
   for i in 0..@entries.size {
+    invariant kept <= i and @entries[..kept] == (old @entries)[..i].filter(is_wanted)
+    invariant every later in i..@entries.size { @entries[later] == (old @entries)[later] }
+
     entry = @entries[i]
     @entries[kept] = entry
     kept += Int(is_wanted(entry))
@@ -100,4 +163,30 @@ inline fn Incoming.keep(edit self, is_wanted: fn(Entry) -> Bool) {
     @entries.shrink_to_fit()
     @peak = kept
   }
+}
+
+inline fn Incoming.drop_repeats(edit self) {
+  proved require every a in @entries {
+    every b in @entries {
+      if a.word == b.word { a == b }
+    }
+  }
+
+  claim every entry in old @entries { @entries.has(entry) }
+
+  @entries.sort_by_int(entry => entry.word)
+  proof dedup_keeps_each(@entries)
+  @entries.dedup_by(entry => entry.word)
+}
+
+proof fn dedup_keeps_each(entries: [Entry]) {
+  require every a in entries {
+    every b in entries {
+      if a.word == b.word { a == b }
+    }
+  }
+
+  claim every entry in entries { entries.deduped_by(each => each.word).has(entry) }
+
+  if entries.size > 0 { dedup_keeps_each(entries[..entries.size - 1]) }
 }
