@@ -7,6 +7,8 @@
 import crc
 import ./image_v1
 import ./image_v2
+import ./spec/raw
+import ./spec/saved
 
 const magic_v1 = "SWZ1"
 const magic_v2 = "SWZ2"
@@ -44,8 +46,32 @@ pub inline fn encode(segment: u32, put_body: fn(edit List<u8>)) -> List<u8> {
   image
 }
 
+// Whether some bytes are a whole segment, in the form that's written.
+pub spec fn is_image(image: [u8], segment: u32) -> Bool {
+  image.size >= 12
+    and image.starts_with("SWZ2")
+    and image.load_le32(4) == segment
+    and saved.is_sound(body_of(image))
+    and image.load_le32(image.size - 4) == crc.crc32(0, image[..image.size - 4])
+}
+
+pub spec fn body_of(image: [u8]) -> [u8] { raw.part_at(image, 8, image.size - 12) }
+
 pub fn decode(segment: u32, image: [u8]) -> Checked fails Damage {
   claim never panics
+
+  // Each record that passes is sound, in either form.
+  claim if succeeds {
+    match result {
+      :v1(checked) => checked.records == body_of(image) and every index, start in checked.starts {
+        image_v1.is_sound(checked.records, start, segment, index)
+      }
+      :v2(checked) => checked.body == body_of(image) and saved.is_sound(checked.body)
+    }
+  }
+
+  // A good image passes.
+  claim (succeeds and result is :v2(_)) == is_image(image, segment)
 
   is_v1 = image.starts_with(magic_v1)
   if image.size < head_bytes + checksum_bytes or not (is_v1 or image.starts_with(magic_v2)) {

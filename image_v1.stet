@@ -7,9 +7,31 @@
 import ./image { Damage }
 import ./link { RecordId }
 import ./record
+import ./spec/raw { stride, word_at }
 
 // A segment's records, which have passed every check, and where each one starts.
 pub type Checked { pub readonly records: [u8], pub readonly starts: List<u32> }
+  claim @starts.size <= 65_536 and start_of(@records, @starts, 0) == 0
+  claim every index, start in @starts {
+    spans(@records, start, start_of(@records, @starts, index + 1))
+  }
+
+// Where a record starts, or would if there were one more.
+pub spec fn start_of(records: [u8], starts: [u32], index: Int) -> Int {
+  if starts.get(index) is some(start) { start } else { records.size }
+}
+
+// One record lies between these places, and each of its links is permanent.
+pub spec fn spans(records: [u8], at: Int, end: Int) -> Bool {
+  opaque
+
+  0 <= at
+    and at + 16 <= end <= records.size
+    and end == at + 8 * records.load_le32(at + 8) + stride(records.load_le32(at + 12))
+    and every n in 0..records.load_le32(at + 8) {
+      link.is_permanent(word_at(records, at + 16 + 8 * n))
+    }
+}
 
 pub fn check(segment: u32, records: [u8]) -> Checked fails Damage {
   claim never panics
@@ -19,6 +41,13 @@ pub fn check(segment: u32, records: [u8]) -> Checked fails Damage {
 
   var starts = List<u32>(), at: Size = 0
   while at < records.size {
+    invariant starts.size <= 65_536
+      and at <= records.size
+      and (if starts.size > 0 { Int(starts[0]) } else { at }) == 0
+    invariant every i, start in starts {
+      spans(records, start, if i + 1 < starts.size { Int(starts[i + 1]) } else { at })
+    }
+
     index = u16.of(starts.size) else fail :bad_record
     next = check_record(records, at, RecordId { segment, index })
     starts.push(u32.of(at) else fail :too_long)
@@ -31,7 +60,9 @@ pub fn check(segment: u32, records: [u8]) -> Checked fails Damage {
 // Returns where the record ends.
 fn check_record(records: [u8], at: Size, id: RecordId) -> Size fails Damage {
   claim if succeeds {
-    at < result <= records.size and is_sound(records, at, id.segment, id.index)
+    at < result <= records.size
+      and spans(records, at, result)
+      and is_sound(records, at, id.segment, id.index)
   }
 
   if at > records.size - record.header_bytes or records.le64(at) != link.permanent(id) {
@@ -51,7 +82,7 @@ fn check_record(records: [u8], at: Size, id: RecordId) -> Size fails Damage {
 
 // The record at `at` is inside the segment, has the identifier that its place gives it, and has no
 // offset or count in any link.
-spec fn is_sound(records: [u8], at: Size, segment: u32, index: Int) -> Bool {
+pub spec fn is_sound(records: [u8], at: Size, segment: u32, index: Int) -> Bool {
   records.le64(at) is some(id_word)
     and link.unpack(id_word) is :stored(id, 0)
     and id.segment == segment

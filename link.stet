@@ -67,10 +67,21 @@ pub inline fn with_another_use(word: u64) -> u64 {
 
 // The only form that a link may have in a saved segment.
 pub inline fn permanent(target: RecordId?) -> u64 {
-  claim is_permanent(result)
+  claim is_permanent(result) and result == permanent_word(target)
   claim unpack(result) == if target is some(id) { Link.stored(id, 0) } else { Link.empty }
 
   if target is some(id) { pack(:stored(id, 0)) } else { pack(:empty) }
+}
+
+// The same, for claims.
+pub spec fn permanent_word(target: RecordId?) -> u64 {
+  opaque
+
+  claim unpack(result) == if target is some(id) { Link.stored(id, 0) } else { Link.empty }
+  claim is_permanent(result) and (result == 0) == (target is none)
+
+  id = target else return 0
+  (u64(id.segment) << 32) | (u64(id.index) << 16) | 1
 }
 
 // Whether a word is empty, or is an identifier whose counter is 0.

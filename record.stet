@@ -7,6 +7,7 @@
 // record is padded to a multiple of 8 bytes. In each function, `at` is where the record starts.
 
 import ./link { Offset, RecordId }
+import ./spec/raw
 
 pub const header_bytes = 16
 pub const link_bytes = 8
@@ -16,6 +17,8 @@ pub const many_links = 0xffff
 
 // How much of a frame a record takes, with its links.
 pub inline fn size(link_count: u32, data_size: u32) -> Int {
+  claim result == raw.stride(data_size) + 8 * link_count
+
   header_bytes + link_bytes * Int(link_count) + Int(data_size).round_up(8)
 }
 
