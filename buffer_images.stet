@@ -50,18 +50,15 @@ fn Buffer.fill_from_v1(edit self, frame: Size, body: image_v1.Checked) {
 pub fn Buffer.image_of(self, frame: Size) -> List<u8> {
   segment = @segment_in(frame)
   start = @start_of(frame)
-  image.encode(segment, (edit saved) => {
-    saved.reserve(@used_bytes(frame))
-    image_v2.put_links(
-      edit saved,
-      segment,
-      @bytes[start..@frames[frame].links_end],
-      word => @target_of(word),
-    )
-    var runs = image_v2.RunWriter.new()
-    for index in 0..@frames[frame].starts.size() {
-      at = @offset_of(frame, u16(index)) else panic("the frame has that many records")
-      runs.put(edit saved, @link_count(at), @data(at))
-    }
-  })
+  var out = image.begin(segment)
+  out.reserve(@used_bytes(frame))
+  image_v2.put_links(edit out, segment, @bytes[start..@frames[frame].links_end], @bytes)
+  var runs = image_v2.RunWriter.new(out)
+  for index in 0..@frames[frame].starts.size() {
+    at = @offset_of(frame, u16(index)) else panic("the frame has that many records")
+    runs.put(edit out, @link_count(at), @data(at))
+  }
+
+  image.finish(edit out)
+  out
 }

@@ -45,14 +45,8 @@ pub inline fn Buffer.link_place(self, at: Size, number: Int) -> Size? {
 pub inline fn Buffer.link(self, place: Size) -> Link { link.unpack(@bytes.load_le64(place)) }
 
 // The record that a link leads to.
-pub fn Buffer.target(self, place: Size) -> RecordId? { @target_of(@bytes.load_le64(place)) }
-
-inline fn Buffer.target_of(self, word: u64) -> RecordId? {
-  match link.unpack(word) {
-    :empty => none
-    :stored(id, _) => id
-    :rewritten(at, _) => record.id(@bytes, at)
-  }
+pub fn Buffer.target(self, place: Size) -> RecordId? {
+  record.target_of(@bytes, @bytes.load_le64(place))
 }
 
 pub inline fn Buffer.set_link(edit self, place: Size, target: RecordId?) {

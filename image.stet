@@ -36,21 +36,39 @@ pub fn Checked.loaded_bytes(self) -> Int {
   }
 }
 
-// Makes an image, whose body `put_body` appends.
-pub inline fn encode(segment: u32, put_body: fn(edit List<u8>)) -> List<u8> {
+// Starts an image. The caller appends its body, and then calls `finish`.
+pub fn begin(segment: u32) -> List<u8> {
+  claim never panics
+  claim result.size == 8 and has_head(result, segment)
+
   var image = List<u8>()
   image.extend(magic_v2)
   image.put_le32(segment)
-  put_body(edit image)
-  image.put_le32(crc.crc32(0, image))
   image
+}
+
+pub fn finish(edit image: List<u8>) {
+  proved require 8 <= image.size <= 1 << 40
+  claim never panics
+  claim body_of(image) == (old image)[8..]
+  claim every segment: u32 {
+    if has_head(old image, segment) and saved.is_sound((old image)[8..]) {
+      is_image(image, segment)
+    }
+  }
+
+  image.put_le32(crc.crc32(0, image))
+  prove image[..image.size - 4] == old image and body_of(image) == (old image)[8..]
+}
+
+pub spec fn has_head(image: [u8], segment: u32) -> Bool {
+  image.size >= 8 and image[..4] == "SWZ2" and image.load_le32(4) == segment
 }
 
 // Whether some bytes are a whole segment, in the form that's written.
 pub spec fn is_image(image: [u8], segment: u32) -> Bool {
   image.size >= 12
-    and image.starts_with("SWZ2")
-    and image.load_le32(4) == segment
+    and has_head(image, segment)
     and saved.is_sound(body_of(image))
     and image.load_le32(image.size - 4) == crc.crc32(0, image[..image.size - 4])
 }

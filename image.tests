@@ -22,13 +22,13 @@ fn sample(version: Int) -> List<u8> {
 }
 
 test "the format is as documented" {
-  image = encode(7, (edit body) => {
-    image_v2.put_links(edit body, 7, u64(1).le_bytes(), _ => link.RecordId { segment: 9, index: 2 })
-    var runs = image_v2.RunWriter.new()
-    runs.put(edit body, 1, "")
-    runs.put(edit body, 0, "abc")
-  })
-
+  var image = begin(7)
+  word = link.permanent(link.RecordId { segment: 9, index: 2 })
+  image_v2.put_links(edit image, 7, word.le_bytes(), [])
+  var runs = image_v2.RunWriter.new(image)
+  runs.put(edit image, 1, "")
+  runs.put(edit image, 0, "abc")
+  finish(edit image)
   expect image == sample(2)
 }
 

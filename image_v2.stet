@@ -9,9 +9,13 @@
 // The blocks hold all the records' links in order. A near link leads to this segment and a far one
 // to another, and a link that's in neither mask is empty. A run holds records of one shape.
 
+part image_v2_writer
+
 import masks
 import ./image { Damage }
 import ./link { RecordId }
+import ./proofs/blocks
+import ./proofs/runs as run_lemmas
 import ./proofs/ranks { rank }
 import ./record
 import ./spec/raw { part_at, word_at }
@@ -223,7 +227,7 @@ inline fn Checked.unpack_block(
 
   first = block * block_links
   (all_near, all_far) = @masks_at(start, block)
-  proof saved.masks_show_targets(@body, segment, block)
+  proof blocks.masks_show_targets(@body, segment, block)
   var near = all_near, far = all_far, at: Size = start + masks_bytes
   proof {
     ranks.first_bit(near)
@@ -241,7 +245,7 @@ inline fn Checked.unpack_block(
     proof ranks.next_bit(all_near, near)
     number = first + near.trailing_zeros()
     target = RecordId { segment, index: @body.load_le16(at) }
-    proof saved.near_target(@body, segment, block, near.trailing_zeros(), at)
+    proof blocks.near_target(@body, segment, block, near.trailing_zeros(), at)
     store_word(edit words, number, link.permanent(target))
     near = masks.clear_first_set_bit(near)
     at += near_bytes
@@ -259,7 +263,7 @@ inline fn Checked.unpack_block(
     proof ranks.next_bit(all_far, far)
     number = first + far.trailing_zeros()
     target = RecordId { index: @body.load_le16(at), segment: @body.load_le32(at + 2) }
-    proof saved.far_target(@body, segment, block, far.trailing_zeros(), at)
+    proof blocks.far_target(@body, segment, block, far.trailing_zeros(), at)
     store_word(edit words, number, link.permanent(target))
     far = masks.clear_first_set_bit(far)
     at += far_bytes
@@ -281,69 +285,4 @@ inline fn store_word(edit words: [u8], number: Int, word: u64) {
   }
 
   words.store_le64(record.link_bytes * number, word)
-}
-
-// Begins a body, with a link for each word. `target_of` says where one that isn't 0 leads.
-pub inline fn put_links(
-  edit image: List<u8>,
-  segment: u32,
-  words: [u8],
-  target_of: fn(u64) -> RecordId?,
-) {
-  image.put_le32(u32(words.size / record.link_bytes))
-  var near_links = [u8(0); block_links * near_bytes], far_links = [u8(0); block_links * far_bytes]
-  for block in words.chunks(block_links * record.link_bytes) {
-    set = nonzero_words(block)
-    var left = set, far: u64 = 0, near_size: Size = 0, far_size: Size = 0
-    while left != 0 {
-      bit = left.trailing_zeros()
-      left = masks.clear_first_set_bit(left)
-      target = target_of(block.load_le64(record.link_bytes * bit)) else panic("the link is set")
-      if target.segment == segment {
-        near_links.store_le16(near_size, target.index)
-        near_size += near_bytes
-      } else {
-        far |= u64(1) << bit
-        far_links.store_le16(far_size, target.index)
-        far_links.store_le32(far_size + 2, target.segment)
-        far_size += far_bytes
-      }
-    }
-
-    image.put_le64(set ^ far)
-    image.put_le64(far)
-    image.extend(near_links[..near_size])
-    image.extend(far_links[..far_size])
-  }
-}
-
-// Has a bit for each of up to 64 words.
-simd fn nonzero_words(block: [u8]) -> u64 {
-  if block.size == 8 * block_links { return masks.bitmask_x64(k => block.load_le64(8 * k) != 0) }
-  var mask: u64 = 0
-  for k in 0..block.size / 8 { mask |= u64(block.load_le64(8 * k) != 0) << k }
-  mask
-}
-
-// Adds the records to a body that has its links.
-pub type RunWriter {
-  // Where the last run starts, and its shape.
-  at: Size = 0,
-  shape: (u32, u32)? = none,
-}
-
-pub fn RunWriter.new() -> RunWriter { RunWriter {} }
-
-pub inline fn RunWriter.put(edit self, edit image: List<u8>, link_count: u32, data: [u8]) {
-  shape = (link_count, u32(data.size))
-  if @shape == shape {
-    image.store_le16(@at, image.load_le16(@at) + 1)
-  } else {
-    (@at, @shape) = (image.size, shape)
-    image.put_le16(0)
-    image.put_le32(link_count)
-    image.put_le32(u32(data.size))
-  }
-
-  image.extend(data)
 }

@@ -91,3 +91,27 @@ pub inline fn first_link(bytes: [u8], at: Size) -> u32 {
 pub inline fn link_at(bytes: [u8], at: Size, number: u32) -> Int {
   link_bytes * (Int(first_link(bytes, at)) + Int(number))
 }
+
+// The record that a link's word leads to.
+pub inline fn target_of(bytes: [u8], word: u64) -> RecordId? {
+  claim result == target_in(bytes, word)
+
+  match link.unpack(word) {
+    :empty => none
+    :stored(stored, _) => stored
+    :rewritten(at, _) => id(bytes, at)
+  }
+}
+
+// The same, for claims.
+pub spec fn target_in(bytes: [u8], word: u64) -> RecordId? {
+  match link.unpack(word) {
+    :empty => none
+    :stored(stored, _) => stored
+    :rewritten(at, _) if at + 16 <= bytes.size => RecordId {
+      segment: bytes.load_le32(at),
+      index: bytes.load_le16(at + 4),
+    }
+    :rewritten(_, _) => none
+  }
+}

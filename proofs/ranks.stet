@@ -65,3 +65,34 @@ pub proof fn are_apart(a: u64, b: u64) {
     }
   }
 }
+
+pub proof fn no_bits() {
+  claim rank(0, 64) == 0
+
+  skips_zeros(0, 0, 64)
+}
+
+// Setting a bit above all the others leaves their ranks alone.
+pub proof fn adds_top_bit(mask: u64, top: Int) {
+  spec more = mask | (u64(1) << top)
+
+  require 0 <= top < 64, every bit in top..64 { not has_bit(mask, bit) }
+
+  claim every bit in 0..64 { has_bit(more, bit) == (bit == top or has_bit(mask, bit)) }
+  claim every bit in 0..top + 1 { rank(more, bit) == rank(mask, bit) }
+  claim rank(mask, top) == rank(mask, 64) and rank(more, 64) == rank(mask, 64) + 1
+
+  prove every bit in 0..64 { has_bit(more, bit) == (bit == top or has_bit(mask, bit)) }
+  prove every bit in 0..top + 1 { rank(more, bit) == rank(mask, bit) }
+  skips_zeros(mask, top, 64)
+  skips_zeros(more, top + 1, 64)
+}
+
+pub proof fn fit_together(a: u64, b: u64, width: Int) {
+  require 0 <= width <= 64
+  require every bit in 0..64 {
+    if has_bit(a, bit) or has_bit(b, bit) { has_bit(a, bit) != has_bit(b, bit) and bit < width }
+  }
+
+  claim a & b == 0 and (a | b).bit_width() <= width
+}

@@ -20,3 +20,19 @@ pub spec fn stride(data_size: u32) -> Int {
 
   16 + (data_size + 7) / 8 * 8
 }
+
+// `size` bytes of `a`, from `i` on, are also in `b` from `j` on.
+pub spec fn same_bytes(a: [u8], i: Int, b: [u8], j: Int, size: Int) -> Bool {
+  0 <= i <= i + size <= a.size
+    and 0 <= j
+    and j + size <= b.size
+    and a[i..i + size] == b[j..j + size]
+}
+
+// They have the same numbers in them, `offset` bytes in.
+pub proof fn same_numbers(a: [u8], i: Int, b: [u8], j: Int, size: Int, offset: Int) {
+  require same_bytes(a, i, b, j, size), offset >= 0
+  claim if offset + 2 <= size { a.load_le16(i + offset) == b.load_le16(j + offset) }
+  claim if offset + 4 <= size { a.load_le32(i + offset) == b.load_le32(j + offset) }
+  claim if offset + 8 <= size { word_at(a, i + offset) == word_at(b, j + offset) }
+}

@@ -111,57 +111,3 @@ pub spec fn record_in(bytes: [u8], index: Int) -> SavedRecord {
     data: part_at(bytes, 10 + index * run.data_size, run.data_size),
   }
 }
-
-pub proof fn masks_show_targets(body: [u8], segment: u32, block: Int) {
-  spec at = block_start(body, block)
-
-  require block >= 0, block_end(body, at) <= body.size
-
-  claim every n in 64 * block..64 * block + 64 {
-    bit = n - 64 * block
-    (target(body, segment, n) is not none)
-      == (has_bit(near_mask(body, at), bit) or has_bit(far_mask(body, at), bit))
-  } by {
-    bit = n - 64 * block
-    in_block(body, segment, block, bit)
-    if has_bit(near_mask(body, at), bit) { ranks.grows(near_mask(body, at), bit, 64) }
-    if has_bit(far_mask(body, at), bit) { ranks.grows(far_mask(body, at), bit, 64) }
-  }
-}
-
-pub proof fn in_block(body: [u8], segment: u32, block: Int, bit: Int) {
-  require block >= 0, 0 <= bit < 64
-  claim target(body, segment, 64 * block + bit)
-    == target_in_block(body, block_start(body, block), segment, bit)
-
-  prove (64 * block + bit) / 64 == block and (64 * block + bit) % 64 == bit
-
-  unfold target(body, segment, 64 * block + bit)
-}
-
-pub proof fn near_target(body: [u8], segment: u32, block: Int, bit: Int, entry: Int) {
-  spec at = block_start(body, block)
-
-  require block >= 0, has_bit(near_mask(body, at), bit)
-  require entry == at + 16 + 2 * rank(near_mask(body, at), bit), entry + 2 <= body.size
-
-  claim target(body, segment, 64 * block + bit)
-    == RecordId { segment, index: body.load_le16(entry) }
-
-  in_block(body, segment, block, bit)
-  unfold target_in_block(body, at, segment, bit)
-}
-
-pub proof fn far_target(body: [u8], segment: u32, block: Int, bit: Int, entry: Int) {
-  spec at = block_start(body, block)
-
-  require block >= 0, has_bit(far_mask(body, at), bit), not has_bit(near_mask(body, at), bit)
-  require entry == at + 16 + 2 * rank(near_mask(body, at), 64) + 6 * rank(far_mask(body, at), bit)
-  require entry + 6 <= body.size
-
-  claim target(body, segment, 64 * block + bit)
-    == RecordId { index: body.load_le16(entry), segment: body.load_le32(entry + 2) }
-
-  in_block(body, segment, block, bit)
-  unfold target_in_block(body, at, segment, bit)
-}
