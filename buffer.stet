@@ -5,14 +5,17 @@
 //
 //   links of record 0 | links of record 1 | … free … | record 1 | record 0
 
-part buffer_images, buffer_links, buffer_prefetch
+part buffer_frames, buffer_images, buffer_links, buffer_prefetch
 
 import ./image
 import ./image_v1
 import ./image_v2
 import ./link { Link, RecordId, Threshold }
-import ./record
+import ./record { Run }
 import ./shortcuts { Shortcuts }
+import ./spec/layout as layouts { Layout, Placed }
+import ./spec/raw { same_outside, word_at }
+import ./spec/saved
 import ./starts { Starts }
 import ./tracker { Tracker }
 
@@ -26,22 +29,6 @@ const not_recent = -1
 
 // No record has this key.
 const no_key: u64 = 1 << 48
-
-pub type Frame {
-  pub readonly segment: u32? = none,
-
-  // Whether the segment differs from what the store has.
-  pub readonly is_changed: Bool = false,
-  pub readonly pins: Size = 0,
-
-  // The part of the buffer that's free, between the frame's links and its records.
-  links_end: Size = 0,
-  records_start: Size = 0,
-  starts: Starts = Starts.new(),
-
-  // How many of the frame's own links are rewritten.
-  rewritten_count: Size = 0,
-}
 
 pub unique type Buffer {
   pub readonly bytes: List<u8>,
@@ -93,7 +80,10 @@ pub unique type Buffer {
 pub fn Buffer.new(frame_count: Size, frame_bytes: FrameBytes, threshold: Threshold) -> Buffer {
   Buffer {
     bytes: List.filled(frame_count * frame_bytes, u8(0)),
-    frames: List.filled(frame_count, Frame {}),
+    frames: List.filled_by(
+      frame_count,
+      i => Frame.empty(none, i * frame_bytes, (i + 1) * frame_bytes),
+    ),
     threshold,
     frame_shift: u64(frame_bytes).trailing_zeros(),
     frame_by_segment: Map(),
@@ -137,8 +127,8 @@ pub fn Buffer.load(edit self, segment: u32, checked: image.Checked) -> Size {
 
   frame = @occupy(segment)
   match checked {
-    :v1(body) => @fill_from_v1(frame, body)
-    :v2(body) => @fill_from_v2(frame, segment, body)
+    :v1(body) => @frames[frame].fill_from_v1(edit @bytes, body)
+    :v2(body) => @frames[frame].fill_from_v2(edit @bytes, segment, body)
   }
 
   @mark_used(frame, segment)
@@ -160,7 +150,7 @@ fn Buffer.occupy(edit self, segment: u32) -> Size {
 
   frame = @vacant.pop() else panic("the caller has made room")
   start = @start_of(frame)
-  @frames[frame] = Frame { segment, links_end: start, records_start: start + @frame_bytes() }
+  @frames[frame] = Frame.empty(segment, start, start + @frame_bytes())
   @frame_by_segment[segment] = frame
   frame
 }
@@ -180,8 +170,8 @@ pub fn Buffer.release(edit self, frame: Size) {
   }
 
   @clear_mark(frame)
+  @frames[frame] = Frame.empty(none, @start_of(frame), @start_of(frame + 1))
   @frame_by_segment.swap_remove(segment)
-  @frames[frame] = Frame {}
   @vacant.push(frame)
 }
 
@@ -244,27 +234,10 @@ pub fn Buffer.add(edit self, frame: Size, link_count: u32, data: [u8]) -> Size? 
   claim @keeps_pins_of(old self)
 
   links = @frames[frame].links_end
-  at = try @append(frame, link_count, data)
+  at = try @frames[frame].add(edit @bytes, link_count, data)
   @bytes[links..@frames[frame].links_end].fill(0)
   @frames[frame].is_changed = true
   @mark_used(frame, @segment_in(frame))
-  at
-}
-
-// The same, but it leaves the caller to fill in the links.
-inline fn Buffer.append(edit self, frame: Size, link_count: u32, data: [u8]) -> Size? {
-  links = @frames[frame].links_end
-  end = @frames[frame].records_start
-  data_size = try u32.of(data.size)
-  index = try u16.of(@frames[frame].starts.size())
-  if record.size(link_count, data_size) > end - links { return none }
-
-  at = end - record.size(0, data_size)
-  id = RecordId { segment: @segment_in(frame), index }
-  record.write_run(edit @bytes[at..end], id, link_count, links, data_size, data)
-  @frames[frame].starts.push(at)
-  @frames[frame].links_end += record.link_bytes * Int(link_count)
-  @frames[frame].records_start = at
   at
 }
 

@@ -57,6 +57,30 @@ pub fn check(segment: u32, records: [u8]) -> Checked fails Damage {
   Checked { records, starts }
 }
 
+pub spec fn Checked.start_of(self, index: Int) -> Int { start_of(@records, @starts, index) }
+
+// A record's links and its data.
+pub inline fn Checked.parts_of(self, index: Size) -> ([u8], [u8]) {
+  require index < @starts.size
+  claim never panics
+  claim result.0.size % 8 == 0 and raw.are_permanent(result.0, 0, result.0.size)
+  claim result.1.size < 1 << 32
+    and @start_of(index) + result.0.size + stride(u32(result.1.size)) == @start_of(index + 1)
+  claim @start_of(index + 1) <= @records.size
+
+  at = Int(@starts[index])
+  proof unfold spans(@records, at, @start_of(index + 1))
+  links = at + record.header_bytes
+  data = links + record.link_bytes * Int(@records.load_le32(at + 8))
+  proof raw.part_has_words(@records, links, data)
+  prove every place in 0..data - links {
+    place % 8 != 0
+      or word_at(@records[links..data], place) == word_at(@records, links + 8 * (place / 8))
+  }
+
+  (@records[links..data], @records[data..data + @records.load_le32(at + 12)])
+}
+
 // Returns where the record ends.
 fn check_record(records: [u8], at: Size, id: RecordId) -> Size fails Damage {
   claim if succeeds {

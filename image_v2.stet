@@ -17,7 +17,7 @@ import ./link { RecordId }
 import ./proofs/blocks
 import ./proofs/runs as run_lemmas
 import ./proofs/ranks { rank }
-import ./record
+import ./record { Run }
 import ./spec/raw { part_at, word_at }
 import ./spec/saved
 
@@ -27,7 +27,6 @@ const masks_bytes = 16
 const near_bytes = 2
 const far_bytes = 6
 const run_head_bytes = 10
-const max_records = 1 << 16
 
 pub type Checked {
   pub readonly link_count: u32,
@@ -40,13 +39,6 @@ pub type Checked {
     and @runs == saved.runs(@body)
   claim saved.totals(@runs) is some(all) and @loaded_bytes == all.bytes + 8 * all.links
 
-pub type Run {
-  pub readonly count: Int where 1 <= it <= max_records,
-  pub readonly link_count: u32,
-  pub readonly data_size: u32,
-  pub readonly data: [u8],
-} where data.size == count * data_size
-
 pub fn check(body: [u8]) -> Checked fails Damage {
   claim never panics
   claim succeeds == saved.is_sound(body)
@@ -57,7 +49,7 @@ pub fn check(body: [u8]) -> Checked fails Damage {
   var rest = runs, records = 0, links = 0, record_bytes = 0
   while not rest.is_empty() {
     invariant 0 <= links <= records * (1 << 32) and 0 <= record_bytes <= records * (1 << 36)
-    invariant 0 <= records <= max_records
+    invariant 0 <= records <= record.max_count
     invariant if saved.totals(rest) is some(left) {
       saved.totals(runs) is some(all)
         and all.records == records + left.records
@@ -68,11 +60,11 @@ pub fn check(body: [u8]) -> Checked fails Damage {
     }
 
     run = first_run(rest) else fail :bad_record
-    if run.count > max_records - records { fail :bad_record }
+    if run.count > record.max_count - records { fail :bad_record }
     records += run.count
     links += run.count * Int(run.link_count)
     record_bytes += run.count * record.size(0, run.data_size)
-    rest = rest[run.saved_bytes()..]
+    rest = after_run(rest, run)
   }
 
   if links != link_count { fail :bad_record }
@@ -130,15 +122,8 @@ pub inline fn first_run(runs: [u8]) -> Run? {
   Run { count, link_count: runs.load_le32(2), data_size, data }
 }
 
-pub inline fn Run.saved_bytes(self) -> Int { run_head_bytes + @data.size }
-
-pub inline fn Checked.each_run(self, use: fn(Run)) {
-  var rest = @runs
-  while first_run(rest) is some(run) {
-    use(run)
-    rest = rest[run.saved_bytes()..]
-  }
-}
+// What follows `run`, in some bytes that begin with it.
+pub inline fn after_run(runs: [u8], run: Run) -> [u8] { runs[run_head_bytes + run.data.size..] }
 
 // Passes the target of each far link to `use`.
 pub inline fn Checked.each_far_target(self, use: fn(RecordId)) {

@@ -30,8 +30,12 @@ test "a body gives back its links" (pattern: List<(Bool, RecordId?)>, repeats: u
 
 test "records of one shape share a run" {
   body = body_of([none], [(0, "ab"), (0, "cd"), (1, "ef"), (0, "g")])
-  var runs = List<Text>()
-  check(body).each_run(run => runs.push("{run.count} {run.link_count} {run.data.utf8_lossy()}"))
+  var runs = List<Text>(), rest = check(body).runs
+  while first_run(rest) is some(run) {
+    runs.push("{run.count} {run.link_count} {run.data.utf8_lossy()}")
+    rest = after_run(rest, run)
+  }
+
   expect runs == ["2 0 abcd", "1 1 ef", "1 0 g"]
 }
 

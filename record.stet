@@ -7,10 +7,14 @@
 // record is padded to a multiple of 8 bytes. In each function, `at` is where the record starts.
 
 import ./link { Offset, RecordId }
+import ./spec/layout { Placed }
 import ./spec/raw
 
 pub const header_bytes = 16
 pub const link_bytes = 8
+
+// The most records that a segment can have.
+pub const max_count = 1 << 16
 
 // The short count is the number of links, unless there are this many or more.
 pub const many_links = 0xffff
@@ -22,37 +26,132 @@ pub inline fn size(link_count: u32, data_size: u32) -> Int {
   header_bytes + link_bytes * Int(link_count) + Int(data_size).round_up(8)
 }
 
-// Fills `place` with records of one shape, going down from its end. They have the indexes from
-// `first` on, and the links from `links` on, and `data` has the data of each in turn.
-pub inline fn write_run(
-  edit place: [u8],
-  first: RecordId,
-  link_count: u32,
-  links: Offset,
-  data_size: u32,
-  data: [u8],
-) {
-  short_count = u64(min(link_count, many_links))
-  var low = u64(first.segment) | (u64(first.index) << 32) | (short_count << 48)
-  var high = u64(data_size) | (u64(links >> 3) << 32)
-  var end: Size = place.size, rest = data
-  stride = size(0, data_size)
-  while end >= stride {
-    edit record = place[end - stride..end]
-    record.store_le64(0, low)
-    record.store_le64(8, high)
-    copy_data(edit record[header_bytes..][..data_size], rest[..data_size])
-    end -= stride
-    if end == 0 { break }
-    rest = rest[data_size..]
-    low += 1 << 32
-    high += u64(link_count) << 32
+// Some records of one shape. `data` has the data of each in turn.
+pub data Run { count: Int where 1 <= it <= max_count, link_count: u32, data_size: u32, data: [u8] }
+  where data.size == count * data_size
+
+pub spec fn Run.data_of(self, k: Int) -> [u8] { raw.part_at(@data, k * @data_size, @data_size) }
+
+pub spec fn Run.placed(self, id: RecordId, at: Int, links: Int) -> Placed {
+  Placed { id, at, data_size: @data_size, links, link_count: @link_count }
+}
+
+// The run can go down from `first`.
+spec fn Run.fits(self, bytes: [u8], first: Placed) -> Bool {
+  first.id.index + @count <= 65_536
+    and @count * raw.stride(@data_size) <= first.end() <= bytes.size
+    and first.links % 8 == 0
+    and first.links + 8 * (@count * @link_count) < 1 << 34
+}
+
+// The run's first `count` records have been written, and nothing else.
+spec fn Run.is_written(self, count: Int, before: [u8], after: [u8], first: Placed) -> Bool {
+  raw.same_outside(before, after, first.end() - count * raw.stride(@data_size), first.end())
+    and every k in 0..count {
+      first.later(k).is_in(after) and first.later(k).data(after) == @data_of(k)
+    }
+}
+
+// Writes a run's records, going down from `at`. They have the indexes from `first` on, and the
+// links from `links` on. A single record isn't worth a call, and a loop over many needs all the
+// registers.
+pub inline fn write_run(edit bytes: [u8], run: Run, first: RecordId, at: Offset, links: Offset) {
+  proved require run.fits(bytes, run.placed(first, at, links))
+  claim never panics
+  claim run.is_written(run.count, old bytes, bytes, run.placed(first, at, links))
+
+  if run.count > 1 { return write_long_run(edit bytes, run, first, at, links) }
+  write(edit bytes, first, at, links, run.link_count, run.data)
+  proof unfold run.placed(first, at, links).later(0)
+}
+
+simd fn write_long_run(edit bytes: [u8], run: Run, first: RecordId, at: Offset, links: Offset) {
+  spec placed = run.placed(first, at, links)
+
+  proved require run.fits(bytes, placed)
+  claim never panics
+  claim run.is_written(run.count, old bytes, bytes, placed)
+
+  (stride, data_size) = (size(0, run.data_size), Int(run.data_size))
+  for k in 0..run.count {
+    invariant run.is_written(k, old bytes, bytes, placed)
+
+    proof {
+      mul_monotonic(k + 1, run.count, stride)
+      mul_monotonic(k + 1, run.count, data_size)
+      mul_monotonic(k, run.count, run.link_count)
+    }
+
+    spec before = bytes
+    spec next = placed.later(k)
+    proof unfold placed.later(k)
+    write(
+      edit bytes,
+      RecordId { segment: first.segment, index: u16(first.index + k) },
+      at - k * stride,
+      links + link_bytes * (k * Int(run.link_count)),
+      run.link_count,
+      run.data[k * data_size..k * data_size + data_size],
+    )
+    prove next.is_in(bytes) and next.data(bytes) == run.data_of(k)
+    prove every done in 0..k {
+      placed.later(done).is_in(bytes) and placed.later(done).data(bytes) == run.data_of(done)
+    } by {
+      layout.later_is_apart(placed, done, k)
+      layout.record_is_kept(placed.later(done), before, bytes, next.at, next.end())
+    }
   }
 }
 
+inline fn write(
+  edit bytes: [u8],
+  id: RecordId,
+  at: Offset,
+  links: Offset,
+  link_count: u32,
+  data: [u8],
+) {
+  spec placed = Placed { id, at, data_size: u32(data.size), links, link_count }
+
+  proved require data.size < 1 << 32, placed.end() <= bytes.size, links % 8 == 0
+  claim never panics
+  claim placed.is_in(bytes) and placed.data(bytes) == data
+  claim raw.same_outside(old bytes, bytes, at, placed.end())
+
+  write_header(
+    edit bytes[at..at + header_bytes],
+    id,
+    u16(min(link_count, many_links)),
+    u32(data.size),
+    u32(links >> 3),
+  )
+  prove placed.is_in(bytes) by { unfold placed.is_in(bytes) }
+  spec before = bytes
+  copy_data(edit bytes[at + header_bytes..at + header_bytes + data.size], data)
+  proof layout.header_is_kept(placed, before, bytes, at + 16, placed.end())
+}
+
+inline fn write_header(
+  edit header: [u8],
+  id: RecordId,
+  short_count: u16,
+  data_size: u32,
+  first_link: u32,
+) {
+  require header.size == header_bytes
+  claim header.load_le32(0) == id.segment
+    and header.load_le16(4) == id.index
+    and header.load_le16(6) == short_count
+  claim header.load_le32(8) == data_size and header.load_le32(12) == first_link
+
+  header.store_le64(0, u64(id.segment) | (u64(id.index) << 32) | (u64(short_count) << 48))
+  header.store_le64(8, u64(data_size) | (u64(first_link) << 32))
+}
+
 // `copy_from` is only inlined up to 32 bytes, and a call costs more than copying twice that.
-pub inline fn copy_data(edit to: [u8], from: [u8]) {
+inline fn copy_data(edit to: [u8], from: [u8]) {
   require to.size == from.size
+  claim to == from
 
   if 32 < from.size <= 64 {
     to[..32].copy_from(from[..32])

@@ -1,5 +1,7 @@
 // Terms for claims about raw bytes. Each has a value even where it's out of range.
 
+import ../link
+
 pub spec fn word_at(bytes: [u8], at: Int) -> u64 {
   if 0 <= at <= bytes.size - 8 { bytes.load_le64(at) } else { 0 }
 }
@@ -35,4 +37,31 @@ pub proof fn same_numbers(a: [u8], i: Int, b: [u8], j: Int, size: Int, offset: I
   claim if offset + 2 <= size { a.load_le16(i + offset) == b.load_le16(j + offset) }
   claim if offset + 4 <= size { a.load_le32(i + offset) == b.load_le32(j + offset) }
   claim if offset + 8 <= size { word_at(a, i + offset) == word_at(b, j + offset) }
+}
+
+// None of these words is an offset or has a count.
+pub spec fn are_permanent(bytes: [u8], start: Int, end: Int) -> Bool {
+  every at in start..end { at % 8 != 0 or link.is_permanent(word_at(bytes, at)) }
+}
+
+pub proof fn words_are_kept(before: [u8], after: [u8], start: Int, end: Int) {
+  require same_outside(before, after, start, end)
+  claim every at in 0..before.size {
+    start - 8 < at < end or word_at(after, at) == word_at(before, at)
+  }
+}
+
+pub proof fn part_has_words(bytes: [u8], start: Int, end: Int) {
+  require 0 <= start <= end <= bytes.size
+  claim every n in 0..(end - start) / 8 {
+    word_at(bytes, start + 8 * n) == word_at(bytes[start..end], 8 * n)
+  }
+}
+
+pub proof fn part_is_permanent(bytes: [u8], start: Int, end: Int) {
+  require 0 <= start <= end <= bytes.size, start % 8 == 0, end % 8 == 0
+  require are_permanent(bytes[start..end], 0, end - start)
+  claim are_permanent(bytes, start, end)
+
+  prove every at in start..end - 7 { word_at(bytes, at) == word_at(bytes[start..end], at - start) }
 }

@@ -1,0 +1,229 @@
+// A frame of the buffer, and how records are added to it.
+
+part of buffer
+
+// A place in the working buffer, or its end.
+type Bound = Int where 0 <= it <= link.max_buffer_bytes
+
+pub type Frame {
+  pub readonly segment: u32?,
+
+  // Whether the segment differs from what the store has.
+  pub readonly is_changed: Bool = false,
+  pub readonly pins: Size = 0,
+
+  // The part of the buffer that's free, between the frame's links and its records.
+  links_end: Bound,
+  records_start: Bound,
+  starts: Starts = Starts.new(),
+
+  // How many of the frame's own links are rewritten.
+  rewritten_count: Size = 0,
+  layout: ProofOnly<Layout>,
+}
+  claim @segment == @layout.segment
+  claim @links_end == @layout.links_end and @records_start == @layout.records_start
+  claim @starts.size() == @layout.records.size
+  claim every index, placed in @layout.records { @starts.at(index) == placed.at }
+
+inline fn Frame.empty(segment: u32?, start: Bound, end: Bound) -> Frame {
+  require 0 <= end - start <= 1 << 32, start % 8 == 0, end % 8 == 0
+
+  Frame {
+    segment,
+    links_end: start,
+    records_start: end,
+    layout: proof_only(Layout.empty(segment, start, end)),
+  }
+}
+
+// The frame has more records than it had, and they're all in `bytes`. Nothing was written outside
+// its free part.
+spec fn Frame.has_grown(self, bytes: [u8], before: Frame, old_bytes: [u8]) -> Bool {
+  @pins == before.pins
+    and @is_changed == before.is_changed
+    and @layout.extends(before.layout)
+    and @layout.is_in(bytes)
+    and same_outside(old_bytes, bytes, before.links_end, before.records_start)
+}
+
+// Adds a record and returns its offset, or none if it doesn't fit. The caller fills in its links.
+inline fn Frame.add(edit self, edit bytes: [u8], link_count: u32, data: [u8]) -> Size? {
+  spec before = old @layout
+
+  proved require @segment is not none, @layout.is_in(bytes)
+  claim never panics
+  claim (result is not none)
+    == (u32.of(data.size) is some(size) and before.has_room(1, link_count, size))
+  claim if result is none { self == old self and bytes == old bytes }
+  claim if result is some(at) {
+    placed = before.next(link_count, u32(data.size))
+    @has_grown(bytes, old self, old bytes)
+      and @layout.records.size == before.records.size + 1
+      and @layout.records[before.records.size] == placed
+      and @links_end == placed.links_end()
+      and @records_start == at
+      and placed.at == at
+      and placed.data(bytes) == data
+  }
+
+  data_size = try u32.of(data.size)
+  if @starts.size() == record.max_count { return none }
+  if record.size(link_count, data_size) > @records_start - @links_end { return none }
+  @add_run(edit bytes, Run { count: 1, link_count, data_size, data })
+  proof unfold before.next(link_count, data_size).later(0)
+  prove @layout.records[before.records.size] == before.next(link_count, data_size)
+  @records_start
+}
+
+inline fn Frame.add_run(edit self, edit bytes: [u8], run: Run) {
+  spec before = old @layout
+
+  proved require @layout.has_room(run.count, run.link_count, run.data_size), @layout.is_in(bytes)
+  claim never panics
+  claim @layout == before.with_run(run.count, run.link_count, run.data_size)
+  claim @has_grown(bytes, old self, old bytes)
+  claim every index in 0..before.records.size {
+    @layout.records[index].data(bytes) == before.records[index].data(old bytes)
+  }
+
+  claim every index in before.records.size..@layout.records.size {
+    @layout.records[index].link_count == run.link_count
+      and @layout.records[index].data(bytes) == run.data_of(index - before.records.size)
+  }
+
+  first = RecordId {
+    segment: @segment else panic("the frame is in use"),
+    index: u16(@starts.size()),
+  }
+
+  stride = record.size(0, run.data_size)
+  at = @records_start - stride
+  spec after = before.with_run(run.count, run.link_count, run.data_size)
+  prove before.next(run.link_count, run.data_size) == run.placed(first, at, @links_end)
+  record.write_run(edit bytes, run, first, at, @links_end)
+  proof layouts.records_are_kept(
+    before,
+    old bytes,
+    bytes,
+    after.records_start,
+    before.records_start,
+  )
+  prove @starts.size() == 0 or at <= before.records[0].at
+  @starts.push_run(at, stride, run.count)
+  prove every index in before.records.size..after.records.size {
+    @starts.at(index) == after.records[index].at
+      and after.records[index].link_count == run.link_count
+  } by {
+    unfold before.next(run.link_count, run.data_size).later(index - before.records.size)
+  }
+
+  @links_end += record.link_bytes * (run.count * Int(run.link_count))
+  @records_start -= run.count * stride
+  @layout = proof_only(after)
+}
+
+// Fills an empty frame from a saved segment.
+fn Frame.fill_from_v2(edit self, edit bytes: [u8], segment: u32, checked: image_v2.Checked) {
+  spec start = old @layout.start
+
+  proved require @segment == segment, @is_ready_for(bytes, checked.loaded_bytes)
+  claim never panics
+  claim @has_grown(bytes, old self, old bytes)
+  claim @layout.has_saved_records(bytes, checked.runs)
+  claim @links_end == start + 8 * checked.link_count
+  claim every n in 0..checked.link_count {
+    word_at(bytes, start + 8 * n) == checked.word(segment, n)
+  }
+
+  links = @links_end
+  links_end = links + record.link_bytes * Int(checked.link_count)
+
+  // Filling memory doesn't have to fetch it, and leaves it in the cache for the smaller writes.
+  bytes[@records_start - (checked.loaded_bytes - (links_end - links))..@records_start].fill(0)
+  @add_runs(edit bytes, checked.runs)
+
+  spec before = bytes
+  checked.unpack_links(segment, edit bytes[links..links_end])
+  proof layouts.records_are_kept(@layout, before, bytes, links, links_end)
+  proof raw.part_has_words(bytes, links, links_end)
+}
+
+spec fn Frame.is_ready_for(self, bytes: [u8], size: Int) -> Bool {
+  @segment is not none
+    and @layout.records.size == 0
+    and @layout.end <= bytes.size
+    and size <= @layout.end - @layout.start
+}
+
+inline fn Frame.add_runs(edit self, edit bytes: [u8], runs: [u8]) {
+  spec all = saved.totals(runs) else saved.Totals {}
+
+  proved require saved.totals(runs) is not none,
+    all.records <= 65_536,
+    @is_ready_for(bytes, all.bytes + 8 * all.links)
+  claim never panics
+  claim @has_grown(bytes, old self, old bytes) and @layout.has_saved_records(bytes, runs)
+
+  var rest = runs
+  while image_v2.first_run(rest) is some(run) {
+    invariant @has_grown(bytes, old self, old bytes)
+    invariant saved.totals(rest) is some(left)
+      and @layout.records.size + left.records == all.records
+      and @links_end + 8 * left.links == @layout.start + 8 * all.links
+      and @records_start - left.bytes == @layout.end - all.bytes
+    invariant every index, placed in @layout.records {
+      placed.saved(bytes) == saved.record_in(runs, index)
+    }
+
+    invariant every index in @layout.records.size..all.records {
+      saved.record_in(runs, index) == saved.record_in(rest, index - @layout.records.size)
+    }
+
+    proof unfold saved.totals(rest)
+    @add_run(edit bytes, run)
+    rest = image_v2.after_run(rest, run)
+  }
+}
+
+// The same, from the form that the first version saved.
+fn Frame.fill_from_v1(edit self, edit bytes: [u8], checked: image_v1.Checked) {
+  proved require @is_ready_for(bytes, checked.records.size)
+  claim never panics
+  claim @has_grown(bytes, old self, old bytes)
+    and raw.are_permanent(bytes, @layout.start, @links_end)
+
+  for index in 0..checked.starts.size {
+    invariant @has_grown(bytes, old self, old bytes)
+      and raw.are_permanent(bytes, @layout.start, @links_end)
+    invariant @layout.records.size == index
+    invariant (@links_end - @layout.start) + (@layout.end - @records_start)
+      == checked.start_of(index)
+
+    (links, data) = checked.parts_of(index)
+    @add_with_links(edit bytes, links, data)
+  }
+}
+
+inline fn Frame.add_with_links(edit self, edit bytes: [u8], links: [u8], data: [u8]) {
+  proved require @segment is not none, @layout.is_in(bytes), @layout.records.size < 65_536
+  proved require data.size < 1 << 32,
+    @links_end + links.size + raw.stride(u32(data.size)) <= @records_start
+  proved require links.size % 8 == 0,
+    raw.are_permanent(links, 0, links.size),
+    raw.are_permanent(bytes, @layout.start, @links_end)
+  claim never panics
+  claim @has_grown(bytes, old self, old bytes)
+    and raw.are_permanent(bytes, @layout.start, @links_end)
+  claim @layout.records.size == old @layout.records.size + 1
+  claim @links_end == old @links_end + links.size
+    and @records_start == old @records_start - raw.stride(u32(data.size))
+
+  place = @links_end
+  _ = @add(edit bytes, u32(links.size / record.link_bytes), data) else panic("the segment fits")
+  spec before = bytes
+  bytes[place..@links_end].copy_from(links)
+  proof layouts.records_are_kept(@layout, before, bytes, place, @links_end)
+  proof raw.words_are_kept(old bytes, bytes, place, old @records_start)
+  proof raw.part_is_permanent(bytes, place, @links_end)
+}

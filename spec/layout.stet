@@ -1,0 +1,301 @@
+// Where a frame's records and links are, for claims. The code keeps this only in the records' own
+// headers, which can't vouch for themselves.
+
+import ../link { RecordId }
+import ./raw { part_at, same_outside, stride }
+import ./saved { SavedRecord }
+
+// A record, with the places of its header and of its first link.
+pub spec data Placed { id: RecordId, at: Int, data_size: u32, links: Int, link_count: u32 }
+
+pub spec fn Placed.end(self) -> Int { @at + stride(@data_size) }
+
+pub spec fn Placed.links_end(self) -> Int { @links + 8 * @link_count }
+
+// The record `count` places further on, in a run of one shape.
+pub spec fn Placed.later(self, count: Int) -> Placed {
+  opaque
+
+  Placed {
+    ..self,
+    id: RecordId { segment: @id.segment, index: u16.of(@id.index + count) else 0 },
+    at: @at - count * stride(@data_size),
+    links: @links + 8 * (count * @link_count),
+  }
+}
+
+// The record is inside the buffer, and its header is right.
+pub spec fn Placed.is_in(self, bytes: [u8]) -> Bool {
+  opaque
+
+  0 <= @at
+    and @end() <= bytes.size
+    and bytes.load_le32(@at) == @id.segment
+    and bytes.load_le16(@at + 4) == @id.index
+    and bytes.load_le16(@at + 6) == min(@link_count, 0xffff)
+    and bytes.load_le32(@at + 8) == @data_size
+    and 8 * bytes.load_le32(@at + 12) == @links
+}
+
+pub spec fn Placed.data(self, bytes: [u8]) -> [u8] {
+  opaque
+
+  part_at(bytes, @at + 16, @data_size)
+}
+
+pub spec fn Placed.saved(self, bytes: [u8]) -> SavedRecord {
+  SavedRecord { link_count: @link_count, data: @data(bytes) }
+}
+
+pub proof fn record_is_kept(record: Placed, before: [u8], after: [u8], start: Int, end: Int) {
+  require record.is_in(before), same_outside(before, after, start, end)
+  require record.end() <= start or end <= record.at
+  claim record.is_in(after) and record.data(after) == record.data(before)
+
+  header_is_kept(record, before, after, start, end)
+  unfold record.is_in(before)
+  unfold record.data(before)
+  unfold record.data(after)
+}
+
+pub proof fn header_is_kept(record: Placed, before: [u8], after: [u8], start: Int, end: Int) {
+  require record.is_in(before), same_outside(before, after, start, end)
+  require record.at + 16 <= start or end <= record.at
+  claim record.is_in(after)
+
+  unfold record.is_in(before)
+  unfold record.is_in(after)
+}
+
+pub spec type Layout {
+  pub readonly segment: u32?,
+  pub readonly start: Int,
+  pub readonly links_end: Int,
+  pub readonly records_start: Int,
+  pub readonly end: Int,
+  pub readonly records: List<Placed>,
+}
+  claim 0 <= @start <= @links_end <= @records_start <= @end <= 1 << 34 and @end - @start <= 1 << 32
+  claim @start % 8 == 0 and @links_end % 8 == 0 and @records_start % 8 == 0 and @end % 8 == 0
+  claim @records.size <= 65_536
+  claim @records.size > 0 or (@links_end == @start and @records_start == @end)
+  claim every index, record in @records {
+    @segment == record.id.segment
+      and record.id.index == index
+      and record.at % 8 == 0
+      and record.links % 8 == 0
+      and @records_start <= record.at
+      and record.end() <= @end
+      and @start <= record.links
+      and record.links_end() <= @links_end
+  }
+  claim are_apart(@records)
+  claim are_packed(@records, @start, @links_end, @records_start, @end)
+
+// No two records share a byte or a link.
+spec fn are_apart(records: [Placed]) -> Bool {
+  opaque
+
+  every j in 0..records.size {
+    every i in 0..j {
+      records[j].end() <= records[i].at and records[i].links_end() <= records[j].links
+    }
+  }
+}
+
+// There are no gaps between the records, or between their links.
+spec fn are_packed(
+  records: [Placed],
+  start: Int,
+  links_end: Int,
+  records_start: Int,
+  end: Int,
+) -> Bool {
+  opaque
+
+  last = records.last() else return true
+  records[0].links == start
+    and records[0].end() == end
+    and last.links_end() == links_end
+    and last.at == records_start
+    and every i in 1..records.size {
+      records[i].links == records[i - 1].links_end() and records[i].end() == records[i - 1].at
+    }
+}
+
+pub proof fn keeps_apart(layout: Layout, i: Int, j: Int) {
+  spec (a, b) = (layout.records[i], layout.records[j])
+
+  require 0 <= i < layout.records.size, 0 <= j < layout.records.size
+
+  claim i == j or a.end() <= b.at or b.end() <= a.at
+  claim i == j or a.links_end() <= b.links or b.links_end() <= a.links
+
+  unfold are_apart(layout.records)
+}
+
+// Where the links of the first `count` records end.
+pub spec fn Layout.links_after(self, count: Int) -> Int {
+  opaque
+
+  if @records.get(count - 1) is some(last) { last.links_end() } else { @start }
+}
+
+// Where the first `count` records start.
+pub spec fn Layout.start_after(self, count: Int) -> Int {
+  opaque
+
+  if @records.get(count - 1) is some(last) { last.at } else { @end }
+}
+
+pub proof fn has_no_gap(layout: Layout, index: Int) {
+  require 0 <= index <= layout.records.size
+  claim layout.links_after(0) == layout.start and layout.start_after(0) == layout.end
+  claim if layout.records.get(index) is some(record) {
+    record.links == layout.links_after(index)
+      and record.links_end() == layout.links_after(index + 1)
+      and record.end() == layout.start_after(index)
+      and record.at == layout.start_after(index + 1)
+  } else {
+    layout.links_end == layout.links_after(index)
+      and layout.records_start == layout.start_after(index)
+  }
+
+  unfold are_packed(
+    layout.records, layout.start, layout.links_end, layout.records_start, layout.end,
+  )
+}
+
+pub spec fn Layout.empty(segment: u32?, start: Int, end: Int) -> Layout {
+  require 0 <= start <= end <= 1 << 34, end - start <= 1 << 32, start % 8 == 0, end % 8 == 0
+
+  Layout { segment, start, links_end: start, records_start: end, end, records: [] }
+}
+
+pub spec fn Layout.has_room(self, count: Int, link_count: u32, data_size: u32) -> Bool {
+  @segment is not none
+    and 1 <= count <= 65_536 - @records.size
+    and @links_end + 8 * (count * link_count) + count * stride(data_size) <= @records_start
+}
+
+// Where the next record would go.
+pub spec fn Layout.next(self, link_count: u32, data_size: u32) -> Placed {
+  Placed {
+    id: RecordId { segment: @segment else 0, index: u16.of(@records.size) else 0 },
+    at: @records_start - stride(data_size),
+    data_size,
+    links: @links_end,
+    link_count,
+  }
+}
+
+// The layout with `count` more records of one shape.
+pub spec fn Layout.with_run(self, count: Int, link_count: u32, data_size: u32) -> Layout {
+  opaque
+
+  require @has_room(count, link_count, data_size)
+  claim result.extends(self) and result.records.size == @records.size + count
+  claim result.links_end == @links_end + 8 * (count * link_count)
+  claim result.records_start == @records_start - count * stride(data_size)
+  claim every index in @records.size..result.records.size {
+    result.records[index] == @next(link_count, data_size).later(index - @records.size)
+  }
+
+  first = @next(link_count, data_size)
+  run = range_list(0, count).map(k => first.later(k))
+  proof run_fits(first, count, run)
+  links_end = @links_end + 8 * (count * link_count)
+  records_start = @records_start - count * stride(data_size)
+  prove are_apart(@records + run) by {
+    unfold are_apart(@records)
+    unfold are_apart(run)
+    unfold are_apart(@records + run)
+  }
+
+  prove are_packed(@records + run, @start, links_end, records_start, @end) by {
+    unfold are_packed(@records, @start, @links_end, @records_start, @end)
+    unfold are_packed(run, @links_end, links_end, records_start, @records_start)
+    unfold are_packed(@records + run, @start, links_end, records_start, @end)
+  }
+
+  Layout { ..self, links_end, records_start, records: @records + run }
+}
+
+proof fn run_fits(first: Placed, count: Int, run: [Placed]) {
+  spec links_end = first.links + 8 * (count * first.link_count)
+  spec records_start = first.end() - count * stride(first.data_size)
+
+  require 1 <= count <= 65_536 - first.id.index, first.at % 8 == 0, first.links % 8 == 0
+  require run.size == count, every k, record in run { record == first.later(k) }
+
+  claim records_start % 8 == 0 and records_start <= first.at and links_end >= first.links
+  claim every k, record in run {
+    record.id.segment == first.id.segment
+      and record.id.index == first.id.index + k
+      and record.at % 8 == 0
+      and record.links % 8 == 0
+      and records_start <= record.at
+      and record.end() <= first.end()
+      and first.links <= record.links
+      and record.links_end() <= links_end
+  } by {
+    unfold first.later(k)
+    mul_monotonic(k + 1, count, stride(first.data_size))
+    mul_monotonic(k + 1, count, first.link_count)
+  }
+
+  claim are_apart(run) by {
+    prove every j in 0..count {
+      every i in 0..j {
+        run[j].end() <= run[i].at and run[i].links_end() <= run[j].links
+      }
+    } by {
+      later_is_apart(first, i, j)
+    }
+  }
+
+  claim are_packed(run, first.links, links_end, records_start, first.end())
+}
+
+pub proof fn later_is_apart(first: Placed, i: Int, j: Int) {
+  require i < j
+  claim first.later(j).end() <= first.later(i).at
+    and first.later(i).links_end() <= first.later(j).links
+
+  mul_monotonic(i + 1, j, stride(first.data_size))
+  mul_monotonic(i + 1, j, first.link_count)
+}
+
+// It's the same frame and segment, and only has more records.
+pub spec fn Layout.extends(self, before: Layout) -> Bool {
+  @segment == before.segment
+    and @start == before.start
+    and @end == before.end
+    and @links_end >= before.links_end
+    and @records_start <= before.records_start
+    and @records.size >= before.records.size
+    and every index in 0..before.records.size { @records[index] == before.records[index] }
+}
+
+pub spec fn Layout.is_in(self, bytes: [u8]) -> Bool {
+  @end <= bytes.size and every record in @records { record.is_in(bytes) }
+}
+
+// Writing below a frame's records leaves them alone.
+pub proof fn records_are_kept(layout: Layout, before: [u8], after: [u8], start: Int, end: Int) {
+  require layout.is_in(before), same_outside(before, after, start, end), end <= layout.records_start
+  claim every record in layout.records {
+    record.is_in(after) and record.data(after) == record.data(before)
+  } by {
+    record_is_kept(record, before, after, start, end)
+  }
+}
+
+// The frame has just the records that these runs do.
+pub spec fn Layout.has_saved_records(self, bytes: [u8], runs: [u8]) -> Bool {
+  saved.totals(runs) is some(all)
+    and all.records == @records.size
+    and @start + 8 * all.links == @links_end
+    and @end - all.bytes == @records_start
+    and every index, record in @records { record.saved(bytes) == saved.record_in(runs, index) }
+}
