@@ -50,6 +50,16 @@ pub inline fn unpack(word: u64) -> Link {
   :stored(id_in(word), uses_in(word))
 }
 
+// The same, for claims that needn't look at the bits.
+pub spec fn meaning(word: u64) -> Link {
+  opaque
+
+  claim (result is :empty) == (word == 0)
+  claim if is_permanent(word) { result is :empty | :stored(_, 0) }
+
+  unpack(word)
+}
+
 // The identifier in a word that's known to be a stored link.
 pub inline fn id_in(word: u64) -> RecordId {
   RecordId { segment: u32(word >> 32), index: u16.wrap(word >> 16) }
@@ -61,6 +71,9 @@ pub inline fn uses_in(word: u64) -> Uses { Int((word & 0xffff) >> 2) }
 // Adds one to the counter of a stored link, which mustn't be at its largest.
 pub inline fn with_another_use(word: u64) -> u64 {
   require word + (1 << 2) <= u64.max_value()
+  claim if meaning(word) is :stored(id, uses) and uses + 1 < max_threshold {
+    meaning(result) is :stored(same, more) and same == id and more == uses + 1
+  }
 
   word + (1 << 2)
 }
@@ -77,7 +90,7 @@ pub inline fn permanent(target: RecordId?) -> u64 {
 pub spec fn permanent_word(target: RecordId?) -> u64 {
   opaque
 
-  claim unpack(result) == if target is some(id) { Link.stored(id, 0) } else { Link.empty }
+  claim meaning(result) == if target is some(id) { Link.stored(id, 0) } else { Link.empty }
   claim is_permanent(result) and (result == 0) == (target is none)
 
   id = target else return 0

@@ -36,11 +36,25 @@ pub type Tracker {
 pub spec fn Tracker.lists(self, place: Int, source: Int, target: Int) -> Bool {
   opaque
 
+  claim if result {
+    0 <= source < @generations.size and 0 <= target < @generations.size
+  }
+
   0 <= source < @generations.size
     and 0 <= target < @incoming.size
     and any entry in @incoming[target].entries {
       8 * entry.word == place and entry.generation == @generations[source]
     }
+}
+
+pub spec fn Tracker.lists_all_of(self, before: Tracker) -> Bool {
+  every place: Offset {
+    every source: Size {
+      every target: Size {
+        if before.lists(place, source, target) { @lists(place, source, target) }
+      }
+    }
+  }
 }
 
 pub fn Tracker.new(frames: Size) -> Tracker {
@@ -53,13 +67,7 @@ pub fn Tracker.new(frames: Size) -> Tracker {
 
 pub inline fn Tracker.add(edit self, place: Offset, source_frame: Size, target_frame: Size) {
   claim if place % 8 == 0 { @lists(place, source_frame, target_frame) }
-  claim every other: Offset {
-    every source: Size {
-      every target: Size {
-        if (old self).lists(other, source, target) { @lists(other, source, target) }
-      }
-    }
-  }
+  claim @lists_all_of(old self)
 
   entry = Entry { word: u32(place >> 3), generation: @generations[source_frame] }
   @incoming[target_frame].entries.push(entry)

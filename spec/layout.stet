@@ -266,9 +266,9 @@ pub proof fn later_is_apart(first: Placed, i: Int, j: Int) {
   mul_monotonic(i + 1, j, first.link_count)
 }
 
-// It's the same frame and segment, and only has more records.
+// It's the same frame, and still has any segment and records that it had.
 pub spec fn Layout.extends(self, before: Layout) -> Bool {
-  @segment == before.segment
+  (before.segment is none or @segment == before.segment)
     and @start == before.start
     and @end == before.end
     and @links_end >= before.links_end

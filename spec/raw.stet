@@ -46,7 +46,7 @@ pub spec fn are_permanent(bytes: [u8], start: Int, end: Int) -> Bool {
 
 pub proof fn words_are_kept(before: [u8], after: [u8], start: Int, end: Int) {
   require same_outside(before, after, start, end)
-  claim every at in 0..before.size {
+  claim every at: Size {
     start - 8 < at < end or word_at(after, at) == word_at(before, at)
   }
 }
