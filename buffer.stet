@@ -10,10 +10,14 @@ part buffer_frames, buffer_images, buffer_links, buffer_prefetch
 import ./image
 import ./image_v1
 import ./image_v2
-import ./link { Link, RecordId, Threshold }
+import ./link { Link, Offset, RecordId, Threshold }
+import ./proofs/images
+import ./proofs/writes
 import ./record { Run }
 import ./shortcuts { Shortcuts }
 import ./spec/layout as layouts { Layout, Placed }
+import ./spec/memory { Memory }
+import ./spec/plan as plans { Plan }
 import ./spec/raw { same_outside, word_at }
 import ./spec/saved
 import ./starts { Starts }
@@ -22,7 +26,7 @@ import ./tracker { Tracker }
 // A power of two, so that a shift finds the frame that an offset is in.
 pub type FrameBytes = Int where record.header_bytes <= it <= 1 << 32 and it.is_power_of_two()
 
-type FrameShift = Int where 0 <= it <= 32
+type FrameShift = Int where 4 <= it <= 32
 
 // No segment has this number.
 const not_recent = -1
@@ -54,11 +58,15 @@ pub unique type Buffer {
 
   // The frame that was last loaded or prefetched, and how many more may be prefetched.
   last_prefetched: Size = 0,
-  prefetch_credit: Int = 0,
+  prefetch_credit: Size = 0,
   uses_since_load: Int = 0,
 
   // The next frame that `victim` will look at.
   hand: Size = 0,
+
+  // Where every record and link is, and which record is selected.
+  pub readonly plan: ProofOnly<Plan>,
+  selected_at: ProofOnly<Size> = proof_only(0),
 } where selected_links + 8 * selected_count <= bytes.size
   // The directory and the frames agree on where each segment is.
   claim every segment, frame in @frame_by_segment {
@@ -67,6 +75,7 @@ pub unique type Buffer {
   claim every index, frame in @frames {
     if frame.segment is some(segment) { @frame_by_segment.get(segment) == index }
   }
+  claim every frame in @frames { frame.segment is not none or not frame.is_changed }
   claim @recent.size == @frames.size
   claim every frame, segment in @recent {
     segment == not_recent or (@frames[frame].segment is some(loaded) and loaded == segment)
@@ -76,40 +85,153 @@ pub unique type Buffer {
   claim every j in 0..@vacant.size {
     every i in 0..j { @vacant[i] != @vacant[j] }
   }
+  // The plan agrees with the frames, and with each record's header.
+  claim @plan.shift == @frame_shift and @plan.layouts.size == @frames.size
+  claim every index, frame in @frames { frame.layout == @plan.layouts[index] }
+  claim @bytes.size <= 1 << 34 and every layout in @plan.layouts { layout.end <= @bytes.size }
+  claim Memory(@bytes, @plan).has_records()
+  // Each rewritten link leads to a loaded record, and is listed if that's in another frame.
+  claim Memory(@bytes, @plan).has_no_dangling_link()
+  claim Memory(@bytes, @plan).is_tracked_by(@tracker)
+  // Neither a shortcut nor the selected record is ever out of date.
+  claim memory.are_right(@shortcuts, @plan)
+  claim @selected == no_key
+    or (@plan.record_at(@selected_at) is some(placed)
+      and key_of(placed.id) == @selected
+      and @selected_links == placed.links
+      and @selected_count <= placed.link_count)
+  // Only a follow counts or rewrites a link. proved.stet has these claims for `edit_data`.
+  claim every pub method except [count_use, follow_recent, edit_data] {
+    @memory().counts_nothing_since((old self).memory())
+  }
+  // Only `set_link` changes where a link leads, and only `edit_data` changes a record's data.
+  claim every pub method except [set_link, release, edit_data] {
+    @memory().keeps_targets_of((old self).memory())
+  }
+  claim every pub method except [release, edit_data] {
+    @memory().keeps_records_of((old self).memory())
+  }
+  claim every pub method except [add, create, load, release, edit_data] { @plan == old @plan }
+  // A segment that's marked as changed stays so until it's saved.
+  claim every pub method except [mark_saved, edit_data] { @keeps_marks_of(old self) }
 
 pub fn Buffer.new(frame_count: Size, frame_bytes: FrameBytes, threshold: Threshold) -> Buffer {
+  shift: FrameShift = u64(frame_bytes).trailing_zeros()
+  size: Bound = start_of(shift, frame_count)
+  var frames = List<Frame>()
+  for frame in 0..frame_count {
+    invariant frames.size == frame
+    invariant every index, each in frames {
+      each.is_empty_at(shift, index) and each.segment is none and each.layout.end <= size
+    }
+
+    proof plans.frames_are_in_order(shift, frame + 1, frame_count)
+    frames.push(Frame.empty(none, shift, frame))
+  }
+
+  spec plan = Plan.new(shift, frames.map(frame => frame.layout))
+  prove every at: Offset { not plan.is_link(at) and plan.record_at(at) is none }
   Buffer {
-    bytes: List.filled(frame_count * frame_bytes, u8(0)),
-    frames: List.filled_by(
-      frame_count,
-      i => Frame.empty(none, i * frame_bytes, (i + 1) * frame_bytes),
-    ),
+    bytes: List.filled(size, u8(0)),
+    frames,
     threshold,
-    frame_shift: u64(frame_bytes).trailing_zeros(),
+    frame_shift: shift,
     frame_by_segment: Map(),
     vacant: List.filled_by(frame_count, i => frame_count - 1 - i),
     tracker: Tracker.new(frame_count),
     recent: List.filled(frame_count, not_recent),
     shortcuts: Shortcuts.new(frame_count),
+    plan: proof_only(plan),
+  }
+}
+
+pub spec fn Buffer.memory(self) -> Memory { Memory(@bytes, @plan) }
+
+// The record with this identifier, if it's loaded.
+pub spec fn Buffer.placed(self, id: RecordId) -> Placed? {
+  layout = try @plan.layouts.get(try @frame_of(id.segment))
+  try layout.records.get(id.index)
+}
+
+// The record with this identifier starts at this offset.
+pub spec fn Buffer.has(self, at: Int, id: RecordId) -> Bool {
+  claim if result {
+    @placed(id) == @plan.record_at(at)
+      and @frame_of(id.segment) is some(frame)
+      and frame == @plan.frame_at(at)
+  }
+
+  @plan.record_at(at)?.id == id
+}
+
+// The place of a record's link, if the record is loaded and has one of that number.
+pub spec fn Buffer.place_of(self, id: RecordId, number: Int) -> Int? {
+  placed = try @placed(id)
+  if 0 <= number < placed.link_count { placed.links + 8 * number } else { none }
+}
+
+pub spec fn Buffer.keeps_marks_of(self, before: Buffer) -> Bool {
+  @frames.size == before.frames.size and every frame in 0..@frames.size {
+    if before.frames[frame].is_changed { @frames[frame].is_changed }
+  }
+}
+
+// Every other frame has the same records and data, and its links lead where they did.
+pub spec fn Buffer.keeps_all_but(self, frame: Int, before: Buffer) -> Bool {
+  every other: Size {
+    other == frame or @memory().keeps_frame(other, before.memory())
   }
 }
 
 pub fn Buffer.frame_bytes(self) -> Size { 1 << @frame_shift }
 
-fn Buffer.start_of(self, frame: Size) -> Size { frame << @frame_shift }
+inline fn start_of(shift: FrameShift, frame: Size) -> Size {
+  claim result == plans.frame_start(shift, frame)
 
-pub inline fn Buffer.frame_at(self, at: Size) -> Size { at >> @frame_shift }
+  proof plans.frame_is_aligned(shift, frame)
+  frame << shift
+}
+
+pub inline fn Buffer.frame_at(self, at: Size) -> Size {
+  claim result == @plan.frame_at(at)
+
+  frame_at(@frame_shift, at)
+}
+
+inline fn frame_at(shift: FrameShift, at: Size) -> Size {
+  claim result == plans.frame_number(shift, at)
+
+  at >> shift
+}
+
+// Where a frame starts and ends.
+inline fn Buffer.bounds_of(self, frame: Size) -> (Size, Size) {
+  require frame < @frames.size
+  claim never panics
+  claim result.0 == @plan.layouts[frame].start and result.1 == @plan.layouts[frame].end
+
+  proof plans.frame_is_aligned(@frame_shift, frame)
+  start = start_of(@frame_shift, frame)
+  (start, start + @frame_bytes())
+}
 
 pub fn Buffer.frame_of(self, segment: u32) -> Size? { try @frame_by_segment.get(segment) }
 
 // Returns a segment's frame if it's marked as used, though it may miss one that is.
 pub inline fn Buffer.recent_frame_of(self, segment: u32) -> Size? {
+  claim never panics
+  claim result is none or result == @frame_of(segment)
+
   frame = @frame_at(try @shortcuts.offset_of(segment, 0))
   if frame < @recent.size and @recent[frame] == segment { frame } else { none }
 }
 
 // The same, for a record's offset.
 pub inline fn Buffer.recent_offset_of(self, id: RecordId) -> Size? {
+  claim never panics
+  claim if result is some(at) { @has(at, id) }
+
+  proof unfold memory.are_right(@shortcuts, @plan)
   if @shortcuts.offset_of(id.segment, id.index) is some(at) { return at }
   @offset_of(try @recent_frame_of(id.segment), id.index)
 }
@@ -122,15 +244,15 @@ pub fn Buffer.is_full(self) -> Bool { @vacant.is_empty() }
 
 // Gives a vacant frame to a segment that isn't loaded, and returns that frame.
 pub fn Buffer.load(edit self, segment: u32, checked: image.Checked) -> Size {
-  require checked.loaded_bytes() <= @frame_bytes()
-  proved require @frame_of(segment) is none
+  proved require checked.loaded_bytes() <= @frame_bytes(),
+    @frame_of(segment) is none,
+    not @is_full()
+  claim never panics
+  claim @has_given(result, segment, old self)
+  claim if checked is :v2(passed) { @memory().is_saved_as(result, passed.body) }
 
   frame = @occupy(segment)
-  match checked {
-    :v1(body) => @frames[frame].fill_from_v1(edit @bytes, body)
-    :v2(body) => @frames[frame].fill_from_v2(edit @bytes, segment, body)
-  }
-
+  @fill(frame, segment, checked)
   @mark_used(frame, segment)
   @prefetch_after_load(frame, checked)
   frame
@@ -138,20 +260,43 @@ pub fn Buffer.load(edit self, segment: u32, checked: image.Checked) -> Size {
 
 // Gives a vacant frame to a new segment with no records.
 pub fn Buffer.create(edit self, segment: u32) {
-  proved require @frame_of(segment) is none
+  proved require @frame_of(segment) is none, not @is_full()
+  claim @frame_of(segment) is some(frame)
+    and @has_given(frame, segment, old self)
+    and @frames[frame].is_changed
 
   frame = @occupy(segment)
-  @frames[frame].is_changed = true
+  @mark_changed(frame)
   @mark_used(frame, segment)
 }
 
+// A frame that was vacant has this segment, and the others are as they were.
+pub spec fn Buffer.has_given(self, frame: Size, segment: u32, before: Buffer) -> Bool {
+  frame < @frames.size
+    and @frames.size == before.frames.size
+    and before.frames[frame].segment is none
+    and @frames[frame].pins == 0
+    and @keeps_all_but(frame, before)
+    and (every other in 0..@frames.size {
+      other == frame or @frames[other].pins == before.frames[other].pins
+    })
+    and every other: u32 {
+      @frame_of(other) == if other == segment { some(frame) } else { before.frame_of(other) }
+    }
+}
+
 fn Buffer.occupy(edit self, segment: u32) -> Size {
-  proved require @frame_of(segment) is none
+  proved require @frame_of(segment) is none, not @is_full()
+  claim never panics
+  claim @has_given(result, segment, old self) and @memory().only_adds_to((old self).memory())
+  claim @frames[result].is_ready_for(@bytes, @frame_bytes()) and @keeps_marks_of(old self)
 
   frame = @vacant.pop() else panic("the caller has made room")
-  start = @start_of(frame)
-  @frames[frame] = Frame.empty(segment, start, start + @frame_bytes())
+  proof plans.frame_is_aligned(@frame_shift, frame)
+  @frames[frame] = Frame.empty(segment, @frame_shift, frame)
   @frame_by_segment[segment] = frame
+  @plan = proof_only(@plan.with_layout(frame, @frames[frame].layout))
+  proof writes.frame_grown((old self).memory(), Memory(@bytes, @plan), frame, @tracker, @shortcuts)
   frame
 }
 
@@ -160,19 +305,47 @@ fn Buffer.occupy(edit self, segment: u32) -> Size {
 pub fn Buffer.release(edit self, frame: Size) {
   proved require frame < @frames.size and not @frames[frame].is_changed and @frames[frame].pins == 0
   claim @keeps_pins_of(old self)
-
-  segment = @segment_in(frame)
-  shift = @frame_shift
-  for place in @tracker.release(frame, place => place >> shift) {
-    if not leads_into(@bytes, @frames, shift, place, frame) { continue }
-    @bytes.store_le64(place, link.permanent(@target(place)))
-    @frames[place >> shift].rewritten_count -= 1
-  }
+  claim @has_emptied(frame, old self)
 
   @clear_mark(frame)
-  @frames[frame] = Frame.empty(none, @start_of(frame), @start_of(frame + 1))
+  @empty(frame)
+}
+
+// A frame that was in use is vacant, and the others are as they were.
+pub spec fn Buffer.has_emptied(self, frame: Size, before: Buffer) -> Bool {
+  frame < @frames.size
+    and @frames.size == before.frames.size
+    and @frames[frame].segment is none
+    and not @is_full()
+    and @keeps_all_but(frame, before)
+    and (every other in 0..@frames.size {
+      other == frame or @frames[other].pins == before.frames[other].pins
+    })
+    and every other: u32 {
+      @frame_of(other)
+        == if before.frame_of(other) == frame { none } else { before.frame_of(other) }
+    }
+}
+
+fn Buffer.empty(edit self, frame: Size) {
+  proved require frame < @frames.size, @is_forgotten(frame), not @frames[frame].is_changed
+  claim @has_emptied(frame, old self) and @keeps_marks_of(old self)
+  claim @memory().counts_nothing_since((old self).memory())
+
+  spec before = @memory()
+  (segment, shift) = (@segment_in(frame), @frame_shift)
+  places = @tracker.release(frame, place => frame_at(shift, place))
+  proof unfold before.is_tracked_by(old @tracker)
+  prove every place: Offset { frame_at(shift, place) == @plan.frame_at(place) }
+  restore_links(edit @bytes, edit @frames, shift, places, frame, @plan)
+  spec restored = Memory(@bytes, @plan)
+
   @frame_by_segment.swap_remove(segment)
+  @frames[frame] = Frame.empty(none, shift, frame)
   @vacant.push(frame)
+  @plan = proof_only(@plan.with_layout(frame, @frames[frame].layout))
+  proof writes.frame_emptied(before, restored, Memory(@bytes, @plan), frame, old @tracker, @tracker)
+  proof writes.shortcuts_outlast(before.plan, @plan, frame, @shortcuts)
 }
 
 pub spec fn Buffer.pins_of(self, segment: u32) -> Int {
@@ -189,18 +362,112 @@ pub spec fn Buffer.keeps_pins_of(self, before: Buffer) -> Bool {
   }
 }
 
+pub spec fn Buffer.is_changed(self, segment: u32) -> Bool {
+  @frame_of(segment) is some(frame) and @frames[frame].is_changed
+}
+
+// A segment that's loaded was in the same frame, with the same records, data and targets.
+pub spec fn Buffer.keeps_segment(self, segment: u32, before: Buffer) -> Bool {
+  if @frame_of(segment) is some(frame) {
+    before.frame_of(segment) == frame and @memory().keeps_frame(frame, before.memory())
+  }
+}
+
+// Segments that weren't pinned may have gone, and the rest are as they were.
+pub spec fn Buffer.only_releases(self, before: Buffer) -> Bool {
+  @keeps_pins_of(before)
+    and @plan.shift == before.plan.shift
+    and @memory().counts_nothing_since(before.memory())
+    and every segment: u32 { @keeps_segment(segment, before) }
+}
+
+// The same, but this segment may have been loaded. If it was there already, nothing has moved.
+pub spec fn Buffer.only_loads(self, segment: u32, before: Buffer) -> Bool {
+  @keeps_pins_of(before)
+    and @plan.shift == before.plan.shift
+    and @memory().counts_nothing_since(before.memory())
+    and (every other: u32 { other == segment or @keeps_segment(other, before) })
+    and if before.frame_of(segment) is some(frame) {
+      @frame_of(segment) == frame and @memory() == before.memory()
+    }
+}
+
+pub proof fn loads_after_release(
+  before: Buffer,
+  with_room: Buffer,
+  after: Buffer,
+  frame: Size,
+  segment: u32,
+) {
+  require before.frame_of(segment) is none,
+    with_room.only_releases(before),
+    after.has_given(frame, segment, with_room)
+  require after.memory().counts_nothing_since(with_room.memory()),
+    after.plan.shift == before.plan.shift
+  claim after.only_loads(segment, before)
+
+  prove every other: u32 { other == segment or after.keeps_segment(other, before) } by {
+    if after.frame_of(other) is some(own) {
+      writes.frame_kept_twice(before.memory(), with_room.memory(), after.memory(), own)
+    }
+  }
+}
+
+// A link has this target now if its record is loaded, and had it before if that was loaded then.
+pub spec fn Buffer.leads_to(
+  self,
+  id: RecordId,
+  number: Int,
+  target: RecordId?,
+  before: Buffer,
+) -> Bool {
+  (if before.place_of(id, number) is some(place) { before.memory().target(place) == target })
+    and if @place_of(id, number) is some(place) { @memory().target(place) == target }
+}
+
+// The same, for the record at an offset.
+pub spec fn Buffer.has_reached(
+  self,
+  id: RecordId,
+  number: Int,
+  offset: Size?,
+  before: Buffer,
+) -> Bool {
+  at = offset else return @leads_to(id, number, none, before)
+  @plan.record_at(at) is some(placed) and @leads_to(id, number, placed.id, before)
+}
+
 pub fn Buffer.pin(edit self, frame: Size) { @frames[frame].pins += 1 }
 
 pub fn Buffer.unpin(edit self, frame: Size) { @frames[frame].pins -= 1 }
 
 pub fn Buffer.mark_used(edit self, frame: Size, segment: u32) {
   proved require @frame_of(segment) == frame
+  claim never panics
 
   @recent[frame] = segment
   @shortcuts.set(segment, @frames[frame].starts)
+  proof unfold memory.are_right(old @shortcuts, @plan)
+  prove every id: RecordId {
+    if @shortcuts.answer(id) is some(at) { @plan.record_at(at)?.id == id }
+  } by {
+    if id.segment == segment { plans.finds_record(@plan, frame, id.index) }
+  }
+}
+
+// No mark, shortcut or selection leads to the frame.
+spec fn Buffer.is_forgotten(self, frame: Size) -> Bool {
+  require frame < @frames.size
+
+  @recent[frame] == not_recent and @selected == no_key and every id: RecordId {
+    @shortcuts.answer(id) is none or @frames[frame].segment != id.segment
+  }
 }
 
 fn Buffer.clear_mark(edit self, frame: Size) {
+  claim frame < @frames.size and @is_forgotten(frame)
+
+  proof unfold memory.are_right(@shortcuts, @plan)
   @recent[frame] = not_recent
   @shortcuts.remove(@segment_in(frame))
   @selected = no_key
@@ -229,30 +496,98 @@ pub fn Buffer.segment_in(self, frame: Size) -> u32 {
 
 pub fn Buffer.mark_saved(edit self, frame: Size) { @frames[frame].is_changed = false }
 
+inline fn Buffer.mark_changed(edit self, frame: Size) {
+  proved require frame < @frames.size, @frames[frame].segment is not none
+  claim @frames
+    == (old @frames).with_item_at(frame, Frame { ..(old @frames)[frame], is_changed: true })
+
+  @frames[frame].is_changed = true
+}
+
 // Adds a record to a frame's segment and returns its offset, or none if it doesn't fit.
 pub fn Buffer.add(edit self, frame: Size, link_count: u32, data: [u8]) -> Size? {
+  proved require frame < @frames.size, @frames[frame].segment is not none
   claim @keeps_pins_of(old self)
+  claim if result is some(at) {
+    @frames[frame].is_changed
+      and @plan.differs_only_in(frame, old @plan)
+      and @plan.record_at(at) is some(placed)
+      and placed.link_count == link_count
+      and placed.data(@bytes) == data
+  } else {
+    @plan == old @plan
+  }
 
-  links = @frames[frame].links_end
-  at = try @frames[frame].add(edit @bytes, link_count, data)
-  @bytes[links..@frames[frame].links_end].fill(0)
-  @frames[frame].is_changed = true
+  at = try @append(frame, link_count, data)
+  @mark_changed(frame)
   @mark_used(frame, @segment_in(frame))
   at
 }
 
+inline fn Buffer.append(edit self, frame: Size, link_count: u32, data: [u8]) -> Size? {
+  proved require frame < @frames.size, @frames[frame].segment is not none
+  claim @has_added_to(frame, old self)
+  claim if result is some(at) {
+    @plan.record_at(at) is some(placed)
+      and placed.link_count == link_count
+      and placed.data(@bytes) == data
+  } else {
+    @plan == old @plan
+  }
+
+  proof writes.has_layout(@memory(), frame)
+  at = try @frames[frame].add_with_empty_links(edit @bytes, link_count, data)
+  @plan = proof_only(@plan.with_layout(frame, @frames[frame].layout))
+  proof writes.frame_grown((old self).memory(), Memory(@bytes, @plan), frame, @tracker, @shortcuts)
+  proof plans.finds_record(@plan, frame, @plan.layouts[frame].records.size - 1)
+  at
+}
+
+// One frame may have more records, and nothing else has changed.
+spec fn Buffer.has_added_to(self, frame: Size, before: Buffer) -> Bool {
+  @memory().only_adds_to(before.memory())
+    and @plan.differs_only_in(frame, before.plan)
+    and @keeps_all_but(frame, before)
+    and every index, now in @frames {
+      was = before.frames[index]
+      now.segment == was.segment and now.pins == was.pins and now.is_changed == was.is_changed
+    }
+}
+
 pub inline fn Buffer.offset_of(self, frame: Size, index: u16) -> Size? {
+  require frame < @frames.size
+  claim never panics
+  claim (result is not none) == (index < @plan.layouts[frame].records.size)
+  claim if result is some(at) { @plan.record_at(at) == @plan.layouts[frame].records[index] }
+
+  proof if index < @plan.layouts[frame].records.size { plans.finds_record(@plan, frame, index) }
   @frames[frame].starts.get(index)
 }
 
 // Whether a record is at an offset, in a frame that's marked as used. The offset may come from
 // another workspace, so the bytes there can't tell: any record's data might spell a header.
 pub inline fn Buffer.holds(self, at: Size, id: RecordId) -> Bool {
+  claim if result { @has(at, id) }
+
   frame = @frame_at(at)
   frame < @recent.size and @recent[frame] == id.segment and @offset_of(frame, id.index) == at
 }
 
+pub inline fn Buffer.id_at(self, at: Size) -> RecordId {
+  claim if @plan.record_at(at) is some(placed) { result == placed.id }
+
+  proof writes.has_header(@memory(), at)
+  record.id(@bytes, at)
+}
+
 pub inline fn Buffer.data(self, at: Size) -> [u8] {
+  proved require @plan.record_at(at) is not none
+  claim never panics
+  claim @plan.record_at(at) is some(placed)
+    and result == placed.data(@bytes)
+    and result.size == placed.data_size
+
+  proof writes.has_header(@memory(), at)
   start = at + record.header_bytes
   end = start + record.data_size(@bytes, at)
 
@@ -261,8 +596,31 @@ pub inline fn Buffer.data(self, at: Size) -> [u8] {
   @bytes[start..end]
 }
 
-pub fn Buffer.edit_data(edit self, at: Size) -> edit [u8] {
-  @frames[@frame_at(at)].is_changed = true
+// A function that lends a place can't have claims, so they're on `begin_edit`.
+pub fn Buffer.edit_data(edit self, at: Size, id: RecordId) -> edit [u8] {
+  (start, end) = @begin_edit(at, id)
+  @bytes[start..end]
+}
+
+// Marks a record's segment as changed, and returns where its data starts and ends.
+fn Buffer.begin_edit(edit self, at: Size, id: RecordId) -> (Size, Size) {
+  require @holds(at, id)
+  claim @plan.record_at(at) is some(placed)
+    and placed.id == id
+    and result.0 == at + 16
+    and result.1 == at + 16 + placed.data_size
+  claim @frames[@plan.frame_at(at)].is_changed
+    and @keeps_marks_of(old self)
+    and @keeps_pins_of(old self)
+  claim every edited: List<u8> {
+    if same_outside(@bytes, edited, result.0, result.1) {
+      writes.is_sound_edit(@memory(), edited, at, @tracker)
+    }
+  }
+
+  @mark_changed(@frame_at(at))
+  proof writes.has_header(@memory(), at)
+  proof writes.data_may_be_written(@memory(), at, @tracker)
   start = at + record.header_bytes
-  @bytes[start..start + record.data_size(@bytes, at)]
+  (start, start + record.data_size(@bytes, at))
 }

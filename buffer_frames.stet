@@ -26,15 +26,32 @@ pub type Frame {
   claim @starts.size() == @layout.records.size
   claim every index, placed in @layout.records { @starts.at(index) == placed.at }
 
-inline fn Frame.empty(segment: u32?, start: Bound, end: Bound) -> Frame {
-  require 0 <= end - start <= 1 << 32, start % 8 == 0, end % 8 == 0
+inline fn Frame.empty(segment: u32?, shift: FrameShift, frame: Size) -> Frame {
+  proved require plans.frame_start(shift, frame + 1) <= 1 << 34
+  claim never panics
+  claim result.segment == segment and result.is_empty_at(shift, frame)
 
+  proof {
+    plans.frame_is_aligned(shift, frame)
+    plans.frame_is_aligned(shift, frame + 1)
+  }
+
+  start = start_of(shift, frame)
+  end = start + (1 << shift)
   Frame {
     segment,
     links_end: start,
     records_start: end,
     layout: proof_only(Layout.empty(segment, start, end)),
   }
+}
+
+spec fn Frame.is_empty_at(self, shift: Int, frame: Int) -> Bool {
+  @pins == 0
+    and not @is_changed
+    and @layout.records.size == 0
+    and @layout.start == plans.frame_start(shift, frame)
+    and @layout.end == plans.frame_start(shift, frame + 1)
 }
 
 // The frame has more records than it had, and they're all in `bytes`. Nothing was written outside
@@ -74,6 +91,32 @@ inline fn Frame.add(edit self, edit bytes: [u8], link_count: u32, data: [u8]) ->
   proof unfold before.next(link_count, data_size).later(0)
   prove @layout.records[before.records.size] == before.next(link_count, data_size)
   @records_start
+}
+
+inline fn Frame.add_with_empty_links(
+  edit self,
+  edit bytes: [u8],
+  link_count: u32,
+  data: [u8],
+) -> Size? {
+  proved require @segment is not none, @layout.is_in(bytes)
+  claim if result is some(at) {
+    @has_grown(bytes, old self, old bytes)
+      and raw.are_permanent(bytes, old @links_end, @links_end)
+      and @layout.records.last() is some(placed)
+      and placed.at == at
+      and placed.link_count == link_count
+      and placed.data(bytes) == data
+  } else {
+    self == old self and bytes == old bytes
+  }
+
+  links = @links_end
+  at = try @add(edit bytes, link_count, data)
+  spec before = bytes
+  bytes[links..@links_end].fill(0)
+  proof layouts.records_are_kept(@layout, before, bytes, links, @links_end)
+  at
 }
 
 inline fn Frame.add_run(edit self, edit bytes: [u8], run: Run) {
@@ -124,17 +167,27 @@ inline fn Frame.add_run(edit self, edit bytes: [u8], run: Run) {
 }
 
 // Fills an empty frame from a saved segment.
-fn Frame.fill_from_v2(edit self, edit bytes: [u8], segment: u32, checked: image_v2.Checked) {
-  spec start = old @layout.start
+inline fn Frame.fill(edit self, edit bytes: [u8], segment: u32, checked: image.Checked) {
+  proved require @segment == segment, @is_ready_for(bytes, checked.loaded_bytes())
+  claim never panics
+  claim @has_grown(bytes, old self, old bytes)
+    and raw.are_permanent(bytes, @layout.start, @links_end)
+  claim if checked is :v2(passed) { images.is_unpacked(@layout, bytes, passed.body) }
 
+  match checked {
+    :v1(passed) => @fill_from_v1(edit bytes, passed)
+    :v2(passed) => {
+      @fill_from_v2(edit bytes, segment, passed)
+      proof images.has_no_offsets(@layout, bytes, passed.body)
+    }
+  }
+}
+
+fn Frame.fill_from_v2(edit self, edit bytes: [u8], segment: u32, checked: image_v2.Checked) {
   proved require @segment == segment, @is_ready_for(bytes, checked.loaded_bytes)
   claim never panics
   claim @has_grown(bytes, old self, old bytes)
-  claim @layout.has_saved_records(bytes, checked.runs)
-  claim @links_end == start + 8 * checked.link_count
-  claim every n in 0..checked.link_count {
-    word_at(bytes, start + 8 * n) == checked.word(segment, n)
-  }
+  claim images.is_unpacked(@layout, bytes, checked.body)
 
   links = @links_end
   links_end = links + record.link_bytes * Int(checked.link_count)

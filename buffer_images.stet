@@ -2,20 +2,79 @@
 
 part of buffer
 
+fn Buffer.fill(edit self, frame: Size, segment: u32, checked: image.Checked) {
+  proved require @frame_of(segment) == frame,
+    @frames[frame].is_ready_for(@bytes, checked.loaded_bytes())
+  claim never panics
+  claim @has_added_to(frame, old self)
+  claim if checked is :v2(passed) { @memory().is_saved_as(frame, passed.body) }
+
+  @frames[frame].fill(edit @bytes, segment, checked)
+  @plan = proof_only(@plan.with_layout(frame, @frames[frame].layout))
+  proof writes.frame_grown((old self).memory(), Memory(@bytes, @plan), frame, @tracker, @shortcuts)
+  proof if checked is :v2(passed) {
+    images.frame_unpacked(Memory(@bytes, @plan), frame, passed.body)
+  }
+}
+
 // A frame's segment, as it should be saved. The links are restored in a copy, so those in the
 // buffer stay fast.
 pub fn Buffer.image_of(self, frame: Size) -> List<u8> {
+  proved require frame < @frames.size, @frames[frame].segment is not none
+  claim never panics
+
+  // It has each link's target and no offset, whichever links are rewritten, and it will load.
+  claim @memory().is_saved_as(frame, image.body_of(result))
+  claim @frames[frame].segment is some(own) and image.is_image(result, own)
+
   segment = @segment_in(frame)
-  start = @start_of(frame)
   var out = image.begin(segment)
+  spec head = out
   out.reserve(@used_bytes(frame))
-  image_v2.put_links(edit out, segment, @bytes[start..@frames[frame].links_end], @bytes)
+  @put_links(edit out, frame, segment)
+  spec with_links = out
+  @put_records(edit out, frame)
+  proof images.frame_saved(@memory(), frame, with_links[8..], out[8..])
+  prove out[..8] == head
+  image.finish(edit out)
+  out
+}
+
+inline fn Buffer.put_links(self, edit out: List<u8>, frame: Size, segment: u32) {
+  proved require frame < @frames.size, out.size == 8
+  claim never panics
+  claim (old out).is_prefix_of(out) and out.size <= 1 << 34
+  claim images.has_saved_links(@memory(), frame, segment, out[8..])
+
+  (start, end) = (@bounds_of(frame).0, @frames[frame].links_end)
+  proof images.frame_has_links(@memory(), frame)
+  image_v2.put_links(edit out, segment, @bytes[start..end], @bytes)
+}
+
+inline fn Buffer.put_records(self, edit out: List<u8>, frame: Size) {
+  spec layout = @plan.layouts[frame]
+  spec start = old out.size
+
+  proved require frame < @frames.size, out.size <= 1 << 34
+  claim never panics
+  claim (old out).is_prefix_of(out) and out.size <= 1 << 40
+  claim layout.has_saved_records(@bytes, out[start..])
+
   var runs = image_v2.RunWriter.new(out)
+  proof layouts.has_no_gap(layout, layout.records.size)
   for index in 0..@frames[frame].starts.size() {
+    invariant runs.start == start and runs.is_writing(out) and out[..start] == old out
+    invariant out.size <= start + layout.end - layout.start_after(index)
+    invariant saved.totals(out[start..]) is some(all)
+      and all.records == index
+      and layout.start + 8 * all.links == layout.links_after(index)
+      and layout.end - all.bytes == layout.start_after(index)
+    invariant every done in 0..index {
+      layout.records[done].saved(@bytes) == saved.record_in(out[start..], done)
+    }
+
+    proof layouts.has_no_gap(layout, index)
     at = @offset_of(frame, u16(index)) else panic("the frame has that many records")
     runs.put(edit out, @link_count(at), @data(at))
   }
-
-  image.finish(edit out)
-  out
 }

@@ -5,30 +5,70 @@ part of buffer
 // Selects a record if `holds` would be true of it, or if it's selected already. The caller gives
 // its first link, so that the processor can read a link while it waits for the header.
 pub inline fn Buffer.select(edit self, at: Size, id: RecordId, first_link: u32) -> Bool {
-  key = u64(id.segment) | (u64(id.index) << 32)
+  claim if result { @is_selected(id) }
+
+  key = key_of(id)
   if key == @selected { return true }
   if not @holds(at, id) or record.first_link(@bytes, at) != first_link { return false }
+  proof writes.has_header(@memory(), at)
   (links, count) = (8 * Int(first_link), record.short_count(@bytes, at))
   if links + 8 * Int(count) > @bytes.size { panic("a record is inside the buffer") }
   (@selected, @selected_links, @selected_count) = (key, links, count)
+  @selected_at = proof_only(at)
   true
+}
+
+inline fn key_of(id: RecordId) -> u64 {
+  claim result == id.segment + (id.index << 32)
+
+  u64(id.segment) | (u64(id.index) << 32)
+}
+
+pub spec fn Buffer.is_selected(self, id: RecordId) -> Bool {
+  @selected != no_key and @has(@selected_at, id)
 }
 
 // The place of one of the selected record's links. It may miss one whose number is very large.
 pub inline fn Buffer.selected_link(self, number: Int) -> Size? {
+  claim every id: RecordId {
+    if @is_selected(id) and result is some(place) { @has_link(place, id, number) }
+  }
+
+  proof plans.finds_links_of(@plan, @selected_at, number)
   if 0 <= number < @selected_count { @selected_links + 8 * number } else { none }
 }
 
+// This record's link of this number is at this place.
+pub spec fn Buffer.has_link(self, place: Int, id: RecordId, number: Int) -> Bool {
+  @place_of(id, number) == place
+    and @plan.is_link(place)
+    and @frame_of(id.segment) is some(frame)
+    and frame == @plan.frame_at(place)
+}
+
 pub inline fn Buffer.link_count(self, at: Size) -> u32 {
+  proved require @plan.record_at(at) is not none
+  claim never panics
+  claim @plan.record_at(at)?.link_count == result
+
+  proof writes.has_header(@memory(), at)
   count = record.short_count(@bytes, at)
   if count < record.many_links { count } else { @long_link_count(at) }
 }
 
 // A record's links end where the next record's begin.
 fn Buffer.long_link_count(self, at: Size) -> u32 {
+  proved require @plan.record_at(at) is not none
+  claim never panics
+  claim @plan.record_at(at)?.link_count == result
+
   frame = @frame_at(at)
-  end = if u16.of(Int(record.id(@bytes, at).index) + 1) is some(index)
-      and @offset_of(frame, index) is some(next) {
+  next_index = Int(@id_at(at).index) + 1
+  proof writes.has_header(@memory(), at)
+  proof layouts.has_no_gap(@plan.layouts[frame], next_index - 1)
+  proof layouts.has_no_gap(@plan.layouts[frame], next_index)
+  end = if u16.of(next_index) is some(index) and @offset_of(frame, index) is some(next) {
+    proof writes.has_header(@memory(), next)
     record.link_at(@bytes, next, 0)
   } else {
     @frames[frame].links_end
@@ -39,28 +79,102 @@ fn Buffer.long_link_count(self, at: Size) -> u32 {
 
 // The place of a record's link, if it has one of that number.
 pub inline fn Buffer.link_place(self, at: Size, number: Int) -> Size? {
+  proved require @plan.record_at(at) is not none
+  claim @plan.record_at(at) is some(placed)
+    and @has(at, placed.id)
+    and if result is some(place) {
+      @has_link(place, placed.id, number)
+    } else {
+      @place_of(placed.id, number) is none
+    }
+
+  proof {
+    writes.has_header(@memory(), at)
+    plans.finds_links_of(@plan, at, number)
+  }
+
   if 0 <= number < @link_count(at) { record.link_at(@bytes, at, u32(number)) } else { none }
 }
 
-pub inline fn Buffer.link(self, place: Size) -> Link { link.unpack(@bytes.load_le64(place)) }
+pub inline fn Buffer.link(self, place: Size) -> Link {
+  claim result == @memory().link(place)
+  claim if @plan.is_link(place) and result is :rewritten(at, _) { @plan.record_at(at) is not none }
+
+  proof unfold @memory().has_no_dangling_link()
+  proof unfold link.meaning(word_at(@bytes, place))
+  link.unpack(@bytes.load_le64(place))
+}
 
 // The record that a link leads to.
 pub fn Buffer.target(self, place: Size) -> RecordId? {
+  proved require @plan.is_link(place)
+  claim result == @memory().target(place)
+
+  proof writes.reads_target(@memory(), place)
   record.target_of(@bytes, @bytes.load_le64(place))
 }
 
 pub inline fn Buffer.set_link(edit self, place: Size, target: RecordId?) {
+  proved require @plan.is_link(place)
+  claim @memory().target(place) == target and @memory().differs_only_at(place, (old self).memory())
+  claim @frames[@plan.frame_at(place)].is_changed and @keeps_pins_of(old self)
+
   frame = @frame_at(place)
-  if @link(place) is :rewritten(_, _) { @frames[frame].rewritten_count -= 1 }
-  @bytes.store_le64(place, link.permanent(target))
-  @frames[frame].is_changed = true
+  if @link(place) is :rewritten(_, _) { @add_rewritten(frame, -1) }
+  @store_link(place, link.permanent(target))
+  @mark_changed(frame)
+}
+
+// Writes a link that isn't an offset.
+inline fn Buffer.store_link(edit self, place: Size, word: u64) {
+  proved require @plan.is_link(place), link.meaning(word) is not :rewritten(_, _)
+  claim @memory().link(place) == link.meaning(word)
+    and @memory().differs_only_at(place, (old self).memory())
+
+  write_link(edit @bytes, place, word, @plan)
+  proof writes.link_stays_sound(
+    (old self).memory(),
+    Memory(@bytes, @plan),
+    place,
+    @tracker,
+    @tracker,
+  )
+}
+
+inline fn write_link(edit bytes: [u8], place: Size, word: u64, plan: ProofOnly<Plan>) {
+  proved require plan.is_link(place), Memory(bytes, plan).has_records()
+  claim Memory(bytes, plan).has_records()
+    and Memory(bytes, plan).differs_only_at(place, Memory(old bytes, plan))
+  claim word_at(bytes, place) == word
+
+  bytes.store_le64(place, word)
+  proof writes.link_written(Memory(old bytes, plan), Memory(bytes, plan), place)
+}
+
+inline fn Buffer.add_rewritten(edit self, frame: Size, change: Int) {
+  claim differ_only_in_counts(@frames, old @frames)
+
+  @frames[frame].rewritten_count += change
+}
+
+spec fn differ_only_in_counts(frames: [Frame], before: [Frame]) -> Bool {
+  frames.size == before.size and every index in 0..frames.size {
+    frames[index] == Frame { ..before[index], rewritten_count: frames[index].rewritten_count }
+  }
 }
 
 // Counts a use of a stored link and returns its target's offset, if the target's frame is marked as
 // used. Otherwise it does nothing, and returns none.
 pub fn Buffer.follow_recent(edit self, place: Size) -> Size? {
-  require place + record.link_bytes <= @bytes.size and @link(place) is :stored(_, _)
+  require place + record.link_bytes <= @bytes.size
+  proved require @plan.is_link(place), @memory().link(place) is :stored(_, _)
+  claim if result is some(at) {
+    @plan.record_at(at)?.id == (old self).memory().target(place) and @has_counted(place, old self)
+  } else {
+    identical(self, old self)
+  }
 
+  proof link.reads_stored(word_at(@bytes, place))
   id = link.id_in(@bytes.load_le64(place))
   target = try @recent_offset_of(id)
   @uses_since_load += 1
@@ -71,41 +185,109 @@ pub fn Buffer.follow_recent(edit self, place: Size) -> Size? {
 // Counts a use of a stored link, whose target is at `target`, and rewrites the link if that brings
 // it to the threshold.
 pub inline fn Buffer.count_use(edit self, place: Size, target: Size) {
-  require @link(place) is :stored(_, _)
-  claim (old self).link(place) is :stored(id, uses)
-    and if uses + 1 < @threshold {
-      @link(place) is :stored(same, more) and same == id and more == uses + 1
-    } else {
-      @link(place) is :rewritten(at, _) and if target % 8 == 0 { at == target }
-    }
+  proved require @plan.is_link(place), @memory().link(place) is :stored(id, _) and @has(target, id)
+  claim @has_counted(place, old self)
+  claim if @memory().link(place) is :rewritten(at, _) { at == target }
 
   word = @bytes.load_le64(place)
+  proof link.reads_stored(word)
   if link.uses_in(word) + 1 < @threshold {
-    @bytes.store_le64(place, link.with_another_use(word))
+    @store_link(place, link.with_another_use(word))
   } else {
     @rewrite(place, target)
+    @add_rewritten(@frame_at(place), 1)
+    if @tracker.needs_sweep() { @sweep() }
   }
 }
 
+// One link has had one more use, and is rewritten just if that reached the threshold. It leads to
+// the same record either way.
+pub spec fn Buffer.has_counted(self, place: Int, before: Buffer) -> Bool {
+  before.memory().link(place) is :stored(id, uses)
+    and @memory().target(place) == id
+    and @memory().differs_only_at(place, before.memory())
+    and differ_only_in_counts(@frames, before.frames)
+    and if uses + 1 < @threshold {
+      @memory().link(place) is :stored(_, more) and more == uses + 1
+    } else {
+      @memory().link(place) is :rewritten(_, _)
+    }
+}
+
 inline fn Buffer.rewrite(edit self, place: Size, target: Size) {
-  @bytes.store_le64(place, link.pack(:rewritten(target, record.first_link(@bytes, target))))
+  proved require @plan.is_link(place), @plan.record_at(target) is not none
+  claim @memory().link(place) is :rewritten(at, _) and at == target
+  claim @memory().differs_only_at(place, (old self).memory())
+
+  proof writes.has_header(@memory(), target)
   (source_frame, target_frame) = (@frame_at(place), @frame_at(target))
-  @frames[source_frame].rewritten_count += 1
-  if source_frame == target_frame { return }
-  @tracker.add(place, source_frame, target_frame)
-  if @tracker.needs_sweep() { @sweep() }
+  word = link.offset_word(target, record.first_link(@bytes, target))
+  write_link(edit @bytes, place, word, @plan)
+  if source_frame != target_frame { @tracker.add(place, source_frame, target_frame) }
+  proof writes.link_stays_sound(
+    (old self).memory(),
+    Memory(@bytes, @plan),
+    place,
+    old @tracker,
+    @tracker,
+  )
 }
 
 simd fn Buffer.sweep(edit self) {
   shift = @frame_shift
+  proof unfold @memory().is_tracked_by(@tracker)
+  prove every place: Offset { frame_at(shift, place) == @plan.frame_at(place) }
+  prove every place: Offset {
+    if @plan.is_link(place) and @memory().link(place) is :rewritten(at, _) {
+      leads_into(@bytes, @frames, shift, place, @plan.frame_at(at))
+    }
+  }
+
   @tracker.sweep(
     @rewritten_count(),
-    place => place >> shift,
+    place => frame_at(shift, place),
     (place, frame) => { leads_into(@bytes, @frames, shift, place, frame) },
   )
 }
 
 pub fn Buffer.rewritten_count(self) -> Int { @frames.sum(frame => frame.rewritten_count) }
+
+// Puts the identifier back in each of these places that has a link into the frame.
+fn restore_links(
+  edit bytes: [u8],
+  edit frames: [Frame],
+  shift: FrameShift,
+  places: [Offset],
+  frame: Size,
+  plan: ProofOnly<Plan>,
+) {
+  spec before = Memory(old bytes, plan)
+
+  proved require before.has_records(),
+    before.has_no_dangling_link(),
+    every place in places { place % 8 == 0 }
+  proved require plan.shift == shift,
+    plan.layouts.size == frames.size,
+    every index, each in frames { each.layout == plan.layouts[index] }
+  claim writes.only_restores(before, Memory(bytes, plan), frame)
+    and differ_only_in_counts(frames, old frames)
+  claim every place in places { not Memory(bytes, plan).leads_into(place, frame) }
+
+  for done, place in places {
+    invariant writes.only_restores(before, Memory(bytes, plan), frame)
+      and differ_only_in_counts(frames, old frames)
+    invariant every index in 0..done { not Memory(bytes, plan).leads_into(places[index], frame) }
+
+    spec now = Memory(bytes, plan)
+    proof unfold plan.is_link(place)
+    if not leads_into(bytes, frames, shift, place, frame) { continue }
+    prove now.leads_into(place, frame)
+    proof writes.still_reads_target(before, now, frame, place)
+    word = link.permanent(record.target_of(bytes, bytes.load_le64(place)))
+    write_link(edit bytes, place, word, plan)
+    frames[frame_at(shift, place)].rewritten_count -= 1
+  }
+}
 
 // Whether a place holds a rewritten link into a frame. It may be any place, so data that only looks
 // like a link is ruled out first.
@@ -116,9 +298,17 @@ inline fn leads_into(
   place: Size,
   frame: Size,
 ) -> Bool {
-  frames.get(place >> shift) is some(source)
+  claim never panics
+  claim result
+    == (frames.get(plans.frame_number(shift, place)) is some(source)
+      and place < source.links_end
+      and link.meaning(word_at(bytes, place)) is :rewritten(at, _)
+      and plans.frame_number(shift, at) == frame)
+
+  proof unfold link.meaning(word_at(bytes, place))
+  frames.get(frame_at(shift, place)) is some(source)
     and place < source.links_end
     and bytes.le64(place) is some(word)
     and link.unpack(word) is :rewritten(target, _)
-    and target >> shift == frame
+    and frame_at(shift, target) == frame
 }

@@ -12,6 +12,8 @@ const cache_line_bytes = 64
 
 // A frame that's just been loaded is in the processor's cache, but its links' targets may not be.
 simd fn Buffer.prefetch_after_load(edit self, frame: Size, checked: image.Checked) {
+  claim never panics
+
   @last_prefetched = frame
   if replace(edit @uses_since_load, 0) < min_walk_uses { return }
   @prefetch_credit = min(@prefetch_credit + 1, max_prefetch_credit)
@@ -32,11 +34,9 @@ pub inline fn Buffer.expect_walk(edit self, frame: Size) {
 
 simd fn Buffer.prefetch_frame(self, frame: Size) {
   if @used_bytes(frame) > max_prefetch_bytes { return }
-  start = @start_of(frame)
+  (start, end) = @bounds_of(frame)
   for at in start..@frames[frame].links_end by cache_line_bytes { @bytes.prefetch(at) }
-  for at in @frames[frame].records_start..start + @frame_bytes() by cache_line_bytes {
-    @bytes.prefetch(at)
-  }
+  for at in @frames[frame].records_start..end by cache_line_bytes { @bytes.prefetch(at) }
 
   for place in start..@frames[frame].links_end by record.link_bytes {
     match @link(place) {

@@ -78,6 +78,13 @@ pub inline fn with_another_use(word: u64) -> u64 {
   word + (1 << 2)
 }
 
+// The word for a rewritten link.
+pub inline fn offset_word(offset: Offset, links: WordIndex) -> u64 {
+  claim if offset % 8 == 0 { meaning(result) == Link.rewritten(offset, links) }
+
+  pack(:rewritten(offset, links))
+}
+
 // The only form that a link may have in a saved segment.
 pub inline fn permanent(target: RecordId?) -> u64 {
   claim is_permanent(result) and result == permanent_word(target)
@@ -108,4 +115,8 @@ pub inline fn is_permanent(word: u64) -> Bool {
 pub proof fn unpack_undoes_pack(link: Link) {
   require if link is :rewritten(offset, _) { offset % 8 == 0 }
   claim unpack(pack(link)) == link
+}
+
+pub proof fn reads_stored(word: u64) {
+  claim if meaning(word) is :stored(id, uses) { id_in(word) == id and uses_in(word) == uses }
 }

@@ -195,6 +195,7 @@ pub inline fn link_at(bytes: [u8], at: Size, number: u32) -> Int {
 pub inline fn target_of(bytes: [u8], word: u64) -> RecordId? {
   claim result == target_in(bytes, word)
 
+  proof unfold link.meaning(word)
   match link.unpack(word) {
     :empty => none
     :stored(stored, _) => stored
@@ -204,7 +205,7 @@ pub inline fn target_of(bytes: [u8], word: u64) -> RecordId? {
 
 // The same, for claims.
 pub spec fn target_in(bytes: [u8], word: u64) -> RecordId? {
-  match link.unpack(word) {
+  match link.meaning(word) {
     :empty => none
     :stored(stored, _) => stored
     :rewritten(at, _) if at + 16 <= bytes.size => RecordId {

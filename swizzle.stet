@@ -88,6 +88,9 @@ pub fn Workspace.add(edit self, segment: u32, link_count: u32, data: [u8]) -> Re
 
 // Finds a record by its identifier, and loads its segment if need be.
 pub fn Workspace.find(edit self, id: RecordId) -> Record fails Problem | S.Failure {
+  claim if succeeds { result.id == id and @buffer.has(result.offset, id) }
+  claim @buffer.only_loads(id.segment, old @buffer)
+
   frame = @frame_for(id.segment)
   offset = @buffer.offset_of(frame, id.index) else fail Problem.no_such_record(id)
   @buffer.expect_walk(frame)
@@ -114,14 +117,18 @@ pub fn Workspace.data(edit self, record: Record) -> List<u8> fails Problem | S.F
 // Lends a record's data to be changed in place. The segment then counts as changed.
 pub fn Workspace.edit_data(edit self, record: Record) -> edit [u8] fails Problem | S.Failure {
   at = @locate(record)
-  @buffer.edit_data(at)
+  @buffer.edit_data(at, record.id)
 }
 
 // Returns the record that a link leads to, loading it if need be, or none if the link is empty.
 pub inline fn Workspace.follow(edit self, record: Record, number: Int) -> Record?
     fails Problem | S.Failure {
+  // It reaches the link's target, whether or not the link is rewritten.
+  claim if succeeds { @buffer.leads_to(record.id, number, result?.id, old @buffer) }
+  claim if succeeds and result is some(found) { @buffer.has(found.offset, found.id) }
+
   (offset, first_link) = try @find_target(record, number)
-  Record { id: layout.id(@buffer.bytes, offset), offset, first_link }
+  Record { id: @buffer.id_at(offset), offset, first_link }
 }
 
 // How many links a record has, counting the empty ones. They're numbered from 0.
@@ -133,6 +140,8 @@ pub inline fn Workspace.link_count(edit self, record: Record) -> Int fails Probl
 // The identifier that a link leads to. This doesn't load the target, or count as a use.
 pub fn Workspace.link(edit self, record: Record, number: Int) -> RecordId?
     fails Problem | S.Failure {
+  claim if succeeds { @buffer.leads_to(record.id, number, result, old @buffer) }
+
   place = @locate_link(record, number)
   @buffer.target(place)
 }
@@ -141,6 +150,12 @@ pub fn Workspace.link(edit self, record: Record, number: Int) -> RecordId?
 // until the link is followed.
 pub inline fn Workspace.set_link(edit self, record: Record, number: Int, target: RecordId?)
     fails Problem | S.Failure {
+  claim if succeeds {
+    @buffer.place_of(record.id, number) is some(place)
+      and @buffer.memory().target(place) == target
+      and @buffer.is_changed(record.id.segment)
+  }
+
   place = @locate_link(record, number)
   @buffer.set_link(place, target)
 }
@@ -201,11 +216,7 @@ pub fn Workspace.release(edit self, segment: u32) fails Problem | S.Failure {
 }
 
 inline fn Workspace.record_at(self, offset: Size) -> Record {
-  Record {
-    id: layout.id(@buffer.bytes, offset),
-    offset,
-    first_link: layout.first_link(@buffer.bytes, offset),
-  }
+  Record { id: @buffer.id_at(offset), offset, first_link: layout.first_link(@buffer.bytes, offset) }
 }
 
 inline fn Workspace.with_first_link(self, offset: Size) -> (Size, u32) {
@@ -214,15 +225,26 @@ inline fn Workspace.with_first_link(self, offset: Size) -> (Size, u32) {
 
 // Where a record is now.
 inline fn Workspace.locate(edit self, record: Record) -> Size {
+  claim if succeeds { @buffer.has(result, record.id) }
+  claim @buffer.only_loads(record.id.segment, old @buffer)
+
   if @buffer.holds(record.offset, record.id) { return record.offset }
   @relocate(record.id)
 }
 
 // This and `follow_any` are `simd` because that keeps them from being inlined into a caller's loop,
 // where they'd take registers from the common paths.
-simd fn Workspace.relocate(edit self, id: RecordId) -> Size { @find(id).offset }
+simd fn Workspace.relocate(edit self, id: RecordId) -> Size {
+  claim if succeeds { @buffer.has(result, id) }
+  claim @buffer.only_loads(id.segment, old @buffer)
+
+  @find(id).offset
+}
 
 inline fn Workspace.locate_link(edit self, record: Record, number: Int) -> Size {
+  claim if succeeds { @buffer.has_link(result, record.id, number) }
+  claim @buffer.only_loads(record.id.segment, old @buffer)
+
   at = @locate(record)
   @buffer.link_place(at, number) else fail Problem.no_such_link(record.id, number)
 }
@@ -230,6 +252,16 @@ inline fn Workspace.locate_link(edit self, record: Record, number: Int) -> Size 
 // Follows a link, and returns its target's offset and first link. Most calls load nothing and mark
 // nothing, and only that case is worth inlining.
 inline fn Workspace.find_target(edit self, record: Record, number: Int) -> (Size, u32)? {
+  claim @buffer.keeps_pins_of(old @buffer)
+  claim if succeeds {
+    @buffer.has_reached(
+      record.id,
+      number,
+      if result is some(found) { some(found.0) } else { none },
+      old @buffer,
+    )
+  }
+
   if @buffer.select(record.offset, record.id, record.first_link)
       and @buffer.selected_link(number) is some(place) {
     match @buffer.link(place) {
@@ -245,6 +277,9 @@ inline fn Workspace.find_target(edit self, record: Record, number: Int) -> (Size
 }
 
 simd fn Workspace.follow_any(edit self, record: Record, number: Int) -> Size? {
+  claim @buffer.keeps_pins_of(old @buffer)
+  claim if succeeds { @buffer.has_reached(record.id, number, result, old @buffer) }
+
   place = @locate_link(record, number)
   match @buffer.link(place) {
     :rewritten(offset, _) => offset
@@ -254,7 +289,20 @@ simd fn Workspace.follow_any(edit self, record: Record, number: Int) -> Size? {
 }
 
 fn Workspace.follow_stored(edit self, source: u32, place: Size, id: RecordId) -> Size {
+  spec frame = (old @buffer).plan.frame_at(place)
+
+  proved require @buffer.plan.is_link(place), @buffer.frame_of(source) is some(own) and own == frame
+  proved require @buffer.memory().link(place) is :stored(stored, _) and stored == id
+  claim @buffer.keeps_pins_of(old @buffer)
+  claim if succeeds { @buffer.has(result, id) }
+  claim if succeeds and @buffer.frame_of(source) is some(own) {
+    own == frame
+      and @buffer.plan.layouts[frame] == (old @buffer).plan.layouts[frame]
+      and @buffer.memory().target(place) == id
+  }
+
   target = @find(id).offset
+  proof unfold @buffer.memory().keeps_frame(frame, (old @buffer).memory())
 
   // Loading the target may have pushed the link's own segment out.
   if @buffer.frames[@buffer.frame_at(place)].segment == source { @buffer.count_use(place, target) }
@@ -262,7 +310,7 @@ fn Workspace.follow_stored(edit self, source: u32, place: Size, id: RecordId) ->
 }
 
 inline fn Workspace.frame_for(edit self, segment: u32) -> Size {
-  claim @buffer.keeps_pins_of(old @buffer)
+  claim @buffer.only_loads(segment, old @buffer)
   claim if succeeds { @buffer.frame_of(segment) == result }
   claim @buffer.pins_of(segment) == (old @buffer).pins_of(segment)
 
@@ -270,7 +318,7 @@ inline fn Workspace.frame_for(edit self, segment: u32) -> Size {
 }
 
 fn Workspace.mark_or_load(edit self, segment: u32) -> Size {
-  claim @buffer.keeps_pins_of(old @buffer)
+  claim @buffer.only_loads(segment, old @buffer)
   claim if succeeds { @buffer.frame_of(segment) == result }
   claim @buffer.pins_of(segment) == (old @buffer).pins_of(segment)
 
@@ -282,7 +330,7 @@ fn Workspace.mark_or_load(edit self, segment: u32) -> Size {
 // Room is made last, so that a segment that can't be loaded doesn't push another one out.
 fn Workspace.load(edit self, segment: u32) -> Size {
   proved require not @is_loaded(segment)
-  claim @buffer.keeps_pins_of(old @buffer)
+  claim @buffer.only_loads(segment, old @buffer)
   claim if succeeds { @buffer.frame_of(segment) == result }
   claim @buffer.pins_of(segment) == (old @buffer).pins_of(segment)
 
@@ -290,14 +338,15 @@ fn Workspace.load(edit self, segment: u32) -> Size {
   checked = image.decode(segment, bytes) catch damage { fail Problem.damaged(segment, damage) }
   if checked.loaded_bytes() > @buffer.frame_bytes() { fail Problem.segment_too_large(segment) }
   @make_room()
-  @buffer.load(segment, checked)
+  spec with_room = @buffer
+  frame = @buffer.load(segment, checked)
+  proof buffer.loads_after_release(old @buffer, with_room, @buffer, frame, segment)
+  frame
 }
 
 fn Workspace.make_room(edit self) {
-  claim @buffer.keeps_pins_of(old @buffer)
-  claim every segment: u32 {
-    if @is_loaded(segment) { (old self).is_loaded(segment) }
-  }
+  claim @buffer.only_releases(old @buffer)
+  claim if succeeds { not @buffer.is_full() }
 
   if not @buffer.is_full() { return }
   frame = @buffer.victim() else fail Problem.all_pinned
@@ -306,6 +355,12 @@ fn Workspace.make_room(edit self) {
 
 fn Workspace.release_frame(edit self, frame: Size) {
   proved require frame < @buffer.frames.size and @buffer.frames[frame].pins == 0
+  claim @buffer.only_releases(old @buffer)
+  claim if succeeds {
+    @buffer.has_emptied(frame, old @buffer)
+  } else {
+    identical(@buffer, old @buffer)
+  }
 
   @save_frame(frame)
   @buffer.release(frame)

@@ -1,6 +1,7 @@
 // Lemmas for each kind of write to the working buffer, which say what it leaves alone.
 
 import ../link { Offset, RecordId }
+import ../record as records
 import ../shortcuts { Shortcuts }
 import ../spec/layout as layouts { Placed }
 import ../spec/memory { Memory, are_right }
@@ -27,11 +28,20 @@ pub proof fn link_written(before: Memory, after: Memory, place: Int) {
   }
 }
 
-pub proof fn has_record(now: Memory, at: Int) {
+proof fn has_record(now: Memory, at: Int) {
   require now.has_records()
   claim if now.plan.record_at(at) is some(record) { record.is_in(now.bytes) }
 
   unfold now.has_records()
+}
+
+// Reading a record's header gives what the plan says.
+pub proof fn has_header(now: Memory, at: Int) {
+  require now.has_records()
+  claim if now.plan.record_at(at) is some(record) { record.matches_header(now.bytes) }
+
+  has_record(now, at)
+  if now.plan.record_at(at) is some(record) { unfold record.is_in(now.bytes) }
 }
 
 pub proof fn has_layout(now: Memory, frame: Int) {
@@ -135,7 +145,7 @@ proof fn old_or_new_link(before: Memory, after: Memory, frame: Int, place: Int) 
 }
 
 // Whatever is written to a record's data, every header, link and other record stays as it was.
-pub proof fn data_written(before: Memory, after: Memory, record: Placed, tracker: Tracker) {
+proof fn data_written(before: Memory, after: Memory, record: Placed, tracker: Tracker) {
   require before.has_records(), before.has_no_dangling_link(), before.is_tracked_by(tracker)
   require before.plan.record_at(record.at) == record, after.plan == before.plan
   require same_outside(before.bytes, after.bytes, record.at + 16, record.end())
@@ -210,6 +220,17 @@ pub spec fn only_restores(before: Memory, after: Memory, frame: Int) -> Bool {
     }
 }
 
+pub proof fn still_reads_target(before: Memory, now: Memory, frame: Int, place: Int) {
+  require before.has_no_dangling_link(),
+    only_restores(before, now, frame),
+    now.leads_into(place, frame)
+  claim before.leads_into(place, frame) and before.target(place) is not none
+  claim records.target_in(now.bytes, word_at(now.bytes, place)) == before.target(place)
+
+  unfold before.has_no_dangling_link()
+  if now.link(place) is :rewritten(at, _) { has_header(now, at) }
+}
+
 // Once no other frame's link leads into a frame, it can be emptied.
 pub proof fn frame_emptied(
   before: Memory,
@@ -274,4 +295,45 @@ pub proof fn shortcuts_outlast(before: Plan, after: Plan, frame: Int, shortcuts:
   } by {
     plans.other_frames_are_kept(before, after, frame, shortcuts.answer(id) else 0)
   }
+}
+
+pub spec fn is_sound_edit(before: Memory, bytes: [u8], at: Int, tracker: Tracker) -> Bool {
+  after = Memory(bytes, before.plan)
+  after.has_records()
+    and after.has_no_dangling_link()
+    and after.is_tracked_by(tracker)
+    and after.differs_only_in_data(at, before)
+}
+
+// The same, said before the write, for a function that lends the data.
+pub proof fn data_may_be_written(before: Memory, at: Int, tracker: Tracker) {
+  require before.has_records(), before.has_no_dangling_link(), before.is_tracked_by(tracker)
+  claim every bytes: List<u8> {
+    if before.plan.record_at(at) is some(record)
+        and same_outside(before.bytes, bytes, at + 16, record.end()) {
+      is_sound_edit(before, bytes, at, tracker)
+    }
+  } by {
+    if before.plan.record_at(at) is some(edited) {
+      data_written(before, Memory(bytes, before.plan), edited, tracker)
+    }
+  }
+}
+
+// Reading the header that a link leads to gives its target.
+pub proof fn reads_target(now: Memory, place: Int) {
+  require now.has_records(), now.has_no_dangling_link(), now.plan.is_link(place)
+  claim records.target_in(now.bytes, word_at(now.bytes, place)) == now.target(place)
+  claim (now.target(place) is none) == (word_at(now.bytes, place) == 0)
+
+  unfold now.has_no_dangling_link()
+  if now.link(place) is :rewritten(at, _) { has_header(now, at) }
+}
+
+pub proof fn frame_kept_twice(first: Memory, second: Memory, third: Memory, frame: Int) {
+  require second.keeps_frame(frame, first), third.keeps_frame(frame, second)
+  claim third.keeps_frame(frame, first)
+
+  unfold second.keeps_frame(frame, first)
+  unfold third.keeps_frame(frame, second)
 }

@@ -28,6 +28,10 @@ pub spec fn Placed.later(self, count: Int) -> Placed {
 pub spec fn Placed.is_in(self, bytes: [u8]) -> Bool {
   opaque
 
+  @matches_header(bytes)
+}
+
+pub spec fn Placed.matches_header(self, bytes: [u8]) -> Bool {
   0 <= @at
     and @end() <= bytes.size
     and bytes.load_le32(@at) == @id.segment

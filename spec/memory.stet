@@ -95,6 +95,10 @@ pub spec fn Memory.counts_nothing_since(self, before: Memory) -> Bool {
   }
 }
 
+pub spec fn Memory.only_adds_to(self, before: Memory) -> Bool {
+  @keeps_records_of(before) and @keeps_targets_of(before) and @counts_nothing_since(before)
+}
+
 // A frame has the same segment, records and data, and its links lead where they did.
 pub spec fn Memory.keeps_frame(self, frame: Int, before: Memory) -> Bool {
   opaque

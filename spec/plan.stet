@@ -101,6 +101,17 @@ pub proof fn finds_link(plan: Plan, frame: Int, place: Int) {
   prove plan.frame_at(place) == frame
 }
 
+pub proof fn finds_links_of(plan: Plan, at: Int, number: Int) {
+  claim if plan.record_at(at) is some(record) and 0 <= number < record.link_count {
+    plan.is_link(record.links + 8 * number)
+      and plan.frame_at(record.links + 8 * number) == plan.frame_at(at)
+  }
+
+  if plan.record_at(at) is some(record) and 0 <= number < record.link_count {
+    finds_link(plan, plan.frame_at(at), record.links + 8 * number)
+  }
+}
+
 // A record, or a link, is either in a frame or wholly outside it.
 pub proof fn is_in_one_frame(plan: Plan, frame: Int, at: Int) {
   spec layout = plan.layouts[frame]

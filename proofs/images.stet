@@ -1,0 +1,84 @@
+// Lemmas that tie a frame to the body that it's loaded from or saved as.
+
+import ../image_v2
+import ../link
+import ../spec/layout { Layout }
+import ../spec/memory { Memory }
+import ../spec/plan as plans
+import ../spec/raw { word_at }
+import ../spec/saved
+import ./blocks
+import ./writes
+
+// The frame has the body's records, and the permanent form of each of its links.
+pub spec fn is_unpacked(frame: Layout, bytes: [u8], body: [u8]) -> Bool {
+  opaque
+
+  frame.segment is some(segment)
+    and saved.is_sound(body)
+    and frame.has_saved_records(bytes, saved.runs(body))
+    and every n in 0..saved.link_count(body) {
+      word_at(bytes, frame.start + 8 * n) == link.permanent_word(saved.target(body, segment, n))
+    }
+}
+
+pub proof fn has_no_offsets(frame: Layout, bytes: [u8], body: [u8]) {
+  require is_unpacked(frame, bytes, body)
+  claim raw.are_permanent(bytes, frame.start, frame.links_end)
+
+  unfold is_unpacked(frame, bytes, body)
+  prove every at in frame.start..frame.links_end {
+    at % 8 != 0
+      or word_at(bytes, at)
+        == link.permanent_word(saved.target(body, frame.segment else 0, (at - frame.start) / 8))
+  }
+}
+
+pub proof fn frame_unpacked(now: Memory, frame: Int, body: [u8]) {
+  require 0 <= frame < now.plan.layouts.size, is_unpacked(now.plan.layouts[frame], now.bytes, body)
+  claim now.is_saved_as(frame, body)
+
+  unfold is_unpacked(now.plan.layouts[frame], now.bytes, body)
+  unfold now.is_saved_as(frame, body)
+}
+
+// The writer will find each of a frame's targets.
+pub proof fn frame_has_links(now: Memory, frame: Int) {
+  spec own = now.plan.layouts[frame]
+  spec words = now.bytes[own.start..own.links_end]
+
+  require now.has_records(), now.has_no_dangling_link()
+  require 0 <= frame < now.plan.layouts.size, own.end <= now.bytes.size
+
+  claim every n, target in image_v2.targets_in(words, now.bytes) {
+    target == now.target(own.start + 8 * n) and (word_at(words, 8 * n) == 0) == (target is none)
+  } by {
+    raw.part_has_words(now.bytes, own.start, own.links_end)
+    plans.finds_link(now.plan, frame, own.start + 8 * n)
+    writes.reads_target(now, own.start + 8 * n)
+  }
+}
+
+// A body that has no records yet has all of the frame's targets.
+pub spec fn has_saved_links(now: Memory, frame: Int, segment: u32, body: [u8]) -> Bool {
+  own = now.plan.layouts.get(frame) else return false
+  count = (own.links_end - own.start) / 8
+  blocks.has_only_links(body, count, (count + 63) / 64) and every n in 0..count {
+    saved.target(body, segment, n) == now.target(own.start + 8 * n)
+  }
+}
+
+pub proof fn frame_saved(now: Memory, frame: Int, links: [u8], body: [u8]) {
+  require 0 <= frame < now.plan.layouts.size, links.is_prefix_of(body)
+  require now.plan.layouts[frame].segment is some(segment)
+    and has_saved_links(now, frame, segment, links)
+  require now.plan.layouts[frame].has_saved_records(now.bytes, body[links.size..])
+  claim now.is_saved_as(frame, body)
+
+  own = now.plan.layouts[frame]
+  count = (own.links_end - own.start) / 8
+  unfold blocks.has_only_links(links, count, (count + 63) / 64)
+  blocks.keeps_blocks(links, body, own.segment else 0, (count + 63) / 64)
+  prove saved.runs(body) == body[links.size..]
+  unfold now.is_saved_as(frame, body)
+}
