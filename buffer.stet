@@ -67,7 +67,7 @@ pub unique type Buffer {
   // Where every record and link is, and which record is selected.
   pub readonly plan: ProofOnly<Plan>,
   selected_at: ProofOnly<Size> = proof_only(0),
-} where selected_links + 8 * selected_count <= bytes.size
+} where selected_links + 8 * selected_count <= bytes.size and recent.size == frames.size
   // The directory and the frames agree on where each segment is.
   claim every segment, frame in @frame_by_segment {
     frame < @frames.size and @frames[frame].segment == segment
@@ -76,7 +76,6 @@ pub unique type Buffer {
     if frame.segment is some(segment) { @frame_by_segment.get(segment) == index }
   }
   claim every frame in @frames { frame.segment is not none or not frame.is_changed }
-  claim @recent.size == @frames.size
   claim every frame, segment in @recent {
     segment == not_recent or (@frames[frame].segment is some(loaded) and loaded == segment)
   }
@@ -570,7 +569,11 @@ pub inline fn Buffer.holds(self, at: Size, id: RecordId) -> Bool {
   claim if result { @has(at, id) }
 
   frame = @frame_at(at)
-  frame < @recent.size and @recent[frame] == id.segment and @offset_of(frame, id.index) == at
+  proof if @plan.layouts.get(frame) is some(own) and id.index < own.records.size {
+    plans.finds_record(@plan, frame, id.index)
+  }
+
+  frame < @recent.size and @recent[frame] == id.segment and @frames[frame].starts.has(id.index, at)
 }
 
 pub inline fn Buffer.id_at(self, at: Size) -> RecordId {

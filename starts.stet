@@ -37,6 +37,14 @@ pub inline fn Starts.get(self, index: u16) -> Size? {
   8 * Int(try @rest.get(Int(index) - @even_count))
 }
 
+// This is `get(index) == at`, with fewer checks.
+pub inline fn Starts.has(self, index: u16, at: Size) -> Bool {
+  claim result == (index < @size() and at == @at(index))
+
+  if index < @even_count { return at + Int(index) * @stride == @first }
+  @rest.get(Int(index) - @even_count) is some(word) and at == 8 * Int(word)
+}
+
 // Adds a record that starts below all the others.
 pub inline fn Starts.push(edit self, at: Offset) {
   require at % 8 == 0, @size() < 1 << 16, @even_count == 0 or at <= @first
