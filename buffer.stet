@@ -5,7 +5,7 @@
 //
 //   links of record 0 | links of record 1 | … free … | record 1 | record 0
 
-part buffer_frames, buffer_images, buffer_links, buffer_prefetch
+part buffer_frames, buffer_images, buffer_links, buffer_prefetch, spec/buffer
 
 import ./image
 import ./image_v1
@@ -144,44 +144,6 @@ pub fn Buffer.new(frame_count: Size, frame_bytes: FrameBytes, threshold: Thresho
   }
 }
 
-pub spec fn Buffer.memory(self) -> Memory { Memory(@bytes, @plan) }
-
-// The record with this identifier, if it's loaded.
-pub spec fn Buffer.placed(self, id: RecordId) -> Placed? {
-  layout = try @plan.layouts.get(try @frame_of(id.segment))
-  try layout.records.get(id.index)
-}
-
-// The record with this identifier starts at this offset.
-pub spec fn Buffer.has(self, at: Int, id: RecordId) -> Bool {
-  claim if result {
-    @placed(id) == @plan.record_at(at)
-      and @frame_of(id.segment) is some(frame)
-      and frame == @plan.frame_at(at)
-  }
-
-  @plan.record_at(at)?.id == id
-}
-
-// The place of a record's link, if the record is loaded and has one of that number.
-pub spec fn Buffer.place_of(self, id: RecordId, number: Int) -> Int? {
-  placed = try @placed(id)
-  if 0 <= number < placed.link_count { placed.links + 8 * number } else { none }
-}
-
-pub spec fn Buffer.keeps_marks_of(self, before: Buffer) -> Bool {
-  @frames.size == before.frames.size and every frame in 0..@frames.size {
-    if before.frames[frame].is_changed { @frames[frame].is_changed }
-  }
-}
-
-// Every other frame has the same records and data, and its links lead where they did.
-pub spec fn Buffer.keeps_all_but(self, frame: Int, before: Buffer) -> Bool {
-  every other: Size {
-    other == frame or @memory().keeps_frame(other, before.memory())
-  }
-}
-
 pub fn Buffer.frame_bytes(self) -> Size { 1 << @frame_shift }
 
 inline fn start_of(shift: FrameShift, frame: Size) -> Size {
@@ -269,21 +231,6 @@ pub fn Buffer.create(edit self, segment: u32) {
   @mark_used(frame, segment)
 }
 
-// A frame that was vacant has this segment, and the others are as they were.
-pub spec fn Buffer.has_given(self, frame: Size, segment: u32, before: Buffer) -> Bool {
-  frame < @frames.size
-    and @frames.size == before.frames.size
-    and before.frames[frame].segment is none
-    and @frames[frame].pins == 0
-    and @keeps_all_but(frame, before)
-    and (every other in 0..@frames.size {
-      other == frame or @frames[other].pins == before.frames[other].pins
-    })
-    and every other: u32 {
-      @frame_of(other) == if other == segment { some(frame) } else { before.frame_of(other) }
-    }
-}
-
 fn Buffer.occupy(edit self, segment: u32) -> Size {
   proved require @frame_of(segment) is none, not @is_full()
   claim never panics
@@ -310,22 +257,6 @@ pub fn Buffer.release(edit self, frame: Size) {
   @empty(frame)
 }
 
-// A frame that was in use is vacant, and the others are as they were.
-pub spec fn Buffer.has_emptied(self, frame: Size, before: Buffer) -> Bool {
-  frame < @frames.size
-    and @frames.size == before.frames.size
-    and @frames[frame].segment is none
-    and not @is_full()
-    and @keeps_all_but(frame, before)
-    and (every other in 0..@frames.size {
-      other == frame or @frames[other].pins == before.frames[other].pins
-    })
-    and every other: u32 {
-      @frame_of(other)
-        == if before.frame_of(other) == frame { none } else { before.frame_of(other) }
-    }
-}
-
 fn Buffer.empty(edit self, frame: Size) {
   proved require frame < @frames.size, @is_forgotten(frame), not @frames[frame].is_changed
   claim @has_emptied(frame, old self) and @keeps_marks_of(old self)
@@ -347,95 +278,6 @@ fn Buffer.empty(edit self, frame: Size) {
   proof writes.shortcuts_outlast(before.plan, @plan, frame, @shortcuts)
 }
 
-pub spec fn Buffer.pins_of(self, segment: u32) -> Int {
-  if @frame_of(segment) is some(frame) { @frames[frame].pins } else { 0 }
-}
-
-// Each segment that was pinned is in the same frame, and has lost none of its pins.
-pub spec fn Buffer.keeps_pins_of(self, before: Buffer) -> Bool {
-  every segment: u32 {
-    if before.pins_of(segment) > 0 {
-      @frame_of(segment) == before.frame_of(segment)
-        and @pins_of(segment) >= before.pins_of(segment)
-    }
-  }
-}
-
-pub spec fn Buffer.is_changed(self, segment: u32) -> Bool {
-  @frame_of(segment) is some(frame) and @frames[frame].is_changed
-}
-
-// A segment that's loaded was in the same frame, with the same records, data and targets.
-pub spec fn Buffer.keeps_segment(self, segment: u32, before: Buffer) -> Bool {
-  if @frame_of(segment) is some(frame) {
-    before.frame_of(segment) == frame and @memory().keeps_frame(frame, before.memory())
-  }
-}
-
-// Segments that weren't pinned may have gone, and the rest are as they were.
-pub spec fn Buffer.only_releases(self, before: Buffer) -> Bool {
-  @keeps_pins_of(before)
-    and @plan.shift == before.plan.shift
-    and @memory().counts_nothing_since(before.memory())
-    and every segment: u32 { @keeps_segment(segment, before) }
-}
-
-// The same, but this segment may have been loaded. If it was there already, nothing has moved.
-pub spec fn Buffer.only_loads(self, segment: u32, before: Buffer) -> Bool {
-  @keeps_pins_of(before)
-    and @plan.shift == before.plan.shift
-    and @memory().counts_nothing_since(before.memory())
-    and (every other: u32 { other == segment or @keeps_segment(other, before) })
-    and if before.frame_of(segment) is some(frame) {
-      @frame_of(segment) == frame and @memory() == before.memory()
-    }
-}
-
-pub proof fn loads_after_release(
-  before: Buffer,
-  with_room: Buffer,
-  after: Buffer,
-  frame: Size,
-  segment: u32,
-) {
-  require before.frame_of(segment) is none,
-    with_room.only_releases(before),
-    after.has_given(frame, segment, with_room)
-  require after.memory().counts_nothing_since(with_room.memory()),
-    after.plan.shift == before.plan.shift
-  claim after.only_loads(segment, before)
-
-  prove every other: u32 { other == segment or after.keeps_segment(other, before) } by {
-    if after.frame_of(other) is some(own) {
-      writes.frame_kept_twice(before.memory(), with_room.memory(), after.memory(), own)
-    }
-  }
-}
-
-// A link has this target now if its record is loaded, and had it before if that was loaded then.
-pub spec fn Buffer.leads_to(
-  self,
-  id: RecordId,
-  number: Int,
-  target: RecordId?,
-  before: Buffer,
-) -> Bool {
-  (if before.place_of(id, number) is some(place) { before.memory().target(place) == target })
-    and if @place_of(id, number) is some(place) { @memory().target(place) == target }
-}
-
-// The same, for the record at an offset.
-pub spec fn Buffer.has_reached(
-  self,
-  id: RecordId,
-  number: Int,
-  offset: Size?,
-  before: Buffer,
-) -> Bool {
-  at = offset else return @leads_to(id, number, none, before)
-  @plan.record_at(at) is some(placed) and @leads_to(id, number, placed.id, before)
-}
-
 pub fn Buffer.pin(edit self, frame: Size) { @frames[frame].pins += 1 }
 
 pub fn Buffer.unpin(edit self, frame: Size) { @frames[frame].pins -= 1 }
@@ -451,15 +293,6 @@ pub fn Buffer.mark_used(edit self, frame: Size, segment: u32) {
     if @shortcuts.answer(id) is some(at) { @plan.record_at(at)?.id == id }
   } by {
     if id.segment == segment { plans.finds_record(@plan, frame, id.index) }
-  }
-}
-
-// No mark, shortcut or selection leads to the frame.
-spec fn Buffer.is_forgotten(self, frame: Size) -> Bool {
-  require frame < @frames.size
-
-  @recent[frame] == not_recent and @selected == no_key and every id: RecordId {
-    @shortcuts.answer(id) is none or @frames[frame].segment != id.segment
   }
 }
 
@@ -510,6 +343,7 @@ pub fn Buffer.add(edit self, frame: Size, link_count: u32, data: [u8]) -> Size? 
   claim if result is some(at) {
     @frames[frame].is_changed
       and @plan.differs_only_in(frame, old @plan)
+      and @plan.frame_at(at) == frame
       and @plan.record_at(at) is some(placed)
       and placed.link_count == link_count
       and placed.data(@bytes) == data
@@ -526,6 +360,7 @@ pub fn Buffer.add(edit self, frame: Size, link_count: u32, data: [u8]) -> Size? 
 inline fn Buffer.append(edit self, frame: Size, link_count: u32, data: [u8]) -> Size? {
   proved require frame < @frames.size, @frames[frame].segment is not none
   claim @has_added_to(frame, old self)
+  claim if result is some(at) { @plan.frame_at(at) == frame }
   claim if result is some(at) {
     @plan.record_at(at) is some(placed)
       and placed.link_count == link_count
@@ -540,17 +375,6 @@ inline fn Buffer.append(edit self, frame: Size, link_count: u32, data: [u8]) -> 
   proof writes.frame_grown((old self).memory(), Memory(@bytes, @plan), frame, @tracker, @shortcuts)
   proof plans.finds_record(@plan, frame, @plan.layouts[frame].records.size - 1)
   at
-}
-
-// One frame may have more records, and nothing else has changed.
-spec fn Buffer.has_added_to(self, frame: Size, before: Buffer) -> Bool {
-  @memory().only_adds_to(before.memory())
-    and @plan.differs_only_in(frame, before.plan)
-    and @keeps_all_but(frame, before)
-    and every index, now in @frames {
-      was = before.frames[index]
-      now.segment == was.segment and now.pins == was.pins and now.is_changed == was.is_changed
-    }
 }
 
 pub inline fn Buffer.offset_of(self, frame: Size, index: u16) -> Size? {

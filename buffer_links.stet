@@ -168,6 +168,7 @@ spec fn differ_only_in_counts(frames: [Frame], before: [Frame]) -> Bool {
 pub fn Buffer.follow_recent(edit self, place: Size) -> Size? {
   require place + record.link_bytes <= @bytes.size
   proved require @plan.is_link(place), @memory().link(place) is :stored(_, _)
+  claim Buffer.count_use.calls.size <= Int(result is not none)
   claim if result is some(at) {
     @plan.record_at(at)?.id == (old self).memory().target(place) and @has_counted(place, old self)
   } else {

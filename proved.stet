@@ -1,5 +1,8 @@
 // This file is only here for its proofs. A generic method is proved for the types that it's called
 // with, so these functions call each one with a store that may return anything, or fail.
+import ./buffer { Buffer }
+import ./image
+import ./spec/memory { Memory }
 import ./swizzle { Options, Record, RecordId, Store, Workspace }
 
 pub data Down {}
@@ -16,27 +19,85 @@ pub AnyStore is Store {
   fn write(edit self, segment: u32, bytes: [u8]) fails Down { Anything.write(segment, bytes) }
 }
 
-pub fn call_each(options: Options, id: RecordId, number: Int, link_count: u32, data: [u8]) {
-  var space = Workspace.new(AnyStore {}, options)
-  space.create(id.segment)
-  space.pin(id.segment)
-  record = space.add(id.segment, link_count, data)
-  space.set_link(record, number, id)
-  _ = space.link(record, number)
-  _ = space.link_count(record)
-  _ = space.follow(record, number)
-  _ = space.find(id)
-  _ = space.data(record)
-  _ = space.with_data(record, bytes => bytes.size)
-  space.save_all()
-  space.unpin(id.segment)
-  space.release(id.segment)
+pub type Call =
+  | create(u32)
+  | add(u32, u32, List<u8>)
+  | find(RecordId)
+  | follow(Record, Int)
+  | link(Record, Int)
+  | link_count(Record)
+  | set_link(Record, Int, RecordId?)
+  | data(Record)
+  | with_data(Record)
+  | edit_data(Record, List<u8>)
+  | pin(u32)
+  | unpin(u32)
+  | release(u32)
+  | save_all
+
+pub fn open(options: Options) -> Workspace<AnyStore> { Workspace.new(AnyStore {}, options) }
+
+// Makes any call, on a workspace in any state.
+pub fn make(edit space: Workspace<AnyStore>, call: Call) {
+  // The store is only given a loaded segment's records, with an identifier for each link.
+  claim before Anything.write(segment, bytes) {
+    image.is_image(bytes, segment)
+      and last Buffer.image_of(source, frame) returned _
+      and source.frames.get(frame)?.segment == segment
+      and Memory(source.bytes, source.plan).is_saved_as(frame, image.body_of(bytes))
+  }
+
+  // A change only counts as saved once the store has taken the segment as it is now.
+  claim before Buffer.mark_saved(source, frame) {
+    last Anything.write(segment, bytes) returned _
+      and source.frames.get(frame)?.segment == segment
+      and Memory(source.bytes, source.plan).is_saved_as(frame, image.body_of(bytes))
+  }
+
+  // What's loaded is what the store just gave for that segment.
+  claim before Buffer.load(_, segment, checked) {
+    last Anything.read(asked) returned some(bytes)
+      and asked == segment
+      and image.body_of(bytes) == match checked {
+        :v1(passed) => passed.records
+        :v2(passed) => passed.body
+      }
+  }
+
+  match call {
+    :create(segment) => space.create(segment)
+    :add(segment, link_count, data) => _ = space.add(segment, link_count, data)
+    :find(id) => _ = space.find(id)
+    :follow(record, number) => _ = space.follow(record, number)
+    :link(record, number) => _ = space.link(record, number)
+    :link_count(record) => _ = space.link_count(record)
+    :set_link(record, number, target) => space.set_link(record, number, target)
+    :data(record) => _ = space.data(record)
+    :with_data(record) => _ = space.with_data(record, bytes => bytes.size)
+    :edit_data(record, data) => overwrite_data(edit space, record, data)
+    :pin(segment) => space.pin(segment)
+    :unpin(segment) => space.unpin(segment)
+    :release(segment) => space.release(segment)
+    :save_all => space.save_all()
+  }
 }
 
 // `edit_data` lends a place, so it can't have a claim itself.
 pub fn overwrite_data(edit space: Workspace<AnyStore>, record: Record, data: [u8]) {
   claim every segment: u32 {
     if (old space).is_pinned(segment) { space.is_pinned(segment) }
+  }
+
+  claim space.buffer.memory().counts_nothing_since((old space).buffer.memory())
+  claim if succeeds {
+    space.buffer.is_changed(record.id.segment)
+      and space.buffer.placed(record.id) is some(placed)
+      and placed.data(space.buffer.bytes) == data
+  }
+
+  // Wherever the Record came from, no other record and no link changes.
+  claim if succeeds and (old space).buffer.placed(record.id) is some(placed) {
+    space.buffer.memory().differs_only_in_data(placed.at, (old space).buffer.memory())
   }
 
   space.edit_data(record).copy_from(data)

@@ -60,9 +60,16 @@ Problem is Shown {
 //
 // Nothing else may change the store's segments while the workspace is in use. Dropping it drops the
 // changes that haven't been saved.
-pub unique type Workspace<S: Store> { pub store: S, buffer: Buffer }
-  // `unpin` has a claim of its own, and proved.stet has this one for `edit_data`.
+pub unique type Workspace<S: Store> { pub store: S, internal readonly buffer: Buffer }
+  // No pin is lost. `unpin` has a claim of its own, and proved.stet has those for `edit_data`.
   claim every pub method except [unpin, edit_data] { @buffer.keeps_pins_of(old @buffer) }
+  // Only `follow` counts or rewrites a link.
+  claim every pub method except [follow, edit_data] {
+    @buffer.memory().counts_nothing_since((old @buffer).memory())
+  }
+
+// proved.stet shows that `save_frame` only does this once the store has taken the change.
+claim never uses Buffer.mark_saved except [Workspace.save_frame]
 
 pub fn Workspace.new(take store: S, options: Options) -> Workspace<S> {
   Workspace { store, buffer: Buffer.new(options.frames, options.frame_bytes, options.threshold) }
@@ -81,9 +88,19 @@ pub fn Workspace.create(edit self, segment: u32) fails Problem | S.Failure {
 // Adds a record whose links are all empty. A segment's records get the indexes 0, 1, 2 and so on.
 pub fn Workspace.add(edit self, segment: u32, link_count: u32, data: [u8]) -> Record
     fails Problem | S.Failure {
+  claim if succeeds {
+    result.id.segment == segment
+      and @buffer.is_changed(segment)
+      and @buffer.placed(result.id) is some(placed)
+      and placed.link_count == link_count
+      and placed.data(@buffer.bytes) == data
+  }
+
   frame = @frame_for(segment)
   offset = @buffer.add(frame, link_count, data) else fail Problem.segment_full(segment)
-  @record_at(offset)
+  record = @record_at(offset)
+  prove @buffer.has(offset, record.id)
+  record
 }
 
 // Finds a record by its identifier, and loads its segment if need be.
@@ -111,6 +128,10 @@ pub inline fn Workspace.with_data<S: Store, R: Owned, E>(
 
 // Returns a copy of a record's data.
 pub fn Workspace.data(edit self, record: Record) -> List<u8> fails Problem | S.Failure {
+  claim if succeeds {
+    @buffer.placed(record.id) is some(placed) and result == placed.data(@buffer.bytes)
+  }
+
   @with_data(record, data => copy data)
 }
 
@@ -126,6 +147,10 @@ pub inline fn Workspace.follow(edit self, record: Record, number: Int) -> Record
   // It reaches the link's target, whether or not the link is rewritten.
   claim if succeeds { @buffer.leads_to(record.id, number, result?.id, old @buffer) }
   claim if succeeds and result is some(found) { @buffer.has(found.offset, found.id) }
+
+  // It counts at most one use, of this link, and none if it fails.
+  claim Buffer.count_use.calls.size <= Int(succeeds)
+  claim if succeeds { @buffer.counts_only(record.id, number, old @buffer) }
 
   (offset, first_link) = try @find_target(record, number)
   Record { id: @buffer.id_at(offset), offset, first_link }
@@ -202,7 +227,15 @@ pub fn Workspace.unpin(edit self, segment: u32) fails Problem {
 // Writes each changed segment to the store, and leaves it loaded. It stops at the first failure,
 // and can be called again.
 pub fn Workspace.save_all(edit self) fails S.Failure {
-  for frame in 0..@buffer.frames.size { @save_frame(frame) }
+  claim if succeeds {
+    every frame in @buffer.frames { not frame.is_changed }
+  }
+
+  for frame in 0..@buffer.frames.size {
+    invariant every done in 0..frame { not @buffer.frames[done].is_changed }
+
+    @save_frame(frame)
+  }
 }
 
 // Takes a segment out of the buffer, if it's there, after saving any changes. If the save fails,
@@ -252,6 +285,8 @@ inline fn Workspace.locate_link(edit self, record: Record, number: Int) -> Size 
 // Follows a link, and returns its target's offset and first link. Most calls load nothing and mark
 // nothing, and only that case is worth inlining.
 inline fn Workspace.find_target(edit self, record: Record, number: Int) -> (Size, u32)? {
+  claim Buffer.count_use.calls.size <= Int(succeeds)
+  claim if succeeds { @buffer.counts_only(record.id, number, old @buffer) }
   claim @buffer.keeps_pins_of(old @buffer)
   claim if succeeds {
     @buffer.has_reached(
@@ -277,6 +312,8 @@ inline fn Workspace.find_target(edit self, record: Record, number: Int) -> (Size
 }
 
 simd fn Workspace.follow_any(edit self, record: Record, number: Int) -> Size? {
+  claim Buffer.count_use.calls.size <= Int(succeeds)
+  claim if succeeds { @buffer.counts_only(record.id, number, old @buffer) }
   claim @buffer.keeps_pins_of(old @buffer)
   claim if succeeds { @buffer.has_reached(record.id, number, result, old @buffer) }
 
@@ -295,6 +332,9 @@ fn Workspace.follow_stored(edit self, source: u32, place: Size, id: RecordId) ->
   proved require @buffer.memory().link(place) is :stored(stored, _) and stored == id
   claim @buffer.keeps_pins_of(old @buffer)
   claim if succeeds { @buffer.has(result, id) }
+  claim Buffer.count_use.calls.size <= Int(succeeds)
+  claim @buffer.memory()
+    .counts_only_at(if @is_loaded(source) { some(place) } else { none }, (old @buffer).memory())
   claim if succeeds and @buffer.frame_of(source) is some(own) {
     own == frame
       and @buffer.plan.layouts[frame] == (old @buffer).plan.layouts[frame]
@@ -367,6 +407,8 @@ fn Workspace.release_frame(edit self, frame: Size) {
 }
 
 fn Workspace.save_frame(edit self, frame: Size) {
+  claim if succeeds { not @buffer.frames[frame].is_changed }
+
   if not @buffer.frames[frame].is_changed { return }
   @store.write(@buffer.segment_in(frame), @buffer.image_of(frame))
   @buffer.mark_saved(frame)

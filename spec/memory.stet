@@ -85,14 +85,19 @@ pub spec fn Memory.keeps_targets_of(self, before: Memory) -> Bool {
   }
 }
 
-// No link has been counted or rewritten. One that's new or different is empty or has a count of 0.
-pub spec fn Memory.counts_nothing_since(self, before: Memory) -> Bool {
+// No link has been counted or rewritten, other than the one at `counted`. Any other that's new or
+// different is empty or has a count of 0.
+pub spec fn Memory.counts_only_at(self, counted: Int?, before: Memory) -> Bool {
   every place: Offset {
-    if @plan.is_link(place) {
+    if @plan.is_link(place) and counted != place {
       @link(place) is :empty | :stored(_, 0)
         or (before.plan.is_link(place) and @link(place) == before.link(place))
     }
   }
+}
+
+pub spec fn Memory.counts_nothing_since(self, before: Memory) -> Bool {
+  @counts_only_at(none, before)
 }
 
 pub spec fn Memory.only_adds_to(self, before: Memory) -> Bool {
