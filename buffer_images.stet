@@ -48,7 +48,10 @@ inline fn Buffer.put_links(self, edit out: List<u8>, frame: Size, segment: u32) 
 
   (start, end) = (@bounds_of(frame).0, @frames[frame].links_end)
   proof images.frame_has_links(@memory(), frame)
-  image_v2.put_links(edit out, segment, @bytes[start..end], @bytes)
+  image_v2.put_links(edit out, segment, image_v2.Links {
+    words: @bytes[start..end],
+    buffer: @bytes,
+  })
 }
 
 inline fn Buffer.put_records(self, edit out: List<u8>, frame: Size) {

@@ -24,7 +24,7 @@ fn sample(version: Int) -> List<u8> {
 test "the format is as documented" {
   var image = begin(7)
   word = link.permanent(link.RecordId { segment: 9, index: 2 })
-  image_v2.put_links(edit image, 7, word.le_bytes(), [])
+  image_v2.put_links(edit image, 7, image_v2.Links { words: word.le_bytes(), buffer: [] })
   var runs = image_v2.RunWriter.new(image)
   runs.put(edit image, 1, "")
   runs.put(edit image, 0, "abc")

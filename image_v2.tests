@@ -1,7 +1,7 @@
 fn body_of(targets: [RecordId?], records: [(u32, Str)]) -> List<u8> {
   var body = List<u8>(), words = List<u8>()
   words.put_le64s(targets, target => link.permanent(target))
-  put_links(edit body, 7, words, [])
+  put_links(edit body, 7, Links { words, buffer: [] })
   var runs = RunWriter.new(body)
   for (link_count, data) in records { runs.put(edit body, link_count, data) }
   body

@@ -2,17 +2,22 @@
 
 part of image_v2
 
-// Begins a body, with a link for each word. `buffer` has the records that rewritten ones lead to.
-pub fn put_links(edit image: List<u8>, segment: u32, words: [u8], buffer: [u8]) {
-  spec start = old image.size
-  spec targets = targets_in(words, buffer)
+// Some links' words, and the buffer that has the records which rewritten ones lead to.
+pub data Links { words: [u8], buffer: [u8] }
 
-  proved require image.size <= 1 << 32, words.size <= 1 << 32, are_links(words, buffer)
+// Begins a body, with a link for each word.
+pub fn put_links(edit image: List<u8>, segment: u32, links: Links) {
+  spec start = old image.size
+  spec targets = targets_in(links.words, links.buffer)
+
+  proved require image.size <= 1 << 32, links.words.size <= 1 << 32
+  proved require are_links(links.words, links.buffer)
   claim never panics
   claim (old image).is_prefix_of(image) and image.size <= 1 << 34
   claim blocks.has_only_links(image[start..], targets.size, (targets.size + 63) / 64)
   claim every n, target in targets { saved.target(image[start..], segment, n) == target }
 
+  Links { words, buffer } = links
   link_count = u32(words.size / record.link_bytes)
   image.put_le32(link_count)
   var near_links = [u8(0); block_links * near_bytes], far_links = [u8(0); block_links * far_bytes]
