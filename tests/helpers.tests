@@ -9,6 +9,9 @@ pub data TestStore {
   writes: Int = 0,
   can_read: Bool = true,
   can_write: Bool = true,
+
+  // Whether a write fails after it has taken effect, as one that times out may.
+  loses_replies: Bool = false,
 }
 
 pub TestStore is Store {
@@ -22,6 +25,7 @@ pub TestStore is Store {
     if not @can_write { fail StoreDown {} }
     @segments[segment] = copy bytes
     @writes += 1
+    if @loses_replies { fail StoreDown {} }
   }
 }
 

@@ -22,8 +22,9 @@ type Step =
   | unpin(Segment)
   | release(Segment)
   | save_all
+  | reopen
 
-type Outage = up | no_reads | no_writes
+type Outage = up | no_reads | no_writes | no_replies
 
 data PlainLink { target: RecordId? = none, uses: Int = 0 }
 data PlainRecord { data: List<u8>, links: List<PlainLink> }
@@ -113,6 +114,12 @@ fn Trial.apply(edit self, step: Step) {
         saved = @space.store.segments[segment]
         expect saved[8..saved.size - 4] == @plain_v2(segment)
       }
+    }
+    :reopen => {
+      @space.save_all()
+      options = Options { frames: @frames, frame_bytes: 256, threshold: @threshold }
+      @space = Workspace.new(@space.store, options)
+      @pins.fill(0)
     }
   }
 }
@@ -209,6 +216,7 @@ fn Trial.forget_released(edit self) {
 fn Trial.step(edit self, step: Step, outage: Outage) {
   @space.store.can_read = outage != :no_reads
   @space.store.can_write = outage != :no_writes
+  @space.store.loses_replies = outage == :no_replies
   @apply(step) catch e {
     expect match e {
       StoreDown(_) => outage != :up
@@ -285,6 +293,7 @@ test "it agrees with the plain version over a long run" (seed: u64) {
       8 => :read(a)
       9 => :clear_link(a, b)
       10..=14 => :set_link(a, b, c)
+      15 if a < 64 => :reopen
       else => :follow(a, b)
     }
 

@@ -46,6 +46,28 @@ test "only a changed segment is written, and only once" {
   expect space.store.writes == 1
 }
 
+type Change = add | set_link | clear_link | edit_data | create
+
+test "each kind of change is enough to have its segment saved" {
+  var space = sample(2)
+  record = space.find(id(0, 0))
+  space.set_link(record, 0, record.id)
+  _ = space.follow(record, 0)
+  space.save_all()
+
+  before = copy space.store.segments
+  match each(Change.all) {
+    :add => _ = space.add(0, 0, "")
+    :set_link => space.set_link(record, 0, id(1, 0))
+    :clear_link => space.set_link(record, 0, none)
+    :edit_data => space.edit_data(record).fill(0)
+    :create => space.create(9)
+  }
+
+  space.save_all()
+  expect space.store.writes == 2 and space.store.segments != before
+}
+
 test "a segment that can't be saved stays, with its changes" {
   var space = sample(2)
   record = space.add(0, 0, "keep me")
@@ -103,6 +125,28 @@ test "a Record that was never saved isn't fooled by data in a frame of the same 
   expect later.set_link(lost, 0, id(0, 0)) fails Problem.no_such_record(_)
 }
 
+type FrameSteps = Int where 0 <= it <= 2
+
+test "a Record from any workspace reaches its own record" (sizes: List<u8>, steps: FrameSteps) {
+  var other = Workspace.new(MemoryStore {}, Options { frames: 1, frame_bytes: 256 << steps })
+  other.create(5)
+  for size in sizes.first_items(3) { _ = other.add(5, 0, List.filled(size % 40, u8(0))) }
+  stranger = other.add(5, 0, "")
+
+  // Wherever it points, the first record's data spells its identifier.
+  mimic = concat([u32(5).le_bytes(), u32(stranger.id.index).le_bytes()]).repeat(100)
+  var space = Workspace.new(MemoryStore {}, Options { frames: 1, frame_bytes: 1024 })
+  space.create(5)
+  all_data = [mimic, copy "one".bytes, copy "two".bytes, copy "three".bytes]
+  for data in all_data {
+    record = space.add(5, 1, data)
+    space.set_link(record, 0, record.id)
+  }
+
+  expect space.data(stranger) == all_data[stranger.id.index]
+  expect space.link_count(stranger) == 1 and space.follow(stranger, 0)?.id == stranger.id
+}
+
 test "a segment fills its frame exactly, and no further" {
   var space = sample(2)
   space.create(9)
@@ -147,12 +191,44 @@ test "a Record that was never saved isn't found in a later workspace" {
   expect later.data(lost) fails Problem.no_such_record(_)
 }
 
-test "whatever is under a good checksum is either refused or usable" (changes: List<(u8, u8)>) {
+// In the first version's form, record 1:0 links to 1:1 and 2:0, and record 1:1 has the data "abc".
+const old_records: List<u64> = [
+  0x1_0000_0001,
+  2,
+  0x1_0001_0001,
+  0x2_0000_0001,
+  0x1_0001_0001,
+  3 << 32,
+  0x63_6261,
+]
+
+fn old_image(segment: u32, words: [u64]) -> List<u8> {
+  var image = concat(["SWZ1", segment.le_bytes()])
+  for word in words { image.put_le64(word) }
+  image.put_le32(crc.crc32(0, image))
+  image
+}
+
+test "a segment in the first version's form loads with 65,536 records, and no more" {
+  words =
+    List.filled_by(2 * 65_537, n => if n % 2 == 0 { u64(((n / 2 % 65_536) << 16) + 1) } else { 0 })
+  var space = Workspace.new(MemoryStore {}, Options { frames: 1, frame_bytes: 1 << 20 })
+  space.store.segments[0] = old_image(0, words)
+  expect space.pin(0) fails Problem.damaged(0, :bad_record)
+  space.store.segments[0] = old_image(0, words[..2 * 65_536])
+  expect space.find(id(0, 65_535)).id == id(0, 65_535)
+}
+
+test "whatever is under a good checksum is either refused or usable" (
+  is_old: Bool,
+  changes: List<(u8, u8)>,
+) {
   var space = sample(2)
   source = space.find(id(1, 0))
   space.set_link(source, 0, id(1, 1))
   space.set_link(source, 1, id(2, 0))
   space.release(1)
+  if is_old { space.store.segments[1] = old_image(1, old_records) }
 
   edit saved = space.store.segments[1]
   end = saved.size - 4
