@@ -192,7 +192,6 @@ pub inline fn Buffer.recent_offset_of(self, id: RecordId) -> Size? {
   claim never panics
   claim if result is some(at) { @has(at, id) }
 
-  proof unfold memory.are_right(@shortcuts, @plan)
   if @shortcuts.offset_of(id.segment, id.index) is some(at) { return at }
   @offset_of(try @recent_frame_of(id.segment), id.index)
 }
@@ -288,7 +287,6 @@ pub fn Buffer.mark_used(edit self, frame: Size, segment: u32) {
 
   @recent[frame] = segment
   @shortcuts.set(segment, @frames[frame].starts)
-  proof unfold memory.are_right(old @shortcuts, @plan)
   prove every id: RecordId {
     if @shortcuts.answer(id) is some(at) { @plan.record_at(at)?.id == id }
   } by {
@@ -299,7 +297,6 @@ pub fn Buffer.mark_used(edit self, frame: Size, segment: u32) {
 fn Buffer.clear_mark(edit self, frame: Size) {
   claim frame < @frames.size and @is_forgotten(frame)
 
-  proof unfold memory.are_right(@shortcuts, @plan)
   @recent[frame] = not_recent
   @shortcuts.remove(@segment_in(frame))
   @selected = no_key
@@ -383,7 +380,6 @@ pub inline fn Buffer.offset_of(self, frame: Size, index: u16) -> Size? {
   claim (result is not none) == (index < @plan.layouts[frame].records.size)
   claim if result is some(at) { @plan.record_at(at) == @plan.layouts[frame].records[index] }
 
-  proof if index < @plan.layouts[frame].records.size { plans.finds_record(@plan, frame, index) }
   @frames[frame].starts.get(index)
 }
 
@@ -393,9 +389,6 @@ pub inline fn Buffer.holds(self, at: Size, id: RecordId) -> Bool {
   claim if result { @has(at, id) }
 
   frame = @frame_at(at)
-  proof if @plan.layouts.get(frame) is some(own) and id.index < own.records.size {
-    plans.finds_record(@plan, frame, id.index)
-  }
 
   frame < @recent.size and @recent[frame] == id.segment and @frames[frame].starts.has(id.index, at)
 }

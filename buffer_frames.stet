@@ -31,11 +31,6 @@ inline fn Frame.empty(segment: u32?, shift: FrameShift, frame: Size) -> Frame {
   claim never panics
   claim result.segment == segment and result.is_empty_at(shift, frame)
 
-  proof {
-    plans.frame_is_aligned(shift, frame)
-    plans.frame_is_aligned(shift, frame + 1)
-  }
-
   start = start_of(shift, frame)
   end = start + (1 << shift)
   Frame {
@@ -88,8 +83,6 @@ inline fn Frame.add(edit self, edit bytes: [u8], link_count: u32, data: [u8]) ->
   if @starts.size() == record.max_count { return none }
   if record.size(link_count, data_size) > @records_start - @links_end { return none }
   @add_run(edit bytes, Run { count: 1, link_count, data_size, data })
-  proof unfold before.next(link_count, data_size).later(0)
-  prove @layout.records[before.records.size] == before.next(link_count, data_size)
   @records_start
 }
 
@@ -176,10 +169,7 @@ inline fn Frame.fill(edit self, edit bytes: [u8], segment: u32, checked: image.C
 
   match checked {
     :v1(passed) => @fill_from_v1(edit bytes, passed)
-    :v2(passed) => {
-      @fill_from_v2(edit bytes, segment, passed)
-      proof images.has_no_offsets(@layout, bytes, passed.body)
-    }
+    :v2(passed) => { @fill_from_v2(edit bytes, segment, passed) }
   }
 }
 
@@ -199,7 +189,6 @@ fn Frame.fill_from_v2(edit self, edit bytes: [u8], segment: u32, checked: image_
   spec before = bytes
   checked.unpack_links(segment, edit bytes[links..links_end])
   proof layouts.records_are_kept(@layout, before, bytes, links, links_end)
-  proof raw.part_has_words(bytes, links, links_end)
 }
 
 spec fn Frame.is_ready_for(self, bytes: [u8], size: Int) -> Bool {
@@ -277,6 +266,5 @@ inline fn Frame.add_with_links(edit self, edit bytes: [u8], links: [u8], data: [
   spec before = bytes
   bytes[place..@links_end].copy_from(links)
   proof layouts.records_are_kept(@layout, before, bytes, place, @links_end)
-  proof raw.words_are_kept(old bytes, bytes, place, old @records_start)
   proof raw.part_is_permanent(bytes, place, @links_end)
 }

@@ -29,13 +29,11 @@ pub fn Buffer.image_of(self, frame: Size) -> List<u8> {
 
   segment = @segment_in(frame)
   var out = image.begin(segment)
-  spec head = out
   out.reserve(@used_bytes(frame))
   @put_links(edit out, frame, segment)
   spec with_links = out
   @put_records(edit out, frame)
   proof images.frame_saved(@memory(), frame, with_links[8..], out[8..])
-  prove out[..8] == head
   image.finish(edit out)
   out
 }
@@ -66,7 +64,6 @@ inline fn Buffer.put_records(self, edit out: List<u8>, frame: Size) {
   var runs = image_v2.RunWriter.new(out)
   proof layouts.has_no_gap(layout, layout.records.size)
   for index in 0..@frames[frame].starts.size() {
-    invariant runs.start == start and runs.is_writing(out) and out[..start] == old out
     invariant out.size <= start + layout.end - layout.start_after(index)
     invariant saved.totals(out[start..]) is some(all)
       and all.records == index

@@ -34,7 +34,6 @@ pub inline fn Buffer.selected_link(self, number: Int) -> Size? {
     if @is_selected(id) and result is some(place) { @has_link(place, id, number) }
   }
 
-  proof plans.finds_links_of(@plan, @selected_at, number)
   if 0 <= number < @selected_count { @selected_links + 8 * number } else { none }
 }
 
@@ -65,7 +64,6 @@ fn Buffer.long_link_count(self, at: Size) -> u32 {
   frame = @frame_at(at)
   next_index = Int(@id_at(at).index) + 1
   proof writes.has_header(@memory(), at)
-  proof layouts.has_no_gap(@plan.layouts[frame], next_index - 1)
   proof layouts.has_no_gap(@plan.layouts[frame], next_index)
   end = if u16.of(next_index) is some(index) and @offset_of(frame, index) is some(next) {
     proof writes.has_header(@memory(), next)
@@ -88,10 +86,7 @@ pub inline fn Buffer.link_place(self, at: Size, number: Int) -> Size? {
       @place_of(placed.id, number) is none
     }
 
-  proof {
-    writes.has_header(@memory(), at)
-    plans.finds_links_of(@plan, at, number)
-  }
+  proof { writes.has_header(@memory(), at) }
 
   if 0 <= number < @link_count(at) { record.link_at(@bytes, at, u32(number)) } else { none }
 }
@@ -100,8 +95,6 @@ pub inline fn Buffer.link(self, place: Size) -> Link {
   claim result == @memory().link(place)
   claim if @plan.is_link(place) and result is :rewritten(at, _) { @plan.record_at(at) is not none }
 
-  proof unfold @memory().has_no_dangling_link()
-  proof unfold link.meaning(word_at(@bytes, place))
   link.unpack(@bytes.load_le64(place))
 }
 
@@ -236,7 +229,6 @@ inline fn Buffer.rewrite(edit self, place: Size, target: Size) {
 
 simd fn Buffer.sweep(edit self) {
   shift = @frame_shift
-  proof unfold @memory().is_tracked_by(@tracker)
   prove every place: Offset { frame_at(shift, place) == @plan.frame_at(place) }
   prove every place: Offset {
     if @plan.is_link(place) and @memory().link(place) is :rewritten(at, _) {
@@ -280,9 +272,7 @@ fn restore_links(
     invariant every index in 0..done { not Memory(bytes, plan).leads_into(places[index], frame) }
 
     spec now = Memory(bytes, plan)
-    proof unfold plan.is_link(place)
     if not leads_into(bytes, frames, shift, place, frame) { continue }
-    prove now.leads_into(place, frame)
     proof writes.still_reads_target(before, now, frame, place)
     word = link.permanent(record.target_of(bytes, bytes.load_le64(place)))
     write_link(edit bytes, place, word, plan)
@@ -306,7 +296,6 @@ inline fn leads_into(
       and link.meaning(word_at(bytes, place)) is :rewritten(at, _)
       and plans.frame_number(shift, at) == frame)
 
-  proof unfold link.meaning(word_at(bytes, place))
   frames.get(frame_at(shift, place)) is some(source)
     and place < source.links_end
     and bytes.le64(place) is some(word)

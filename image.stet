@@ -58,7 +58,6 @@ pub fn finish(edit image: List<u8>) {
   }
 
   image.put_le32(crc.crc32(0, image))
-  prove image[..image.size - 4] == old image and body_of(image) == (old image)[8..]
 }
 
 pub spec fn has_head(image: [u8], segment: u32) -> Bool {

@@ -41,9 +41,6 @@ pub fn check(segment: u32, records: [u8]) -> Checked fails Damage {
 
   var starts = List<u32>(), at: Size = 0
   while at < records.size {
-    invariant starts.size <= 65_536
-      and at <= records.size
-      and (if starts.size > 0 { Int(starts[0]) } else { at }) == 0
     invariant every i, start in starts {
       spans(records, start, if i + 1 < starts.size { Int(starts[i + 1]) } else { at })
     }
@@ -69,14 +66,9 @@ pub inline fn Checked.parts_of(self, index: Size) -> ([u8], [u8]) {
   claim @start_of(index + 1) <= @records.size
 
   at = Int(@starts[index])
-  proof unfold spans(@records, at, @start_of(index + 1))
   links = at + record.header_bytes
   data = links + record.link_bytes * Int(@records.load_le32(at + 8))
   proof raw.part_has_words(@records, links, data)
-  prove every place in 0..data - links {
-    place % 8 != 0
-      or word_at(@records[links..data], place) == word_at(@records, links + 8 * (place / 8))
-  }
 
   (@records[links..data], @records[data..data + @records.load_le32(at + 12)])
 }

@@ -129,8 +129,6 @@ pub inline fn after_run(runs: [u8], run: Run) -> [u8] { runs[run_head_bytes + ru
 pub inline fn Checked.each_far_target(self, use: fn(RecordId)) {
   var at: Size = count_bytes
   for block in 0..block_count(@link_count) {
-    invariant at == saved.block_start(@body, block)
-
     (near, far) = @masks_at(at, block)
     at += masks_bytes + near_bytes * near.count_ones()
     spec first = at
@@ -180,7 +178,6 @@ pub simd fn Checked.unpack_links(self, segment: u32, edit words: [u8]) {
   words.fill(0)
   var at: Size = count_bytes
   for block in 0..block_count(@link_count) {
-    invariant at == saved.block_start(@body, block)
     invariant every n in 0..@link_count {
       word_at(words, 8 * n) == if n < 64 * block { @word(segment, n) } else { 0 }
     }

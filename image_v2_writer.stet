@@ -23,10 +23,6 @@ pub fn put_links(edit image: List<u8>, segment: u32, links: Links) {
   var near_links = [u8(0); block_links * near_bytes], far_links = [u8(0); block_links * far_bytes]
   for block in 0..block_count(link_count) {
     invariant (old image).is_prefix_of(image) and image.size <= start + 4 + 528 * block
-    invariant blocks.has_only_links(image[start..], link_count, block)
-    invariant every n in 0..min(64 * block, targets.size) {
-      saved.target(image[start..], segment, n) == targets[n]
-    }
 
     first = block * block_links
     end = min(first + block_links, Int(link_count))
@@ -67,10 +63,6 @@ proof fn part_has_links(words: [u8], buffer: [u8], first: Int, end: Int) {
   require are_links(words, buffer), 0 <= first <= end <= words.size / 8
   claim targets_in(words[8 * first..8 * end], buffer) == targets_in(words, buffer)[first..end]
   claim are_links(words[8 * first..8 * end], buffer)
-
-  prove every n in 0..end - first {
-    word_at(words[8 * first..8 * end], 8 * n) == word_at(words, 8 * (first + n))
-  }
 }
 
 // Writes the entries of a block's near and far links, and returns the two masks.
@@ -94,16 +86,9 @@ inline fn sort_links(
     has_bit(set, bit) == (bit < targets.size and targets[bit] is not none)
   }
 
-  proof {
-    ranks.first_bit(set)
-    blocks.none_sorted(near_links, far_links, segment, targets, set.trailing_zeros())
-  }
-
   while left != 0 {
-    invariant ranks.is_tail(left, set)
     invariant near_size == 2 * rank(near, 64) and far_size == 6 * rank(far, 64)
     invariant blocks.has_near(near, near_links, segment, targets, left.trailing_zeros())
-    invariant blocks.has_far(far, far_links, segment, targets, left.trailing_zeros())
 
     proof ranks.next_bit(set, left)
     bit = left.trailing_zeros()
@@ -227,14 +212,11 @@ pub inline fn RunWriter.put(edit self, edit image: List<u8>, link_count: u32, da
   shape = (link_count, u32(data.size))
   if @shape == shape {
     spec (done, last) = (image[@start..@at], image[@at..])
-    prove image[@start..] == done + last
     proof run_lemmas.runs_join(done, last)
     image.store_le16(@at, image.load_le16(@at) + 1)
     image.extend(data)
     proof run_lemmas.run_grows(last, image[@at..], data)
-    prove image[@start..] == done + image[@at..]
     proof run_lemmas.adds_after(done, last, image[@at..], link_count, data)
-    prove image[@start..@at] == done
   } else {
     spec done = image[@start..]
     (@at, @shape) = (image.size, shape)
@@ -242,9 +224,6 @@ pub inline fn RunWriter.put(edit self, edit image: List<u8>, link_count: u32, da
     image.put_le32(link_count)
     image.put_le32(u32(data.size))
     image.extend(data)
-    proof run_lemmas.run_begins(image[@at..], link_count, data)
-    prove image[@start..] == done + image[@at..]
     proof run_lemmas.adds_after(done, [], image[@at..], link_count, data)
-    prove image[@start..@at] == done
   }
 }

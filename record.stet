@@ -62,7 +62,6 @@ pub inline fn write_run(edit bytes: [u8], run: Run, first: RecordId, at: Offset,
 
   if run.count > 1 { return write_long_run(edit bytes, run, first, at, links) }
   write(edit bytes, first, at, links, run.link_count, run.data)
-  proof unfold run.placed(first, at, links).later(0)
 }
 
 simd fn write_long_run(edit bytes: [u8], run: Run, first: RecordId, at: Offset, links: Offset) {
@@ -74,17 +73,8 @@ simd fn write_long_run(edit bytes: [u8], run: Run, first: RecordId, at: Offset, 
 
   (stride, data_size) = (size(0, run.data_size), Int(run.data_size))
   for k in 0..run.count {
-    invariant run.is_written(k, old bytes, bytes, placed)
-
-    proof {
-      mul_monotonic(k + 1, run.count, stride)
-      mul_monotonic(k + 1, run.count, data_size)
-      mul_monotonic(k, run.count, run.link_count)
-    }
-
     spec before = bytes
     spec next = placed.later(k)
-    proof unfold placed.later(k)
     write(
       edit bytes,
       RecordId { segment: first.segment, index: u16(first.index + k) },
@@ -125,10 +115,7 @@ inline fn write(
     u32(data.size),
     u32(links >> 3),
   )
-  prove placed.is_in(bytes) by { unfold placed.is_in(bytes) }
-  spec before = bytes
   copy_data(edit bytes[at + header_bytes..at + header_bytes + data.size], data)
-  proof layout.header_is_kept(placed, before, bytes, at + 16, placed.end())
 }
 
 inline fn write_header(

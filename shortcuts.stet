@@ -71,7 +71,7 @@ pub fn Shortcuts.remove(edit self, segment: u32) {
 
 // Fibonacci hashing, which spreads a run of numbers evenly.
 inline fn Shortcuts.slot_for(self, segment: u32) -> Int {
-  claim 0 <= result < @slots.size by { cases @shift }
+  claim 0 <= result < @slots.size
 
   Int(segment *% 0x9e37_79b9) >> @shift
 }

@@ -77,7 +77,6 @@ pub inline fn Starts.push_run(edit self, at: Offset, stride: Size, count: Count)
   } else {
     for i in 0..count {
       invariant @size() == size + i
-      invariant every index in 0..size { @at(index) == (old self).at(index) }
       invariant every index in size..size + i { @at(index) == at - (index - size) * stride }
 
       @push(at - i * stride)

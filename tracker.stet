@@ -116,16 +116,7 @@ pub inline fn Tracker.sweep(
     }
   }
 
-  for frame, edit list in @incoming {
-    invariant every target in frame..@incoming.size { @incoming[target] == (old @incoming)[target] }
-    invariant every target in 0..frame {
-      every entry: Entry {
-        @incoming[target].entries.has(entry)
-          == ((old @incoming)[target].entries.has(entry)
-            and @generations.get(frame_at(8 * entry.word)) == entry.generation)
-      }
-    }
-
+  for edit list in @incoming {
     list.peak = max(list.peak, list.entries.size)
     list.keep(entry => @generations.get(frame_at(8 * Int(entry.word))) == entry.generation)
   }

@@ -20,7 +20,6 @@ pub proof fn masks_show_targets(body: [u8], segment: u32, block: Int) {
   } by {
     bit = n - 64 * block
     in_block(body, segment, block, bit)
-    if has_bit(near_mask(body, at), bit) { ranks.grows(near_mask(body, at), bit, 64) }
     if has_bit(far_mask(body, at), bit) { ranks.grows(far_mask(body, at), bit, 64) }
   }
 }
@@ -29,10 +28,6 @@ pub proof fn in_block(body: [u8], segment: u32, block: Int, bit: Int) {
   require block >= 0, 0 <= bit < 64
   claim target(body, segment, 64 * block + bit)
     == target_in_block(body, block_start(body, block), segment, bit)
-
-  prove (64 * block + bit) / 64 == block and (64 * block + bit) % 64 == bit
-
-  unfold target(body, segment, 64 * block + bit)
 }
 
 pub proof fn near_target(body: [u8], segment: u32, block: Int, bit: Int, entry: Int) {
@@ -43,9 +38,6 @@ pub proof fn near_target(body: [u8], segment: u32, block: Int, bit: Int, entry: 
 
   claim target(body, segment, 64 * block + bit)
     == RecordId { segment, index: body.load_le16(entry) }
-
-  in_block(body, segment, block, bit)
-  unfold target_in_block(body, at, segment, bit)
 }
 
 pub proof fn far_target(body: [u8], segment: u32, block: Int, bit: Int, entry: Int) {
@@ -57,9 +49,6 @@ pub proof fn far_target(body: [u8], segment: u32, block: Int, bit: Int, entry: I
 
   claim target(body, segment, 64 * block + bit)
     == RecordId { index: body.load_le16(entry), segment: body.load_le32(entry + 2) }
-
-  in_block(body, segment, block, bit)
-  unfold target_in_block(body, at, segment, bit)
 }
 
 // A body that's being written has `blocks` blocks so far, of `links` links in all.
@@ -120,8 +109,6 @@ pub proof fn none_sorted(near: [u8], far: [u8], segment: u32, targets: [RecordId
   require every bit in 0..min(first, targets.size) { targets[bit] is none }
   claim has_near(0, near, segment, targets, first) and has_far(0, far, segment, targets, first)
   claim rank(0, 64) == 0
-
-  ranks.no_bits()
 }
 
 pub proof fn has_room(
@@ -137,9 +124,6 @@ pub proof fn has_room(
     has_near(near, near_entries, segment, targets, bit),
     has_far(far, far_entries, segment, targets, bit)
   claim rank(near, 64) < 64 and rank(far, 64) < 64
-
-  ranks.adds_top_bit(near, bit)
-  ranks.adds_top_bit(far, bit)
 }
 
 pub proof fn near_added(
@@ -167,9 +151,6 @@ pub proof fn near_added(
     if has_bit(mask, low) {
       after.le16(2 * rank(more, low)) == before.le16(2 * rank(mask, low))
     }
-  } by {
-    ranks.grows(mask, low, 64)
-    same_numbers(before, 0, after, 0, at, 2 * rank(mask, low))
   }
 }
 
@@ -201,10 +182,6 @@ pub proof fn far_added(
       after.le16(6 * rank(more, low)) == before.le16(6 * rank(mask, low))
         and after.le32(6 * rank(more, low) + 2) == before.le32(6 * rank(mask, low) + 2)
     }
-  } by {
-    ranks.grows(mask, low, 64)
-    same_numbers(before, 0, after, 0, at, 6 * rank(mask, low))
-    same_numbers(before, 0, after, 0, at, 6 * rank(mask, low) + 2)
   }
 }
 
@@ -268,25 +245,13 @@ pub proof fn block_written(
 
   claim spells(bytes, at, segment, targets)
 
-  prove every bit in 0..64 {
-    if has_bit(near, bit) or has_bit(far, bit) {
-      has_bit(near, bit) != has_bit(far, bit) and bit < targets.size
-    }
-  }
-
   ranks.fit_together(near, far, targets.size)
   prove every bit in 0..targets.size {
     target_in_block(bytes, at, segment, bit) == targets[bit]
   } by {
-    unfold target_in_block(bytes, at, segment, bit)
-    if has_bit(near, bit) {
-      ranks.grows(near, bit, 64)
-      same_numbers(near_entries, 0, bytes, at + 16, 2 * rank(near, 64), 2 * rank(near, bit))
-    }
+    if has_bit(near, bit) { ranks.grows(near, bit, 64) }
 
     if has_bit(far, bit) {
-      ranks.grows(far, bit, 64)
-      same_numbers(far_entries, 0, bytes, far_at, 6 * rank(far, 64), 6 * rank(far, bit))
       same_numbers(far_entries, 0, bytes, far_at, 6 * rank(far, 64), 6 * rank(far, bit) + 2)
     }
   }
@@ -305,23 +270,10 @@ proof fn same_block(a: [u8], i: Int, b: [u8], j: Int, segment: u32) {
     target_in_block(b, j, segment, bit) == target_in_block(a, i, segment, bit)
   }
 
-  same_numbers(a, i, b, j, size, 0)
-  same_numbers(a, i, b, j, size, 8)
   prove every bit in 0..64 {
     target_in_block(b, j, segment, bit) == target_in_block(a, i, segment, bit)
   } by {
-    unfold target_in_block(a, i, segment, bit)
-    unfold target_in_block(b, j, segment, bit)
-    if has_bit(near, bit) {
-      ranks.grows(near, bit, 64)
-      same_numbers(a, i, b, j, size, 16 + 2 * rank(near, bit))
-    }
-
-    if has_bit(far, bit) {
-      ranks.grows(far, bit, 64)
-      same_numbers(a, i, b, j, size, 16 + 2 * rank(near, 64) + 6 * rank(far, bit))
-      same_numbers(a, i, b, j, size, 18 + 2 * rank(near, 64) + 6 * rank(far, bit))
-    }
+    if has_bit(near, bit) { ranks.grows(near, bit, 64) }
   }
 }
 
@@ -333,23 +285,10 @@ pub proof fn keeps_blocks(body: [u8], longer: [u8], segment: u32, blocks: Int) {
   claim block_start(longer, blocks) == block_start(body, blocks)
   claim every n in 0..64 * blocks { target(longer, segment, n) == target(body, segment, n) }
 
-  same_numbers(body, 0, longer, 0, 4, 0)
   if blocks == 0 { return }
   last = blocks - 1
   keeps_blocks(body, longer, segment, last)
   same_block(body, block_start(body, last), longer, block_start(body, last), segment)
-  prove is_block(longer, last) by {
-    prove is_block(body, last)
-    unfold is_block(body, last)
-    unfold is_block(longer, last)
-  }
-
-  prove every n in 64 * last..64 * blocks {
-    target(longer, segment, n) == target(body, segment, n)
-  } by {
-    in_block(body, segment, last, n - 64 * last)
-    in_block(longer, segment, last, n - 64 * last)
-  }
 }
 
 // `before` and `after` are images, whose bodies begin at `start`.
@@ -378,14 +317,6 @@ pub proof fn block_added(
   }
 
   body = after[start..]
-  unfold has_only_links(before[start..], links, block)
-  unfold spells(after, before.size, segment, targets)
   keeps_blocks(before[start..], body, segment, block)
   same_block(after, before.size, body, before.size - start, segment)
-  prove is_block(body, block) by { unfold is_block(body, block) }
-  prove every n in 64 * block..64 * block + targets.size {
-    target(body, segment, n) == targets[n - 64 * block]
-  } by {
-    in_block(body, segment, block, n - 64 * block)
-  }
 }

@@ -26,7 +26,6 @@ pub proof fn has_no_offsets(frame: Layout, bytes: [u8], body: [u8]) {
   require is_unpacked(frame, bytes, body)
   claim raw.are_permanent(bytes, frame.start, frame.links_end)
 
-  unfold is_unpacked(frame, bytes, body)
   prove every at in frame.start..frame.links_end {
     at % 8 != 0
       or word_at(bytes, at)
@@ -37,9 +36,6 @@ pub proof fn has_no_offsets(frame: Layout, bytes: [u8], body: [u8]) {
 pub proof fn frame_unpacked(now: Memory, frame: Int, body: [u8]) {
   require 0 <= frame < now.plan.layouts.size, is_unpacked(now.plan.layouts[frame], now.bytes, body)
   claim now.is_saved_as(frame, body)
-
-  unfold is_unpacked(now.plan.layouts[frame], now.bytes, body)
-  unfold now.is_saved_as(frame, body)
 }
 
 // The writer will find each of a frame's targets.
@@ -53,8 +49,6 @@ pub proof fn frame_has_links(now: Memory, frame: Int) {
   claim every n, target in image_v2.targets_in(words, now.bytes) {
     target == now.target(own.start + 8 * n) and (word_at(words, 8 * n) == 0) == (target is none)
   } by {
-    raw.part_has_words(now.bytes, own.start, own.links_end)
-    plans.finds_link(now.plan, frame, own.start + 8 * n)
     writes.reads_target(now, own.start + 8 * n)
   }
 }
@@ -77,8 +71,5 @@ pub proof fn frame_saved(now: Memory, frame: Int, links: [u8], body: [u8]) {
 
   own = now.plan.layouts[frame]
   count = (own.links_end - own.start) / 8
-  unfold blocks.has_only_links(links, count, (count + 63) / 64)
   blocks.keeps_blocks(links, body, own.segment else 0, (count + 63) / 64)
-  prove saved.runs(body) == body[links.size..]
-  unfold now.is_saved_as(frame, body)
 }

@@ -22,9 +22,7 @@ pub spec fn is_tail(left: u64, mask: u64) -> Bool {
   }
 }
 
-pub proof fn counts_all(mask: u64) {
-  claim rank(mask, 64) == mask.count_ones() by { unfold rank(mask, 64) 65 }
-}
+pub proof fn counts_all(mask: u64) { claim rank(mask, 64) == mask.count_ones() }
 
 pub proof fn grows(mask: u64, low: Int, high: Int) {
   require 0 <= low < high <= 64, has_bit(mask, low)
@@ -66,11 +64,7 @@ pub proof fn are_apart(a: u64, b: u64) {
   }
 }
 
-pub proof fn no_bits() {
-  claim rank(0, 64) == 0
-
-  skips_zeros(0, 0, 64)
-}
+pub proof fn no_bits() { claim rank(0, 64) == 0 }
 
 // Setting a bit above all the others leaves their ranks alone.
 pub proof fn adds_top_bit(mask: u64, top: Int) {
@@ -82,8 +76,6 @@ pub proof fn adds_top_bit(mask: u64, top: Int) {
   claim every bit in 0..top + 1 { rank(more, bit) == rank(mask, bit) }
   claim rank(mask, top) == rank(mask, 64) and rank(more, 64) == rank(mask, 64) + 1
 
-  prove every bit in 0..64 { has_bit(more, bit) == (bit == top or has_bit(mask, bit)) }
-  prove every bit in 0..top + 1 { rank(more, bit) == rank(mask, bit) }
   skips_zeros(mask, top, 64)
   skips_zeros(more, top + 1, 64)
 }

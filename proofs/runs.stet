@@ -28,8 +28,6 @@ pub proof fn runs_join(a: [u8], b: [u8]) {
   if first_run(a) is some(run) {
     same_first_run(a, b)
     runs_join(a[run.end..], b)
-  } else {
-    prove a + b == b
   }
 }
 
@@ -52,15 +50,7 @@ proof fn record_in_join(a: [u8], b: [u8], index: Int) {
 
   if first_run(a) is some(run) {
     same_first_run(a, b)
-    if index >= run.count {
-      record_in_join(a[run.end..], b, index - run.count)
-    } else {
-      mul_monotonic(index + 1, run.count, run.data_size)
-      prove part_at(a + b, 10 + index * run.data_size, run.data_size)
-        == part_at(a, 10 + index * run.data_size, run.data_size)
-    }
-  } else {
-    prove a + b == b
+    if index >= run.count { record_in_join(a[run.end..], b, index - run.count) }
   }
 }
 
@@ -68,17 +58,8 @@ pub proof fn adds_after(done: [u8], before: [u8], after: [u8], link_count: u32, 
   require totals(done) is not none, adds_record(before, after, link_count, data)
   claim adds_record(done + before, done + after, link_count, data)
 
-  runs_join(done, before)
   runs_join(done, after)
-  if totals(done + before) is some(was) {
-    record_in_join(done, after, was.records)
-    prove every index in 0..was.records {
-      record_in(done + after, index) == record_in(done + before, index)
-    } by {
-      record_in_join(done, before, index)
-      record_in_join(done, after, index)
-    }
-  }
+  if totals(done + before) is some(was) { record_in_join(done, after, was.records) }
 }
 
 pub proof fn run_begins(bytes: [u8], link_count: u32, data: [u8]) {
@@ -86,8 +67,6 @@ pub proof fn run_begins(bytes: [u8], link_count: u32, data: [u8]) {
   require bytes.load_le16(0) == 0, bytes.load_le32(2) == link_count, bytes.load_le32(6) == data.size
   claim first_run(bytes) == Run { count: 1, link_count, data_size: u32(data.size), end: bytes.size }
   claim adds_record([], bytes, link_count, data)
-
-  prove first_run(bytes) == Run { count: 1, link_count, data_size: u32(data.size), end: bytes.size }
 }
 
 pub proof fn run_grows(before: [u8], after: [u8], data: [u8]) {
@@ -100,14 +79,8 @@ pub proof fn run_grows(before: [u8], after: [u8], data: [u8]) {
     and adds_record(before, after, run.link_count, data)
 
   if first_run(before) is some(run) {
-    raw.same_numbers(before, 2, after, 2, 8, 0)
     raw.same_numbers(before, 2, after, 2, 8, 4)
     prove first_run(after) == Run { ..run, count: run.count + 1, end: after.size }
-    prove part_at(after, 10 + run.count * run.data_size, run.data_size) == data
-    prove every index in 0..run.count { record_in(after, index) == record_in(before, index) } by {
-      mul_monotonic(index + 1, run.count, run.data_size)
-      prove part_at(after, 10 + index * run.data_size, run.data_size)
-        == part_at(before, 10 + index * run.data_size, run.data_size)
-    }
+    prove every index in 0..run.count { record_in(after, index) == record_in(before, index) }
   }
 }

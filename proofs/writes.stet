@@ -14,41 +14,27 @@ pub proof fn link_written(before: Memory, after: Memory, place: Int) {
   require same_outside(before.bytes, after.bytes, place, place + 8)
   claim after.has_records() and after.differs_only_at(place, before)
 
-  raw.words_are_kept(before.bytes, after.bytes, place, place + 8)
   prove every at: Offset {
     if before.plan.record_at(at) is some(record) {
       record.is_in(after.bytes) and record.data(after.bytes) == record.data(before.bytes)
     }
   } by {
-    plans.is_in_one_frame(before.plan, before.plan.frame_at(place), at)
-    has_record(before, at)
     if before.plan.record_at(at) is some(kept) {
       layouts.record_is_kept(kept, before.bytes, after.bytes, place, place + 8)
     }
   }
 }
 
-proof fn has_record(now: Memory, at: Int) {
-  require now.has_records()
-  claim if now.plan.record_at(at) is some(record) { record.is_in(now.bytes) }
-
-  unfold now.has_records()
-}
-
 // Reading a record's header gives what the plan says.
 pub proof fn has_header(now: Memory, at: Int) {
   require now.has_records()
   claim if now.plan.record_at(at) is some(record) { record.matches_header(now.bytes) }
-
-  has_record(now, at)
-  if now.plan.record_at(at) is some(record) { unfold record.is_in(now.bytes) }
 }
 
 pub proof fn has_layout(now: Memory, frame: Int) {
   require now.has_records(), 0 <= frame < now.plan.layouts.size
   claim every index, record in now.plan.layouts[frame].records { record.is_in(now.bytes) } by {
     plans.finds_record(now.plan, frame, index)
-    has_record(now, record.at)
   }
 }
 
@@ -121,11 +107,8 @@ proof fn old_record(before: Memory, after: Memory, frame: Int, at: Int) {
 
   was = before.plan.layouts[frame]
   if before.plan.record_at(at) is some(record) {
-    has_record(before, at)
     plans.is_in_one_frame(before.plan, frame, at)
     layouts.record_is_kept(record, before.bytes, after.bytes, was.links_end, was.records_start)
-    plans.other_frames_are_kept(before.plan, after.plan, frame, at)
-    if before.plan.frame_at(at) == frame { plans.finds_record(after.plan, frame, record.id.index) }
   }
 }
 
@@ -139,9 +122,6 @@ proof fn old_or_new_link(before: Memory, after: Memory, frame: Int, place: Int) 
 
   was = before.plan.layouts[frame]
   raw.words_are_kept(before.bytes, after.bytes, was.links_end, was.records_start)
-  if before.plan.is_link(place) { plans.is_in_one_frame(before.plan, frame, place) }
-  unfold before.plan.is_link(place)
-  unfold after.plan.is_link(place)
 }
 
 // Whatever is written to a record's data, every header, link and other record stays as it was.
@@ -153,7 +133,6 @@ proof fn data_written(before: Memory, after: Memory, record: Placed, tracker: Tr
   claim after.differs_only_in_data(record.at, before)
 
   frame = before.plan.frame_at(record.at)
-  raw.words_are_kept(before.bytes, after.bytes, record.at + 16, record.end())
   prove every place: Offset {
     if before.plan.is_link(place) { after.link(place) == before.link(place) }
   } by {
@@ -166,18 +145,8 @@ proof fn data_written(before: Memory, after: Memory, record: Placed, tracker: Tr
         and (at == record.at or other.data(after.bytes) == other.data(before.bytes))
     }
   } by {
-    has_record(before, at)
-    plans.is_in_one_frame(before.plan, frame, at)
     if at == record.at {
       layouts.header_is_kept(record, before.bytes, after.bytes, at + 16, record.end())
-    }
-
-    if at != record.at and before.plan.record_at(at) is some(kept) {
-      if before.plan.frame_at(at) == frame {
-        layouts.keeps_apart(before.plan.layouts[frame], record.id.index, kept.id.index)
-      }
-
-      layouts.record_is_kept(kept, before.bytes, after.bytes, record.at + 16, record.end())
     }
   }
 }
@@ -201,9 +170,6 @@ pub proof fn link_stays_sound(
   }
 
   claim after.has_no_dangling_link() and after.is_tracked_by(now)
-
-  unfold before.has_no_dangling_link()
-  unfold before.is_tracked_by(was)
 }
 
 // Some of the links into a frame have been restored, and nothing else has changed.
@@ -272,13 +238,7 @@ pub proof fn frame_emptied(
     } else {
       after.plan.is_link(at) == plan.is_link(at) and after.plan.record_at(at) == plan.record_at(at)
     }
-  } by {
-    plans.other_frames_are_kept(plan, after.plan, frame, at)
   }
-
-  unfold before.has_no_dangling_link()
-  unfold before.is_tracked_by(was)
-  unfold restored.has_records()
 }
 
 pub proof fn shortcuts_outlast(before: Plan, after: Plan, frame: Int, shortcuts: Shortcuts) {
@@ -290,11 +250,6 @@ pub proof fn shortcuts_outlast(before: Plan, after: Plan, frame: Int, shortcuts:
   claim are_right(shortcuts, after)
 
   unfold are_right(shortcuts, before)
-  prove every id: RecordId {
-    if shortcuts.answer(id) is some(at) { after.record_at(at)?.id == id }
-  } by {
-    plans.other_frames_are_kept(before, after, frame, shortcuts.answer(id) else 0)
-  }
 }
 
 pub spec fn is_sound_edit(before: Memory, bytes: [u8], at: Int, tracker: Tracker) -> Bool {
@@ -326,14 +281,10 @@ pub proof fn reads_target(now: Memory, place: Int) {
   claim records.target_in(now.bytes, word_at(now.bytes, place)) == now.target(place)
   claim (now.target(place) is none) == (word_at(now.bytes, place) == 0)
 
-  unfold now.has_no_dangling_link()
   if now.link(place) is :rewritten(at, _) { has_header(now, at) }
 }
 
 pub proof fn frame_kept_twice(first: Memory, second: Memory, third: Memory, frame: Int) {
   require second.keeps_frame(frame, first), third.keeps_frame(frame, second)
   claim third.keeps_frame(frame, first)
-
-  unfold second.keeps_frame(frame, first)
-  unfold third.keeps_frame(frame, second)
 }

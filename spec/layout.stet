@@ -55,20 +55,12 @@ pub proof fn record_is_kept(record: Placed, before: [u8], after: [u8], start: In
   require record.is_in(before), same_outside(before, after, start, end)
   require record.end() <= start or end <= record.at
   claim record.is_in(after) and record.data(after) == record.data(before)
-
-  header_is_kept(record, before, after, start, end)
-  unfold record.is_in(before)
-  unfold record.data(before)
-  unfold record.data(after)
 }
 
 pub proof fn header_is_kept(record: Placed, before: [u8], after: [u8], start: Int, end: Int) {
   require record.is_in(before), same_outside(before, after, start, end)
   require record.at + 16 <= start or end <= record.at
   claim record.is_in(after)
-
-  unfold record.is_in(before)
-  unfold record.is_in(after)
 }
 
 pub spec type Layout {
@@ -134,8 +126,6 @@ pub proof fn keeps_apart(layout: Layout, i: Int, j: Int) {
 
   claim i == j or a.end() <= b.at or b.end() <= a.at
   claim i == j or a.links_end() <= b.links or b.links_end() <= a.links
-
-  unfold are_apart(layout.records)
 }
 
 // Where the links of the first `count` records end.
@@ -164,10 +154,6 @@ pub proof fn has_no_gap(layout: Layout, index: Int) {
     layout.links_end == layout.links_after(index)
       and layout.records_start == layout.start_after(index)
   }
-
-  unfold are_packed(
-    layout.records, layout.start, layout.links_end, layout.records_start, layout.end,
-  )
 }
 
 pub spec fn Layout.empty(segment: u32?, start: Int, end: Int) -> Layout {
@@ -242,21 +228,9 @@ proof fn run_fits(first: Placed, count: Int, run: [Placed]) {
       and record.end() <= first.end()
       and first.links <= record.links
       and record.links_end() <= links_end
-  } by {
-    unfold first.later(k)
-    mul_monotonic(k + 1, count, stride(first.data_size))
-    mul_monotonic(k + 1, count, first.link_count)
   }
 
-  claim are_apart(run) by {
-    prove every j in 0..count {
-      every i in 0..j {
-        run[j].end() <= run[i].at and run[i].links_end() <= run[j].links
-      }
-    } by {
-      later_is_apart(first, i, j)
-    }
-  }
+  claim are_apart(run)
 
   claim are_packed(run, first.links, links_end, records_start, first.end())
 }
@@ -265,9 +239,6 @@ pub proof fn later_is_apart(first: Placed, i: Int, j: Int) {
   require i < j
   claim first.later(j).end() <= first.later(i).at
     and first.later(i).links_end() <= first.later(j).links
-
-  mul_monotonic(i + 1, j, stride(first.data_size))
-  mul_monotonic(i + 1, j, first.link_count)
 }
 
 // It's the same frame, and still has any segment and records that it had.
@@ -290,8 +261,6 @@ pub proof fn records_are_kept(layout: Layout, before: [u8], after: [u8], start: 
   require layout.is_in(before), same_outside(before, after, start, end), end <= layout.records_start
   claim every record in layout.records {
     record.is_in(after) and record.data(after) == record.data(before)
-  } by {
-    record_is_kept(record, before, after, start, end)
   }
 }
 

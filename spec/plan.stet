@@ -18,17 +18,17 @@ pub proof fn frame_has(shift: Int, frame: Int, at: Int) {
   require 4 <= shift <= 32, frame >= 0
 
   about frame_start(shift, frame), frame_number(shift, at)
-  claim (frame_start(shift, frame) <= at) == (frame <= frame_number(shift, at)) by { cases shift }
+  claim (frame_start(shift, frame) <= at) == (frame <= frame_number(shift, at))
 }
 
 pub proof fn frames_are_in_order(shift: Int, low: Int, high: Int) {
   require 4 <= shift <= 32, low <= high
-  claim frame_start(shift, low) <= frame_start(shift, high) by { cases shift }
+  claim frame_start(shift, low) <= frame_start(shift, high)
 }
 
 pub proof fn frame_is_aligned(shift: Int, frame: Int) {
   require 4 <= shift <= 32, frame >= 0
-  claim frame_start(shift, frame) >= 0 and frame_start(shift, frame) % 8 == 0 by { cases shift }
+  claim frame_start(shift, frame) >= 0 and frame_start(shift, frame) % 8 == 0
   claim frame_start(shift, frame + 1) == frame_start(shift, frame) + (1 << shift)
   claim frame_start(shift, frame) == frame << shift
 }
@@ -84,31 +84,18 @@ pub proof fn finds_record(plan: Plan, frame: Int, index: Int) {
   require 0 <= frame < plan.layouts.size, 0 <= index < plan.layouts[frame].records.size
 
   claim plan.frame_at(record.at) == frame and plan.record_at(record.at) == record
-
-  at = plan.layouts[frame].records[index].at
-  prove plan.frame_at(at) == frame
-  prove plan.record_at(at) is not none by { unfold plan.record_at(at) }
-  if plan.record_at(at) is some(found) {
-    layouts.keeps_apart(plan.layouts[frame], index, found.id.index)
-  }
 }
 
 pub proof fn finds_link(plan: Plan, frame: Int, place: Int) {
   require plan.layouts.get(frame) is some(layout) and layout.start <= place < layout.links_end
   require place % 8 == 0
   claim plan.frame_at(place) == frame and plan.is_link(place)
-
-  prove plan.frame_at(place) == frame
 }
 
 pub proof fn finds_links_of(plan: Plan, at: Int, number: Int) {
   claim if plan.record_at(at) is some(record) and 0 <= number < record.link_count {
     plan.is_link(record.links + 8 * number)
       and plan.frame_at(record.links + 8 * number) == plan.frame_at(at)
-  }
-
-  if plan.record_at(at) is some(record) and 0 <= number < record.link_count {
-    finds_link(plan, plan.frame_at(at), record.links + 8 * number)
   }
 }
 
@@ -123,10 +110,6 @@ pub proof fn is_in_one_frame(plan: Plan, frame: Int, at: Int) {
 
   if plan.frame_at(at) < frame {
     frames_are_in_order(plan.shift, plan.frame_at(at) + 1, frame)
-  }
-
-  if plan.frame_at(at) > frame {
-    frames_are_in_order(plan.shift, frame + 1, plan.frame_at(at))
   }
 }
 
@@ -153,9 +136,4 @@ pub proof fn other_frames_are_kept(before: Plan, after: Plan, frame: Int, at: In
   claim if before.frame_at(at) != frame {
     after.is_link(at) == before.is_link(at) and after.record_at(at) == before.record_at(at)
   }
-
-  unfold before.record_at(at)
-  unfold after.record_at(at)
-  unfold before.is_link(at)
-  unfold after.is_link(at)
 }

@@ -62,6 +62,4 @@ pub proof fn part_is_permanent(bytes: [u8], start: Int, end: Int) {
   require 0 <= start <= end <= bytes.size, start % 8 == 0, end % 8 == 0
   require are_permanent(bytes[start..end], 0, end - start)
   claim are_permanent(bytes, start, end)
-
-  prove every at in start..end - 7 { word_at(bytes, at) == word_at(bytes[start..end], at - start) }
 }
