@@ -228,7 +228,7 @@ inline fn Frame.add_runs(edit self, edit bytes: [u8], runs: [u8]) {
   }
 }
 
-// The same, from the form that the first version saved.
+// Fills an empty frame from the form that the first version saved.
 fn Frame.fill_from_v1(edit self, edit bytes: [u8], checked: image_v1.Checked) {
   proved require @is_ready_for(bytes, checked.records.size)
   claim never panics

@@ -63,7 +63,7 @@ pub inline fn Checked.parts_of(self, index: Size) -> ([u8], [u8]) {
   claim result.0.size % 8 == 0 and raw.are_permanent(result.0, 0, result.0.size)
   claim result.1.size < 1 << 32
     and @start_of(index) + result.0.size + stride(u32(result.1.size)) == @start_of(index + 1)
-  claim @start_of(index + 1) <= @records.size
+    and @start_of(index + 1) <= @records.size
 
   at = Int(@starts[index])
   links = at + record.header_bytes

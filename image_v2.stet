@@ -233,6 +233,16 @@ inline fn Checked.unpack_block(
     at += near_bytes
   }
 
+  // The near links are done.
+  prove every n in 0..@link_count {
+    word_at(words, 8 * n)
+      == if has_bit(all_near, n - 64 * block) {
+        @word(segment, n)
+      } else {
+        word_at(old words, 8 * n)
+      }
+  }
+
   spec with_near = words
   while far != 0 {
     invariant ranks.is_tail(far, all_far)
@@ -249,6 +259,16 @@ inline fn Checked.unpack_block(
     store_word(edit words, number, link.permanent(target))
     far = masks.clear_first_set_bit(far)
     at += far_bytes
+  }
+
+  // So are the far ones.
+  prove every n in 0..@link_count {
+    word_at(words, 8 * n)
+      == if has_bit(all_far, n - 64 * block) {
+        @word(segment, n)
+      } else {
+        word_at(with_near, 8 * n)
+      }
   }
 
   at

@@ -71,6 +71,9 @@ pub unique type Workspace<S: Store> { pub store: S, internal readonly buffer: Bu
 // proved.stet shows that `save_frame` only does this once the store has taken the change.
 claim never uses Buffer.mark_saved except [Workspace.save_frame]
 
+// No other call changes where a link leads.
+claim never uses Buffer.set_link except [Workspace.set_link]
+
 pub fn Workspace.new(take store: S, options: Options) -> Workspace<S> {
   Workspace { store, buffer: Buffer.new(options.frames, options.frame_bytes, options.threshold) }
 }
