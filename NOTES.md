@@ -13,6 +13,7 @@
 5. Releasing a segment never loses a change, even if the store fails.
 6. A damaged segment is refused, and never crashes the program or gets into the buffer.
 7. A segment that an earlier version saved still loads.
+8. A `Record` only ever reads or changes the record that its identifier names, whichever workspace it came from.
 
 ## Other rules
 - Each link has its own counter. It starts again from 0 when the link is set, when it's restored, and when its own segment is released. Counters are never saved.

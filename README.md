@@ -34,7 +34,7 @@ spoke, rewritten: false
 To keep segments on a disk or in a database, give a type of yours the `Store` trait's two methods, `read` and `write`. Its failures come back from the workspace's calls. demo/main.stet has one that keeps a file for each segment.
 
 ## Calls
-A record has a fixed number of links and a fixed number of bytes of data. Its `RecordId` is permanent, and can be stored anywhere. A `Record` is a handle that also remembers an offset. It stays good after its segment is released, since using it loads the segment again.
+A record has a fixed number of links and a fixed number of bytes of data. Its `RecordId` is permanent, and can be stored anywhere. A `Record` is a handle that also remembers an offset. It stays good after its segment is released, since using it loads the segment again, and in a later workspace, where its offset is checked before it's used.
 
 | Call | What it does |
 |-|-|
@@ -78,14 +78,34 @@ bench/main.stet makes a model of 1 GiB, with 16 million records, and follows cha
 
 In the last walk, links are released before their rewriting has paid off. Raise the threshold for a load like that. Loads and lookups are fastest where all of a segment's records have one shape.
 
+Since those times were taken, the check of a `Record`'s offset has been made exact. That added about 5% to the session, up to about 10% to most walks, and about 30% to the walk by identifier over 64 MiB.
+
 ## What's proved
-- No call releases a pinned segment, whatever the store returns or fails with. `unpin` takes away just one pin, from the segment that it names.
-- A segment that's marked as changed is never released. Setting and clearing that mark is only tested.
-- Counting a use of a link adds one to its counter, or rewrites it if that reaches the threshold. That only a successful `follow` counts a use, and that nothing else rewrites a link, is only tested.
-- No identifier or offset is mistaken for another when it's packed into a link.
-- Checking a saved segment never panics, and no link that's unpacked from one is an offset. In the first version's form, each record that passes lies inside the segment, has the right identifier, and has no offset in any link. That a good segment passes, and that one which passes is copied into its frame correctly, is only tested.
+These hold for a workspace in any state, for any `Record` wherever it came from, and whatever the store returns or fails with. spec/ defines the terms that the claims use, and proofs/ has their lemmas.
+
+**Links**
+- `follow` and `link` give the link's target, whether or not it's rewritten, if the link's own record is loaded before or after the call. With a record that's loaded and pushed out again by one `follow`, that's only tested.
+- While a record stays loaded, only `set_link` changes where one of its links leads, and only the link that it names. Counting, rewriting, loading, saving and releasing other segments don't.
+- A rewritten link always has the offset of a loaded record. The shortcut table and the selected record are never out of date, and no sweep drops the entry of a link that has to be restored.
+- Only a successful `follow` counts a use, at most once and only of its own link. Counting adds one, and rewrites the link just if that reaches the threshold. Nothing else rewrites a link.
+
+**Records**
+- `data` returns the data of the record that the handle names. Overwriting it by `edit_data` changes no other record and no link.
+
+**Saving and loading**
+- Whatever is written to the store has just its segment's records and data, and the identifier of each link's target, so it has no offset. Making it never panics, and it passes the checks of a load.
+- Checking a saved segment never panics, and nor does filling a frame from one that passed and fits. In either form, each record that passes lies inside the segment, and no link is an offset.
+- A frame that's filled from the current form has just the saved records, data and targets. So a segment comes back as it left, if the store returns what it was given.
+- `create`, `add`, `set_link` and `edit_data` mark their segment as changed. The mark is only cleared once the store has taken the segment as it then is, and a marked segment is never released. A `save_all` that succeeds leaves none marked.
+
+**Pins**
+- No call releases a pinned segment. `unpin` takes away just one pin, from the segment that it names.
 
 ## What's only tested
-That a link always reaches the same record, that saved segments hold no offsets, and that no change is lost when the store fails. Random calls are compared with a plain version that has no offsets, down to each link's state and the saved bytes, and with a plain version of the choice of which segment to release. Indexes into the buffer are checked at run time.
+Each claim is about one call, and none says what a store does between calls. Whole sessions are tested: random calls, with store failures and reopenings, are compared with a plain version that has no offsets, down to each link's state and the saved bytes. These are only tested too:
+- That a call fails only when it should, and that each `follow` which should be counted is.
+- That a good segment in the first version's form passes, and loads with the right data and targets.
+- Which segment is released to make room, and what `is_rewritten` and `rewritten_count` report.
+- That the other work of a call doesn't panic. Its indexes into the buffer are checked at run time.
 
 test/large_model.stet follows three million links in a model 16 times the size of its buffer. slow/largest_buffer.stet tries the largest buffer and segment, and needs about 13 GiB of memory.
