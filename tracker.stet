@@ -139,7 +139,8 @@ pub inline fn Tracker.sweep(
   @room = @size() + @incoming.size + min_room
 }
 
-fn Tracker.size(self) -> Int { @incoming.sum(list => list.entries.size) }
+// How many entries there are, counting those that are out of date.
+pub fn Tracker.size(self) -> Int { @incoming.sum(list => list.entries.size) }
 
 // This is like `retain`, but has no branch to mispredict.
 inline fn Incoming.keep(edit self, is_wanted: fn(Entry) -> Bool) {
