@@ -58,7 +58,7 @@ When the buffer is full, a load releases an unpinned segment that hasn't been us
 | `frame_bytes`: the most that a segment holds | 65,536 | A power of two, from 16 bytes to 4 GiB |
 | `threshold`: the use on which a link is rewritten | 2 | 1 to 16,384 |
 
-In a frame, a record takes 16 bytes, 8 for each link, and its data rounded up to 8. A segment has at most 65,536 records. Outside the buffer, a frame takes about 250 bytes, and 4 for each record if their data varies in size. A link that's rewritten into another segment has an entry of 8 bytes in a list, which may outlast it for a while. A load or a save briefly holds copies of one segment.
+In a frame, a record takes 16 bytes, 8 for each link, and its data rounded up to 8. A segment has at most 65,536 records. Outside the buffer, a frame takes about 250 bytes, and 4 for each record if their data varies in size. A link that's rewritten into another segment has an entry of 8 bytes in a list. Old entries are swept away in bulk, so the lists can grow to about four times the most that have been needed at once, and have spare room as well. A load or a save briefly holds copies of one segment.
 
 A saved segment is smaller, since it leaves out identifiers, empty links and repeated headers. Segments that the package's first version saved still load, and take the new form when they're next saved. That version can't read the new form.
 

@@ -5,6 +5,9 @@ part of buffer
 // A place in the working buffer, or its end.
 type Bound = Int where 0 <= it <= link.max_buffer_bytes
 
+// A near link leads into its own frame, and a far one into another.
+data LinkCounts { near: Size = 0, far: Size = 0 }
+
 pub type Frame {
   pub readonly segment: u32?,
 
@@ -18,7 +21,7 @@ pub type Frame {
   starts: Starts = Starts.new(),
 
   // How many of the frame's own links are rewritten.
-  rewritten_count: Size = 0,
+  rewritten: LinkCounts = LinkCounts {},
   layout: ProofOnly<Layout>,
 }
   claim @segment == @layout.segment

@@ -113,7 +113,7 @@ pub inline fn Buffer.set_link(edit self, place: Size, target: RecordId?) {
   claim @frames[@plan.frame_at(place)].is_changed and @keeps_pins_of(old self)
 
   frame = @frame_at(place)
-  if @link(place) is :rewritten(_, _) { @add_rewritten(frame, -1) }
+  if @link(place) is :rewritten(at, _) { @add_rewritten(place, at, -1) }
   @store_link(place, link.permanent(target))
   @mark_changed(frame)
 }
@@ -144,15 +144,17 @@ inline fn write_link(edit bytes: [u8], place: Size, word: u64, plan: ProofOnly<P
   proof writes.link_written(Memory(old bytes, plan), Memory(bytes, plan), place)
 }
 
-inline fn Buffer.add_rewritten(edit self, frame: Size, change: Int) {
+inline fn Buffer.add_rewritten(edit self, place: Size, target: Size, change: Int) {
   claim differ_only_in_counts(@frames, old @frames)
 
-  @frames[frame].rewritten_count += change
+  (source_frame, target_frame) = (@frame_at(place), @frame_at(target))
+  edit counts = @frames[source_frame].rewritten
+  if source_frame == target_frame { counts.near += change } else { counts.far += change }
 }
 
 spec fn differ_only_in_counts(frames: [Frame], before: [Frame]) -> Bool {
   frames.size == before.size and every index in 0..frames.size {
-    frames[index] == Frame { ..before[index], rewritten_count: frames[index].rewritten_count }
+    frames[index] == Frame { ..before[index], rewritten: frames[index].rewritten }
   }
 }
 
@@ -189,7 +191,7 @@ pub inline fn Buffer.count_use(edit self, place: Size, target: Size) {
     @store_link(place, link.with_another_use(word))
   } else {
     @rewrite(place, target)
-    @add_rewritten(@frame_at(place), 1)
+    @add_rewritten(place, target, 1)
     if @tracker.needs_sweep() { @sweep() }
   }
 }
@@ -237,13 +239,15 @@ simd fn Buffer.sweep(edit self) {
   }
 
   @tracker.sweep(
-    @rewritten_count(),
+    @frames.sum(frame => frame.rewritten.far),
     place => frame_at(shift, place),
     (place, frame) => { leads_into(@bytes, @frames, shift, place, frame) },
   )
 }
 
-pub fn Buffer.rewritten_count(self) -> Int { @frames.sum(frame => frame.rewritten_count) }
+pub fn Buffer.rewritten_count(self) -> Int {
+  @frames.sum(frame => frame.rewritten.near + frame.rewritten.far)
+}
 
 // Puts the identifier back in each of these places that has a link into the frame.
 fn restore_links(
@@ -276,7 +280,7 @@ fn restore_links(
     proof writes.still_reads_target(before, now, frame, place)
     word = link.permanent(record.target_of(bytes, bytes.load_le64(place)))
     write_link(edit bytes, place, word, plan)
-    frames[frame_at(shift, place)].rewritten_count -= 1
+    frames[frame_at(shift, place)].rewritten.far -= 1
   }
 }
 

@@ -99,8 +99,9 @@ pub fn Tracker.release(edit self, frame: Size, frame_at: fn(Offset) -> Size) -> 
 pub inline fn Tracker.needs_sweep(self) -> Bool { @room <= 0 }
 
 // Drops the entries whose own frames have been released, which doesn't read any link. If that
-// leaves far more than `live_count`, links have been set since they were listed, so it also drops
-// repeats, and each place that doesn't lead into its list's frame.
+// leaves over twice `live_count`, the number of links that need an entry, links have been set since
+// they were listed. Then it also drops repeats, and each place that doesn't lead into its list's
+// frame.
 pub inline fn Tracker.sweep(
   edit self,
   live_count: Int,
