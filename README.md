@@ -87,7 +87,7 @@ These hold for a workspace in any state, for any `Record` wherever it came from,
 - `follow` and `link` give the link's target, whether or not it's rewritten, if the link's own record is loaded before or after the call. With a record that's loaded and pushed out again by one `follow`, that's only tested.
 - While a record stays loaded, only `set_link` changes where one of its links leads, and only the link that it names. Counting, rewriting, loading, saving and releasing other segments don't.
 - A rewritten link always has the offset of a loaded record. The shortcut table and the selected record are never out of date, and no sweep drops the entry of a link that has to be restored.
-- Only a successful `follow` counts a use, at most once and only of its own link. Counting adds one, and rewrites the link just if that reaches the threshold. Nothing else rewrites a link.
+- Only a successful `follow` counts a use, at most once and only of its own link. Counting adds one, and rewrites the link just if that reaches the threshold in the options. Nothing else rewrites a link.
 
 **Records**
 - `data` returns the data of the record that the handle names. Overwriting it by `edit_data` changes no other record and no link.
@@ -96,6 +96,7 @@ These hold for a workspace in any state, for any `Record` wherever it came from,
 - Whatever is written to the store has just its segment's records and data, and the identifier of each link's target, so it has no offset. Making it never panics, and it passes the checks of a load.
 - Checking a saved segment never panics, and nor does filling a frame from one that passed and fits. In either form, each record that passes lies inside the segment, and no link is an offset.
 - A frame that's filled from the current form has just the saved records, data and targets. So a segment comes back as it left, if the store returns what it was given.
+- `create` only starts a segment if the store has just said that it has none of that number.
 - `create`, `add`, `set_link` and `edit_data` mark their segment as changed. The mark is only cleared once the store has taken the segment as it then is, and a marked segment is never released. A `save_all` that succeeds leaves none marked.
 
 **Pins**

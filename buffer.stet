@@ -103,6 +103,7 @@ pub unique type Buffer {
   claim every pub method except [count_use, follow_recent, edit_data] {
     @memory().counts_nothing_since((old self).memory())
   }
+  claim every pub method except [edit_data] { @threshold == old @threshold }
   // Only `set_link` changes where a link leads, and only `edit_data` changes a record's data.
   claim every pub method except [set_link, release, edit_data] {
     @memory().keeps_targets_of((old self).memory())

@@ -64,6 +64,11 @@ pub fn make(edit space: Workspace<AnyStore>, call: Call) {
       }
   }
 
+  // A new segment never takes the place of one that the store has.
+  claim before Buffer.create(_, segment) {
+    last Anything.read(asked) returned none and asked == segment
+  }
+
   match call {
     :create(segment) => space.create(segment)
     :add(segment, link_count, data) => _ = space.add(segment, link_count, data)

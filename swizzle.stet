@@ -71,15 +71,20 @@ pub unique type Workspace<S: Store> { pub store: S, internal readonly buffer: Bu
 // proved.stet shows that `save_frame` only does this once the store has taken the change.
 claim never uses Buffer.mark_saved except [Workspace.save_frame]
 
-// No other call changes where a link leads.
+// No other call changes where a link leads, or a record's data.
 claim never uses Buffer.set_link except [Workspace.set_link]
+claim never uses Buffer.begin_edit except [Workspace.edit_data]
 
 pub fn Workspace.new(take store: S, options: Options) -> Workspace<S> {
+  claim result.buffer.threshold == options.threshold
+
   Workspace { store, buffer: Buffer.new(options.frames, options.frame_bytes, options.threshold) }
 }
 
 // Starts a segment with no records.
 pub fn Workspace.create(edit self, segment: u32) fails Problem | S.Failure {
+  claim if succeeds { @buffer.is_changed(segment) }
+
   if @is_loaded(segment) or @store.read(segment) is not none {
     fail Problem.segment_exists(segment)
   }
@@ -183,6 +188,10 @@ pub inline fn Workspace.set_link(edit self, record: Record, number: Int, target:
       and @buffer.memory().target(place) == target
       and @buffer.is_changed(record.id.segment)
   }
+
+  // It sets no other link, and none if it fails.
+  claim before Buffer.set_link(source, written, _) { source.has_link(written, record.id, number) }
+  claim if fails { Buffer.set_link never called }
 
   place = @locate_link(record, number)
   @buffer.set_link(place, target)
