@@ -84,13 +84,13 @@ Since those times were taken, the check of a `Record`'s offset has been made exa
 These hold for a workspace in any state, for any `Record` wherever it came from, and whatever the store returns or fails with. spec/ defines the terms that the claims use, and proofs/ has their lemmas.
 
 **Links**
-- `follow` and `link` give the link's target, whether or not it's rewritten, if the link's own record is loaded before or after the call. With a record that's loaded and pushed out again by one `follow`, that's only tested.
+- `follow` and `link` give the link's target, whether or not it's rewritten, and even if loading the target pushes out the link's own segment. They fail if the record has no such link.
 - While a record stays loaded, only `set_link` changes where one of its links leads, and only the link that it names. Counting, rewriting, loading, saving and releasing other segments don't.
 - A rewritten link always has the offset of a loaded record. The shortcut table and the selected record are never out of date, and no sweep drops the entry of a link that has to be restored.
 - Only a successful `follow` counts a use, at most once and only of its own link. Counting adds one, and rewrites the link just if that reaches the threshold in the options. Nothing else rewrites a link.
 
 **Records**
-- `data` returns the data of the record that the handle names. Overwriting it by `edit_data` changes no other record and no link.
+- `data` and `link_count` answer for the record that the handle names. Overwriting its data by `edit_data` changes no other record and no link.
 
 **Saving and loading**
 - Whatever is written to the store has just its segment's records and data, and the identifier of each link's target, so it has no offset. Making it never panics, and it passes the checks of a load.

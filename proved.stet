@@ -105,5 +105,7 @@ pub fn overwrite_data(edit space: Workspace<AnyStore>, record: Record, data: [u8
     space.buffer.memory().differs_only_in_data(placed.at, (old space).buffer.memory())
   }
 
+  claim before Buffer.begin_edit(source, at, _) { source.has(at, record.id) }
+
   space.edit_data(record).copy_from(data)
 }

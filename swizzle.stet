@@ -156,6 +156,12 @@ pub inline fn Workspace.follow(edit self, record: Record, number: Int) -> Record
   claim if succeeds { @buffer.leads_to(record.id, number, result?.id, old @buffer) }
   claim if succeeds and result is some(found) { @buffer.has(found.offset, found.id) }
 
+  // If loading the target pushed the link's own segment out, it's where the link led just before.
+  claim if succeeds and not @is_loaded(record.id.segment) {
+    last Buffer.link_place(source, _, _) returned _
+      and source.has_target(record.id, number, result?.id)
+  }
+
   // It counts at most one use, of this link, and none if it fails.
   claim Buffer.count_use.calls.size <= Int(succeeds)
   claim if succeeds { @buffer.counts_only(record.id, number, old @buffer) }
@@ -166,6 +172,10 @@ pub inline fn Workspace.follow(edit self, record: Record, number: Int) -> Record
 
 // How many links a record has, counting the empty ones. They're numbered from 0.
 pub inline fn Workspace.link_count(edit self, record: Record) -> Int fails Problem | S.Failure {
+  claim if succeeds {
+    @buffer.placed(record.id) is some(placed) and result == placed.link_count
+  }
+
   at = @locate(record)
   @buffer.link_count(at)
 }
@@ -173,7 +183,9 @@ pub inline fn Workspace.link_count(edit self, record: Record) -> Int fails Probl
 // The identifier that a link leads to. This doesn't load the target, or count as a use.
 pub fn Workspace.link(edit self, record: Record, number: Int) -> RecordId?
     fails Problem | S.Failure {
-  claim if succeeds { @buffer.leads_to(record.id, number, result, old @buffer) }
+  claim if succeeds {
+    @is_loaded(record.id.segment) and @buffer.leads_to(record.id, number, result, old @buffer)
+  }
 
   place = @locate_link(record, number)
   @buffer.target(place)

@@ -136,7 +136,8 @@ pub proof fn loads_after_release(
   }
 }
 
-// A link has this target now if its record is loaded, and had it before if that was loaded then.
+// If the record's segment is loaded, the record has this link, with this target. The same goes for
+// before. Only loading a target can push that segment out, so an empty link's is still there.
 pub spec fn Buffer.leads_to(
   self,
   id: RecordId,
@@ -144,8 +145,13 @@ pub spec fn Buffer.leads_to(
   target: RecordId?,
   before: Buffer,
 ) -> Bool {
-  (if before.place_of(id, number) is some(place) { before.memory().target(place) == target })
-    and if @place_of(id, number) is some(place) { @memory().target(place) == target }
+  (if before.frame_of(id.segment) is not none { before.has_target(id, number, target) })
+    and if @frame_of(id.segment) is not none or target is none { @has_target(id, number, target) }
+}
+
+// The record is loaded, and has a link of this number with this target.
+pub spec fn Buffer.has_target(self, id: RecordId, number: Int, target: RecordId?) -> Bool {
+  @place_of(id, number) is some(place) and @memory().target(place) == target
 }
 
 // The same, for the record at an offset.
