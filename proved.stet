@@ -69,6 +69,10 @@ pub fn make(edit space: Workspace<AnyStore>, call: Call) {
     last Anything.read(asked) returned none and asked == segment
   }
 
+  // No call sets a link or edits data by way of the two that may.
+  claim if call is not :set_link(_, _, _) { Buffer.set_link never called }
+  claim if call is not :edit_data(_, _) { Buffer.begin_edit never called }
+
   match call {
     :create(segment) => space.create(segment)
     :add(segment, link_count, data) => _ = space.add(segment, link_count, data)
