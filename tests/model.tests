@@ -297,7 +297,8 @@ test "it agrees with the plain version over a long run" (seed: u64) {
       else => :follow(a, b)
     }
 
-    trial.step(step, if rng.below(8) == 0 { Outage.all[1 + rng.below(2)] } else { :up })
+    outage = Outage.all[1 + rng.below(Outage.all.size - 1)]
+    trial.step(step, if rng.below(8) == 0 { outage } else { :up })
   }
 
   trial.finish()
