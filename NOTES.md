@@ -1,12 +1,14 @@
 # Notes
 
 ## Open questions
+- **Must a link keep its target if the program stops without `save_all`?** For now, no, whether it crashes or just drops the workspace. Making room can save a link to a new record before that record's segment is saved. The next record added there gets the same identifier, so the link reaches the wrong record, with no error. A store that commits after `save_all` closes the gap. The package could instead save a link's new targets first, but a release would then write other segments, pinned ones too, and a crash could still part two that link to each other. Or it could never reuse an identifier, which needs a new saved form, and a write before records are added.
 - **May the package release a segment by itself?** SPEC.md has the caller release segments, but also loads on demand into a fixed buffer. For now, a load that finds the buffer full releases an unpinned segment that hasn't been used lately, saving it first if it has changed. The other choice is to fail, and have every caller release one and try again.
-- **Must a model survive a crash as a whole?** For now, no: segments are saved one at a time. If the program stops between two saves, a saved link may name a new record whose own segment wasn't saved, and the next record added there would get that identifier. A store that commits after `save_all` closes the gap.
 - **Does an older program have to read what this one saves?** For now, no. Segments are saved in a more compact form than the first version's, which refuses them as damaged. Its own segments still load.
+- **Should a second workspace on one store be refused?** For now, only one may use a store at a time, and nothing checks it. Two would give out the same identifiers, and the later save would replace the other's records. A check would need a lock or a conditional write in `Store`.
+- **Should reading go on while the store can't write?** For now, a load fails with the store's failure if the segment that it chose to release can't be saved, even when an unchanged one could have gone. The other choice is to try another frame, and leave `release` and `save_all` to report the failure.
 
 ## Rules that must always hold
-1. A link always reaches the same record, whether or not it has been rewritten, and whatever has been loaded or released since.
+1. A link always reaches the same record, whether or not it has been rewritten, and whatever has been loaded or released since. In a later workspace, that needs the target to have been saved (see the first question).
 2. A saved segment never contains a working offset.
 3. A link is rewritten only after it has been followed as often as the threshold says.
 4. A pinned segment is never released.
@@ -23,4 +25,4 @@
 - Records are never removed or resized, and `create` refuses a segment that exists.
 - Releasing a segment that isn't loaded does nothing. Releasing a pinned one fails, and so does unpinning one that has no pin.
 - A segment that's missing, damaged or too large for a frame pushes no other segment out.
-- Only one workspace may use a store at a time. The package doesn't check this.
+- Following a rewritten link doesn't count as a use of its target's segment, when one is chosen to make room. Reading the target, or following its links, does.

@@ -21,7 +21,7 @@ fn main() {
     Console.print("{name}, rewritten: {model.is_rewritten(wheel.id, 0)}")
   }
 
-  model.save_all()  // Changes that haven't been saved are dropped with the workspace.
+  model.save_all()  // Without this, the store would have only some of the changes.
 }
 ```
 ```text
@@ -50,7 +50,9 @@ A record has a fixed number of links and a fixed number of bytes of data. Its `R
 | `save_all()` | Saves every changed segment, and leaves it loaded. |
 | `is_loaded`, `is_pinned`, `is_rewritten`, `rewritten_count` | Report on the buffer without changing it. |
 
-When the buffer is full, a load releases an unpinned segment that hasn't been used lately, or fails with `:all_pinned`. Segments are saved one at a time, so if a model has to survive a crash as a whole, have your store commit after `save_all`.
+When the buffer is full, a load releases an unpinned segment that hasn't been used lately, or fails with `:all_pinned`. A changed segment is saved as it's released.
+
+**Dropping a workspace doesn't undo its changes.** Without a `save_all`, the store keeps those in the segments that were released, and the rest are lost. A saved link may then name a record that wasn't saved, and will lead to the next record that gets its identifier. So to survive a crash, or to close a model without saving it, have your store hold its writes in a transaction, and commit after `save_all`. tests/unsaved.tests has such a store.
 
 | Option | Default | Range |
 |-|-|-|
@@ -76,7 +78,7 @@ bench/main.stet makes a model of 1 GiB, with 16 million records, and follows cha
 | 1 GiB, with a million links in each 512 KiB that it visits | 12 ns | 26 ns |
 | 1 GiB, with ten thousand in each | 58 ns | 53 ns |
 
-In the last walk, links are released before their rewriting has paid off. Raise the threshold for a load like that. Loads and lookups are fastest where all of a segment's records have one shape.
+In the last walk, links are released before their rewriting has paid off. Raise the threshold for a load like that. Loads and lookups are fastest where all of a segment's records have one shape. Making room steps over each pinned frame, so with all but one frame pinned, a load took 7 µs among 1,024 frames, and 2 ms among 262,144.
 
 Since those times were taken, the check of a `Record`'s offset has been made exact. That added about 5% to the session, up to about 10% to most walks, and about 30% to the walk by identifier over 64 MiB.
 
@@ -106,7 +108,8 @@ These hold for a workspace in any state, for any `Record` wherever it came from,
 Each claim is about one call, and none says what a store does between calls. Whole sessions are tested: random calls, with store failures and reopenings, are compared with a plain version that has no offsets, down to each link's state and the saved bytes. These are only tested too:
 - That a call fails only when it should, and that each `follow` which should be counted is.
 - That a good segment in the first version's form passes, and loads with the right data and targets.
-- Which segment is released to make room, and what `is_rewritten` and `rewritten_count` report.
+- That a new record's links are empty.
+- Which segment is released to make room, how long the lists of rewritten links get, and what `is_rewritten` and `rewritten_count` report.
 - That the other work of a call doesn't panic. Its indexes into the buffer are checked at run time.
 
 test/large_model.stet follows three million links in a model 16 times the size of its buffer. slow/largest_buffer.stet tries the largest buffer and segment, and needs about 13 GiB of memory.

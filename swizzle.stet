@@ -58,8 +58,8 @@ Problem is Shown {
 // A working buffer and the store behind it. A call that needs a frame when none is vacant releases
 // an unpinned segment that hasn't been used lately.
 //
-// Nothing else may change the store's segments while the workspace is in use. Dropping it drops the
-// changes that haven't been saved.
+// Nothing else may change the store's segments while the workspace is in use. Dropping it before
+// `save_all` leaves the store with only some of the changes, since a release saves its segment.
 pub unique type Workspace<S: Store> { pub store: S, internal readonly buffer: Buffer }
   // No pin is lost. `unpin` has a claim of its own, and proved.stet has those for `edit_data`.
   claim every pub method except [unpin, edit_data] { @buffer.keeps_pins_of(old @buffer) }
