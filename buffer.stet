@@ -35,7 +35,8 @@ const not_recent = -1
 const no_key: u64 = 1 << 48
 
 pub unique type Buffer {
-  pub readonly bytes: List<u8>,
+  // These hold offsets, so they're private, and other modules have to ask for an image.
+  bytes: List<u8>,
   pub readonly frames: List<Frame>,
   pub readonly threshold: Threshold,
   frame_shift: FrameShift,
@@ -400,6 +401,8 @@ pub inline fn Buffer.id_at(self, at: Size) -> RecordId {
   proof writes.has_header(@memory(), at)
   record.id(@bytes, at)
 }
+
+pub inline fn Buffer.first_link(self, at: Size) -> u32 { record.first_link(@bytes, at) }
 
 pub inline fn Buffer.data(self, at: Size) -> [u8] {
   proved require @plan.record_at(at) is not none

@@ -2,7 +2,6 @@
 // with, so these functions call each one with a store that may return anything, or fail.
 import ./buffer { Buffer }
 import ./image
-import ./spec/memory { Memory }
 import ./swizzle { Options, Record, RecordId, Store, Workspace }
 
 pub data Down {}
@@ -19,6 +18,7 @@ pub AnyStore is Store {
   fn write(edit self, segment: u32, bytes: [u8]) fails Down { Anything.write(segment, bytes) }
 }
 
+// swizzle.stet lists these too, and refuses any other public method that edits a workspace.
 pub type Call =
   | create(u32)
   | add(u32, u32, List<u8>)
@@ -35,7 +35,11 @@ pub type Call =
   | release(u32)
   | save_all
 
-pub fn open(options: Options) -> Workspace<AnyStore> { Workspace.new(AnyStore {}, options) }
+pub fn open(options: Options) -> Workspace<AnyStore> {
+  claim Anything.write never called
+
+  Workspace.new(AnyStore {}, options)
+}
 
 // Makes any call, on a workspace in any state.
 pub fn make(edit space: Workspace<AnyStore>, call: Call) {
@@ -44,14 +48,14 @@ pub fn make(edit space: Workspace<AnyStore>, call: Call) {
     image.is_image(bytes, segment)
       and last Buffer.image_of(source, frame) returned _
       and source.frames.get(frame)?.segment == segment
-      and Memory(source.bytes, source.plan).is_saved_as(frame, image.body_of(bytes))
+      and source.memory().is_saved_as(frame, image.body_of(bytes))
   }
 
   // A change only counts as saved once the store has taken the segment as it is now.
   claim before Buffer.mark_saved(source, frame) {
     last Anything.write(segment, bytes) returned _
       and source.frames.get(frame)?.segment == segment
-      and Memory(source.bytes, source.plan).is_saved_as(frame, image.body_of(bytes))
+      and source.memory().is_saved_as(frame, image.body_of(bytes))
   }
 
   // What's loaded is what the store just gave for that segment.
@@ -101,7 +105,7 @@ pub fn overwrite_data(edit space: Workspace<AnyStore>, record: Record, data: [u8
   claim if succeeds {
     space.buffer.is_changed(record.id.segment)
       and space.buffer.placed(record.id) is some(placed)
-      and placed.data(space.buffer.bytes) == data
+      and placed.data(space.buffer.memory().bytes) == data
   }
 
   // Wherever the Record came from, no other record and no link changes.

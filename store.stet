@@ -12,6 +12,12 @@ pub trait Store: Owned {
   write(edit self, segment: u32, bytes: [u8]) fails Self.Failure
 }
 
+// The package's only call of `write`, as test/store_routes.sh checks. A claim can limit who calls
+// this, which it can't do for a trait's member.
+pub fn put<S: Store>(edit store: S, segment: u32, bytes: [u8]) fails S.Failure {
+  store.write(segment, bytes)
+}
+
 // A store for tests and trials.
 pub data MemoryStore { segments: Map<u32, List<u8>> = Map() }
 

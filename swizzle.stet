@@ -7,7 +7,6 @@ pub module
 import ./buffer { Buffer }
 import ./image
 import ./link
-import ./record as layout
 import ./store
 
 pub trait Store = store.Store
@@ -67,8 +66,28 @@ pub unique type Workspace<S: Store> { pub store: S, internal readonly buffer: Bu
   claim every pub method except [follow, edit_data] {
     @buffer.memory().counts_nothing_since((old @buffer).memory())
   }
+  // The only call that isn't listed here is `unpin`. The rules on what reaches the store just cover
+  // the calls that proved.stet makes, so add a new one to `Call` there before you list it.
+  claim every pub method except [
+    create,
+    add,
+    find,
+    follow,
+    link,
+    link_count,
+    set_link,
+    data,
+    with_data,
+    edit_data,
+    pin,
+    release,
+    save_all,
+  ] { @buffer.keeps_pins_of(old @buffer) == fails }
 
-// proved.stet shows that `save_frame` only does this once the store has taken the change.
+// proved.stet shows what `save_frame` writes, and that it only marks a change as saved once the
+// store has taken it.
+claim never uses store.put except [Workspace.save_frame]
+claim never uses Buffer.image_of except [Workspace.save_frame]
 claim never uses Buffer.mark_saved except [Workspace.save_frame]
 
 // No other call changes where a link leads, or a record's data.
@@ -101,7 +120,7 @@ pub fn Workspace.add(edit self, segment: u32, link_count: u32, data: [u8]) -> Re
       and @buffer.is_changed(segment)
       and @buffer.placed(result.id) is some(placed)
       and placed.link_count == link_count
-      and placed.data(@buffer.bytes) == data
+      and placed.data(@buffer.memory().bytes) == data
   }
 
   frame = @frame_for(segment)
@@ -119,7 +138,7 @@ pub fn Workspace.find(edit self, id: RecordId) -> Record fails Problem | S.Failu
   frame = @frame_for(id.segment)
   offset = @buffer.offset_of(frame, id.index) else fail Problem.no_such_record(id)
   @buffer.expect_walk(frame)
-  Record { id, offset, first_link: layout.first_link(@buffer.bytes, offset) }
+  Record { id, offset, first_link: @buffer.first_link(offset) }
 }
 
 // Lends a record's data to `use`, straight from the buffer, and returns what that returns.
@@ -137,7 +156,7 @@ pub inline fn Workspace.with_data<S: Store, R: Owned, E>(
 // Returns a copy of a record's data.
 pub fn Workspace.data(edit self, record: Record) -> List<u8> fails Problem | S.Failure {
   claim if succeeds {
-    @buffer.placed(record.id) is some(placed) and result == placed.data(@buffer.bytes)
+    @buffer.placed(record.id) is some(placed) and result == placed.data(@buffer.memory().bytes)
   }
 
   @with_data(record, data => copy data)
@@ -273,11 +292,11 @@ pub fn Workspace.release(edit self, segment: u32) fails Problem | S.Failure {
 }
 
 inline fn Workspace.record_at(self, offset: Size) -> Record {
-  Record { id: @buffer.id_at(offset), offset, first_link: layout.first_link(@buffer.bytes, offset) }
+  Record { id: @buffer.id_at(offset), offset, first_link: @buffer.first_link(offset) }
 }
 
 inline fn Workspace.with_first_link(self, offset: Size) -> (Size, u32) {
-  (offset, layout.first_link(@buffer.bytes, offset))
+  (offset, @buffer.first_link(offset))
 }
 
 // Where a record is now.
@@ -434,6 +453,6 @@ fn Workspace.save_frame(edit self, frame: Size) {
   claim if succeeds { not @buffer.frames[frame].is_changed }
 
   if not @buffer.frames[frame].is_changed { return }
-  @store.write(@buffer.segment_in(frame), @buffer.image_of(frame))
+  store.put(edit @store, @buffer.segment_in(frame), @buffer.image_of(frame))
   @buffer.mark_saved(frame)
 }
