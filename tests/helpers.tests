@@ -7,6 +7,7 @@ pub data TestStore {
   segments: Map<u32, List<u8>> = Map(),
   reads: List<u32> = [],
   writes: Int = 0,
+  failed_writes: Int = 0,
   can_read: Bool = true,
   can_write: Bool = true,
 
@@ -22,6 +23,7 @@ pub TestStore is Store {
   }
 
   fn write(edit self, segment: u32, bytes: [u8]) fails StoreDown {
+    if not @can_write or @loses_replies { @failed_writes += 1 }
     if not @can_write { fail StoreDown {} }
     @segments[segment] = copy bytes
     @writes += 1
