@@ -58,6 +58,9 @@ pub fn make(edit space: Workspace<AnyStore>, call: Call) {
       and source.memory().is_saved_as(frame, image.body_of(bytes))
   }
 
+  // After a write has failed, the call tries no more.
+  claim before Anything.write(_, _) { Anything.write never failed }
+
   // What's loaded is what the store just gave for that segment.
   claim before Buffer.load(_, segment, checked) {
     last Anything.read(asked) returned some(bytes)

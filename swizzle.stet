@@ -431,6 +431,11 @@ fn Workspace.make_room(edit self) {
   claim @buffer.only_releases(old @buffer)
   claim if succeeds { not @buffer.is_full() }
 
+  // It only fails if no segment could have gone without a write.
+  claim if fails {
+    every frame in @buffer.frames { frame.pins > 0 or frame.is_changed }
+  }
+
   if not @buffer.is_full() { return }
   frame = @buffer.victim() else fail Problem.all_pinned
   @release_frame(frame)

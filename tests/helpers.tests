@@ -8,6 +8,9 @@ pub data TestStore {
   reads: List<u32> = [],
   writes: Int = 0,
   failed_writes: Int = 0,
+
+  // The segment of each write that succeeded.
+  saved: List<u32> = [],
   can_read: Bool = true,
   can_write: Bool = true,
 
@@ -28,6 +31,7 @@ pub TestStore is Store {
     @segments[segment] = copy bytes
     @writes += 1
     if @loses_replies { fail StoreDown {} }
+    @saved.push(segment)
   }
 }
 

@@ -35,6 +35,7 @@ type Trial {
   threshold: Int,
   plain: Map<RecordId, PlainRecord> = Map(),
   pins: [Int; segment_count] = [0; segment_count],
+  is_changed: [Bool; segment_count] = [true; segment_count],
 
   // These are kept from the start, so their offsets are often stale.
   records: List<Record> = [],
@@ -42,6 +43,7 @@ type Trial {
 
 fn Trial.new(frames: OneToFour, threshold: OneToFour) -> Trial {
   var trial = Trial { space: sample(frames, threshold), frames, threshold }
+  trial.space.store.saved.clear()
   for n in 0..2 * segment_count {
     record = trial.space.find(id(u32(n / 2), u16(n % 2)))
     target = id(u32(n % segment_count), 0)
@@ -80,6 +82,7 @@ fn Trial.apply(edit self, step: Step) {
       record = @pick(n)
       @space.edit_data(record).fill(byte)
       @plain[record.id].data.fill(byte)
+      @is_changed[record.id.segment] = true
     }
     :read(n) => @compare(@pick(n))
     :add(segment, size) => {
@@ -94,6 +97,7 @@ fn Trial.apply(edit self, step: Step) {
       expect record.id == id(segment, u16(@plain.count((key, _) => key.segment == segment)))
       @records.push(record)
       @plain[record.id] = PlainRecord { data, links: List.filled(size, PlainLink {}) }
+      @is_changed[segment] = true
     }
     :pin(segment) => {
       @space.pin(segment)
@@ -128,6 +132,7 @@ fn Trial.set_link(edit self, n: u8, link: u8, target: RecordId?) {
   (record, number) = @pick_link(n, link)
   @space.set_link(record, number, target)
   @plain[record.id].links[number] = PlainLink { target }
+  @is_changed[record.id.segment] = true
 }
 
 fn Trial.compare(edit self, record: Record) {
@@ -213,13 +218,29 @@ fn Trial.forget_released(edit self) {
   }
 }
 
+// Whether there's a frame that can be had without a write.
+fn Trial.has_room(self) -> Bool {
+  var kept = 0
+  for segment in u32(0)..segment_count {
+    kept += Int(@space.is_loaded(segment) and (@pins[segment] > 0 or @is_changed[segment]))
+  }
+
+  kept < @frames
+}
+
 fn Trial.step(edit self, step: Step, outage: Outage) {
+  for segment in @space.store.saved.take() { @is_changed[segment] = false }
+  @space.store.failed_writes = 0
   @space.store.can_read = outage != :no_reads
   @space.store.can_write = outage != :no_writes
   @space.store.loses_replies = outage == :no_replies
   @apply(step) catch e {
     expect match e {
-      StoreDown(_) => outage != :up
+      StoreDown(_) => match outage {
+        :up => false
+        :no_reads => true
+        :no_writes | :no_replies => step is :release(_) | :save_all | :reopen or not @has_room()
+      }
       Problem(:all_pinned) => @pins.count(pins => pins > 0) == @frames
       Problem(:pinned(segment)) => step is :release(_) and @pins[segment] > 0
       Problem(:not_pinned(segment)) => step is :unpin(_) and @pins[segment] == 0
@@ -227,6 +248,7 @@ fn Trial.step(edit self, step: Step, outage: Outage) {
     }
   }
 
+  expect @space.store.failed_writes <= 1
   @forget_released()
   var rewritten = 0
   for key, record in @plain {
