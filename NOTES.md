@@ -5,14 +5,13 @@
 - **May the package release a segment by itself?** SPEC.md has the caller release segments, but also loads on demand into a fixed buffer. For now, a load that finds the buffer full releases an unpinned segment that hasn't been used lately, saving it first if it has changed. The other choice is to fail, and have every caller release one and try again.
 - **Does an older program have to read what this one saves?** For now, no. Segments are saved in a more compact form than the first version's, which refuses them as damaged. Its own segments still load.
 - **Should a second workspace on one store be refused?** For now, only one may use a store at a time, and nothing checks it. Two would give out the same identifiers, and the later save would replace the other's records. A check would need a lock or a conditional write in `Store`.
-- **Should reading go on while the store can't write?** For now, a load fails with the store's failure if the segment that it chose to release can't be saved, even when an unchanged one could have gone. The other choice is to try another frame, and leave `release` and `save_all` to report the failure.
 
 ## Rules that must always hold
 1. A link always reaches the same record, whether or not it has been rewritten, and whatever has been loaded or released since. In a later workspace, that needs the target to have been saved (see the first question).
 2. A saved segment never contains a working offset.
 3. A link is rewritten only after it has been followed as often as the threshold says.
 4. A pinned segment is never released.
-5. Releasing a segment never loses a change, even if the store fails.
+5. Releasing a segment never loses a change, even if the store fails. A store that can't write doesn't stop reading while an unchanged, unpinned segment is loaded.
 6. A damaged segment is refused, and never crashes the program or gets into the buffer.
 7. A segment that an earlier version saved still loads.
 8. A `Record` only ever reads or changes the record that its identifier names, whichever workspace it came from.

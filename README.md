@@ -50,7 +50,7 @@ A record has a fixed number of links and a fixed number of bytes of data. Its `R
 | `save_all()` | Saves every changed segment, and leaves it loaded. |
 | `is_loaded`, `is_pinned`, `is_rewritten`, `rewritten_count` | Report on the buffer without changing it. |
 
-When the buffer is full, a load releases an unpinned segment that hasn't been used lately, or fails with `:all_pinned`. A changed segment is saved as it's released.
+When the buffer is full, a load releases an unpinned segment that hasn't been used lately, or fails with `:all_pinned`. A changed segment is saved as it's released. If it can't be, it stays, and an unpinned one with no unsaved changes goes instead, so reading goes on while the disk is full. The call only gives the store's failure if there's no such segment, but `release` and `save_all` always report it. After one failed write, a call tries no more.
 
 **Dropping a workspace doesn't undo its changes.** Without a `save_all`, the store keeps those in the segments that were released, and the rest are lost. A saved link may then name a record that wasn't saved, and will lead to the next record that gets its identifier. So to survive a crash, or to close a model without saving it, have your store hold its writes in a transaction, and commit after `save_all`. tests/unsaved.tests has such a store.
 

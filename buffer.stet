@@ -80,6 +80,7 @@ pub unique type Buffer {
   claim every frame, segment in @recent {
     segment == not_recent or (@frames[frame].segment is some(loaded) and loaded == segment)
   }
+  claim @frames.is_empty() or @hand < @frames.size
   // A frame that's listed as vacant is, and is listed once.
   claim every frame in @vacant { frame < @frames.size and @frames[frame].segment is none }
   claim every j in 0..@vacant.size {
@@ -304,16 +305,29 @@ fn Buffer.clear_mark(edit self, frame: Size) {
   @selected = no_key
 }
 
-// Chooses a frame of a full buffer to release, by the clock algorithm, or returns none if they're
-// all pinned. The hand's first turn may only clear the marks of recent use, so it can take two.
-pub fn Buffer.victim(edit self) -> Size? {
-  claim if result is some(frame) { frame < @frames.size and @frames[frame].pins == 0 }
+// Chooses a frame of a full buffer to release, by the clock algorithm, or returns none if they all
+// have to stay. The hand's first turn may only clear the marks of recent use, so it can take two.
+pub fn Buffer.victim(edit self, can_save: Bool) -> Size? {
+  claim if result is some(frame) {
+    frame < @frames.size and not @frames[frame].must_stay(can_save)
+  } else {
+    every frame in @frames { frame.must_stay(can_save) }
+  }
+
   claim @keeps_pins_of(old self)
 
-  for _ in 0..2 * @frames.size {
+  for step in 0..2 * @frames.size {
+    invariant @frames.is_empty() or @hand < @frames.size
+    invariant [0, @frames.size, 2 * @frames.size].has(step - @steps_from(old @hand, @hand))
+    invariant every index, each in @frames {
+      passed = @steps_from(old @hand, index)
+      each.must_stay(can_save)
+        or (step <= passed + @frames.size and (step <= passed or @recent[index] == not_recent))
+    }
+
     frame = @hand
     @hand = (frame + 1) % @frames.size
-    if @frames[frame].pins > 0 { continue }
+    if @frames[frame].must_stay(can_save) { continue }
     if @recent[frame] == not_recent { return frame }
     @clear_mark(frame)
   }

@@ -44,6 +44,10 @@ inline fn Frame.empty(segment: u32?, shift: FrameShift, frame: Size) -> Frame {
   }
 }
 
+inline fn Frame.must_stay(self, can_save: Bool) -> Bool {
+  @pins > 0 or (@is_changed and not can_save)
+}
+
 spec fn Frame.is_empty_at(self, shift: Int, frame: Int) -> Bool {
   @pins == 0
     and not @is_changed

@@ -2,6 +2,7 @@
 // with, so these functions call each one with a store that may return anything, or fail.
 import ./buffer { Buffer }
 import ./image
+import ./store
 import ./swizzle { Options, Record, RecordId, Store, Workspace }
 
 pub data Down {}
@@ -59,7 +60,7 @@ pub fn make(edit space: Workspace<AnyStore>, call: Call) {
   }
 
   // After a write has failed, the call tries no more.
-  claim before Anything.write(_, _) { Anything.write never failed }
+  claim before store.put(_, _, _) { store.put never failed }
 
   // What's loaded is what the store just gave for that segment.
   claim before Buffer.load(_, segment, checked) {

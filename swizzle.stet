@@ -55,11 +55,18 @@ Problem is Shown {
 }
 
 // A working buffer and the store behind it. A call that needs a frame when none is vacant releases
-// an unpinned segment that hasn't been used lately.
+// an unpinned segment that hasn't been used lately. If that can't be saved, an unchanged one goes.
 //
 // Nothing else may change the store's segments while the workspace is in use. Dropping it before
 // `save_all` leaves the store with only some of the changes, since a release saves its segment.
-pub unique type Workspace<S: Store> { pub store: S, internal readonly buffer: Buffer }
+pub unique type Workspace<S: Store> {
+  pub store: S,
+  internal readonly buffer: Buffer,
+
+  // How often a segment couldn't be saved to make room. A call that needs room twice compares this,
+  // so as not to try a second write.
+  failed_saves: Int = 0,
+}
   // No pin is lost. `unpin` has a claim of its own, and proved.stet has those for `edit_data`.
   claim every pub method except [unpin, edit_data] { @buffer.keeps_pins_of(old @buffer) }
   // Only `follow` counts or rewrites a link.
@@ -108,7 +115,7 @@ pub fn Workspace.create(edit self, segment: u32) fails Problem | S.Failure {
     fail Problem.segment_exists(segment)
   }
 
-  @make_room()
+  @make_room(can_save: true)
   @buffer.create(segment)
 }
 
@@ -135,10 +142,7 @@ pub fn Workspace.find(edit self, id: RecordId) -> Record fails Problem | S.Failu
   claim if succeeds { result.id == id and @buffer.has(result.offset, id) }
   claim @buffer.only_loads(id.segment, old @buffer)
 
-  frame = @frame_for(id.segment)
-  offset = @buffer.offset_of(frame, id.index) else fail Problem.no_such_record(id)
-  @buffer.expect_walk(frame)
-  Record { id, offset, first_link: @buffer.first_link(offset) }
+  @look_up(id, can_save: true)
 }
 
 // Lends a record's data to `use`, straight from the buffer, and returns what that returns.
@@ -299,6 +303,16 @@ inline fn Workspace.with_first_link(self, offset: Size) -> (Size, u32) {
   (offset, @buffer.first_link(offset))
 }
 
+inline fn Workspace.look_up(edit self, id: RecordId, can_save: Bool) -> Record {
+  claim if succeeds { result.id == id and @buffer.has(result.offset, id) }
+  claim @buffer.only_loads(id.segment, old @buffer)
+
+  frame = @frame_for(id.segment, can_save)
+  offset = @buffer.offset_of(frame, id.index) else fail Problem.no_such_record(id)
+  @buffer.expect_walk(frame)
+  Record { id, offset, first_link: @buffer.first_link(offset) }
+}
+
 // Where a record is now.
 inline fn Workspace.locate(edit self, record: Record) -> Size {
   claim if succeeds { @buffer.has(result, record.id) }
@@ -360,20 +374,29 @@ simd fn Workspace.follow_any(edit self, record: Record, number: Int) -> Size? {
   claim @buffer.keeps_pins_of(old @buffer)
   claim if succeeds { @buffer.has_reached(record.id, number, result, old @buffer) }
 
+  failed_before = @failed_saves
   place = @locate_link(record, number)
+  can_save = @failed_saves == failed_before
   match @buffer.link(place) {
     :rewritten(offset, _) => offset
-    :stored(id, _) => @follow_stored(record.id.segment, place, id)
+    :stored(id, _) => @follow_stored(record.id.segment, place, id, can_save)
     :empty => none
   }
 }
 
-fn Workspace.follow_stored(edit self, source: u32, place: Size, id: RecordId) -> Size {
+fn Workspace.follow_stored(
+  edit self,
+  source: u32,
+  place: Size,
+  id: RecordId,
+  can_save: Bool,
+) -> Size {
   spec frame = (old @buffer).plan.frame_at(place)
 
   proved require @buffer.plan.is_link(place), @buffer.frame_of(source) is some(own) and own == frame
   proved require @buffer.memory().link(place) is :stored(stored, _) and stored == id
   claim @buffer.keeps_pins_of(old @buffer)
+  claim before store.put(_, _, _) { can_save and store.put never failed }
   claim if succeeds { @buffer.has(result, id) }
   claim Buffer.count_use.calls.size <= Int(succeeds)
   claim @buffer.memory()
@@ -384,7 +407,7 @@ fn Workspace.follow_stored(edit self, source: u32, place: Size, id: RecordId) ->
       and @buffer.memory().target(place) == id
   }
 
-  target = @find(id).offset
+  target = @locate_target(id, can_save)
   proof unfold @buffer.memory().keeps_frame(frame, (old @buffer).memory())
 
   // Loading the target may have pushed the link's own segment out.
@@ -392,26 +415,34 @@ fn Workspace.follow_stored(edit self, source: u32, place: Size, id: RecordId) ->
   target
 }
 
-inline fn Workspace.frame_for(edit self, segment: u32) -> Size {
-  claim @buffer.only_loads(segment, old @buffer)
-  claim if succeeds { @buffer.frame_of(segment) == result }
-  claim @buffer.pins_of(segment) == (old @buffer).pins_of(segment)
+inline fn Workspace.locate_target(edit self, id: RecordId, can_save: Bool) -> Size {
+  claim if succeeds { @buffer.has(result, id) }
+  claim @buffer.only_loads(id.segment, old @buffer)
+  claim before store.put(_, _, _) { can_save and store.put never failed }
 
-  @buffer.recent_frame_of(segment) else @mark_or_load(segment)
+  @look_up(id, can_save).offset
 }
 
-fn Workspace.mark_or_load(edit self, segment: u32) -> Size {
+inline fn Workspace.frame_for(edit self, segment: u32, can_save: Bool = true) -> Size {
   claim @buffer.only_loads(segment, old @buffer)
   claim if succeeds { @buffer.frame_of(segment) == result }
   claim @buffer.pins_of(segment) == (old @buffer).pins_of(segment)
 
-  frame = @buffer.frame_of(segment) else return @load(segment)
+  @buffer.recent_frame_of(segment) else @mark_or_load(segment, can_save)
+}
+
+fn Workspace.mark_or_load(edit self, segment: u32, can_save: Bool) -> Size {
+  claim @buffer.only_loads(segment, old @buffer)
+  claim if succeeds { @buffer.frame_of(segment) == result }
+  claim @buffer.pins_of(segment) == (old @buffer).pins_of(segment)
+
+  frame = @buffer.frame_of(segment) else return @load(segment, can_save)
   @buffer.mark_used(frame, segment)
   frame
 }
 
 // Room is made last, so that a segment that can't be loaded doesn't push another one out.
-fn Workspace.load(edit self, segment: u32) -> Size {
+fn Workspace.load(edit self, segment: u32, can_save: Bool) -> Size {
   proved require not @is_loaded(segment)
   claim @buffer.only_loads(segment, old @buffer)
   claim if succeeds { @buffer.frame_of(segment) == result }
@@ -420,14 +451,16 @@ fn Workspace.load(edit self, segment: u32) -> Size {
   bytes = @store.read(segment) else fail Problem.no_such_segment(segment)
   checked = image.decode(segment, bytes) catch damage { fail Problem.damaged(segment, damage) }
   if checked.loaded_bytes() > @buffer.frame_bytes() { fail Problem.segment_too_large(segment) }
-  @make_room()
+  @make_room(can_save)
   spec with_room = @buffer
   frame = @buffer.load(segment, checked)
   proof buffer.loads_after_release(old @buffer, with_room, @buffer, frame, segment)
   frame
 }
 
-fn Workspace.make_room(edit self) {
+// Once a write has failed, a call can only need room again for the target of a link that it has
+// just loaded. So without `can_save`, at least that link's segment can go.
+fn Workspace.make_room(edit self, can_save: Bool) {
   claim @buffer.only_releases(old @buffer)
   claim if succeeds { not @buffer.is_full() }
 
@@ -437,8 +470,12 @@ fn Workspace.make_room(edit self) {
   }
 
   if not @buffer.is_full() { return }
-  frame = @buffer.victim() else fail Problem.all_pinned
-  @release_frame(frame)
+  frame = @buffer.victim(can_save) else fail Problem.all_pinned
+  @release_frame(frame) catch failure {
+    @failed_saves += 1
+    unchanged = @buffer.victim(can_save: false) else fail failure
+    @buffer.release(unchanged)
+  }
 }
 
 fn Workspace.release_frame(edit self, frame: Size) {
