@@ -16,6 +16,9 @@ pub data TestStore {
 
   // Whether a write fails after it has taken effect, as one that times out may.
   loses_replies: Bool = false,
+
+  // How many more writes succeed in spite of `can_write` and `loses_replies`.
+  good_writes: Int = 0,
 }
 
 pub TestStore is Store {
@@ -26,11 +29,18 @@ pub TestStore is Store {
   }
 
   fn write(edit self, segment: u32, bytes: [u8]) fails StoreDown {
-    if not @can_write or @loses_replies { @failed_writes += 1 }
-    if not @can_write { fail StoreDown {} }
-    @segments[segment] = copy bytes
-    @writes += 1
-    if @loses_replies { fail StoreDown {} }
+    is_good = @good_writes > 0 or (@can_write and not @loses_replies)
+    if @good_writes > 0 { @good_writes -= 1 }
+    if is_good or @can_write {
+      @segments[segment] = copy bytes
+      @writes += 1
+    }
+
+    if not is_good {
+      @failed_writes += 1
+      fail StoreDown {}
+    }
+
     @saved.push(segment)
   }
 }

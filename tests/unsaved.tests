@@ -1,7 +1,7 @@
 // What a store holds if its workspace is dropped before `save_all`.
 
-import swizzle { MemoryStore, Options, Store, Workspace }
-import ./helpers { id }
+import swizzle { MemoryStore, Options, Problem, Store, Workspace }
+import ./helpers { StoreDown, TestStore, id }
 
 const options = Options { frames: 2, frame_bytes: 256 }
 
@@ -27,7 +27,7 @@ fn save_wheel<S: Store>(edit space: Workspace<S>) {
   space.save_all()
 }
 
-// The wheel's segment is saved to make room, and the spoke's isn't.
+// The wheel's segment is saved to make room, while the spoke's stays loaded.
 fn attach_spoke<S: Store>(edit space: Workspace<S>) {
   space.pin(2)
   wheel = space.find(id(1, 0))
@@ -36,16 +36,75 @@ fn attach_spoke<S: Store>(edit space: Workspace<S>) {
   space.create(3)
 }
 
-// NOTES.md asks whether this should stay so.
-test "a link that's saved before its target leads to the next record with that identifier" {
+// The data of the record that a segment's first link leads to.
+fn reached<S: Store>(edit space: Workspace<S>, segment: u32) -> List<u8>? {
+  source = space.find(id(segment, 0))
+  target = try space.follow(source, 0)
+  space.data(target)
+}
+
+test "a link that's pushed out keeps its new target, even in a pinned segment" {
   var space = Workspace.new(MemoryStore {}, options)
   save_wheel(edit space)
   attach_spoke(edit space)
 
   var later = Workspace.new(space.store, options)
-  wheel = later.find(id(1, 0))
-  saddle = later.add(2, 0, "saddle")
-  expect later.follow(wheel, 0)?.id == saddle.id
+  _ = later.add(2, 0, "saddle")
+  expect reached(edit later, 1) == "spoke"
+}
+
+test "a link that's released keeps its target in a new segment" {
+  var space = Workspace.new(MemoryStore {}, options)
+  space.create(1)
+  wheel = space.add(1, 1, "wheel")
+  space.save_all()
+  space.create(2)
+  spoke = space.add(2, 0, "spoke")
+  space.set_link(wheel, 0, spoke.id)
+  space.release(1)
+
+  var later = Workspace.new(space.store, options)
+  expect later.create(2) fails Problem.segment_exists(2)
+  _ = later.add(2, 0, "saddle")
+  expect reached(edit later, 1) == "spoke"
+}
+
+test "new records that link to each other reach no other, whichever write fails" {
+  var space = Workspace.new(TestStore {}, options)
+  space.create(1)
+  space.create(2)
+  space.save_all()
+  left = space.add(1, 1, "left")
+  right = space.add(2, 1, "right")
+  space.set_link(left, 0, right.id)
+  space.set_link(right, 0, left.id)
+
+  good_writes = each(0..=3)
+  space.store.good_writes = good_writes
+  if each(false, true) { space.store.loses_replies = true } else { space.store.can_write = false }
+  var is_saved = true
+  space.save_all() catch StoreDown(_) { is_saved = false }
+  expect is_saved or good_writes < 3
+
+  var later = Workspace.new(TestStore { segments: space.store.segments }, options)
+  for segment in u32(1)..=2 { _ = later.add(segment, 1, "other") }
+  for (segment, partner) in [(u32(1), "right"), (2, "left")] {
+    found = reached(edit later, segment)
+    expect found == partner or (found is none and not is_saved)
+  }
+}
+
+test "a link to an identifier that hasn't been given out reaches the record that gets it" {
+  var space = Workspace.new(MemoryStore {}, options)
+  space.create(1)
+  wheel = space.add(1, 1, "wheel")
+  space.set_link(wheel, 0, id(1, 1))
+  space.save_all()
+
+  var later = Workspace.new(space.store, options)
+  expect later.follow(wheel, 0) fails Problem.no_such_record(_)
+  expect later.add(1, 0, "hub").id == id(1, 1)
+  expect reached(edit later, 1) == "hub"
 }
 
 test "a store that commits after save_all drops the link along with its target" {
