@@ -1,13 +1,10 @@
 # Notes
 
 ## Open questions
-- **Must a link keep its target if the program stops without `save_all`?** For now, no, whether it crashes or just drops the workspace. Making room can save a link to a new record before that record's segment is saved. The next record added there gets the same identifier, so the link reaches the wrong record, with no error. A store that commits after `save_all` closes the gap. The package could instead save a link's new targets first, but a release would then write other segments, pinned ones too, and a crash could still part two that link to each other. Or it could never reuse an identifier, which needs a new saved form, and a write before records are added.
-- **May the package release a segment by itself?** SPEC.md has the caller release segments, but also loads on demand into a fixed buffer. For now, a load that finds the buffer full releases an unpinned segment that hasn't been used lately, saving it first if it has changed. The other choice is to fail, and have every caller release one and try again.
-- **Does an older program have to read what this one saves?** For now, no. Segments are saved in a more compact form than the first version's, which refuses them as damaged. Its own segments still load.
-- **Should a second workspace on one store be refused?** For now, only one may use a store at a time, and nothing checks it. Two would give out the same identifiers, and the later save would replace the other's records. A check would need a lock or a conditional write in `Store`.
+- **Is an extra write for each `add` acceptable where the caller already makes one?** For now, yes. Extra writes come from saves, not from `add`, so a thousand new records cost no more than one. But a caller that adds a record, links to it from another segment and releases that segment, again and again, now gets two writes each time where it got one. The other choice is to reserve identifiers in blocks, which needs a new saved form, lets indexes skip, and costs an extra write each time for a caller that calls `save_all` after each `add`.
 
 ## Rules that must always hold
-1. A link always reaches the same record, whether or not it has been rewritten, and whatever has been loaded or released since. In a later workspace, that needs the target to have been saved (see the first question).
+1. A link always reaches the same record, whether or not it has been rewritten, and whatever has been loaded or released since. A link that was set to a record never reaches another in a later workspace, however the one that set it ended.
 2. A saved segment never contains a working offset.
 3. A link is rewritten only after it has been followed as often as the threshold says.
 4. A pinned segment is never released.
@@ -17,6 +14,10 @@
 8. A `Record` only ever reads or changes the record that its identifier names, whichever workspace it came from.
 
 ## Other rules
+- A full buffer releases an unpinned segment by itself.
+- An older version needn't read the segments that a newer one saves.
+- Only one workspace may use a store at a time, and nothing checks it.
+- A segment that was linked to an unsaved record is saved after that record, even if the link has since been pointed elsewhere. If that record can't be saved, nor can the segment.
 - Each link has its own counter. It starts again from 0 when the link is set, when it's restored, and when its own segment is released. Counters are never saved.
 - A `follow` that fails isn't counted, and nor is one whose load pushes out the link's own segment.
 - Counting or rewriting a link doesn't make its segment need saving. A call of `edit_data` does, even if it changes nothing.

@@ -34,7 +34,7 @@ spoke, rewritten: false
 To keep segments on a disk or in a database, give a type of yours the `Store` trait's two methods, `read` and `write`. Its failures come back from the workspace's calls. demo/main.stet has one that keeps a file for each segment.
 
 ## Calls
-A record has a fixed number of links and a fixed number of bytes of data. Its `RecordId` is permanent, and can be stored anywhere. A `Record` is a handle that also remembers an offset. It stays good after its segment is released, since using it loads the segment again, and in a later workspace, where its offset is checked before it's used.
+A record has a fixed number of links and a fixed number of bytes of data. Once it's been saved, its `RecordId` is permanent, and can be stored anywhere. A `Record` is a handle that also remembers an offset. It stays good after its segment is released, since using it loads the segment again, and in a later workspace, where its offset is checked before it's used.
 
 | Call | What it does |
 |-|-|
@@ -52,7 +52,16 @@ A record has a fixed number of links and a fixed number of bytes of data. Its `R
 
 When the buffer is full, a load releases an unpinned segment that hasn't been used lately, or fails with `:all_pinned`. A changed segment is saved as it's released. If it can't be, it stays, and an unpinned one with no unsaved changes goes instead, so reading goes on while the disk is full. The call only gives the store's failure if there's no such segment, but `release` and `save_all` always report it. After one failed write, a call tries no more.
 
-**Dropping a workspace doesn't undo its changes.** Without a `save_all`, the store keeps those in the segments that were released, and the rest are lost. A saved link may then name a record that wasn't saved, and will lead to the next record that gets its identifier. So to survive a crash, or to close a model without saving it, have your store hold its writes in a transaction, and commit after `save_all`. tests/unsaved.tests has such a store.
+**Only one workspace may use a store at a time, and nothing checks this.** Two would give out the same identifiers, and the later save would replace the other's records.
+
+### Stopping without `save_all`
+**Dropping a workspace doesn't undo its changes.** After that or a crash, the store has the segments that had been written, and the other changes are lost.
+
+**A saved link still reaches its own record,** if `add` had returned the target's identifier when the link was set. For that, saving a segment first saves the others whose new records it was linked to, even pinned ones, and leaves them loaded. If new records link to each other in a circle, one of their segments is written twice. The first time, it has all of its records and data, but its links are as they were before the first was set to an unsaved record of another segment, and those of any newer records are empty. A crash or a failed write can leave it so. `add` makes no write of its own, and a session that adds no record needs no extra ones.
+
+**An identifier that's kept anywhere else isn't protected,** as in a `Record`, a record's data or a file of yours. Indexes never skip, so a lost record's identifier goes to the next record that's added there. Only keep one once `save_all`, or a `release` of its segment, has succeeded. A link that was set before its identifier was given out also leads to whichever record gets that, and so does one that an earlier version saved without its target.
+
+For saving to be all or nothing, have your store hold its writes in a transaction, and commit after `save_all`. tests/unsaved.tests has such a store.
 
 | Option | Default | Range |
 |-|-|-|
@@ -60,7 +69,7 @@ When the buffer is full, a load releases an unpinned segment that hasn't been us
 | `frame_bytes`: the most that a segment holds | 65,536 | A power of two, from 16 bytes to 4 GiB |
 | `threshold`: the use on which a link is rewritten | 2 | 1 to 16,384 |
 
-In a frame, a record takes 16 bytes, 8 for each link, and its data rounded up to 8. A segment has at most 65,536 records. Outside the buffer, a frame takes about 250 bytes, and 4 for each record if their data varies in size. A link that's rewritten into another segment has an entry of 8 bytes in a list. Old entries are swept away in bulk, so the lists can grow to about four times the most that have been needed at once, and have spare room as well. A load or a save briefly holds copies of one segment.
+In a frame, a record takes 16 bytes, 8 for each link, and its data rounded up to 8. A segment has at most 65,536 records. Outside the buffer, a frame takes about 330 bytes, and 4 for each record if their data varies in size. A link that's rewritten into another segment has an entry of 8 bytes in a list. Old entries are swept away in bulk, so the lists can grow to about four times the most that have been needed at once, and have spare room as well. From when a segment is linked to an unsaved record of another until it's saved, it keeps a copy of its links, at about 8 bytes each, and some 40 bytes for each segment that it waits for. A load or a save briefly holds copies of one segment.
 
 A saved segment is smaller, since it leaves out identifiers, empty links and repeated headers. Segments that the package's first version saved still load, and take the new form when they're next saved. That version can't read the new form.
 
@@ -80,7 +89,7 @@ bench/main.stet makes a model of 1 GiB, with 16 million records, and follows cha
 
 In the last walk, links are released before their rewriting has paid off. Raise the threshold for a load like that. Loads and lookups are fastest where all of a segment's records have one shape. Making room steps over each pinned frame, so with all but one frame pinned, a load took 7 µs among 1,024 frames, and 2 ms among 262,144.
 
-Since those times were taken, the check of a `Record`'s offset has been made exact. That added about 5% to the session, up to about 10% to most walks, and about 30% to the walk by identifier over 64 MiB.
+Since those times were taken, the check of a `Record`'s offset has been made exact. That added about 5% to the session, up to about 10% to most walks, and about 30% to the walk by identifier over 64 MiB. Keeping track of links to unsaved records hasn't slowed the walks or the session. But bench/main.stet, where nearly half of the links are set to those, now takes 1.9 s to build its model, where it took 1.1 s.
 
 ## What's proved
 These hold for a workspace in any state, for any `Record` wherever it came from, and whatever the store returns or fails with. spec/ defines the terms that the claims use, and proofs/ has their lemmas.
@@ -95,17 +104,21 @@ These hold for a workspace in any state, for any `Record` wherever it came from,
 - `data` and `link_count` answer for the record that the handle names. Overwriting its data by `edit_data` changes no other record and no link.
 
 **Saving and loading**
-- Whatever is written to the store has just its segment's records and data, and the identifier of each link's target, so it has no offset. Making it never panics, and it passes the checks of a load.
+- Whatever is written to the store has just its segment's records and data, and the identifier of each link's target, so it has no offset. The first of two writes has the earlier targets in their place, as described above. Making it never panics, and it passes the checks of a load.
 - Checking a saved segment never panics, and nor does filling a frame from one that passed and fits. In either form, each record that passes lies inside the segment, and no link is an offset.
 - A frame that's filled from the current form has just the saved records, data and targets. So a segment comes back as it left, if the store returns what it was given.
 - `create` only starts a segment if the store has just said that it has none of that number.
 - `create`, `add`, `set_link` and `edit_data` mark their segment as changed. The mark is only cleared once the store has taken the segment as it then is, and a marked segment is never released. A `save_all` that succeeds leaves none marked.
+- A new record counts as unsaved until the store has taken it. Setting a link to one in another segment makes the link's segment wait for it, and nothing but saving that segment ends the wait. Its links are only written as they now are once the store has each record that it waited for.
+- Making room only fails if every loaded segment is pinned or changed. After a write has failed, a call tries no more.
 
 **Pins**
 - No call releases a pinned segment. `unpin` takes away just one pin, from the segment that it names.
 
 ## What's only tested
 Each claim is about one call, and none says what a store does between calls. Whole sessions are tested: random calls, with store failures and reopenings, are compared with a plain version that has no offsets, down to each link's state and the saved bytes. These are only tested too:
+- That those rules on saving add up to a link that reaches its own record after any stop. tests/stops.tests opens a later workspace on what the store held after every write of a random session.
+- How many writes a save takes, and that it ends.
 - That a call fails only when it should, and that each `follow` which should be counted is.
 - That a good segment in the first version's form passes, and loads with the right data and targets.
 - That a new record's links are empty.
@@ -113,4 +126,4 @@ Each claim is about one call, and none says what a store does between calls. Who
 - Which segment is released to make room, how long the lists of rewritten links get, and what `is_rewritten` and `rewritten_count` report.
 - That the other work of a call doesn't panic. Its indexes into the buffer are checked at run time.
 
-test/large_model.stet follows three million links in a model 16 times the size of its buffer. slow/largest_buffer.stet tries the largest buffer and segment, and needs about 13 GiB of memory.
+test/large_model.stet follows three million links in a model 16 times the size of its buffer. slow/largest_buffer.stet tries the largest buffer and segment, and needs about 16 GiB of memory.

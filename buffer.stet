@@ -5,7 +5,7 @@
 //
 //   links of record 0 | links of record 1 | … free … | record 1 | record 0
 
-part buffer_frames, buffer_images, buffer_links, buffer_prefetch, spec/buffer
+part buffer_frames, buffer_images, buffer_links, buffer_prefetch, buffer_unsaved, spec/buffer
 
 import ./image
 import ./image_v1
@@ -116,6 +116,11 @@ pub unique type Buffer {
   claim every pub method except [add, create, load, release, edit_data] { @plan == old @plan }
   // A segment that's marked as changed stays so until it's saved.
   claim every pub method except [mark_saved, edit_data] { @keeps_marks_of(old self) }
+  // So do its new records stay unsaved, and its links go on waiting.
+  claim every pub method except [mark_saved, mark_records_saved, edit_data] {
+    @keeps_saved_counts_of(old self)
+  }
+  claim every pub method except [mark_saved, set_link, edit_data] { @keeps_waits_of(old self) }
 
 pub fn Buffer.new(frame_count: Size, frame_bytes: FrameBytes, threshold: Threshold) -> Buffer {
   shift: FrameShift = u64(frame_bytes).trailing_zeros()
@@ -339,8 +344,6 @@ pub fn Buffer.segment_in(self, frame: Size) -> u32 {
   @frames[frame].segment else panic("the frame is in use")
 }
 
-pub fn Buffer.mark_saved(edit self, frame: Size) { @frames[frame].is_changed = false }
-
 inline fn Buffer.mark_changed(edit self, frame: Size) {
   proved require frame < @frames.size, @frames[frame].segment is not none
   claim @frames
@@ -358,6 +361,7 @@ pub fn Buffer.add(edit self, frame: Size, link_count: u32, data: [u8]) -> Size? 
       and @plan.differs_only_in(frame, old @plan)
       and @plan.frame_at(at) == frame
       and @plan.record_at(at) is some(placed)
+      and @store_lacks(placed.id)
       and placed.link_count == link_count
       and placed.data(@bytes) == data
   } else {
@@ -376,6 +380,7 @@ inline fn Buffer.append(edit self, frame: Size, link_count: u32, data: [u8]) -> 
   claim if result is some(at) { @plan.frame_at(at) == frame }
   claim if result is some(at) {
     @plan.record_at(at) is some(placed)
+      and @store_lacks(placed.id)
       and placed.link_count == link_count
       and placed.data(@bytes) == data
   } else {
@@ -449,6 +454,8 @@ fn Buffer.begin_edit(edit self, at: Size, id: RecordId) -> (Size, Size) {
     and result.1 == at + 16 + placed.data_size
   claim @frames[@plan.frame_at(at)].is_changed
     and @keeps_marks_of(old self)
+    and @keeps_saved_counts_of(old self)
+    and @keeps_waits_of(old self)
     and @keeps_pins_of(old self)
   claim every edited: List<u8> {
     if same_outside(@bytes, edited, result.0, result.1) {

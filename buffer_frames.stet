@@ -15,6 +15,10 @@ pub type Frame {
   pub readonly is_changed: Bool = false,
   pub readonly pins: Size = 0,
 
+  // How many of its records the store is known to have.
+  saved_count: Size = 0,
+  wait: Wait? = none,
+
   // The part of the buffer that's free, between the frame's links and its records.
   links_end: Bound,
   records_start: Bound,
@@ -28,6 +32,10 @@ pub type Frame {
   claim @links_end == @layout.links_end and @records_start == @layout.records_start
   claim @starts.size() == @layout.records.size
   claim every index, placed in @layout.records { @starts.at(index) == placed.at }
+  claim @saved_count <= @starts.size()
+  claim if @wait is some(wait) {
+    @is_changed and @layout.start + 8 * wait.earlier_targets.size <= @links_end
+  }
 
 inline fn Frame.empty(segment: u32?, shift: FrameShift, frame: Size) -> Frame {
   proved require plans.frame_start(shift, frame + 1) <= 1 << 34
@@ -43,6 +51,8 @@ inline fn Frame.empty(segment: u32?, shift: FrameShift, frame: Size) -> Frame {
     layout: proof_only(Layout.empty(segment, start, end)),
   }
 }
+
+pub fn Frame.is_waiting(self) -> Bool { @wait is not none }
 
 inline fn Frame.must_stay(self, can_save: Bool) -> Bool {
   @pins > 0 or (@is_changed and not can_save)

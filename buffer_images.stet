@@ -10,6 +10,7 @@ fn Buffer.fill(edit self, frame: Size, segment: u32, checked: image.Checked) {
   claim if checked is :v2(passed) { @memory().is_saved_as(frame, passed.body) }
 
   @frames[frame].fill(edit @bytes, segment, checked)
+  @frames[frame].saved_count = @frames[frame].starts.size()
   @plan = proof_only(@plan.with_layout(frame, @frames[frame].layout))
   proof writes.frame_grown((old self).memory(), Memory(@bytes, @plan), frame, @tracker, @shortcuts)
   proof if checked is :v2(passed) {
@@ -36,6 +37,56 @@ pub fn Buffer.image_of(self, frame: Size) -> List<u8> {
   proof images.frame_saved(@memory(), frame, with_links[8..], out[8..])
   image.finish(edit out)
   out
+}
+
+// The same for a frame that's waiting, but with its links as they were before it began to. Those of
+// the records that have been added since are empty.
+pub fn Buffer.draft_of(self, frame: Size) -> List<u8> {
+  proved require frame < @frames.size, @frames[frame].is_waiting()
+  claim never panics
+  claim @is_drafted_as(frame, image.body_of(result))
+  claim @frames[frame].segment is some(own) and image.is_image(result, own)
+
+  wait = @frames[frame].wait else panic("the frame is waiting")
+  link_count = (@frames[frame].links_end - @bounds_of(frame).0) / record.link_bytes
+  words = permanent_words(wait.earlier_targets, link_count)
+
+  segment = @segment_in(frame)
+  var out = image.begin(segment)
+  image_v2.put_links(edit out, segment, image_v2.Links { words, buffer: [] })
+  spec with_links = out
+  @put_records(edit out, frame)
+  proof images.frame_drafted(
+    @plan.layouts[frame],
+    @bytes,
+    wait.earlier_targets,
+    with_links[8..],
+    out[8..],
+  )
+  image.finish(edit out)
+  out
+}
+
+// Makes `count` links. The first ones have these targets, and the rest are empty.
+fn permanent_words(targets: [RecordId?], count: Size) -> List<u8> {
+  proved require targets.size <= count <= 1 << 29
+  claim never panics
+  claim result.size == 8 * count and image_v2.are_links(result, [])
+  claim every n, target in image_v2.targets_in(result, []) {
+    target == if n < targets.size { targets[n] } else { none }
+  }
+
+  var words = List.filled(record.link_bytes * count, u8(0))
+  for done, target in targets {
+    invariant words.size == 8 * count
+    invariant every n in 0..count {
+      word_at(words, 8 * n) == link.permanent_word(if n < done { targets[n] } else { none })
+    }
+
+    image_v2.store_word(edit words, done, link.permanent(target))
+  }
+
+  words
 }
 
 inline fn Buffer.put_links(self, edit out: List<u8>, frame: Size, segment: u32) {

@@ -111,11 +111,20 @@ pub inline fn Buffer.set_link(edit self, place: Size, target: RecordId?) {
   proved require @plan.is_link(place)
   claim @memory().target(place) == target and @memory().differs_only_at(place, (old self).memory())
   claim @frames[@plan.frame_at(place)].is_changed and @keeps_pins_of(old self)
+  claim @only_waits_longer(@plan.frame_at(place), old self)
+  claim if target is some(id) and @store_lacks(id) {
+    own = @frames[@plan.frame_at(place)]
+    own.segment == id.segment or own.waits_for(id)
+  }
 
   frame = @frame_at(place)
+  @mark_changed(frame)
+  if target is some(id) and @frames[frame].segment != id.segment and @is_unsaved(id) {
+    @wait_for(frame, id)
+  }
+
   if @link(place) is :rewritten(at, _) { @add_rewritten(place, at, -1) }
   @store_link(place, link.permanent(target))
-  @mark_changed(frame)
 }
 
 // Writes a link that isn't an offset.

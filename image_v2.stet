@@ -279,7 +279,7 @@ pub spec fn Checked.word(self, segment: u32, number: Int) -> u64 {
   link.permanent_word(saved.target(@body, segment, number))
 }
 
-inline fn store_word(edit words: [u8], number: Int, word: u64) {
+pub inline fn store_word(edit words: [u8], number: Int, word: u64) {
   proved require 0 <= number < words.size / 8
   claim never panics
   claim every n in 0..words.size / 8 {

@@ -42,14 +42,33 @@ pub fn open(options: Options) -> Workspace<AnyStore> {
   Workspace.new(AnyStore {}, options)
 }
 
+spec fn is_last_image(segment: u32, bytes: [u8]) -> Bool {
+  last Buffer.image_of(source, frame) returned _
+    and source.frames.get(frame)?.segment == segment
+    and source.memory().is_saved_as(frame, image.body_of(bytes))
+    and source.is_ready_to_save(frame)
+}
+
+spec fn is_last_draft(segment: u32, bytes: [u8]) -> Bool {
+  last Buffer.draft_of(source, frame) returned _
+    and source.frames.get(frame)?.segment == segment
+    and source.is_drafted_as(frame, image.body_of(bytes))
+}
+
 // Makes any call, on a workspace in any state.
 pub fn make(edit space: Workspace<AnyStore>, call: Call) {
-  // The store is only given a loaded segment's records, with an identifier for each link.
+  // The store is only given a loaded segment's records, with an identifier for each link. Either it
+  // has the records that those links waited for, or the links are as they were before they did.
   claim before Anything.write(segment, bytes) {
     image.is_image(bytes, segment)
-      and last Buffer.image_of(source, frame) returned _
+      and (is_last_image(segment, bytes) or is_last_draft(segment, bytes))
+  }
+
+  // Records only count as saved once the store has taken them.
+  claim before Buffer.mark_records_saved(source, frame) {
+    last Anything.write(segment, bytes) returned _
       and source.frames.get(frame)?.segment == segment
-      and source.memory().is_saved_as(frame, image.body_of(bytes))
+      and source.is_drafted_as(frame, image.body_of(bytes))
   }
 
   // A change only counts as saved once the store has taken the segment as it is now.

@@ -59,6 +59,7 @@ Problem is Shown {
 //
 // Nothing else may change the store's segments while the workspace is in use. Dropping it before
 // `save_all` leaves the store with only some of the changes, since a release saves its segment.
+// But a link is never saved without the record that it was set to.
 pub unique type Workspace<S: Store> {
   pub store: S,
   internal readonly buffer: Buffer,
@@ -91,11 +92,13 @@ pub unique type Workspace<S: Store> {
     save_all,
   ] { @buffer.keeps_pins_of(old @buffer) == fails }
 
-// proved.stet shows what `save_frame` writes, and that it only marks a change as saved once the
-// store has taken it.
-claim never uses store.put except [Workspace.save_frame]
-claim never uses Buffer.image_of except [Workspace.save_frame]
-claim never uses Buffer.mark_saved except [Workspace.save_frame]
+// proved.stet shows what these two write, and that they only mark it as saved once the store has
+// taken it.
+claim never uses store.put except [Workspace.write_image, Workspace.write_draft]
+claim never uses Buffer.image_of except [Workspace.write_image]
+claim never uses Buffer.mark_saved except [Workspace.write_image]
+claim never uses Buffer.draft_of except [Workspace.write_draft]
+claim never uses Buffer.mark_records_saved except [Workspace.write_draft]
 
 // No other call changes where a link leads, or a record's data.
 claim never uses Buffer.set_link except [Workspace.set_link]
@@ -125,6 +128,7 @@ pub fn Workspace.add(edit self, segment: u32, link_count: u32, data: [u8]) -> Re
   claim if succeeds {
     result.id.segment == segment
       and @buffer.is_changed(segment)
+      and @buffer.store_lacks(result.id)
       and @buffer.placed(result.id) is some(placed)
       and placed.link_count == link_count
       and placed.data(@buffer.memory().bytes) == data
@@ -224,6 +228,13 @@ pub inline fn Workspace.set_link(edit self, record: Record, number: Int, target:
       and @buffer.is_changed(record.id.segment)
   }
 
+  // If the store lacks the target, the link will be saved either with it or after it.
+  claim if succeeds and target is some(id) and @buffer.store_lacks(id) {
+    id.segment == record.id.segment
+      or (@buffer.frame_of(record.id.segment) is some(frame)
+        and @buffer.frames[frame].waits_for(id))
+  }
+
   // It sets no other link, and none if it fails.
   claim before Buffer.set_link(source, written, _) { source.has_link(written, record.id, number) }
   claim if fails { Buffer.set_link never called }
@@ -285,8 +296,8 @@ pub fn Workspace.save_all(edit self) fails S.Failure {
   }
 }
 
-// Takes a segment out of the buffer, if it's there, after saving any changes. If the save fails,
-// the segment stays.
+// Takes a segment out of the buffer, if it's there, after saving any changes, and any new records
+// elsewhere that it links to. If the save fails, the segment stays.
 pub fn Workspace.release(edit self, segment: u32) fails Problem | S.Failure {
   claim succeeds == not @is_loaded(segment)
 
@@ -484,17 +495,60 @@ fn Workspace.release_frame(edit self, frame: Size) {
   claim if succeeds {
     @buffer.has_emptied(frame, old @buffer)
   } else {
-    identical(@buffer, old @buffer)
+    @buffer.only_saves(old @buffer)
   }
 
   @save_frame(frame)
   @buffer.release(frame)
 }
 
+// Saves a frame after the frames that have the new records which it links to, and those likewise.
+// Where that leads back to a frame that's still waiting, a draft of it gives the store its records.
 fn Workspace.save_frame(edit self, frame: Size) {
+  proved require frame < @buffer.frames.size
+  claim @buffer.only_saves(old @buffer)
+  claim if succeeds { not @buffer.frames[frame].is_changed }
+
+  if not @buffer.frames[frame].is_changed { return }
+  var pending: List<Size> = [frame], entered = Set<Size>()
+  while pending.last() is some(next) {
+    invariant @buffer.only_saves(old @buffer)
+    invariant every each in pending { each < @buffer.frames.size }
+    invariant if pending.first() is some(first) {
+      first == frame
+    } else {
+      not @buffer.frames[frame].is_changed
+    }
+
+    awaited = @buffer.awaited_frames(next)
+    if awaited.is_empty() {
+      @write_image(next)
+      _ = pending.pop()
+    } else if not entered.has(next) {
+      entered.add(next)
+      for other in awaited {
+        if not entered.has(other) { pending.push(other) }
+      }
+    } else {
+      for other in awaited { @write_draft(other) }
+    }
+  }
+}
+
+fn Workspace.write_image(edit self, frame: Size) {
+  proved require @buffer.is_ready_to_save(frame)
+  claim @buffer.only_saves(old @buffer)
   claim if succeeds { not @buffer.frames[frame].is_changed }
 
   if not @buffer.frames[frame].is_changed { return }
   store.put(edit @store, @buffer.segment_in(frame), @buffer.image_of(frame))
   @buffer.mark_saved(frame)
+}
+
+fn Workspace.write_draft(edit self, frame: Size) {
+  require frame < @buffer.frames.size, @buffer.frames[frame].is_waiting()
+  claim @buffer.only_saves(old @buffer)
+
+  store.put(edit @store, @buffer.segment_in(frame), @buffer.draft_of(frame))
+  @buffer.mark_records_saved(frame)
 }

@@ -1,7 +1,7 @@
 // Lemmas that tie a frame to the body that it's loaded from or saved as.
 
 import ../image_v2
-import ../link
+import ../link { RecordId }
 import ../spec/layout { Layout }
 import ../spec/memory { Memory }
 import ../spec/plan as plans
@@ -72,4 +72,36 @@ pub proof fn frame_saved(now: Memory, frame: Int, links: [u8], body: [u8]) {
   own = now.plan.layouts[frame]
   count = (own.links_end - own.start) / 8
   blocks.keeps_blocks(links, body, own.segment else 0, (count + 63) / 64)
+}
+
+// The body has just the frame's records. Its first links have these targets, and the rest are
+// empty.
+pub spec fn is_draft(frame: Layout, bytes: [u8], targets: [RecordId?], body: [u8]) -> Bool {
+  frame.segment is some(segment)
+    and saved.is_sound(body)
+    and frame.has_saved_records(bytes, saved.runs(body))
+    and every n in 0..saved.link_count(body) {
+      saved.target(body, segment, n) == if n < targets.size { targets[n] } else { none }
+    }
+}
+
+pub proof fn frame_drafted(
+  frame: Layout,
+  bytes: [u8],
+  targets: [RecordId?],
+  links: [u8],
+  body: [u8],
+) {
+  spec count = (frame.links_end - frame.start) / 8
+
+  require links.is_prefix_of(body), blocks.has_only_links(links, count, (count + 63) / 64)
+  require frame.segment is some(segment) and every n in 0..count {
+    saved.target(links, segment, n) == if n < targets.size { targets[n] } else { none }
+  }
+
+  require frame.has_saved_records(bytes, body[links.size..])
+
+  claim is_draft(frame, bytes, targets, body)
+
+  blocks.keeps_blocks(links, body, frame.segment else 0, (count + 63) / 64)
 }

@@ -1,5 +1,5 @@
 // Fills the last frame of the largest buffer with the largest segment, and rewrites a link in its
-// last record. This needs about 13 GiB of memory.
+// last record. This needs about 16 GiB of memory.
 import swizzle { MemoryStore, Options, RecordId, Workspace }
 
 fn main() {

@@ -33,6 +33,71 @@ pub spec fn Buffer.keeps_marks_of(self, before: Buffer) -> Bool {
   }
 }
 
+pub spec fn Buffer.keeps_saved_counts_of(self, before: Buffer) -> Bool {
+  @frames.size == before.frames.size and every index, was in before.frames {
+    if was.is_changed { @frames[index].saved_count == was.saved_count }
+  }
+}
+
+pub spec fn Buffer.keeps_waits_of(self, before: Buffer) -> Bool {
+  @frames.size == before.frames.size
+    and every index, was in before.frames { identical(@frames[index].wait, was.wait) }
+}
+
+// One frame may wait for more records. If it has only just begun, it's kept the targets that it
+// had.
+pub spec fn Buffer.only_waits_longer(self, frame: Int, before: Buffer) -> Bool {
+  @frames.size == before.frames.size and every index, was in before.frames {
+    now = @frames[index]
+    if index == frame and now.wait is some(wait) {
+      (every id: RecordId { now.waits_for(id) or not was.waits_for(id) })
+        and if was.wait is some(earlier) {
+          wait.earlier_targets == earlier.earlier_targets
+        } else {
+          before.memory().has_targets(frame, wait.earlier_targets)
+        }
+    } else {
+      identical(now.wait, was.wait)
+    }
+  }
+}
+
+// Changes may have been saved, but every segment, record, link and pin is as it was.
+pub spec fn Buffer.only_saves(self, before: Buffer) -> Bool {
+  @memory() == before.memory()
+    and identical(@frame_by_segment, before.frame_by_segment)
+    and @vacant == before.vacant
+    and @frames.size == before.frames.size
+    and every index, now in @frames {
+      was = before.frames[index]
+      now.segment == was.segment and now.pins == was.pins and (was.is_changed or not now.is_changed)
+    }
+}
+
+// The record has been added since the store last took its segment's records.
+pub spec fn Buffer.store_lacks(self, id: RecordId) -> Bool {
+  @frame_of(id.segment) is some(frame)
+    and @frames[frame].saved_count <= id.index < @plan.layouts[frame].records.size
+}
+
+// The body has just the frame's records, and the targets that it had before it began to wait.
+pub spec fn Buffer.is_drafted_as(self, frame: Int, body: [u8]) -> Bool {
+  @frames.get(frame) is some(own)
+    and own.wait is some(wait)
+    and images.is_draft(own.layout, @bytes, wait.earlier_targets, body)
+}
+
+// Whether a frame has to be saved after a record is, if that hasn't been yet.
+pub spec fn Frame.waits_for(self, id: RecordId) -> Bool {
+  @wait is some(wait) and wait.awaited.get(id.segment) is some(last) and id.index <= last
+}
+
+// The store has each record that the frame has waited for.
+pub spec fn Buffer.is_ready_to_save(self, frame: Size) -> Bool {
+  @frames.get(frame) is some(own)
+    and every id: RecordId { not (own.waits_for(id) and @store_lacks(id)) }
+}
+
 // Every other frame has the same records and data, and its links lead where they did.
 pub spec fn Buffer.keeps_all_but(self, frame: Int, before: Buffer) -> Bool {
   every other: Size {

@@ -22,6 +22,13 @@ pub spec fn Memory.target(self, place: Int) -> RecordId? {
   }
 }
 
+// These are where each of a frame's links leads.
+pub spec fn Memory.has_targets(self, frame: Int, targets: [RecordId?]) -> Bool {
+  @plan.layouts.get(frame) is some(layout)
+    and layout.start + 8 * targets.size == layout.links_end
+    and every n, target in targets { target == @target(layout.start + 8 * n) }
+}
+
 pub spec fn Memory.leads_into(self, place: Int, frame: Int) -> Bool {
   @plan.is_link(place) and @link(place) is :rewritten(at, _) and @plan.frame_at(at) == frame
 }
