@@ -322,7 +322,6 @@ pub fn Buffer.victim(edit self, can_save: Bool) -> Size? {
   claim @keeps_pins_of(old self)
 
   for step in 0..2 * @frames.size {
-    invariant @frames.is_empty() or @hand < @frames.size
     invariant [0, @frames.size, 2 * @frames.size].has(step - @steps_from(old @hand, @hand))
     invariant every index, each in @frames {
       passed = @steps_from(old @hand, index)

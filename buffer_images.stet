@@ -78,7 +78,6 @@ fn permanent_words(targets: [RecordId?], count: Size) -> List<u8> {
 
   var words = List.filled(record.link_bytes * count, u8(0))
   for done, target in targets {
-    invariant words.size == 8 * count
     invariant every n in 0..count {
       word_at(words, 8 * n) == link.permanent_word(if n < done { targets[n] } else { none })
     }
