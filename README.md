@@ -122,7 +122,7 @@ Each claim is about one call, and none says what a store does between calls. Who
 - That a call fails only when it should, and that each `follow` which should be counted is.
 - That a good segment in the first version's form passes, and loads with the right data and targets.
 - That a new record's links are empty.
-- That the package has no other way to write to a store than the one that the claims cover. The compiler keeps the buffer's bytes from other modules, and a new public method isn't proved until it's listed. test/store_routes.sh looks for any other caller of `write`.
+- That the package has no other way to write to a store than the one that the claims cover. The compiler keeps the buffer's bytes from other modules, and a new public method that edits a workspace isn't proved until it's listed. test/store_routes.sh looks for any other caller of `write`.
 - Which segment is released to make room, how long the lists of rewritten links get, and what `is_rewritten` and `rewritten_count` report.
 - That the other work of a call doesn't panic. Its indexes into the buffer are checked at run time.
 

@@ -79,7 +79,8 @@ pub fn Buffer.awaited_frames(self, frame: Size) -> List<Size> {
 
 // The store has taken the frame's draft, which has all of its records.
 pub fn Buffer.mark_records_saved(edit self, frame: Size) {
-  claim @only_saves(old self) and @keeps_waits_of(old self)
+  claim @only_saves(old self)
+  claim every other in 0..@frames.size { other == frame or @frames[other] == (old @frames)[other] }
 
   @frames[frame].saved_count = @frames[frame].starts.size()
 }

@@ -115,3 +115,19 @@ test "a stop after a draft leaves the links that were saved, and trying again sa
   expect link_of(edit later, source.id, 0) == right.id
   expect link_of(edit later, right.id, 0) == left.id
 }
+
+test "a segment still waits for a new record after a failed save has stored an older one" {
+  var space = sample(2)
+  source = space.find(id(0, 0))
+  older = space.add(1, 0, "older")
+  space.set_link(source, 0, older.id)
+  (space.store.good_writes, space.store.can_write) = (1, false)
+  expect space.release(0) fails StoreDown {}
+
+  newer = space.add(1, 0, "newer")
+  space.set_link(source, 1, newer.id)
+  space.store.can_write = true
+  space.store.saved.clear()
+  space.release(0)
+  expect space.store.saved == [1, 0]
+}
