@@ -70,6 +70,7 @@ fn Trial.follow(edit self) {
   source = @pick() else return
   number = @rng.below(links_per_record)
   record = @space.find(source)
+  expect replace(edit @space.store.inner.failed_writes, 0) <= 1  // Each call may have one.
   found = @space.follow(record, number)
   expect found?.id == @plain[source].settings[number].last()?.target
 }
