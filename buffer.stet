@@ -403,6 +403,19 @@ pub inline fn Buffer.offset_of(self, frame: Size, index: u16) -> Size? {
   @frames[frame].starts.get(index)
 }
 
+pub fn Buffer.ids_in(self, frame: Size, segment: u32) -> List<RecordId> {
+  proved require @frame_of(segment) == frame
+  claim @has_just(segment, result)
+
+  var ids = List<RecordId>()
+  for index in 0..@frames[frame].starts.size() {
+    id = RecordId { segment, index: u16(index) }
+    if @offset_of(frame, id.index) is not none { ids.push(id) }
+  }
+
+  ids
+}
+
 // Whether a record is at an offset, in a frame that's marked as used. The offset may come from
 // another workspace, so the bytes there can't tell: any record's data might spell a header.
 pub inline fn Buffer.holds(self, at: Size, id: RecordId) -> Bool {

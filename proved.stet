@@ -24,6 +24,7 @@ pub type Call =
   | create(u32)
   | add(u32, u32, List<u8>)
   | find(RecordId)
+  | records(u32)
   | follow(Record, Int)
   | link(Record, Int)
   | link_count(Record)
@@ -104,6 +105,7 @@ pub fn make(edit space: Workspace<AnyStore>, call: Call) {
     :create(segment) => space.create(segment)
     :add(segment, link_count, data) => _ = space.add(segment, link_count, data)
     :find(id) => _ = space.find(id)
+    :records(segment) => _ = space.records(segment)
     :follow(record, number) => _ = space.follow(record, number)
     :link(record, number) => _ = space.link(record, number)
     :link_count(record) => _ = space.link_count(record)

@@ -80,6 +80,7 @@ pub unique type Workspace<S: Store> {
     create,
     add,
     find,
+    records,
     follow,
     link,
     link_count,
@@ -147,6 +148,15 @@ pub fn Workspace.find(edit self, id: RecordId) -> Record fails Problem | S.Failu
   claim @buffer.only_loads(id.segment, old @buffer)
 
   @look_up(id, can_save: true)
+}
+
+// The identifiers of a segment's records, in order of index. It loads the segment if need be.
+pub fn Workspace.records(edit self, segment: u32) -> List<RecordId> fails Problem | S.Failure {
+  claim if succeeds { @is_loaded(segment) and @buffer.has_just(segment, result) }
+  claim @buffer.only_loads(segment, old @buffer)
+
+  frame = @frame_for(segment)
+  @buffer.ids_in(frame, segment)
 }
 
 // Lends a record's data to `use`, straight from the buffer, and returns what that returns.

@@ -10,6 +10,13 @@ pub spec fn Buffer.placed(self, id: RecordId) -> Placed? {
   try layout.records.get(id.index)
 }
 
+// These are all of a segment's records, in order of index.
+pub spec fn Buffer.has_just(self, segment: u32, ids: [RecordId]) -> Bool {
+  (every id: RecordId {
+    ids.has(id) == (id.segment == segment and @placed(id) is not none)
+  }) and every n in 1..ids.size { ids[n - 1].index < ids[n].index }
+}
+
 // The record with this identifier starts at this offset.
 pub spec fn Buffer.has(self, at: Int, id: RecordId) -> Bool {
   claim if result {

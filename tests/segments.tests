@@ -18,6 +18,27 @@ test "what's missing is named" {
   expect space.find(id(0, 2)) fails Problem.no_such_record(_)
 }
 
+test "listing a segment's records loads it, and changes nothing" {
+  var space = sample(2)
+  expect space.records(3) == [id(3, 0), id(3, 1)] and space.is_loaded(3)
+  space.save_all()
+  expect space.store.writes == 0
+  space.create(9)
+  expect space.records(9).is_empty()
+}
+
+test "listing fails as any load does" {
+  var space = sample(1)
+  space.store.segments[2] = []
+  space.pin(0)
+  expect space.records(9) fails Problem.no_such_segment(9)
+  expect space.records(2) fails Problem.damaged(2, :not_a_segment)
+  expect space.records(1) fails Problem.all_pinned
+  space.store.can_read = false
+  expect space.records(1) fails StoreDown {}
+  expect space.records(0) == [id(0, 0), id(0, 1)]
+}
+
 test "a segment can't be created over one that's stored or loaded" {
   var space = sample(2)
   space.create(9)
