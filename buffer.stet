@@ -191,7 +191,7 @@ pub inline fn Buffer.recent_frame_of(self, segment: u32) -> Size? {
   claim never panics
   claim result is none or result == @frame_of(segment)
 
-  frame = @frame_at(try @shortcuts.offset_of(segment, 0))
+  frame = @frame_at(try @shortcuts.guess_offset_in(segment))
   if frame < @recent.size and @recent[frame] == segment { frame } else { none }
 }
 
@@ -397,18 +397,21 @@ inline fn Buffer.append(edit self, frame: Size, link_count: u32, data: [u8]) -> 
 pub inline fn Buffer.offset_of(self, frame: Size, index: u16) -> Size? {
   require frame < @frames.size
   claim never panics
-  claim (result is not none) == (index < @plan.layouts[frame].records.size)
+  claim (result is not none) == (@plan.layouts[frame].living(index) is not none)
   claim if result is some(at) { @plan.record_at(at) == @plan.layouts[frame].records[index] }
 
   @frames[frame].starts.get(index)
 }
+
+// How many indexes a frame's segment has given out, counting those of removed records.
+pub fn Buffer.index_count(self, frame: Size) -> Int { @frames[frame].starts.size() }
 
 pub fn Buffer.ids_in(self, frame: Size, segment: u32) -> List<RecordId> {
   proved require @frame_of(segment) == frame
   claim @has_just(segment, result)
 
   var ids = List<RecordId>()
-  for index in 0..@frames[frame].starts.size() {
+  for index in 0..@index_count(frame) {
     id = RecordId { segment, index: u16(index) }
     if @offset_of(frame, id.index) is not none { ids.push(id) }
   }

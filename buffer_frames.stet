@@ -15,7 +15,7 @@ pub type Frame {
   pub readonly is_changed: Bool = false,
   pub readonly pins: Size = 0,
 
-  // How many of its records the store is known to have.
+  // How many of its records the store is known to have, counting removed ones.
   saved_count: Size = 0,
   wait: Wait? = none,
 
@@ -31,11 +31,15 @@ pub type Frame {
   claim @segment == @layout.segment
   claim @links_end == @layout.links_end and @records_start == @layout.records_start
   claim @starts.size() == @layout.records.size
-  claim every index, placed in @layout.records { @starts.at(index) == placed.at }
+  claim every index, placed in @layout.records { @starts.at(index) == entry_for(placed) }
   claim @saved_count <= @starts.size()
   claim if @wait is some(wait) {
     @is_changed and @layout.start + 8 * wait.earlier_targets.size <= @links_end
   }
+
+spec fn entry_for(placed: Placed) -> Int {
+  if placed.is_removed { starts.removed + placed.links } else { placed.at }
+}
 
 inline fn Frame.empty(segment: u32?, shift: FrameShift, frame: Size) -> Frame {
   proved require plans.frame_start(shift, frame + 1) <= 1 << 34
@@ -113,7 +117,7 @@ inline fn Frame.add_with_empty_links(
   claim if result is some(at) {
     @has_grown(bytes, old self, old bytes)
       and raw.are_permanent(bytes, old @links_end, @links_end)
-      and @layout.records.last() is some(placed)
+      and @layout.living(@layout.records.size - 1) is some(placed)
       and placed.at == at
       and placed.link_count == link_count
       and placed.data(bytes) == data
@@ -142,6 +146,7 @@ inline fn Frame.add_run(edit self, edit bytes: [u8], run: Run) {
 
   claim every index in before.records.size..@layout.records.size {
     @layout.records[index].link_count == run.link_count
+      and not @layout.records[index].is_removed
       and @layout.records[index].data(bytes) == run.data_of(index - before.records.size)
   }
 
@@ -167,6 +172,7 @@ inline fn Frame.add_run(edit self, edit bytes: [u8], run: Run) {
   prove every index in before.records.size..after.records.size {
     @starts.at(index) == after.records[index].at
       and after.records[index].link_count == run.link_count
+      and not after.records[index].is_removed
   } by {
     unfold before.next(run.link_count, run.data_size).later(index - before.records.size)
   }
@@ -174,6 +180,16 @@ inline fn Frame.add_run(edit self, edit bytes: [u8], run: Run) {
   @links_end += record.link_bytes * (run.count * Int(run.link_count))
   @records_start -= run.count * stride
   @layout = proof_only(after)
+}
+
+// Uses up the indexes of some records that were removed.
+fn Frame.add_removed(edit self, count: Size) {
+  proved require @segment is not none, 1 <= count <= 65_536 - @layout.records.size
+  claim never panics
+  claim @layout == (old @layout).with_removed(count)
+
+  @starts.push_removed(@links_end, count)
+  @layout = proof_only(@layout.with_removed(count))
 }
 
 // Fills an empty frame from a saved segment.
@@ -240,7 +256,7 @@ inline fn Frame.add_runs(edit self, edit bytes: [u8], runs: [u8]) {
     }
 
     proof unfold saved.totals(rest)
-    @add_run(edit bytes, run)
+    if run.is_removed { @add_removed(run.count) } else { @add_run(edit bytes, run) }
     rest = image_v2.after_run(rest, run)
   }
 }

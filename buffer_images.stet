@@ -114,7 +114,7 @@ inline fn Buffer.put_records(self, edit out: List<u8>, frame: Size) {
   var runs = image_v2.RunWriter.new(out)
   proof layouts.has_no_gap(layout, layout.records.size)
   for index in 0..@frames[frame].starts.size() {
-    invariant out.size <= start + layout.end - layout.start_after(index)
+    invariant out.size <= start + layout.end - layout.start_after(index) + 10 * index
     invariant saved.totals(out[start..]) is some(all)
       and all.records == index
       and layout.start + 8 * all.links == layout.links_after(index)
@@ -124,7 +124,10 @@ inline fn Buffer.put_records(self, edit out: List<u8>, frame: Size) {
     }
 
     proof layouts.has_no_gap(layout, index)
-    at = @offset_of(frame, u16(index)) else panic("the frame has that many records")
-    runs.put(edit out, @link_count(at), @data(at))
+    if @offset_of(frame, u16(index)) is some(at) {
+      runs.put(edit out, @link_count(at), @data(at))
+    } else {
+      runs.put(edit out, image_v2.removed_links, [])
+    }
   }
 }

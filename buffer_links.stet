@@ -68,6 +68,9 @@ fn Buffer.long_link_count(self, at: Size) -> u32 {
   end = if u16.of(next_index) is some(index) and @offset_of(frame, index) is some(next) {
     proof writes.has_header(@memory(), next)
     record.link_at(@bytes, next, 0)
+  } else if u16.of(next_index) is some(index)
+      and @frames[frame].starts.links_of_removed(index) is some(links) {
+    links
   } else {
     @frames[frame].links_end
   }

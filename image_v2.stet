@@ -8,6 +8,7 @@
 //
 // The blocks hold all the records' links in order. A near link leads to this segment and a far one
 // to another, and a link that's in neither mask is empty. A run holds records of one shape.
+// Removed records have no data, and `removed_links` in place of their number of links.
 
 part image_v2_writer
 
@@ -27,6 +28,9 @@ const masks_bytes = 16
 const near_bytes = 2
 const far_bytes = 6
 const run_head_bytes = 10
+
+// No frame has room for this many links, so no earlier version saved a record that has them.
+pub const removed_links: u32 = 0xffff_ffff
 
 pub type Checked {
   pub readonly link_count: u32,
@@ -63,7 +67,7 @@ pub fn check(body: [u8]) -> Checked fails Damage {
     if run.count > record.max_count - records { fail :bad_record }
     records += run.count
     links += run.count * Int(run.link_count)
-    record_bytes += run.count * record.size(0, run.data_size)
+    if not run.is_removed { record_bytes += run.count * record.size(0, run.data_size) }
     rest = after_run(rest, run)
   }
 
@@ -111,6 +115,7 @@ pub inline fn first_run(runs: [u8]) -> Run? {
       link_count: run.link_count,
       data_size: run.data_size,
       end: 10 + run.data.size,
+      is_removed: run.is_removed,
     } and run.data == part_at(runs, 10, run.data.size)
   } else {
     saved.first_run(runs) is none
@@ -119,7 +124,9 @@ pub inline fn first_run(runs: [u8]) -> Run? {
   if runs.size < run_head_bytes { return none }
   (count, data_size) = (Int(runs.load_le16(0)) + 1, runs.load_le32(6))
   data = try runs.slice(run_head_bytes, run_head_bytes + count * Int(data_size))
-  Run { count, link_count: runs.load_le32(2), data_size, data }
+  link_count = runs.load_le32(2)
+  is_removed = link_count == removed_links and data_size == 0
+  Run { count, link_count: if is_removed { 0 } else { link_count }, data_size, data, is_removed }
 }
 
 // What follows `run`, in some bytes that begin with it.

@@ -65,3 +65,14 @@ test "more than 65,536 records are refused" {
   body.extend([0; run_head_bytes])
   expect check(body) fails :bad_record
 }
+
+test "removed records take no room, but count towards the 65,536" {
+  var body = body_of([], List.filled(65_536, (removed_links, "")))
+  expect body.size == count_bytes + run_head_bytes and check(body).loaded_bytes == 0
+  body.extend([0; run_head_bytes])
+  expect check(body) fails :bad_record
+}
+
+test "a removed record that has data is refused" {
+  expect check(body_of([], [(removed_links, "x")])) fails :bad_record
+}

@@ -198,9 +198,10 @@ pub spec fn RunWriter.is_writing(self, image: [u8]) -> Bool {
     and saved.totals(image[@start..@at]) is not none
     and saved.first_run(image[@at..]) is some(run)
     and run.end == image.size - @at
-    and (run.link_count, run.data_size) == shape
+    and run.shape() == shape
 }
 
+// Adds a record, or with `removed_links` and no data, a removed one.
 pub inline fn RunWriter.put(edit self, edit image: List<u8>, link_count: u32, data: [u8]) {
   proved require @is_writing(image), image.size <= 1 << 40, data.size < 1 << 32
   proved require saved.totals(image[@start..]) is some(all) and all.records < 65_536

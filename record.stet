@@ -13,7 +13,7 @@ import ./spec/raw
 pub const header_bytes = 16
 pub const link_bytes = 8
 
-// The most records that a segment can have.
+// The most indexes that a segment can give out.
 pub const max_count = 1 << 16
 
 // The short count is the number of links, unless there are this many or more.
@@ -26,9 +26,14 @@ pub inline fn size(link_count: u32, data_size: u32) -> Int {
   header_bytes + link_bytes * Int(link_count) + Int(data_size).round_up(8)
 }
 
-// Some records of one shape. `data` has the data of each in turn.
-pub data Run { count: Int where 1 <= it <= max_count, link_count: u32, data_size: u32, data: [u8] }
-  where data.size == count * data_size
+// Some records of one shape. `data` has the data of each in turn. Removed ones have nothing.
+pub data Run {
+  count: Int where 1 <= it <= max_count,
+  link_count: u32,
+  data_size: u32,
+  data: [u8],
+  is_removed: Bool = false,
+} where data.size == count * data_size
 
 pub spec fn Run.data_of(self, k: Int) -> [u8] { raw.part_at(@data, k * @data_size, @data_size) }
 

@@ -5,7 +5,7 @@ import ./link { RecordId }
 import ./starts { Starts }
 
 // Where a segment's evenly spaced records are. Offsets and strides are divided by 8, so that four
-// entries fit in a cache line. One with a count of 0 is vacant.
+// entries fit in a cache line. With a count of 0, `first` is only a guess at the segment's frame.
 data Shortcut { segment: u32 = 0, count: u32 = 0, first: u32 = 0, stride: u32 = 0 }
 
 pub type Shortcuts { slots: List<Shortcut>, shift: Int where 0 <= it <= 32 }
@@ -36,6 +36,14 @@ pub inline fn Shortcuts.offset_of(self, segment: u32, index: u16) -> Size? {
   slot = @slots[@slot_for(segment)]
   if slot.segment != segment or index >= slot.count { return none }
   8 * Int(slot.first - u32(index) * slot.stride)
+}
+
+// An offset that's probably in a segment's frame, even if its records aren't evenly spaced.
+pub inline fn Shortcuts.guess_offset_in(self, segment: u32) -> Size? {
+  claim never panics
+
+  slot = @slots[@slot_for(segment)]
+  if slot.segment == segment { 8 * Int(slot.first) } else { none }
 }
 
 pub inline fn Shortcuts.set(edit self, segment: u32, starts: Starts) {

@@ -1,9 +1,14 @@
 // Where each of a frame's records starts. They're packed downward from the frame's end, and usually
 // have one size, so most can be found by multiplying, with no list to keep or read.
+//
+// A removed record keeps its index, and so an entry in the list, but has no bytes in the frame.
 
 import ./link { Offset }
 
 type Count = Int where 0 <= it <= 1 << 16
+
+// A removed record's entry is this, which no offset reaches, plus where its links would be.
+pub const removed = link.max_buffer_bytes
 
 pub type Starts {
   // The first `even_count` records are `stride` bytes apart, going down from `first`.
@@ -11,19 +16,19 @@ pub type Starts {
   pub readonly stride: Offset = 0,
   pub readonly even_count: Count = 0,
 
-  // Where the others start, divided by 8.
+  // The others' entries, divided by 8.
   rest: List<u32> = [],
 }
   claim @first % 8 == 0 and @stride % 8 == 0
   claim (@even_count - 1) * @stride <= @first
-  claim @even_count >= 2 or @rest.is_empty()
+  claim @even_count != 1 or @rest.is_empty()
   claim @even_count + @rest.size <= 1 << 16
 
 pub fn Starts.new() -> Starts { Starts {} }
 
 pub inline fn Starts.size(self) -> Int { @even_count + @rest.size }
 
-// Where the record with this index starts.
+// The entry for this index, which is where its record starts unless that's been removed.
 pub spec fn Starts.at(self, index: Int) -> Int {
   if index < @even_count { return @first - index * @stride }
   8 * Int(@rest.get(index - @even_count) else 0)
@@ -31,13 +36,24 @@ pub spec fn Starts.at(self, index: Int) -> Int {
 
 pub inline fn Starts.get(self, index: u16) -> Size? {
   claim never panics
-  claim if result is some(at) { index < @size() and at == @at(index) } else { index >= @size() }
+  claim (result is not none) == (index < @size() and @at(index) < removed)
+  claim if result is some(at) { at == @at(index) }
 
   if index < @even_count { return @first - Int(index) * @stride }
-  8 * Int(try @rest.get(Int(index) - @even_count))
+  entry = 8 * Int(try @rest.get(Int(index) - @even_count))
+  if entry < removed { entry } else { none }
 }
 
-// This is `get(index) == at`, with fewer checks.
+// Where a record's links would be, if it's been removed.
+pub inline fn Starts.links_of_removed(self, index: u16) -> Size? {
+  claim never panics
+  claim (result is not none) == (index < @size() and @at(index) >= removed)
+  claim if result is some(links) { removed + links == @at(index) }
+
+  Size.of(8 * Int(try @rest.get(Int(index) - @even_count)) - removed)
+}
+
+// For an offset in the buffer, this is `get(index) == at`, with fewer checks.
 pub inline fn Starts.has(self, index: u16, at: Size) -> Bool {
   claim result == (index < @size() and at == @at(index))
 
@@ -72,7 +88,7 @@ pub inline fn Starts.push_run(edit self, at: Offset, stride: Size, count: Count)
   claim every index in 0..size { @at(index) == (old self).at(index) }
   claim every index in size..size + count { @at(index) == at - (index - size) * stride }
 
-  if @even_count == 0 and count > 1 {
+  if @size() == 0 and count > 1 {
     (@first, @stride, @even_count) = (at, stride, count)
   } else {
     for i in 0..count {
@@ -82,4 +98,29 @@ pub inline fn Starts.push_run(edit self, at: Offset, stride: Size, count: Count)
       @push(at - i * stride)
     }
   }
+}
+
+// Adds `count` removed records, whose links would be at `links`.
+pub fn Starts.push_removed(edit self, links: Offset, count: Count) {
+  spec size = (old self).size()
+
+  require links % 8 == 0, @size() + count <= 1 << 16
+  claim never panics
+  claim @size() == size + count
+  claim every index in 0..size { @at(index) == (old self).at(index) }
+  claim every index in size..size + count { @at(index) == removed + links }
+
+  @list_all()
+  @rest.grow_by(count, u32((removed + links) / 8))
+}
+
+// Puts every entry in the list. If only some were, a walk's lookups would often be mispredicted.
+fn Starts.list_all(edit self) {
+  claim never panics
+  claim @even_count == 0 and @size() == (old self).size()
+  claim every index in 0..@size() { @at(index) == (old self).at(index) }
+
+  if @even_count == 0 { return }
+  @rest = List.filled_by(@even_count, index => u32((@first - index * @stride) / 8)) + @rest
+  @even_count = 0
 }

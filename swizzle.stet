@@ -28,6 +28,7 @@ pub type Record { pub readonly id: RecordId, offset: Size, first_link: u32 }
 pub type Problem =
   | no_such_segment(u32)
   | no_such_record(RecordId)
+  | removed(RecordId)
   | no_such_link(RecordId, Int)
   | segment_exists(u32)
   | segment_full(u32)
@@ -42,6 +43,7 @@ Problem is Shown {
     match self {
       :no_such_segment(segment) => "there's no segment {segment}"
       :no_such_record(id) => "there's no record {id}"
+      :removed(id) => "record {id} was removed"
       :no_such_link(id, number) => "record {id} has no link {number}"
       :segment_exists(segment) => "segment {segment} already exists"
       :segment_full(segment) => "the record doesn't fit in segment {segment}"
@@ -150,7 +152,8 @@ pub fn Workspace.find(edit self, id: RecordId) -> Record fails Problem | S.Failu
   @look_up(id, can_save: true)
 }
 
-// The identifiers of a segment's records, in order of index. It loads the segment if need be.
+// The identifiers of a segment's living records, in order of index. It loads the segment if need
+// be.
 pub fn Workspace.records(edit self, segment: u32) -> List<RecordId> fails Problem | S.Failure {
   claim if succeeds { @is_loaded(segment) and @buffer.has_just(segment, result) }
   claim @buffer.only_loads(segment, old @buffer)
@@ -329,9 +332,13 @@ inline fn Workspace.look_up(edit self, id: RecordId, can_save: Bool) -> Record {
   claim @buffer.only_loads(id.segment, old @buffer)
 
   frame = @frame_for(id.segment, can_save)
-  offset = @buffer.offset_of(frame, id.index) else fail Problem.no_such_record(id)
+  offset = @buffer.offset_of(frame, id.index) else fail @why_missing(frame, id)
   @buffer.expect_walk(frame)
   Record { id, offset, first_link: @buffer.first_link(offset) }
+}
+
+fn Workspace.why_missing(self, frame: Size, id: RecordId) -> Problem {
+  if id.index < @buffer.index_count(frame) { :removed(id) } else { :no_such_record(id) }
 }
 
 // Where a record is now.

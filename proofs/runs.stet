@@ -5,13 +5,15 @@ import ../spec/saved { Run, SavedRecord, first_run, record_in, totals }
 
 // `after` has the records of `before`, and then this one.
 pub spec fn adds_record(before: [u8], after: [u8], link_count: u32, data: [u8]) -> Bool {
+  is_removed = link_count == 0xffff_ffff and data.size == 0
+  added = SavedRecord { link_count: if is_removed { 0 } else { link_count }, data, is_removed }
   totals(before) is some(was)
     and totals(after) is some(now)
     and u32.of(data.size) is some(data_size)
     and now.records == was.records + 1
-    and now.links == was.links + link_count
-    and now.bytes == was.bytes + stride(data_size)
-    and record_in(after, was.records) == SavedRecord { link_count, data }
+    and now.links == was.links + added.link_count
+    and now.bytes == was.bytes + (if is_removed { 0 } else { stride(data_size) })
+    and record_in(after, was.records) == added
     and every index in 0..was.records { record_in(after, index) == record_in(before, index) }
 }
 
@@ -65,7 +67,10 @@ pub proof fn adds_after(done: [u8], before: [u8], after: [u8], link_count: u32, 
 pub proof fn run_begins(bytes: [u8], link_count: u32, data: [u8]) {
   require bytes.size == 10 + data.size, bytes[10..] == data
   require bytes.load_le16(0) == 0, bytes.load_le32(2) == link_count, bytes.load_le32(6) == data.size
-  claim first_run(bytes) == Run { count: 1, link_count, data_size: u32(data.size), end: bytes.size }
+  claim first_run(bytes) is some(run)
+    and run.count == 1
+    and run.end == bytes.size
+    and run.shape() == (link_count, u32(data.size))
   claim adds_record([], bytes, link_count, data)
 }
 

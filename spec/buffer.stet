@@ -4,13 +4,20 @@ part of buffer
 
 pub spec fn Buffer.memory(self) -> Memory { Memory(@bytes, @plan) }
 
-// The record with this identifier, if it's loaded.
+// The record with this identifier, if it's loaded and hasn't been removed.
 pub spec fn Buffer.placed(self, id: RecordId) -> Placed? {
   layout = try @plan.layouts.get(try @frame_of(id.segment))
-  try layout.records.get(id.index)
+  layout.living(id.index)
 }
 
-// These are all of a segment's records, in order of index.
+// The record's segment is loaded, and shows that it was removed.
+pub spec fn Buffer.is_removed(self, id: RecordId) -> Bool {
+  @frame_of(id.segment) is some(frame)
+    and @plan.layouts[frame].records.get(id.index) is some(placed)
+    and placed.is_removed
+}
+
+// These are all of a segment's living records, in order of index.
 pub spec fn Buffer.has_just(self, segment: u32, ids: [RecordId]) -> Bool {
   (every id: RecordId {
     ids.has(id) == (id.segment == segment and @placed(id) is not none)

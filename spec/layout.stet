@@ -5,10 +5,20 @@ import ../link { RecordId }
 import ./raw { part_at, same_outside, stride }
 import ./saved { SavedRecord }
 
-// A record, with the places of its header and of its first link.
-pub spec data Placed { id: RecordId, at: Int, data_size: u32, links: Int, link_count: u32 }
+// A record, with the places of its header and of its first link. A removed one has the places where
+// those would be, and takes no room.
+pub spec data Placed {
+  id: RecordId,
+  at: Int,
+  data_size: u32,
+  links: Int,
+  link_count: u32,
+  is_removed: Bool = false,
+}
 
-pub spec fn Placed.end(self) -> Int { @at + stride(@data_size) }
+pub spec fn Placed.end(self) -> Int {
+  if @is_removed { @at } else { @at + stride(@data_size) }
+}
 
 pub spec fn Placed.links_end(self) -> Int { @links + 8 * @link_count }
 
@@ -24,11 +34,11 @@ pub spec fn Placed.later(self, count: Int) -> Placed {
   }
 }
 
-// The record is inside the buffer, and its header is right.
+// The record is inside the buffer, and its header is right, unless it's been removed.
 pub spec fn Placed.is_in(self, bytes: [u8]) -> Bool {
   opaque
 
-  @matches_header(bytes)
+  @is_removed or @matches_header(bytes)
 }
 
 pub spec fn Placed.matches_header(self, bytes: [u8]) -> Bool {
@@ -48,7 +58,7 @@ pub spec fn Placed.data(self, bytes: [u8]) -> [u8] {
 }
 
 pub spec fn Placed.saved(self, bytes: [u8]) -> SavedRecord {
-  SavedRecord { link_count: @link_count, data: @data(bytes) }
+  SavedRecord { link_count: @link_count, data: @data(bytes), is_removed: @is_removed }
 }
 
 pub proof fn record_is_kept(record: Placed, before: [u8], after: [u8], start: Int, end: Int) {
@@ -73,7 +83,7 @@ pub spec type Layout {
 }
   claim 0 <= @start <= @links_end <= @records_start <= @end <= 1 << 34 and @end - @start <= 1 << 32
   claim @start % 8 == 0 and @links_end % 8 == 0 and @records_start % 8 == 0 and @end % 8 == 0
-  claim @records.size <= 65_536
+  claim @records.size <= 65_536 and @links_end < @end
   claim @records.size > 0 or (@links_end == @start and @records_start == @end)
   claim every index, record in @records {
     @segment == record.id.segment
@@ -84,6 +94,7 @@ pub spec type Layout {
       and record.end() <= @end
       and @start <= record.links
       and record.links_end() <= @links_end
+      and (not record.is_removed or (record.link_count == 0 and record.data_size == 0))
   }
   claim are_apart(@records)
   claim are_packed(@records, @start, @links_end, @records_start, @end)
@@ -117,6 +128,11 @@ spec fn are_packed(
     and every i in 1..records.size {
       records[i].links == records[i - 1].links_end() and records[i].end() == records[i - 1].at
     }
+}
+
+pub spec fn Layout.living(self, index: Int) -> Placed? {
+  record = try @records.get(index)
+  if record.is_removed { none } else { record }
 }
 
 pub proof fn keeps_apart(layout: Layout, i: Int, j: Int) {
@@ -157,7 +173,7 @@ pub proof fn has_no_gap(layout: Layout, index: Int) {
 }
 
 pub spec fn Layout.empty(segment: u32?, start: Int, end: Int) -> Layout {
-  require 0 <= start <= end <= 1 << 34, end - start <= 1 << 32, start % 8 == 0, end % 8 == 0
+  require 0 <= start < end <= 1 << 34, end - start <= 1 << 32, start % 8 == 0, end % 8 == 0
 
   Layout { segment, start, links_end: start, records_start: end, end, records: [] }
 }
@@ -211,12 +227,37 @@ pub spec fn Layout.with_run(self, count: Int, link_count: u32, data_size: u32) -
   Layout { ..self, links_end, records_start, records: @records + run }
 }
 
+// The layout with `count` more records, which have been removed.
+pub spec fn Layout.with_removed(self, count: Int) -> Layout {
+  opaque
+
+  require @segment is not none, 1 <= count <= 65_536 - @records.size
+  claim result.extends(self) and result.records.size == @records.size + count
+  claim result.links_end == @links_end and result.records_start == @records_start
+  claim every index in @records.size..result.records.size {
+    result.records[index].is_removed and result.records[index].links == @links_end
+  }
+
+  run = range_list(@records.size, @records.size + count).map(index => Placed {
+    id: RecordId { segment: @segment else 0, index: u16.of(index) else 0 },
+    at: @records_start,
+    data_size: 0,
+    links: @links_end,
+    link_count: 0,
+    is_removed: true,
+  })
+
+  Layout { ..self, records: @records + run }
+}
+
 proof fn run_fits(first: Placed, count: Int, run: [Placed]) {
   spec links_end = first.links + 8 * (count * first.link_count)
   spec records_start = first.end() - count * stride(first.data_size)
 
   require 1 <= count <= 65_536 - first.id.index, first.at % 8 == 0, first.links % 8 == 0
-  require run.size == count, every k, record in run { record == first.later(k) }
+  require not first.is_removed,
+    run.size == count,
+    every k, record in run { record == first.later(k) }
 
   claim records_start % 8 == 0 and records_start <= first.at and links_end >= first.links
   claim every k, record in run {
@@ -236,7 +277,7 @@ proof fn run_fits(first: Placed, count: Int, run: [Placed]) {
 }
 
 pub proof fn later_is_apart(first: Placed, i: Int, j: Int) {
-  require i < j
+  require i < j, not first.is_removed
   claim first.later(j).end() <= first.later(i).at
     and first.later(i).links_end() <= first.later(j).links
 }

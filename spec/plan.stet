@@ -69,13 +69,14 @@ pub spec fn Plan.record_at(self, at: Int) -> Placed? {
 
   claim if result is some(record) {
     record.at == at
+      and not record.is_removed
       and @layouts.get(@frame_at(at)) is some(layout)
       and record.id.index < layout.records.size
       and layout.records[record.id.index] == record
   }
 
   layout = try @layouts.get(@frame_at(at))
-  try layout.records.first_where(record => record.at == at)
+  try layout.records.first_where(record => record.at == at and not record.is_removed)
 }
 
 pub proof fn finds_record(plan: Plan, frame: Int, index: Int) {
@@ -83,7 +84,8 @@ pub proof fn finds_record(plan: Plan, frame: Int, index: Int) {
 
   require 0 <= frame < plan.layouts.size, 0 <= index < plan.layouts[frame].records.size
 
-  claim plan.frame_at(record.at) == frame and plan.record_at(record.at) == record
+  claim record.is_removed
+    or (plan.frame_at(record.at) == frame and plan.record_at(record.at) == record)
 }
 
 pub proof fn finds_link(plan: Plan, frame: Int, place: Int) {

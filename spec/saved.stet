@@ -5,7 +5,7 @@ import ../link { RecordId }
 import ./raw { part_at, stride, word_at }
 import ../proofs/ranks { rank }
 
-pub spec data SavedRecord { link_count: u32 = 0, data: List<u8> = [] }
+pub spec data SavedRecord { link_count: u32 = 0, data: List<u8> = [], is_removed: Bool = false }
 
 // What some runs hold, and how much of a frame their records take, apart from their links.
 pub spec data Totals { records: Int = 0, links: Int = 0, bytes: Int = 0 }
@@ -75,7 +75,12 @@ pub spec fn runs(body: [u8]) -> [u8] {
   body[min(block_start(body, block_count(body)), body.size)..]
 }
 
-pub spec data Run { count: Int, link_count: u32, data_size: u32, end: Int }
+pub spec data Run { count: Int, link_count: u32, data_size: u32, end: Int, is_removed: Bool }
+
+// The number of links and the size of the data, as the run's head has them.
+pub spec fn Run.shape(self) -> (u32, u32) {
+  (if @is_removed { 0xffff_ffff } else { @link_count }, @data_size)
+}
 
 pub spec fn first_run(bytes: [u8]) -> Run? {
   claim if result is some(run) { 10 <= run.end <= bytes.size and 1 <= run.count }
@@ -83,7 +88,9 @@ pub spec fn first_run(bytes: [u8]) -> Run? {
   (count, data_size) = (Int(try bytes.le16(0)) + 1, try bytes.le32(6))
   end = 10 + count * data_size
   if end > bytes.size { return none }
-  Run { count, link_count: try bytes.le32(2), data_size, end }
+  link_count = try bytes.le32(2)
+  is_removed = link_count == 0xffff_ffff and data_size == 0
+  Run { count, link_count: if is_removed { 0 } else { link_count }, data_size, end, is_removed }
 }
 
 // This is none unless the bytes are whole runs.
@@ -97,7 +104,7 @@ pub spec fn totals(bytes: [u8]) -> Totals? {
   Totals {
     records: run.count + rest.records,
     links: run.count * run.link_count + rest.links,
-    bytes: run.count * stride(run.data_size) + rest.bytes,
+    bytes: rest.bytes + if run.is_removed { 0 } else { run.count * stride(run.data_size) },
   }
 }
 
@@ -109,5 +116,6 @@ pub spec fn record_in(bytes: [u8], index: Int) -> SavedRecord {
   SavedRecord {
     link_count: run.link_count,
     data: part_at(bytes, 10 + index * run.data_size, run.data_size),
+    is_removed: run.is_removed,
   }
 }

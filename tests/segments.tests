@@ -1,6 +1,6 @@
 import codec
 import crc
-import swizzle { MemoryStore, Options, Problem, Workspace }
+import swizzle { MemoryStore, Options, Problem, RecordId, Workspace }
 import ./helpers { StoreDown, id, sample }
 
 test "a segment is loaded when one of its records is wanted" {
@@ -198,6 +198,7 @@ test "a segment that's damaged or too large isn't loaded" {
 
 test "a problem says which record or segment it's about" {
   expect "{Problem.no_such_link(id(3, 1), 2)}" == "record 3:1 has no link 2"
+  expect "{Problem.removed(id(2, 0))}" == "record 2:0 was removed"
   expect "{Problem.damaged(3, :bad_checksum)}" == "segment 3 is damaged: its checksum is wrong"
 }
 
@@ -287,4 +288,30 @@ test "data of any size, in runs of any length, comes back" (shapes: List<(u8, u8
 
     space.release(0)
   }
+}
+
+test "a saved segment's removed records keep their indexes, and are saved again as they were" {
+  // Records 0, 1 and 3 were removed. Record 2 has the data "x", and links to record 3.
+  body = [
+    "01000000", "0100000000000000", "0000000000000000", "0300",
+    "0100", "ffffffff", "00000000",
+    "0000", "01000000", "01000000", "78",
+    "0000", "ffffffff", "00000000",
+  ]
+
+  var image = concat(["SWZ2", u32(7).le_bytes(), try codec.from_hex(body.join(""))])
+  image.put_le32(crc.crc32(0, image))
+  var space = Workspace.new(MemoryStore {}, Options { frames: 1, frame_bytes: 32 })
+  space.store.segments[7] = image
+
+  expect space.records(7) == [id(7, 2)]
+  for index in [u16(0), 1, 3] { expect space.find(id(7, index)) fails Problem.removed(_) }
+  expect space.find(id(7, 4)) fails Problem.no_such_record(_)
+  record = space.find(id(7, 2))
+  expect space.follow(record, 0) fails Problem.removed(RecordId { segment: 7, index: 3 })
+
+  space.store.segments.clear()
+  space.edit_data(record).copy_from("x")
+  space.save_all()
+  expect space.store.segments[7] == image
 }
