@@ -5,7 +5,13 @@
 //
 //   links of record 0 | links of record 1 | … free … | record 1 | record 0
 
-part buffer_frames, buffer_images, buffer_links, buffer_prefetch, buffer_unsaved, spec/buffer
+part buffer_frames
+part buffer_images
+part buffer_links
+part buffer_prefetch
+part buffer_reshape
+part buffer_unsaved
+part spec/buffer
 
 import ./image
 import ./image_v1

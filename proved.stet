@@ -23,6 +23,7 @@ pub AnyStore is Store {
 pub type Call =
   | create(u32)
   | add(u32, u32, List<u8>)
+  | remove(Record)
   | find(RecordId)
   | records(u32)
   | follow(Record, Int)
@@ -104,6 +105,7 @@ pub fn make(edit space: Workspace<AnyStore>, call: Call) {
   match call {
     :create(segment) => space.create(segment)
     :add(segment, link_count, data) => _ = space.add(segment, link_count, data)
+    :remove(record) => space.remove(record)
     :find(id) => _ = space.find(id)
     :records(segment) => _ = space.records(segment)
     :follow(record, number) => _ = space.follow(record, number)

@@ -178,6 +178,11 @@ pub inline fn first_link(bytes: [u8], at: Size) -> u32 {
   bytes.load_le32(at + 12)
 }
 
+// Changes a record's header to say that its links are `distance` bytes further on.
+pub inline fn move_links(edit bytes: [u8], at: Size, distance: Int) {
+  bytes.store_le32(at + 12, u32(first_link(bytes, at) + distance / link_bytes))
+}
+
 // Where a record's link is.
 pub inline fn link_at(bytes: [u8], at: Size, number: u32) -> Int {
   link_bytes * (Int(first_link(bytes, at)) + Int(number))

@@ -114,6 +114,19 @@ pub fn Starts.push_removed(edit self, links: Offset, count: Count) {
   @rest.grow_by(count, u32((removed + links) / 8))
 }
 
+// Moves the records from `index` on, and the places of the removed ones' links.
+pub fn Starts.move_from(edit self, index: u16, records_by: Int, links_by: Int) {
+  if records_by != 0 { @list_all() }
+  for edit word in @rest[max(index - @even_count, 0)..] {
+    word = u32(word + (if word < removed / 8 { records_by } else { links_by }) / 8)
+  }
+}
+
+pub fn Starts.remove(edit self, index: u16, links: Offset) {
+  @list_all()
+  @rest[index] = u32((removed + links) / 8)
+}
+
 // Puts every entry in the list. If only some were, a walk's lookups would often be mispredicted.
 fn Starts.list_all(edit self) {
   claim never panics

@@ -81,6 +81,7 @@ pub unique type Workspace<S: Store> {
   claim every pub method except [
     create,
     add,
+    remove,
     find,
     records,
     follow,
@@ -142,6 +143,13 @@ pub fn Workspace.add(edit self, segment: u32, link_count: u32, data: [u8]) -> Re
   record = @record_at(offset)
   prove @buffer.has(offset, record.id)
   record
+}
+
+// Takes a record out of the model, and frees its room at once. Its identifier is never given out
+// again, and from then on its handles and the links to it fail with `:removed`.
+pub fn Workspace.remove(edit self, record: Record) fails Problem | S.Failure {
+  at = @locate(record)
+  @buffer.remove(at)
 }
 
 // Finds a record by its identifier, and loads its segment if need be.

@@ -1,4 +1,4 @@
-import swizzle { Options, RecordId, Store, Threshold, Workspace }
+import swizzle { Options, Record, RecordId, Store, Threshold, Workspace }
 
 pub data StoreDown {}
 
@@ -59,4 +59,37 @@ pub fn sample(frames: Size, threshold: Threshold = 1) -> Workspace<TestStore> {
 
   space.store.writes = 0
   space
+}
+
+const small = Options { frames: 2, frame_bytes: 256 }
+
+// A small workspace that has just created these segments.
+pub fn with_segments(segments: [u32]) -> Workspace<TestStore> {
+  var space = Workspace.new(TestStore {}, small)
+  for segment in segments { space.create(segment) }
+  space
+}
+
+// The same, with segment 1 full of records that each have their index 48 times as their data.
+pub fn with_four_records() -> Workspace<TestStore> {
+  var space = with_segments([1])
+  for index in 0..4 { _ = space.add(1, 0, "{index}".repeat(48)) }
+  space
+}
+
+// Drops a small workspace without saving, and starts another on its store, which works again.
+pub fn reopen(edit space: Workspace<TestStore>) {
+  space = Workspace.new(TestStore { segments: space.store.segments }, small)
+}
+
+// The data of the record that has this identifier.
+pub fn found(edit space: Workspace<TestStore>, key: RecordId) -> List<u8> {
+  record = space.find(key)
+  space.data(record)
+}
+
+// The data of the record that a link leads to.
+pub fn reached(edit space: Workspace<TestStore>, source: Record, number: Int) -> List<u8>? {
+  target = try space.follow(source, number)
+  space.data(target)
 }
