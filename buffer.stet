@@ -19,7 +19,7 @@ import ./image_v2
 import ./link { Link, Offset, RecordId, Threshold }
 import ./proofs/images
 import ./proofs/writes
-import ./record { Run }
+import ./record { Run, Shape }
 import ./shortcuts { Shortcuts }
 import ./spec/layout as layouts { Layout, Placed }
 import ./spec/memory { Memory }

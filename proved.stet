@@ -24,6 +24,7 @@ pub type Call =
   | create(u32)
   | add(u32, u32, List<u8>)
   | remove(Record)
+  | resize(Record, u32, u32)
   | find(RecordId)
   | records(u32)
   | follow(Record, Int)
@@ -106,6 +107,7 @@ pub fn make(edit space: Workspace<AnyStore>, call: Call) {
     :create(segment) => space.create(segment)
     :add(segment, link_count, data) => _ = space.add(segment, link_count, data)
     :remove(record) => space.remove(record)
+    :resize(record, link_count, data_size) => space.resize(record, link_count, data_size)
     :find(id) => _ = space.find(id)
     :records(segment) => _ = space.records(segment)
     :follow(record, number) => _ = space.follow(record, number)

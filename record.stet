@@ -26,6 +26,8 @@ pub inline fn size(link_count: u32, data_size: u32) -> Int {
   header_bytes + link_bytes * Int(link_count) + Int(data_size).round_up(8)
 }
 
+pub data Shape { link_count: u32, data_size: u32 }
+
 // Some records of one shape. `data` has the data of each in turn. Removed ones have nothing.
 pub data Run {
   count: Int where 1 <= it <= max_count,
@@ -98,7 +100,7 @@ simd fn write_long_run(edit bytes: [u8], run: Run, first: RecordId, at: Offset, 
   }
 }
 
-inline fn write(
+pub inline fn write(
   edit bytes: [u8],
   id: RecordId,
   at: Offset,
@@ -169,6 +171,14 @@ pub inline fn data_size(bytes: [u8], at: Size) -> u32 {
   require at + header_bytes <= bytes.size
 
   bytes.load_le32(at + 8)
+}
+
+// A copy of a record's data, cut short or padded with zeros.
+pub fn resized_data(bytes: [u8], at: Size, new_size: u32) -> List<u8> {
+  start = at + header_bytes
+  var data = copy bytes[start..start + min(data_size(bytes, at), new_size)]
+  data.grow_to(new_size, 0)
+  data
 }
 
 // Where a record's first link is, divided by 8.

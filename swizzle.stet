@@ -7,6 +7,7 @@ pub module
 import ./buffer { Buffer }
 import ./image
 import ./link
+import ./record as record_layout { Shape }
 import ./store
 
 pub trait Store = store.Store
@@ -82,6 +83,7 @@ pub unique type Workspace<S: Store> {
     create,
     add,
     remove,
+    resize,
     find,
     records,
     follow,
@@ -149,7 +151,17 @@ pub fn Workspace.add(edit self, segment: u32, link_count: u32, data: [u8]) -> Re
 // again, and from then on its handles and the links to it fail with `:removed`.
 pub fn Workspace.remove(edit self, record: Record) fails Problem | S.Failure {
   at = @locate(record)
-  @buffer.remove(at)
+  @buffer.reshape(at, none)
+}
+
+// Changes a record's shape. It keeps its identifier, and as many of its first links and bytes as
+// fit. New links are empty, and new bytes are zero.
+pub fn Workspace.resize(edit self, record: Record, link_count: u32, data_size: u32)
+    fails Problem | S.Failure {
+  at = @locate(record)
+  shape = Shape { link_count, data_size }
+  if not @buffer.has_room_for(at, shape) { fail Problem.segment_full(record.id.segment) }
+  @buffer.reshape(at, shape)
 }
 
 // Finds a record by its identifier, and loads its segment if need be.

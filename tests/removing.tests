@@ -22,6 +22,7 @@ test "a removed record can't be reached, and the others still can" {
 
     expect not space.is_rewritten(wheel.id, 0)
     expect space.data(spoke) fails Problem.removed(RecordId { segment: 2, index: 0 })
+    expect space.resize(spoke, 0, 0) fails Problem.removed(RecordId { segment: 2, index: 0 })
     expect space.remove(spoke) fails Problem.removed(RecordId { segment: 2, index: 0 })
     expect reached(edit space, wheel, 1) == "rim" and space.data(rim) == "rim"
     expect space.records(2) == [id(2, 1), id(2, 2)]
@@ -46,6 +47,7 @@ test "every call on a removed record fails and marks nothing, though another has
   expect space.set_link(gone, 0, none) fails Problem.removed(_)
   expect space.with_data(gone, data => data.size) fails Problem.removed(_)
   expect space.edit_data(gone) fails Problem.removed(_)
+  expect space.resize(gone, 0, 999) fails Problem.removed(_)
   expect space.remove(gone) fails Problem.removed(_)
   expect not space.is_rewritten(gone.id, 0)
   space.save_all()
