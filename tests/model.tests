@@ -9,6 +9,8 @@ const segment_count = 4
 
 type Segment = u32 where it < segment_count
 type OneToFour = Int where 1 <= it <= 4
+type LinkCount = u32 where it <= 8
+type DataSize = u32 where it <= 160
 
 // A u8 picks one of the records that there are so far, or one of its links.
 type Step =
@@ -18,6 +20,9 @@ type Step =
   | fill(u8, u8)
   | read(u8)
   | add(Segment, OneToFour)
+  | remove(u8)
+  | resize(u8, LinkCount, DataSize)
+  | list(Segment)
   | pin(Segment)
   | unpin(Segment)
   | release(Segment)
@@ -27,7 +32,7 @@ type Step =
 type Outage = up | no_reads | no_writes | no_replies
 
 data PlainLink { target: RecordId? = none, uses: Int = 0 }
-data PlainRecord { data: List<u8>, links: List<PlainLink> }
+data PlainRecord { data: List<u8>, links: List<PlainLink>, is_removed: Bool = false }
 
 type Trial {
   space: Workspace<TestStore>,
@@ -61,7 +66,28 @@ fn Trial.new(frames: OneToFour, threshold: OneToFour) -> Trial {
 fn Trial.pick(self, n: u8) -> Record { @records[Int(n) % @records.size] }
 
 fn Trial.pick_link(self, n: u8, link: u8) -> (Record, Int) {
-  (@pick(n), Int(link) % @plain[@pick(n).id].links.size)
+  (@pick(n), Int(link) % max(@plain[@pick(n).id].links.size, 1))
+}
+
+// What a step has to fail with, if a record or a link that it needs has gone.
+fn Trial.missing(self, step: Step) -> Problem? {
+  match step {
+    :fill(n, _) | :read(n) | :remove(n) | :resize(n, _, _) => @removal(@pick(n).id)
+    :set_link(n, _, _) | :clear_link(n, _) => @missing_link(@pick(n).id)
+    :follow(n, link) => {
+      (record, number) = @pick_link(n, link)
+      @missing_link(record.id) else @removal(try @plain[record.id].links[number].target)
+    }
+    else => none
+  }
+}
+
+fn Trial.removal(self, key: RecordId) -> Problem? {
+  if @plain[key].is_removed { :removed(key) } else { none }
+}
+
+fn Trial.missing_link(self, key: RecordId) -> Problem? {
+  if @plain[key].links.is_empty() { @removal(key) else :no_such_link(key, 0) } else { none }
 }
 
 // Takes a step in both versions. The plain one is left alone if the workspace fails.
@@ -99,6 +125,17 @@ fn Trial.apply(edit self, step: Step) {
       @plain[record.id] = PlainRecord { data, links: List.filled(size, PlainLink {}) }
       @is_changed[segment] = true
     }
+    :remove(n) => {
+      record = @pick(n)
+      @space.remove(record)
+      @reshape(record.id, PlainRecord { data: [], links: [], is_removed: true })
+    }
+    :resize(n, link_count, data_size) => @resize(@pick(n), link_count, data_size)
+    :list(segment) => {
+      listed = @space.records(segment)
+      expect listed
+        == @plain.filter((key, record) => key.segment == segment and not record.is_removed).keys()
+    }
     :pin(segment) => {
       @space.pin(segment)
       @forget_released()  // This pin only holds from now on.
@@ -135,6 +172,28 @@ fn Trial.set_link(edit self, n: u8, link: u8, target: RecordId?) {
   @is_changed[record.id.segment] = true
 }
 
+fn Trial.resize(edit self, record: Record, link_count: u32, data_size: u32) {
+  was = @plain[record.id]
+  others = @plain_v1(record.id.segment).size - 8 * was.links.size - was.data.size.round_up(8)
+  fits = others + 8 * link_count + data_size <= 256
+  @space.resize(record, link_count, data_size) catch Problem.segment_full(_) {
+    expect not fits
+    return
+  }
+
+  expect fits
+  @reshape(record.id, PlainRecord {
+    data: List.filled_by(data_size, n => was.data.get(n) else 0),
+    links: List.filled_by(link_count, n => was.links.get(n) else PlainLink {}),
+  })
+}
+
+fn Trial.reshape(edit self, key: RecordId, take record: PlainRecord) {
+  @plain[key] = record
+  @is_changed[key.segment] = true
+  @restore([key.segment])
+}
+
 fn Trial.compare(edit self, record: Record) {
   data = @space.data(record)  // This can fail, if it has to load the record.
   expect data == @plain[record.id].data
@@ -165,9 +224,9 @@ fn Trial.plain_v2(self, segment: u32) -> List<u8> {
     bytes.extend(concat([near_mask.le_bytes(), far_mask.le_bytes(), near, far]))
   }
 
-  for run in records.chunks_by(record => (record.links.size, record.data.size)) {
+  for run in records.chunks_by(record => (record.is_removed, record.links.size, record.data.size)) {
     bytes.put_le16(u16(run.size - 1))
-    bytes.put_le32(u32(run[0].links.size))
+    bytes.put_le32(if run[0].is_removed { 0xffff_ffff } else { u32(run[0].links.size) })
     bytes.put_le32(u32(run[0].data.size))
     for record in run { bytes.extend(record.data) }
   }
@@ -179,7 +238,7 @@ fn Trial.plain_v2(self, segment: u32) -> List<u8> {
 fn Trial.plain_v1(self, segment: u32) -> List<u8> {
   var bytes = List<u8>()
   for key, record in @plain {
-    if key.segment != segment { continue }
+    if key.segment != segment or record.is_removed { continue }
     put_id(edit bytes, key)
     bytes.put_le32(u32(record.links.size))
     bytes.put_le32(u32(record.data.size))
@@ -209,6 +268,10 @@ fn Trial.forget_released(edit self) {
     expect @pins[segment] == 0 or not gone.has(segment)
   }
 
+  @restore(gone)
+}
+
+fn Trial.restore(edit self, gone: [u32]) {
   for key, edit record in @plain {
     for edit link in record.links {
       target = link.target else continue
@@ -234,7 +297,10 @@ fn Trial.step(edit self, step: Step, outage: Outage) {
   @space.store.can_read = outage != :no_reads
   @space.store.can_write = outage != :no_writes
   @space.store.loses_replies = outage == :no_replies
+  missing = @missing(step)
+  var has_failed = false
   @apply(step) catch e {
+    has_failed = true
     expect match e {
       StoreDown(_) => match outage {
         :up => false
@@ -244,10 +310,11 @@ fn Trial.step(edit self, step: Step, outage: Outage) {
       Problem(:all_pinned) => @pins.count(pins => pins > 0) == @frames
       Problem(:pinned(segment)) => step is :release(_) and @pins[segment] > 0
       Problem(:not_pinned(segment)) => step is :unpin(_) and @pins[segment] == 0
-      Problem(_) => false
+      Problem(problem) => missing == problem
     }
   }
 
+  expect has_failed or missing is none
   expect @space.store.failed_writes <= 1
   @forget_released()
   var rewritten = 0
@@ -271,9 +338,10 @@ fn Trial.finish(edit self) {
   for n in 0..@records.size { @step(:read(u8(n)), :up) }
   @step(:save_all, :up)
 
-  // The same model opens from what the first version would have saved.
-  var store = TestStore {}
+  // The same model opens from what the first version would have saved, where it could have.
+  var store = TestStore { segments: @space.store.segments }
   for segment in u32(0)..segment_count {
+    if @plain.any((key, record) => key.segment == segment and record.is_removed) { continue }
     var image = concat(["SWZ1", segment.le_bytes(), @plain_v1(segment)])
     image.put_le32(crc.crc32(0, image))
     store.segments[segment] = image
@@ -281,6 +349,11 @@ fn Trial.finish(edit self) {
 
   @space = Workspace.new(store, Options { frames: @frames, frame_bytes: 256 })
   for record in copy @records {
+    if @plain[record.id].is_removed {
+      expect @space.data(record) fails Problem.removed(_)
+      continue
+    }
+
     @compare(record)
     _ = @space.edit_data(record).size  // This has it saved in the new form.
   }
@@ -302,6 +375,7 @@ test "it agrees with the plain version" (
 test "it agrees with the plain version over a long run" (seed: u64) {
   var rng = random.new(seed)
   var trial = Trial.new(1 + rng.below(4), 1 + rng.below(4))
+  can_reshape = each(false, true)
   for _ in 0..500 {
     (a, b, c) = (u8(rng.below(256)), u8(rng.below(256)), u8(rng.below(256)))
     segment = u32(rng.below(segment_count))
@@ -316,6 +390,10 @@ test "it agrees with the plain version over a long run" (seed: u64) {
       9 => :clear_link(a, b)
       10..=14 => :set_link(a, b, c)
       15 if a < 64 => :reopen
+      16 if can_reshape => :remove(a)
+      17 | 18 if can_reshape => :resize(a, u32(rng.below(9)), u32(rng.below(161)))
+      19 if can_reshape => :add(segment, 1 + rng.below(4))
+      20 => :list(segment)
       else => :follow(a, b)
     }
 
