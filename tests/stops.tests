@@ -25,13 +25,27 @@ WatchedStore is Store {
 data Setting { target: RecordId? = none, name: Text? = none }
 
 // For each link, this has every setting since its segment was last saved.
-data PlainRecord { name: Text, settings: List<List<Setting>>, is_saved: Bool = false }
+type Settings = List<List<Setting>>
+
+// A record's data is its name, and a zero for each time that it's been resized. So a saved record
+// shows which of its shapes it has, and a link that was cut off can't pass for a later one.
+data PlainRecord {
+  name: Text,
+  settings: Settings,
+  zeros: Size = 0,
+
+  // The settings of the other shapes that the store may have, by their number of zeros.
+  earlier: Map<Int, Settings> = Map(),
+  is_saved: Bool = false,
+  is_removed: Bool = false,
+}
 
 type Trial {
   space: Workspace<WatchedStore>,
   options: Options,
   rng: random.Rng,
   plain: Map<RecordId, PlainRecord> = Map(),
+  can_reshape: Bool,
   added: Int = 0,
 }
 
@@ -43,6 +57,17 @@ fn Trial.pick(edit self) -> RecordId? {
   try @rng.choice(keys.last_items(1 + @rng.below(12)))
 }
 
+fn Trial.pick_living(edit self) -> RecordId? {
+  key = try @pick()
+  if @plain[key].is_removed { none } else { key }
+}
+
+fn Trial.pick_link(edit self) -> (RecordId, Int)? {
+  key = try @pick_living()
+  count = @plain[key].settings.size
+  if count == 0 { none } else { (key, @rng.below(count)) }
+}
+
 fn Trial.add(edit self, segment: u32) {
   if @count_in(segment) == max_records { return }
   @added += 1
@@ -52,9 +77,26 @@ fn Trial.add(edit self, segment: u32) {
   @plain[record.id] = PlainRecord { name, settings: List.filled(links_per_record, [Setting {}]) }
 }
 
+fn Trial.reshape(edit self) {
+  key = @pick_living() else return
+  record = @space.find(key)
+  (is_removal, link_count) = (@rng.below(3) == 0, @rng.below(4))
+  edit plain = @plain[key]
+  if is_removal {
+    @space.remove(record)
+  } else {
+    @space.resize(record, u32(link_count), u32(plain.name.size + plain.zeros + 1))
+  }
+
+  plain.earlier[plain.zeros] = plain.settings
+  plain.settings.truncate(link_count)
+  plain.settings.grow_to(link_count, [Setting {}])
+  plain.zeros += 1
+  plain.is_removed = is_removal
+}
+
 fn Trial.set_link(edit self, target: RecordId?) {
-  source = @pick() else return
-  number = @rng.below(links_per_record)
+  (source, number) = @pick_link() else return
   record = @space.find(source)
   @space.set_link(record, number, target)
   name: Text? = if target is some(key) and @plain.get(key) is some(known) {
@@ -67,8 +109,7 @@ fn Trial.set_link(edit self, target: RecordId?) {
 }
 
 fn Trial.follow(edit self) {
-  source = @pick() else return
-  number = @rng.below(links_per_record)
+  (source, number) = @pick_link() else return
   record = @space.find(source)
   expect replace(edit @space.store.inner.failed_writes, 0) <= 1  // Each call may have one.
   found = @space.follow(record, number)
@@ -78,7 +119,7 @@ fn Trial.follow(edit self) {
 // Returns whether everything has been saved.
 fn Trial.make_call(edit self) -> Bool {
   segment = u32(@rng.below(segment_count))
-  match @rng.below(40) {
+  match @rng.below(if @can_reshape { 48 } else { 40 }) {
     0..=3 => @space.create(segment)
     4..=11 => @add(segment)
     12..=26 => {
@@ -94,6 +135,7 @@ fn Trial.make_call(edit self) -> Bool {
     34 => @space.pin(segment)
     35 | 36 => @space.unpin(segment)
     37 | 38 => @space.release(segment)
+    40..=47 => @reshape()
     else => {
       @space.save_all()
       return true
@@ -114,6 +156,7 @@ fn Trial.step(edit self) {
   is_all_saved = @make_call() catch e {
     expect match e {
       StoreDown(_) => @space.store.inner.failed_writes == 1
+      Problem(:removed(key)) => @plain[key].is_removed
       Problem(problem) => problem is not :damaged(_, _) | :segment_full(_) | :segment_too_large(_)
     }
 
@@ -126,6 +169,7 @@ fn Trial.step(edit self) {
   for key, edit record in @plain {
     if @space.is_loaded(key.segment) and not is_all_saved { continue }
     record.is_saved = true
+    record.earlier.clear()
     for edit settings in record.settings { settings.remove_range(0, settings.size - 1) }
   }
 
@@ -134,7 +178,7 @@ fn Trial.step(edit self) {
 
 // Opens a workspace that gives every identifier which the store lacks to a stranger.
 fn with_strangers(segments: Segments) -> Workspace<MemoryStore> {
-  options = Options { frames: segment_count, frame_bytes: 512 }
+  options = Options { frames: segment_count, frame_bytes: 1_024 }
   var later = Workspace.new(MemoryStore { segments }, options)
   for segment in u32(0)..segment_count {
     later.create(segment) catch Problem.segment_exists(_) {}
@@ -144,18 +188,40 @@ fn with_strangers(segments: Segments) -> Workspace<MemoryStore> {
   later
 }
 
+// A record's name and how many zeros follow it, or none if it's been removed.
+fn saved_name(edit later: Workspace<MemoryStore>, key: RecordId) -> (Text, Size)? {
+  record = later.find(key) catch Problem.removed(_) { return none }
+  data = later.data(record)
+  end = data.find_or_end(0)
+  (data[..end].utf8_lossy(), data.size - end)
+}
+
+fn PlainRecord.settings_with(self, zeros: Int) -> Settings {
+  if zeros == @zeros { @settings } else { @earlier[zeros] }
+}
+
 // Nothing that was saved is lost, and each link is as it once was and reaches its own record.
 fn Trial.check(self, segments: Segments) {
   var later = with_strangers(segments)
   for key, record in @plain {
+    (name, zeros) = saved_name(edit later, key) else {
+      expect record.is_removed
+      continue
+    }
+
+    if name == "stranger" and not record.is_saved { continue }
     found = later.find(key)
-    if later.data(found) == "stranger" and not record.is_saved { continue }
-    expect later.data(found) == record.name
-    for number, settings in record.settings {
-      target = later.follow(found, number)
-      data: List<u8> = if target is some(reached) { later.data(reached) } else { [] }
+    links = record.settings_with(zeros)
+    expect name == record.name and later.link_count(found) == links.size
+    for number, settings in links {
+      target = later.follow(found, number) catch Problem.removed(gone) {
+        expect settings.any(setting => setting.target == gone)
+        continue
+      }
+
+      reached = if target is some(other) { saved_name(edit later, other.id)?.0 } else { none }
       expect settings.any(setting => {
-        setting.target == target?.id and (setting.name is none or (setting.name else "") == data)
+        setting.target == target?.id and (setting.name is none or setting.name == reached)
       })
     }
   }
@@ -165,17 +231,22 @@ fn Trial.check(self, segments: Segments) {
 fn Trial.reopen(edit self) {
   var later = with_strangers(@space.store.inner.segments), kept = Map<RecordId, PlainRecord>()
   for key, record in @plain {
+    (name, zeros) = saved_name(edit later, key) else {
+      kept[key] = PlainRecord { ..record, earlier: Map(), is_saved: true }
+      continue
+    }
+
+    if name == "stranger" { continue }
     found = later.find(key)
-    if later.data(found) == "stranger" { continue }
-    var settings = List<List<Setting>>()
-    for number, earlier in record.settings {
+    var settings = Settings()
+    for number, earlier in record.settings_with(zeros) {
       target = later.link(found, number)
       settings.push([
         earlier.first_where(setting => setting.target == target) else panic("checked"),
       ])
     }
 
-    kept[key] = PlainRecord { name: record.name, settings, is_saved: true }
+    kept[key] = PlainRecord { name, settings, zeros, is_saved: true }
   }
 
   @plain = kept
@@ -184,8 +255,14 @@ fn Trial.reopen(edit self) {
 
 test "a saved link reaches its own record, wherever its workspace stopped" (seed: u64) {
   var rng = random.new(seed)
-  options = Options { frames: 1 + rng.below(5), frame_bytes: 512, threshold: 1 + rng.below(2) }
-  var trial = Trial { space: Workspace.new(WatchedStore {}, options), options, rng }
+  options = Options { frames: 1 + rng.below(5), frame_bytes: 1_024, threshold: 1 + rng.below(2) }
+  var trial = Trial {
+    space: Workspace.new(WatchedStore {}, options),
+    options,
+    rng,
+    can_reshape: each(false, true),
+  }
+
   for _ in 0..150 {
     if trial.rng.below(40) == 0 { trial.reopen() } else { trial.step() }
   }
