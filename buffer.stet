@@ -37,8 +37,9 @@ type FrameShift = Int where 4 <= it <= 32
 // No segment has this number.
 const not_recent = -1
 
-// No record has this key.
+// No record has this key, or this offset.
 const no_key: u64 = 1 << 48
+const no_offset = -1
 
 pub unique type Buffer {
   // These hold offsets, so they're private, and other modules have to ask for an image.
@@ -62,6 +63,10 @@ pub unique type Buffer {
   selected: u64 = no_key,
   selected_links: Size = 0,
   selected_count: Size = 0,
+
+  // The offset of the record that a link last led to, since that's usually the next to be used.
+  // It's forgotten along with `selected`.
+  reached: Int = no_offset,
 
   // The frame that was last loaded or prefetched, and how many more may be prefetched.
   last_prefetched: Size = 0,
@@ -107,6 +112,7 @@ pub unique type Buffer {
       and key_of(placed.id) == @selected
       and @selected_links == placed.links
       and @selected_count <= placed.link_count)
+  claim @reached == no_offset or @plan.record_at(@reached) is not none
   // Only a follow counts or rewrites a link. proved.stet has these claims for `edit_data`.
   claim every pub method except [count_use, follow_recent, edit_data] {
     @memory().counts_nothing_since((old self).memory())
@@ -198,7 +204,7 @@ pub inline fn Buffer.recent_frame_of(self, segment: u32) -> Size? {
   claim result is none or result == @frame_of(segment)
 
   frame = @frame_at(try @shortcuts.guess_offset_in(segment))
-  if frame < @recent.size and @recent[frame] == segment { frame } else { none }
+  if @is_recent(frame, segment) { frame } else { none }
 }
 
 // The same, for a record's offset.
@@ -314,6 +320,7 @@ fn Buffer.clear_mark(edit self, frame: Size) {
   @recent[frame] = not_recent
   @shortcuts.remove(@segment_in(frame))
   @selected = no_key
+  @reached = no_offset
 }
 
 // Chooses a frame of a full buffer to release, by the clock algorithm, or returns none if they all
@@ -431,8 +438,26 @@ pub inline fn Buffer.holds(self, at: Size, id: RecordId) -> Bool {
   claim if result { @has(at, id) }
 
   frame = @frame_at(at)
+  @is_recent(frame, id.segment) and @starts_at(frame, at, id)
+}
 
-  frame < @recent.size and @recent[frame] == id.segment and @frames[frame].starts.has(id.index, at)
+inline fn Buffer.is_recent(self, frame: Size, segment: u32) -> Bool {
+  frame < @recent.size and @recent[frame] == segment
+}
+
+inline fn Buffer.starts_at(self, frame: Size, at: Size, id: RecordId) -> Bool {
+  require frame < @frames.size
+
+  // The way to check a start differs once records have moved, and a walk would often mispredict it.
+  if at == @reached { return @id_at(at).index == id.index }
+  @frames[frame].starts.has(id.index, at)
+}
+
+// Notes that a link has led to a record.
+pub inline fn Buffer.reach(edit self, at: Size) {
+  proved require @plan.record_at(at) is not none
+
+  @reached = at
 }
 
 pub inline fn Buffer.id_at(self, at: Size) -> RecordId {

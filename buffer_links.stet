@@ -2,20 +2,42 @@
 
 part of buffer
 
-// Selects a record if `holds` would be true of it, or if it's selected already. The caller gives
-// its first link, so that the processor can read a link while it waits for the header.
+// Selects a record if it's quick to find, in a frame that's marked as used. The caller gives its
+// offset and first link, so that the processor can read a link while it waits for the header.
 pub inline fn Buffer.select(edit self, at: Size, id: RecordId, first_link: u32) -> Bool {
   claim if result { @is_selected(id) }
 
   key = key_of(id)
   if key == @selected { return true }
-  if not @holds(at, id) or record.first_link(@bytes, at) != first_link { return false }
+  frame = @frame_at(at)
+  if not @is_recent(frame, id.segment) { return false }
+  if at != @reached and @frames[frame].starts.is_all_listed() { return @select_by_id(frame, id) }
+  if not @starts_at(frame, at, id) or record.first_link(@bytes, at) != first_link { return false }
+  @select_at(at, key, first_link)
+  true
+}
+
+// Once a frame's records have moved, some handles to them are stale and some aren't. Looking each
+// one up is faster than testing its offset first.
+inline fn Buffer.select_by_id(edit self, frame: Size, id: RecordId) -> Bool {
+  proved require @frame_of(id.segment) == frame
+  claim if result { @is_selected(id) }
+
+  at = @offset_of(frame, id.index) else return false
+  @select_at(at, key_of(id), record.first_link(@bytes, at))
+  true
+}
+
+inline fn Buffer.select_at(edit self, at: Size, key: u64, first_link: u32) {
+  proved require @plan.record_at(at) is some(placed)
+    and key == key_of(placed.id)
+    and 8 * first_link == placed.links
+
   proof writes.has_header(@memory(), at)
   (links, count) = (8 * Int(first_link), record.short_count(@bytes, at))
   if links + 8 * Int(count) > @bytes.size { panic("a record is inside the buffer") }
   (@selected, @selected_links, @selected_count) = (key, links, count)
   @selected_at = proof_only(at)
-  true
 }
 
 inline fn key_of(id: RecordId) -> u64 {

@@ -28,6 +28,9 @@ pub fn Starts.new() -> Starts { Starts {} }
 
 pub inline fn Starts.size(self) -> Int { @even_count + @rest.size }
 
+// This is so once a record has been removed or moved, or if there are none.
+pub inline fn Starts.is_all_listed(self) -> Bool { @even_count == 0 }
+
 // The entry for this index, which is where its record starts unless that's been removed.
 pub spec fn Starts.at(self, index: Int) -> Int {
   if index < @even_count { return @first - index * @stride }
@@ -116,8 +119,8 @@ pub fn Starts.push_removed(edit self, links: Offset, count: Count) {
 
 // Moves the records from `index` on, and the places of the removed ones' links.
 pub fn Starts.move_from(edit self, index: u16, records_by: Int, links_by: Int) {
-  if records_by != 0 { @list_all() }
-  for edit word in @rest[max(index - @even_count, 0)..] {
+  @list_all()
+  for edit word in @rest[index..] {
     word = u32(word + (if word < removed / 8 { records_by } else { links_by }) / 8)
   }
 }

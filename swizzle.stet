@@ -227,6 +227,7 @@ pub inline fn Workspace.follow(edit self, record: Record, number: Int) -> Record
   claim if succeeds { @buffer.counts_only(record.id, number, old @buffer) }
 
   (offset, first_link) = try @find_target(record, number)
+  @buffer.reach(offset)
   Record { id: @buffer.id_at(offset), offset, first_link }
 }
 
