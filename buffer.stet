@@ -18,9 +18,11 @@ import ./image_v1
 import ./image_v2
 import ./link { Link, Offset, RecordId, Threshold }
 import ./proofs/images
+import ./proofs/moves
 import ./proofs/writes
 import ./record { Run, Shape }
 import ./shortcuts { Shortcuts }
+import ./spec/contents { Contents }
 import ./spec/layout as layouts { Layout, Placed }
 import ./spec/memory { Memory }
 import ./spec/plan as plans { Plan }
@@ -119,20 +121,31 @@ pub unique type Buffer {
   }
   claim every pub method except [edit_data] { @threshold == old @threshold }
   // Only `set_link` changes where a link leads, and only `edit_data` changes a record's data.
-  claim every pub method except [set_link, release, edit_data] {
+  // These go by offsets, so `reshape`, which moves records, has a claim of its own.
+  claim every pub method except [set_link, reshape, release, edit_data] {
     @memory().keeps_targets_of((old self).memory())
   }
-  claim every pub method except [release, edit_data] {
+  claim every pub method except [reshape, release, edit_data] {
     @memory().keeps_records_of((old self).memory())
   }
-  claim every pub method except [add, create, load, release, edit_data] { @plan == old @plan }
+  claim every pub method except [add, reshape, create, load, release, edit_data] {
+    @plan == old @plan
+  }
+  // A removed record never comes back, so its index is never given out again.
+  claim every pub method except [release, edit_data] {
+    every id: RecordId {
+      if (old self).is_removed(id) { @is_removed(id) }
+    }
+  }
   // A segment that's marked as changed stays so until it's saved.
   claim every pub method except [mark_saved, edit_data] { @keeps_marks_of(old self) }
   // So do its new records stay unsaved, and its links go on waiting.
   claim every pub method except [mark_saved, mark_records_saved, edit_data] {
     @keeps_saved_counts_of(old self)
   }
-  claim every pub method except [mark_saved, set_link, edit_data] { @keeps_waits_of(old self) }
+  claim every pub method except [mark_saved, set_link, reshape, edit_data] {
+    @keeps_waits_of(old self)
+  }
 
 pub fn Buffer.new(frame_count: Size, frame_bytes: FrameBytes, threshold: Threshold) -> Buffer {
   shift: FrameShift = u64(frame_bytes).trailing_zeros()
@@ -367,6 +380,9 @@ inline fn Buffer.mark_changed(edit self, frame: Size) {
 // Adds a record to a frame's segment and returns its offset, or none if it doesn't fit.
 pub fn Buffer.add(edit self, frame: Size, link_count: u32, data: [u8]) -> Size? {
   proved require frame < @frames.size, @frames[frame].segment is not none
+  claim (result is not none)
+    == (u32.of(data.size) is some(size)
+      and (old @plan).layouts[frame].has_room(1, link_count, size))
   claim @keeps_pins_of(old self)
   claim if result is some(at) {
     @frames[frame].is_changed
@@ -388,6 +404,9 @@ pub fn Buffer.add(edit self, frame: Size, link_count: u32, data: [u8]) -> Size? 
 
 inline fn Buffer.append(edit self, frame: Size, link_count: u32, data: [u8]) -> Size? {
   proved require frame < @frames.size, @frames[frame].segment is not none
+  claim (result is not none)
+    == (u32.of(data.size) is some(size)
+      and (old @plan).layouts[frame].has_room(1, link_count, size))
   claim @has_added_to(frame, old self)
   claim if result is some(at) { @plan.frame_at(at) == frame }
   claim if result is some(at) {
@@ -425,6 +444,14 @@ pub fn Buffer.ids_in(self, frame: Size, segment: u32) -> List<RecordId> {
 
   var ids = List<RecordId>()
   for index in 0..@index_count(frame) {
+    invariant every other: RecordId {
+      ids.has(other)
+        == (other.segment == segment and other.index < index and @placed(other) is not none)
+    }
+
+    invariant every listed in ids { listed.index < index }
+    invariant every n in 1..ids.size { ids[n - 1].index < ids[n].index }
+
     id = RecordId { segment, index: u16(index) }
     if @offset_of(frame, id.index) is not none { ids.push(id) }
   }
@@ -447,6 +474,9 @@ inline fn Buffer.is_recent(self, frame: Size, segment: u32) -> Bool {
 
 inline fn Buffer.starts_at(self, frame: Size, at: Size, id: RecordId) -> Bool {
   require frame < @frames.size
+  claim if result and frame == @plan.frame_at(at) and @frames[frame].segment == id.segment {
+    @has(at, id)
+  }
 
   // The way to check a start differs once records have moved, and a walk would often mispredict it.
   if at == @reached { return @id_at(at).index == id.index }

@@ -114,6 +114,8 @@ inline fn Frame.add_with_empty_links(
   data: [u8],
 ) -> Size? {
   proved require @segment is not none, @layout.is_in(bytes)
+  claim (result is not none)
+    == (u32.of(data.size) is some(size) and (old @layout).has_room(1, link_count, size))
   claim if result is some(at) {
     @has_grown(bytes, old self, old bytes)
       and raw.are_permanent(bytes, old @links_end, @links_end)

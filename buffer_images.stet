@@ -76,6 +76,8 @@ fn permanent_words(targets: [RecordId?], count: Size) -> List<u8> {
     target == if n < targets.size { targets[n] } else { none }
   }
 
+  claim every n, target in targets { word_at(result, 8 * n) == link.permanent_word(target) }
+
   var words = List.filled(record.link_bytes * count, u8(0))
   for done, target in targets {
     invariant every n in 0..count {

@@ -13,6 +13,8 @@ pub inline fn Buffer.select(edit self, at: Size, id: RecordId, first_link: u32) 
   if not @is_recent(frame, id.segment) { return false }
   if at != @reached and @frames[frame].starts.is_all_listed() { return @select_by_id(frame, id) }
   if not @starts_at(frame, at, id) or record.first_link(@bytes, at) != first_link { return false }
+  prove @has(at, id)
+  proof writes.has_header(@memory(), at)
   @select_at(at, key, first_link)
   true
 }
@@ -24,6 +26,7 @@ inline fn Buffer.select_by_id(edit self, frame: Size, id: RecordId) -> Bool {
   claim if result { @is_selected(id) }
 
   at = @offset_of(frame, id.index) else return false
+  proof writes.has_header(@memory(), at)
   @select_at(at, key_of(id), record.first_link(@bytes, at))
   true
 }

@@ -99,7 +99,8 @@ pub fn make(edit space: Workspace<AnyStore>, call: Call) {
     last Anything.read(asked) returned none and asked == segment
   }
 
-  // No call sets a link or edits data by way of the two that may.
+  // No call sets a link, edits data or reshapes a record by way of those that may.
+  claim if call is not :remove(_) | :resize(_, _, _) { Buffer.reshape never called }
   claim if call is not :set_link(_, _, _) { Buffer.set_link never called }
   claim if call is not :edit_data(_, _) { Buffer.begin_edit never called }
 
@@ -142,7 +143,38 @@ pub fn overwrite_data(edit space: Workspace<AnyStore>, record: Record, data: [u8
     space.buffer.memory().differs_only_in_data(placed.at, (old space).buffer.memory())
   }
 
+  claim if (old space).buffer.is_removed(record.id) { fails }
   claim before Buffer.begin_edit(source, at, _) { source.has(at, record.id) }
 
   space.edit_data(record).copy_from(data)
+}
+
+// Makes any call that takes a handle, but with one to a removed record. `overwrite_data` has the
+// same claim for `edit_data`.
+pub fn use_removed(edit space: Workspace<AnyStore>, record: Record, call: Call) {
+  proved require space.buffer.is_removed(record.id)
+  claim fails
+
+  match call {
+    :remove(_) => space.remove(record)
+    :resize(_, link_count, data_size) => space.resize(record, link_count, data_size)
+    :follow(_, number) => _ = space.follow(record, number)
+    :link(_, number) => _ = space.link(record, number)
+    :link_count(_) => _ = space.link_count(record)
+    :set_link(_, number, target) => space.set_link(record, number, target)
+    :data(_) => _ = space.data(record)
+    else => _ = space.with_data(record, bytes => bytes.size)
+  }
+}
+
+// Removing or resizing a record only uses the store, or releases a segment, to load its own.
+pub fn reshape(edit space: Workspace<AnyStore>, record: Record, shape: (u32, u32)?) {
+  spec has_to_load = not (old space).is_loaded(record.id.segment)
+
+  claim before Anything.read(segment) { has_to_load and segment == record.id.segment }
+  claim before Anything.write(_, _) { has_to_load }
+  claim before Buffer.release(_, _) { has_to_load }
+
+  (link_count, data_size) = shape else return space.remove(record)
+  space.resize(record, link_count, data_size)
 }

@@ -7,6 +7,7 @@
 // record is padded to a multiple of 8 bytes. In each function, `at` is where the record starts.
 
 import ./link { Offset, RecordId }
+import ./spec/contents
 import ./spec/layout { Placed }
 import ./spec/raw
 
@@ -175,6 +176,10 @@ pub inline fn data_size(bytes: [u8], at: Size) -> u32 {
 
 // A copy of a record's data, cut short or padded with zeros.
 pub fn resized_data(bytes: [u8], at: Size, new_size: u32) -> List<u8> {
+  proved require bytes.le32(at + 8) is some(size) and at + 16 + size <= bytes.size
+  claim result
+    == contents.resized(raw.part_at(bytes, at + 16, bytes.load_le32(at + 8)), new_size, 0)
+
   start = at + header_bytes
   var data = copy bytes[start..start + min(data_size(bytes, at), new_size)]
   data.grow_to(new_size, 0)
@@ -190,6 +195,10 @@ pub inline fn first_link(bytes: [u8], at: Size) -> u32 {
 
 // Changes a record's header to say that its links are `distance` bytes further on.
 pub inline fn move_links(edit bytes: [u8], at: Size, distance: Int) {
+  require at + header_bytes <= bytes.size
+  claim raw.same_outside(old bytes, bytes, at + 12, at + 16)
+  claim bytes.load_le32(at + 12) == (old bytes).load_le32(at + 12) + distance / 8
+
   bytes.store_le32(at + 12, u32(first_link(bytes, at) + distance / link_bytes))
 }
 

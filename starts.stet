@@ -117,17 +117,30 @@ pub fn Starts.push_removed(edit self, links: Offset, count: Count) {
   @rest.grow_by(count, u32((removed + links) / 8))
 }
 
-// Moves the records from `index` on, and the places of the removed ones' links.
-pub fn Starts.move_from(edit self, index: u16, records_by: Int, links_by: Int) {
+// Moves the records after `index`, and the places of the removed ones' links.
+pub fn Starts.move_after(edit self, index: u16, records_by: Int, links_by: Int) {
+  require index < @size(), records_by % 8 == 0, links_by % 8 == 0
+  claim @size() == (old self).size()
+  claim every n in 0..@size() {
+    was = (old self).at(n)
+    @at(n) == was + if n <= index { 0 } else if was < removed { records_by } else { links_by }
+  }
+
   @list_all()
-  for edit word in @rest[index..] {
+  for edit word in @rest[Int(index) + 1..] {
     word = u32(word + (if word < removed / 8 { records_by } else { links_by }) / 8)
   }
 }
 
-pub fn Starts.remove(edit self, index: u16, links: Offset) {
+pub fn Starts.set(edit self, index: u16, entry: Size) {
+  require index < @size(), entry % 8 == 0
+  claim @size() == (old self).size()
+  claim every n in 0..@size() {
+    @at(n) == if n == index { entry } else { (old self).at(n) }
+  }
+
   @list_all()
-  @rest[index] = u32((removed + links) / 8)
+  @rest[index] = u32(entry / 8)
 }
 
 // Puts every entry in the list. If only some were, a walk's lookups would often be mispredicted.

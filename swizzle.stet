@@ -109,6 +109,7 @@ claim never uses Buffer.mark_records_saved except [Workspace.write_draft]
 // No other call changes where a link leads, or a record's data.
 claim never uses Buffer.set_link except [Workspace.set_link]
 claim never uses Buffer.begin_edit except [Workspace.edit_data]
+claim never uses Buffer.reshape except [Workspace.remove, Workspace.resize]
 
 pub fn Workspace.new(take store: S, options: Options) -> Workspace<S> {
   claim result.buffer.threshold == options.threshold
@@ -140,6 +141,13 @@ pub fn Workspace.add(edit self, segment: u32, link_count: u32, data: [u8]) -> Re
       and placed.data(@buffer.memory().bytes) == data
   }
 
+  // Only living records count against a frame.
+  claim if (old @buffer).frame_of(segment) is some(frame) {
+    succeeds
+      == ((old @buffer).index_count(frame) < 65_536
+        and 16 + 8 * link_count + data.size <= (old @buffer).room_left(segment))
+  }
+
   frame = @frame_for(segment)
   offset = @buffer.add(frame, link_count, data) else fail Problem.segment_full(segment)
   record = @record_at(offset)
@@ -150,6 +158,25 @@ pub fn Workspace.add(edit self, segment: u32, link_count: u32, data: [u8]) -> Re
 // Takes a record out of the model, and frees its room at once. Its identifier is never given out
 // again, and from then on its handles and the links to it fail with `:removed`.
 pub fn Workspace.remove(edit self, record: Record) fails Problem | S.Failure {
+  claim if succeeds {
+    @buffer.is_removed(record.id) and @buffer.is_changed(record.id.segment)
+  }
+
+  claim if (old @buffer).placed(record.id) is not none {
+    succeeds and @buffer.only_reshapes(record.id, none, old @buffer)
+  }
+
+  // If it has to load the record's segment first, that's all else that it does.
+  claim if fails {
+    Buffer.reshape never called and @buffer.only_loads(record.id.segment, old @buffer)
+  }
+
+  claim before Buffer.reshape(loaded, at, shape) {
+    loaded.has(at, record.id)
+      and shape is none
+      and loaded.only_loads(record.id.segment, old @buffer)
+  }
+
   at = @locate(record)
   @buffer.reshape(at, none)
 }
@@ -158,6 +185,29 @@ pub fn Workspace.remove(edit self, record: Record) fails Problem | S.Failure {
 // fit. New links are empty, and new bytes are zero.
 pub fn Workspace.resize(edit self, record: Record, link_count: u32, data_size: u32)
     fails Problem | S.Failure {
+  spec wanted = Shape { link_count, data_size }
+
+  claim if succeeds {
+    @buffer.placed(record.id)?.shape() == wanted and @buffer.is_changed(record.id.segment)
+  }
+
+  claim if (old @buffer).placed(record.id) is some(was) {
+    succeeds
+        == (was.reshaped(wanted).room() <= was.room() + (old @buffer).room_left(record.id.segment))
+      and if succeeds { @buffer.only_reshapes(record.id, wanted, old @buffer) }
+  }
+
+  // If it has to load the record's segment first, that's all else that it does.
+  claim if fails {
+    Buffer.reshape never called and @buffer.only_loads(record.id.segment, old @buffer)
+  }
+
+  claim before Buffer.reshape(loaded, at, shape) {
+    loaded.has(at, record.id)
+      and shape == wanted
+      and loaded.only_loads(record.id.segment, old @buffer)
+  }
+
   at = @locate(record)
   shape = Shape { link_count, data_size }
   if not @buffer.has_room_for(at, shape) { fail Problem.segment_full(record.id.segment) }
@@ -167,6 +217,8 @@ pub fn Workspace.resize(edit self, record: Record, link_count: u32, data_size: u
 // Finds a record by its identifier, and loads its segment if need be.
 pub fn Workspace.find(edit self, id: RecordId) -> Record fails Problem | S.Failure {
   claim if succeeds { result.id == id and @buffer.has(result.offset, id) }
+  claim if (old @buffer).placed(id) is not none { succeeds }
+  claim if (old @buffer).is_removed(id) { fails Problem.removed(_) }
   claim @buffer.only_loads(id.segment, old @buffer)
 
   @look_up(id, can_save: true)
@@ -215,6 +267,9 @@ pub inline fn Workspace.follow(edit self, record: Record, number: Int) -> Record
   // It reaches the link's target, whether or not the link is rewritten.
   claim if succeeds { @buffer.leads_to(record.id, number, result?.id, old @buffer) }
   claim if succeeds and result is some(found) { @buffer.has(found.offset, found.id) }
+
+  // It never reaches a removed record.
+  claim if succeeds and result is some(found) { not @buffer.is_removed(found.id) }
 
   // If loading the target pushed the link's own segment out, it's where the link led just before.
   claim if succeeds and not @is_loaded(record.id.segment) {
@@ -350,6 +405,7 @@ inline fn Workspace.with_first_link(self, offset: Size) -> (Size, u32) {
 
 inline fn Workspace.look_up(edit self, id: RecordId, can_save: Bool) -> Record {
   claim if succeeds { result.id == id and @buffer.has(result.offset, id) }
+  claim if (old @buffer).placed(id) is not none { succeeds }
   claim @buffer.only_loads(id.segment, old @buffer)
 
   frame = @frame_for(id.segment, can_save)
@@ -365,7 +421,13 @@ fn Workspace.why_missing(self, frame: Size, id: RecordId) -> Problem {
 // Where a record is now.
 inline fn Workspace.locate(edit self, record: Record) -> Size {
   claim if succeeds { @buffer.has(result, record.id) }
+  claim if (old @buffer).placed(record.id) is not none { succeeds }
   claim @buffer.only_loads(record.id.segment, old @buffer)
+  claim if (old self).is_loaded(record.id.segment) {
+    every segment: u32 { @buffer.frame_of(segment) == (old @buffer).frame_of(segment) }
+  } by {
+    buffer.has_same_frames(@buffer, old @buffer)
+  }
 
   if @buffer.holds(record.offset, record.id) { return record.offset }
   @relocate(record.id)
@@ -376,6 +438,7 @@ inline fn Workspace.locate(edit self, record: Record) -> Size {
 simd fn Workspace.relocate(edit self, id: RecordId) -> Size {
   claim if succeeds { @buffer.has(result, id) }
   claim @buffer.only_loads(id.segment, old @buffer)
+  claim if (old @buffer).placed(id) is not none { succeeds }
 
   @find(id).offset
 }
@@ -484,6 +547,7 @@ fn Workspace.mark_or_load(edit self, segment: u32, can_save: Bool) -> Size {
   claim @buffer.only_loads(segment, old @buffer)
   claim if succeeds { @buffer.frame_of(segment) == result }
   claim @buffer.pins_of(segment) == (old @buffer).pins_of(segment)
+  claim if (old self).is_loaded(segment) { succeeds }
 
   frame = @buffer.frame_of(segment) else return @load(segment, can_save)
   @buffer.mark_used(frame, segment)

@@ -81,7 +81,7 @@ pub proof fn run_grows(before: [u8], after: [u8], data: [u8]) {
     after.load_le16(0) == before.load_le16(0) + 1
   claim first_run(before) is some(run)
     and first_run(after) == Run { ..run, count: run.count + 1, end: after.size }
-    and adds_record(before, after, run.link_count, data)
+    and adds_record(before, after, run.shape().0, data)
 
   if first_run(before) is some(run) {
     raw.same_numbers(before, 2, after, 2, 8, 4)

@@ -10,6 +10,14 @@ pub spec fn Buffer.placed(self, id: RecordId) -> Placed? {
   layout.living(id.index)
 }
 
+pub spec fn Buffer.contents(self, id: RecordId) -> Contents? {
+  @memory().contents_at(try @frame_of(id.segment), id.index)
+}
+
+pub spec fn Buffer.room_left(self, segment: u32) -> Int {
+  if @frame_of(segment) is some(frame) { @plan.layouts[frame].room_left() } else { 0 }
+}
+
 // The record's segment is loaded, and shows that it was removed.
 pub spec fn Buffer.is_removed(self, id: RecordId) -> Bool {
   @frame_of(id.segment) is some(frame)
@@ -194,6 +202,14 @@ pub spec fn Buffer.only_loads(self, segment: u32, before: Buffer) -> Bool {
     }
 }
 
+pub proof fn has_same_frames(a: Buffer, b: Buffer) {
+  require a.plan == b.plan
+  claim every segment: u32 { a.frame_of(segment) == b.frame_of(segment) } by {
+    if a.frame_of(segment) is some(frame) { prove b.frames[frame].segment == segment }
+    if b.frame_of(segment) is some(frame) { prove a.frames[frame].segment == segment }
+  }
+}
+
 pub proof fn loads_after_release(
   before: Buffer,
   with_room: Buffer,
@@ -259,9 +275,12 @@ spec fn Buffer.steps_from(self, from: Int, to: Int) -> Int {
 spec fn Buffer.is_forgotten(self, frame: Size) -> Bool {
   require frame < @frames.size
 
-  @recent[frame] == not_recent and @selected == no_key and every id: RecordId {
-    @shortcuts.answer(id) is none or @frames[frame].segment != id.segment
-  }
+  @recent[frame] == not_recent
+    and @selected == no_key
+    and @reached == no_offset
+    and every id: RecordId {
+      @shortcuts.answer(id) is none or @frames[frame].segment != id.segment
+    }
 }
 
 // One frame may have more records, and nothing else has changed.
@@ -273,4 +292,48 @@ spec fn Buffer.has_added_to(self, frame: Size, before: Buffer) -> Bool {
       was = before.frames[index]
       now.segment == was.segment and now.pins == was.pins and now.is_changed == was.is_changed
     }
+}
+
+// There's a record at this offset, and its frame has room for it in this shape.
+pub spec fn Buffer.can_reshape(self, at: Int, shape: Shape?) -> Bool {
+  @plan.record_at(at) is some(placed)
+    and @plan.layouts[@plan.frame_at(at)].can_reshape(placed.id.index, shape)
+}
+
+// One record has been removed or resized, and every other has the data and targets that it had.
+pub spec fn Buffer.only_reshapes(self, id: RecordId, shape: Shape?, before: Buffer) -> Bool {
+  before.contents(id) is some(was)
+    and @contents(id) == was.reshaped(shape)
+    and every other: RecordId { other == id or @contents(other) == before.contents(other) }
+}
+
+// The record that was at this offset has been removed or resized, and no other has changed. Nor
+// has what a draft would say of any link that's left.
+pub spec fn Buffer.has_reshaped(self, at: Int, shape: Shape?, before: Buffer) -> Bool {
+  frame = before.plan.frame_at(at)
+  before.plan.record_at(at) is some(was)
+    and identical(@frame_by_segment, before.frame_by_segment)
+    and @plan.differs_only_in(frame, before.plan)
+    and @plan.layouts[frame].is_reshaped(was.id.index, shape, before.plan.layouts[frame])
+    and @memory().has_reshaped(frame, was.id.index, shape, before.memory())
+    and @frames[frame].waits_like(before.frames[frame])
+    and every other, now in @frames {
+      other == frame or identical(now.wait, before.frames[other].wait)
+    }
+}
+
+// The frame waits for the same records, and has the same earlier target for each link that's left.
+// For a new link, that's empty.
+spec fn Frame.waits_like(self, before: Frame) -> Bool {
+  was = before.wait else return @wait is none
+  @wait is some(now)
+    and identical(now.awaited, was.awaited)
+    and @layout.keeps_targets(now.earlier_targets, before.layout, was.earlier_targets)
+}
+
+spec fn Frame.has_status_of(self, before: Frame) -> Bool {
+  @segment == before.segment
+    and @pins == before.pins
+    and @is_changed == before.is_changed
+    and @saved_count == before.saved_count
 }

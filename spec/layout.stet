@@ -2,7 +2,9 @@
 // headers, which can't vouch for themselves.
 
 import ../link { RecordId }
-import ./raw { part_at, same_outside, stride }
+import ../record as record_layout { Shape }
+import ./contents { resized }
+import ./raw { part_at, same_outside, stride, word_at }
 import ./saved { SavedRecord }
 
 // A record, with the places of its header and of its first link. A removed one has the places where
@@ -34,11 +36,40 @@ pub spec fn Placed.later(self, count: Int) -> Placed {
   }
 }
 
+// How much of its frame the record takes, with its links.
+pub spec fn Placed.room(self) -> Int {
+  if @is_removed { 0 } else { stride(@data_size) + 8 * @link_count }
+}
+
+pub spec fn Placed.shape(self) -> Shape { Shape { link_count: @link_count, data_size: @data_size } }
+
+// The record in another shape, or removed if that's none. It ends where it did.
+pub spec fn Placed.reshaped(self, shape: Shape?) -> Placed {
+  new = shape
+    else return Placed { ..self, at: @end(), data_size: 0, link_count: 0, is_removed: true }
+  Placed {
+    ..self,
+    at: @end() - stride(new.data_size),
+    data_size: new.data_size,
+    link_count: new.link_count,
+  }
+}
+
+pub spec fn Placed.moved(self, distance: Int, links_by: Int) -> Placed {
+  Placed { ..self, at: @at + distance, links: @links + links_by }
+}
+
+// `after` has the record in its new place, with the data that it had in `before`.
+pub spec fn Placed.is_moved(self, distance: Int, links_by: Int, before: [u8], after: [u8]) -> Bool {
+  @moved(distance, links_by).is_in(after)
+    and @moved(distance, links_by).data(after) == @data(before)
+}
+
 // The record is inside the buffer, and its header is right, unless it's been removed.
 pub spec fn Placed.is_in(self, bytes: [u8]) -> Bool {
   opaque
 
-  @is_removed or @matches_header(bytes)
+  if @is_removed { @data_size == 0 } else { @matches_header(bytes) }
 }
 
 pub spec fn Placed.matches_header(self, bytes: [u8]) -> Bool {
@@ -144,6 +175,14 @@ pub proof fn keeps_apart(layout: Layout, i: Int, j: Int) {
   claim i == j or a.links_end() <= b.links or b.links_end() <= a.links
 }
 
+pub proof fn is_in_order(layout: Layout, i: Int, j: Int) {
+  spec (a, b) = (layout.records[i], layout.records[j])
+
+  require 0 <= i < j < layout.records.size
+
+  claim b.end() <= a.at and a.links_end() <= b.links
+}
+
 // Where the links of the first `count` records end.
 pub spec fn Layout.links_after(self, count: Int) -> Int {
   opaque
@@ -170,6 +209,28 @@ pub proof fn has_no_gap(layout: Layout, index: Int) {
     layout.links_end == layout.links_after(index)
       and layout.records_start == layout.start_after(index)
   }
+}
+
+// The frame's size, less what its living records take. All of that is free, in one piece.
+pub spec fn Layout.room_left(self) -> Int {
+  opaque
+
+  claim result == @records_start - @links_end
+
+  proof adds_up(self, @records.size)
+  proof has_no_gap(self, @records.size)
+
+  @end - @start - @records.sum(record => record.room())
+}
+
+proof fn adds_up(layout: Layout, count: Int) {
+  require 0 <= count <= layout.records.size
+  decreases count
+  claim layout.records[..count].sum(record => record.room())
+    == (layout.links_after(count) - layout.start) + (layout.end - layout.start_after(count))
+
+  has_no_gap(layout, max(count - 1, 0))
+  if count > 0 { adds_up(layout, count - 1) }
 }
 
 pub spec fn Layout.empty(segment: u32?, start: Int, end: Int) -> Layout {
@@ -312,4 +373,101 @@ pub spec fn Layout.has_saved_records(self, bytes: [u8], runs: [u8]) -> Bool {
     and @start + 8 * all.links == @links_end
     and @end - all.bytes == @records_start
     and every index, record in @records { record.saved(bytes) == saved.record_in(runs, index) }
+}
+
+// The record is living, and the frame's free room covers however much it would grow.
+pub spec fn Layout.can_reshape(self, index: Int, shape: Shape?) -> Bool {
+  was = @living(index) else return false
+  now = was.reshaped(shape)
+  (now.links_end() - was.links_end()) + (was.at - now.at) <= @records_start - @links_end
+}
+
+// One record has another shape or has been removed, and the later ones have moved to fit.
+pub spec fn Layout.is_reshaped(self, index: Int, shape: Shape?, before: Layout) -> Bool {
+  was = before.living(index) else return false
+  now = was.reshaped(shape)
+  (distance, links_by) = (now.at - was.at, now.links_end() - was.links_end())
+  @segment == before.segment
+    and @start == before.start
+    and @end == before.end
+    and @links_end == before.links_end + links_by
+    and @records_start == before.records_start + distance
+    and @records.size == before.records.size
+    and every n, record in @records { record == before.records[n].after_reshaping(was, now) }
+}
+
+// Where a record is once `was`, which is in its frame, has become `now`.
+pub spec fn Placed.after_reshaping(self, was: Placed, now: Placed) -> Placed {
+  if @id.index < was.id.index { return self }
+  if @id.index == was.id.index { return now }
+  @moved(now.at - was.at, now.links_end() - was.links_end())
+}
+
+pub spec fn Layout.with_shape(self, index: Int, shape: Shape?) -> Layout {
+  opaque
+
+  require @can_reshape(index, shape)
+  claim result.is_reshaped(index, shape, self)
+
+  was = @records[index]
+  now = was.reshaped(shape)
+  links_end = @links_end + now.links_end() - was.links_end()
+  records_start = @records_start + now.at - was.at
+  moved = @records.map(record => record.after_reshaping(was, now))
+  proof unfold are_apart(@records)
+  prove are_apart(moved) by { unfold are_apart(moved) }
+  prove are_packed(moved, @start, links_end, records_start, @end) by {
+    unfold are_packed(@records, @start, @links_end, @records_start, @end)
+    unfold are_packed(moved, @start, links_end, records_start, @end)
+  }
+
+  Layout { ..self, links_end, records_start, records: moved }
+}
+
+// Each record is in `bytes`, with as much of the data that it had as fits.
+pub spec fn Layout.keeps_data(self, bytes: [u8], before: Layout, old_bytes: [u8]) -> Bool {
+  @is_in(bytes) and @records.size == before.records.size and every n, record in @records {
+    record.data(bytes) == resized(before.records[n].data(old_bytes), record.data_size, 0)
+  }
+}
+
+// Where a record's link leads, given the targets of the frame's first links. The rest are empty,
+// and so is a link that the record doesn't have.
+pub spec fn Layout.target_of(self, index: Int, number: Int, targets: [RecordId?]) -> RecordId? {
+  opaque
+
+  record = try @records.get(index)
+  if number < record.link_count {
+    try targets.get((record.links - @start) / 8 + number)
+  } else {
+    none
+  }
+}
+
+// Each link has the target that it had, and each new one is empty.
+pub spec fn Layout.keeps_targets(
+  self,
+  targets: [RecordId?],
+  before: Layout,
+  old_targets: [RecordId?],
+) -> Bool {
+  opaque
+
+  every index, record in @records {
+    every number in 0..record.link_count {
+      @target_of(index, number, targets) == before.target_of(index, number, old_targets)
+    }
+  }
+}
+
+// Each link in `bytes` has the identifier of the target that it had, and each new one is empty.
+pub spec fn Layout.keeps_links(self, bytes: [u8], before: Layout, targets: [RecordId?]) -> Bool {
+  opaque
+
+  every index, record in @records {
+    every number in 0..record.link_count {
+      word_at(bytes, record.links + 8 * number)
+        == link.permanent_word(before.target_of(index, number, targets))
+    }
+  }
 }

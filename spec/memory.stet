@@ -1,8 +1,11 @@
 // What the working buffer's bytes mean, and the ways in which a call may change them, for claims.
 
 import ../link { Link, Offset, RecordId }
+import ../record as record_layout { Shape }
 import ../shortcuts { Shortcuts }
 import ../tracker { Tracker }
+import ./contents { Contents }
+import ./layout as layouts { Placed }
 import ./plan { Plan }
 import ./raw { word_at }
 import ./saved
@@ -19,6 +22,39 @@ pub spec fn Memory.target(self, place: Int) -> RecordId? {
     :empty => none
     :stored(id, _) => id
     :rewritten(at, _) => @plan.record_at(at)?.id
+  }
+}
+
+pub spec fn Memory.contents(self, record: Placed) -> Contents {
+  opaque
+
+  claim result.data == record.data(@bytes) and result.targets.size == record.link_count
+  claim every n, target in result.targets { target == @target(record.links + 8 * n) }
+
+  Contents {
+    data: record.data(@bytes),
+    targets: range_list(0, record.link_count).map(n => @target(record.links + 8 * n)),
+  }
+}
+
+// The same by a frame and an index, or none if no living record has those.
+pub spec fn Memory.contents_at(self, frame: Int, index: Int) -> Contents? {
+  @contents(try (try @plan.layouts.get(frame)).living(index))
+}
+
+// One record has another shape or has been removed. Every other has the data and targets it had.
+pub spec fn Memory.has_reshaped(
+  self,
+  frame: Int,
+  index: Int,
+  shape: Shape?,
+  before: Memory,
+) -> Bool {
+  was = before.contents_at(frame, index) else return false
+  @contents_at(frame, index) == was.reshaped(shape) and every other: Size {
+    every n: u16 {
+      (other == frame and n == index) or @contents_at(other, n) == before.contents_at(other, n)
+    }
   }
 }
 

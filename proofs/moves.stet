@@ -1,0 +1,273 @@
+// Lemmas for moving a frame's records and links, when one record is removed or resized.
+
+import ../link { Offset, RecordId }
+import ../record as records { Shape }
+import ../spec/contents { resized }
+import ../spec/layout as layouts { Layout, Placed }
+import ../spec/memory { Memory }
+import ../spec/plan as plans
+import ../spec/raw { same_outside, word_at }
+import ../tracker { Tracker }
+import ./writes
+
+// Changing where one header says that its links are leaves the other records alone, whatever theirs
+// say.
+pub proof fn links_moved(layout: Layout, index: Int, links_by: Int, before: [u8], after: [u8]) {
+  spec record = layout.records[index]
+
+  require layout.living(index) is not none, record.is_in(before), record.matches_header(before)
+  require same_outside(before, after, record.at + 12, record.at + 16)
+  require 8 * after.load_le32(record.at + 12) == record.links + links_by
+
+  claim record.is_moved(0, links_by, before, after)
+  claim every n, other in layout.records {
+    if n != index and other.is_in(before) { other.is_moved(0, 0, before, after) }
+  } by {
+    layouts.keeps_apart(layout, n, index)
+    layouts.record_is_kept(other, before, after, record.at + 12, record.at + 16)
+  }
+
+  claim every n, other in layout.records {
+    if n != index and other.moved(0, links_by).is_in(before) {
+      other.moved(0, links_by).is_moved(0, 0, before, after)
+    }
+  } by {
+    layouts.keeps_apart(layout, n, index)
+    layouts.record_is_kept(other.moved(0, links_by), before, after, record.at + 12, record.at + 16)
+  }
+}
+
+pub proof fn record_copied(record: Placed, distance: Int, before: [u8], after: [u8]) {
+  spec size = record.end() - record.at
+
+  require record.is_in(before)
+  require raw.same_bytes(before, record.at, after, record.at + distance, size)
+
+  claim record.is_moved(distance, 0, before, after)
+}
+
+// The later records have been moved, and then the reshaped one has been written.
+pub proof fn records_moved(
+  before: Layout,
+  after: Layout,
+  index: Int,
+  shape: Shape?,
+  old_bytes: [u8],
+  moved: [u8],
+  bytes: [u8],
+) {
+  spec was = before.records[index]
+  spec now = was.reshaped(shape)
+  spec low = min(before.records_start, after.records_start)
+
+  require after.is_reshaped(index, shape, before), before.is_in(old_bytes)
+  require same_outside(old_bytes, moved, low, max(was.at, now.at))
+  require every later in index + 1..before.records.size {
+    before.records[later].is_moved(
+      now.at - was.at,
+      now.links_end() - was.links_end(),
+      old_bytes,
+      moved,
+    )
+  }
+
+  require same_outside(moved, bytes, now.at, now.end()), now.is_in(bytes)
+  require now.data(bytes) == resized(was.data(old_bytes), now.data_size, 0)
+
+  claim after.keeps_data(bytes, before, old_bytes)
+
+  prove every n, record in after.records {
+    record.is_in(bytes)
+      and record.data(bytes) == resized(before.records[n].data(old_bytes), record.data_size, 0)
+  } by {
+    if n < index {
+      layouts.is_in_order(before, n, index)
+      layouts.record_is_kept(record, old_bytes, moved, low, max(was.at, now.at))
+    }
+
+    if n != index {
+      layouts.keeps_apart(after, n, index)
+      layouts.record_is_kept(record, moved, bytes, now.at, now.end())
+      unfold before.records[n].data(old_bytes)
+    }
+  }
+}
+
+pub proof fn links_written(
+  layout: Layout,
+  bytes: [u8],
+  targets: [RecordId?],
+  before: Layout,
+  old_targets: [RecordId?],
+) {
+  require layout.keeps_targets(targets, before, old_targets),
+    layout.start + 8 * targets.size == layout.links_end
+  require every n, target in targets {
+    word_at(bytes, layout.start + 8 * n) == link.permanent_word(target)
+  }
+
+  claim layout.keeps_links(bytes, before, old_targets)
+
+  unfold layout.keeps_targets(targets, before, old_targets)
+  prove every index, record in layout.records {
+    every number in 0..record.link_count {
+      word_at(bytes, record.links + 8 * number)
+        == link.permanent_word(layout.target_of(index, number, targets))
+    }
+  } by {
+    position = (record.links - layout.start) / 8 + number
+    prove layout.start + 8 * position == record.links + 8 * number
+    prove layout.target_of(index, number, targets) == targets[position]
+  }
+}
+
+// Once no other frame's link leads into a frame, it can be given other records and links.
+pub proof fn frame_repacked(
+  before: Memory,
+  restored: Memory,
+  after: Memory,
+  frame: Int,
+  was: Tracker,
+  now: Tracker,
+) {
+  spec plan = before.plan
+
+  require before.has_no_dangling_link(),
+    before.is_tracked_by(was),
+    writes.only_restores(before, restored, frame)
+  require has_replaced(restored, after, frame)
+  require every place: Offset {
+    plan.frame_at(place) == frame or not restored.leads_into(place, frame)
+  }
+
+  require every place: Offset {
+    every target: Size {
+      if plan.frame_at(place) != frame
+          and target != frame
+          and was.lists(place, plan.frame_at(place), target) {
+        now.lists(place, plan.frame_at(place), target)
+      }
+    }
+  }
+
+  claim after.has_records() and after.has_no_dangling_link() and after.is_tracked_by(now)
+  claim after.counts_nothing_since(before)
+  claim every other: Size { other == frame or after.keeps_frame(other, before) }
+
+  prove every at: Offset { is_replaced_at(restored, after, frame, at) } by {
+    frame_replaced(restored, after, frame, at)
+  }
+
+  unfold before.has_no_dangling_link()
+  unfold before.is_tracked_by(was)
+  prove every at: Offset { plan.frame_at(at) == frame or after.is_same_at(at, before) }
+}
+
+// A frame has other records, and links that aren't rewritten. Nothing outside it has been written.
+pub spec fn has_replaced(before: Memory, after: Memory, frame: Int) -> Bool {
+  after.plan.differs_only_in(frame, before.plan)
+    and after.plan.layouts.get(frame) is some(own)
+    and own.is_in(after.bytes)
+    and same_outside(before.bytes, after.bytes, own.start, own.end)
+    and raw.are_permanent(after.bytes, own.start, own.links_end)
+}
+
+// What that means for any record or link at one offset.
+spec fn is_replaced_at(before: Memory, after: Memory, frame: Int, at: Int) -> Bool {
+  (if after.plan.record_at(at) is some(record) { record.is_in(after.bytes) })
+    and if before.plan.frame_at(at) == frame {
+      not after.plan.is_link(at) or after.link(at) is :empty | :stored(_, 0)
+    } else {
+      after.plan.is_link(at) == before.plan.is_link(at)
+        and after.plan.record_at(at) == before.plan.record_at(at)
+        and (if after.plan.is_link(at) { after.link(at) == before.link(at) })
+        and (if after.plan.record_at(at) is some(record) {
+          record.data(after.bytes) == record.data(before.bytes)
+        })
+    }
+}
+
+proof fn frame_replaced(before: Memory, after: Memory, frame: Int, at: Offset) {
+  require before.has_records(), has_replaced(before, after, frame)
+  claim is_replaced_at(before, after, frame, at)
+
+  own = after.plan.layouts[frame]
+  plans.other_frames_are_kept(before.plan, after.plan, frame, at)
+  if before.plan.frame_at(at) != frame and before.plan.record_at(at) is some(record) {
+    plans.is_in_one_frame(before.plan, frame, at)
+    layouts.record_is_kept(record, before.bytes, after.bytes, own.start, own.end)
+  }
+
+  if before.plan.frame_at(at) != frame and before.plan.is_link(at) {
+    plans.is_in_one_frame(before.plan, frame, at)
+    raw.words_are_kept(before.bytes, after.bytes, own.start, own.end)
+  }
+}
+
+// Each record of the frame has as much of its data, and as many of its targets, as fit.
+pub proof fn keeps_contents(
+  before: Memory,
+  restored: Memory,
+  after: Memory,
+  frame: Int,
+  index: Int,
+  shape: Shape?,
+  targets: [RecordId?],
+) {
+  spec was = before.plan.layouts[frame]
+  spec now = after.plan.layouts[frame]
+
+  require after.plan.differs_only_in(frame, before.plan), now.is_reshaped(index, shape, was)
+  require restored.keeps_records_of(before),
+    before.has_targets(frame, targets),
+    was.end <= before.bytes.size
+  require now.keeps_data(after.bytes, was, restored.bytes),
+    now.keeps_links(after.bytes, was, targets)
+  require every other: Size { other == frame or after.keeps_frame(other, before) }
+
+  claim after.has_reshaped(frame, index, shape, before)
+
+  unfold now.keeps_links(after.bytes, was, targets)
+  prove every n, record in now.records {
+    if not record.is_removed {
+      after.contents(record) == before.contents(was.records[n]).reshaped(record.shape())
+    }
+  } by {
+    earlier = was.records[n]
+    plans.finds_record(before.plan, frame, n)
+    prove record.data(after.bytes) == resized(earlier.data(before.bytes), record.data_size, 0)
+    prove every number in 0..record.link_count {
+      after.target(record.links + 8 * number) == was.target_of(n, number, targets)
+    }
+
+    prove after.contents(record).targets
+      == resized(before.contents(earlier).targets, record.link_count, none)
+  }
+
+  prove every other, layout in before.plan.layouts {
+    every record in layout.records {
+      if other != frame and not record.is_removed {
+        after.contents(record) == before.contents(record)
+      }
+    }
+  } by {
+    if other != frame { frame_keeps_contents(before, after, other) }
+  }
+}
+
+pub proof fn frame_keeps_contents(before: Memory, after: Memory, frame: Int) {
+  require 0 <= frame < before.plan.layouts.size, after.keeps_frame(frame, before)
+  claim every n, record in before.plan.layouts[frame].records {
+    if not record.is_removed { after.contents(record) == before.contents(record) }
+  } by {
+    unfold after.keeps_frame(frame, before)
+    plans.finds_record(before.plan, frame, n)
+    prove after.is_same_at(record.at, before)
+    prove every number in 0..record.link_count {
+      after.target(record.links + 8 * number) == before.target(record.links + 8 * number)
+    } by {
+      plans.finds_links_of(before.plan, record.at, number)
+      prove after.is_same_at(record.links + 8 * number, before)
+    }
+  }
+}
