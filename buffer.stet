@@ -450,7 +450,6 @@ pub fn Buffer.ids_in(self, frame: Size, segment: u32) -> List<RecordId> {
     }
 
     invariant every listed in ids { listed.index < index }
-    invariant every n in 1..ids.size { ids[n - 1].index < ids[n].index }
 
     id = RecordId { segment, index: u16(index) }
     if @offset_of(frame, id.index) is not none { ids.push(id) }

@@ -13,7 +13,6 @@ pub inline fn Buffer.select(edit self, at: Size, id: RecordId, first_link: u32) 
   if not @is_recent(frame, id.segment) { return false }
   if at != @reached and @frames[frame].starts.is_all_listed() { return @select_by_id(frame, id) }
   if not @starts_at(frame, at, id) or record.first_link(@bytes, at) != first_link { return false }
-  prove @has(at, id)
   proof writes.has_header(@memory(), at)
   @select_at(at, key, first_link)
   true
@@ -36,7 +35,6 @@ inline fn Buffer.select_at(edit self, at: Size, key: u64, first_link: u32) {
     and key == key_of(placed.id)
     and 8 * first_link == placed.links
 
-  proof writes.has_header(@memory(), at)
   (links, count) = (8 * Int(first_link), record.short_count(@bytes, at))
   if links + 8 * Int(count) > @bytes.size { panic("a record is inside the buffer") }
   (@selected, @selected_links, @selected_count) = (key, links, count)

@@ -12,7 +12,6 @@ pub fn Buffer.has_room_for(self, at: Size, shape: Shape) -> Bool {
   claim result == @can_reshape(at, shape)
 
   proof writes.has_header(@memory(), at)
-  proof plans.frame_is_aligned(@frame_shift, @plan.frame_at(at))
   others = @used_bytes(@frame_at(at)) - record.size(@link_count(at), record.data_size(@bytes, at))
   others + record.size(shape.link_count, shape.data_size) <= @frame_bytes()
 }
@@ -49,7 +48,6 @@ fn Buffer.repack(edit self, frame: Size, at: Size, shape: Shape?) {
   }
 
   places = @tracker.release(frame, place => frame_at(shift, place))
-  proof unfold before.is_tracked_by(old @tracker)
   prove every place: Offset { frame_at(shift, place) == @plan.frame_at(place) }
   restore_links(edit @bytes, edit @frames, shift, places, frame, @plan)
   spec restored = Memory(@bytes, @plan)
@@ -140,12 +138,9 @@ proof fn change_keeps_targets(
       after.target_of(n, number, moved) == before.target_of(n, number, targets)
     }
   } by {
+    // Another record's links are all before the change, or all after it.
     if n < index { layouts.is_in_order(before, n, index) }
     if n > index { layouts.is_in_order(before, index, n) }
-    position = (placed.links - after.start) / 8 + number
-    prove 0 <= position < moved.size
-    prove after.target_of(n, number, moved) == change.target(targets, position)
-    unfold before.target_of(n, number, targets)
   }
 }
 

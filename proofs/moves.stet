@@ -31,9 +31,6 @@ pub proof fn links_moved(layout: Layout, index: Int, links_by: Int, before: [u8]
     if n != index and other.moved(0, links_by).is_in(before) {
       other.moved(0, links_by).is_moved(0, 0, before, after)
     }
-  } by {
-    layouts.keeps_apart(layout, n, index)
-    layouts.record_is_kept(other.moved(0, links_by), before, after, record.at + 12, record.at + 16)
   }
 }
 
@@ -85,11 +82,7 @@ pub proof fn records_moved(
       layouts.record_is_kept(record, old_bytes, moved, low, max(was.at, now.at))
     }
 
-    if n != index {
-      layouts.keeps_apart(after, n, index)
-      layouts.record_is_kept(record, moved, bytes, now.at, now.end())
-      unfold before.records[n].data(old_bytes)
-    }
+    if n != index { layouts.keeps_apart(after, n, index) }
   }
 }
 
@@ -108,16 +101,11 @@ pub proof fn links_written(
 
   claim layout.keeps_links(bytes, before, old_targets)
 
-  unfold layout.keeps_targets(targets, before, old_targets)
   prove every index, record in layout.records {
     every number in 0..record.link_count {
       word_at(bytes, record.links + 8 * number)
         == link.permanent_word(layout.target_of(index, number, targets))
     }
-  } by {
-    position = (record.links - layout.start) / 8 + number
-    prove layout.start + 8 * position == record.links + 8 * number
-    prove layout.target_of(index, number, targets) == targets[position]
   }
 }
 
@@ -159,7 +147,6 @@ pub proof fn frame_repacked(
   }
 
   unfold before.has_no_dangling_link()
-  unfold before.is_tracked_by(was)
   prove every at: Offset { plan.frame_at(at) == frame or after.is_same_at(at, before) }
 }
 
@@ -192,14 +179,12 @@ proof fn frame_replaced(before: Memory, after: Memory, frame: Int, at: Offset) {
   claim is_replaced_at(before, after, frame, at)
 
   own = after.plan.layouts[frame]
-  plans.other_frames_are_kept(before.plan, after.plan, frame, at)
   if before.plan.frame_at(at) != frame and before.plan.record_at(at) is some(record) {
     plans.is_in_one_frame(before.plan, frame, at)
     layouts.record_is_kept(record, before.bytes, after.bytes, own.start, own.end)
   }
 
   if before.plan.frame_at(at) != frame and before.plan.is_link(at) {
-    plans.is_in_one_frame(before.plan, frame, at)
     raw.words_are_kept(before.bytes, after.bytes, own.start, own.end)
   }
 }
@@ -227,7 +212,6 @@ pub proof fn keeps_contents(
 
   claim after.has_reshaped(frame, index, shape, before)
 
-  unfold now.keeps_links(after.bytes, was, targets)
   prove every n, record in now.records {
     if not record.is_removed {
       after.contents(record) == before.contents(was.records[n]).reshaped(record.shape())
@@ -239,9 +223,6 @@ pub proof fn keeps_contents(
     prove every number in 0..record.link_count {
       after.target(record.links + 8 * number) == was.target_of(n, number, targets)
     }
-
-    prove after.contents(record).targets
-      == resized(before.contents(earlier).targets, record.link_count, none)
   }
 
   prove every other, layout in before.plan.layouts {
@@ -267,7 +248,6 @@ pub proof fn frame_keeps_contents(before: Memory, after: Memory, frame: Int) {
       after.target(record.links + 8 * number) == before.target(record.links + 8 * number)
     } by {
       plans.finds_links_of(before.plan, record.at, number)
-      prove after.is_same_at(record.links + 8 * number, before)
     }
   }
 }
