@@ -1,5 +1,6 @@
 // Fills the last frame of the largest buffer with the largest segment, and rewrites a link in its
-// last record. This needs about 16 GiB of memory.
+// last record. Then it moves all of its records by a remove and a resize. This needs about 16 GiB
+// of memory.
 import swizzle { MemoryStore, Options, RecordId, Workspace }
 
 fn main() {
@@ -26,6 +27,18 @@ fn main() {
     if space.rewritten_count() != 2 { panic("the links weren't rewritten") }
     space.release(3)
     if space.rewritten_count() != 0 { panic("the links weren't restored") }
+  }
+
+  (oldest, next) =
+    (space.find(RecordId { segment: 3, index: 0 }), space.find(RecordId { segment: 3, index: 1 }))
+  _ = space.follow(first, 0)
+  space.remove(oldest)
+  space.resize(next, 2, u32(data.size + 65_536 - 8))
+  there = space.follow(first, 0) else panic("a link was emptied")
+  if space.data(there) != data
+      or space.link(there, 0) != first.id
+      or space.records(3).size != 65_535 {
+    panic("a record was changed by moving it")
   }
 
   Console.print("ok")
