@@ -34,13 +34,16 @@ spoke, rewritten: false
 To keep segments on a disk or in a database, give a type of yours the `Store` trait's two methods, `read` and `write`. Its failures come back from the workspace's calls. demo/main.stet has one that keeps a file for each segment.
 
 ## Calls
-A record has a fixed number of links and a fixed number of bytes of data. Once it's been saved, its `RecordId` is permanent, and can be stored anywhere. A `Record` is a handle that also remembers an offset. It stays good after its segment is released, since using it loads the segment again, and in a later workspace, where its offset is checked before it's used.
+A record has a number of links and a number of bytes of data, which only `resize` changes. Once it's been saved, its `RecordId` is permanent, and can be stored anywhere. A `Record` is a handle that also remembers an offset. It stays good when records move, after its segment is released, since using it loads the segment again, and in a later workspace, where its offset is checked before it's used.
 
 | Call | What it does |
 |-|-|
 | `create(segment)` | Starts an empty segment, under a number that you choose. |
 | `add(segment, link_count, data)` | Adds a record, or fails with `:segment_full`. |
+| `remove(record)` | Takes a record out of the model, and frees all of its room at once. |
+| `resize(record, link_count, data_size)` | Changes a record's shape, or fails with `:segment_full`. It keeps its identifier, and the first links and bytes that fit. New links are empty, and new bytes are zero. |
 | `find(id)` | Returns a record by its identifier. |
+| `records(segment)` | Lists the identifiers of a segment's living records, in order of index. |
 | `follow(record, n)` | Returns the record that link `n` leads to, or none if it's empty, and counts the use. |
 | `link(record, n)`, `link_count(record)` | Read a record's links without following them. |
 | `set_link(record, n, id)` | Points a link at a record, or empties it if `id` is none. |
@@ -54,10 +57,19 @@ When the buffer is full, a load releases an unpinned segment that hasn't been us
 
 **Only one workspace may use a store at a time, and nothing checks this.** Two would give out the same identifiers, and the later save would replace the other's records.
 
+### Removing and resizing
+A removed record's identifier is never given out again. Finding it, following a link to it or using a handle to it fails with `:removed(id)`. Links to it keep its identifier until you set them, and its own targets stay.
+
+**A segment can give out 65,536 indexes in its whole life,** counting those of removed records. After that, `add` fails with `:segment_full`, however much room there is. A removed record takes no room in a frame. While its segment is loaded, it costs 4 bytes outside the buffer, and so does each of the others, so that's at most 256 KiB for a segment, and the list's spare room. When saved, each run of removed records costs 10 bytes, and 10 more if it splits a run of one shape.
+
+`remove` and `resize` load only the record's own segment, and don't use the store if that's loaded. They move the segment's later records, and restore the links from it and into it, which then earn their rewriting again. That takes time in proportion to the segment, counting its removed records, and to the rewritten links into it.
+
 ### Stopping without `save_all`
 **Dropping a workspace doesn't undo its changes.** After that or a crash, the store has the segments that had been written, and the other changes are lost.
 
-**A saved link still reaches its own record,** if `add` had returned the target's identifier when the link was set. For that, saving a segment first saves the others whose new records it was linked to, even pinned ones, and leaves them loaded. If new records link to each other in a circle, one of their segments is written twice. The first time, it has all of its records and data, but its links are as they were before the first was set to an unsaved record of another segment, and those of any newer records are empty. A crash or a failed write can leave it so. `add` makes no write of its own, and a session that adds no record needs no extra ones.
+**A saved link still reaches its own record,** if `add` had returned the target's identifier when the link was set. For that, saving a segment first saves the others whose new records it was linked to, even pinned ones, and leaves them loaded. If new records link to each other in a circle, one of their segments is written twice. The first time, it has all of its records and data, but its links are as they were before the first was set to an unsaved record of another segment, and any newer links are empty. A crash or a failed write can leave it so. `add` makes no write of its own, and a session that adds no record needs no extra ones.
+
+A removal or a resize can be lost like any other change. A removal may also be saved before the links to it that you emptied, and those then fail with `:removed`. Wherever a workspace stops, each saved link is empty or has a target that the same link once had.
 
 **An identifier that's kept anywhere else isn't protected,** as in a `Record`, a record's data or a file of yours. Indexes never skip, so a lost record's identifier goes to the next record that's added there. Only keep one once `save_all`, or a `release` of its segment, has succeeded. A link that was set before its identifier was given out also leads to whichever record gets that, and so does one that an earlier version saved without its target.
 
@@ -69,9 +81,9 @@ For saving to be all or nothing, have your store hold its writes in a transactio
 | `frame_bytes`: the most that a segment holds | 65,536 | A power of two, from 16 bytes to 4 GiB |
 | `threshold`: the use on which a link is rewritten | 2 | 1 to 16,384 |
 
-In a frame, a record takes 16 bytes, 8 for each link, and its data rounded up to 8. A segment has at most 65,536 records. Outside the buffer, a frame takes about 330 bytes, and 4 for each record if their data varies in size. A link that's rewritten into another segment has an entry of 8 bytes in a list. Old entries are swept away in bulk, so the lists can grow to about four times the most that have been needed at once, and have spare room as well. From when a segment is linked to an unsaved record of another until it's saved, it keeps a copy of its links, at about 8 bytes each, and some 40 bytes for each segment that it waits for. A load or a save briefly holds copies of one segment.
+In a frame, a record takes 16 bytes, 8 for each link, and its data rounded up to 8. Outside the buffer, a frame takes about 330 bytes, and 4 for each record if their data varies in size, or one has been removed or resized. A link that's rewritten into another segment has an entry of 8 bytes in a list. Old entries are swept away in bulk, so the lists can grow to about four times the most that have been needed at once, and have spare room as well. From when a segment is linked to an unsaved record of another until it's saved, it keeps a copy of its links, at about 8 bytes each, and some 40 bytes for each segment that it waits for. A load or a save briefly holds copies of one segment. A `remove` or a `resize` briefly holds three copies of its links, and one of the resized record's data.
 
-A saved segment is smaller, since it leaves out identifiers, empty links and repeated headers. Segments that the package's first version saved still load, and take the new form when they're next saved. That version can't read the new form.
+A saved segment is smaller, since it leaves out identifiers, empty links and repeated headers. Segments that the package's first version saved still load, and take the new form when they're next saved. That version can't read the new form. A segment with no removed record is saved just as the second version saved it, and that version refuses one that has any as damaged.
 
 ## Speed
 These times are from one core of a shared server, where they vary by up to twice from run to run.
@@ -91,24 +103,33 @@ In the last walk, links are released before their rewriting has paid off. Raise 
 
 Since those times were taken, the check of a `Record`'s offset has been made exact. That added about 5% to the session, up to about 10% to most walks, and about 30% to the walk by identifier over 64 MiB. Keeping track of links to unsaved records hasn't slowed the walks or the session. But bench/main.stet, where nearly half of the links are set to those, now takes 1.9 s to build its model, where it took 1.1 s.
 
+bench/reshaped.stet times rewritten links after a remove or a resize. A walk took 7.4 ns a link over 512 KiB, with or without them. A handle from before its record moved has to be looked up again. Following one link from each of many such handles took 8 to 20 ns, where it took 6.5 ns before they moved, and `find` gives a fresh one. A `remove` took 11 µs in a segment of 500 parts, and about 1.3 ms in one of 65,536 records and 4 MiB.
+
 ## What's proved
 These hold for a workspace in any state, for any `Record` wherever it came from, and whatever the store returns or fails with. spec/ defines the terms that the claims use, and proofs/ has their lemmas.
 
 **Links**
 - `follow` and `link` give the link's target, whether or not it's rewritten, and even if loading the target pushes out the link's own segment. They fail if the record has no such link.
-- While a record stays loaded, only `set_link` changes where one of its links leads, and only the link that it names. Counting, rewriting, loading, saving and releasing other segments don't.
+- While a record stays loaded, only `set_link` changes where one of its links leads, and only the link that it names. Counting, rewriting, loading, saving and releasing other segments don't, and `resize` only cuts links off or adds empty ones.
 - A rewritten link always has the offset of a loaded record. The shortcut table and the selected record are never out of date, and no sweep drops the entry of a link that has to be restored.
 - Only a successful `follow` counts a use, at most once and only of its own link. Counting adds one, and rewrites the link just if that reaches the threshold in the options. Nothing else rewrites a link.
 
 **Records**
 - `data` and `link_count` answer for the record that the handle names. Overwriting its data by `edit_data` changes no other record and no link.
+- `records` lists just the segment's living records, in order.
+
+**Removing and resizing**
+- `remove` and `resize` change no other loaded record's identifier, data or link targets, nor the earlier targets that the first of two writes would have. A resized record has the first links and bytes that fit, and then empty links and zeros. If either fails, it has done no more than load the segment.
+- While its segment is loaded, a removed record stays removed, so `add` never gives out its identifier. `find` fails with `:removed`, every call on a handle to it fails, and `follow` never returns it.
+- In a loaded segment, `remove` succeeds for any living record. `resize` succeeds just if the living records would then fit the frame, and so does `add` while there are indexes left.
+- They read no segment but the record's own, and only use the store or release anything if that isn't loaded.
 
 **Saving and loading**
-- Whatever is written to the store has just its segment's records and data, and the identifier of each link's target, so it has no offset. The first of two writes has the earlier targets in their place, as described above. Making it never panics, and it passes the checks of a load.
+- Whatever is written to the store has just its segment's records and data, which of them were removed, and the identifier of each link's target, so it has no offset. The first of two writes has the earlier targets in their place, as described above. Making it never panics, and it passes the checks of a load.
 - Checking a saved segment never panics, and nor does filling a frame from one that passed and fits. In either form, each record that passes lies inside the segment, and no link is an offset.
-- A frame that's filled from the current form has just the saved records, data and targets. So a segment comes back as it left, if the store returns what it was given.
+- A frame that's filled from the current form has just the saved records, removals, data and targets. So a segment comes back as it left, if the store returns what it was given.
 - `create` only starts a segment if the store has just said that it has none of that number.
-- `create`, `add`, `set_link` and `edit_data` mark their segment as changed. The mark is only cleared once the store has taken the segment as it then is, and a marked segment is never released. A `save_all` that succeeds leaves none marked.
+- `create`, `add`, `remove`, `resize`, `set_link` and `edit_data` mark their segment as changed. The mark is only cleared once the store has taken the segment as it then is, and a marked segment is never released. A `save_all` that succeeds leaves none marked.
 - A new record counts as unsaved until the store has taken it. Setting a link to one in another segment makes the link's segment wait for it, and nothing but saving that segment ends the wait. Its links are only written as they now are once the store has each record that it waited for.
 - Making room only fails if every loaded segment is pinned or changed. After a write has failed, a call tries no more.
 
@@ -117,11 +138,12 @@ These hold for a workspace in any state, for any `Record` wherever it came from,
 
 ## What's only tested
 Each claim is about one call, and none says what a store does between calls. Whole sessions are tested: random calls, with store failures and reopenings, are compared with a plain version that has no offsets, down to each link's state and the saved bytes. These are only tested too:
-- That those rules on saving add up to a link that reaches its own record after any stop. tests/stops.tests opens a later workspace on what the store held after every write of a random session.
+- That those rules on saving add up to a link that reaches its own record after any stop, or fails if that was removed. tests/stops.tests opens a later workspace on what the store held after every write of a random session.
 - How many writes a save takes, and that it ends.
-- That a call fails only when it should, and that each `follow` which should be counted is.
+- That any other call fails only when it should, which problem a call fails with, and that each `follow` which should be counted is.
 - That a good segment in the first version's form passes, and loads with the right data and targets.
 - That a new record's links are empty.
+- Which links a `remove` or a `resize` restores, and that `records` and a call that fails mark nothing as changed.
 - That the package has no other way to write to a store than the one that the claims cover. The compiler keeps the buffer's bytes from other modules, and a new public method that edits a workspace isn't proved until it's listed. test/store_routes.sh looks for any other caller of `write`.
 - Which segment is released to make room, how long the lists of rewritten links get, and what `is_rewritten` and `rewritten_count` report.
 - That the other work of a call doesn't panic. Its indexes into the buffer are checked at run time.

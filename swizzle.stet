@@ -23,7 +23,7 @@ pub data Options { frames: Size, frame_bytes: FrameBytes = 65_536, threshold: Th
   where 1 <= frames <= link.max_buffer_bytes / frame_bytes
 
 // Refers to a record, and remembers where it and its links were in the buffer. It stays good after
-// its segment is released, since using it then finds the record again.
+// the record has moved or been released, since using it then finds the record again.
 pub type Record { pub readonly id: RecordId, offset: Size, first_link: u32 }
 
 pub type Problem =
