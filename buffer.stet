@@ -10,6 +10,7 @@ part buffer_images
 part buffer_links
 part buffer_prefetch
 part buffer_reshape
+part buffer_revert
 part buffer_unsaved
 part spec/buffer
 

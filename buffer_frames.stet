@@ -16,7 +16,7 @@ pub type Frame {
   pub readonly pins: Size = 0,
 
   // How many of its records the store is known to have, counting removed ones.
-  saved_count: Size = 0,
+  pub readonly saved_count: Size = 0,
   wait: Wait? = none,
 
   // The part of the buffer that's free, between the frame's links and its records.

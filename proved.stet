@@ -37,6 +37,7 @@ pub type Call =
   | pin(u32)
   | unpin(u32)
   | release(u32)
+  | revert(u32)
   | save_all
 
 pub fn open(options: Options) -> Workspace<AnyStore> {
@@ -121,6 +122,7 @@ pub fn make(edit space: Workspace<AnyStore>, call: Call) {
     :pin(segment) => space.pin(segment)
     :unpin(segment) => space.unpin(segment)
     :release(segment) => space.release(segment)
+    :revert(segment) => space.revert(segment)
     :save_all => space.save_all()
   }
 }

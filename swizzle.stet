@@ -95,6 +95,7 @@ pub unique type Workspace<S: Store> {
     edit_data,
     pin,
     release,
+    revert,
     save_all,
   ] { @buffer.keeps_pins_of(old @buffer) == fails }
 
@@ -395,6 +396,21 @@ pub fn Workspace.release(edit self, segment: u32) fails Problem | S.Failure {
   @release_frame(frame)
 }
 
+// Throws away a segment's changes since its last write, even one that making room caused. The
+// records that were added since count as removed. It never writes, and the segment stays loaded.
+pub fn Workspace.revert(edit self, segment: u32) fails Problem | S.Failure {
+  frame = @buffer.frame_of(segment) else return
+  if not @buffer.frames[frame].is_changed { return }
+  if @store.read(segment) is some(bytes) {
+    checked = check_image(segment, bytes, @buffer.frame_bytes())
+    @buffer.revert(frame, checked)
+  } else {
+    // If the store has lost the segment, the frame has the only copy.
+    if @buffer.frames[frame].saved_count > 0 { fail Problem.no_such_segment(segment) }
+    @buffer.revert(frame, none)
+  }
+}
+
 inline fn Workspace.record_at(self, offset: Size) -> Record {
   Record { id: @buffer.id_at(offset), offset, first_link: @buffer.first_link(offset) }
 }
@@ -562,13 +578,18 @@ fn Workspace.load(edit self, segment: u32, can_save: Bool) -> Size {
   claim @buffer.pins_of(segment) == (old @buffer).pins_of(segment)
 
   bytes = @store.read(segment) else fail Problem.no_such_segment(segment)
-  checked = image.decode(segment, bytes) catch damage { fail Problem.damaged(segment, damage) }
-  if checked.loaded_bytes() > @buffer.frame_bytes() { fail Problem.segment_too_large(segment) }
+  checked = check_image(segment, bytes, @buffer.frame_bytes())
   @make_room(can_save)
   spec with_room = @buffer
   frame = @buffer.load(segment, checked)
   proof buffer.loads_after_release(old @buffer, with_room, @buffer, frame, segment)
   frame
+}
+
+inline fn check_image(segment: u32, bytes: [u8], frame_bytes: Size) -> image.Checked {
+  checked = image.decode(segment, bytes) catch damage { fail Problem.damaged(segment, damage) }
+  if checked.loaded_bytes() > frame_bytes { fail Problem.segment_too_large(segment) }
+  checked
 }
 
 // Once a write has failed, a call can only need room again for the target of a link that it has
