@@ -372,10 +372,14 @@ pub fn Buffer.segment_in(self, frame: Size) -> u32 {
 
 inline fn Buffer.mark_changed(edit self, frame: Size) {
   proved require frame < @frames.size, @frames[frame].segment is not none
-  claim @frames
-    == (old @frames).with_item_at(frame, Frame { ..(old @frames)[frame], is_changed: true })
+  claim @frames == (old @frames).with_item_at(frame, Frame {
+    ..(old @frames)[frame],
+    is_changed: true,
+    is_edited: true,
+  })
 
   @frames[frame].is_changed = true
+  @frames[frame].is_edited = true
 }
 
 // Adds a record to a frame's segment and returns its offset, or none if it doesn't fit.

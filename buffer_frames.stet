@@ -13,6 +13,9 @@ pub type Frame {
 
   // Whether the segment differs from what the store has.
   pub readonly is_changed: Bool = false,
+
+  // Whether it has a change to throw away. A reverted one has none, but may still need saving.
+  pub readonly is_edited: Bool = false,
   pub readonly pins: Size = 0,
 
   // How many of its records the store is known to have, counting removed ones.

@@ -93,5 +93,6 @@ pub fn Buffer.mark_saved(edit self, frame: Size) {
   edit own = @frames[frame]
   own.saved_count = own.starts.size()
   own.wait = none
+  own.is_edited = false
   own.is_changed = false
 }

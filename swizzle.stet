@@ -400,7 +400,7 @@ pub fn Workspace.release(edit self, segment: u32) fails Problem | S.Failure {
 // records that were added since count as removed. It never writes, and the segment stays loaded.
 pub fn Workspace.revert(edit self, segment: u32) fails Problem | S.Failure {
   frame = @buffer.frame_of(segment) else return
-  if not @buffer.frames[frame].is_changed { return }
+  if not @buffer.frames[frame].is_edited { return }
   if @store.read(segment) is some(bytes) {
     checked = check_image(segment, bytes, @buffer.frame_bytes())
     @buffer.revert(frame, checked)

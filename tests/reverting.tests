@@ -183,3 +183,19 @@ test "a new segment that never had a record is still saved after it's reverted" 
   space.release(1)
   expect space.records(1).is_empty()
 }
+
+test "a second revert doesn't use the store, though the segment still needs saving" {
+  var space = with_segments([1])
+  if each(false, true) { space.save_all() }
+  for _ in 0..2 {
+    _ = space.add(1, 0, "rim")
+    space.revert(1)
+    space.store.can_read = false
+    space.revert(1)
+    space.store.can_read = true
+    expect space.records(1).is_empty()
+  }
+
+  space.release(1)
+  expect space.add(1, 0, "hub").id == id(1, 2)
+}
