@@ -26,10 +26,14 @@ type Step =
   | pin(Segment)
   | unpin(Segment)
   | release(Segment)
+  | revert(Segment)
   | save_all
   | reopen
 
 type Outage = up | no_reads | no_writes | no_replies
+
+// A reverted segment may have nothing unsaved but the indexes that it used up.
+type Unsaved = nothing | indexes | edits
 
 data PlainLink { target: RecordId? = none, uses: Int = 0 }
 data PlainRecord { data: List<u8>, links: List<PlainLink>, is_removed: Bool = false }
@@ -40,7 +44,7 @@ type Trial {
   threshold: Int,
   plain: Map<RecordId, PlainRecord> = Map(),
   pins: [Int; segment_count] = [0; segment_count],
-  is_changed: [Bool; segment_count] = [true; segment_count],
+  unsaved: [Unsaved; segment_count] = [:edits; segment_count],
 
   // These are kept from the start, so their offsets are often stale.
   records: List<Record> = [],
@@ -108,7 +112,7 @@ fn Trial.apply(edit self, step: Step) {
       record = @pick(n)
       @space.edit_data(record).fill(byte)
       @plain[record.id].data.fill(byte)
-      @is_changed[record.id.segment] = true
+      @unsaved[record.id.segment] = :edits
     }
     :read(n) => @compare(@pick(n))
     :add(segment, size) => {
@@ -123,7 +127,7 @@ fn Trial.apply(edit self, step: Step) {
       expect record.id == id(segment, u16(@plain.count((key, _) => key.segment == segment)))
       @records.push(record)
       @plain[record.id] = PlainRecord { data, links: List.filled(size, PlainLink {}) }
-      @is_changed[segment] = true
+      @unsaved[segment] = :edits
     }
     :remove(n) => {
       record = @pick(n)
@@ -149,6 +153,7 @@ fn Trial.apply(edit self, step: Step) {
       @space.release(segment)
       expect not @space.is_loaded(segment)
     }
+    :revert(segment) => @revert(segment)
     :save_all => {
       @space.save_all()
       for segment in u32(0)..segment_count {
@@ -169,7 +174,7 @@ fn Trial.set_link(edit self, n: u8, link: u8, target: RecordId?) {
   (record, number) = @pick_link(n, link)
   @space.set_link(record, number, target)
   @plain[record.id].links[number] = PlainLink { target }
-  @is_changed[record.id.segment] = true
+  @unsaved[record.id.segment] = :edits
 }
 
 fn Trial.resize(edit self, record: Record, link_count: u32, data_size: u32) {
@@ -190,8 +195,39 @@ fn Trial.resize(edit self, record: Record, link_count: u32, data_size: u32) {
 
 fn Trial.reshape(edit self, key: RecordId, take record: PlainRecord) {
   @plain[key] = record
-  @is_changed[key.segment] = true
+  @unsaved[key.segment] = :edits
   @restore([key.segment])
+}
+
+fn Trial.revert(edit self, segment: u32) {
+  before = @space.store
+  @space.revert(segment)
+  if @unsaved[segment] != :edits {
+    expect @space.store == before
+    return
+  }
+
+  expect @space.store.reads.pop() == segment
+  expect @space.store == before and @space.is_loaded(segment)
+  @restore([segment])
+  @unsaved[segment] = :nothing
+
+  // Another workspace shows what the store has.
+  var other = Workspace.new(before, Options { frames: 1, frame_bytes: 256 })
+  for key, edit record in @plain {
+    if key.segment != segment { continue }
+    record = read_record(edit other, key) catch Problem(problem) {
+      if problem is :no_such_record(_) { @unsaved[segment] = :indexes }
+      PlainRecord { data: [], links: [], is_removed: true }
+    }
+  }
+}
+
+fn read_record(edit space: Workspace<TestStore>, key: RecordId) -> PlainRecord {
+  record = space.find(key)
+  count = space.link_count(record)
+  links = List.filled_by(count, number => PlainLink { target: space.link(record, number) })
+  PlainRecord { data: space.data(record), links }
 }
 
 fn Trial.compare(edit self, record: Record) {
@@ -285,14 +321,14 @@ fn Trial.restore(edit self, gone: [u32]) {
 fn Trial.has_room(self) -> Bool {
   var kept = 0
   for segment in u32(0)..segment_count {
-    kept += Int(@space.is_loaded(segment) and (@pins[segment] > 0 or @is_changed[segment]))
+    kept += Int(@space.is_loaded(segment) and (@pins[segment] > 0 or @unsaved[segment] != :nothing))
   }
 
   kept < @frames
 }
 
 fn Trial.step(edit self, step: Step, outage: Outage) {
-  for segment in @space.store.saved.take() { @is_changed[segment] = false }
+  for segment in @space.store.saved.take() { @unsaved[segment] = :nothing }
   @space.store.failed_writes = 0
   @space.store.can_read = outage != :no_reads
   @space.store.can_write = outage != :no_writes
@@ -304,7 +340,8 @@ fn Trial.step(edit self, step: Step, outage: Outage) {
     expect match e {
       StoreDown(_) => match outage {
         :up => false
-        :no_reads => true
+        :no_reads => if step is :revert(segment) { @unsaved[segment] == :edits } else { true }
+        :no_writes | :no_replies if step is :revert(_) => false
         :no_writes | :no_replies => step is :release(_) | :save_all | :reopen or not @has_room()
       }
       Problem(:all_pinned) => @pins.count(pins => pins > 0) == @frames
@@ -375,7 +412,7 @@ test "it agrees with the plain version" (
 test "it agrees with the plain version over a long run" (seed: u64) {
   var rng = random.new(seed)
   var trial = Trial.new(1 + rng.below(4), 1 + rng.below(4))
-  can_reshape = each(false, true)
+  (can_reshape, can_revert) = each((false, false), (true, false), (true, true))
   for _ in 0..500 {
     (a, b, c) = (u8(rng.below(256)), u8(rng.below(256)), u8(rng.below(256)))
     segment = u32(rng.below(segment_count))
@@ -394,6 +431,7 @@ test "it agrees with the plain version over a long run" (seed: u64) {
       17 | 18 if can_reshape => :resize(a, u32(rng.below(9)), u32(rng.below(161)))
       19 if can_reshape => :add(segment, 1 + rng.below(4))
       20 => :list(segment)
+      21..=23 if can_revert => :revert(segment)
       else => :follow(a, b)
     }
 
