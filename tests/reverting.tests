@@ -199,3 +199,32 @@ test "a second revert doesn't use the store, though the segment still needs savi
   space.release(1)
   expect space.add(1, 0, "hub").id == id(1, 2)
 }
+
+test "a link that was thrown away isn't in the first of two later writes" {
+  var space = with_segments([1, 2])
+  wheel = space.add(1, 2, "wheel")
+  space.save_all()
+  right = space.add(2, 1, "right")
+  space.set_link(wheel, 0, wheel.id)
+  space.set_link(wheel, 1, right.id)  // The segment now keeps a copy of link 0.
+  space.revert(1)
+
+  left = space.add(1, 1, "left")
+  space.set_link(left, 0, right.id)
+  space.set_link(right, 0, left.id)
+  (space.store.good_writes, space.store.can_write) = (1, false)
+  expect space.save_all() fails StoreDown {}
+  if each(false, true) { space.revert(1) } else { reopen(edit space) }
+  expect space.data(left) == "left" and space.link(left, 0) is none
+  expect space.link(wheel, 0) is none and space.link(wheel, 1) is none
+}
+
+test "a new segment goes back to a write that took effect, though it failed" {
+  var space = with_segments([1])
+  wheel = space.add(1, 0, "wheel")
+  space.store.loses_replies = true
+  expect space.save_all() fails StoreDown {}
+  space.edit_data(wheel).copy_from("WHEEL")
+  space.revert(1)
+  expect space.data(wheel) == "wheel"
+}

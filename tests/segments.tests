@@ -231,6 +231,18 @@ fn old_image(segment: u32, words: [u64]) -> List<u8> {
   image
 }
 
+test "a segment can be reverted to the first version's form" {
+  var space = sample(2)
+  space.store.segments[1] = old_image(1, old_records)
+  (source, target) = (space.find(id(1, 0)), space.find(id(1, 1)))
+  space.remove(target)
+  space.set_link(source, 0, none)
+  _ = space.add(1, 0, "new")
+  space.revert(1)
+  expect space.records(1) == [source.id, target.id]
+  expect space.follow(source, 0)?.id == target.id and space.data(target) == "abc"
+}
+
 test "a segment in the first version's form loads with 65,536 records, and no more" {
   words =
     List.filled_by(2 * 65_537, n => if n % 2 == 0 { u64(((n / 2 % 65_536) << 16) + 1) } else { 0 })

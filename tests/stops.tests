@@ -40,12 +40,19 @@ data PlainRecord {
   is_removed: Bool = false,
 }
 
+// How many of the choices in `make_call` a session has.
+table Mix   | choices: Int {
+  plain     | 40
+  reshaping | 48
+  reverting | 54
+}
+
 type Trial {
   space: Workspace<WatchedStore>,
   options: Options,
   rng: random.Rng,
   plain: Map<RecordId, PlainRecord> = Map(),
-  can_reshape: Bool,
+  mix: Mix,
   added: Int = 0,
 }
 
@@ -119,7 +126,7 @@ fn Trial.follow(edit self) {
 // Returns whether everything has been saved.
 fn Trial.make_call(edit self) -> Bool {
   segment = u32(@rng.below(segment_count))
-  match @rng.below(if @can_reshape { 48 } else { 40 }) {
+  match @rng.below(@mix.choices) {
     0..=3 => @space.create(segment)
     4..=11 => @add(segment)
     12..=26 => {
@@ -136,6 +143,7 @@ fn Trial.make_call(edit self) -> Bool {
     35 | 36 => @space.unpin(segment)
     37 | 38 => @space.release(segment)
     40..=47 => @reshape()
+    48..=53 => @revert(segment)
     else => {
       @space.save_all()
       return true
@@ -227,30 +235,43 @@ fn Trial.check(self, segments: Segments) {
   }
 }
 
+// A record as the store has it, or none if the store lacks it.
+fn PlainRecord.as_stored(self, edit later: Workspace<MemoryStore>, key: RecordId) -> PlainRecord? {
+  (name, zeros) = saved_name(edit later, key)
+    else return PlainRecord { ..self, earlier: Map(), is_saved: true }
+  if name == "stranger" { return none }
+  found = later.find(key)
+  var settings = Settings()
+  for number, earlier in @settings_with(zeros) {
+    target = later.link(found, number)
+    settings.push([earlier.first_where(setting => setting.target == target) else panic("checked")])
+  }
+
+  PlainRecord { name, settings, zeros, is_saved: true }
+}
+
 // Drops the workspace, and goes on from what the store has.
 fn Trial.reopen(edit self) {
   var later = with_strangers(@space.store.inner.segments), kept = Map<RecordId, PlainRecord>()
-  for key, record in @plain {
-    (name, zeros) = saved_name(edit later, key) else {
-      kept[key] = PlainRecord { ..record, earlier: Map(), is_saved: true }
-      continue
-    }
-
-    if name == "stranger" { continue }
-    found = later.find(key)
-    var settings = Settings()
-    for number, earlier in record.settings_with(zeros) {
-      target = later.link(found, number)
-      settings.push([
-        earlier.first_where(setting => setting.target == target) else panic("checked"),
-      ])
-    }
-
-    kept[key] = PlainRecord { name, settings, zeros, is_saved: true }
-  }
-
+  for key, record in @plain { kept[key] = record.as_stored(edit later, key) else continue }
   @plain = kept
   @space = Workspace.new(@space.store, @options)
+}
+
+// Forgets each shape and setting that was thrown away, so that `check` fails if one comes back.
+fn Trial.revert(edit self, segment: u32) {
+  @space.revert(segment)
+  expect @space.store.states.is_empty()
+  var later = with_strangers(@space.store.inner.segments)
+  for key, edit record in @plain {
+    if key.segment != segment { continue }
+    record = record.as_stored(edit later, key) else PlainRecord {
+      name: record.name,
+      settings: [],
+      zeros: record.zeros + 1,
+      is_removed: true,
+    }
+  }
 }
 
 test "a saved link reaches its own record, wherever its workspace stopped" (seed: u64) {
@@ -260,7 +281,7 @@ test "a saved link reaches its own record, wherever its workspace stopped" (seed
     space: Workspace.new(WatchedStore {}, options),
     options,
     rng,
-    can_reshape: each(false, true),
+    mix: each(Mix.all),
   }
 
   for _ in 0..150 {
