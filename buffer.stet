@@ -122,29 +122,30 @@ pub unique type Buffer {
   }
   claim every pub method except [edit_data] { @threshold == old @threshold }
   // Only `set_link` changes where a link leads, and only `edit_data` changes a record's data.
-  // These go by offsets, so `reshape`, which moves records, has a claim of its own.
-  claim every pub method except [set_link, reshape, release, edit_data] {
+  // These go by offsets, so `reshape`, which moves records, has a claim of its own. From here on,
+  // so does `revert`, which only keeps these rules for the other segments.
+  claim every pub method except [set_link, reshape, revert, release, edit_data] {
     @memory().keeps_targets_of((old self).memory())
   }
-  claim every pub method except [reshape, release, edit_data] {
+  claim every pub method except [reshape, revert, release, edit_data] {
     @memory().keeps_records_of((old self).memory())
   }
-  claim every pub method except [add, reshape, create, load, release, edit_data] {
+  claim every pub method except [add, reshape, revert, create, load, release, edit_data] {
     @plan == old @plan
   }
   // A removed record never comes back, so its index is never given out again.
-  claim every pub method except [release, edit_data] {
+  claim every pub method except [revert, release, edit_data] {
     every id: RecordId {
       if (old self).is_removed(id) { @is_removed(id) }
     }
   }
   // A segment that's marked as changed stays so until it's saved.
-  claim every pub method except [mark_saved, edit_data] { @keeps_marks_of(old self) }
+  claim every pub method except [mark_saved, revert, edit_data] { @keeps_marks_of(old self) }
   // So do its new records stay unsaved, and its links go on waiting.
-  claim every pub method except [mark_saved, mark_records_saved, edit_data] {
+  claim every pub method except [mark_saved, mark_records_saved, revert, edit_data] {
     @keeps_saved_counts_of(old self)
   }
-  claim every pub method except [mark_saved, set_link, reshape, edit_data] {
+  claim every pub method except [mark_saved, set_link, reshape, revert, edit_data] {
     @keeps_waits_of(old self)
   }
 
@@ -257,7 +258,7 @@ pub fn Buffer.create(edit self, segment: u32) {
   proved require @frame_of(segment) is none, not @is_full()
   claim @frame_of(segment) is some(frame)
     and @has_given(frame, segment, old self)
-    and @frames[frame].is_changed
+    and @frames[frame].is_edited
 
   frame = @occupy(segment)
   @mark_changed(frame)
@@ -390,7 +391,7 @@ pub fn Buffer.add(edit self, frame: Size, link_count: u32, data: [u8]) -> Size? 
       and (old @plan).layouts[frame].has_room(1, link_count, size))
   claim @keeps_pins_of(old self)
   claim if result is some(at) {
-    @frames[frame].is_changed
+    @frames[frame].is_edited
       and @plan.differs_only_in(frame, old @plan)
       and @plan.frame_at(at) == frame
       and @plan.record_at(at) is some(placed)
@@ -532,7 +533,7 @@ fn Buffer.begin_edit(edit self, at: Size, id: RecordId) -> (Size, Size) {
     and placed.id == id
     and result.0 == at + 16
     and result.1 == at + 16 + placed.data_size
-  claim @frames[@plan.frame_at(at)].is_changed
+  claim @frames[@plan.frame_at(at)].is_edited
     and @keeps_marks_of(old self)
     and @keeps_saved_counts_of(old self)
     and @keeps_waits_of(old self)

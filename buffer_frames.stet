@@ -36,6 +36,7 @@ pub type Frame {
   claim @starts.size() == @layout.records.size
   claim every index, placed in @layout.records { @starts.at(index) == entry_for(placed) }
   claim @saved_count <= @starts.size()
+  claim @is_changed or not @is_edited
   claim if @wait is some(wait) {
     @is_changed and @layout.start + 8 * wait.earlier_targets.size <= @links_end
   }
@@ -78,6 +79,7 @@ spec fn Frame.is_empty_at(self, shift: Int, frame: Int) -> Bool {
 spec fn Frame.has_grown(self, bytes: [u8], before: Frame, old_bytes: [u8]) -> Bool {
   @pins == before.pins
     and @is_changed == before.is_changed
+    and @is_edited == before.is_edited
     and @layout.extends(before.layout)
     and @layout.is_in(bytes)
     and same_outside(old_bytes, bytes, before.links_end, before.records_start)

@@ -136,7 +136,7 @@ pub fn Buffer.target(self, place: Size) -> RecordId? {
 pub inline fn Buffer.set_link(edit self, place: Size, target: RecordId?) {
   proved require @plan.is_link(place)
   claim @memory().target(place) == target and @memory().differs_only_at(place, (old self).memory())
-  claim @frames[@plan.frame_at(place)].is_changed and @keeps_pins_of(old self)
+  claim @frames[@plan.frame_at(place)].is_edited and @keeps_pins_of(old self)
   claim @only_waits_longer(@plan.frame_at(place), old self)
   claim if target is some(id) and @store_lacks(id) {
     own = @frames[@plan.frame_at(place)]

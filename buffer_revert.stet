@@ -4,6 +4,10 @@ part of buffer
 
 // `stored` is none if the segment has never been saved.
 pub fn Buffer.revert(edit self, frame: Size, stored: image.Checked?) {
+  proved require frame < @frames.size, fits(stored, @frame_bytes())
+  claim @only_reverts(frame, old self) and @frames[frame].has_only(@bytes, stored)
+  claim @keeps_pins_of(old self)
+
   segment = @segment_in(frame)
   @clear_mark(frame)
   @refill(frame, segment, stored)
@@ -12,19 +16,37 @@ pub fn Buffer.revert(edit self, frame: Size, stored: image.Checked?) {
 
 // Any record may move or go, so each link into the frame is restored first.
 fn Buffer.refill(edit self, frame: Size, segment: u32, stored: image.Checked?) {
+  proved require @frame_of(segment) == frame, @is_forgotten(frame), fits(stored, @frame_bytes())
+  claim @only_reverts(frame, old self) and @frames[frame].has_only(@bytes, stored)
+  claim @memory().counts_nothing_since((old self).memory())
+
+  spec before = @memory()
   shift = @frame_shift
   places = @tracker.release(frame, place => frame_at(shift, place))
+  prove every place: Offset { frame_at(shift, place) == @plan.frame_at(place) }
   restore_links(edit @bytes, edit @frames, shift, places, frame, @plan)
+  spec restored = Memory(@bytes, @plan)
 
+  proof plans.frame_is_aligned(shift, frame)
   var fresh = Frame.empty(segment, shift, frame)
   fresh.take_over(edit @bytes, segment, stored, @frames[frame])
   @frames[frame] = fresh
   @plan = proof_only(@plan.with_layout(frame, @frames[frame].layout))
+  proof moves.frame_repacked(before, restored, Memory(@bytes, @plan), frame, old @tracker, @tracker)
+  proof writes.shortcuts_outlast(before.plan, @plan, frame, @shortcuts)
 }
 
 // Fills an empty frame that's to replace `was`, and keeps only its pins and its used indexes.
 fn Frame.take_over(edit self, edit bytes: [u8], segment: u32, stored: image.Checked?, was: Frame) {
+  proved require @segment == segment, @is_ready_for(bytes, 0), not @is_changed
+  proved require fits(stored, @layout.end - @layout.start)
+  claim @replaces(was) and @has_only(bytes, stored)
+  claim @layout.extends(old @layout) and @layout.is_in(bytes)
+  claim same_outside(old bytes, bytes, @layout.start, @layout.end)
+  claim raw.are_permanent(bytes, @layout.start, @links_end)
+
   if stored is some(checked) { @fill(edit bytes, segment, checked) }
+  spec filled = @layout
   @saved_count = @starts.size()
   @pins = was.pins
 
@@ -33,4 +55,7 @@ fn Frame.take_over(edit self, edit bytes: [u8], segment: u32, stored: image.Chec
   added = was.starts.size() - @saved_count
   if added > 0 { @add_removed(added) }
   @is_changed = added > 0 or stored is none
+  proof if stored is some(:v2(passed)) {
+    images.frame_reverted(filled, @layout, bytes, passed.body)
+  }
 }

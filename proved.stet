@@ -100,7 +100,8 @@ pub fn make(edit space: Workspace<AnyStore>, call: Call) {
     last Anything.read(asked) returned none and asked == segment
   }
 
-  // No call sets a link, edits data or reshapes a record by way of those that may.
+  // No call sets a link, edits data, reshapes a record or reverts by way of those that may.
+  claim if call is not :revert(_) { Buffer.revert never called }
   claim if call is not :remove(_) | :resize(_, _, _) { Buffer.reshape never called }
   claim if call is not :set_link(_, _, _) { Buffer.set_link never called }
   claim if call is not :edit_data(_, _) { Buffer.begin_edit never called }
@@ -179,4 +180,25 @@ pub fn reshape(edit space: Workspace<AnyStore>, record: Record, shape: (u32, u32
 
   (link_count, data_size) = shape else return space.remove(record)
   space.resize(record, link_count, data_size)
+}
+
+// Reverting reads just its own segment, and only if that has changes. It never writes.
+pub fn revert(edit space: Workspace<AnyStore>, segment: u32) {
+  claim Anything.write never called
+  claim Anything.read.calls.size == Int((old space).buffer.is_changed(segment))
+  claim before Anything.read(asked) { asked == segment }
+
+  // The segment's frame is filled from what the store just gave.
+  claim before Buffer.revert(source, frame, stored) {
+    source.frame_of(segment) == frame and match stored {
+      none => last Anything.read(_) returned none
+      some(checked) => last Anything.read(_) returned some(bytes)
+        and image.body_of(bytes) == match checked {
+          :v1(passed) => passed.records
+          :v2(passed) => passed.body
+        }
+    }
+  }
+
+  space.revert(segment)
 }

@@ -111,6 +111,7 @@ claim never uses Buffer.mark_records_saved except [Workspace.write_draft]
 claim never uses Buffer.set_link except [Workspace.set_link]
 claim never uses Buffer.begin_edit except [Workspace.edit_data]
 claim never uses Buffer.reshape except [Workspace.remove, Workspace.resize]
+claim never uses Buffer.revert except [Workspace.revert]
 
 pub fn Workspace.new(take store: S, options: Options) -> Workspace<S> {
   claim result.buffer.threshold == options.threshold
@@ -150,6 +151,12 @@ pub fn Workspace.add(edit self, segment: u32, link_count: u32, data: [u8]) -> Re
   }
 
   frame = @frame_for(segment)
+  prove if (old @buffer).frame_of(segment) is some(own) {
+    own == frame
+      and @buffer.plan.layouts[frame] == (old @buffer).plan.layouts[frame]
+      and @buffer.plan.layouts[frame].records.size == (old @buffer).index_count(frame)
+  }
+
   offset = @buffer.add(frame, link_count, data) else fail Problem.segment_full(segment)
   record = @record_at(offset)
   prove @buffer.has(offset, record.id)
@@ -399,6 +406,17 @@ pub fn Workspace.release(edit self, segment: u32) fails Problem | S.Failure {
 // Throws away a segment's changes since its last write, even one that making room caused. The
 // records that were added since count as removed. It never writes, and the segment stays loaded.
 pub fn Workspace.revert(edit self, segment: u32) fails Problem | S.Failure {
+  spec is_done = succeeds and (old @buffer).is_changed(segment)
+
+  claim Buffer.revert.calls.size == Int(is_done)
+  claim if is_done {
+    @buffer.frame_of(segment) is some(own) and @buffer.only_reverts(own, old @buffer)
+  } else {
+    identical(@buffer, old @buffer)
+  }
+
+  claim succeeds or (old @buffer).is_changed(segment)
+
   frame = @buffer.frame_of(segment) else return
   if not @buffer.frames[frame].is_edited { return }
   if @store.read(segment) is some(bytes) {

@@ -38,6 +38,27 @@ pub proof fn frame_unpacked(now: Memory, frame: Int, body: [u8]) {
   claim now.is_saved_as(frame, body)
 }
 
+// The frame's first `count` records are just the body's, and so are all of its links.
+pub spec fn begins_with(frame: Layout, count: Int, bytes: [u8], body: [u8]) -> Bool {
+  opaque
+
+  frame.segment is some(segment)
+    and saved.totals(saved.runs(body))?.records == count
+    and count <= frame.records.size
+    and (every index in 0..count {
+      frame.records[index].saved(bytes) == saved.record_in(saved.runs(body), index)
+    })
+    and frame.start + 8 * saved.link_count(body) == frame.links_end
+    and every n in 0..saved.link_count(body) {
+      word_at(bytes, frame.start + 8 * n) == link.permanent_word(saved.target(body, segment, n))
+    }
+}
+
+pub proof fn frame_reverted(filled: Layout, now: Layout, bytes: [u8], body: [u8]) {
+  require is_unpacked(filled, bytes, body), now.extends(filled), now.links_end == filled.links_end
+  claim begins_with(now, filled.records.size, bytes, body)
+}
+
 // The writer will find each of a frame's targets.
 pub proof fn frame_has_links(now: Memory, frame: Int) {
   spec own = now.plan.layouts[frame]

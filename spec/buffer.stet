@@ -51,7 +51,8 @@ pub spec fn Buffer.place_of(self, id: RecordId, number: Int) -> Int? {
 
 pub spec fn Buffer.keeps_marks_of(self, before: Buffer) -> Bool {
   @frames.size == before.frames.size and every frame in 0..@frames.size {
-    if before.frames[frame].is_changed { @frames[frame].is_changed }
+    (if before.frames[frame].is_changed { @frames[frame].is_changed })
+      and if before.frames[frame].is_edited { @frames[frame].is_edited }
   }
 }
 
@@ -172,8 +173,9 @@ pub spec fn Buffer.keeps_pins_of(self, before: Buffer) -> Bool {
   }
 }
 
+// The segment has a change for a save to write, or for a revert to throw away.
 pub spec fn Buffer.is_changed(self, segment: u32) -> Bool {
-  @frame_of(segment) is some(frame) and @frames[frame].is_changed
+  @frame_of(segment) is some(frame) and @frames[frame].is_changed and @frames[frame].is_edited
 }
 
 // A segment that's loaded was in the same frame, with the same records, data and targets.
@@ -290,7 +292,10 @@ spec fn Buffer.has_added_to(self, frame: Size, before: Buffer) -> Bool {
     and @keeps_all_but(frame, before)
     and every index, now in @frames {
       was = before.frames[index]
-      now.segment == was.segment and now.pins == was.pins and now.is_changed == was.is_changed
+      now.segment == was.segment
+        and now.pins == was.pins
+        and now.is_changed == was.is_changed
+        and now.is_edited == was.is_edited
     }
 }
 
@@ -335,5 +340,46 @@ spec fn Frame.has_status_of(self, before: Frame) -> Bool {
   @segment == before.segment
     and @pins == before.pins
     and @is_changed == before.is_changed
+    and @is_edited == before.is_edited
     and @saved_count == before.saved_count
+}
+
+pub spec fn fits(stored: image.Checked?, frame_bytes: Int) -> Bool {
+  if stored is some(checked) { checked.loaded_bytes() <= frame_bytes }
+}
+
+// One frame has been replaced. Every other has its records, data and targets, is marked as it was,
+// and waits for what it did.
+pub spec fn Buffer.only_reverts(self, frame: Size, before: Buffer) -> Bool {
+  identical(@frame_by_segment, before.frame_by_segment)
+    and @keeps_all_but(frame, before)
+    and @frames.size == before.frames.size
+    and every index, now in @frames {
+      was = before.frames[index]
+      if index == frame {
+        now.replaces(was)
+      } else {
+        now.has_status_of(was) and identical(now.wait, was.wait)
+      }
+    }
+}
+
+// The frame has the same pins and has freed no index, but it has no edit and no earlier targets.
+spec fn Frame.replaces(self, was: Frame) -> Bool {
+  @pins == was.pins
+    and @layout.records.size >= was.layout.records.size
+    and not @is_edited
+    and @wait is none
+}
+
+// The frame has the stored records and links. Any later record is removed and counts as unsaved.
+// It needs saving just if there are some, or if the store lacks the segment.
+spec fn Frame.has_only(self, bytes: [u8], stored: image.Checked?) -> Bool {
+  @is_changed == (stored is none or @saved_count < @layout.records.size)
+    and (every index in @saved_count..@layout.records.size { @layout.records[index].is_removed })
+    and match stored {
+      none => @saved_count == 0
+      some(:v2(passed)) => images.begins_with(@layout, @saved_count, bytes, passed.body)
+      some(:v1(_)) => true
+    }
 }
