@@ -23,7 +23,6 @@ fn Buffer.refill(edit self, frame: Size, segment: u32, stored: image.Checked?) {
   spec before = @memory()
   shift = @frame_shift
   places = @tracker.release(frame, place => frame_at(shift, place))
-  prove every place: Offset { frame_at(shift, place) == @plan.frame_at(place) }
   restore_links(edit @bytes, edit @frames, shift, places, frame, @plan)
   spec restored = Memory(@bytes, @plan)
 

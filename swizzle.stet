@@ -151,6 +151,9 @@ pub fn Workspace.add(edit self, segment: u32, link_count: u32, data: [u8]) -> Re
   }
 
   frame = @frame_for(segment)
+
+  // A segment that was loaded has the room that it had. Without this, the proof takes a long
+  // search.
   prove if (old @buffer).frame_of(segment) is some(own) {
     own == frame
       and @buffer.plan.layouts[frame] == (old @buffer).plan.layouts[frame]
