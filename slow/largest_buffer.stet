@@ -1,6 +1,6 @@
 // Fills the last frame of the largest buffer with the largest segment, and rewrites a link in its
-// last record. Then it moves all of its records by a remove and a resize. This needs about 16 GiB
-// of memory.
+// last record. Then it moves all of its records by a remove and a resize, and reverts those. This
+// needs about 16 GiB of memory.
 import swizzle { MemoryStore, Options, RecordId, Workspace }
 
 fn main() {
@@ -39,6 +39,14 @@ fn main() {
       or space.link(there, 0) != first.id
       or space.records(3).size != 65_535 {
     panic("a record was changed by moving it")
+  }
+
+  space.revert(3)
+  again = space.follow(first, 0) else panic("a link was emptied")
+  if [oldest, next, again].any(record => space.data(record) != data)
+      or space.link(again, 0) != first.id
+      or space.records(3).size != 65_536 {
+    panic("a record wasn't brought back")
   }
 
   Console.print("ok")
