@@ -34,7 +34,7 @@ spoke, rewritten: false
 To keep segments on a disk or in a database, give a type of yours the `Store` trait's two methods, `read` and `write`. Its failures come back from the workspace's calls. demo/main.stet has one that keeps a file for each segment.
 
 ## Calls
-A record has a number of links and a number of bytes of data, which only `resize` changes. Once it's been saved, its `RecordId` is permanent, and can be stored anywhere. A `Record` is a handle that also remembers an offset. It stays good when records move, after its segment is released, since using it loads the segment again, and in a later workspace, where its offset is checked before it's used.
+A record has a number of links and a number of bytes of data, which only `resize` and `revert` change. Once it's been saved, its `RecordId` is permanent, and can be stored anywhere. A `Record` is a handle that also remembers an offset. It stays good when records move, after its segment is released, since using it loads the segment again, and in a later workspace, where its offset is checked before it's used.
 
 | Call | What it does |
 |-|-|
@@ -50,6 +50,7 @@ A record has a number of links and a number of bytes of data, which only `resize
 | `with_data(record, f)`, `data(record)`, `edit_data(record)` | Lend the data to a closure, copy it, or lend it to be changed. |
 | `pin(segment)`, `unpin(segment)` | Keep a segment loaded. Pins nest. |
 | `release(segment)` | Saves a segment if it has changed, restores the links into it, and frees its frame. |
+| `revert(segment)` | Throws away a segment's changes since its last write. |
 | `save_all()` | Saves every changed segment, and leaves it loaded. |
 | `is_loaded`, `is_pinned`, `is_rewritten`, `rewritten_count` | Report on the buffer without changing it. |
 
@@ -63,6 +64,15 @@ A removed record's identifier is never given out again. Finding it, following a 
 **A segment can give out 65,536 indexes in its whole life,** counting those of removed records. After that, `add` fails with `:segment_full`, however much room there is. A removed record takes no room in a frame. While its segment is loaded, it costs 4 bytes outside the buffer, and so does each of the others, so that's at most 256 KiB for a segment, and the list's spare room. When saved, each run of removed records costs 10 bytes, and 10 more if it splits a run of one shape.
 
 `remove` and `resize` load only the record's own segment, and don't use the store if that's loaded. They move the segment's later records, and restore the links from it and into it, which then earn their rewriting again. That takes time in proportion to the segment, counting its removed records, and to the rewritten links into it.
+
+### Reverting
+`revert` gives a segment just the living records that the store has for it, with their saved shapes, data and links. A record that was removed since is back, and its handles and links reach it again. A segment that was never saved stays, with no living records. Either way it stays loaded and keeps its pins, and other segments keep their changes.
+
+**It goes back only to the segment's last write, even one that you didn't ask for.** Making room writes a segment, and so does saving another that was linked to one of its new records. A pin only prevents the first. After a failed save, it goes back to whatever the store then has, which may be the first of the two writes that are described below.
+
+**A record that was added since counts as removed.** It takes no room, its handles and links fail with `:removed`, and its index is used up, so that they never reach a later record. That has to be saved like any removal. So such a segment, like one that was never saved, still needs a write before it can be released.
+
+If the segment isn't loaded, or hasn't changed since it was loaded, saved or reverted, `revert` does nothing. Otherwise it reads that segment alone, and restores links as `remove` does. It never writes or releases anything, so it works while the disk is full. If the read fails, or gives a segment that's damaged or too large, it fails as a load does and changes nothing.
 
 ### Stopping without `save_all`
 **Dropping a workspace doesn't undo its changes.** After that or a crash, the store has the segments that had been written, and the other changes are lost.
@@ -81,7 +91,7 @@ For saving to be all or nothing, have your store hold its writes in a transactio
 | `frame_bytes`: the most that a segment holds | 65,536 | A power of two, from 16 bytes to 4 GiB |
 | `threshold`: the use on which a link is rewritten | 2 | 1 to 16,384 |
 
-In a frame, a record takes 16 bytes, 8 for each link, and its data rounded up to 8. Outside the buffer, a frame takes about 330 bytes, and 4 for each record if their data varies in size, or one has been removed or resized. A link that's rewritten into another segment has an entry of 8 bytes in a list. Old entries are swept away in bulk, so the lists can grow to about four times the most that have been needed at once, and have spare room as well. From when a segment is linked to an unsaved record of another until it's saved, it keeps a copy of its links, at about 8 bytes each, and some 40 bytes for each segment that it waits for. A load or a save briefly holds copies of one segment. A `remove` or a `resize` briefly holds three copies of its links, and one of the resized record's data.
+In a frame, a record takes 16 bytes, 8 for each link, and its data rounded up to 8. Outside the buffer, a frame takes about 330 bytes, and 4 for each record if their data varies in size, or one has been removed or resized. A link that's rewritten into another segment has an entry of 8 bytes in a list. Old entries are swept away in bulk, so the lists can grow to about four times the most that have been needed at once, and have spare room as well. From when a segment is linked to an unsaved record of another until it's saved, it keeps a copy of its links, at about 8 bytes each, and some 40 bytes for each segment that it waits for. A load, a save or a revert briefly holds copies of one segment. A `remove` or a `resize` briefly holds three copies of its links, and one of the resized record's data.
 
 A saved segment is smaller, since it leaves out identifiers, empty links and repeated headers. Segments that the package's first version saved still load, and take the new form when they're next saved. That version can't read the new form. A segment with no removed record is saved just as the second version saved it, and that version refuses one that has any as damaged.
 
@@ -103,14 +113,14 @@ In the last walk, links are released before their rewriting has paid off. Raise 
 
 Since those times were taken, the check of a `Record`'s offset has been made exact. That added about 5% to the session, up to about 10% to most walks, and about 30% to the walk by identifier over 64 MiB. Keeping track of links to unsaved records hasn't slowed the walks or the session. But bench/main.stet, where nearly half of the links are set to those, now takes 1.9 s to build its model, where it took 1.1 s.
 
-bench/reshaped.stet times rewritten links after a remove or a resize. A walk took 7.4 ns a link over 512 KiB, with or without them. A handle from before its record moved has to be looked up again. Following one link from each of many such handles took 8 to 20 ns, where it took 6.5 ns before they moved, and `find` gives a fresh one. A `remove` took 11 µs in a segment of 500 parts, and about 1.3 ms in one of 65,536 records and 4 MiB.
+bench/reshaped.stet times rewritten links after a remove or a resize. A walk took 7.4 ns a link over 512 KiB, with or without them. A handle from before its record moved has to be looked up again. Following one link from each of many such handles took 8 to 20 ns, where it took 6.5 ns before they moved, and `find` gives a fresh one. A `remove` took 11 µs in a segment of 500 parts, and about 1.3 ms in one of 65,536 records and 4 MiB. A `revert` of 500 parts from a `MemoryStore` took 4 µs, where releasing and loading them took 5 µs.
 
 ## What's proved
 These hold for a workspace in any state, for any `Record` wherever it came from, and whatever the store returns or fails with. spec/ defines the terms that the claims use, and proofs/ has their lemmas.
 
 **Links**
 - `follow` and `link` give the link's target, whether or not it's rewritten, and even if loading the target pushes out the link's own segment. They fail if the record has no such link.
-- While a record stays loaded, only `set_link` changes where one of its links leads, and only the link that it names. Counting, rewriting, loading, saving and releasing other segments don't, and `resize` only cuts links off or adds empty ones.
+- While a record stays loaded and its segment isn't reverted, only `set_link` changes where one of its links leads, and only the link that it names. Counting, rewriting, loading, saving and releasing other segments don't, and `resize` only cuts links off or adds empty ones.
 - A rewritten link always has the offset of a loaded record. The shortcut table and the selected record are never out of date, and no sweep drops the entry of a link that has to be restored.
 - Only a successful `follow` counts a use, at most once and only of its own link. Counting adds one, and rewrites the link just if that reaches the threshold in the options. Nothing else rewrites a link.
 
@@ -120,17 +130,23 @@ These hold for a workspace in any state, for any `Record` wherever it came from,
 
 **Removing and resizing**
 - `remove` and `resize` change no other loaded record's identifier, data or link targets, nor the earlier targets that the first of two writes would have. A resized record has the first links and bytes that fit, and then empty links and zeros. If either fails, it has done no more than load the segment.
-- While its segment is loaded, a removed record stays removed, so `add` never gives out its identifier. `find` fails with `:removed`, every call on a handle to it fails, and `follow` never returns it.
+- While its segment is loaded, a removed record stays removed unless that segment is reverted, and `add` never gives out its identifier. While it's removed, `find` fails with `:removed`, every call on a handle to it fails, and `follow` never returns it.
 - In a loaded segment, `remove` succeeds for any living record. `resize` succeeds just if the living records would then fit the frame, and so does `add` while there are indexes left.
 - They read no segment but the record's own, and only use the store or release anything if that isn't loaded.
+
+**Reverting**
+- A reverted segment has just the living records, data and targets that the store gave for it, if that's in the current form, and no living record if the store has none. It keeps no earlier targets for a later write.
+- It frees no index. Each record beyond the store's is removed and counts as unsaved, and the segment stays marked as changed just if there are some, or if the store lacks it.
+- Every segment stays loaded, with its pins. Each other one keeps its records, data and link targets, its mark, its unsaved records and what it waits for.
+- It makes one read, of its own segment, if that has changes to throw away, and otherwise succeeds with no read. It never writes. If it fails or has nothing to throw away, the buffer is exactly as it was. No other call reverts a segment.
 
 **Saving and loading**
 - Whatever is written to the store has just its segment's records and data, which of them were removed, and the identifier of each link's target, so it has no offset. The first of two writes has the earlier targets in their place, as described above. Making it never panics, and it passes the checks of a load.
 - Checking a saved segment never panics, and nor does filling a frame from one that passed and fits. In either form, each record that passes lies inside the segment, and no link is an offset.
 - A frame that's filled from the current form has just the saved records, removals, data and targets. So a segment comes back as it left, if the store returns what it was given.
 - `create` only starts a segment if the store has just said that it has none of that number.
-- `create`, `add`, `remove`, `resize`, `set_link` and `edit_data` mark their segment as changed. The mark is only cleared once the store has taken the segment as it then is, and a marked segment is never released. A `save_all` that succeeds leaves none marked.
-- A new record counts as unsaved until the store has taken it. Setting a link to one in another segment makes the link's segment wait for it, and nothing but saving that segment ends the wait. Its links are only written as they now are once the store has each record that it waited for.
+- `create`, `add`, `remove`, `resize`, `set_link` and `edit_data` mark their segment as changed. The mark is only cleared by reverting that segment, or once the store has taken the segment as it then is, and a marked segment is never released. A `save_all` that succeeds leaves none marked.
+- A new record counts as unsaved until the store has taken it. Setting a link to one in another segment makes the link's segment wait for it, and nothing but saving or reverting that segment ends the wait. Its links are only written as they now are once the store has each record that it waited for.
 - Making room only fails if every loaded segment is pinned or changed. After a write has failed, a call tries no more.
 
 **Pins**
@@ -138,12 +154,12 @@ These hold for a workspace in any state, for any `Record` wherever it came from,
 
 ## What's only tested
 Each claim is about one call, and none says what a store does between calls. Whole sessions are tested: random calls, with store failures and reopenings, are compared with a plain version that has no offsets, down to each link's state and the saved bytes. These are only tested too:
-- That those rules on saving add up to a link that reaches its own record after any stop, or fails if that was removed. tests/stops.tests opens a later workspace on what the store held after every write of a random session.
+- That those rules on saving add up to a link that reaches its own record after any stop, or fails if that was removed, and that nothing which `revert` threw away is ever saved. tests/stops.tests opens a later workspace on what the store held after every write of a random session.
 - How many writes a save takes, and that it ends.
 - That any other call fails only when it should, which problem a call fails with, and that each `follow` which should be counted is.
-- That a good segment in the first version's form passes, and loads with the right data and targets.
+- That a good segment in the first version's form passes, and loads or reverts with the right records, data and targets.
 - That a new record's links are empty.
-- Which links a `remove` or a `resize` restores, and that `records` and a call that fails mark nothing as changed.
+- Which links a `remove`, a `resize` or a `revert` restores, and that `records` and a call that fails mark nothing as changed.
 - That the package has no other way to write to a store than the one that the claims cover. The compiler keeps the buffer's bytes from other modules, and a new public method that edits a workspace isn't proved until it's listed. test/store_routes.sh looks for any other caller of `write`.
 - Which segment is released to make room, how long the lists of rewritten links get, and what `is_rewritten` and `rewritten_count` report.
 - That the other work of a call doesn't panic. Its indexes into the buffer are checked at run time.
