@@ -116,12 +116,12 @@ Since those times were taken, the check of a `Record`'s offset has been made exa
 bench/reshaped.stet times rewritten links after a remove or a resize. A walk took 7.4 ns a link over 512 KiB, with or without them. A handle from before its record moved has to be looked up again. Following one link from each of many such handles took 8 to 20 ns, where it took 6.5 ns before they moved, and `find` gives a fresh one. A `remove` took 11 µs in a segment of 500 parts, and about 1.3 ms in one of 65,536 records and 4 MiB. A `revert` of 500 parts from a `MemoryStore` took 4 µs, where releasing and loading them took 5 µs.
 
 ## What's proved
-These hold for a workspace in any state, for any `Record` wherever it came from, and whatever the store returns or fails with. spec/ defines the terms that the claims use, and proofs/ has their lemmas.
+These hold for a workspace in any state, for any `Record` wherever it came from, and whatever the store returns or fails with. Each is about a single call, and only rules out a panic where it says so. spec/ defines the terms that the claims use, and proofs/ has their lemmas.
 
 **Links**
 - `follow` and `link` give the link's target, whether or not it's rewritten, and even if loading the target pushes out the link's own segment. They fail if the record has no such link.
-- While a record stays loaded and its segment isn't reverted, only `set_link` changes where one of its links leads, and only the link that it names. Counting, rewriting, loading, saving and releasing other segments don't, and `resize` only cuts links off or adds empty ones.
-- A rewritten link always has the offset of a loaded record. The shortcut table and the selected record are never out of date, and no sweep drops the entry of a link that has to be restored.
+- While a record stays loaded and its segment isn't reverted, only `set_link` changes where one of its links leads, and only the link that it names. `resize` only cuts links off or adds empty ones.
+- A rewritten link always has the offset of a loaded record, so none is left behind when its target is released.
 - Only a successful `follow` counts a use, at most once and only of its own link. Counting adds one, and rewrites the link just if that reaches the threshold in the options. Nothing else rewrites a link.
 
 **Records**
@@ -129,37 +129,47 @@ These hold for a workspace in any state, for any `Record` wherever it came from,
 - `records` lists just the segment's living records, in order.
 
 **Removing and resizing**
-- `remove` and `resize` change no other loaded record's identifier, data or link targets, nor the earlier targets that the first of two writes would have. A resized record has the first links and bytes that fit, and then empty links and zeros. If either fails, it has done no more than load the segment.
+- `remove` and `resize` change no other loaded record's identifier, data or link targets. If either fails, it has done no more than load the segment.
+- They read no segment but the record's own, and only use the store or release anything if that isn't loaded.
+- A resized record has the first links and bytes that fit, and then empty links and zeros.
 - While its segment is loaded, a removed record stays removed unless that segment is reverted, and `add` never gives out its identifier. While it's removed, `find` fails with `:removed`, every call on a handle to it fails, and `follow` never returns it.
 - In a loaded segment, `remove` succeeds for any living record. `resize` succeeds just if the living records would then fit the frame, and so does `add` while there are indexes left.
-- They read no segment but the record's own, and only use the store or release anything if that isn't loaded.
-
-**Reverting**
-- A reverted segment has just the living records, data and targets that the store gave for it, if that's in the current form, and no living record if the store has none. It keeps no earlier targets for a later write.
-- It frees no index. Each record beyond the store's is removed and counts as unsaved, and the segment stays marked as changed just if there are some, or if the store lacks it.
-- Every segment stays loaded, with its pins. Each other one keeps its records, data and link targets, its mark, its unsaved records and what it waits for.
-- It makes one read, of its own segment, if that has changes to throw away, and otherwise succeeds with no read. It never writes. If it fails or has nothing to throw away, the buffer is exactly as it was. No other call reverts a segment.
 
 **Saving and loading**
-- Whatever is written to the store has just its segment's records and data, which of them were removed, and the identifier of each link's target, so it has no offset. The first of two writes has the earlier targets in their place, as described above. Making it never panics, and it passes the checks of a load.
-- Checking a saved segment never panics, and nor does filling a frame from one that passed and fits. In either form, each record that passes lies inside the segment, and no link is an offset.
-- A frame that's filled from the current form has just the saved records, removals, data and targets. So a segment comes back as it left, if the store returns what it was given.
+- Whatever is written to the store has just its segment's records and data, which of them were removed, and the identifier of each link's target, so it has no offset. Making those bytes never panics, and a load won't call them damaged.
+- Where a save writes a segment twice, the first write has each link's earlier target, as "Stopping without `save_all`" describes, even after a `remove` or a `resize`.
+- Checking a saved segment never panics, and nor does filling a frame from one that passed and fits. In one that passes, each record lies inside the segment, and no link is an offset.
+- A load gives a segment just its saved records, removals, data and targets. So it comes back as it left, if the store returns what it was given.
 - `create` only starts a segment if the store has just said that it has none of that number.
-- `create`, `add`, `remove`, `resize`, `set_link` and `edit_data` mark their segment as changed. The mark is only cleared by reverting that segment, or once the store has taken the segment as it then is, and a marked segment is never released. A `save_all` that succeeds leaves none marked.
-- A new record counts as unsaved until the store has taken it. Setting a link to one in another segment makes the link's segment wait for it, and nothing but saving or reverting that segment ends the wait. Its links are only written as they now are once the store has each record that it waited for.
+- After `create`, `add`, `remove`, `resize`, `set_link` or `edit_data`, a segment counts as changed until it's reverted, or a write of it as it then is has succeeded. A changed segment is never released, and a `save_all` that succeeds leaves none.
+- A new record counts as unsaved until a write of it has succeeded, or `revert` finds it in the store. A link that's set to an unsaved record of another segment isn't written until that record counts as saved.
 - Making room only fails if every loaded segment is pinned or changed. After a write has failed, a call tries no more.
+
+**Reverting**
+- A reverted segment has just the living records, data and targets that the store gave for it. One that was never saved has no living record.
+- `revert` frees no index. Each record that the store lacks counts as removed, and the segment still needs saving just if there are some, or if the store lacks the segment itself.
+- Every segment stays loaded, with its pins. The others keep their records, data and link targets, and their unsaved changes still count as unsaved.
+- If the segment has changes to throw away, `revert` makes one read, of that segment. Otherwise it succeeds with no read. It never writes.
+- If it fails or has nothing to throw away, the buffer is exactly as it was. No other call reverts a segment.
 
 **Pins**
 - No call releases a pinned segment. `unpin` takes away just one pin, from the segment that it names.
 
+**Two gaps in those rules**
+- They don't say that the store keeps anything. `revert` counts whatever it reads as saved, even if a failed write left it there. If a power cut then undoes that write, its records are lost, though a later `save_all` succeeded. REVIEWS.md has the case.
+- For a segment that the package's first version saved, they don't say what a load or a `revert` puts in it, or whether it needs saving afterward.
+
 ## What's only tested
-Each claim is about one call, and none says what a store does between calls. Whole sessions are tested: random calls, with store failures and reopenings, are compared with a plain version that has no offsets, down to each link's state and the saved bytes. These are only tested too:
-- That those rules on saving add up to a link that reaches its own record after any stop, or fails if that was removed, and that nothing which `revert` threw away is ever saved. tests/stops.tests opens a later workspace on what the store held after every write of a random session.
+Whole sessions are tested: random calls, with store failures and reopenings, are compared with a plain version that has no offsets, down to each link's state and the saved bytes. These are only tested too:
+- That the rules on saving add up to a link that reaches its own record after any stop, or fails if that was removed, and that nothing which `revert` threw away is ever saved. tests/stops.tests opens a later workspace on what the store held after every write of a random session.
 - How many writes a save takes, and that it ends.
 - That any other call fails only when it should, which problem a call fails with, and that each `follow` which should be counted is.
-- That a good segment in the first version's form passes, and loads or reverts with the right records, data and targets.
+- That `revert` fails, and so keeps the only copy, if the store has lost a segment that it had.
+- That a good segment in the first version's form loads or reverts with the right records, data and targets, and that one with a wrong checksum is refused.
+- That loading, reading, following and a call that fails don't make a segment count as changed. Reading while the disk is full depends on that.
+- That the buffer has the `frames` and `frame_bytes` that the options ask for.
 - That a new record's links are empty.
-- Which links a `remove`, a `resize` or a `revert` restores, and that `records` and a call that fails mark nothing as changed.
+- Which links a `remove`, a `resize` or a `revert` restores.
 - That the package has no other way to write to a store than the one that the claims cover. The compiler keeps the buffer's bytes from other modules, and a new public method that edits a workspace isn't proved until it's listed. test/store_routes.sh looks for any other caller of `write`.
 - Which segment is released to make room, how long the lists of rewritten links get, and what `is_rewritten` and `rewritten_count` report.
 - That the other work of a call doesn't panic. Its indexes into the buffer are checked at run time.
