@@ -45,3 +45,44 @@ In a copy, I made these five slips together, and `stet prove` still passed. The 
 - A segment in that form loads with a wrong checksum.
 - Every load marks its segment as changed.
 - The buffer has one frame of 16 bytes, whatever the options say.
+
+## 2027-01-08, a second review, at fb1450c
+
+### Bug: a program that calls `remove` or `resize` can't be released
+**Input.** With stet 20270105-b000e3838:
+1. Run `stet new app tool`, and in it, `stet add PATH/TO/THIS/FOLDER local/swizzle`.
+2. Delete src/rules.stet, src/main.tests and the files in test/, and put README.md's example in src/main.stet.
+3. Add `model.remove(spoke)` or `model.resize(wheel, 2, 5)` before its `save_all`.
+4. Run `stet release`.
+
+**Right answer.** It releases out/main, as it does without step 3, or with `model.revert(2)` there. SPEC.md asks for a package that other programs import, and this program has no claims of its own.
+
+**What it did.** "release: FAILED: the claim at deps/local.swizzle/spec/layout.stet:119 isn't proved", since the search reached its limit in `Layout.with_shape`. Both calls failed so with an empty `STET_CACHE` too. With `remove`, running `stet prove deps` or copying in the package's proofs/found/ didn't help. Yet `stet build` and `stet prove deps` pass in that program, and so does the package's own `stet release`.
+
+### Bug: after a failed save and a reopening, a saved link can reach the wrong record
+This is like the first review's bug, but needs no `revert`.
+
+**Input.** Use demo/main.stet's `FolderStore` with 2 frames, on the `FakeDisk` of demo/main.tests.
+1. Create 1 and 2, add "wheel" with one link to 1, and `save_all`.
+2. Add "spoke" to 2, and call `save_all` with `Disk.syncs_before_failure = 1`. It fails. Set that back to none.
+3. Drop the workspace and open another, with no power cut. Finding 2:0 gives "spoke".
+4. Point the wheel's link at that, and cut the power during `save_all`, by `Disk.power_loss_after = 5` and `Disk.restart(9)`.
+5. Open a new workspace, add "saddle" to 2, and follow the wheel's link.
+
+**Right answer.** The link is empty or gives "spoke", or following it fails. By rule 1 of NOTES.md, it never reaches another record, however the workspace that set it ended.
+
+**What it did.** It gave "saddle", with no error. If step 2's save succeeds, it gives "spoke".
+
+**A kept identifier goes wrong too.** In place of step 4, call `save_all`, which succeeds, and then `Disk.restart(0)`. README.md says that 2:0 may now be kept, but after step 5 it was the saddle.
+
+### For the owner to decide
+- **Making room can keep pushing out the busiest segment.** README.md says that it takes one that "hasn't been used lately". With 2 frames of 4 MiB, give a hub 300,000 links. For each, create a segment, add a part, and link the two both ways. Then save, and follow the hub's links. That took 182 s and wrote 146 GB. With the hub pinned, or a third frame, it took 0.1 s and wrote 17 MB. Likewise, with 1,024 frames, 1,000 rounds of editing the same 1,023 segments and reading one other made 510,478 writes. With 1,000 such segments, they made 1,000. tests/clock.tests asks for this way of choosing, so I don't count it as a bug.
+- **A caller's type that holds a `RecordId` can't be `Json` or `Bytes`.** README.md says that one "can be stored anywhere", but the compiler refuses both lines for `data Bookmark { id: RecordId }`, and a caller's own `RecordId is Json` too. Storing its segment and index as two fields works.
+
+### What else I tried, and found nothing wrong in
+- 574 folders that the real first version (5fd68f1) saved, passed on through builds of efde631, b61ab21 and this commit, against a model in Python. That was 13 million calls in all, with removes, resizes and reverts of old segments, and 68 million steps of long walks in this version.
+- slow/largest_buffer.stet, and one record that fills a frame of 4 GiB, saved to a real file and loaded again.
+- A store's folder that's reached through a link. A segment's file that's empty, is a folder or links outside gives a failure, and `create` doesn't replace it.
+- A store that keeps its segments in another workspace, and link numbers from the least `Int` to the greatest.
+- 21 ways to misuse the data that `edit_data` or `with_data` lends, such as keeping it across a load or a save. None compiles.
+- The times for segment numbers with awkward steps, for reading from a full disk with 1,023 changed segments that wait for each other, and for repointing 8,000 rewritten links 4,095 times. The memory for resizing and rewriting 13 million links was within what README.md gives.
