@@ -130,6 +130,17 @@ pub spec type Layout {
   claim are_apart(@records)
   claim are_packed(@records, @start, @links_end, @records_start, @end)
 
+// The record and its links are aligned, and inside the used parts of a frame.
+spec fn Placed.lies_in(self, start: Int, links_end: Int, records_start: Int, end: Int) -> Bool {
+  @at % 8 == 0
+    and @links % 8 == 0
+    and records_start <= @at
+    and @end() <= end
+    and start <= @links
+    and @links_end() <= links_end
+    and (not @is_removed or (@link_count == 0 and @data_size == 0))
+}
+
 // No two records share a byte or a link.
 spec fn are_apart(records: [Placed]) -> Bool {
   opaque
@@ -414,6 +425,14 @@ pub spec fn Layout.with_shape(self, index: Int, shape: Shape?) -> Layout {
   links_end = @links_end + now.links_end() - was.links_end()
   records_start = @records_start + now.at - was.at
   moved = @records.map(record => record.after_reshaping(was, now))
+
+  // Without this, a caller's release may give up on the claim that each record is in its frame.
+  prove every n, record in moved {
+    record.id == @records[n].id and record.lies_in(@start, links_end, records_start, @end)
+  } by {
+    stays_in_frame(self, was, now, n)
+  }
+
   proof unfold are_apart(@records)
   prove are_apart(moved) by { unfold are_apart(moved) }
   prove are_packed(moved, @start, links_end, records_start, @end) by {
@@ -422,6 +441,21 @@ pub spec fn Layout.with_shape(self, index: Int, shape: Shape?) -> Layout {
   }
 
   Layout { ..self, links_end, records_start, records: moved }
+}
+
+proof fn stays_in_frame(layout: Layout, was: Placed, now: Placed, n: Int) {
+  spec links_end = layout.links_end + now.links_end() - was.links_end()
+  spec records_start = layout.records_start + now.at - was.at
+
+  require 0 <= n < layout.records.size, layout.records.get(was.id.index) == was
+  require now.id == was.id, now.end() == was.end(), now.links == was.links, now.at % 8 == 0
+  require not now.is_removed or (now.link_count == 0 and now.data_size == 0)
+
+  claim layout.records[n].after_reshaping(was, now)
+    .lies_in(layout.start, links_end, records_start, layout.end)
+
+  if n < was.id.index { is_in_order(layout, n, was.id.index) }
+  if n > was.id.index { is_in_order(layout, was.id.index, n) }
 }
 
 // Each record is in `bytes`, with as much of the data that it had as fits.
