@@ -1,3 +1,5 @@
+import random
+import swizzle { MemoryStore, Problem }
 import system { FakeDisk, FakeEnv, FakeLog, FakeStdout }
 import unix
 
@@ -131,4 +133,133 @@ test "a save or a release fails while a record that a failed save left can't be 
   expect name_of(edit model, spoke_id) == "spoke"
   expect keep_spoke(edit model, each(Keeping.all)) fails io.Error { .. }
   expect name_of(edit model, spoke_id) == "spoke"
+}
+
+const segment_count = 3
+
+// A random session on a disk that fails. Each record's data is a name that no other has had.
+type Trial {
+  model: Model,
+  rng: random.Rng,
+  added: Int = 0,
+
+  // The records that the workspace has, or would find in the folder.
+  names: Map<RecordId, Text> = Map(),
+
+  // Those whose identifiers README.md says may be kept.
+  kept: Map<RecordId, Text> = Map(),
+
+  // The names of each link's record, and of each record that it's been set to.
+  links: Set<(Text, Text)> = Set(),
+}
+
+// A workspace on a copy of the folder, so that using it can't sync anything.
+fn open_copy() -> Workspace<MemoryStore> {
+  var store = MemoryStore {}
+  for segment in u32(0)..segment_count {
+    store.segments[segment] = Fs.files.get("parts/{segment}.segment") else continue
+  }
+
+  var later = Workspace.new(store, Options { frames: segment_count })
+  for segment in u32(0)..segment_count {
+    later.create(segment) catch Problem.segment_exists(_) {}
+  }
+
+  later
+}
+
+fn names_in(edit later: Workspace<MemoryStore>) -> Map<RecordId, Text> {
+  var names = Map<RecordId, Text>()
+  for segment in u32(0)..segment_count {
+    for id in later.records(segment) {
+      record = later.find(id)
+      names[id] = later.data(record).utf8_lossy()
+    }
+  }
+
+  names
+}
+
+fn Trial.reopen(edit self) {
+  var later = open_copy()
+  @names = names_in(edit later)
+  @model = Workspace.new(FolderStore { folder: "parts" }, Options { frames: 1 + @rng.below(3) })
+}
+
+fn Trial.revert(edit self, segment: u32) {
+  @model.revert(segment)
+  var later = open_copy()
+  stored = names_in(edit later)
+  @names.retain((id, _) => id.segment != segment or stored.has(id))
+}
+
+// Newer records are likelier, since they're the ones that the disk may lack.
+fn Trial.pick(edit self) -> RecordId? {
+  ids = @names.keys().sorted_by(id => @names[id].to_int() else 0)
+  try @rng.choice(ids.last_items(1 + @rng.below(6)))
+}
+
+fn Trial.set_link(edit self) {
+  source = @pick() else return
+  target = @pick() else return
+  record = @model.find(source)
+  @model.set_link(record, 0, target)
+  @links.add((@names[source], @names[target]))
+}
+
+fn Trial.make_call(edit self) {
+  segment = u32(@rng.below(segment_count))
+  match @rng.below(12) {
+    0 => @model.create(segment) catch Problem.segment_exists(_) {}
+    1..=3 => {
+      @added += 1
+      record = @model.add(segment, 1, "{@added}") catch Problem.no_such_segment(_) { return }
+      @names[record.id] = "{@added}"
+    }
+    4..=6 => @set_link()
+    7 | 8 => @revert(segment)
+    9 | 10 => {
+      @model.release(segment)
+      for id, name in @names {
+        if id.segment == segment { @kept[id] = name }
+      }
+    }
+    else => {
+      @model.save_all()
+      for id, name in @names { @kept[id] = name }
+    }
+  }
+}
+
+// Each kept identifier is still its record's, and each saved link reaches one that it was set to,
+// or one that was thrown away. A link to a missing record would reach the next that's added.
+fn Trial.cut_power(edit self) {
+  Disk.restart(@rng.below(20))
+  @reopen()
+  for id, name in @kept { expect @names.get(id) == name }
+
+  var later = open_copy()
+  for id, name in @names {
+    record = later.find(id)
+    target = later.follow(record, 0) catch Problem.removed(_) { continue }
+    if target is some(found) { expect @links.has((name, @names[found.id])) }
+  }
+}
+
+fn Trial.step(edit self) {
+  fault = @rng.below(12)
+  if fault < 4 { Disk.syncs_before_failure = @rng.below(4) }
+  if fault == 4 { Disk.failing_changes = [@rng.below(16)] }
+  if fault == 5 { Disk.power_loss_after = @rng.below(24) }
+  @make_call() catch io.Error(_) { expect fault <= 5 }
+  Disk.syncs_before_failure = none
+  Disk.failing_changes = []
+  if fault == 5 or @rng.below(20) == 0 { @cut_power() } else if @rng.below(6) == 0 { @reopen() }
+}
+
+test "no link or kept identifier reaches another record, whatever fails or is cut off" (seed: u64) {
+  io.make_folders("parts")
+  var trial = Trial { model: open(), rng: random.new(seed) }
+  for _ in 0..150 { trial.step() }
+  trial.cut_power()
 }
