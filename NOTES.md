@@ -4,7 +4,7 @@
 - May `revert` give the identifiers of the records that it throws away to later ones? The ticket doesn't say. It doesn't, since another segment's link to such a record would then reach a stranger, against rule 1. The price is that they count toward the segment's 65,536 indexes, and that the segment needs one more write before it can be released, so it can't make room while the disk is full.
 
 ## Rules that must always hold
-1. A link always reaches the same record, whether or not it has been rewritten, and whatever has been loaded or released since, until that record is removed or thrown away by `revert`. A link that was set to a record never reaches another in a later workspace, however the one that set it ended.
+1. A link always reaches the same record, whether or not it has been rewritten, and whatever has been loaded or released since, until that record is removed or thrown away by `revert`. A link that was set to a record never reaches another in a later workspace, however the one that set it ended, whichever saves failed, and whatever was reverted, reopened or cut off by a power failure.
 2. A saved segment never contains a working offset.
 3. A link is rewritten only after it has been followed as often as the threshold says.
 4. A pinned segment is never released.
@@ -18,10 +18,13 @@
 12. Wherever a workspace stops, each saved link is empty or names a target that this very link once had.
 13. Data and links that `revert` threw away never come back, in the buffer or in the store.
 14. Reverting a segment changes no other segment's records, data or link targets, and loses none of their unsaved changes.
+15. Once `save_all`, or a `release` of its segment, has succeeded, a power cut never gives a record's identifier to another.
+16. `revert` writes no segment, and nor does a session that only reads. Both work while the disk takes no change. Only rule 15 comes first: `save_all` and `release` fail while the store can't make an unfinished write safe.
 
 ## Other rules
 - A full buffer releases an unpinned segment by itself.
 - An older version needn't read the segments that a newer one saves.
+- A store that has only `read` and `write` still compiles, and gets the calls that it always did.
 - Only one workspace may use a store at a time, and nothing checks it.
 - A segment that was linked to an unsaved record is saved after that record, even if the link has since been pointed elsewhere. If that record can't be saved, nor can the segment. That goes for a record that was added and then removed or thrown away, too.
 - A caller that adds a record, links to it from another segment and releases that segment gets two writes each time. The owner has accepted that.
@@ -35,6 +38,6 @@
 - Counting or rewriting a link doesn't make its segment need saving. A call of `edit_data` does, even if it changes nothing.
 - A link may name a record that doesn't exist yet. Following it fails until the record does.
 - `create` refuses a segment that exists, even if all of its records have been removed.
-- Releasing a segment that isn't loaded does nothing. Releasing a pinned one fails, and so does unpinning one that has no pin.
+- Releasing a segment that isn't loaded does nothing but settle the store, if that's due. Releasing a pinned one fails, and so does unpinning one that has no pin.
 - A segment that's missing, damaged or too large for a frame pushes no other segment out.
 - Following a rewritten link doesn't count as a use of its target's segment, when one is chosen to make room. Reading the target, or following its links, does.

@@ -31,7 +31,7 @@ spoke, rewritten: true
 spoke, rewritten: false
 ```
 
-To keep segments on a disk or in a database, give a type of yours the `Store` trait's two methods, `read` and `write`. Its failures come back from the workspace's calls. demo/main.stet has one that keeps a file for each segment.
+To keep segments on a disk or in a database, give a type of yours the `Store` trait's two methods, `read` and `write`. Its failures come back from the workspace's calls. demo/main.stet has one that keeps a file for each segment, and "What a store has to do" says when one needs a third method.
 
 ## Calls
 A record has a number of links and a number of bytes of data, which only `resize` and `revert` change. Once it's been saved, its `RecordId` is permanent, and can be stored anywhere. A `Record` is a handle that also remembers an offset. It stays good when records move, after its segment is released, since using it loads the segment again, and in a later workspace, where its offset is checked before it's used.
@@ -58,6 +58,17 @@ When the buffer is full, a load releases an unpinned segment that hasn't been us
 
 **Only one workspace may use a store at a time, and nothing checks this.** Two would give out the same identifiers, and the later save would replace the other's records.
 
+### What a store has to do
+- `read(segment)` gives what was last written, or none if the segment never was.
+- `write(segment, bytes)` replaces the whole segment. If it succeeds, the new bytes have to outlast a power cut. If it fails or is cut short, it has to leave either the old bytes or the new ones.
+- `settle_earlier_writes()` makes whatever `read` now gives outlast a power cut, for every segment, or else fails. That includes what an earlier workspace or process left.
+
+**Your store needs the third if an unfinished write can leave bytes that `read` gives, but that a power cut would undo,** as with a file that's been renamed before its folder is synced. Without it, such a store can lose a record after a `revert` or a reopening, and a link or a kept identifier then reaches another. If you leave it out, it does nothing. A store that wraps another has to pass it on.
+
+A new workspace doubts every segment, and a failed write puts its own segment in doubt. While any is, the workspace settles the store before it writes and in `save_all`, and `release` does so if its own segment is. So that's once for a workspace and once for each failed write. If settling fails, that counts as a failed write.
+
+Loading, making room without a write and `revert` never settle the store. But `save_all` and `release` do even in a session that only reads, since you may then keep its identifiers. For those two to work while the disk takes no change, only fail if a write really was left unfinished. The demo's store knows that by a file called `unsettled`, which is there during each write.
+
 ### Removing and resizing
 A removed record's identifier is never given out again. Finding it, following a link to it or using a handle to it fails with `:removed(id)`. Links to it keep its identifier until you set them, and its own targets stay.
 
@@ -72,7 +83,7 @@ A removed record's identifier is never given out again. Finding it, following a 
 
 **A record that was added since counts as removed.** It takes no room, its handles and links fail with `:removed`, and its index is used up, so that they never reach a later record. That has to be saved like any removal. So such a segment, like one that was never saved, still needs a write before it can be released.
 
-If the segment isn't loaded, or hasn't changed since it was loaded, saved or reverted, `revert` does nothing. Otherwise it reads that segment alone, and restores links as `remove` does. It never writes or releases anything, so it works while the disk is full. If the read fails, or gives a segment that's damaged or too large, it fails as a load does and changes nothing.
+If the segment isn't loaded, or hasn't changed since it was loaded, saved or reverted, `revert` does nothing. Otherwise it reads that segment alone, and restores links as `remove` does. It never writes, settles or releases anything, so it works while the disk takes no change. If the read fails, or gives a segment that's damaged or too large, it fails as a load does and changes nothing.
 
 ### Stopping without `save_all`
 **Dropping a workspace doesn't undo its changes.** After that or a crash, the store has the segments that had been written, and the other changes are lost.
@@ -81,7 +92,7 @@ If the segment isn't loaded, or hasn't changed since it was loaded, saved or rev
 
 A removal or a resize can be lost like any other change. A removal may also be saved before the links to it that you emptied, and those then fail with `:removed`. Wherever a workspace stops, each saved link is empty or has a target that the same link once had.
 
-**An identifier that's kept anywhere else isn't protected,** as in a `Record`, a record's data or a file of yours. Indexes never skip, so a lost record's identifier goes to the next record that's added there. Only keep one once `save_all`, or a `release` of its segment, has succeeded. A link that was set before its identifier was given out also leads to whichever record gets that, and so does one that an earlier version saved without its target.
+**An identifier that's kept anywhere else isn't protected,** as in a `Record`, a record's data or a file of yours. Indexes never skip, so a lost record's identifier goes to the next record that's added there. Only keep one once `save_all`, or a `release` of its segment, has succeeded. A power cut then never gives it to another record, even if a failed save left it in the store. A link that was set before its identifier was given out also leads to whichever record gets that, and so does one that an earlier version saved without its target.
 
 For saving to be all or nothing, have your store hold its writes in a transaction, and commit after `save_all`. tests/unsaved.tests has such a store.
 
@@ -144,24 +155,27 @@ These hold for a workspace in any state, for any `Record` wherever it came from,
 - After `create`, `add`, `remove`, `resize`, `set_link` or `edit_data`, a segment counts as changed until it's reverted, or a write of it as it then is has succeeded. A changed segment is never released, and a `save_all` that succeeds leaves none.
 - A new record counts as unsaved until a write of it has succeeded, or `revert` finds it in the store. A link that's set to an unsaved record of another segment isn't written until that record counts as saved.
 - Making room only fails if every loaded segment is pinned or changed. After a write has failed, a call tries no more.
+- A new workspace doubts every segment, a failed write leaves its own in doubt, and only settling the store ends a doubt. Nothing is written while there's one. A `save_all` that succeeds leaves none, and a `release` that succeeds leaves none about its segment.
 
 **Reverting**
 - A reverted segment has just the living records, data and targets that the store gave for it. One that was never saved has no living record.
 - `revert` frees no index. Each record that the store lacks counts as removed, and the segment still needs saving just if there are some, or if the store lacks the segment itself.
 - Every segment stays loaded, with its pins. The others keep their records, data and link targets, and their unsaved changes still count as unsaved.
-- If the segment has changes to throw away, `revert` makes one read, of that segment. Otherwise it succeeds with no read. It never writes.
+- If the segment has changes to throw away, `revert` makes one read, of that segment. Otherwise it succeeds with no read. It never writes, or settles the store.
 - If it fails or has nothing to throw away, the buffer is exactly as it was. No other call reverts a segment.
 
 **Pins**
 - No call releases a pinned segment. `unpin` takes away just one pin, from the segment that it names.
 
 **Two gaps in those rules**
-- They don't say that the store keeps anything. `revert` counts whatever it reads as saved, even if a failed write left it there. If a power cut then undoes that write, its records are lost, though a later `save_all` succeeded. REVIEWS.md has the case.
+- They don't say that the store keeps anything, or that settling it works.
 - For a segment that the package's first version saved, they don't say what a load or a `revert` puts in it, or whether it needs saving afterward.
 
 ## What's only tested
 Whole sessions are tested: random calls, with store failures and reopenings, are compared with a plain version that has no offsets, down to each link's state and the saved bytes. These are only tested too:
 - That the rules on saving add up to a link that reaches its own record after any stop, or fails if that was removed, and that nothing which `revert` threw away is ever saved. tests/stops.tests opens a later workspace on what the store held after every write of a random session.
+- That those rules keep links and kept identifiers right through a power cut, and that the workspace keeps its doubts from one call to the next. demo/main.tests runs random sessions of the demo's store, on a simulated disk that fails and loses power.
+- That reading doesn't settle the store.
 - How many writes a save takes, and that it ends.
 - That any other call fails only when it should, which problem a call fails with, and that each `follow` which should be counted is.
 - That `revert` fails, and so keeps the only copy, if the store has lost a segment that it had.

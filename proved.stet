@@ -2,7 +2,7 @@
 // with, so these functions call each one with a store that may return anything, or fail.
 import ./buffer { Buffer }
 import ./image
-import ./store
+import ./store { Doubt }
 import ./swizzle { Options, Record, RecordId, Store, Workspace }
 
 pub data Down {}
@@ -10,6 +10,7 @@ pub data Down {}
 pub port Anything {
   read(segment: u32) -> List<u8>? fails Down
   write(segment: u32, bytes: [u8]) fails Down
+  settle() fails Down
 }
 
 pub type AnyStore {}
@@ -17,6 +18,7 @@ pub type AnyStore {}
 pub AnyStore is Store {
   fn read(edit self, segment: u32) -> List<u8>? fails Down { Anything.read(segment) }
   fn write(edit self, segment: u32, bytes: [u8]) fails Down { Anything.write(segment, bytes) }
+  fn settle_earlier_writes(edit self) fails Down { Anything.settle() }
 }
 
 // swizzle.stet lists these too, and refuses any other public method that edits a workspace.
@@ -42,8 +44,24 @@ pub type Call =
 
 pub fn open(options: Options) -> Workspace<AnyStore> {
   claim Anything.write never called
+  claim not result.doubt.is_empty() and every segment: u32 { result.doubt.covers(segment) }
 
   Workspace.new(AnyStore {}, options)
+}
+
+// Writes a segment, or just settles the store. Nothing else changes a Doubt.
+pub fn put_or_settle(edit doubt: Doubt, write: (u32, List<u8>)?) {
+  // Nothing is written while a power cut could take back a record that it might link to.
+  claim before Anything.write(_, _) { (old doubt).is_empty() or Anything.settle returned _ }
+
+  // A failed write leaves its segment in doubt, and only settling the store takes any out of it.
+  claim every Anything.write(segment, _) failed _ { doubt.covers(segment) }
+  claim doubt == old doubt or (old doubt).is_empty() or Anything.settle returned _
+  claim succeeds == doubt.is_empty()
+
+  var any_store = AnyStore {}
+  (segment, bytes) = write else return store.settle(edit any_store, edit doubt)
+  store.put(edit any_store, edit doubt, segment, bytes)
 }
 
 spec fn is_last_image(segment: u32, bytes: [u8]) -> Bool {
@@ -83,7 +101,7 @@ pub fn make(edit space: Workspace<AnyStore>, call: Call) {
   }
 
   // After a write has failed, the call tries no more.
-  claim before store.put(_, _, _) { store.put never failed }
+  claim before store.put(_, _, _, _) { store.put never failed }
 
   // What's loaded is what the store just gave for that segment.
   claim before Buffer.load(_, segment, checked) {
@@ -184,7 +202,7 @@ pub fn reshape(edit space: Workspace<AnyStore>, record: Record, shape: (u32, u32
 
 // Reverting reads just its own segment, and only if that has changes. It never writes.
 pub fn revert(edit space: Workspace<AnyStore>, segment: u32) {
-  claim Anything.write never called
+  claim Anything.write never called and Anything.settle never called
   claim Anything.read.calls.size == Int((old space).buffer.is_changed(segment))
   claim before Anything.read(asked) { asked == segment }
 

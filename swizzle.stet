@@ -8,7 +8,7 @@ import ./buffer { Buffer }
 import ./image
 import ./link
 import ./record as record_layout { Shape }
-import ./store
+import ./store { Doubt }
 
 pub trait Store = store.Store
 pub type MemoryStore = store.MemoryStore
@@ -66,6 +66,9 @@ Problem is Shown {
 pub unique type Workspace<S: Store> {
   pub store: S,
   internal readonly buffer: Buffer,
+
+  // A new workspace can't know how the last one's writes ended.
+  internal readonly doubt: Doubt = Doubt.everything(),
 
   // How often a segment couldn't be saved to make room. A call that needs room twice compares this,
   // so as not to try a second write.
@@ -383,10 +386,10 @@ pub fn Workspace.unpin(edit self, segment: u32) fails Problem {
 }
 
 // Writes each changed segment to the store, and leaves it loaded. It stops at the first failure,
-// and can be called again.
+// and can be called again. Once it succeeds, every record's identifier may be kept.
 pub fn Workspace.save_all(edit self) fails S.Failure {
   claim if succeeds {
-    every frame in @buffer.frames { not frame.is_changed }
+    @doubt.is_empty() and every frame in @buffer.frames { not frame.is_changed }
   }
 
   for frame in 0..@buffer.frames.size {
@@ -394,14 +397,21 @@ pub fn Workspace.save_all(edit self) fails S.Failure {
 
     @save_frame(frame)
   }
+
+  store.settle(edit @store, edit @doubt)
 }
 
 // Takes a segment out of the buffer, if it's there, after saving any changes, and any new records
-// elsewhere that it links to. If the save fails, the segment stays.
+// elsewhere that it links to. If the save fails, the segment stays. Once it succeeds, the
+// identifiers of the segment's records may be kept.
 pub fn Workspace.release(edit self, segment: u32) fails Problem | S.Failure {
-  claim succeeds == not @is_loaded(segment)
+  claim succeeds == not (@is_loaded(segment) or @doubt.covers(segment))
+  claim if fails and not @is_loaded(segment) {
+    store.settle failed _ and not (old self).is_loaded(segment)
+  }
 
   if @is_pinned(segment) { fail Problem.pinned(segment) }
+  if @doubt.covers(segment) { store.settle(edit @store, edit @doubt) }
   frame = @buffer.frame_of(segment) else return
   @release_frame(frame)
 }
@@ -545,7 +555,7 @@ fn Workspace.follow_stored(
   proved require @buffer.plan.is_link(place), @buffer.frame_of(source) is some(own) and own == frame
   proved require @buffer.memory().link(place) is :stored(stored, _) and stored == id
   claim @buffer.keeps_pins_of(old @buffer)
-  claim before store.put(_, _, _) { can_save and store.put never failed }
+  claim before store.put(_, _, _, _) { can_save and store.put never failed }
   claim if succeeds { @buffer.has(result, id) }
   claim Buffer.count_use.calls.size <= Int(succeeds)
   claim @buffer.memory()
@@ -567,7 +577,7 @@ fn Workspace.follow_stored(
 inline fn Workspace.locate_target(edit self, id: RecordId, can_save: Bool) -> Size {
   claim if succeeds { @buffer.has(result, id) }
   claim @buffer.only_loads(id.segment, old @buffer)
-  claim before store.put(_, _, _) { can_save and store.put never failed }
+  claim before store.put(_, _, _, _) { can_save and store.put never failed }
 
   @look_up(id, can_save).offset
 }
@@ -637,7 +647,7 @@ fn Workspace.release_frame(edit self, frame: Size) {
   proved require frame < @buffer.frames.size and @buffer.frames[frame].pins == 0
   claim @buffer.only_releases(old @buffer)
   claim if succeeds {
-    @buffer.has_emptied(frame, old @buffer)
+    @buffer.has_emptied(frame, old @buffer) and @doubt.is_within(old @doubt)
   } else {
     @buffer.only_saves(old @buffer)
   }
@@ -651,12 +661,14 @@ fn Workspace.release_frame(edit self, frame: Size) {
 fn Workspace.save_frame(edit self, frame: Size) {
   proved require frame < @buffer.frames.size
   claim @buffer.only_saves(old @buffer)
-  claim if succeeds { not @buffer.frames[frame].is_changed }
+  claim if succeeds {
+    not @buffer.frames[frame].is_changed and @doubt.is_within(old @doubt)
+  }
 
   if not @buffer.frames[frame].is_changed { return }
   var pending: List<Size> = [frame], entered = Set<Size>()
   while pending.last() is some(next) {
-    invariant @buffer.only_saves(old @buffer)
+    invariant @buffer.only_saves(old @buffer) and @doubt.is_within(old @doubt)
     invariant every each in pending { each < @buffer.frames.size }
     invariant if pending.first() is some(first) {
       first == frame
@@ -682,17 +694,20 @@ fn Workspace.save_frame(edit self, frame: Size) {
 fn Workspace.write_image(edit self, frame: Size) {
   proved require @buffer.is_ready_to_save(frame)
   claim @buffer.only_saves(old @buffer)
-  claim if succeeds { not @buffer.frames[frame].is_changed }
+  claim if succeeds {
+    not @buffer.frames[frame].is_changed and @doubt.is_within(old @doubt)
+  }
 
   if not @buffer.frames[frame].is_changed { return }
-  store.put(edit @store, @buffer.segment_in(frame), @buffer.image_of(frame))
+  store.put(edit @store, edit @doubt, @buffer.segment_in(frame), @buffer.image_of(frame))
   @buffer.mark_saved(frame)
 }
 
 fn Workspace.write_draft(edit self, frame: Size) {
   require frame < @buffer.frames.size, @buffer.frames[frame].is_waiting()
   claim @buffer.only_saves(old @buffer)
+  claim if succeeds { @doubt.is_empty() }
 
-  store.put(edit @store, @buffer.segment_in(frame), @buffer.draft_of(frame))
+  store.put(edit @store, edit @doubt, @buffer.segment_in(frame), @buffer.draft_of(frame))
   @buffer.mark_records_saved(frame)
 }

@@ -5,6 +5,10 @@ import swizzle { Options, Record, RecordId, Store, Workspace }
 
 type FolderStore { folder: Path }
 
+// This file is there from when a write starts until it's known to be safe. It needn't be synced,
+// since whatever is left after a power cut is safe.
+fn FolderStore.marker(self) -> Path { "{@folder}/unsettled" }
+
 FolderStore is Store {
   fn read(edit self, segment: u32) -> List<u8>? fails io.Error {
     io.read("{@folder}/{segment}.segment") catch e {
@@ -13,7 +17,21 @@ FolderStore is Store {
   }
 
   fn write(edit self, segment: u32, bytes: [u8]) fails io.Error {
+    io.open_to_write(@marker(), durable: false).close()
     io.save("{@folder}/{segment}.segment", bytes)
+    io.remove(@marker(), durable: false)
+  }
+
+  // `io.save` syncs a file before it renames it, so only its name can be unsafe. With no marker,
+  // the sync is just for a folder that was saved without markers, and its failure mustn't stop a
+  // session that only reads.
+  fn settle_earlier_writes(edit self) fails io.Error {
+    is_marked = io.exists(@marker())
+    io.sync_parent(@marker()) catch e {
+      if is_marked { fail e }
+    }
+
+    if is_marked { io.remove(@marker(), durable: false) }
   }
 }
 

@@ -62,6 +62,7 @@ fn keep_spoke(edit model: Model, how: Keeping) {
   if how == :release_when_pushed_out {
     model.pin(1)
     model.create(3)
+    model.unpin(1)
     expect not model.is_loaded(2)
   }
 
@@ -71,6 +72,9 @@ fn keep_spoke(edit model: Model, how: Keeping) {
 test "an identifier that may be kept outlasts a power cut, though a failed save left its record" {
   var model = with_new_spoke()
   fail_to_save(edit model)
+
+  // An earlier version of the store left no marker.
+  if each(false, true) { io.remove(model.store.marker(), durable: false) }
   if each(false, true) { model.revert(2) } else { model = open() }
   expect name_of(edit model, spoke_id) == "spoke"
   keep_spoke(edit model, each(Keeping.all))
@@ -109,6 +113,11 @@ test "a link to a record that a failed save left reaches no other, wherever the 
 
 test "reading and reverting work while every sync fails, and write no segment" {
   var model = with_new_spoke()
+  if each(false, true) {
+    fail_to_save(edit model)
+    model.revert(2)
+  }
+
   model.save_all()
   Disk.syncs_before_failure = 0
   changes = Disk.changes_tried
@@ -121,7 +130,7 @@ test "reading and reverting work while every sync fails, and write no segment" {
   expect model.data(wheel) == "wheel"
   expect Disk.changes_tried == changes
 
-  // With no failed save behind them, these have nothing to make safe. A write would fail.
+  // These have nothing to make safe. A write would fail.
   keep_spoke(edit model, each(:save_all, :release))
 }
 

@@ -54,7 +54,8 @@ expect_refusal prove_dump 'prove: NOT READY'
 
 copy_with swizzle.stet <<'EDIT'
 pub fn dump<S: Store>(edit space: Workspace<S>, bytes: [u8]) fails S.Failure {
-  store.put(edit space.store, 0, bytes)
+  var doubt = store.Doubt.everything()
+  store.put(edit space.store, edit doubt, 0, bytes)
 }
 EDIT
 expect_refusal 'stet check' 'never uses.*put'
