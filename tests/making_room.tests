@@ -1,0 +1,103 @@
+// Compares which segments a workspace keeps loaded with a plain list in order of use.
+
+import random
+import swizzle { MemoryStore, Options, Record, Workspace }
+import ./helpers { id }
+
+// The loaded segments, from the one that was used longest ago to the latest.
+type PlainQueue { frames: Int, segments: List<u32> = [], pinned: u32? = none }
+
+fn PlainQueue.release(edit self, segment: u32) { @segments.retain(other => other != segment) }
+
+fn PlainQueue.use(edit self, segment: u32) {
+  @release(segment)
+  while @segments.size == @frames {
+    oldest = @segments.remove(0)
+    if @pinned == oldest { @segments.push(oldest) }
+  }
+
+  @segments.push(segment)
+}
+
+// Makes one of the calls that use just the record's own segment.
+fn use_once(edit space: Workspace<MemoryStore>, record: Record, choice: Int) {
+  match choice {
+    0 => expect space.find(record.id).id == record.id
+    1 => expect space.data(record) == "data"
+    2 => expect space.records(record.id.segment) == [record.id]
+    3 => expect space.link_count(record) == 2
+    4 => expect space.link(record, 0) is not none
+    5 => space.edit_data(record).copy_from("data")
+    6 => space.set_link(record, 0, record.id)
+    7 => space.resize(record, 2, 4)
+    else => {
+      added = space.add(record.id.segment, 0, "")
+      space.remove(added)
+    }
+  }
+}
+
+test "the unpinned segment that was used longest ago is the one to go" (seed: u64) {
+  var rng = random.new(seed)
+  frames = 2 + rng.below(6)
+  options = Options { frames, frame_bytes: 256, threshold: 1 + rng.below(3) }
+  var space = Workspace.new(MemoryStore {}, options), plain = PlainQueue { frames }
+
+  // Segments may have any numbers, and these often have the same low bits.
+  shift = rng.below(29)
+  segments = List.filled_by(frames + 3, i => u32(i << shift))
+  records = segments.map(segment => {
+    space.create(segment)
+    record = space.add(segment, 2, "data")
+    for number in 0..2 {
+      space.set_link(record, number, id(segments[rng.below(segments.size)], 0))
+    }
+
+    plain.use(segment)
+    record
+  })
+
+  for _ in 0..300 {
+    record = records[rng.below(records.size)]
+    segment = record.id.segment
+    match rng.below(16) {
+      0 => if plain.pinned != segment {
+        space.release(segment)
+        plain.release(segment)
+      }
+      1 => if plain.pinned.take() is some(last) {
+        space.unpin(last)
+      } else {
+        space.pin(segment)
+        plain.use(segment)
+        plain.pinned = segment
+      }
+      2..=7 => {
+        use_once(edit space, record, rng.below(9))
+        plain.use(segment)
+      }
+      8 => {
+        // This only uses a segment that has a change to throw away.
+        other = records[rng.below(records.size)]
+        space.save_all()
+        for used in [record, other] {
+          _ = space.edit_data(used).size
+          plain.use(used.id.segment)
+        }
+
+        space.revert(segment)
+        if plain.segments.has(segment) { plain.use(segment) }
+      }
+      else => {
+        // A rewritten link's target isn't looked up, so that's no use of its segment.
+        number = rng.below(2)
+        was_rewritten = space.is_rewritten(record.id, number)
+        target = try space.follow(record, number)
+        plain.use(segment)
+        if not was_rewritten { plain.use(target.id.segment) }
+      }
+    }
+
+    for other in segments { expect space.is_loaded(other) == plain.segments.has(other) }
+  }
+}
