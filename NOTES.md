@@ -40,4 +40,4 @@
 - `create` refuses a segment that exists, even if all of its records have been removed.
 - Releasing a segment that isn't loaded does nothing but settle the store, if that's due. Releasing a pinned one fails, and so does unpinning one that has no pin.
 - A segment that's missing, damaged or too large for a frame pushes no other segment out.
-- Following a rewritten link doesn't count as a use of its target's segment, when one is chosen to make room. Reading the target, or following its links, does.
+- For making room, a call that fails still uses each segment that it found or loaded. A `revert` only uses one that had changes to throw away. `unpin`, saving and the calls that report on the buffer use none.

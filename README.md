@@ -54,7 +54,12 @@ A record has a number of links and a number of bytes of data, which only `resize
 | `save_all()` | Saves every changed segment, and leaves it loaded. |
 | `is_loaded`, `is_pinned`, `is_rewritten`, `rewritten_count` | Report on the buffer without changing it. |
 
-When the buffer is full, a load releases an unpinned segment that hasn't been used lately, or fails with `:all_pinned`. A changed segment is saved as it's released. If it can't be, it stays, and an unpinned one with no unsaved changes goes instead, so reading goes on while the disk is full. The call only gives the store's failure if there's no such segment, but `release` and `save_all` always report it. After one failed write, a call tries no more.
+### Making room
+**When the buffer is full, a load releases the unpinned segment that has gone longest without a use,** or fails with `:all_pinned`. A call uses a segment if it creates, pins, lists or changes it, or finds or reads one of its records. `follow` uses the link's segment and then, unless the link is rewritten, its target's. A segment that's passed over, because it's pinned or can't be saved, counts as used then.
+
+**So a segment stays if you use fewer others between two of its uses than there are unpinned frames. Pin it if you may use more.** With 2 frames, a hub stays if it's the last thing that you use before each load, but not if you go back to a part first. If you go round more segments than there are frames, each is gone before its next turn, so pin as many as you can spare frames for. Pin one, too, if you often reach it by a rewritten link without reading it.
+
+A changed segment is saved as it's released. If it can't be, it stays, and an unpinned one with no unsaved changes goes instead, so reading goes on while the disk is full. The call only gives the store's failure if there's no such segment, but `release` and `save_all` always report it. After one failed write, a call tries no more.
 
 **Only one workspace may use a store at a time, and nothing checks this.** Two would give out the same identifiers, and the later save would replace the other's records.
 
@@ -154,7 +159,7 @@ These hold for a workspace in any state, for any `Record` wherever it came from,
 - `create` only starts a segment if the store has just said that it has none of that number.
 - After `create`, `add`, `remove`, `resize`, `set_link` or `edit_data`, a segment counts as changed until it's reverted, or a write of it as it then is has succeeded. A changed segment is never released, and a `save_all` that succeeds leaves none.
 - A new record counts as unsaved until a write of it has succeeded, or `revert` finds it in the store. A link that's set to an unsaved record of another segment isn't written until that record counts as saved.
-- Making room only fails if every loaded segment is pinned or changed. After a write has failed, a call tries no more.
+- Making room chooses the segment whose last noted use is the oldest, among those that may go. It only fails if every loaded segment is pinned or changed. After a write has failed, a call tries no more.
 - A new workspace doubts every segment, a failed write leaves its own in doubt, and only settling the store ends a doubt. Nothing is written while there's one. A `save_all` that succeeds leaves none, and a `release` that succeeds leaves none about its segment.
 
 **Reverting**
@@ -185,7 +190,7 @@ Whole sessions are tested: random calls, with store failures and reopenings, are
 - That a new record's links are empty.
 - Which links a `remove`, a `resize` or a `revert` restores.
 - That the package has no other way to write to a store than the one that the claims cover. The compiler keeps the buffer's bytes from other modules, and a new public method that edits a workspace isn't proved until it's listed. test/store_routes.sh looks for any other caller of `write`.
-- Which segment is released to make room, how long the lists of rewritten links get, and what `is_rewritten` and `rewritten_count` report.
+- Which calls are noted as uses of a segment, how long the lists of rewritten links get, and what `is_rewritten` and `rewritten_count` report.
 - That the other work of a call doesn't panic. Its indexes into the buffer are checked at run time.
 
-test/large_model.stet follows three million links in a model 16 times the size of its buffer. slow/largest_buffer.stet tries the largest buffer and segment, and needs about 16 GiB of memory.
+test/large_model.stet follows three million links in a model 16 times the size of its buffer. test/busy_segments.stet counts the writes of two jobs whose busiest segments have to stay loaded. slow/largest_buffer.stet tries the largest buffer and segment, and needs about 16 GiB of memory.

@@ -21,6 +21,7 @@ import ./link { Link, Offset, RecordId, Threshold }
 import ./proofs/images
 import ./proofs/moves
 import ./proofs/writes
+import ./recency { Recency }
 import ./record { Run, Shape }
 import ./shortcuts { Shortcuts }
 import ./spec/contents { Contents }
@@ -67,6 +68,9 @@ pub unique type Buffer {
   selected_links: Size = 0,
   selected_count: Size = 0,
 
+  // When it was last used. While that's the latest use of all, another needn't be noted.
+  selected_use: Int = 0,
+
   // The offset of the record that a link last led to, since that's usually the next to be used.
   // It's forgotten along with `selected`.
   reached: Int = no_offset,
@@ -76,13 +80,15 @@ pub unique type Buffer {
   prefetch_credit: Size = 0,
   uses_since_load: Int = 0,
 
-  // The next frame that `victim` will look at.
-  hand: Size = 0,
+  recency: Recency,
 
   // Where every record and link is, and which record is selected.
   pub readonly plan: ProofOnly<Plan>,
   selected_at: ProofOnly<Size> = proof_only(0),
-} where selected_links + 8 * selected_count <= bytes.size and recent.size == frames.size
+}
+  where selected_links + 8 * selected_count <= bytes.size
+    and recent.size == frames.size
+    and recency.frames == frames.size
   // The directory and the frames agree on where each segment is.
   claim every segment, frame in @frame_by_segment {
     frame < @frames.size and @frames[frame].segment == segment
@@ -94,7 +100,6 @@ pub unique type Buffer {
   claim every frame, segment in @recent {
     segment == not_recent or (@frames[frame].segment is some(loaded) and loaded == segment)
   }
-  claim @frames.is_empty() or @hand < @frames.size
   // A frame that's listed as vacant is, and is listed once.
   claim every frame in @vacant { frame < @frames.size and @frames[frame].segment is none }
   claim every j in 0..@vacant.size {
@@ -175,6 +180,7 @@ pub fn Buffer.new(frame_count: Size, frame_bytes: FrameBytes, threshold: Thresho
     tracker: Tracker.new(frame_count),
     recent: List.filled(frame_count, not_recent),
     shortcuts: Shortcuts.new(frame_count),
+    recency: Recency.new(frame_count),
     plan: proof_only(plan),
   }
 }
@@ -263,6 +269,7 @@ pub fn Buffer.create(edit self, segment: u32) {
   frame = @occupy(segment)
   @mark_changed(frame)
   @mark_used(frame, segment)
+  @note_use(frame)
 }
 
 fn Buffer.occupy(edit self, segment: u32) -> Size {
@@ -338,8 +345,10 @@ fn Buffer.clear_mark(edit self, frame: Size) {
   @reached = no_offset
 }
 
-// Chooses a frame of a full buffer to release, by the clock algorithm, or returns none if they all
-// have to stay. The hand's first turn may only clear the marks of recent use, so it can take two.
+pub inline fn Buffer.note_use(edit self, frame: Size) { @recency.note_use(frame) }
+
+// Chooses the frame of a full buffer that was used longest ago, among those that needn't stay. Each
+// that it comes to counts as used, so the next search won't begin with those that couldn't go.
 pub fn Buffer.victim(edit self, can_save: Bool) -> Size? {
   claim if result is some(frame) {
     frame < @frames.size and not @frames[frame].must_stay(can_save)
@@ -347,24 +356,26 @@ pub fn Buffer.victim(edit self, can_save: Bool) -> Size? {
     every frame in @frames { frame.must_stay(can_save) }
   }
 
-  claim @keeps_pins_of(old self)
-
-  for step in 0..2 * @frames.size {
-    invariant [0, @frames.size, 2 * @frames.size].has(step - @steps_from(old @hand, @hand))
-    invariant every index, each in @frames {
-      passed = @steps_from(old @hand, index)
-      each.must_stay(can_save)
-        or (step <= passed + @frames.size and (step <= passed or @recent[index] == not_recent))
+  claim if result is some(frame) {
+    every other, each in @frames {
+      each.must_stay(can_save) or (old @recency).last_use(frame) <= (old @recency).last_use(other)
     }
-
-    frame = @hand
-    @hand = (frame + 1) % @frames.size
-    if @frames[frame].must_stay(can_save) { continue }
-    if @recent[frame] == not_recent { return frame }
-    @clear_mark(frame)
   }
 
-  none
+  claim @keeps_pins_of(old self)
+
+  start = @recency.now
+  loop {
+    invariant @recency.now >= start and every index, each in @frames {
+      time = @recency.last_use(index)
+      each.must_stay(can_save) or (time <= start and time == (old @recency).last_use(index))
+    }
+
+    frame = @recency.oldest()
+    if @recency.last_use(frame) > start { return none }
+    @recency.note_use(frame)
+    if not @frames[frame].must_stay(can_save) { return frame }
+  }
 }
 
 pub fn Buffer.segment_in(self, frame: Size) -> u32 {
@@ -469,8 +480,9 @@ pub fn Buffer.ids_in(self, frame: Size, segment: u32) -> List<RecordId> {
 pub inline fn Buffer.holds(self, at: Size, id: RecordId) -> Bool {
   claim if result { @has(at, id) }
 
+  if at == @reached { return @id_at(at) == id }
   frame = @frame_at(at)
-  @is_recent(frame, id.segment) and @starts_at(frame, at, id)
+  @is_recent(frame, id.segment) and @frames[frame].starts.has(id.index, at)
 }
 
 inline fn Buffer.is_recent(self, frame: Size, segment: u32) -> Bool {

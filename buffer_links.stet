@@ -8,13 +8,17 @@ pub inline fn Buffer.select(edit self, at: Size, id: RecordId, first_link: u32) 
   claim if result { @is_selected(id) }
 
   key = key_of(id)
-  if key == @selected { return true }
+  if key == @selected {
+    if @selected_use != @recency.now { @use_selected(@frame_at(@selected_links)) }
+    return true
+  }
+
   frame = @frame_at(at)
   if not @is_recent(frame, id.segment) { return false }
   if at != @reached and @frames[frame].starts.is_all_listed() { return @select_by_id(frame, id) }
   if not @starts_at(frame, at, id) or record.first_link(@bytes, at) != first_link { return false }
   proof writes.has_header(@memory(), at)
-  @select_at(at, key, first_link)
+  @select_at(frame, at, key, first_link)
   true
 }
 
@@ -26,11 +30,12 @@ inline fn Buffer.select_by_id(edit self, frame: Size, id: RecordId) -> Bool {
 
   at = @offset_of(frame, id.index) else return false
   proof writes.has_header(@memory(), at)
-  @select_at(at, key_of(id), record.first_link(@bytes, at))
+  @select_at(frame, at, key_of(id), record.first_link(@bytes, at))
   true
 }
 
-inline fn Buffer.select_at(edit self, at: Size, key: u64, first_link: u32) {
+inline fn Buffer.select_at(edit self, frame: Size, at: Size, key: u64, first_link: u32) {
+  require frame < @frames.size
   proved require @plan.record_at(at) is some(placed)
     and key == key_of(placed.id)
     and 8 * first_link == placed.links
@@ -39,6 +44,12 @@ inline fn Buffer.select_at(edit self, at: Size, key: u64, first_link: u32) {
   if links + 8 * Int(count) > @bytes.size { panic("a record is inside the buffer") }
   (@selected, @selected_links, @selected_count) = (key, links, count)
   @selected_at = proof_only(at)
+  @use_selected(frame)
+}
+
+inline fn Buffer.use_selected(edit self, frame: Size) {
+  @note_use(frame)
+  @selected_use = @recency.now
 }
 
 inline fn key_of(id: RecordId) -> u64 {
@@ -209,6 +220,7 @@ pub fn Buffer.follow_recent(edit self, place: Size) -> Size? {
   id = link.id_in(@bytes.load_le64(place))
   target = try @recent_offset_of(id)
   @uses_since_load += 1
+  @note_use(@frame_at(target))
   @count_use(place, target)
   target
 }

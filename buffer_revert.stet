@@ -12,6 +12,7 @@ pub fn Buffer.revert(edit self, frame: Size, stored: image.Checked?) {
   @clear_mark(frame)
   @refill(frame, segment, stored)
   @mark_used(frame, segment)
+  @note_use(frame)
 }
 
 // Any record may move or go, so each link into the frame is restored first.

@@ -58,7 +58,7 @@ Problem is Shown {
 }
 
 // A working buffer and the store behind it. A call that needs a frame when none is vacant releases
-// an unpinned segment that hasn't been used lately. If that can't be saved, an unchanged one goes.
+// the unpinned segment that was used longest ago. If that can't be saved, an unchanged one goes.
 //
 // Nothing else may change the store's segments while the workspace is in use. Dropping it before
 // `save_all` leaves the store with only some of the changes, since a release saves its segment.
@@ -255,7 +255,11 @@ pub inline fn Workspace.with_data<S: Store, R: Owned, E>(
   use: fn([u8]) -> R fails E,
 ) -> R fails Problem | S.Failure | E {
   // With `locate`, the two paths would join, and the common one would repeat its checks.
-  if @buffer.holds(record.offset, record.id) { return use(@buffer.data(record.offset)) }
+  if @buffer.holds(record.offset, record.id) {
+    @buffer.note_use(@buffer.frame_at(record.offset))
+    return use(@buffer.data(record.offset))
+  }
+
   at = @relocate(record.id)
   use(@buffer.data(at))
 }
@@ -476,8 +480,9 @@ inline fn Workspace.locate(edit self, record: Record) -> Size {
     buffer.has_same_frames(@buffer, old @buffer)
   }
 
-  if @buffer.holds(record.offset, record.id) { return record.offset }
-  @relocate(record.id)
+  if not @buffer.holds(record.offset, record.id) { return @relocate(record.id) }
+  @buffer.note_use(@buffer.frame_at(record.offset))
+  record.offset
 }
 
 // This and `follow_any` are `simd` because that keeps them from being inlined into a caller's loop,
@@ -585,9 +590,16 @@ inline fn Workspace.locate_target(edit self, id: RecordId, can_save: Bool) -> Si
 inline fn Workspace.frame_for(edit self, segment: u32, can_save: Bool = true) -> Size {
   claim @buffer.only_loads(segment, old @buffer)
   claim if succeeds { @buffer.frame_of(segment) == result }
+  claim if succeeds {
+    result < @buffer.frames.size and @buffer.frames[result].segment == segment
+  }
+
+  claim if (old self).is_loaded(segment) { succeeds }
   claim @buffer.pins_of(segment) == (old @buffer).pins_of(segment)
 
-  @buffer.recent_frame_of(segment) else @mark_or_load(segment, can_save)
+  frame = @buffer.recent_frame_of(segment) else @mark_or_load(segment, can_save)
+  @buffer.note_use(frame)
+  frame
 }
 
 fn Workspace.mark_or_load(edit self, segment: u32, can_save: Bool) -> Size {

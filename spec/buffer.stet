@@ -268,11 +268,6 @@ pub spec fn Buffer.counts_only(self, id: RecordId, number: Int, before: Buffer) 
   @memory().counts_only_at(@place_of(id, number), before.memory())
 }
 
-// How far the clock's hand goes from one frame to another.
-spec fn Buffer.steps_from(self, from: Int, to: Int) -> Int {
-  if from <= to { to - from } else { to - from + @frames.size }
-}
-
 // No mark, shortcut or selection leads to the frame.
 spec fn Buffer.is_forgotten(self, frame: Size) -> Bool {
   require frame < @frames.size

@@ -1,7 +1,7 @@
 // What still works while the store refuses writes.
 
 import swizzle { Options, Workspace }
-import ./helpers { StoreDown, TestStore, id }
+import ./helpers { StoreDown, TestStore, id, sample }
 
 const options = Options { frames: 2, frame_bytes: 256 }
 
@@ -67,4 +67,12 @@ test "a follow that loads both of its segments tries one write" {
   space.store.can_write = false
   expect space.follow(source, 0)?.id == id(3, 0)
   expect space.store.failed_writes == 1 and space.is_loaded(1)
+}
+
+test "a segment that couldn't be saved isn't tried again until it's the oldest once more" {
+  var space = sample(3)
+  _ = space.add(0, 0, "new")
+  space.store.can_write = false
+  for load in u32(0)..12 { _ = space.find(id(1 + load % 3, 0)) }
+  expect space.store.failed_writes == 5 and space.is_loaded(0)
 }
