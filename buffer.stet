@@ -39,7 +39,7 @@ pub type FrameBytes = Int where record.header_bytes <= it <= 1 << 32 and it.is_p
 type FrameShift = Int where 4 <= it <= 32
 
 // No segment has this number.
-const not_recent = -1
+const no_segment = -1
 
 // No record has this key, or this offset.
 const no_key: u64 = 1 << 48
@@ -55,15 +55,15 @@ pub unique type Buffer {
   vacant: List<Size>,
   tracker: Tracker,
 
-  // Each frame's segment, if that's been used since the clock's hand last passed it, or else
-  // `not_recent`. So one comparison shows that a segment is in a frame and needs no marking.
-  recent: List<Int>,
+  // A compact copy of each frame's segment, so that one comparison shows that a segment is there.
+  // It's `no_segment` for a frame that's vacant, or whose records are being moved.
+  segments: List<Int>,
 
-  // These are only for segments that are marked in `recent`.
+  // These are only for what's in `segments`.
   shortcuts: Shortcuts,
 
   // The last record whose link was followed, since its other links often come next. It's forgotten
-  // whenever a frame loses its mark.
+  // whenever a frame is.
   selected: u64 = no_key,
   selected_links: Size = 0,
   selected_count: Size = 0,
@@ -87,7 +87,7 @@ pub unique type Buffer {
   selected_at: ProofOnly<Size> = proof_only(0),
 }
   where selected_links + 8 * selected_count <= bytes.size
-    and recent.size == frames.size
+    and segments.size == frames.size
     and recency.frames == frames.size
   // The directory and the frames agree on where each segment is.
   claim every segment, frame in @frame_by_segment {
@@ -97,8 +97,8 @@ pub unique type Buffer {
     if frame.segment is some(segment) { @frame_by_segment.get(segment) == index }
   }
   claim every frame in @frames { frame.segment is not none or not frame.is_changed }
-  claim every frame, segment in @recent {
-    segment == not_recent or (@frames[frame].segment is some(loaded) and loaded == segment)
+  claim every frame, segment in @segments {
+    segment == no_segment or (@frames[frame].segment is some(loaded) and loaded == segment)
   }
   // A frame that's listed as vacant is, and is listed once.
   claim every frame in @vacant { frame < @frames.size and @frames[frame].segment is none }
@@ -122,7 +122,7 @@ pub unique type Buffer {
       and @selected_count <= placed.link_count)
   claim @reached == no_offset or @plan.record_at(@reached) is not none
   // Only a follow counts or rewrites a link. proved.stet has these claims for `edit_data`.
-  claim every pub method except [count_use, follow_recent, edit_data] {
+  claim every pub method except [count_use, follow_quickly, edit_data] {
     @memory().counts_nothing_since((old self).memory())
   }
   claim every pub method except [edit_data] { @threshold == old @threshold }
@@ -178,7 +178,7 @@ pub fn Buffer.new(frame_count: Size, frame_bytes: FrameBytes, threshold: Thresho
     frame_by_segment: Map(),
     vacant: List.filled_by(frame_count, i => frame_count - 1 - i),
     tracker: Tracker.new(frame_count),
-    recent: List.filled(frame_count, not_recent),
+    segments: List.filled(frame_count, no_segment),
     shortcuts: Shortcuts.new(frame_count),
     recency: Recency.new(frame_count),
     plan: proof_only(plan),
@@ -219,22 +219,22 @@ inline fn Buffer.bounds_of(self, frame: Size) -> (Size, Size) {
 
 pub fn Buffer.frame_of(self, segment: u32) -> Size? { try @frame_by_segment.get(segment) }
 
-// Returns a segment's frame if it's marked as used, though it may miss one that is.
-pub inline fn Buffer.recent_frame_of(self, segment: u32) -> Size? {
+// Returns a segment's frame by its shortcut, so it may miss one that's loaded.
+pub inline fn Buffer.quick_frame_of(self, segment: u32) -> Size? {
   claim never panics
   claim result is none or result == @frame_of(segment)
 
   frame = @frame_at(try @shortcuts.guess_offset_in(segment))
-  if @is_recent(frame, segment) { frame } else { none }
+  if @has_segment(frame, segment) { frame } else { none }
 }
 
 // The same, for a record's offset.
-pub inline fn Buffer.recent_offset_of(self, id: RecordId) -> Size? {
+pub inline fn Buffer.quick_offset_of(self, id: RecordId) -> Size? {
   claim never panics
   claim if result is some(at) { @has(at, id) }
 
   if @shortcuts.offset_of(id.segment, id.index) is some(at) { return at }
-  @offset_of(try @recent_frame_of(id.segment), id.index)
+  @offset_of(try @quick_frame_of(id.segment), id.index)
 }
 
 fn Buffer.used_bytes(self, frame: Size) -> Int {
@@ -254,7 +254,7 @@ pub fn Buffer.load(edit self, segment: u32, checked: image.Checked) -> Size {
 
   frame = @occupy(segment)
   @fill(frame, segment, checked)
-  @mark_used(frame, segment)
+  @remember(frame, segment)
   @prefetch_after_load(frame, checked)
   frame
 }
@@ -268,7 +268,7 @@ pub fn Buffer.create(edit self, segment: u32) {
 
   frame = @occupy(segment)
   @mark_changed(frame)
-  @mark_used(frame, segment)
+  @remember(frame, segment)
   @note_use(frame)
 }
 
@@ -294,7 +294,7 @@ pub fn Buffer.release(edit self, frame: Size) {
   claim @keeps_pins_of(old self)
   claim @has_emptied(frame, old self)
 
-  @clear_mark(frame)
+  @forget(frame)
   @empty(frame)
 }
 
@@ -323,11 +323,12 @@ pub fn Buffer.pin(edit self, frame: Size) { @frames[frame].pins += 1 }
 
 pub fn Buffer.unpin(edit self, frame: Size) { @frames[frame].pins -= 1 }
 
-pub fn Buffer.mark_used(edit self, frame: Size, segment: u32) {
+// Lets the quick ways of finding a record lead to a frame.
+pub fn Buffer.remember(edit self, frame: Size, segment: u32) {
   proved require @frame_of(segment) == frame
   claim never panics
 
-  @recent[frame] = segment
+  @segments[frame] = segment
   @shortcuts.set(segment, @frames[frame].starts)
   prove every id: RecordId {
     if @shortcuts.answer(id) is some(at) { @plan.record_at(at)?.id == id }
@@ -336,10 +337,10 @@ pub fn Buffer.mark_used(edit self, frame: Size, segment: u32) {
   }
 }
 
-fn Buffer.clear_mark(edit self, frame: Size) {
+fn Buffer.forget(edit self, frame: Size) {
   claim frame < @frames.size and @is_forgotten(frame)
 
-  @recent[frame] = not_recent
+  @segments[frame] = no_segment
   @shortcuts.remove(@segment_in(frame))
   @selected = no_key
   @reached = no_offset
@@ -415,7 +416,7 @@ pub fn Buffer.add(edit self, frame: Size, link_count: u32, data: [u8]) -> Size? 
 
   at = try @append(frame, link_count, data)
   @mark_changed(frame)
-  @mark_used(frame, @segment_in(frame))
+  @remember(frame, @segment_in(frame))
   at
 }
 
@@ -475,18 +476,18 @@ pub fn Buffer.ids_in(self, frame: Size, segment: u32) -> List<RecordId> {
   ids
 }
 
-// Whether a record is at an offset, in a frame that's marked as used. The offset may come from
-// another workspace, so the bytes there can't tell: any record's data might spell a header.
+// Whether a record is at an offset. The offset may come from another workspace, so the bytes there
+// can't tell: any record's data might spell a header.
 pub inline fn Buffer.holds(self, at: Size, id: RecordId) -> Bool {
   claim if result { @has(at, id) }
 
   if at == @reached { return @id_at(at) == id }
   frame = @frame_at(at)
-  @is_recent(frame, id.segment) and @frames[frame].starts.has(id.index, at)
+  @has_segment(frame, id.segment) and @frames[frame].starts.has(id.index, at)
 }
 
-inline fn Buffer.is_recent(self, frame: Size, segment: u32) -> Bool {
-  frame < @recent.size and @recent[frame] == segment
+inline fn Buffer.has_segment(self, frame: Size, segment: u32) -> Bool {
+  frame < @segments.size and @segments[frame] == segment
 }
 
 inline fn Buffer.starts_at(self, frame: Size, at: Size, id: RecordId) -> Bool {

@@ -2,8 +2,8 @@
 
 part of buffer
 
-// Selects a record if it's quick to find, in a frame that's marked as used. The caller gives its
-// offset and first link, so that the processor can read a link while it waits for the header.
+// Selects a record if it's quick to find, and notes the use. The caller gives its offset and first
+// link, so that the processor can read a link while it waits for the header.
 pub inline fn Buffer.select(edit self, at: Size, id: RecordId, first_link: u32) -> Bool {
   claim if result { @is_selected(id) }
 
@@ -14,7 +14,7 @@ pub inline fn Buffer.select(edit self, at: Size, id: RecordId, first_link: u32) 
   }
 
   frame = @frame_at(at)
-  if not @is_recent(frame, id.segment) { return false }
+  if not @has_segment(frame, id.segment) { return false }
   if at != @reached and @frames[frame].starts.is_all_listed() { return @select_by_id(frame, id) }
   if not @starts_at(frame, at, id) or record.first_link(@bytes, at) != first_link { return false }
   proof writes.has_header(@memory(), at)
@@ -204,9 +204,9 @@ spec fn differ_only_in_counts(frames: [Frame], before: [Frame]) -> Bool {
   }
 }
 
-// Counts a use of a stored link and returns its target's offset, if the target's frame is marked as
-// used. Otherwise it does nothing, and returns none.
-pub fn Buffer.follow_recent(edit self, place: Size) -> Size? {
+// Counts a use of a stored link and returns its target's offset, if the target has a shortcut.
+// Otherwise it does nothing, and returns none.
+pub fn Buffer.follow_quickly(edit self, place: Size) -> Size? {
   require place + record.link_bytes <= @bytes.size
   proved require @plan.is_link(place), @memory().link(place) is :stored(_, _)
   claim Buffer.count_use.calls.size <= Int(result is not none)
@@ -218,7 +218,7 @@ pub fn Buffer.follow_recent(edit self, place: Size) -> Size? {
 
   proof link.reads_stored(word_at(@bytes, place))
   id = link.id_in(@bytes.load_le64(place))
-  target = try @recent_offset_of(id)
+  target = try @quick_offset_of(id)
   @uses_since_load += 1
   @note_use(@frame_at(target))
   @count_use(place, target)

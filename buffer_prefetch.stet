@@ -48,5 +48,5 @@ simd fn Buffer.prefetch_frame(self, frame: Size) {
 }
 
 inline fn Buffer.prefetch_target(self, id: RecordId) {
-  @bytes.prefetch(@recent_offset_of(id) else return)
+  @bytes.prefetch(@quick_offset_of(id) else return)
 }

@@ -25,9 +25,9 @@ pub fn Buffer.reshape(edit self, at: Size, shape: Shape?) {
 
   frame = @frame_at(at)
   @mark_changed(frame)
-  @clear_mark(frame)
+  @forget(frame)
   @repack(frame, at, shape)
-  @mark_used(frame, @segment_in(frame))
+  @remember(frame, @segment_in(frame))
 }
 
 // Since records and links both move, each link into the frame or out of it is restored.

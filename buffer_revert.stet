@@ -9,9 +9,9 @@ pub fn Buffer.revert(edit self, frame: Size, stored: image.Checked?) {
   claim @keeps_pins_of(old self)
 
   segment = @segment_in(frame)
-  @clear_mark(frame)
+  @forget(frame)
   @refill(frame, segment, stored)
-  @mark_used(frame, segment)
+  @remember(frame, segment)
   @note_use(frame)
 }
 

@@ -18,7 +18,7 @@ data Wait {
 inline fn Buffer.is_unsaved(self, id: RecordId) -> Bool {
   claim result == @store_lacks(id)
 
-  frame = @recent_frame_of(id.segment) else @frame_of(id.segment) else return false
+  frame = @quick_frame_of(id.segment) else @frame_of(id.segment) else return false
   @frames[frame].saved_count <= id.index < @frames[frame].starts.size()
 }
 

@@ -1,4 +1,4 @@
-// Finds a record from its identifier with one read of a small table, for segments that are in use.
+// Finds a record from its identifier with one read of a small table, for segments that are loaded.
 // A segment's entry may be pushed out by another's at any time, so a miss means nothing.
 
 import ./link { RecordId }

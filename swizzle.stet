@@ -503,8 +503,8 @@ inline fn Workspace.locate_link(edit self, record: Record, number: Int) -> Size 
   @buffer.link_place(at, number) else fail Problem.no_such_link(record.id, number)
 }
 
-// Follows a link, and returns its target's offset and first link. Most calls load nothing and mark
-// nothing, and only that case is worth inlining.
+// Follows a link, and returns its target's offset and first link. Most calls find both records
+// quickly, and only that case is worth inlining.
 inline fn Workspace.find_target(edit self, record: Record, number: Int) -> (Size, u32)? {
   claim Buffer.count_use.calls.size <= Int(succeeds)
   claim if succeeds { @buffer.counts_only(record.id, number, old @buffer) }
@@ -523,7 +523,7 @@ inline fn Workspace.find_target(edit self, record: Record, number: Int) -> (Size
     match @buffer.link(place) {
       :empty => return none
       :rewritten(offset, first_link) => return (offset, u32(first_link))
-      :stored(_, _) => if @buffer.follow_recent(place) is some(offset) {
+      :stored(_, _) => if @buffer.follow_quickly(place) is some(offset) {
         return @with_first_link(offset)
       }
     }
@@ -597,19 +597,19 @@ inline fn Workspace.frame_for(edit self, segment: u32, can_save: Bool = true) ->
   claim if (old self).is_loaded(segment) { succeeds }
   claim @buffer.pins_of(segment) == (old @buffer).pins_of(segment)
 
-  frame = @buffer.recent_frame_of(segment) else @mark_or_load(segment, can_save)
+  frame = @buffer.quick_frame_of(segment) else @remember_or_load(segment, can_save)
   @buffer.note_use(frame)
   frame
 }
 
-fn Workspace.mark_or_load(edit self, segment: u32, can_save: Bool) -> Size {
+fn Workspace.remember_or_load(edit self, segment: u32, can_save: Bool) -> Size {
   claim @buffer.only_loads(segment, old @buffer)
   claim if succeeds { @buffer.frame_of(segment) == result }
   claim @buffer.pins_of(segment) == (old @buffer).pins_of(segment)
   claim if (old self).is_loaded(segment) { succeeds }
 
   frame = @buffer.frame_of(segment) else return @load(segment, can_save)
-  @buffer.mark_used(frame, segment)
+  @buffer.remember(frame, segment)
   frame
 }
 

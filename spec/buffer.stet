@@ -268,11 +268,11 @@ pub spec fn Buffer.counts_only(self, id: RecordId, number: Int, before: Buffer) 
   @memory().counts_only_at(@place_of(id, number), before.memory())
 }
 
-// No mark, shortcut or selection leads to the frame.
+// No entry in `segments`, shortcut or selection leads to the frame.
 spec fn Buffer.is_forgotten(self, frame: Size) -> Bool {
   require frame < @frames.size
 
-  @recent[frame] == not_recent
+  @segments[frame] == no_segment
     and @selected == no_key
     and @reached == no_offset
     and every id: RecordId {
