@@ -34,7 +34,7 @@ spoke, rewritten: false
 To keep segments on a disk or in a database, give a type of yours the `Store` trait's two methods, `read` and `write`. Its failures come back from the workspace's calls. demo/main.stet has one that keeps a file for each segment, and "What a store has to do" says when one needs a third method.
 
 ## Calls
-A record has a number of links and a number of bytes of data, which only `resize` and `revert` change. Once it's been saved, its `RecordId` is permanent, and can be stored anywhere. A `Record` is a handle that also remembers an offset. It stays good when records move, after its segment is released, since using it loads the segment again, and in a later workspace, where its offset is checked before it's used.
+A record has a number of links and a number of bytes of data, which only `resize` and `revert` change. Once it's been saved, its `RecordId` is permanent, and can be stored anywhere. A type of yours that holds one can be `Json` or `Bytes`. In JSON, 2:7 is `{"segment":2,"index":7}`, and a number that's missing or out of range is refused. A `Record` is a handle that also remembers an offset. It stays good when records move, after its segment is released, since using it loads the segment again, and in a later workspace, where its offset is checked before it's used.
 
 | Call | What it does |
 |-|-|

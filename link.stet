@@ -10,11 +10,17 @@
 
 must not panic
 
+import bytes { Bytes }
+import json { Json }
+
 pub const max_threshold = 1 << 14
 pub const max_buffer_bytes = 1 << 34
 
 // A record's permanent identifier: its segment, and how many records were added there before it.
 pub data RecordId { segment: u32, index: u16 }
+
+// Callers save these, so the fields' names, order and types can't change.
+pub RecordId is Json, Bytes
 
 RecordId is Shown {
   fn text(self) -> Text { "{@segment}:{@index}" }

@@ -41,3 +41,10 @@ test "in bytes too, an identifier is read just if both numbers are there and in 
   found = bytes.try_decode<Bookmark>(bytes.encode(WideBookmark { id: wide }))
   expect (found is not none) == (wide == WideId { segment: 2, index: 7 })
 }
+
+test "any identifier reads back equal" (segment: u32, index: u16) {
+  bookmark = Bookmark { id: id(segment, index) }
+  expect json.encode(bookmark.id) == "\{\"segment\":{segment},\"index\":{index}}"
+  expect json.try_decode<Bookmark>(json.encode(bookmark)) == bookmark
+  expect bytes.try_decode<Bookmark>(bytes.encode(bookmark)) == bookmark
+}
