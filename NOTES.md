@@ -20,6 +20,7 @@
 14. Reverting a segment changes no other segment's records, data or link targets, and loses none of their unsaved changes.
 15. Once `save_all`, or a `release` of its segment, has succeeded, a power cut never gives a record's identifier to another.
 16. `revert` writes no segment, and nor does a session that only reads. Both work while the disk takes no change. Only rule 15 comes first: `save_all` and `release` fail while the store can't make an unfinished write safe.
+17. A program with no claims of its own can be released, whichever of the package's calls it makes.
 
 ## Other rules
 - A full buffer releases an unpinned segment by itself.

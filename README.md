@@ -193,4 +193,4 @@ Whole sessions are tested: random calls, with store failures and reopenings, are
 - Which calls are noted as uses of a segment, how long the lists of rewritten links get, and what `is_rewritten` and `rewritten_count` report.
 - That the other work of a call doesn't panic. Its indexes into the buffer are checked at run time.
 
-test/large_model.stet follows three million links in a model 16 times the size of its buffer. test/busy_segments.stet counts the writes of two jobs whose busiest segments have to stay loaded. slow/largest_buffer.stet tries the largest buffer and segment, and needs about 16 GiB of memory.
+test/large_model.stet follows three million links in a model 16 times the size of its buffer. test/busy_segments.stet counts the writes of two jobs whose busiest segments have to stay loaded. slow/largest_buffer.stet tries the largest buffer and segment, and needs about 16 GiB of memory. slow/release.sh releases a program for each call, and for all of them. Run it after changing a proof, since a caller's release proves many of the package's claims again, without its saved proofs.

@@ -263,7 +263,21 @@ inline fn Frame.add_runs(edit self, edit bytes: [u8], runs: [u8]) {
     }
 
     proof unfold saved.totals(rest)
+    spec done = @layout.records.size
     if run.is_removed { @add_removed(run.count) } else { @add_run(edit bytes, run) }
+
+    // Without this, a caller's release takes a long search.
+    prove every index in done..@layout.records.size {
+      @layout.records[index].saved(bytes) == saved.record_in(rest, index - done)
+    } by {
+      unfold saved.record_in(rest, index - done)
+      prove @layout.records[index].is_removed == run.is_removed
+      prove @layout.records[index].link_count == run.link_count
+      prove @layout.records[index].data(bytes) == run.data_of(index - done)
+      prove run.data_of(index - done)
+        == raw.part_at(rest, 10 + (index - done) * run.data_size, run.data_size)
+    }
+
     rest = image_v2.after_run(rest, run)
   }
 }

@@ -278,6 +278,23 @@ inline fn Checked.unpack_block(
       }
   }
 
+  // Without this, a caller's release takes a long search.
+  prove every n in 0..@link_count {
+    word_at(words, 8 * n)
+      == if 64 * block <= n < 64 * block + 64 and saved.target(@body, segment, n) is not none {
+        @word(segment, n)
+      } else {
+        word_at(old words, 8 * n)
+      }
+  } by {
+    is_near = has_bit(all_near, n - 64 * block)
+    is_far = has_bit(all_far, n - 64 * block)
+    prove (is_near or is_far)
+      == (64 * block <= n < 64 * block + 64 and saved.target(@body, segment, n) is not none)
+    prove if is_far or is_near { word_at(words, 8 * n) == @word(segment, n) }
+    prove is_far or is_near or word_at(words, 8 * n) == word_at(old words, 8 * n)
+  }
+
   at
 }
 

@@ -223,6 +223,14 @@ pub proof fn keeps_contents(
     prove every number in 0..record.link_count {
       after.target(record.links + 8 * number) == was.target_of(n, number, targets)
     }
+
+    // Without these two, a caller's release takes a long search.
+    prove every number in 0..earlier.link_count {
+      was.target_of(n, number, targets) == before.target(earlier.links + 8 * number)
+    }
+
+    prove after.contents(record).targets
+      == resized(before.contents(earlier).targets, record.link_count, none)
   }
 
   prove every other, layout in before.plan.layouts {
