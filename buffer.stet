@@ -88,7 +88,7 @@ pub unique type Buffer {
 }
   where selected_links + 8 * selected_count <= bytes.size
     and segments.size == frames.size
-    and recency.frames == frames.size
+    and recency.size() == frames.size
   // The directory and the frames agree on where each segment is.
   claim every segment, frame in @frame_by_segment {
     frame < @frames.size and @frames[frame].segment == segment

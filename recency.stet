@@ -1,44 +1,47 @@
 // When each frame was last used, and which was used longest ago.
 //
-// A use is on the path of every link that's followed, so it only stores the time. The search for
-// the oldest frame goes down a binary tree that has the frames as its leaves. Each other node has a
-// time that no frame below it is older than, and is only brought up to date when a search needs it.
+// A use is on the path of every link that's followed, so it only stores the time. The frames are
+// sorted now and then. Any that's used after that is newer than all the rest, so they needn't be
+// sorted again until each has been.
+
+data Use { frame: Size, time: Int }
 
 pub type Recency {
-  pub readonly frames: Size,
-
   // How many uses there have been.
   pub readonly now: Int = 0,
-
-  // The frames come first, and the root is last. Nodes 2n and 2n + 1 are below node `frames + n`.
   times: List<Int>,
-} where frames >= 1 and times.size == 2 * frames - 1
-  claim every time in @times { time <= @now }
-  claim is_ordered(@times, @frames)
 
-spec fn is_ordered(times: [Int], frames: Int) -> Bool {
-  times.size == 2 * frames - 1
-    and every node in 0..times.size - 1 { times[frames + node / 2] <= times[node] }
+  // Each frame's last use as of `sorted_at`, with the oldest last. Some that are out of date may
+  // have been dropped.
+  queue: List<Use> = [],
+  sorted_at: Int = -1,
 }
+  claim @sorted_at <= @now and every time in @times { 0 <= time <= @now }
+  claim every use in @queue { use.frame < @times.size and use.time <= @sorted_at }
+  claim every frame, time in @times { time > @sorted_at or @queue.has(Use { frame, time }) }
+  claim every j in 0..@queue.size {
+    every i in 0..j { @queue[i].time >= @queue[j].time }
+  }
 
 pub fn Recency.new(frames: Size) -> Recency {
-  require frames >= 1
-  claim result.frames == frames
+  claim result.size() == frames
 
-  Recency { frames, times: List.filled(2 * frames - 1, 0) }
+  Recency { times: List.filled(frames, 0) }
 }
 
+pub inline fn Recency.size(self) -> Size { @times.size }
+
 pub inline fn Recency.last_use(self, frame: Size) -> Int {
-  require frame < @frames
+  require frame < @size()
   claim result <= @now
 
   @times[frame]
 }
 
 pub inline fn Recency.note_use(edit self, frame: Size) {
-  require frame < @frames
-  claim @frames == old @frames and @now == old @now + 1 and @last_use(frame) == @now
-  claim every other in 0..@frames {
+  require frame < @size()
+  claim @size() == (old self).size() and @now == old @now + 1 and @last_use(frame) == @now
+  claim every other in 0..@size() {
     other == frame or @last_use(other) == (old self).last_use(other)
   }
 
@@ -46,50 +49,24 @@ pub inline fn Recency.note_use(edit self, frame: Size) {
   @times[frame] = @now
 }
 
-pub spec fn Recency.has_uses_of(self, other: Recency) -> Bool {
-  @frames == other.frames
-    and @now == other.now
-    and every frame in 0..@frames { @last_use(frame) == other.last_use(frame) }
-}
-
 // The frame that has gone longest without a use.
 pub fn Recency.oldest(edit self) -> Size {
-  claim @has_uses_of(old self) and result < @frames
-  claim every frame in 0..@frames { @last_use(result) <= @last_use(frame) }
+  require @size() > 0
+  claim result < @size() and every frame in 0..@size() { @last_use(result) <= @last_use(frame) }
 
-  root = @times.size - 1
-  loop {
-    invariant @has_uses_of(old self)
-
-    var node = root
-    while node >= @frames { node = @older_child(node) }
-    if @times[node] == @times[root] {
-      prove every frame in 0..@frames { @times[root] <= @times[frame] } by {
-        root_is_oldest(@times, @frames, frame)
-      }
-
-      return node
-    }
-
-    // That frame has been used since the nodes above it were set.
-    while node < root {
-      invariant @has_uses_of(old self)
-
-      node = @frames + node / 2
-      @times[node] = @times[@older_child(node)]
-    }
+  while @queue.last() is some(use) {
+    if @times[use.frame] == use.time { return use.frame }
+    _ = @queue.pop()
   }
+
+  @sort()
+  @queue[@queue.size - 1].frame
 }
 
-inline fn Recency.older_child(self, node: Size) -> Size {
-  left = 2 * (node - @frames)
-  left + Int(@times[left + 1] < @times[left])
-}
+fn Recency.sort(edit self) {
+  claim @queue.size == @size() and every use in @queue { @times[use.frame] == use.time }
 
-proof fn root_is_oldest(times: [Int], frames: Int, node: Int) {
-  require is_ordered(times, frames), 0 <= node < times.size
-  decreases times.size - node
-  claim times[times.size - 1] <= times[node]
-
-  if node < times.size - 1 { root_is_oldest(times, frames, frames + node / 2) }
+  var uses = List.filled_by(@times.size, frame => Use { frame, time: @times[frame] })
+  uses.sort_by_int(use => -use.time)
+  (@queue, @sorted_at) = (uses, @now)
 }
