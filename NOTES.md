@@ -1,7 +1,7 @@
 # Notes
 
 ## Open questions
-- May `revert` give the identifiers of the records that it throws away to later ones? The ticket doesn't say. It doesn't, since another segment's link to such a record would then reach a stranger, against rule 1. The price is that they count toward the segment's 65,536 indexes, and that the segment needs one more write before it can be released, so it can't make room while the disk is full.
+None.
 
 ## Rules that must always hold
 1. A link always reaches the same record, whether or not it has been rewritten, and whatever has been loaded or released since, until that record is removed or thrown away by `revert`. A link that was set to a record never reaches another in a later workspace, however the one that set it ended, whichever saves failed, and whatever was reverted, reopened or cut off by a power failure.
@@ -23,7 +23,6 @@
 17. A program with no claims of its own can be released, whichever of the package's calls it makes.
 
 ## Other rules
-- A full buffer releases an unpinned segment by itself.
 - An older version needn't read the segments that a newer one saves.
 - A store that has only `read` and `write` still compiles, and gets the calls that it always did.
 - Only one workspace may use a store at a time, and nothing checks it.
@@ -32,13 +31,13 @@
 - Each link has its own counter. It starts again from 0 when the link is set, when it's restored, and when its own segment is released. Counters are never saved.
 - A `remove` or a `resize` that succeeds does to links what releasing the segment would, and so does a `revert` of a segment with unsaved changes. Each link from the segment is restored and counts from 0 again, and so does each rewritten link into it. A link from another segment that isn't rewritten yet keeps its count. One that fails in a loaded segment restores nothing.
 - A `resize` to the shape that the record already has is a change like any other.
-- A record that `revert` throws away counts as removed. Until that's been saved, its segment isn't an unchanged one for rule 5, and nor is a reverted segment that has never been saved. But a second `revert` finds no unsaved changes in either.
+- A record that `revert` throws away counts as removed, so its identifier never goes to another. The owner has accepted that it still uses up an index, and needs a write. Until that's been saved, its segment isn't an unchanged one for rule 5, and nor is a reverted segment that has never been saved. But a second `revert` finds no unsaved changes in either.
 - `revert` goes back to whatever the store has, even if the write that left it there failed, or was the first of two.
 - If the store has lost a segment whose records it had taken, `revert` fails with `:no_such_segment` and changes nothing.
 - A `follow` that fails isn't counted, and nor is one whose load pushes out the link's own segment.
 - Counting or rewriting a link doesn't make its segment need saving. A call of `edit_data` does, even if it changes nothing.
 - A link may name a record that doesn't exist yet. Following it fails until the record does.
 - `create` refuses a segment that exists, even if all of its records have been removed.
-- Releasing a segment that isn't loaded does nothing but settle the store, if that's due. Releasing a pinned one fails, and so does unpinning one that has no pin.
+- Releasing a segment that isn't loaded does nothing but settle the store, if the segment is in doubt. Releasing a pinned one fails, and so does unpinning one that has no pin.
 - A segment that's missing, damaged or too large for a frame pushes no other segment out.
 - For making room, a call that fails still uses each segment that it found or loaded. A `revert` only uses one that had changes to throw away. `unpin`, saving and the calls that report on the buffer use none.

@@ -107,7 +107,7 @@ For saving to be all or nothing, have your store hold its writes in a transactio
 | `frame_bytes`: the most that a segment holds | 65,536 | A power of two, from 16 bytes to 4 GiB |
 | `threshold`: the use on which a link is rewritten | 2 | 1 to 16,384 |
 
-In a frame, a record takes 16 bytes, 8 for each link, and its data rounded up to 8. Outside the buffer, a frame takes about 330 bytes, and 4 for each record if their data varies in size, or one has been removed or resized. A link that's rewritten into another segment has an entry of 8 bytes in a list. Old entries are swept away in bulk, so the lists can grow to about four times the most that have been needed at once, and have spare room as well. From when a segment is linked to an unsaved record of another until it's saved, it keeps a copy of its links, at about 8 bytes each, and some 40 bytes for each segment that it waits for. A load, a save or a revert briefly holds copies of one segment. A `remove` or a `resize` briefly holds three copies of its links, and one of the resized record's data.
+In a frame, a record takes 16 bytes, 8 for each link, and its data rounded up to 8. Outside the buffer, a frame takes about 360 bytes, and 4 for each record if their data varies in size, or one has been removed or resized. A link that's rewritten into another segment has an entry of 8 bytes in a list. Old entries are swept away in bulk, so the lists can grow to about four times the most that have been needed at once, and have spare room as well. From when a segment is linked to an unsaved record of another until it's saved, it keeps a copy of its links, at about 8 bytes each, and some 40 bytes for each segment that it waits for. A load, a save or a revert briefly holds copies of one segment. A `remove` or a `resize` briefly holds three copies of its links, and one of the resized record's data.
 
 A saved segment is smaller, since it leaves out identifiers, empty links and repeated headers. Segments that the package's first version saved still load, and take the new form when they're next saved. That version can't read the new form. A segment with no removed record is saved just as the second version saved it, and that version refuses one that has any as damaged.
 
@@ -125,9 +125,9 @@ bench/main.stet makes a model of 1 GiB, with 16 million records, and follows cha
 | 1 GiB, with a million links in each 512 KiB that it visits | 12 ns | 26 ns |
 | 1 GiB, with ten thousand in each | 58 ns | 53 ns |
 
-In the last walk, links are released before their rewriting has paid off. Raise the threshold for a load like that. Loads and lookups are fastest where all of a segment's records have one shape. Making room steps over each pinned frame, so with all but one frame pinned, a load took 7 µs among 1,024 frames, and 2 ms among 262,144.
+In the last walk, links are released before their rewriting has paid off. Raise the threshold for a load like that. Loads and lookups are fastest where all of a segment's records have one shape. Making room steps over each pinned frame, so with all but one frame pinned, a load took 13 µs among 1,024 frames, and 19 ms among 262,144. With half of those pinned, it took 0.8 µs.
 
-Since those times were taken, the check of a `Record`'s offset has been made exact. That added about 5% to the session, up to about 10% to most walks, and about 30% to the walk by identifier over 64 MiB. Keeping track of links to unsaved records hasn't slowed the walks or the session. But bench/main.stet, where nearly half of the links are set to those, now takes 1.9 s to build its model, where it took 1.1 s.
+Since those times were taken, the check of a `Record`'s offset has been made exact. That added about 5% to the session, up to about 10% to most walks, and about 30% to the walk by identifier over 64 MiB. Keeping track of links to unsaved records hasn't slowed the walks or the session. But bench/main.stet, where nearly half of the links are set to those, now takes 1.9 s to build its model, where it took 1.1 s. Noting each use of a segment added about 7% to the session, and about 5% to the walks, which is less than they vary by.
 
 bench/reshaped.stet times rewritten links after a remove or a resize. A walk took 7.4 ns a link over 512 KiB, with or without them. A handle from before its record moved has to be looked up again. Following one link from each of many such handles took 8 to 20 ns, where it took 6.5 ns before they moved, and `find` gives a fresh one. A `remove` took 11 µs in a segment of 500 parts, and about 1.3 ms in one of 65,536 records and 4 MiB. A `revert` of 500 parts from a `MemoryStore` took 4 µs, where releasing and loading them took 5 µs.
 

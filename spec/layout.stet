@@ -454,6 +454,7 @@ proof fn stays_in_frame(layout: Layout, was: Placed, now: Placed, n: Int) {
   claim layout.records[n].after_reshaping(was, now)
     .lies_in(layout.start, links_end, records_start, layout.end)
 
+  // Any other record is wholly before the reshaped one, or wholly after it.
   if n < was.id.index { is_in_order(layout, n, was.id.index) }
   if n > was.id.index { is_in_order(layout, was.id.index, n) }
 }
