@@ -61,18 +61,18 @@ A record has a number of links and a number of bytes of data, which only `resize
 
 A changed segment is saved as it's released. If it can't be, it stays, and an unpinned one with no unsaved changes goes instead, so reading goes on while the disk is full. The call only gives the store's failure if there's no such segment, but `release` and `save_all` always report it. After one failed write, a call tries no more.
 
-**Only one workspace may use a store at a time, and nothing checks this.** Two would give out the same identifiers, and the later save would replace the other's records.
-
 ### What a store has to do
 - `read(segment)` gives what was last written, or none if the segment never was.
-- `write(segment, bytes)` replaces the whole segment. If it succeeds, the new bytes have to outlast a power cut. If it fails or is cut short, it has to leave either the old bytes or the new ones.
+- `write(segment, bytes)` replaces the whole segment. If it succeeds, the new bytes have to outlast a power cut, unless you commit them together after `save_all`, as described below. If it fails or is cut short, it has to leave either the old bytes or the new ones.
 - `settle_earlier_writes()` makes whatever `read` now gives outlast a power cut, for every segment, or else fails. That includes what an earlier workspace or process left.
 
 **Your store needs the third if an unfinished write can leave bytes that `read` gives, but that a power cut would undo,** as with a file that's been renamed before its folder is synced. Without it, such a store can lose a record after a `revert` or a reopening, and a link or a kept identifier then reaches another. If you leave it out, it does nothing. A store that wraps another has to pass it on.
 
 A new workspace doubts every segment, and a failed write puts its own segment in doubt. While any is, the workspace settles the store before it writes and in `save_all`, and `release` does so if its own segment is. So that's once for a workspace and once for each failed write. If settling fails, that counts as a failed write.
 
-Loading, making room without a write and `revert` never settle the store. But `save_all` and `release` do even in a session that only reads, since you may then keep its identifiers. For those two to work while the disk takes no change, only fail if a write really was left unfinished. The demo's store knows that by a file called `unsettled`, which is there during each write.
+Loading, making room without a write and `revert` never settle the store. But `save_all` and `release` do even in a session that only reads, since you may then keep its identifiers. For those two to work while the disk takes no change, only fail if a write really was left unfinished. The demo's store knows that by a file called `unsettled`, which is there during each write. A power cut can bring that file back, and the next settling then has to succeed.
+
+**Only one workspace may use a store at a time, and nothing checks this.** Two would give out the same identifiers, and the later save would replace the other's records.
 
 ### Removing and resizing
 A removed record's identifier is never given out again. Finding it, following a link to it or using a handle to it fails with `:removed(id)`. Links to it keep its identifier until you set them, and its own targets stay.
@@ -190,7 +190,7 @@ Whole sessions are tested: random calls, with store failures and reopenings, are
 - That a new record's links are empty.
 - Which links a `remove`, a `resize` or a `revert` restores.
 - That the package has no other way to write to a store than the one that the claims cover. The compiler keeps the buffer's bytes from other modules, and a new public method that edits a workspace isn't proved until it's listed. test/store_routes.sh looks for any other caller of `write`.
-- Which calls are noted as uses of a segment, how long the lists of rewritten links get, and what `is_rewritten` and `rewritten_count` report.
+- Which calls are noted as uses of a segment, that the segment which is chosen to make room is the one released, how long the lists of rewritten links get, and what `is_rewritten` and `rewritten_count` report.
 - That the other work of a call doesn't panic. Its indexes into the buffer are checked at run time.
 
 test/large_model.stet follows three million links in a model 16 times the size of its buffer. test/busy_segments.stet counts the writes of two jobs whose busiest segments have to stay loaded. slow/largest_buffer.stet tries the largest buffer and segment, and needs about 16 GiB of memory. slow/release.sh releases a program for each call, and for all of them. Run it after changing a proof, since a caller's release proves many of the package's claims again, without its saved proofs.

@@ -194,6 +194,7 @@ pub fn reshape(edit space: Workspace<AnyStore>, record: Record, shape: (u32, u32
 
   claim before Anything.read(segment) { has_to_load and segment == record.id.segment }
   claim before Anything.write(_, _) { has_to_load }
+  claim before Anything.settle() { has_to_load }
   claim before Buffer.release(_, _) { has_to_load }
 
   (link_count, data_size) = shape else return space.remove(record)
