@@ -1,3 +1,4 @@
+import crc
 import swizzle { Options, Record, RecordId, Store, Threshold, Workspace }
 
 pub data StoreDown {}
@@ -47,10 +48,14 @@ pub TestStore is Store {
 
 pub fn id(segment: u32, index: u16) -> RecordId { RecordId { segment, index } }
 
+pub fn small_options(frames: Size = 2, threshold: Threshold = 2) -> Options {
+  Options { frames, frame_bytes: 256, threshold }
+}
+
 // A workspace with nothing loaded. Its store has segments 0 to 3, each with two records that have
 // two empty links. A record's data is its identifier, as in "3:1".
 pub fn sample(frames: Size, threshold: Threshold = 1) -> Workspace<TestStore> {
-  var space = Workspace.new(TestStore {}, Options { frames, frame_bytes: 256, threshold })
+  var space = Workspace.new(TestStore {}, small_options(frames, threshold))
   for segment in u32(0)..4 {
     space.create(segment)
     for index in 0..2 { _ = space.add(segment, 2, "{segment}:{index}") }
@@ -61,11 +66,9 @@ pub fn sample(frames: Size, threshold: Threshold = 1) -> Workspace<TestStore> {
   space
 }
 
-const small = Options { frames: 2, frame_bytes: 256 }
-
 // A small workspace that has just created these segments.
 pub fn with_segments(segments: [u32]) -> Workspace<TestStore> {
-  var space = Workspace.new(TestStore {}, small)
+  var space = Workspace.new(TestStore {}, small_options())
   for segment in segments { space.create(segment) }
   space
 }
@@ -79,7 +82,7 @@ pub fn with_four_records() -> Workspace<TestStore> {
 
 // Drops a small workspace without saving, and starts another on its store, which works again.
 pub fn reopen(edit space: Workspace<TestStore>) {
-  space = Workspace.new(TestStore { segments: space.store.segments }, small)
+  space = Workspace.new(TestStore { segments: space.store.segments }, small_options())
 }
 
 // The data of the record that has this identifier.
@@ -89,7 +92,14 @@ pub fn found(edit space: Workspace<TestStore>, key: RecordId) -> List<u8> {
 }
 
 // The data of the record that a link leads to.
-pub fn reached(edit space: Workspace<TestStore>, source: Record, number: Int) -> List<u8>? {
+pub fn reached<S: Store>(edit space: Workspace<S>, source: Record, number: Int) -> List<u8>? {
   target = try space.follow(source, number)
   space.data(target)
+}
+
+// A saved segment with this body, in the first version's form or the second's.
+pub fn sealed(version: Int, segment: u32, body: [u8]) -> List<u8> {
+  var image = concat(["SWZ{version}", segment.le_bytes(), body])
+  image.put_le32(crc.crc32(0, image))
+  image
 }

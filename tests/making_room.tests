@@ -2,7 +2,7 @@
 
 import random
 import swizzle { MemoryStore, Options, Record, Workspace }
-import ./helpers { id }
+import ./helpers { id, small_options }
 
 // The loaded segments, from the one that was used longest ago to the latest.
 type PlainQueue { frames: Int, segments: List<u32> = [], pinned: u32? = none }
@@ -40,7 +40,7 @@ fn use_once(edit space: Workspace<MemoryStore>, record: Record, choice: Int) {
 test "the unpinned segment that was used longest ago is the one to go" (seed: u64) {
   var rng = random.new(seed)
   frames = 2 + rng.below(6)
-  options = Options { frames, frame_bytes: 256, threshold: 1 + rng.below(3) }
+  options = small_options(frames, threshold: 1 + rng.below(3))
   var space = Workspace.new(MemoryStore {}, options), plain = PlainQueue { frames }
 
   // Segments may have any numbers, and these often have the same low bits.

@@ -1,9 +1,8 @@
 // Compares a workspace with a plain version, which keeps every record in a Map and has no offsets.
 
-import crc
 import random
 import swizzle { Options, Problem, Record, RecordId, Workspace }
-import ./helpers { StoreDown, TestStore, id, sample }
+import ./helpers { StoreDown, TestStore, id, sample, sealed, small_options }
 
 const segment_count = 4
 
@@ -163,8 +162,7 @@ fn Trial.apply(edit self, step: Step) {
     }
     :reopen => {
       @space.save_all()
-      options = Options { frames: @frames, frame_bytes: 256, threshold: @threshold }
-      @space = Workspace.new(@space.store, options)
+      @space = Workspace.new(@space.store, small_options(@frames, @threshold))
       @pins.fill(0)
     }
   }
@@ -213,7 +211,7 @@ fn Trial.revert(edit self, segment: u32) {
   @unsaved[segment] = :nothing
 
   // Another workspace shows what the store has.
-  var other = Workspace.new(before, Options { frames: 1, frame_bytes: 256 })
+  var other = Workspace.new(before, small_options(frames: 1))
   for key, edit record in @plain {
     if key.segment != segment { continue }
     record = read_record(edit other, key) catch Problem(problem) {
@@ -379,12 +377,10 @@ fn Trial.finish(edit self) {
   var store = TestStore { segments: @space.store.segments }
   for segment in u32(0)..segment_count {
     if @plain.any((key, record) => key.segment == segment and record.is_removed) { continue }
-    var image = concat(["SWZ1", segment.le_bytes(), @plain_v1(segment)])
-    image.put_le32(crc.crc32(0, image))
-    store.segments[segment] = image
+    store.segments[segment] = sealed(1, segment, @plain_v1(segment))
   }
 
-  @space = Workspace.new(store, Options { frames: @frames, frame_bytes: 256 })
+  @space = Workspace.new(store, small_options(@frames))
   for record in copy @records {
     if @plain[record.id].is_removed {
       expect @space.data(record) fails Problem.removed(_)

@@ -1,6 +1,7 @@
-import crc
 import swizzle { MemoryStore, Options, Problem, RecordId, Workspace }
-import ./helpers { TestStore, found, id, reached, reopen, sample, with_four_records, with_segments }
+import ./helpers {
+  TestStore, found, id, reached, reopen, sample, sealed, with_four_records, with_segments,
+}
 
 test "a removed record can't be reached, and the others still can" {
   var space = with_segments([1, 2])
@@ -133,21 +134,20 @@ fn part_data(index: Int) -> List<u8> { u64(index).le_bytes().repeat(6) }
 
 // Segment 1 as an earlier version saved it, with 500 parts that each have five empty links.
 fn earlier_image(version: Int) -> List<u8> {
-  var image = concat(["SWZ{version}", u32(1).le_bytes()])
+  var body = List<u8>()
   if version == 1 {
     for index in 0..500 {
-      image.put_le64(u64((1 << 32) + (index << 16) + 1))
-      image.extend(concat([u32(5).le_bytes(), u32(48).le_bytes(), [u8(0); 40], part_data(index)]))
+      body.put_le64(u64((1 << 32) + (index << 16) + 1))
+      body.extend(concat([u32(5).le_bytes(), u32(48).le_bytes(), [u8(0); 40], part_data(index)]))
     }
   } else {
-    image.put_le32(2_500)
-    image.grow_by(40 * 16, 0)
-    image.extend(concat([u16(499).le_bytes(), u32(5).le_bytes(), u32(48).le_bytes()]))
-    for index in 0..500 { image.extend(part_data(index)) }
+    body.put_le32(2_500)
+    body.grow_by(40 * 16, 0)
+    body.extend(concat([u16(499).le_bytes(), u32(5).le_bytes(), u32(48).le_bytes()]))
+    for index in 0..500 { body.extend(part_data(index)) }
   }
 
-  image.put_le32(crc.crc32(0, image))
-  image
+  sealed(version, 1, body)
 }
 
 test "a segment in an earlier form can have its parts replaced 10,000 times" {

@@ -4,7 +4,7 @@ import ./helpers {
 }
 
 // Sets a link, and follows it until it's rewritten.
-fn connect(edit space: Workspace<TestStore>, source: Record, number: Int, target: Record) {
+fn set_and_rewrite(edit space: Workspace<TestStore>, source: Record, number: Int, target: Record) {
   space.set_link(source, number, target.id)
   for _ in 0..2 { _ = space.follow(source, number) }
 }
@@ -16,8 +16,8 @@ test "a resized record keeps what fits, with every frame pinned and the store do
   rim = space.add(1, 1, "rim")
   bike = space.add(2, 2, "bike")
   others = [(hub, 0, wheel), (rim, 0, hub), (bike, 0, wheel), (bike, 1, rim)]
-  connect(edit space, wheel, 0, rim)
-  for (source, number, target) in others { connect(edit space, source, number, target) }
+  set_and_rewrite(edit space, wheel, 0, rim)
+  for (source, number, target) in others { set_and_rewrite(edit space, source, number, target) }
   for segment in u32(1)..=2 { space.pin(segment) }
   (space.store.can_read, space.store.can_write) = (false, false)
 
@@ -62,7 +62,7 @@ test "a full frame can trade links for data and back" {
   first = space.add(1, 24, "first")
   last = space.add(1, 2, "the last")
   for (link_count, data_size) in [(u32(0), u32(200)), (24, 5)] {
-    connect(edit space, last, 1, first)
+    set_and_rewrite(edit space, last, 1, first)
     space.resize(first, link_count, data_size)
     expect space.data(last) == "the last" and space.link(last, 1) == first.id
     expect space.data(first) == concat(["first", List.filled(data_size - 5, u8(0))])

@@ -1,5 +1,5 @@
 import swizzle { Options, Problem, RecordId, Workspace }
-import ./helpers { StoreDown, TestStore, id, reached, reopen, with_segments }
+import ./helpers { StoreDown, TestStore, id, reached, reopen, small_options, with_segments }
 
 test "reverting brings back the saved shapes, data and links, with one read" {
   var space = with_segments([1])
@@ -113,7 +113,7 @@ test "reverting needs a good read but no write, and keeps the pins" {
 }
 
 test "reverting a segment that isn't loaded does nothing" {
-  var space = Workspace.new(TestStore {}, Options { frames: 1, frame_bytes: 256 })
+  var space = Workspace.new(TestStore {}, small_options(frames: 1))
   space.create(1)
   wheel = space.add(1, 0, "wheel")
   space.save_all()

@@ -3,7 +3,7 @@ import swizzle { Problem, Record, RecordId, Workspace }
 import ./helpers { TestStore, id, sample }
 
 // Points a record's first link at a target, and follows it once.
-fn connect(edit space: Workspace<TestStore>, source: RecordId, target: RecordId) -> Record {
+fn set_and_follow(edit space: Workspace<TestStore>, source: RecordId, target: RecordId) -> Record {
   record = space.find(source)
   space.set_link(record, 0, target)
   expect space.follow(record, 0)?.id == target
@@ -35,7 +35,7 @@ test "a follow that fails isn't counted" {
 
 test "releasing a target restores its links, which then earn their rewriting again" {
   var space = sample(2, 2)
-  source = connect(edit space, id(0, 0), id(1, 1))
+  source = set_and_follow(edit space, id(0, 0), id(1, 1))
   _ = space.follow(source, 0)
   space.release(1)
   expect space.rewritten_count() == 0 and not space.is_rewritten(source.id, 0)
@@ -48,7 +48,7 @@ test "releasing a target restores its links, which then earn their rewriting aga
 
 test "a released source's links aren't restored over what took its frame" {
   var space = sample(2)
-  _ = connect(edit space, id(0, 0), id(1, 0))
+  _ = set_and_follow(edit space, id(0, 0), id(1, 0))
   space.release(0)
   space.create(9)
   newcomer = space.add(9, 0, "don't overwrite me")
@@ -58,9 +58,9 @@ test "a released source's links aren't restored over what took its frame" {
 
 test "a link that's pointed elsewhere isn't restored to its old target" {
   var space = sample(3)
-  first = connect(edit space, id(0, 0), id(1, 0))
-  second = connect(edit space, id(0, 1), id(1, 1))
-  _ = connect(edit space, first.id, id(2, 0))
+  first = set_and_follow(edit space, id(0, 0), id(1, 0))
+  second = set_and_follow(edit space, id(0, 1), id(1, 1))
+  _ = set_and_follow(edit space, first.id, id(2, 0))
   space.release(1)
   expect space.is_rewritten(first.id, 0) and space.link(first, 0) == id(2, 0)
   expect not space.is_rewritten(second.id, 0) and space.link(second, 0) == id(1, 1)
@@ -68,7 +68,7 @@ test "a link that's pointed elsewhere isn't restored to its old target" {
 
 test "a link isn't rewritten once its target has taken its frame" {
   var space = sample(1)
-  _ = connect(edit space, id(0, 0), id(1, 0))
+  _ = set_and_follow(edit space, id(0, 0), id(1, 0))
   target = space.find(id(1, 0))
   expect space.rewritten_count() == 0 and space.link(target, 0) is none
 }
@@ -80,7 +80,7 @@ test "what's saved is the same whether a link is unused, counted or rewritten" {
   unused.set_link(source, 0, target)
   unused.save_all()
 
-  _ = connect(edit used, id(0, 0), target)
+  _ = set_and_follow(edit used, id(0, 0), target)
   rewritten = used.rewritten_count()
   used.save_all()
   expect used.store.segments == unused.store.segments
@@ -89,7 +89,7 @@ test "what's saved is the same whether a link is unused, counted or rewritten" {
 
 test "counting and rewriting aren't changes that need saving" {
   var space = sample(2, 3)
-  source = connect(edit space, id(0, 0), id(1, 0))
+  source = set_and_follow(edit space, id(0, 0), id(1, 0))
   space.save_all()
   for _ in 0..3 { _ = space.follow(source, 0) }
   space.release(1)
@@ -99,7 +99,7 @@ test "counting and rewriting aren't changes that need saving" {
 
 test "an old offset isn't saved with a new record" {
   var space = sample(1)
-  _ = connect(edit space, id(0, 0), id(0, 1))
+  _ = set_and_follow(edit space, id(0, 0), id(0, 1))
   _ = space.add(0, 0, "")
   space.create(9)
   _ = space.add(9, 1, "x")  // Its link is where the rewritten one was.
@@ -111,10 +111,10 @@ test "an old offset isn't saved with a new record" {
 
 test "links are still restored after many others have come and gone" {
   var space = sample(4)
-  kept = connect(edit space, id(0, 0), id(1, 0))
+  kept = set_and_follow(edit space, id(0, 0), id(1, 0))
   for round in u32(0)..500 {
-    _ = connect(edit space, id(0, 1), id(1 + round % 2, 1))
-    _ = connect(edit space, id(3, 0), id(1, 0))
+    _ = set_and_follow(edit space, id(0, 1), id(1 + round % 2, 1))
+    _ = set_and_follow(edit space, id(3, 0), id(1, 0))
     if round % 3 == 0 { space.release(3) }
   }
 

@@ -1,7 +1,7 @@
 import codec
 import crc
 import swizzle { MemoryStore, Options, Problem, RecordId, Workspace }
-import ./helpers { StoreDown, id, sample }
+import ./helpers { StoreDown, id, sample, sealed, small_options }
 
 test "a segment is loaded when one of its records is wanted" {
   var space = sample(2)
@@ -123,7 +123,7 @@ test "a Record from a workspace with smaller frames isn't fooled by its own segm
   var mimic = try codec.from_hex("05000000000000000300000000000000")
   mimic.extend("XYZ")
   mimic.grow_to(128, 0)
-  var later = Workspace.new(space.store, Options { frames: 2, frame_bytes: 256 })
+  var later = Workspace.new(space.store, small_options())
   second = later.add(5, 0, mimic)
   expect later.data(kept) == "AB"
   later.edit_data(kept).fill('!')
@@ -139,7 +139,7 @@ test "a Record that was never saved isn't fooled by data in a frame of the same 
 
   var mimic = List.filled(32, u8(0))
   mimic.store_le64(0, 0x0001_0001_0000_0009)
-  var later = Workspace.new(space.store, Options { frames: 1, frame_bytes: 256 })
+  var later = Workspace.new(space.store, small_options(frames: 1))
   _ = later.add(9, 1, mimic)
   expect later.data(lost) fails Problem.no_such_record(_)
   expect later.follow(lost, 0) fails Problem.no_such_record(_)
@@ -207,7 +207,7 @@ test "a Record that was never saved isn't found in a later workspace" {
   lost = space.add(1, 0, "lost")
 
   // Another segment's third record has been in the same place.
-  var later = Workspace.new(space.store, Options { frames: 1, frame_bytes: 256 })
+  var later = Workspace.new(space.store, small_options(frames: 1))
   _ = later.add(0, 0, "kept")
   _ = later.find(id(1, 0))
   expect later.data(lost) fails Problem.no_such_record(_)
@@ -225,10 +225,9 @@ const old_records: List<u64> = [
 ]
 
 fn old_image(segment: u32, words: [u64]) -> List<u8> {
-  var image = concat(["SWZ1", segment.le_bytes()])
-  for word in words { image.put_le64(word) }
-  image.put_le32(crc.crc32(0, image))
-  image
+  var body = List<u8>()
+  for word in words { body.put_le64(word) }
+  sealed(1, segment, body)
 }
 
 test "a segment can be reverted to the first version's form" {
@@ -311,8 +310,7 @@ test "a saved segment's removed records keep their indexes, and are saved again 
     "0000", "ffffffff", "00000000",
   ]
 
-  var image = concat(["SWZ2", u32(7).le_bytes(), try codec.from_hex(body.join(""))])
-  image.put_le32(crc.crc32(0, image))
+  image = sealed(2, 7, try codec.from_hex(body.join("")))
   var space = Workspace.new(MemoryStore {}, Options { frames: 1, frame_bytes: 32 })
   space.store.segments[7] = image
 

@@ -1,7 +1,7 @@
 // When a workspace asks its store to make earlier writes outlast a power cut.
 
 import swizzle { MemoryStore, Options, Store, Workspace }
-import ./helpers { StoreDown, TestStore, id, sample }
+import ./helpers { StoreDown, TestStore, id, sample, small_options }
 
 data SettlingStore { inner: TestStore, can_settle: Bool = true, calls: List<Text> = [] }
 
@@ -19,10 +19,8 @@ SettlingStore is Store {
   }
 }
 
-const options = Options { frames: 2, frame_bytes: 256 }
-
 fn open() -> Workspace<SettlingStore> {
-  Workspace.new(SettlingStore { inner: sample(2).store }, options)
+  Workspace.new(SettlingStore { inner: sample(2).store }, small_options())
 }
 
 test "a store is settled once for a workspace, and once after each failed write" {
@@ -77,7 +75,7 @@ EarlierStore is Store {
 fn EarlierStore.sync(self) -> Int { @inner.segments.size }
 
 test "a store with only a read, a write and a sync of its own still works" {
-  var space = Workspace.new(EarlierStore {}, options)
+  var space = Workspace.new(EarlierStore {}, small_options())
   space.create(1)
   space.save_all()
   expect space.store.sync() == 1

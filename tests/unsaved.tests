@@ -1,9 +1,7 @@
 // What a store holds if its workspace is dropped before `save_all`.
 
 import swizzle { MemoryStore, Options, Problem, Store, Workspace }
-import ./helpers { StoreDown, TestStore, id }
-
-const options = Options { frames: 2, frame_bytes: 256 }
+import ./helpers { StoreDown, TestStore, id, reached, small_options }
 
 // Keeps what's written apart until it's committed, as a database's transaction does.
 data CommittingStore { committed: Map<u32, List<u8>> = Map(), pending: Map<u32, List<u8>> = Map() }
@@ -37,24 +35,23 @@ fn attach_spoke<S: Store>(edit space: Workspace<S>) {
 }
 
 // The data of the record that a segment's first link leads to.
-fn reached<S: Store>(edit space: Workspace<S>, segment: u32) -> List<u8>? {
+fn first_target_data<S: Store>(edit space: Workspace<S>, segment: u32) -> List<u8>? {
   source = space.find(id(segment, 0))
-  target = try space.follow(source, 0)
-  space.data(target)
+  reached(edit space, source, 0)
 }
 
 test "a link that's pushed out keeps its new target, even in a pinned segment" {
-  var space = Workspace.new(MemoryStore {}, options)
+  var space = Workspace.new(MemoryStore {}, small_options())
   save_wheel(edit space)
   attach_spoke(edit space)
 
-  var later = Workspace.new(space.store, options)
+  var later = Workspace.new(space.store, small_options())
   _ = later.add(2, 0, "saddle")
-  expect reached(edit later, 1) == "spoke"
+  expect first_target_data(edit later, 1) == "spoke"
 }
 
 test "a link that's released keeps its target in a new segment" {
-  var space = Workspace.new(MemoryStore {}, options)
+  var space = Workspace.new(MemoryStore {}, small_options())
   space.create(1)
   wheel = space.add(1, 1, "wheel")
   space.save_all()
@@ -63,14 +60,14 @@ test "a link that's released keeps its target in a new segment" {
   space.set_link(wheel, 0, spoke.id)
   space.release(1)
 
-  var later = Workspace.new(space.store, options)
+  var later = Workspace.new(space.store, small_options())
   expect later.create(2) fails Problem.segment_exists(2)
   _ = later.add(2, 0, "saddle")
-  expect reached(edit later, 1) == "spoke"
+  expect first_target_data(edit later, 1) == "spoke"
 }
 
 test "new records that link to each other reach no other, whichever write fails" {
-  var space = Workspace.new(TestStore {}, options)
+  var space = Workspace.new(TestStore {}, small_options())
   space.create(1)
   space.create(2)
   space.save_all()
@@ -86,34 +83,34 @@ test "new records that link to each other reach no other, whichever write fails"
   space.save_all() catch StoreDown(_) { is_saved = false }
   expect is_saved or good_writes < 3
 
-  var later = Workspace.new(TestStore { segments: space.store.segments }, options)
+  var later = Workspace.new(TestStore { segments: space.store.segments }, small_options())
   for segment in u32(1)..=2 { _ = later.add(segment, 1, "other") }
   for (segment, partner) in [(u32(1), "right"), (2, "left")] {
-    found = reached(edit later, segment)
+    found = first_target_data(edit later, segment)
     expect found == partner or (found is none and not is_saved)
   }
 }
 
 test "a link to an identifier that hasn't been given out reaches the record that gets it" {
-  var space = Workspace.new(MemoryStore {}, options)
+  var space = Workspace.new(MemoryStore {}, small_options())
   space.create(1)
   wheel = space.add(1, 1, "wheel")
   space.set_link(wheel, 0, id(1, 1))
   space.save_all()
 
-  var later = Workspace.new(space.store, options)
+  var later = Workspace.new(space.store, small_options())
   expect later.follow(wheel, 0) fails Problem.no_such_record(_)
   expect later.add(1, 0, "hub").id == id(1, 1)
-  expect reached(edit later, 1) == "hub"
+  expect first_target_data(edit later, 1) == "hub"
 }
 
 test "a store that commits after save_all drops the link along with its target" {
-  var space = Workspace.new(CommittingStore {}, options)
+  var space = Workspace.new(CommittingStore {}, small_options())
   save_wheel(edit space)
   space.store.commit()
   attach_spoke(edit space)
 
-  var later = Workspace.new(CommittingStore { committed: space.store.committed }, options)
+  var later = Workspace.new(CommittingStore { committed: space.store.committed }, small_options())
   wheel = later.find(id(1, 0))
   _ = later.add(2, 0, "saddle")
   expect later.follow(wheel, 0) is none

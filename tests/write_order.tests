@@ -1,7 +1,7 @@
 // Which segments are written, and in what order, when links lead to new records.
 
 import swizzle { Options, Record, RecordId, Workspace }
-import ./helpers { StoreDown, TestStore, id, sample }
+import ./helpers { StoreDown, TestStore, id, sample, small_options }
 
 // Adds a record with one link to each of the first `count` segments, which it creates.
 fn with_new_records(count: Size) -> (Workspace<TestStore>, List<Record>) {
@@ -103,15 +103,14 @@ test "a stop after a draft leaves the links that were saved, and trying again sa
   (space.store.good_writes, space.store.can_write) = (1, false)
   expect space.release(0) fails StoreDown {}
 
-  options = Options { frames: 2, frame_bytes: 256 }
-  var stopped = Workspace.new(space.store, options)
+  var stopped = Workspace.new(space.store, small_options())
   expect stopped.data(left) == "left"
   expect link_of(edit stopped, source.id, 0) == id(3, 1)
   expect link_of(edit stopped, source.id, 1) == id(1, 2)
 
   space.store.can_write = true
   space.release(0)
-  var later = Workspace.new(space.store, options)
+  var later = Workspace.new(space.store, small_options())
   expect link_of(edit later, source.id, 0) == right.id
   expect link_of(edit later, right.id, 0) == left.id
 }
