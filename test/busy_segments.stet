@@ -24,6 +24,8 @@ CountingStore is Store {
     @hub_writes += Int(segment == 0)
     @inner.write(segment, bytes)
   }
+
+  fn settle_earlier_writes(edit self) { @inner.settle_earlier_writes() }
 }
 
 fn first_in(segment: Int) -> RecordId { RecordId { segment: u32(segment), index: 0 } }

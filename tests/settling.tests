@@ -16,6 +16,7 @@ SettlingStore is Store {
   fn settle_earlier_writes(edit self) fails StoreDown {
     @calls.push("settle")
     if not @can_settle { fail StoreDown {} }
+    @inner.settle_earlier_writes()
   }
 }
 

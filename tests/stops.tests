@@ -19,6 +19,8 @@ WatchedStore is Store {
     @states.push(@inner.segments)
     @inner.write(segment, bytes)
   }
+
+  fn settle_earlier_writes(edit self) fails StoreDown { @inner.settle_earlier_writes() }
 }
 
 // What a link was set to. It has the target's name if `add` had returned that identifier by then.
@@ -40,11 +42,36 @@ data PlainRecord {
   is_removed: Bool = false,
 }
 
-// How many of the choices in `make_call` a session has.
-table Mix   | choices: Int {
-  plain     | 40
-  reshaping | 48
-  reverting | 54
+// A session draws each of its calls in proportion to its weight.
+table Call        | weight: Size {
+  create          | 4
+  add             | 8
+  link_to_record  | 15
+  clear_link      | 1
+  link_to_next_id | 2
+  follow          | 4
+  pin             | 1
+  unpin           | 2
+  release         | 2
+  save_all        | 1
+  reshape         | 8
+  revert          | 6
+}
+
+// Which calls a session makes.
+type Mix = plain | reshaping | reverting
+
+fn Mix.has(self, call: Call) -> Bool {
+  match self {
+    :plain => call is not :reshape | :revert
+    :reshaping => call is not :revert
+    :reverting => true
+  }
+}
+
+fn Mix.draw(self, edit rng: random.Rng) -> Call {
+  calls = Call.all.filter(call => @has(call)).flat_map(call => List.filled(call.weight, call))
+  calls[rng.below(calls.size)]
 }
 
 type Trial {
@@ -126,25 +153,25 @@ fn Trial.follow(edit self) {
 // Returns whether everything has been saved.
 fn Trial.make_call(edit self) -> Bool {
   segment = u32(@rng.below(segment_count))
-  match @rng.below(@mix.choices) {
-    0..=3 => @space.create(segment)
-    4..=11 => @add(segment)
-    12..=26 => {
+  match @mix.draw(edit @rng) {
+    :create => @space.create(segment)
+    :add => @add(segment)
+    :link_to_record => {
       target = @pick()
       @set_link(target)
     }
-    27 => @set_link(none)
-    28 | 29 => {
+    :clear_link => @set_link(none)
+    :link_to_next_id => {
       target = id(segment, u16(@count_in(segment)))
       @set_link(target)
     }
-    30..=33 => @follow()
-    34 => @space.pin(segment)
-    35 | 36 => @space.unpin(segment)
-    37 | 38 => @space.release(segment)
-    40..=47 => @reshape()
-    48..=53 => @revert(segment)
-    else => {
+    :follow => @follow()
+    :pin => @space.pin(segment)
+    :unpin => @space.unpin(segment)
+    :release => @space.release(segment)
+    :reshape => @reshape()
+    :revert => @revert(segment)
+    :save_all => {
       @space.save_all()
       return true
     }
