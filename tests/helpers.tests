@@ -103,3 +103,11 @@ pub fn sealed(version: Int, segment: u32, body: [u8]) -> List<u8> {
   image.put_le32(crc.crc32(0, image))
   image
 }
+
+// Segment 1 in the first version's form. Record 1:0 links to 1:1 and 2:0, and 1:1 has "abc".
+pub fn first_version_sample() -> List<u8> {
+  var body = List<u8>()
+  for word in [u64(0x1_0000_0001), 2, 0x1_0001_0001, 0x2_0000_0001] { body.put_le64(word) }
+  for word in [u64(0x1_0001_0001), 3 << 32, 0x63_6261] { body.put_le64(word) }
+  sealed(1, 1, body)
+}
