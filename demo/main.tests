@@ -144,6 +144,24 @@ test "a save or a release fails while a record that a failed save left can't be 
   expect name_of(edit model, spoke_id) == "spoke"
 }
 
+test "the marker stays from a failed save until a later one succeeds" {
+  io.make_folders("parts")
+  var model = open()
+  model.create(1)
+  _ = model.add(1, 0, "wheel")
+  model.save_all()
+  expect io.list_names("parts") == ["1.segment"]
+
+  _ = model.add(1, 0, "spoke")
+  fail_to_save(edit model)
+  expect io.list_names("parts") == ["1.segment", "unsettled"]
+  model = open()
+  expect name_of(edit model, RecordId { segment: 1, index: 1 }) == "spoke"
+  expect io.list_names("parts") == ["1.segment", "unsettled"]
+  model.save_all()
+  expect io.list_names("parts") == ["1.segment"]
+}
+
 const segment_count = 3
 
 // A random session on a disk that fails. Each record's data is a name that no other has had.

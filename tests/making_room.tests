@@ -2,7 +2,12 @@
 
 import random
 import swizzle { MemoryStore, Options, Problem, Record, Workspace }
-import ./helpers { StoreDown, id, sample, small_options }
+import ./helpers { StoreDown, TestStore, id, sample, small_options }
+
+// Which of the sample's segments are loaded.
+fn loaded(space: Workspace<TestStore>) -> List<u32> {
+  [u32(0), 1, 2, 3].filter(segment => space.is_loaded(segment))
+}
 
 test "a full buffer makes room, and saves what it releases" {
   var space = sample(1)
@@ -29,6 +34,40 @@ test "a load that fails pushes nothing out" {
   space.store.can_write = false
   expect space.find(id(1, 0)) fails StoreDown {}
   expect space.is_loaded(0)
+}
+
+test "a pinned segment counts as used when it's passed over" {
+  var space = Workspace.new(sample(2).store, small_options(frames: 3))
+  space.pin(0)
+  for segment in u32(1)..4 { _ = space.find(id(segment, 0)) }
+  expect loaded(space) == [0, 2, 3]
+  space.unpin(0)
+  _ = space.find(id(1, 0))
+  expect loaded(space) == [0, 1, 3]
+}
+
+test "a find that fails still uses its segment" {
+  var space = Workspace.new(sample(2).store, small_options())
+  for segment in u32(0)..2 { _ = space.find(id(segment, 0)) }
+  expect space.find(id(0, 9)) fails Problem.no_such_record(_)
+  _ = space.find(id(2, 0))
+  expect loaded(space) == [0, 2]
+}
+
+test "unpinning, saving, reporting, an idle revert and a refused create use no segment" {
+  var space = Workspace.new(sample(2).store, small_options())
+  space.pin(0)
+  record = space.find(id(0, 0))
+  space.edit_data(record).copy_from("new")
+  _ = space.find(id(1, 0))
+
+  space.unpin(0)
+  space.save_all()
+  expect not space.is_rewritten(record.id, 0)
+  space.revert(0)
+  expect space.create(0) fails Problem.segment_exists(0)
+  _ = space.find(id(2, 0))
+  expect loaded(space) == [1, 2]
 }
 
 // The loaded segments, from the one that was used longest ago to the latest.

@@ -1,6 +1,7 @@
 import swizzle { MemoryStore, Options, Problem, RecordId, Workspace }
 import ./helpers {
-  TestStore, found, id, reached, reopen, sample, sealed, with_four_records, with_segments,
+  TestStore, found, id, reached, reopen, sample, sealed, small_options, with_four_records,
+  with_segments,
 }
 
 test "a removed record can't be reached, and the others still can" {
@@ -190,4 +191,27 @@ test "removing restores the links from and into one segment, and loads no other"
   remove(edit space, id(1, 0))
   expect pairs.map(((source, _)) => space.is_rewritten(source, 0)) == [false, true, false, true]
   expect space.rewritten_count() == 2
+}
+
+test "a link into a segment keeps its count through a removal, unless it was rewritten" {
+  var space = Workspace.new(sample(2).store, small_options(threshold: 3))
+  source = space.find(id(0, 0))
+  for number, follows in [2, 3] {
+    space.set_link(source, number, id(1, 1))
+    for _ in 0..follows { _ = space.follow(source, number) }
+  }
+
+  other = space.find(id(1, 0))
+  expect space.resize(other, 0, 999) fails Problem.segment_full(1)
+  expect space.is_rewritten(source.id, 1)
+  space.remove(other)
+  expect space.rewritten_count() == 0
+  for number, follows in [1, 3] {
+    for _ in 0..follows {
+      expect not space.is_rewritten(source.id, number)
+      _ = space.follow(source, number)
+    }
+
+    expect space.is_rewritten(source.id, number)
+  }
 }

@@ -2,7 +2,7 @@
 
 import codec
 import swizzle { MemoryStore, Options, Problem, RecordId, Workspace }
-import ./helpers { first_version_sample, id, sample, sealed }
+import ./helpers { first_version_sample, found, id, reopen, sample, sealed }
 
 test "a segment can be reverted to the first version's form" {
   var space = sample(2)
@@ -14,6 +14,26 @@ test "a segment can be reverted to the first version's form" {
   space.revert(1)
   expect space.records(1) == [source.id, target.id]
   expect space.follow(source, 0)?.id == target.id and space.data(target) == "abc"
+}
+
+test "the first version's form is only written again for a change, even one that was reverted" {
+  var space = sample(2)
+  space.store.segments[1] = first_version_sample()
+  reopen(edit space)
+  source = space.find(id(1, 0))
+  for _ in 0..2 { _ = space.follow(source, 0) }
+  space.release(1)
+  expect space.store.writes == 0
+
+  expect space.add(1, 0, "new").id == id(1, 2)
+  space.revert(1)
+  space.release(1)
+  expect space.store.saved == [1] and space.store.segments[1].starts_with("SWZ2")
+
+  reopen(edit space)
+  expect space.find(id(1, 2)) fails Problem.removed(_)
+  expect space.add(1, 0, "newer").id == id(1, 3)
+  expect found(edit space, id(1, 1)) == "abc"
 }
 
 test "a segment in the first version's form loads with 65,536 records, and no more" {

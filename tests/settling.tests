@@ -1,12 +1,20 @@
 // When a workspace asks its store to make earlier writes outlast a power cut.
 
-import swizzle { MemoryStore, Options, Store, Workspace }
+import swizzle { MemoryStore, Options, Problem, Store, Workspace }
 import ./helpers { StoreDown, TestStore, id, sample, small_options }
 
-data SettlingStore { inner: TestStore, can_settle: Bool = true, calls: List<Text> = [] }
+data SettlingStore {
+  inner: TestStore,
+  can_settle: Bool = true,
+  calls: List<Text> = [],
+  lists_reads: Bool = false,
+}
 
 SettlingStore is Store {
-  fn read(edit self, segment: u32) -> List<u8>? fails StoreDown { @inner.read(segment) }
+  fn read(edit self, segment: u32) -> List<u8>? fails StoreDown {
+    if @lists_reads { @calls.push("read {segment}") }
+    @inner.read(segment)
+  }
 
   fn write(edit self, segment: u32, bytes: [u8]) fails StoreDown {
     @calls.push("write {segment}")
@@ -63,6 +71,30 @@ test "a store that can't be settled gets no write, and reading goes on" {
   space.store.can_settle = true
   space.release(0)
   expect space.store.calls == ["settle", "write 0"] and space.data(new) == "new"
+}
+
+test "a follow that loads both of its segments tries to settle the store once" {
+  var first = sample(2)
+  source = first.find(id(2, 0))
+  first.set_link(source, 0, id(3, 0))
+  first.save_all()
+
+  var space = Workspace.new(SettlingStore { inner: first.store }, small_options())
+  edited = space.find(id(0, 0))
+  space.edit_data(edited).copy_from("new")
+  _ = space.find(id(1, 0))
+  (space.store.can_settle, space.store.lists_reads) = (false, true)
+  expect space.follow(source, 0)?.id == id(3, 0)
+  expect space.store.calls == ["read 2", "settle", "read 3"]
+  expect space.is_loaded(0) and space.is_loaded(3)
+}
+
+test "releasing a pinned segment fails before it settles the store" {
+  var space = open()
+  space.pin(3)
+  (space.store.can_settle, space.store.lists_reads) = (false, true)
+  expect space.release(3) fails Problem.pinned(3)
+  expect space.store.calls.is_empty()
 }
 
 // A store's own method can't have the name of a member that it leaves out.
