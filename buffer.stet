@@ -96,7 +96,7 @@ pub unique type Buffer {
   claim every index, frame in @frames {
     if frame.segment is some(segment) { @frame_by_segment.get(segment) == index }
   }
-  claim every frame in @frames { frame.segment is not none or not frame.is_changed }
+  claim every frame in @frames { frame.segment is not none or frame.state is :saved }
   claim every frame, segment in @segments {
     segment == no_segment or (@frames[frame].segment is some(loaded) and loaded == segment)
   }
@@ -144,7 +144,7 @@ pub unique type Buffer {
       if (old self).is_removed(id) { @is_removed(id) }
     }
   }
-  // A segment that's marked as changed stays so until it's saved.
+  // A segment that needs saving goes on needing it until it's saved.
   claim every pub method except [mark_saved, revert, edit_data] { @keeps_marks_of(old self) }
   // So do its new records stay unsaved, and its links go on waiting.
   claim every pub method except [mark_saved, mark_records_saved, revert, edit_data] {
@@ -264,10 +264,10 @@ pub fn Buffer.create(edit self, segment: u32) {
   proved require @frame_of(segment) is none, not @is_full()
   claim @frame_of(segment) is some(frame)
     and @has_given(frame, segment, old self)
-    and @frames[frame].is_edited
+    and @frames[frame].state is :edited
 
   frame = @occupy(segment)
-  @mark_changed(frame)
+  @mark_edited(frame)
   @remember(frame, segment)
   @note_use(frame)
 }
@@ -290,7 +290,9 @@ fn Buffer.occupy(edit self, segment: u32) -> Size {
 // Empties a frame that isn't pinned, and restores the identifier in each link that leads into it.
 // Its changes have to be saved first.
 pub fn Buffer.release(edit self, frame: Size) {
-  proved require frame < @frames.size and not @frames[frame].is_changed and @frames[frame].pins == 0
+  proved require frame < @frames.size
+    and @frames[frame].state is :saved
+    and @frames[frame].pins == 0
   claim @keeps_pins_of(old self)
   claim @has_emptied(frame, old self)
 
@@ -299,7 +301,7 @@ pub fn Buffer.release(edit self, frame: Size) {
 }
 
 fn Buffer.empty(edit self, frame: Size) {
-  proved require frame < @frames.size, @is_forgotten(frame), not @frames[frame].is_changed
+  proved require frame < @frames.size, @is_forgotten(frame), @frames[frame].state is :saved
   claim @has_emptied(frame, old self) and @keeps_marks_of(old self)
   claim @memory().counts_nothing_since((old self).memory())
 
@@ -383,16 +385,12 @@ pub fn Buffer.segment_in(self, frame: Size) -> u32 {
   @frames[frame].segment else panic("the frame is in use")
 }
 
-inline fn Buffer.mark_changed(edit self, frame: Size) {
+inline fn Buffer.mark_edited(edit self, frame: Size) {
   proved require frame < @frames.size, @frames[frame].segment is not none
-  claim @frames == (old @frames).with_item_at(frame, Frame {
-    ..(old @frames)[frame],
-    is_changed: true,
-    is_edited: true,
-  })
+  claim @frames
+    == (old @frames).with_item_at(frame, Frame { ..(old @frames)[frame], state: :edited })
 
-  @frames[frame].is_changed = true
-  @frames[frame].is_edited = true
+  @frames[frame].state = :edited
 }
 
 // Adds a record to a frame's segment and returns its offset, or none if it doesn't fit.
@@ -403,7 +401,7 @@ pub fn Buffer.add(edit self, frame: Size, link_count: u32, data: [u8]) -> Size? 
       and (old @plan).layouts[frame].has_room(1, link_count, size))
   claim @keeps_pins_of(old self)
   claim if result is some(at) {
-    @frames[frame].is_edited
+    @frames[frame].state is :edited
       and @plan.differs_only_in(frame, old @plan)
       and @plan.frame_at(at) == frame
       and @plan.record_at(at) is some(placed)
@@ -415,7 +413,7 @@ pub fn Buffer.add(edit self, frame: Size, link_count: u32, data: [u8]) -> Size? 
   }
 
   at = try @append(frame, link_count, data)
-  @mark_changed(frame)
+  @mark_edited(frame)
   @remember(frame, @segment_in(frame))
   at
 }
@@ -546,7 +544,7 @@ fn Buffer.begin_edit(edit self, at: Size, id: RecordId) -> (Size, Size) {
     and placed.id == id
     and result.0 == at + 16
     and result.1 == at + 16 + placed.data_size
-  claim @frames[@plan.frame_at(at)].is_edited
+  claim @frames[@plan.frame_at(at)].state is :edited
     and @keeps_marks_of(old self)
     and @keeps_saved_counts_of(old self)
     and @keeps_waits_of(old self)
@@ -557,7 +555,7 @@ fn Buffer.begin_edit(edit self, at: Size, id: RecordId) -> (Size, Size) {
     }
   }
 
-  @mark_changed(@frame_at(at))
+  @mark_edited(@frame_at(at))
   proof writes.has_header(@memory(), at)
   proof writes.data_may_be_written(@memory(), at, @tracker)
   start = at + record.header_bytes

@@ -8,14 +8,18 @@ type Bound = Int where 0 <= it <= link.max_buffer_bytes
 // A near link leads into its own frame, and a far one into another.
 data LinkCounts { near: Size = 0, far: Size = 0 }
 
+// How a frame's segment differs from what the store has.
+pub type SaveState =
+  // It doesn't, or the frame is vacant.
+  | saved
+  // Its edits have been thrown away, but the store lacks the segment, or indexes that it gave out.
+  | reverted
+  // It has edits for a save to write, or for a revert to throw away.
+  | edited
+
 pub type Frame {
   pub readonly segment: u32?,
-
-  // Whether the segment differs from what the store has.
-  pub readonly is_changed: Bool = false,
-
-  // Whether it has a change to throw away. A reverted one has none, but may still need saving.
-  pub readonly is_edited: Bool = false,
+  pub readonly state: SaveState = :saved,
   pub readonly pins: Size = 0,
 
   // How many of its records the store is known to have, counting removed ones.
@@ -36,9 +40,8 @@ pub type Frame {
   claim @starts.size() == @layout.records.size
   claim every index, placed in @layout.records { @starts.at(index) == entry_for(placed) }
   claim @saved_count <= @starts.size()
-  claim @is_changed or not @is_edited
   claim if @wait is some(wait) {
-    @is_changed and @layout.start + 8 * wait.earlier_targets.size <= @links_end
+    @state is not :saved and @layout.start + 8 * wait.earlier_targets.size <= @links_end
   }
 
 spec fn entry_for(placed: Placed) -> Int {
@@ -60,15 +63,17 @@ inline fn Frame.empty(segment: u32?, shift: FrameShift, frame: Size) -> Frame {
   }
 }
 
+pub inline fn Frame.needs_saving(self) -> Bool { @state is not :saved }
+
 pub fn Frame.is_waiting(self) -> Bool { @wait is not none }
 
 inline fn Frame.must_stay(self, can_save: Bool) -> Bool {
-  @pins > 0 or (@is_changed and not can_save)
+  @pins > 0 or (@needs_saving() and not can_save)
 }
 
 spec fn Frame.is_empty_at(self, shift: Int, frame: Int) -> Bool {
   @pins == 0
-    and not @is_changed
+    and @state is :saved
     and @layout.records.size == 0
     and @layout.start == plans.frame_start(shift, frame)
     and @layout.end == plans.frame_start(shift, frame + 1)
@@ -78,8 +83,7 @@ spec fn Frame.is_empty_at(self, shift: Int, frame: Int) -> Bool {
 // its free part.
 spec fn Frame.has_grown(self, bytes: [u8], before: Frame, old_bytes: [u8]) -> Bool {
   @pins == before.pins
-    and @is_changed == before.is_changed
-    and @is_edited == before.is_edited
+    and @state == before.state
     and @layout.extends(before.layout)
     and @layout.is_in(bytes)
     and same_outside(old_bytes, bytes, before.links_end, before.records_start)

@@ -147,7 +147,7 @@ pub fn Buffer.target(self, place: Size) -> RecordId? {
 pub inline fn Buffer.set_link(edit self, place: Size, target: RecordId?) {
   proved require @plan.is_link(place)
   claim @memory().target(place) == target and @memory().differs_only_at(place, (old self).memory())
-  claim @frames[@plan.frame_at(place)].is_edited and @keeps_pins_of(old self)
+  claim @frames[@plan.frame_at(place)].state is :edited and @keeps_pins_of(old self)
   claim @only_waits_longer(@plan.frame_at(place), old self)
   claim if target is some(id) and @store_lacks(id) {
     own = @frames[@plan.frame_at(place)]
@@ -155,7 +155,7 @@ pub inline fn Buffer.set_link(edit self, place: Size, target: RecordId?) {
   }
 
   frame = @frame_at(place)
-  @mark_changed(frame)
+  @mark_edited(frame)
   if target is some(id) and @frames[frame].segment != id.segment and @is_unsaved(id) {
     @wait_for(frame, id)
   }

@@ -21,10 +21,10 @@ pub fn Buffer.reshape(edit self, at: Size, shape: Shape?) {
   proved require @can_reshape(at, shape)
   claim @has_reshaped(at, shape, old self)
   claim (old @plan).record_at(at) is some(was) and @only_reshapes(was.id, shape, old self)
-  claim @frames[@plan.frame_at(at)].is_edited and @keeps_pins_of(old self)
+  claim @frames[@plan.frame_at(at)].state is :edited and @keeps_pins_of(old self)
 
   frame = @frame_at(at)
-  @mark_changed(frame)
+  @mark_edited(frame)
   @forget(frame)
   @repack(frame, at, shape)
   @remember(frame, @segment_in(frame))

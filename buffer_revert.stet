@@ -1,4 +1,4 @@
-// Throws away a segment's unsaved changes, by filling its frame again from what the store has.
+// Throws away a segment's unsaved edits, by filling its frame again from what the store has.
 
 part of buffer
 
@@ -38,7 +38,7 @@ fn Buffer.refill(edit self, frame: Size, segment: u32, stored: image.Checked?) {
 
 // Fills an empty frame that's to replace `was`, and keeps only its pins and its used indexes.
 fn Frame.take_over(edit self, edit bytes: [u8], segment: u32, stored: image.Checked?, was: Frame) {
-  proved require @segment == segment, @is_ready_for(bytes, 0), not @is_changed
+  proved require @segment == segment, @is_ready_for(bytes, 0), @state is :saved
   proved require fits(stored, @layout.end - @layout.start)
   claim @replaces(was) and @has_only(bytes, stored)
   claim @layout.extends(old @layout) and @layout.is_in(bytes)
@@ -54,7 +54,7 @@ fn Frame.take_over(edit self, edit bytes: [u8], segment: u32, stored: image.Chec
   // they count as removed, and that has to be saved before any link to them is.
   added = was.starts.size() - @saved_count
   if added > 0 { @add_removed(added) }
-  @is_changed = added > 0 or stored is none
+  @state = if added > 0 or stored is none { :reverted } else { :saved }
   proof if stored is some(:v2(passed)) {
     images.frame_reverted(filled, @layout, bytes, passed.body)
   }

@@ -24,7 +24,7 @@ inline fn Buffer.is_unsaved(self, id: RecordId) -> Bool {
 
 // Has a frame wait for a record, before one of its links is set to that.
 fn Buffer.wait_for(edit self, frame: Size, id: RecordId) {
-  proved require frame < @frames.size, @frames[frame].is_changed
+  proved require frame < @frames.size, @frames[frame].state is not :saved
   claim @frames[frame].waits_for(id) and @only_waits_longer(frame, old self)
   claim @frames == (old @frames).with_item_at(frame, Frame {
     ..(old @frames)[frame],
@@ -87,12 +87,11 @@ pub fn Buffer.mark_records_saved(edit self, frame: Size) {
 
 // The store has taken the frame's image.
 pub fn Buffer.mark_saved(edit self, frame: Size) {
-  claim @only_saves(old self) and not @frames[frame].is_changed
+  claim @only_saves(old self) and @frames[frame].state is :saved
   claim every other in 0..@frames.size { other == frame or @frames[other] == (old @frames)[other] }
 
   edit own = @frames[frame]
   own.saved_count = own.starts.size()
   own.wait = none
-  own.is_edited = false
-  own.is_changed = false
+  own.state = :saved
 }

@@ -154,7 +154,7 @@ pub fn overwrite_data(edit space: Workspace<AnyStore>, record: Record, data: [u8
 
   claim space.buffer.memory().counts_nothing_since((old space).buffer.memory())
   claim if succeeds {
-    space.buffer.is_changed(record.id.segment)
+    space.buffer.has_edits(record.id.segment)
       and space.buffer.placed(record.id) is some(placed)
       and placed.data(space.buffer.memory().bytes) == data
   }
@@ -201,10 +201,10 @@ pub fn reshape(edit space: Workspace<AnyStore>, record: Record, shape: (u32, u32
   space.resize(record, link_count, data_size)
 }
 
-// Reverting reads just its own segment, and only if that has changes. It never writes.
+// Reverting reads just its own segment, and only if that has edits. It never writes.
 pub fn revert(edit space: Workspace<AnyStore>, segment: u32) {
   claim Anything.write never called and Anything.settle never called
-  claim Anything.read.calls.size == Int((old space).buffer.is_changed(segment))
+  claim Anything.read.calls.size == Int((old space).buffer.has_edits(segment))
   claim before Anything.read(asked) { asked == segment }
 
   // The segment's frame is filled from what the store just gave.

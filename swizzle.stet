@@ -58,7 +58,8 @@ Problem is Shown {
 }
 
 // A working buffer and the store behind it. A call that needs a frame when none is vacant releases
-// the unpinned segment that was used longest ago. If that can't be saved, an unchanged one goes.
+// the unpinned segment that was used longest ago. If that can't be saved, one that needs no saving
+// goes instead.
 //
 // Nothing else may change the store's segments while the workspace is in use. Dropping it before
 // `save_all` leaves the store with only some of the changes, since a release saves its segment.
@@ -124,7 +125,7 @@ pub fn Workspace.new(take store: S, options: Options) -> Workspace<S> {
 
 // Starts a segment with no records.
 pub fn Workspace.create(edit self, segment: u32) fails Problem | S.Failure {
-  claim if succeeds { @buffer.is_changed(segment) }
+  claim if succeeds { @buffer.has_edits(segment) }
 
   if @is_loaded(segment) or @store.read(segment) is not none {
     fail Problem.segment_exists(segment)
@@ -139,7 +140,7 @@ pub fn Workspace.add(edit self, segment: u32, link_count: u32, data: [u8]) -> Re
     fails Problem | S.Failure {
   claim if succeeds {
     result.id.segment == segment
-      and @buffer.is_changed(segment)
+      and @buffer.has_edits(segment)
       and @buffer.store_lacks(result.id)
       and @buffer.placed(result.id) is some(placed)
       and placed.link_count == link_count
@@ -173,7 +174,7 @@ pub fn Workspace.add(edit self, segment: u32, link_count: u32, data: [u8]) -> Re
 // again, and from then on its handles and the links to it fail with `:removed`.
 pub fn Workspace.remove(edit self, record: Record) fails Problem | S.Failure {
   claim if succeeds {
-    @buffer.is_removed(record.id) and @buffer.is_changed(record.id.segment)
+    @buffer.is_removed(record.id) and @buffer.has_edits(record.id.segment)
   }
 
   claim if (old @buffer).placed(record.id) is not none {
@@ -202,7 +203,7 @@ pub fn Workspace.resize(edit self, record: Record, link_count: u32, data_size: u
   spec wanted = Shape { link_count, data_size }
 
   claim if succeeds {
-    @buffer.placed(record.id)?.shape() == wanted and @buffer.is_changed(record.id.segment)
+    @buffer.placed(record.id)?.shape() == wanted and @buffer.has_edits(record.id.segment)
   }
 
   claim if (old @buffer).placed(record.id) is some(was) {
@@ -273,7 +274,7 @@ pub fn Workspace.data(edit self, record: Record) -> List<u8> fails Problem | S.F
   @with_data(record, data => copy data)
 }
 
-// Lends a record's data to be changed in place. The segment then counts as changed.
+// Lends a record's data to be changed in place. The segment then counts as edited.
 pub fn Workspace.edit_data(edit self, record: Record) -> edit [u8] fails Problem | S.Failure {
   at = @locate(record)
   @buffer.edit_data(at, record.id)
@@ -332,7 +333,7 @@ pub inline fn Workspace.set_link(edit self, record: Record, number: Int, target:
   claim if succeeds {
     @buffer.place_of(record.id, number) is some(place)
       and @buffer.memory().target(place) == target
-      and @buffer.is_changed(record.id.segment)
+      and @buffer.has_edits(record.id.segment)
   }
 
   // If the store lacks the target, the link will be saved either with it or after it.
@@ -389,15 +390,15 @@ pub fn Workspace.unpin(edit self, segment: u32) fails Problem {
   @buffer.unpin(frame)
 }
 
-// Writes each changed segment to the store, and leaves it loaded. It stops at the first failure,
+// Writes each segment that needs saving, and leaves it loaded. It stops at the first failure,
 // and can be called again. Once it succeeds, every record's identifier may be kept.
 pub fn Workspace.save_all(edit self) fails S.Failure {
   claim if succeeds {
-    @doubt.is_empty() and every frame in @buffer.frames { not frame.is_changed }
+    @doubt.is_empty() and every frame in @buffer.frames { frame.state is :saved }
   }
 
   for frame in 0..@buffer.frames.size {
-    invariant every done in 0..frame { not @buffer.frames[done].is_changed }
+    invariant every done in 0..frame { @buffer.frames[done].state is :saved }
 
     @save_frame(frame)
   }
@@ -420,10 +421,10 @@ pub fn Workspace.release(edit self, segment: u32) fails Problem | S.Failure {
   @release_frame(frame)
 }
 
-// Throws away a segment's changes since its last write, even one that making room caused. The
+// Throws away a segment's edits since its last write, even one that making room caused. The
 // records that were added since count as removed. It never writes, and the segment stays loaded.
 pub fn Workspace.revert(edit self, segment: u32) fails Problem | S.Failure {
-  spec is_done = succeeds and (old @buffer).is_changed(segment)
+  spec is_done = succeeds and (old @buffer).has_edits(segment)
 
   claim Buffer.revert.calls.size == Int(is_done)
   claim if is_done {
@@ -432,10 +433,10 @@ pub fn Workspace.revert(edit self, segment: u32) fails Problem | S.Failure {
     identical(@buffer, old @buffer)
   }
 
-  claim succeeds or (old @buffer).is_changed(segment)
+  claim succeeds or (old @buffer).has_edits(segment)
 
   frame = @buffer.frame_of(segment) else return
-  if not @buffer.frames[frame].is_edited { return }
+  if @buffer.frames[frame].state is not :edited { return }
   if @store.read(segment) is some(bytes) {
     checked = check_image(segment, bytes, @buffer.frame_bytes())
     @buffer.revert(frame, checked)
@@ -643,7 +644,7 @@ fn Workspace.make_room(edit self, can_save: Bool) {
 
   // It only fails if no segment could have gone without a write.
   claim if fails {
-    every frame in @buffer.frames { frame.pins > 0 or frame.is_changed }
+    every frame in @buffer.frames { frame.pins > 0 or frame.state is not :saved }
   }
 
   if not @buffer.is_full() { return }
@@ -674,10 +675,10 @@ fn Workspace.save_frame(edit self, frame: Size) {
   proved require frame < @buffer.frames.size
   claim @buffer.only_saves(old @buffer)
   claim if succeeds {
-    not @buffer.frames[frame].is_changed and @doubt.is_within(old @doubt)
+    @buffer.frames[frame].state is :saved and @doubt.is_within(old @doubt)
   }
 
-  if not @buffer.frames[frame].is_changed { return }
+  if not @buffer.frames[frame].needs_saving() { return }
   var pending: List<Size> = [frame], entered = Set<Size>()
   while pending.last() is some(next) {
     invariant @buffer.only_saves(old @buffer) and @doubt.is_within(old @doubt)
@@ -685,7 +686,7 @@ fn Workspace.save_frame(edit self, frame: Size) {
     invariant if pending.first() is some(first) {
       first == frame
     } else {
-      not @buffer.frames[frame].is_changed
+      @buffer.frames[frame].state is :saved
     }
 
     awaited = @buffer.awaited_frames(next)
@@ -707,10 +708,10 @@ fn Workspace.write_image(edit self, frame: Size) {
   proved require @buffer.is_ready_to_save(frame)
   claim @buffer.only_saves(old @buffer)
   claim if succeeds {
-    not @buffer.frames[frame].is_changed and @doubt.is_within(old @doubt)
+    @buffer.frames[frame].state is :saved and @doubt.is_within(old @doubt)
   }
 
-  if not @buffer.frames[frame].is_changed { return }
+  if not @buffer.frames[frame].needs_saving() { return }
   store.put(edit @store, edit @doubt, @buffer.segment_in(frame), @buffer.image_of(frame))
   @buffer.mark_saved(frame)
 }

@@ -49,16 +49,17 @@ pub spec fn Buffer.place_of(self, id: RecordId, number: Int) -> Int? {
   if 0 <= number < placed.link_count { placed.links + 8 * number } else { none }
 }
 
+// Each frame that needed saving still does, and each that had edits still has.
 pub spec fn Buffer.keeps_marks_of(self, before: Buffer) -> Bool {
   @frames.size == before.frames.size and every frame in 0..@frames.size {
-    (if before.frames[frame].is_changed { @frames[frame].is_changed })
-      and if before.frames[frame].is_edited { @frames[frame].is_edited }
+    (if before.frames[frame].state is not :saved { @frames[frame].state is not :saved })
+      and if before.frames[frame].state is :edited { @frames[frame].state is :edited }
   }
 }
 
 pub spec fn Buffer.keeps_saved_counts_of(self, before: Buffer) -> Bool {
   @frames.size == before.frames.size and every index, was in before.frames {
-    if was.is_changed { @frames[index].saved_count == was.saved_count }
+    if was.state is not :saved { @frames[index].saved_count == was.saved_count }
   }
 }
 
@@ -93,7 +94,9 @@ pub spec fn Buffer.only_saves(self, before: Buffer) -> Bool {
     and @frames.size == before.frames.size
     and every index, now in @frames {
       was = before.frames[index]
-      now.segment == was.segment and now.pins == was.pins and (was.is_changed or not now.is_changed)
+      now.segment == was.segment
+        and now.pins == was.pins
+        and (was.state is not :saved or now.state is :saved)
     }
 }
 
@@ -173,9 +176,9 @@ pub spec fn Buffer.keeps_pins_of(self, before: Buffer) -> Bool {
   }
 }
 
-// The segment has a change for a save to write, or for a revert to throw away.
-pub spec fn Buffer.is_changed(self, segment: u32) -> Bool {
-  @frame_of(segment) is some(frame) and @frames[frame].is_changed and @frames[frame].is_edited
+// The segment has edits for a save to write, or for a revert to throw away.
+pub spec fn Buffer.has_edits(self, segment: u32) -> Bool {
+  @frame_of(segment) is some(frame) and @frames[frame].state is :edited
 }
 
 // A segment that's loaded was in the same frame, with the same records, data and targets.
@@ -287,10 +290,7 @@ spec fn Buffer.has_added_to(self, frame: Size, before: Buffer) -> Bool {
     and @keeps_all_but(frame, before)
     and every index, now in @frames {
       was = before.frames[index]
-      now.segment == was.segment
-        and now.pins == was.pins
-        and now.is_changed == was.is_changed
-        and now.is_edited == was.is_edited
+      now.segment == was.segment and now.pins == was.pins and now.state == was.state
     }
 }
 
@@ -334,8 +334,7 @@ spec fn Frame.waits_like(self, before: Frame) -> Bool {
 spec fn Frame.has_status_of(self, before: Frame) -> Bool {
   @segment == before.segment
     and @pins == before.pins
-    and @is_changed == before.is_changed
-    and @is_edited == before.is_edited
+    and @state == before.state
     and @saved_count == before.saved_count
 }
 
@@ -363,14 +362,14 @@ pub spec fn Buffer.only_reverts(self, frame: Size, before: Buffer) -> Bool {
 spec fn Frame.replaces(self, was: Frame) -> Bool {
   @pins == was.pins
     and @layout.records.size >= was.layout.records.size
-    and not @is_edited
+    and @state is not :edited
     and @wait is none
 }
 
 // The frame has the stored records and links. Any later record is removed and counts as unsaved.
 // It needs saving just if there are some, or if the store lacks the segment.
 spec fn Frame.has_only(self, bytes: [u8], stored: image.Checked?) -> Bool {
-  @is_changed == (stored is none or @saved_count < @layout.records.size)
+  (@state is not :saved) == (stored is none or @saved_count < @layout.records.size)
     and (every index in @saved_count..@layout.records.size { @layout.records[index].is_removed })
     and match stored {
       none => @saved_count == 0
