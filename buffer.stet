@@ -78,7 +78,7 @@ pub unique type Buffer {
   // The frame that was last loaded or prefetched, and how many more may be prefetched.
   last_prefetched: Size = 0,
   prefetch_credit: Size = 0,
-  uses_since_load: Int = 0,
+  quick_follows_since_load: Int = 0,
 
   recency: Recency,
 
@@ -122,7 +122,7 @@ pub unique type Buffer {
       and @selected_count <= placed.link_count)
   claim @reached == no_offset or @plan.record_at(@reached) is not none
   // Only a follow counts or rewrites a link. proved.stet has these claims for `edit_data`.
-  claim every pub method except [count_use, follow_quickly, edit_data] {
+  claim every pub method except [count_follow, follow_quickly, edit_data] {
     @memory().counts_nothing_since((old self).memory())
   }
   claim every pub method except [edit_data] { @threshold == old @threshold }

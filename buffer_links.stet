@@ -204,12 +204,12 @@ spec fn differ_only_in_counts(frames: [Frame], before: [Frame]) -> Bool {
   }
 }
 
-// Counts a use of a stored link and returns its target's offset, if the target has a shortcut.
+// Counts a follow of a stored link and returns its target's offset, if the target has a shortcut.
 // Otherwise it does nothing, and returns none.
 pub fn Buffer.follow_quickly(edit self, place: Size) -> Size? {
   require place + record.link_bytes <= @bytes.size
   proved require @plan.is_link(place), @memory().link(place) is :stored(_, _)
-  claim Buffer.count_use.calls.size <= Int(result is not none)
+  claim Buffer.count_follow.calls.size <= Int(result is not none)
   claim if result is some(at) {
     @plan.record_at(at)?.id == (old self).memory().target(place) and @has_counted(place, old self)
   } else {
@@ -219,23 +219,23 @@ pub fn Buffer.follow_quickly(edit self, place: Size) -> Size? {
   proof link.reads_stored(word_at(@bytes, place))
   id = link.id_in(@bytes.load_le64(place))
   target = try @quick_offset_of(id)
-  @uses_since_load += 1
+  @quick_follows_since_load += 1
   @note_use(@frame_at(target))
-  @count_use(place, target)
+  @count_follow(place, target)
   target
 }
 
-// Counts a use of a stored link, whose target is at `target`, and rewrites the link if that brings
-// it to the threshold.
-pub inline fn Buffer.count_use(edit self, place: Size, target: Size) {
+// Counts a follow of a stored link, whose target is at `target`, and rewrites the link if that
+// brings it to the threshold.
+pub inline fn Buffer.count_follow(edit self, place: Size, target: Size) {
   proved require @plan.is_link(place), @memory().link(place) is :stored(id, _) and @has(target, id)
   claim @has_counted(place, old self)
   claim if @memory().link(place) is :rewritten(at, _) { at == target }
 
   word = @bytes.load_le64(place)
   proof link.reads_stored(word)
-  if link.uses_in(word) + 1 < @threshold {
-    @store_link(place, link.with_another_use(word))
+  if link.follows_in(word) + 1 < @threshold {
+    @store_link(place, link.with_another_follow(word))
   } else {
     @rewrite(place, target)
     @add_rewritten(place, target, 1)
@@ -243,15 +243,15 @@ pub inline fn Buffer.count_use(edit self, place: Size, target: Size) {
   }
 }
 
-// One link has had one more use, and is rewritten just if that reached the threshold. It leads to
-// the same record either way.
+// One link has had one more follow, and is rewritten just if that reached the threshold. It leads
+// to the same record either way.
 pub spec fn Buffer.has_counted(self, place: Int, before: Buffer) -> Bool {
-  before.memory().link(place) is :stored(id, uses)
+  before.memory().link(place) is :stored(id, follows)
     and @memory().target(place) == id
     and @memory().differs_only_at(place, before.memory())
     and differ_only_in_counts(@frames, before.frames)
-    and if uses + 1 < @threshold {
-      @memory().link(place) is :stored(_, more) and more == uses + 1
+    and if follows + 1 < @threshold {
+      @memory().link(place) is :stored(_, more) and more == follows + 1
     } else {
       @memory().link(place) is :rewritten(_, _)
     }

@@ -6,8 +6,9 @@ part of buffer
 const max_prefetch_bytes = 256 * 1024
 const max_prefetch_credit = 4
 
-// With fewer uses between loads than this, the caller isn't walking, and prefetching wouldn't pay.
-const min_walk_uses = 128
+// If `follow_quickly` follows fewer links than this between loads, the caller isn't walking, and
+// prefetching wouldn't pay.
+const min_walk_follows = 128
 const cache_line_bytes = 64
 
 // A frame that's just been loaded is in the processor's cache, but its links' targets may not be.
@@ -15,7 +16,7 @@ simd fn Buffer.prefetch_after_load(edit self, frame: Size, checked: image.Checke
   claim never panics
 
   @last_prefetched = frame
-  if replace(edit @uses_since_load, 0) < min_walk_uses { return }
+  if replace(edit @quick_follows_since_load, 0) < min_walk_follows { return }
   @prefetch_credit = min(@prefetch_credit + 1, max_prefetch_credit)
   if checked is :v2(body) and body.loaded_bytes <= max_prefetch_bytes {
     body.each_far_target(id => @prefetch_target(id))

@@ -1,7 +1,7 @@
 // A link is one word of 64 bits, whose lowest two say what the rest hold.
 //
 //   empty      | 0                                                | 00
-//   stored     | segment: 32 | index: 16 | uses: 14               | 01
+//   stored     | segment: 32 | index: 16 | follows: 14            | 01
 //   rewritten  | offset / 8: 31          | first link / 8: 31     | 10
 //
 // The counter shares the word with the target, so following a link reads nothing else. A rewritten
@@ -28,7 +28,7 @@ RecordId is Shown {
 
 // How many times a link has to be followed before it's rewritten.
 pub type Threshold = Int where 1 <= it <= max_threshold
-pub type Uses = Int where 0 <= it < max_threshold
+pub type FollowCount = Int where 0 <= it < max_threshold
 
 // A place in the working buffer, in bytes. Only a multiple of 8 can go in a link.
 pub type Offset = Int where 0 <= it < max_buffer_bytes
@@ -37,12 +37,13 @@ pub type Offset = Int where 0 <= it < max_buffer_bytes
 pub type WordIndex = Int where 0 <= it < max_buffer_bytes / 8
 
 // A rewritten link has the places of its target and of that record's first link.
-pub type Link = empty | stored(RecordId, Uses) | rewritten(Offset, WordIndex)
+pub type Link = empty | stored(RecordId, FollowCount) | rewritten(Offset, WordIndex)
 
 pub inline fn pack(link: Link) -> u64 {
   match link {
     :empty => 0
-    :stored(id, uses) => (u64(id.segment) << 32) | (u64(id.index) << 16) | (u64(uses) << 2) | 1
+    :stored(id, follows) =>
+      (u64(id.segment) << 32) | (u64(id.index) << 16) | (u64(follows) << 2) | 1
     :rewritten(offset, links) => ((u64(offset) >> 3) << 33) | (u64(links) << 2) | 2
   }
 }
@@ -53,7 +54,7 @@ pub inline fn unpack(word: u64) -> Link {
     return :rewritten(Int((word >> 33) << 3), Int((word >> 2) & 0x7fff_ffff))
   }
 
-  :stored(id_in(word), uses_in(word))
+  :stored(id_in(word), follows_in(word))
 }
 
 // The same, for claims that needn't look at the bits.
@@ -72,13 +73,13 @@ pub inline fn id_in(word: u64) -> RecordId {
 }
 
 // The counter in a word that's known to be a stored link.
-pub inline fn uses_in(word: u64) -> Uses { Int((word & 0xffff) >> 2) }
+pub inline fn follows_in(word: u64) -> FollowCount { Int((word & 0xffff) >> 2) }
 
 // Adds one to the counter of a stored link, which mustn't be at its largest.
-pub inline fn with_another_use(word: u64) -> u64 {
+pub inline fn with_another_follow(word: u64) -> u64 {
   require word + (1 << 2) <= u64.max_value()
-  claim if meaning(word) is :stored(id, uses) and uses + 1 < max_threshold {
-    meaning(result) is :stored(same, more) and same == id and more == uses + 1
+  claim if meaning(word) is :stored(id, follows) and follows + 1 < max_threshold {
+    meaning(result) is :stored(same, more) and same == id and more == follows + 1
   }
 
   word + (1 << 2)
@@ -124,5 +125,7 @@ pub proof fn unpack_undoes_pack(link: Link) {
 }
 
 pub proof fn reads_stored(word: u64) {
-  claim if meaning(word) is :stored(id, uses) { id_in(word) == id and uses_in(word) == uses }
+  claim if meaning(word) is :stored(id, follows) {
+    id_in(word) == id and follows_in(word) == follows
+  }
 }

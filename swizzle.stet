@@ -296,8 +296,8 @@ pub inline fn Workspace.follow(edit self, record: Record, number: Int) -> Record
       and source.has_target(record.id, number, result?.id)
   }
 
-  // It counts at most one use, of this link, and none if it fails.
-  claim Buffer.count_use.calls.size <= Int(succeeds)
+  // It counts at most one follow, of this link, and none if it fails.
+  claim Buffer.count_follow.calls.size <= Int(succeeds)
   claim if succeeds { @buffer.counts_only(record.id, number, old @buffer) }
 
   (offset, first_link) = try @find_target(record, number)
@@ -315,7 +315,7 @@ pub inline fn Workspace.link_count(edit self, record: Record) -> Int fails Probl
   @buffer.link_count(at)
 }
 
-// The identifier that a link leads to. This doesn't load the target, or count as a use.
+// The identifier that a link leads to. This doesn't load the target, or count as a follow.
 pub fn Workspace.link(edit self, record: Record, number: Int) -> RecordId?
     fails Problem | S.Failure {
   claim if succeeds {
@@ -507,7 +507,7 @@ inline fn Workspace.locate_link(edit self, record: Record, number: Int) -> Size 
 // Follows a link, and returns its target's offset and first link. Most calls find both records
 // quickly, and only that case is worth inlining.
 inline fn Workspace.find_target(edit self, record: Record, number: Int) -> (Size, u32)? {
-  claim Buffer.count_use.calls.size <= Int(succeeds)
+  claim Buffer.count_follow.calls.size <= Int(succeeds)
   claim if succeeds { @buffer.counts_only(record.id, number, old @buffer) }
   claim @buffer.keeps_pins_of(old @buffer)
   claim if succeeds {
@@ -534,7 +534,7 @@ inline fn Workspace.find_target(edit self, record: Record, number: Int) -> (Size
 }
 
 simd fn Workspace.follow_any(edit self, record: Record, number: Int) -> Size? {
-  claim Buffer.count_use.calls.size <= Int(succeeds)
+  claim Buffer.count_follow.calls.size <= Int(succeeds)
   claim if succeeds { @buffer.counts_only(record.id, number, old @buffer) }
   claim @buffer.keeps_pins_of(old @buffer)
   claim if succeeds { @buffer.has_reached(record.id, number, result, old @buffer) }
@@ -563,7 +563,7 @@ fn Workspace.follow_stored(
   claim @buffer.keeps_pins_of(old @buffer)
   claim before store.put(_, _, _, _) { can_save and store.put never failed }
   claim if succeeds { @buffer.has(result, id) }
-  claim Buffer.count_use.calls.size <= Int(succeeds)
+  claim Buffer.count_follow.calls.size <= Int(succeeds)
   claim @buffer.memory()
     .counts_only_at(if @is_loaded(source) { some(place) } else { none }, (old @buffer).memory())
   claim if succeeds and @buffer.frame_of(source) is some(own) {
@@ -576,7 +576,10 @@ fn Workspace.follow_stored(
   proof unfold @buffer.memory().keeps_frame(frame, (old @buffer).memory())
 
   // Loading the target may have pushed the link's own segment out.
-  if @buffer.frames[@buffer.frame_at(place)].segment == source { @buffer.count_use(place, target) }
+  if @buffer.frames[@buffer.frame_at(place)].segment == source {
+    @buffer.count_follow(place, target)
+  }
+
   target
 }
 

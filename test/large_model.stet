@@ -30,7 +30,7 @@ fn main() {
     }
   }
 
-  var n = 0, record = space.find(id_of(0)), rewritten_uses = 0
+  var n = 0, record = space.find(id_of(0)), rewritten_follows = 0
   for _ in 0..3_000_000 {
     number = rng.below(4)
     if rng.below(100) == 0 {
@@ -38,7 +38,7 @@ fn main() {
       space.set_link(record, number, id_of(targets[4 * n + number]))
     }
 
-    rewritten_uses += Int(space.is_rewritten(record.id, number))
+    rewritten_follows += Int(space.is_rewritten(record.id, number))
     record = space.follow(record, number) else panic("a link was emptied")
     n = targets[4 * n + number]
     if record.id != id_of(n) or space.with_data(record, data => data.load_le64(0)) != u64(n) {
@@ -46,7 +46,7 @@ fn main() {
     }
   }
 
-  if rewritten_uses < 10_000 { panic("too few links were rewritten for this to be a test") }
+  if rewritten_follows < 10_000 { panic("too few links were rewritten for this to be a test") }
 
   space.save_all()
   var reopened = Workspace.new(space.store, options)
@@ -55,5 +55,5 @@ fn main() {
     if reopened.link(source, at % 4) != id_of(target) { panic("a link was saved wrongly") }
   }
 
-  Console.print("{rewritten_uses} uses were of rewritten links")
+  Console.print("{rewritten_follows} follows were of rewritten links")
 }

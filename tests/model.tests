@@ -34,7 +34,7 @@ type Outage = up | no_reads | no_writes | no_replies
 // A reverted segment may have nothing unsaved but the indexes that it used up.
 type Unsaved = nothing | indexes | edits
 
-data PlainLink { target: RecordId? = none, uses: Int = 0 }
+data PlainLink { target: RecordId? = none, follows: Int = 0 }
 data PlainRecord { data: List<u8>, links: List<PlainLink>, is_removed: Bool = false }
 
 type Trial {
@@ -102,7 +102,7 @@ fn Trial.apply(edit self, step: Step) {
       expect found?.id == @plain[record.id].links[number].target
       target = found else return
       @forget_released()
-      if @space.is_loaded(record.id.segment) { @plain[record.id].links[number].uses += 1 }
+      if @space.is_loaded(record.id.segment) { @plain[record.id].links[number].follows += 1 }
       expect @space.data(target) == @plain[target.id].data
     }
     :set_link(n, link, target) => @set_link(n, link, @pick(target).id)
@@ -309,8 +309,8 @@ fn Trial.restore(edit self, gone: [u32]) {
   for key, edit record in @plain {
     for edit link in record.links {
       target = link.target else continue
-      is_restored = link.uses >= @threshold and gone.has(target.segment)
-      if is_restored or gone.has(key.segment) { link.uses = 0 }
+      is_restored = link.follows >= @threshold and gone.has(target.segment)
+      if is_restored or gone.has(key.segment) { link.follows = 0 }
     }
   }
 }
@@ -355,8 +355,8 @@ fn Trial.step(edit self, step: Step, outage: Outage) {
   var rewritten = 0
   for key, record in @plain {
     for number, link in record.links {
-      expect @space.is_rewritten(key, number) == (link.uses >= @threshold)
-      if link.uses >= @threshold { rewritten += 1 }
+      expect @space.is_rewritten(key, number) == (link.follows >= @threshold)
+      if link.follows >= @threshold { rewritten += 1 }
     }
   }
 

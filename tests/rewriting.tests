@@ -10,13 +10,13 @@ fn set_and_follow(edit space: Workspace<TestStore>, source: RecordId, target: Re
   record
 }
 
-test "a link is rewritten on the use that reaches the threshold" {
+test "a link is rewritten on the follow that reaches the threshold" {
   threshold = each(1, 2, 3, 16_384)
   var space = sample(2, threshold)
   source = space.find(id(0, 0))
   space.set_link(source, 0, id(1, 1))
-  for uses in 0..threshold + 2 {
-    expect space.is_rewritten(source.id, 0) == (uses >= threshold)
+  for follows in 0..threshold + 2 {
+    expect space.is_rewritten(source.id, 0) == (follows >= threshold)
     expect space.link(source, 0) == id(1, 1) and space.follow(source, 0)?.id == id(1, 1)
   }
 
