@@ -6,6 +6,7 @@
 //   links of record 0 | links of record 1 | … free … | record 1 | record 0
 
 part buffer_frames
+part buffer_hints
 part buffer_images
 part buffer_links
 part buffer_prefetch
@@ -38,13 +39,6 @@ pub type FrameBytes = Int where record.header_bytes <= it <= 1 << 32 and it.is_p
 
 type FrameShift = Int where 4 <= it <= 32
 
-// No segment has this number.
-const no_segment = -1
-
-// No record has this key, or this offset.
-const no_key: u64 = 1 << 48
-const no_offset = -1
-
 pub unique type Buffer {
   // These hold offsets, so they're private, and other modules have to ask for an image.
   bytes: List<u8>,
@@ -54,40 +48,19 @@ pub unique type Buffer {
   frame_by_segment: Map<u32, Size>,
   vacant: List<Size>,
   tracker: Tracker,
-
-  // A compact copy of each frame's segment, so that one comparison shows that a segment is there.
-  // It's `no_segment` for a frame that's vacant, or whose records are being moved.
-  segments: List<Int>,
-
-  // These are only for what's in `segments`.
-  shortcuts: Shortcuts,
-
-  // The last record whose link was followed, since its other links often come next. It's forgotten
-  // whenever a frame is.
-  selected: u64 = no_key,
-  selected_links: Size = 0,
-  selected_count: Size = 0,
-
-  // When it was last used. While that's the latest use of all, another needn't be noted.
-  selected_use: Int = 0,
-
-  // The offset of the record that a link last led to, since that's usually the next to be used.
-  // It's forgotten along with `selected`.
-  reached: Int = no_offset,
+  recency: Recency,
+  hints: Hints,
 
   // The frame that was last loaded or prefetched, and how many more may be prefetched.
   last_prefetched: Size = 0,
   prefetch_credit: Size = 0,
   quick_follows_since_load: Int = 0,
 
-  recency: Recency,
-
-  // Where every record and link is, and which record is selected.
+  // Where every record and link is.
   pub readonly plan: ProofOnly<Plan>,
-  selected_at: ProofOnly<Size> = proof_only(0),
 }
-  where selected_links + 8 * selected_count <= bytes.size
-    and segments.size == frames.size
+  where hints.selected.links + 8 * hints.selected.link_count <= bytes.size
+    and hints.segments.size == frames.size
     and recency.size() == frames.size
   // The directory and the frames agree on where each segment is.
   claim every segment, frame in @frame_by_segment {
@@ -97,9 +70,6 @@ pub unique type Buffer {
     if frame.segment is some(segment) { @frame_by_segment.get(segment) == index }
   }
   claim every frame in @frames { frame.segment is not none or frame.state is :saved }
-  claim every frame, segment in @segments {
-    segment == no_segment or (@frames[frame].segment is some(loaded) and loaded == segment)
-  }
   // A frame that's listed as vacant is, and is listed once.
   claim every frame in @vacant { frame < @frames.size and @frames[frame].segment is none }
   claim every j in 0..@vacant.size {
@@ -113,14 +83,17 @@ pub unique type Buffer {
   // Each rewritten link leads to a loaded record, and is listed if that's in another frame.
   claim Memory(@bytes, @plan).has_no_dangling_link()
   claim Memory(@bytes, @plan).is_tracked_by(@tracker)
-  // Neither a shortcut nor the selected record is ever out of date.
-  claim memory.are_right(@shortcuts, @plan)
-  claim @selected == no_key
-    or (@plan.record_at(@selected_at) is some(placed)
-      and key_of(placed.id) == @selected
-      and @selected_links == placed.links
-      and @selected_count <= placed.link_count)
-  claim @reached == no_offset or @plan.record_at(@reached) is not none
+  // No hint is ever out of date.
+  claim every frame, segment in @hints.segments {
+    segment == no_segment or (@frames[frame].segment is some(loaded) and loaded == segment)
+  }
+  claim memory.are_right(@hints.shortcuts, @plan)
+  claim @hints.selected.key == no_key
+    or (@plan.record_at(@hints.selected.at) is some(placed)
+      and key_of(placed.id) == @hints.selected.key
+      and @hints.selected.links == placed.links
+      and @hints.selected.link_count <= placed.link_count)
+  claim @hints.reached == no_offset or @plan.record_at(@hints.reached) is not none
   // Only a follow counts or rewrites a link. proved.stet has these claims for `edit_data`.
   claim every pub method except [count_follow, follow_quickly, edit_data] {
     @memory().counts_nothing_since((old self).memory())
@@ -178,9 +151,11 @@ pub fn Buffer.new(frame_count: Size, frame_bytes: FrameBytes, threshold: Thresho
     frame_by_segment: Map(),
     vacant: List.filled_by(frame_count, i => frame_count - 1 - i),
     tracker: Tracker.new(frame_count),
-    segments: List.filled(frame_count, no_segment),
-    shortcuts: Shortcuts.new(frame_count),
     recency: Recency.new(frame_count),
+    hints: Hints {
+      segments: List.filled(frame_count, no_segment),
+      shortcuts: Shortcuts.new(frame_count),
+    },
     plan: proof_only(plan),
   }
 }
@@ -218,24 +193,6 @@ inline fn Buffer.bounds_of(self, frame: Size) -> (Size, Size) {
 }
 
 pub fn Buffer.frame_of(self, segment: u32) -> Size? { try @frame_by_segment.get(segment) }
-
-// Returns a segment's frame by its shortcut, so it may miss one that's loaded.
-pub inline fn Buffer.quick_frame_of(self, segment: u32) -> Size? {
-  claim never panics
-  claim result is none or result == @frame_of(segment)
-
-  frame = @frame_at(try @shortcuts.guess_offset_in(segment))
-  if @has_segment(frame, segment) { frame } else { none }
-}
-
-// The same, for a record's offset.
-pub inline fn Buffer.quick_offset_of(self, id: RecordId) -> Size? {
-  claim never panics
-  claim if result is some(at) { @has(at, id) }
-
-  if @shortcuts.offset_of(id.segment, id.index) is some(at) { return at }
-  @offset_of(try @quick_frame_of(id.segment), id.index)
-}
 
 fn Buffer.used_bytes(self, frame: Size) -> Int {
   @frame_bytes() - (@frames[frame].records_start - @frames[frame].links_end)
@@ -283,7 +240,13 @@ fn Buffer.occupy(edit self, segment: u32) -> Size {
   @frames[frame] = Frame.empty(segment, @frame_shift, frame)
   @frame_by_segment[segment] = frame
   @plan = proof_only(@plan.with_layout(frame, @frames[frame].layout))
-  proof writes.frame_grown((old self).memory(), Memory(@bytes, @plan), frame, @tracker, @shortcuts)
+  proof writes.frame_grown(
+    (old self).memory(),
+    Memory(@bytes, @plan),
+    frame,
+    @tracker,
+    @hints.shortcuts,
+  )
   frame
 }
 
@@ -318,35 +281,12 @@ fn Buffer.empty(edit self, frame: Size) {
   @vacant.push(frame)
   @plan = proof_only(@plan.with_layout(frame, @frames[frame].layout))
   proof writes.frame_emptied(before, restored, Memory(@bytes, @plan), frame, old @tracker, @tracker)
-  proof writes.shortcuts_outlast(before.plan, @plan, frame, @shortcuts)
+  proof writes.shortcuts_outlast(before.plan, @plan, frame, @hints.shortcuts)
 }
 
 pub fn Buffer.pin(edit self, frame: Size) { @frames[frame].pins += 1 }
 
 pub fn Buffer.unpin(edit self, frame: Size) { @frames[frame].pins -= 1 }
-
-// Lets the quick ways of finding a record lead to a frame.
-pub fn Buffer.remember(edit self, frame: Size, segment: u32) {
-  proved require @frame_of(segment) == frame
-  claim never panics
-
-  @segments[frame] = segment
-  @shortcuts.set(segment, @frames[frame].starts)
-  prove every id: RecordId {
-    if @shortcuts.answer(id) is some(at) { @plan.record_at(at)?.id == id }
-  } by {
-    if id.segment == segment { plans.finds_record(@plan, frame, id.index) }
-  }
-}
-
-fn Buffer.forget(edit self, frame: Size) {
-  claim frame < @frames.size and @is_forgotten(frame)
-
-  @segments[frame] = no_segment
-  @shortcuts.remove(@segment_in(frame))
-  @selected = no_key
-  @reached = no_offset
-}
 
 pub inline fn Buffer.note_use(edit self, frame: Size) { @recency.note_use(frame) }
 
@@ -437,7 +377,13 @@ inline fn Buffer.append(edit self, frame: Size, link_count: u32, data: [u8]) -> 
   proof writes.has_layout(@memory(), frame)
   at = try @frames[frame].add_with_empty_links(edit @bytes, link_count, data)
   @plan = proof_only(@plan.with_layout(frame, @frames[frame].layout))
-  proof writes.frame_grown((old self).memory(), Memory(@bytes, @plan), frame, @tracker, @shortcuts)
+  proof writes.frame_grown(
+    (old self).memory(),
+    Memory(@bytes, @plan),
+    frame,
+    @tracker,
+    @hints.shortcuts,
+  )
   proof plans.finds_record(@plan, frame, @plan.layouts[frame].records.size - 1)
   at
 }
@@ -472,38 +418,6 @@ pub fn Buffer.ids_in(self, frame: Size, segment: u32) -> List<RecordId> {
   }
 
   ids
-}
-
-// Whether a record is at an offset. The offset may come from another workspace, so the bytes there
-// can't tell: any record's data might spell a header.
-pub inline fn Buffer.holds(self, at: Size, id: RecordId) -> Bool {
-  claim if result { @has(at, id) }
-
-  if at == @reached { return @id_at(at) == id }
-  frame = @frame_at(at)
-  @has_segment(frame, id.segment) and @frames[frame].starts.has(id.index, at)
-}
-
-inline fn Buffer.has_segment(self, frame: Size, segment: u32) -> Bool {
-  frame < @segments.size and @segments[frame] == segment
-}
-
-inline fn Buffer.starts_at(self, frame: Size, at: Size, id: RecordId) -> Bool {
-  require frame < @frames.size
-  claim if result and frame == @plan.frame_at(at) and @frames[frame].segment == id.segment {
-    @has(at, id)
-  }
-
-  // The way to check a start differs once records have moved, and a walk would often mispredict it.
-  if at == @reached { return @id_at(at).index == id.index }
-  @frames[frame].starts.has(id.index, at)
-}
-
-// Notes that a link has led to a record.
-pub inline fn Buffer.reach(edit self, at: Size) {
-  proved require @plan.record_at(at) is not none
-
-  @reached = at
 }
 
 pub inline fn Buffer.id_at(self, at: Size) -> RecordId {

@@ -12,7 +12,13 @@ fn Buffer.fill(edit self, frame: Size, segment: u32, checked: image.Checked) {
   @frames[frame].fill(edit @bytes, segment, checked)
   @frames[frame].saved_count = @frames[frame].starts.size()
   @plan = proof_only(@plan.with_layout(frame, @frames[frame].layout))
-  proof writes.frame_grown((old self).memory(), Memory(@bytes, @plan), frame, @tracker, @shortcuts)
+  proof writes.frame_grown(
+    (old self).memory(),
+    Memory(@bytes, @plan),
+    frame,
+    @tracker,
+    @hints.shortcuts,
+  )
   proof if checked is :v2(passed) {
     images.frame_unpacked(Memory(@bytes, @plan), frame, passed.body)
   }

@@ -2,75 +2,6 @@
 
 part of buffer
 
-// Selects a record if it's quick to find, and notes the use. The caller gives its offset and first
-// link, so that the processor can read a link while it waits for the header.
-pub inline fn Buffer.select(edit self, at: Size, id: RecordId, first_link: u32) -> Bool {
-  claim if result { @is_selected(id) }
-
-  key = key_of(id)
-  if key == @selected {
-    if @selected_use != @recency.now { @use_selected(@frame_at(@selected_links)) }
-    return true
-  }
-
-  frame = @frame_at(at)
-  if not @has_segment(frame, id.segment) { return false }
-  if at != @reached and @frames[frame].starts.is_all_listed() { return @select_by_id(frame, id) }
-  if not @starts_at(frame, at, id) or record.first_link(@bytes, at) != first_link { return false }
-  proof writes.has_header(@memory(), at)
-  @select_at(frame, at, key, first_link)
-  true
-}
-
-// Once a frame's records have moved, some handles to them are stale and some aren't. Looking each
-// one up is faster than testing its offset first.
-inline fn Buffer.select_by_id(edit self, frame: Size, id: RecordId) -> Bool {
-  proved require @frame_of(id.segment) == frame
-  claim if result { @is_selected(id) }
-
-  at = @offset_of(frame, id.index) else return false
-  proof writes.has_header(@memory(), at)
-  @select_at(frame, at, key_of(id), record.first_link(@bytes, at))
-  true
-}
-
-inline fn Buffer.select_at(edit self, frame: Size, at: Size, key: u64, first_link: u32) {
-  require frame < @frames.size
-  proved require @plan.record_at(at) is some(placed)
-    and key == key_of(placed.id)
-    and 8 * first_link == placed.links
-
-  (links, count) = (8 * Int(first_link), record.short_count(@bytes, at))
-  if links + 8 * Int(count) > @bytes.size { panic("a record is inside the buffer") }
-  (@selected, @selected_links, @selected_count) = (key, links, count)
-  @selected_at = proof_only(at)
-  @use_selected(frame)
-}
-
-inline fn Buffer.use_selected(edit self, frame: Size) {
-  @note_use(frame)
-  @selected_use = @recency.now
-}
-
-inline fn key_of(id: RecordId) -> u64 {
-  claim result == id.segment + (id.index << 32)
-
-  u64(id.segment) | (u64(id.index) << 32)
-}
-
-pub spec fn Buffer.is_selected(self, id: RecordId) -> Bool {
-  @selected != no_key and @has(@selected_at, id)
-}
-
-// The place of one of the selected record's links. It may miss one whose number is very large.
-pub inline fn Buffer.selected_link(self, number: Int) -> Size? {
-  claim every id: RecordId {
-    if @is_selected(id) and result is some(place) { @has_link(place, id, number) }
-  }
-
-  if 0 <= number < @selected_count { @selected_links + 8 * number } else { none }
-}
-
 // This record's link of this number is at this place.
 pub spec fn Buffer.has_link(self, place: Int, id: RecordId, number: Int) -> Bool {
   @place_of(id, number) == place
@@ -204,8 +135,8 @@ spec fn differ_only_in_counts(frames: [Frame], before: [Frame]) -> Bool {
   }
 }
 
-// Counts a follow of a stored link and returns its target's offset, if the target has a shortcut.
-// Otherwise it does nothing, and returns none.
+// Counts a follow of a stored link and returns its target's offset, if the hints give that offset
+// or the target's frame. Otherwise it does nothing, and returns none.
 pub fn Buffer.follow_quickly(edit self, place: Size) -> Size? {
   require place + record.link_bytes <= @bytes.size
   proved require @plan.is_link(place), @memory().link(place) is :stored(_, _)

@@ -57,7 +57,7 @@ fn Buffer.repack(edit self, frame: Size, at: Size, shape: Shape?) {
   @plan = proof_only(@plan.with_layout(frame, @frames[frame].layout))
   spec after = Memory(@bytes, @plan)
   proof moves.frame_repacked(before, restored, after, frame, old @tracker, @tracker)
-  proof writes.shortcuts_outlast(before.plan, @plan, frame, @shortcuts)
+  proof writes.shortcuts_outlast(before.plan, @plan, frame, @hints.shortcuts)
   proof moves.keeps_contents(before, restored, after, frame, index, shape, targets)
 }
 

@@ -33,7 +33,7 @@ fn Buffer.refill(edit self, frame: Size, segment: u32, stored: image.Checked?) {
   @frames[frame] = fresh
   @plan = proof_only(@plan.with_layout(frame, @frames[frame].layout))
   proof moves.frame_repacked(before, restored, Memory(@bytes, @plan), frame, old @tracker, @tracker)
-  proof writes.shortcuts_outlast(before.plan, @plan, frame, @shortcuts)
+  proof writes.shortcuts_outlast(before.plan, @plan, frame, @hints.shortcuts)
 }
 
 // Fills an empty frame that's to replace `was`, and keeps only its pins and its used indexes.

@@ -601,19 +601,8 @@ inline fn Workspace.frame_for(edit self, segment: u32, can_save: Bool = true) ->
   claim if (old self).is_loaded(segment) { succeeds }
   claim @buffer.pins_of(segment) == (old @buffer).pins_of(segment)
 
-  frame = @buffer.quick_frame_of(segment) else @remember_or_load(segment, can_save)
+  frame = @buffer.find_frame(segment) else @load(segment, can_save)
   @buffer.note_use(frame)
-  frame
-}
-
-fn Workspace.remember_or_load(edit self, segment: u32, can_save: Bool) -> Size {
-  claim @buffer.only_loads(segment, old @buffer)
-  claim if succeeds { @buffer.frame_of(segment) == result }
-  claim @buffer.pins_of(segment) == (old @buffer).pins_of(segment)
-  claim if (old self).is_loaded(segment) { succeeds }
-
-  frame = @buffer.frame_of(segment) else return @load(segment, can_save)
-  @buffer.remember(frame, segment)
   frame
 }
 

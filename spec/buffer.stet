@@ -271,15 +271,15 @@ pub spec fn Buffer.counts_only(self, id: RecordId, number: Int, before: Buffer) 
   @memory().counts_only_at(@place_of(id, number), before.memory())
 }
 
-// No entry in `segments`, shortcut or selection leads to the frame.
+// No hint leads to the frame.
 spec fn Buffer.is_forgotten(self, frame: Size) -> Bool {
   require frame < @frames.size
 
-  @segments[frame] == no_segment
-    and @selected == no_key
-    and @reached == no_offset
+  @hints.segments[frame] == no_segment
+    and @hints.selected.key == no_key
+    and @hints.reached == no_offset
     and every id: RecordId {
-      @shortcuts.answer(id) is none or @frames[frame].segment != id.segment
+      @hints.shortcuts.answer(id) is none or @frames[frame].segment != id.segment
     }
 }
 
