@@ -70,10 +70,6 @@ pub unique type Workspace<S: Store> {
 
   // A new workspace can't know how the last one's writes ended.
   internal readonly doubt: Doubt = Doubt.everything(),
-
-  // How often a segment couldn't be saved to make room. A call that needs room twice compares this,
-  // so as not to try a second write.
-  failed_saves: Int = 0,
 }
   // No pin is lost. `unpin` has a claim of its own, and proved.stet has those for `edit_data`.
   claim every pub method except [unpin, edit_data] { @buffer.keeps_pins_of(old @buffer) }
@@ -131,7 +127,7 @@ pub fn Workspace.create(edit self, segment: u32) fails Problem | S.Failure {
     fail Problem.segment_exists(segment)
   }
 
-  @make_room(can_save: true)
+  _ = @make_room(can_save: true)
   @buffer.create(segment)
 }
 
@@ -165,7 +161,7 @@ pub fn Workspace.add(edit self, segment: u32, link_count: u32, data: [u8]) -> Re
   }
 
   offset = @buffer.add(frame, link_count, data) else fail Problem.segment_full(segment)
-  record = @record_at(offset)
+  record = @record_at(offset, @buffer.id_at(offset))
   prove @buffer.has(offset, record.id)
   record
 }
@@ -236,7 +232,9 @@ pub fn Workspace.find(edit self, id: RecordId) -> Record fails Problem | S.Failu
   claim if (old @buffer).is_removed(id) { fails Problem.removed(_) }
   claim @buffer.only_loads(id.segment, old @buffer)
 
-  @look_up(id, can_save: true)
+  frame = @frame_for(id.segment)
+  offset = @look_up(frame, id)
+  @record_at(offset, id)
 }
 
 // The identifiers of a segment's living records, in order of index. It loads the segment if need
@@ -447,23 +445,25 @@ pub fn Workspace.revert(edit self, segment: u32) fails Problem | S.Failure {
   }
 }
 
-inline fn Workspace.record_at(self, offset: Size) -> Record {
-  Record { id: @buffer.id_at(offset), offset, first_link: @buffer.first_link(offset) }
+// The caller gives the identifier, so that using it needn't wait for the record's header.
+inline fn Workspace.record_at(self, offset: Size, id: RecordId) -> Record {
+  Record { id, offset, first_link: @buffer.first_link(offset) }
 }
 
 inline fn Workspace.with_first_link(self, offset: Size) -> (Size, u32) {
   (offset, @buffer.first_link(offset))
 }
 
-inline fn Workspace.look_up(edit self, id: RecordId, can_save: Bool) -> Record {
-  claim if succeeds { result.id == id and @buffer.has(result.offset, id) }
+// A record's offset in its segment's frame.
+inline fn Workspace.look_up(edit self, frame: Size, id: RecordId) -> Size {
+  proved require @buffer.frame_of(id.segment) == frame
+  claim if succeeds { @buffer.has(result, id) }
   claim if (old @buffer).placed(id) is not none { succeeds }
   claim @buffer.only_loads(id.segment, old @buffer)
 
-  frame = @frame_for(id.segment, can_save)
   offset = @buffer.offset_of(frame, id.index) else fail @why_missing(frame, id)
   @buffer.expect_walk(frame)
-  Record { id, offset, first_link: @buffer.first_link(offset) }
+  offset
 }
 
 fn Workspace.why_missing(self, frame: Size, id: RecordId) -> Problem {
@@ -533,18 +533,22 @@ inline fn Workspace.find_target(edit self, record: Record, number: Int) -> (Size
   @with_first_link(try @follow_any(record, number))
 }
 
+// No other call can load two segments. If a write fails while this loads the link's own, it loads
+// the target's without trying another. The link's segment needs no saving then, so it can go.
 simd fn Workspace.follow_any(edit self, record: Record, number: Int) -> Size? {
   claim Buffer.count_follow.calls.size <= Int(succeeds)
   claim if succeeds { @buffer.counts_only(record.id, number, old @buffer) }
   claim @buffer.keeps_pins_of(old @buffer)
   claim if succeeds { @buffer.has_reached(record.id, number, result, old @buffer) }
 
-  failed_before = @failed_saves
+  source = record.id.segment
+  var can_save = true
+  if @buffer.find_frame(source) is none { can_save = @load(source, can_save).can_still_save }
+
   place = @locate_link(record, number)
-  can_save = @failed_saves == failed_before
   match @buffer.link(place) {
     :rewritten(offset, _) => offset
-    :stored(id, _) => @follow_stored(record.id.segment, place, id, can_save)
+    :stored(id, _) => @follow_stored(source, place, id, can_save)
     :empty => none
   }
 }
@@ -572,7 +576,9 @@ fn Workspace.follow_stored(
       and @buffer.memory().target(place) == id
   }
 
-  target = @locate_target(id, can_save)
+  target_frame = @buffer.find_frame(id.segment) else @load(id.segment, can_save).frame
+  @buffer.note_use(target_frame)
+  target = @look_up(target_frame, id)
   proof unfold @buffer.memory().keeps_frame(frame, (old @buffer).memory())
 
   // Loading the target may have pushed the link's own segment out.
@@ -583,15 +589,8 @@ fn Workspace.follow_stored(
   target
 }
 
-inline fn Workspace.locate_target(edit self, id: RecordId, can_save: Bool) -> Size {
-  claim if succeeds { @buffer.has(result, id) }
-  claim @buffer.only_loads(id.segment, old @buffer)
-  claim before store.put(_, _, _, _) { can_save and store.put never failed }
-
-  @look_up(id, can_save).offset
-}
-
-inline fn Workspace.frame_for(edit self, segment: u32, can_save: Bool = true) -> Size {
+// A segment's frame, for a call that loads no other.
+inline fn Workspace.frame_for(edit self, segment: u32) -> Size {
   claim @buffer.only_loads(segment, old @buffer)
   claim if succeeds { @buffer.frame_of(segment) == result }
   claim if succeeds {
@@ -601,25 +600,27 @@ inline fn Workspace.frame_for(edit self, segment: u32, can_save: Bool = true) ->
   claim if (old self).is_loaded(segment) { succeeds }
   claim @buffer.pins_of(segment) == (old @buffer).pins_of(segment)
 
-  frame = @buffer.find_frame(segment) else @load(segment, can_save)
+  frame = @buffer.find_frame(segment) else @load(segment, can_save: true).frame
   @buffer.note_use(frame)
   frame
 }
 
+data Loaded { frame: Size, can_still_save: Bool }
+
 // Room is made last, so that a segment that can't be loaded doesn't push another one out.
-fn Workspace.load(edit self, segment: u32, can_save: Bool) -> Size {
+fn Workspace.load(edit self, segment: u32, can_save: Bool) -> Loaded {
   proved require not @is_loaded(segment)
   claim @buffer.only_loads(segment, old @buffer)
-  claim if succeeds { @buffer.frame_of(segment) == result }
+  claim if succeeds { @buffer.frame_of(segment) == result.frame }
   claim @buffer.pins_of(segment) == (old @buffer).pins_of(segment)
 
   bytes = @store.read(segment) else fail Problem.no_such_segment(segment)
   checked = check_image(segment, bytes, @buffer.frame_bytes())
-  @make_room(can_save)
+  can_still_save = @make_room(can_save)
   spec with_room = @buffer
   frame = @buffer.load(segment, checked)
   proof buffer.loads_after_release(old @buffer, with_room, @buffer, frame, segment)
-  frame
+  Loaded { frame, can_still_save }
 }
 
 inline fn check_image(segment: u32, bytes: [u8], frame_bytes: Size) -> image.Checked {
@@ -628,9 +629,9 @@ inline fn check_image(segment: u32, bytes: [u8], frame_bytes: Size) -> image.Che
   checked
 }
 
-// Once a write has failed, a call can only need room again for the target of a link that it has
-// just loaded. So without `can_save`, at least that link's segment can go.
-fn Workspace.make_room(edit self, can_save: Bool) {
+// Sees that a frame is vacant, and returns whether the call may still save. After one failed write
+// it may not, and only a segment that needs no saving can go.
+fn Workspace.make_room(edit self, can_save: Bool) -> Bool {
   claim @buffer.only_releases(old @buffer)
   claim if succeeds { not @buffer.is_full() }
 
@@ -639,13 +640,15 @@ fn Workspace.make_room(edit self, can_save: Bool) {
     every frame in @buffer.frames { frame.pins > 0 or frame.state is not :saved }
   }
 
-  if not @buffer.is_full() { return }
+  if not @buffer.is_full() { return can_save }
   frame = @buffer.victim(can_save) else fail Problem.all_pinned
   @release_frame(frame) catch failure {
-    @failed_saves += 1
-    unchanged = @buffer.victim(can_save: false) else fail failure
-    @buffer.release(unchanged)
+    saved = @buffer.victim(can_save: false) else fail failure
+    @buffer.release(saved)
+    return false
   }
+
+  can_save
 }
 
 fn Workspace.release_frame(edit self, frame: Size) {
