@@ -19,6 +19,7 @@ import ./image
 import ./image_v1
 import ./image_v2
 import ./link { Link, Offset, RecordId, Threshold }
+import ./proofs/detached
 import ./proofs/images
 import ./proofs/moves
 import ./proofs/writes
@@ -269,18 +270,22 @@ fn Buffer.empty(edit self, frame: Size) {
   claim @memory().counts_nothing_since((old self).memory())
 
   spec before = @memory()
-  (segment, shift) = (@segment_in(frame), @frame_shift)
-  places = @tracker.release(frame, place => frame_at(shift, place))
-  proof unfold before.is_tracked_by(old @tracker)
-  prove every place: Offset { frame_at(shift, place) == @plan.frame_at(place) }
-  restore_links(edit @bytes, edit @frames, shift, places, frame, @plan)
+  segment = @segment_in(frame)
+  detach_frame(edit @bytes, edit @frames, edit @tracker, @frame_shift, frame, @plan)
   spec restored = Memory(@bytes, @plan)
 
   @frame_by_segment.swap_remove(segment)
-  @frames[frame] = Frame.empty(none, shift, frame)
+  @frames[frame] = Frame.empty(none, @frame_shift, frame)
   @vacant.push(frame)
   @plan = proof_only(@plan.with_layout(frame, @frames[frame].layout))
-  proof writes.frame_emptied(before, restored, Memory(@bytes, @plan), frame, old @tracker, @tracker)
+  proof detached.frame_emptied(
+    before,
+    restored,
+    Memory(@bytes, @plan),
+    frame,
+    old @tracker,
+    @tracker,
+  )
   proof writes.shortcuts_outlast(before.plan, @plan, frame, @hints.shortcuts)
 }
 

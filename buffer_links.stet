@@ -227,6 +227,32 @@ pub fn Buffer.rewritten_count(self) -> Int {
   @frames.sum(frame => frame.rewritten.near + frame.rewritten.far)
 }
 
+// Restores each link that leads into a frame from another, before that frame's records move or go.
+// Its own links are no longer tracked, so the caller has to drop or replace them. Until it has, the
+// buffer's claims don't hold, which is why this isn't a method.
+inline fn detach_frame(
+  edit bytes: [u8],
+  edit frames: [Frame],
+  edit tracker: Tracker,
+  shift: FrameShift,
+  frame: Size,
+  plan: ProofOnly<Plan>,
+) {
+  spec before = Memory(old bytes, plan)
+
+  proved require before.has_records(), before.has_no_dangling_link(), before.is_tracked_by(tracker)
+  proved require plan.shift == shift,
+    plan.layouts.size == frames.size,
+    every index, each in frames { each.layout == plan.layouts[index] }
+  claim detached.is_detached(before, Memory(bytes, plan), frame, old tracker, tracker)
+  claim differ_only_in_counts(frames, old frames)
+
+  places = tracker.detach(frame, place => frame_at(shift, place))
+  proof unfold before.is_tracked_by(old tracker)
+  prove every place: Offset { frame_at(shift, place) == plan.frame_at(place) }
+  restore_links(edit bytes, edit frames, shift, places, frame, plan)
+}
+
 // Puts the identifier back in each of these places that has a link into the frame.
 fn restore_links(
   edit bytes: [u8],

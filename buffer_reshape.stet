@@ -38,7 +38,7 @@ fn Buffer.repack(edit self, frame: Size, at: Size, shape: Shape?) {
   claim every index, now in @frames { now.has_status_of((old @frames)[index]) }
 
   spec before = @memory()
-  (shift, start, targets) = (@frame_shift, @bounds_of(frame).0, @targets_in(frame))
+  (start, targets) = (@bounds_of(frame).0, @targets_in(frame))
   index = @id_at(at).index
   proof writes.has_header(before, at)
   change = LinkChange {
@@ -47,16 +47,14 @@ fn Buffer.repack(edit self, frame: Size, at: Size, shape: Shape?) {
     new_count: shape?.link_count else 0,
   }
 
-  places = @tracker.release(frame, place => frame_at(shift, place))
-  prove every place: Offset { frame_at(shift, place) == @plan.frame_at(place) }
-  restore_links(edit @bytes, edit @frames, shift, places, frame, @plan)
+  detach_frame(edit @bytes, edit @frames, edit @tracker, @frame_shift, frame, @plan)
   spec restored = Memory(@bytes, @plan)
 
   proof writes.has_layout(restored, frame)
   @frames[frame].repack(edit @bytes, index, shape, change, targets)
   @plan = proof_only(@plan.with_layout(frame, @frames[frame].layout))
   spec after = Memory(@bytes, @plan)
-  proof moves.frame_repacked(before, restored, after, frame, old @tracker, @tracker)
+  proof detached.frame_replaced(before, restored, after, frame, old @tracker, @tracker)
   proof writes.shortcuts_outlast(before.plan, @plan, frame, @hints.shortcuts)
   proof moves.keeps_contents(before, restored, after, frame, index, shape, targets)
 }

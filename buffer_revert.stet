@@ -22,17 +22,22 @@ fn Buffer.refill(edit self, frame: Size, segment: u32, stored: image.Checked?) {
   claim @memory().counts_nothing_since((old self).memory())
 
   spec before = @memory()
-  shift = @frame_shift
-  places = @tracker.release(frame, place => frame_at(shift, place))
-  restore_links(edit @bytes, edit @frames, shift, places, frame, @plan)
+  detach_frame(edit @bytes, edit @frames, edit @tracker, @frame_shift, frame, @plan)
   spec restored = Memory(@bytes, @plan)
 
-  proof plans.frame_is_aligned(shift, frame)
-  var fresh = Frame.empty(segment, shift, frame)
+  proof plans.frame_is_aligned(@frame_shift, frame)
+  var fresh = Frame.empty(segment, @frame_shift, frame)
   fresh.take_over(edit @bytes, segment, stored, @frames[frame])
   @frames[frame] = fresh
   @plan = proof_only(@plan.with_layout(frame, @frames[frame].layout))
-  proof moves.frame_repacked(before, restored, Memory(@bytes, @plan), frame, old @tracker, @tracker)
+  proof detached.frame_replaced(
+    before,
+    restored,
+    Memory(@bytes, @plan),
+    frame,
+    old @tracker,
+    @tracker,
+  )
   proof writes.shortcuts_outlast(before.plan, @plan, frame, @hints.shortcuts)
 }
 

@@ -23,7 +23,7 @@ type Incoming {
 pub type Tracker {
   incoming: List<Incoming>,
 
-  // How often each frame has been released. If one wraps, an old entry may be kept for longer.
+  // How often each frame has been detached. If one wraps, an old entry may be kept for longer.
   generations: List<u32>,
 
   // How many entries can be added before the next sweep.
@@ -31,7 +31,7 @@ pub type Tracker {
 }
   claim @incoming.size == @generations.size
 
-// Whether the link at `place` in the frame `source` has an entry that releasing `target` will
+// Whether the link at `place` in the frame `source` has an entry that detaching `target` will
 // return.
 pub spec fn Tracker.lists(self, place: Int, source: Int, target: Int) -> Bool {
   opaque
@@ -75,7 +75,8 @@ pub inline fn Tracker.add(edit self, place: Offset, source_frame: Size, target_f
 }
 
 // Forgets the links into a frame and out of it, and returns each place that may hold one into it.
-pub fn Tracker.release(edit self, frame: Size, frame_at: fn(Offset) -> Size) -> List<Offset> {
+// This comes before its records move or go, by a release, a remove, a resize or a revert.
+pub fn Tracker.detach(edit self, frame: Size, frame_at: fn(Offset) -> Size) -> List<Offset> {
   // A link from any other frame is either returned or still listed.
   claim every place: Offset {
     every target: Size {
@@ -98,7 +99,7 @@ pub fn Tracker.release(edit self, frame: Size, frame_at: fn(Offset) -> Size) -> 
 
 pub inline fn Tracker.needs_sweep(self) -> Bool { @room <= 0 }
 
-// Drops the entries whose own frames have been released, which doesn't read any link. If that
+// Drops the entries whose own frames have been detached, which doesn't read any link. If that
 // leaves over twice `live_count`, the number of links that need an entry, links have been set since
 // they were listed. Then it also drops repeats, and each place that doesn't lead into its list's
 // frame.

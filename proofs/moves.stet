@@ -109,86 +109,6 @@ pub proof fn links_written(
   }
 }
 
-// Once no other frame's link leads into a frame, it can be given other records and links.
-pub proof fn frame_repacked(
-  before: Memory,
-  restored: Memory,
-  after: Memory,
-  frame: Int,
-  was: Tracker,
-  now: Tracker,
-) {
-  spec plan = before.plan
-
-  require before.has_no_dangling_link(),
-    before.is_tracked_by(was),
-    writes.only_restores(before, restored, frame)
-  require has_replaced(restored, after, frame)
-  require every place: Offset {
-    plan.frame_at(place) == frame or not restored.leads_into(place, frame)
-  }
-
-  require every place: Offset {
-    every target: Size {
-      if plan.frame_at(place) != frame
-          and target != frame
-          and was.lists(place, plan.frame_at(place), target) {
-        now.lists(place, plan.frame_at(place), target)
-      }
-    }
-  }
-
-  claim after.has_records() and after.has_no_dangling_link() and after.is_tracked_by(now)
-  claim after.counts_nothing_since(before)
-  claim every other: Size { other == frame or after.keeps_frame(other, before) }
-
-  prove every at: Offset { is_replaced_at(restored, after, frame, at) } by {
-    frame_replaced(restored, after, frame, at)
-  }
-
-  unfold before.has_no_dangling_link()
-  prove every at: Offset { plan.frame_at(at) == frame or after.is_same_at(at, before) }
-}
-
-// A frame has other records, and links that aren't rewritten. Nothing outside it has been written.
-pub spec fn has_replaced(before: Memory, after: Memory, frame: Int) -> Bool {
-  after.plan.differs_only_in(frame, before.plan)
-    and after.plan.layouts.get(frame) is some(own)
-    and own.is_in(after.bytes)
-    and same_outside(before.bytes, after.bytes, own.start, own.end)
-    and raw.are_permanent(after.bytes, own.start, own.links_end)
-}
-
-// What that means for any record or link at one offset.
-spec fn is_replaced_at(before: Memory, after: Memory, frame: Int, at: Int) -> Bool {
-  (if after.plan.record_at(at) is some(record) { record.is_in(after.bytes) })
-    and if before.plan.frame_at(at) == frame {
-      not after.plan.is_link(at) or after.link(at) is :empty | :stored(_, 0)
-    } else {
-      after.plan.is_link(at) == before.plan.is_link(at)
-        and after.plan.record_at(at) == before.plan.record_at(at)
-        and (if after.plan.is_link(at) { after.link(at) == before.link(at) })
-        and (if after.plan.record_at(at) is some(record) {
-          record.data(after.bytes) == record.data(before.bytes)
-        })
-    }
-}
-
-proof fn frame_replaced(before: Memory, after: Memory, frame: Int, at: Offset) {
-  require before.has_records(), has_replaced(before, after, frame)
-  claim is_replaced_at(before, after, frame, at)
-
-  own = after.plan.layouts[frame]
-  if before.plan.frame_at(at) != frame and before.plan.record_at(at) is some(record) {
-    plans.is_in_one_frame(before.plan, frame, at)
-    layouts.record_is_kept(record, before.bytes, after.bytes, own.start, own.end)
-  }
-
-  if before.plan.frame_at(at) != frame and before.plan.is_link(at) {
-    raw.words_are_kept(before.bytes, after.bytes, own.start, own.end)
-  }
-}
-
 // Each record of the frame has as much of its data, and as many of its targets, as fit.
 pub proof fn keeps_contents(
   before: Memory,

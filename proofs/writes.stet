@@ -197,50 +197,6 @@ pub proof fn still_reads_target(before: Memory, now: Memory, frame: Int, place: 
   if now.link(place) is :rewritten(at, _) { has_header(now, at) }
 }
 
-// Once no other frame's link leads into a frame, it can be emptied.
-pub proof fn frame_emptied(
-  before: Memory,
-  restored: Memory,
-  after: Memory,
-  frame: Int,
-  was: Tracker,
-  now: Tracker,
-) {
-  spec plan = before.plan
-
-  require before.has_no_dangling_link(),
-    before.is_tracked_by(was),
-    only_restores(before, restored, frame)
-  require after.bytes == restored.bytes,
-    after.plan.differs_only_in(frame, plan),
-    after.plan.layouts[frame].records.size == 0
-  require every place: Offset {
-    plan.frame_at(place) == frame or not restored.leads_into(place, frame)
-  }
-
-  require every place: Offset {
-    every target: Size {
-      if plan.frame_at(place) != frame
-          and target != frame
-          and was.lists(place, plan.frame_at(place), target) {
-        now.lists(place, plan.frame_at(place), target)
-      }
-    }
-  }
-
-  claim after.has_records() and after.has_no_dangling_link() and after.is_tracked_by(now)
-  claim after.counts_nothing_since(before)
-  claim every other: Size { other == frame or after.keeps_frame(other, before) }
-
-  prove every at: Offset {
-    if plan.frame_at(at) == frame {
-      not after.plan.is_link(at) and after.plan.record_at(at) is none
-    } else {
-      after.plan.is_link(at) == plan.is_link(at) and after.plan.record_at(at) == plan.record_at(at)
-    }
-  }
-}
-
 pub proof fn shortcuts_outlast(before: Plan, after: Plan, frame: Int, shortcuts: Shortcuts) {
   require after.differs_only_in(frame, before), are_right(shortcuts, before)
   require every id: RecordId {
