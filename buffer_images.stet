@@ -34,14 +34,15 @@ pub fn Buffer.image_of(self, frame: Size) -> List<u8> {
   claim @memory().is_saved_as(frame, image.body_of(result))
   claim @frames[frame].segment is some(own) and image.is_image(result, own)
 
-  segment = @segment_in(frame)
-  var out = image.begin(segment)
-  out.reserve(@used_bytes(frame))
-  @put_links(edit out, frame, segment)
-  spec with_links = out
-  @put_records(edit out, frame)
-  proof images.frame_saved(@memory(), frame, with_links[8..], out[8..])
-  image.finish(edit out)
+  (start, end) = (@bounds_of(frame).0, @frames[frame].links_end)
+  proof images.frame_has_links(@memory(), frame)
+  out = @encode(frame, image_v2.Links { words: @bytes[start..end], buffer: @bytes })
+  proof images.frame_saved(
+    @memory(),
+    frame,
+    image_v2.targets_in(@bytes[start..end], @bytes),
+    image.body_of(out),
+  )
   out
 }
 
@@ -56,19 +57,28 @@ pub fn Buffer.draft_of(self, frame: Size) -> List<u8> {
   wait = @frames[frame].wait else panic("the frame is waiting")
   link_count = (@frames[frame].links_end - @bounds_of(frame).0) / record.link_bytes
   words = permanent_words(wait.earlier_targets, link_count)
+  @encode(frame, image_v2.Links { words, buffer: [] })
+}
+
+// An image of a frame's records, with these links.
+inline fn Buffer.encode(self, frame: Size, links: image_v2.Links) -> List<u8> {
+  spec layout = @plan.layouts[frame]
+  spec targets = image_v2.targets_in(links.words, links.buffer)
+
+  proved require frame < @frames.size, @frames[frame].segment is not none
+  proved require image_v2.are_links(links.words, links.buffer),
+    layout.start + links.words.size == layout.links_end
+  claim never panics
+  claim images.is_body(layout, @bytes, targets, image.body_of(result))
+  claim @frames[frame].segment is some(own) and image.is_image(result, own)
 
   segment = @segment_in(frame)
   var out = image.begin(segment)
-  image_v2.put_links(edit out, segment, image_v2.Links { words, buffer: [] })
+  out.reserve(@used_bytes(frame))
+  image_v2.put_links(edit out, segment, links)
   spec with_links = out
   @put_records(edit out, frame)
-  proof images.frame_drafted(
-    @plan.layouts[frame],
-    @bytes,
-    wait.earlier_targets,
-    with_links[8..],
-    out[8..],
-  )
+  proof images.body_written(layout, @bytes, targets, with_links[8..], out[8..])
   image.finish(edit out)
   out
 }
@@ -94,20 +104,6 @@ fn permanent_words(targets: [RecordId?], count: Size) -> List<u8> {
   }
 
   words
-}
-
-inline fn Buffer.put_links(self, edit out: List<u8>, frame: Size, segment: u32) {
-  proved require frame < @frames.size, out.size == 8
-  claim never panics
-  claim (old out).is_prefix_of(out) and out.size <= 1 << 34
-  claim images.has_saved_links(@memory(), frame, segment, out[8..])
-
-  (start, end) = (@bounds_of(frame).0, @frames[frame].links_end)
-  proof images.frame_has_links(@memory(), frame)
-  image_v2.put_links(edit out, segment, image_v2.Links {
-    words: @bytes[start..end],
-    buffer: @bytes,
-  })
 }
 
 inline fn Buffer.put_records(self, edit out: List<u8>, frame: Size) {

@@ -74,30 +74,9 @@ pub proof fn frame_has_links(now: Memory, frame: Int) {
   }
 }
 
-// A body that has no records yet has all of the frame's targets.
-pub spec fn has_saved_links(now: Memory, frame: Int, segment: u32, body: [u8]) -> Bool {
-  own = now.plan.layouts.get(frame) else return false
-  count = (own.links_end - own.start) / 8
-  blocks.has_only_links(body, count, (count + 63) / 64) and every n in 0..count {
-    saved.target(body, segment, n) == now.target(own.start + 8 * n)
-  }
-}
-
-pub proof fn frame_saved(now: Memory, frame: Int, links: [u8], body: [u8]) {
-  require 0 <= frame < now.plan.layouts.size, links.is_prefix_of(body)
-  require now.plan.layouts[frame].segment is some(segment)
-    and has_saved_links(now, frame, segment, links)
-  require now.plan.layouts[frame].has_saved_records(now.bytes, body[links.size..])
-  claim now.is_saved_as(frame, body)
-
-  own = now.plan.layouts[frame]
-  count = (own.links_end - own.start) / 8
-  blocks.keeps_blocks(links, body, own.segment else 0, (count + 63) / 64)
-}
-
 // The body has just the frame's records. Its first links have these targets, and the rest are
 // empty.
-pub spec fn is_draft(frame: Layout, bytes: [u8], targets: [RecordId?], body: [u8]) -> Bool {
+pub spec fn is_body(frame: Layout, bytes: [u8], targets: [RecordId?], body: [u8]) -> Bool {
   frame.segment is some(segment)
     and saved.is_sound(body)
     and frame.has_saved_records(bytes, saved.runs(body))
@@ -106,7 +85,7 @@ pub spec fn is_draft(frame: Layout, bytes: [u8], targets: [RecordId?], body: [u8
     }
 }
 
-pub proof fn frame_drafted(
+pub proof fn body_written(
   frame: Layout,
   bytes: [u8],
   targets: [RecordId?],
@@ -122,7 +101,13 @@ pub proof fn frame_drafted(
 
   require frame.has_saved_records(bytes, body[links.size..])
 
-  claim is_draft(frame, bytes, targets, body)
+  claim is_body(frame, bytes, targets, body)
 
   blocks.keeps_blocks(links, body, frame.segment else 0, (count + 63) / 64)
+}
+
+pub proof fn frame_saved(now: Memory, frame: Int, targets: [RecordId?], body: [u8]) {
+  require now.has_targets(frame, targets),
+    is_body(now.plan.layouts[frame], now.bytes, targets, body)
+  claim now.is_saved_as(frame, body)
 }

@@ -110,7 +110,7 @@ pub spec fn Buffer.store_lacks(self, id: RecordId) -> Bool {
 pub spec fn Buffer.is_drafted_as(self, frame: Int, body: [u8]) -> Bool {
   @frames.get(frame) is some(own)
     and own.wait is some(wait)
-    and images.is_draft(own.layout, @bytes, wait.earlier_targets, body)
+    and images.is_body(own.layout, @bytes, wait.earlier_targets, body)
 }
 
 // Whether a frame has to be saved after a record is, if that hasn't been yet.
