@@ -21,7 +21,8 @@ pub AnyStore is Store {
   fn settle_earlier_writes(edit self) fails Down { Anything.settle() }
 }
 
-// swizzle.stet lists these too, and refuses any other public method that edits a workspace.
+// swizzle.stet lists these too, and refuses any other public method that edits a workspace. One
+// that takes a handle belongs in `HandleCall` as well.
 pub type Call =
   | create(u32)
   | add(u32, u32, List<u8>)
@@ -170,21 +171,31 @@ pub fn overwrite_data(edit space: Workspace<AnyStore>, record: Record, data: [u8
   space.edit_data(record).copy_from(data)
 }
 
-// Makes any call that takes a handle, but with one to a removed record. `overwrite_data` has the
-// same claim for `edit_data`.
-pub fn use_removed(edit space: Workspace<AnyStore>, record: Record, call: Call) {
+// The calls that take a handle, without that handle. `overwrite_data` covers `edit_data`.
+pub type HandleCall =
+  | remove
+  | resize(u32, u32)
+  | follow(Int)
+  | link(Int)
+  | link_count
+  | set_link(Int, RecordId?)
+  | data
+  | with_data
+
+// Makes any of those calls with a handle to a removed record.
+pub fn use_removed(edit space: Workspace<AnyStore>, record: Record, call: HandleCall) {
   proved require space.buffer.is_removed(record.id)
   claim fails
 
   match call {
-    :remove(_) => space.remove(record)
-    :resize(_, link_count, data_size) => space.resize(record, link_count, data_size)
-    :follow(_, number) => _ = space.follow(record, number)
-    :link(_, number) => _ = space.link(record, number)
-    :link_count(_) => _ = space.link_count(record)
-    :set_link(_, number, target) => space.set_link(record, number, target)
-    :data(_) => _ = space.data(record)
-    else => _ = space.with_data(record, bytes => bytes.size)
+    :remove => space.remove(record)
+    :resize(link_count, data_size) => space.resize(record, link_count, data_size)
+    :follow(number) => _ = space.follow(record, number)
+    :link(number) => _ = space.link(record, number)
+    :link_count => _ = space.link_count(record)
+    :set_link(number, target) => space.set_link(record, number, target)
+    :data => _ = space.data(record)
+    :with_data => _ = space.with_data(record, bytes => bytes.size)
   }
 }
 

@@ -105,12 +105,6 @@ pub spec fn is_next(targets: [RecordId?], bit: Int, next: Int, id: RecordId) -> 
     and every between in bit + 1..min(next, targets.size) { targets[between] is none }
 }
 
-pub proof fn none_sorted(near: [u8], far: [u8], segment: u32, targets: [RecordId?], first: Int) {
-  require every bit in 0..min(first, targets.size) { targets[bit] is none }
-  claim has_near(0, near, segment, targets, first) and has_far(0, far, segment, targets, first)
-  claim rank(0, 64) == 0
-}
-
 pub proof fn has_room(
   near: u64,
   far: u64,

@@ -22,17 +22,6 @@ pub spec fn is_unpacked(frame: Layout, bytes: [u8], body: [u8]) -> Bool {
     }
 }
 
-pub proof fn has_no_offsets(frame: Layout, bytes: [u8], body: [u8]) {
-  require is_unpacked(frame, bytes, body)
-  claim raw.are_permanent(bytes, frame.start, frame.links_end)
-
-  prove every at in frame.start..frame.links_end {
-    at % 8 != 0
-      or word_at(bytes, at)
-        == link.permanent_word(saved.target(body, frame.segment else 0, (at - frame.start) / 8))
-  }
-}
-
 pub proof fn frame_unpacked(now: Memory, frame: Int, body: [u8]) {
   require 0 <= frame < now.plan.layouts.size, is_unpacked(now.plan.layouts[frame], now.bytes, body)
   claim now.is_saved_as(frame, body)

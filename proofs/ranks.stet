@@ -64,8 +64,6 @@ pub proof fn are_apart(a: u64, b: u64) {
   }
 }
 
-pub proof fn no_bits() { claim rank(0, 64) == 0 }
-
 // Setting a bit above all the others leaves their ranks alone.
 pub proof fn adds_top_bit(mask: u64, top: Int) {
   spec more = mask | (u64(1) << top)

@@ -64,16 +64,6 @@ pub proof fn adds_after(done: [u8], before: [u8], after: [u8], link_count: u32, 
   if totals(done + before) is some(was) { record_in_join(done, after, was.records) }
 }
 
-pub proof fn run_begins(bytes: [u8], link_count: u32, data: [u8]) {
-  require bytes.size == 10 + data.size, bytes[10..] == data
-  require bytes.load_le16(0) == 0, bytes.load_le32(2) == link_count, bytes.load_le32(6) == data.size
-  claim first_run(bytes) is some(run)
-    and run.count == 1
-    and run.end == bytes.size
-    and run.shape() == (link_count, u32(data.size))
-  claim adds_record([], bytes, link_count, data)
-}
-
 pub proof fn run_grows(before: [u8], after: [u8], data: [u8]) {
   require first_run(before) is some(run) and run.end == before.size and run.data_size == data.size
   require after.size == before.size + data.size,
