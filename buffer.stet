@@ -61,6 +61,7 @@ pub unique type Buffer {
   pub readonly plan: ProofOnly<Plan>,
 }
   where hints.selected.links + 8 * hints.selected.link_count <= bytes.size
+    and hints.reached + record.header_bytes <= bytes.size
     and hints.segments.size == frames.size
     and recency.size() == frames.size
   // The directory and the frames agree on where each segment is.

@@ -157,7 +157,8 @@ pub inline fn Buffer.find_frame(edit self, segment: u32) -> Size? {
   @quick_frame_of(segment) else @find_and_remember(segment)
 }
 
-fn Buffer.find_and_remember(edit self, segment: u32) -> Size? {
+// `simd` keeps this from being inlined into a caller's loop.
+simd fn Buffer.find_and_remember(edit self, segment: u32) -> Size? {
   claim result == @frame_of(segment)
 
   frame = try @frame_of(segment)
@@ -167,6 +168,7 @@ fn Buffer.find_and_remember(edit self, segment: u32) -> Size? {
 
 // Notes that a link has led to a record.
 pub inline fn Buffer.reach(edit self, at: Size) {
+  require at + record.header_bytes <= @bytes.size
   proved require @plan.record_at(at) is not none
 
   @hints.reached = at

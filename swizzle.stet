@@ -493,7 +493,8 @@ simd fn Workspace.relocate(edit self, id: RecordId) -> Size {
   claim @buffer.only_loads(id.segment, old @buffer)
   claim if (old @buffer).placed(id) is not none { succeeds }
 
-  @find(id).offset
+  frame = @frame_for(id.segment)
+  @look_up(frame, id)
 }
 
 inline fn Workspace.locate_link(edit self, record: Record, number: Int) -> Size {
