@@ -459,7 +459,6 @@ inline fn Workspace.look_up(edit self, frame: Size, id: RecordId) -> Size {
   proved require @buffer.frame_of(id.segment) == frame
   claim if succeeds { @buffer.has(result, id) }
   claim if (old @buffer).placed(id) is not none { succeeds }
-  claim @buffer.only_loads(id.segment, old @buffer)
 
   offset = @buffer.offset_of(frame, id.index) else fail @why_missing(frame, id)
   @buffer.expect_walk(frame)
@@ -543,44 +542,34 @@ simd fn Workspace.follow_any(edit self, record: Record, number: Int) -> Size? {
   claim if succeeds { @buffer.has_reached(record.id, number, result, old @buffer) }
 
   source = record.id.segment
-  var can_save = true
-  if @buffer.find_frame(source) is none { can_save = @load(source, can_save).can_still_save }
-
+  can_save = @find_or_load(source, can_save: true).can_still_save
   place = @locate_link(record, number)
+  prove @buffer.only_loads(source, old @buffer)
   match @buffer.link(place) {
     :rewritten(offset, _) => offset
-    :stored(id, _) => @follow_stored(source, place, id, can_save)
+    :stored(id, _) => {
+      spec located = @buffer
+      frame = @find_or_load(id.segment, can_save).frame
+      proof buffer.keeps_stored_link(located, @buffer, id, source, place)
+      @follow_stored(source, place, frame, id)
+    }
     :empty => none
   }
 }
 
-fn Workspace.follow_stored(
-  edit self,
-  source: u32,
-  place: Size,
-  id: RecordId,
-  can_save: Bool,
-) -> Size {
-  spec frame = (old @buffer).plan.frame_at(place)
-
-  proved require @buffer.plan.is_link(place), @buffer.frame_of(source) is some(own) and own == frame
-  proved require @buffer.memory().link(place) is :stored(stored, _) and stored == id
-  claim @buffer.keeps_pins_of(old @buffer)
-  claim before store.put(_, _, _, _) { can_save and store.put never failed }
+// Finishes following a stored link from the segment `source`, once its target's is in `frame`.
+fn Workspace.follow_stored(edit self, source: u32, place: Size, frame: Size, id: RecordId) -> Size {
+  proved require @buffer.frame_of(id.segment) == frame
+  proved require if @is_loaded(source) { @buffer.has_stored_link(source, place, id) }
+  claim @buffer.keeps_pins_of(old @buffer) and @buffer.plan == (old @buffer).plan
   claim if succeeds { @buffer.has(result, id) }
   claim Buffer.count_follow.calls.size <= Int(succeeds)
   claim @buffer.memory()
     .counts_only_at(if @is_loaded(source) { some(place) } else { none }, (old @buffer).memory())
-  claim if succeeds and @buffer.frame_of(source) is some(own) {
-    own == frame
-      and @buffer.plan.layouts[frame] == (old @buffer).plan.layouts[frame]
-      and @buffer.memory().target(place) == id
-  }
+  claim if @is_loaded(source) { @buffer.memory().target(place) == id }
 
-  target_frame = @buffer.find_frame(id.segment) else @load(id.segment, can_save).frame
-  @buffer.note_use(target_frame)
-  target = @look_up(target_frame, id)
-  proof unfold @buffer.memory().keeps_frame(frame, (old @buffer).memory())
+  @buffer.note_use(frame)
+  target = @look_up(frame, id)
 
   // Loading the target may have pushed the link's own segment out.
   if @buffer.frames[@buffer.frame_at(place)].segment == source {
@@ -601,12 +590,22 @@ inline fn Workspace.frame_for(edit self, segment: u32) -> Size {
   claim if (old self).is_loaded(segment) { succeeds }
   claim @buffer.pins_of(segment) == (old @buffer).pins_of(segment)
 
-  frame = @buffer.find_frame(segment) else @load(segment, can_save: true).frame
+  frame = @find_or_load(segment, can_save: true).frame
   @buffer.note_use(frame)
   frame
 }
 
 data Loaded { frame: Size, can_still_save: Bool }
+
+inline fn Workspace.find_or_load(edit self, segment: u32, can_save: Bool) -> Loaded {
+  claim @buffer.only_loads(segment, old @buffer)
+  claim if succeeds { @buffer.frame_of(segment) == result.frame }
+  claim @buffer.pins_of(segment) == (old @buffer).pins_of(segment)
+  claim if (old self).is_loaded(segment) { succeeds }
+
+  frame = @buffer.find_frame(segment) else return @load(segment, can_save)
+  Loaded { frame, can_still_save: can_save }
+}
 
 // Room is made last, so that a segment that can't be loaded doesn't push another one out.
 fn Workspace.load(edit self, segment: u32, can_save: Bool) -> Loaded {

@@ -236,6 +236,35 @@ pub proof fn loads_after_release(
   }
 }
 
+// The segment `source` has a link at this place, which holds this identifier.
+pub spec fn Buffer.has_stored_link(self, source: u32, place: Size, id: RecordId) -> Bool {
+  @frame_of(source) is some(frame)
+    and frame == @plan.frame_at(place)
+    and @plan.is_link(place)
+    and @memory().link(place) is :stored(stored, _)
+    and stored == id
+}
+
+// Loading a stored link's target leaves the link where it was, unless it pushes its segment out.
+pub proof fn keeps_stored_link(
+  before: Buffer,
+  after: Buffer,
+  id: RecordId,
+  source: u32,
+  place: Size,
+) {
+  spec frame = before.plan.frame_at(place)
+
+  require before.has_stored_link(source, place, id), after.only_loads(id.segment, before)
+
+  claim if after.frame_of(source) is not none {
+    after.has_stored_link(source, place, id)
+      and after.plan.layouts[frame] == before.plan.layouts[frame]
+  }
+
+  unfold after.memory().keeps_frame(frame, before.memory())
+}
+
 // If the record's segment is loaded, the record has this link, with this target. The same goes for
 // before. Only loading a target can push that segment out, so an empty link's is still there.
 pub spec fn Buffer.leads_to(
