@@ -150,7 +150,7 @@ pub fn Workspace.add(edit self, segment: u32, link_count: u32, data: [u8]) -> Re
         and 16 + 8 * link_count + data.size <= (old @buffer).room_left(segment))
   }
 
-  frame = @frame_for(segment)
+  frame = @find_or_load(segment).frame
 
   // A segment that was loaded has the room that it had. Without this, the proof takes a long
   // search.
@@ -232,7 +232,7 @@ pub fn Workspace.find(edit self, id: RecordId) -> Record fails Problem | S.Failu
   claim if (old @buffer).is_removed(id) { fails Problem.removed(_) }
   claim @buffer.only_loads(id.segment, old @buffer)
 
-  frame = @frame_for(id.segment)
+  frame = @find_or_load(id.segment).frame
   offset = @look_up(frame, id)
   @record_at(offset, id)
 }
@@ -243,7 +243,7 @@ pub fn Workspace.records(edit self, segment: u32) -> List<RecordId> fails Proble
   claim if succeeds { @is_loaded(segment) and @buffer.has_just(segment, result) }
   claim @buffer.only_loads(segment, old @buffer)
 
-  frame = @frame_for(segment)
+  frame = @find_or_load(segment).frame
   @buffer.ids_in(frame, segment)
 }
 
@@ -371,7 +371,7 @@ pub fn Workspace.pin(edit self, segment: u32) fails Problem | S.Failure {
     @is_pinned(segment) and @buffer.pins_of(segment) == (old @buffer).pins_of(segment) + 1
   }
 
-  frame = @frame_for(segment)
+  frame = @find_or_load(segment).frame
   @buffer.pin(frame)
 }
 
@@ -492,7 +492,7 @@ simd fn Workspace.relocate(edit self, id: RecordId) -> Size {
   claim @buffer.only_loads(id.segment, old @buffer)
   claim if (old @buffer).placed(id) is not none { succeeds }
 
-  frame = @frame_for(id.segment)
+  frame = @find_or_load(id.segment).frame
   @look_up(frame, id)
 }
 
@@ -542,14 +542,16 @@ simd fn Workspace.follow_any(edit self, record: Record, number: Int) -> Size? {
   claim if succeeds { @buffer.has_reached(record.id, number, result, old @buffer) }
 
   source = record.id.segment
-  can_save = @find_or_load(source, can_save: true).can_still_save
-  place = @locate_link(record, number)
-  prove @buffer.only_loads(source, old @buffer)
+  own = @find_or_load(source)
+  is_in_place = @buffer.holds(record.offset, record.id)
+  at = if is_in_place { record.offset } else { @look_up(own.frame, record.id) }
+  place = @buffer.link_place(at, number) else fail Problem.no_such_link(record.id, number)
+  prove @buffer.only_loads(source, old @buffer) and @buffer.has_link(place, record.id, number)
   match @buffer.link(place) {
     :rewritten(offset, _) => offset
     :stored(id, _) => {
       spec located = @buffer
-      frame = @find_or_load(id.segment, can_save).frame
+      frame = @find_or_load(id.segment, own.can_still_save).frame
       proof buffer.keeps_stored_link(located, @buffer, id, source, place)
       @follow_stored(source, place, frame, id)
     }
@@ -568,7 +570,6 @@ fn Workspace.follow_stored(edit self, source: u32, place: Size, frame: Size, id:
     .counts_only_at(if @is_loaded(source) { some(place) } else { none }, (old @buffer).memory())
   claim if @is_loaded(source) { @buffer.memory().target(place) == id }
 
-  @buffer.note_use(frame)
   target = @look_up(frame, id)
 
   // Loading the target may have pushed the link's own segment out.
@@ -579,32 +580,27 @@ fn Workspace.follow_stored(edit self, source: u32, place: Size, frame: Size, id:
   target
 }
 
-// A segment's frame, for a call that loads no other.
-inline fn Workspace.frame_for(edit self, segment: u32) -> Size {
+data Loaded { frame: Size, can_still_save: Bool }
+
+// Gives a segment's frame, and notes the use.
+inline fn Workspace.find_or_load(edit self, segment: u32, can_save: Bool = true) -> Loaded {
   claim @buffer.only_loads(segment, old @buffer)
-  claim if succeeds { @buffer.frame_of(segment) == result }
+  claim if succeeds { @buffer.frame_of(segment) == result.frame }
   claim if succeeds {
-    result < @buffer.frames.size and @buffer.frames[result].segment == segment
+    result.frame < @buffer.frames.size and @buffer.frames[result.frame].segment == segment
   }
 
   claim if (old self).is_loaded(segment) { succeeds }
   claim @buffer.pins_of(segment) == (old @buffer).pins_of(segment)
 
-  frame = @find_or_load(segment, can_save: true).frame
-  @buffer.note_use(frame)
-  frame
-}
+  loaded = if @buffer.find_frame(segment) is some(frame) {
+    Loaded { frame, can_still_save: can_save }
+  } else {
+    @load(segment, can_save)
+  }
 
-data Loaded { frame: Size, can_still_save: Bool }
-
-inline fn Workspace.find_or_load(edit self, segment: u32, can_save: Bool) -> Loaded {
-  claim @buffer.only_loads(segment, old @buffer)
-  claim if succeeds { @buffer.frame_of(segment) == result.frame }
-  claim @buffer.pins_of(segment) == (old @buffer).pins_of(segment)
-  claim if (old self).is_loaded(segment) { succeeds }
-
-  frame = @buffer.find_frame(segment) else return @load(segment, can_save)
-  Loaded { frame, can_still_save: can_save }
+  @buffer.note_use(loaded.frame)
+  loaded
 }
 
 // Room is made last, so that a segment that can't be loaded doesn't push another one out.
