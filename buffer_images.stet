@@ -36,14 +36,7 @@ pub fn Buffer.image_of(self, frame: Size) -> List<u8> {
 
   (start, end) = (@bounds_of(frame).0, @frames[frame].links_end)
   proof images.frame_has_links(@memory(), frame)
-  out = @encode(frame, image_v2.Links { words: @bytes[start..end], buffer: @bytes })
-  proof images.frame_saved(
-    @memory(),
-    frame,
-    image_v2.targets_in(@bytes[start..end], @bytes),
-    image.body_of(out),
-  )
-  out
+  @encode(frame, image_v2.Links { words: @bytes[start..end], buffer: @bytes })
 }
 
 // The same for a frame that's waiting, but with its links as they were before it began to. Those of

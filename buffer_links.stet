@@ -248,7 +248,6 @@ inline fn detach_frame(
   claim differ_only_in_counts(frames, old frames)
 
   places = tracker.detach(frame, place => frame_at(shift, place))
-  proof unfold before.is_tracked_by(old tracker)
   prove every place: Offset { frame_at(shift, place) == plan.frame_at(place) }
   restore_links(edit bytes, edit frames, shift, places, frame, plan)
 }

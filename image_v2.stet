@@ -224,6 +224,7 @@ inline fn Checked.unpack_block(
   }
 
   while near != 0 {
+    // The next invariant only stays to shorten the search in a caller's release.
     invariant ranks.is_tail(near, all_near)
     invariant at == start + 16 + 2 * rank(all_near, near.trailing_zeros())
     invariant every n in 0..@link_count {
@@ -252,6 +253,7 @@ inline fn Checked.unpack_block(
 
   spec with_near = words
   while far != 0 {
+    // The next invariant only stays to shorten the search in a caller's release.
     invariant ranks.is_tail(far, all_far)
     invariant at == start + 16 + 2 * rank(all_near, 64) + 6 * rank(all_far, far.trailing_zeros())
     invariant every n in 0..@link_count {

@@ -88,6 +88,8 @@ inline fn sort_links(
 
   while left != 0 {
     invariant near_size == 2 * rank(near, 64) and far_size == 6 * rank(far, 64)
+
+    // The next invariant only stays to shorten the search in a caller's release.
     invariant blocks.has_near(near, near_links, segment, targets, left.trailing_zeros())
 
     proof ranks.next_bit(set, left)

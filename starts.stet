@@ -96,6 +96,8 @@ pub inline fn Starts.push_run(edit self, at: Offset, stride: Size, count: Count)
   } else {
     for i in 0..count {
       invariant @size() == size + i
+
+      // The next invariant only stays to shorten the search in a caller's release.
       invariant every index in size..size + i { @at(index) == at - (index - size) * stride }
 
       @push(at - i * stride)

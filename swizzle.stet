@@ -152,8 +152,8 @@ pub fn Workspace.add(edit self, segment: u32, link_count: u32, data: [u8]) -> Re
 
   frame = @find_or_load(segment).frame
 
-  // A segment that was loaded has the room that it had. Without this, the proof takes a long
-  // search.
+  // A segment that was loaded has the room that it had. Without this, a caller's release takes a
+  // long search.
   prove if (old @buffer).frame_of(segment) is some(own) {
     own == frame
       and @buffer.plan.layouts[frame] == (old @buffer).plan.layouts[frame]
@@ -672,6 +672,7 @@ fn Workspace.save_frame(edit self, frame: Size) {
   if not @buffer.frames[frame].needs_saving() { return }
   var pending: List<Size> = [frame], entered = Set<Size>()
   while pending.last() is some(next) {
+    // The next invariant only stays to shorten the search in a caller's release.
     invariant @buffer.only_saves(old @buffer) and @doubt.is_within(old @doubt)
     invariant every each in pending { each < @buffer.frames.size }
     invariant if pending.first() is some(first) {

@@ -19,6 +19,8 @@ pub proof fn masks_show_targets(body: [u8], segment: u32, block: Int) {
       == (has_bit(near_mask(body, at), bit) or has_bit(far_mask(body, at), bit))
   } by {
     bit = n - 64 * block
+
+    // The next step only stays to shorten the search in a caller's release.
     in_block(body, segment, block, bit)
     if has_bit(far_mask(body, at), bit) { ranks.grows(far_mask(body, at), bit, 64) }
   }
@@ -245,6 +247,7 @@ pub proof fn block_written(
   } by {
     if has_bit(near, bit) { ranks.grows(near, bit, 64) }
 
+    // The next step only stays to shorten the search in a caller's release.
     if has_bit(far, bit) {
       same_numbers(far_entries, 0, bytes, far_at, 6 * rank(far, 64), 6 * rank(far, bit) + 2)
     }

@@ -87,6 +87,7 @@ pub proof fn frame_replaced(
     offset_replaced(restored, after, frame, at)
   }
 
+  // The next step only stays to shorten the search in a caller's release.
   unfold before.has_no_dangling_link()
   prove every at: Offset { plan.frame_at(at) == frame or after.is_same_at(at, before) }
 }
@@ -125,6 +126,7 @@ proof fn offset_replaced(before: Memory, after: Memory, frame: Int, at: Offset) 
     layouts.record_is_kept(record, before.bytes, after.bytes, own.start, own.end)
   }
 
+  // The next step only stays to shorten the search in a caller's release.
   if before.plan.frame_at(at) != frame and before.plan.is_link(at) {
     raw.words_are_kept(before.bytes, after.bytes, own.start, own.end)
   }

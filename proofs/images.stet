@@ -94,9 +94,3 @@ pub proof fn body_written(
 
   blocks.keeps_blocks(links, body, frame.segment else 0, (count + 63) / 64)
 }
-
-pub proof fn frame_saved(now: Memory, frame: Int, targets: [RecordId?], body: [u8]) {
-  require now.has_targets(frame, targets),
-    is_body(now.plan.layouts[frame], now.bytes, targets, body)
-  claim now.is_saved_as(frame, body)
-}

@@ -75,6 +75,8 @@ pub proof fn run_grows(before: [u8], after: [u8], data: [u8]) {
 
   if first_run(before) is some(run) {
     raw.same_numbers(before, 2, after, 2, 8, 4)
+
+    // The next step only stays to shorten the search in a caller's release.
     prove first_run(after) == Run { ..run, count: run.count + 1, end: after.size }
     prove every index in 0..run.count { record_in(after, index) == record_in(before, index) }
   }

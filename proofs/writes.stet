@@ -120,6 +120,7 @@ proof fn old_or_new_link(before: Memory, after: Memory, frame: Int, place: Int) 
     not after.plan.is_link(place) or after.link(place) is :empty | :stored(_, 0)
   }
 
+  // The next step only stays to shorten the search in a caller's release.
   was = before.plan.layouts[frame]
   raw.words_are_kept(before.bytes, after.bytes, was.links_end, was.records_start)
 }

@@ -265,7 +265,6 @@ pub proof fn keeps_stored_link(
   if after.frame_of(source) is none { return }
   prove after.keeps_segment(source, before)
   unfold after.memory().keeps_frame(frame, before.memory())
-  prove after.memory().is_same_at(place, before.memory())
 }
 
 // If the record's segment is loaded, the record has this link, with this target. The same goes for

@@ -456,6 +456,8 @@ proof fn stays_in_frame(layout: Layout, was: Placed, now: Placed, n: Int) {
 
   // Any other record is wholly before the reshaped one, or wholly after it.
   if n < was.id.index { is_in_order(layout, n, was.id.index) }
+
+  // The next step only stays to shorten the search in a caller's release.
   if n > was.id.index { is_in_order(layout, was.id.index, n) }
 }
 

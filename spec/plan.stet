@@ -110,6 +110,7 @@ pub proof fn is_in_one_frame(plan: Plan, frame: Int, at: Int) {
 
   claim plan.frame_at(at) == frame or own.end <= layout.start or layout.end <= own.start
 
+  // The next step only stays to shorten the search in a caller's release.
   if plan.frame_at(at) < frame {
     frames_are_in_order(plan.shift, plan.frame_at(at) + 1, frame)
   }
