@@ -28,6 +28,10 @@ cd app
 stet add "$package" local/swizzle > /dev/null
 rm src/rules.stet src/main.tests test/*
 
+readme_block stet > src/main.stet
+stet run src/main.stet > "$work/printed"
+readme_block text | diff - "$work/printed"
+
 for call in 'remove(spoke)' 'resize(wheel, 2, 5)'; do
   readme_block stet | awk -v call="$call" '/save_all/ { print "  model." call } 1' \
     | release "README.md's example with $call"
