@@ -3,8 +3,7 @@
 import ../link { RecordId }
 import ../spec/raw { same_bytes, same_numbers, same_outside }
 import ../spec/saved {
-  block_end, block_start, far_mask, has_blocks, is_block, link_count, near_mask, target,
-  target_in_block,
+  block_end, block_start, far_mask, has_blocks, link_count, near_mask, target, target_in_block,
 }
 import ./ranks { rank }
 

@@ -4,7 +4,6 @@ import ../image_v2
 import ../link { RecordId }
 import ../spec/layout { Layout }
 import ../spec/memory { Memory }
-import ../spec/plan as plans
 import ../spec/raw { word_at }
 import ../spec/saved
 import ./blocks

@@ -1,14 +1,12 @@
 // Lemmas for moving a frame's records and links, when one record is removed or resized.
 
-import ../link { Offset, RecordId }
+import ../link { RecordId }
 import ../record as records { Shape }
 import ../spec/contents { resized }
 import ../spec/layout as layouts { Layout, Placed }
 import ../spec/memory { Memory }
 import ../spec/plan as plans
 import ../spec/raw { same_outside, word_at }
-import ../tracker { Tracker }
-import ./writes
 
 // Changing where one header says that its links are leaves the other records alone, whatever theirs
 // say.

@@ -1,6 +1,6 @@
 // Lemmas for writing a saved body's runs of records.
 
-import ../spec/raw { part_at, stride }
+import ../spec/raw { stride }
 import ../spec/saved { Run, SavedRecord, first_run, record_in, totals }
 
 // `after` has the records of `before`, and then this one.

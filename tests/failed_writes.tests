@@ -1,6 +1,6 @@
 // What still works while the store refuses writes.
 
-import swizzle { Options, Workspace }
+import swizzle { Workspace }
 import ./helpers { StoreDown, TestStore, found, id, sample, small_options }
 
 fn overwrite(edit space: Workspace<TestStore>, segment: u32) {

@@ -1,7 +1,7 @@
 // Which segment goes when the buffer is full.
 
 import random
-import swizzle { MemoryStore, Options, Problem, Record, Workspace }
+import swizzle { MemoryStore, Problem, Record, Workspace }
 import ./helpers { StoreDown, TestStore, id, sample, small_options }
 
 // Which of the sample's segments are loaded.

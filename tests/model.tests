@@ -1,7 +1,7 @@
 // Compares a workspace with a plain version, which keeps every record in a Map and has no offsets.
 
 import random
-import swizzle { Options, Problem, Record, RecordId, Workspace }
+import swizzle { Problem, Record, RecordId, Workspace }
 import ./helpers { StoreDown, TestStore, id, sample, sealed, small_options }
 
 const segment_count = 4

@@ -1,6 +1,6 @@
 // When a workspace asks its store to make earlier writes outlast a power cut.
 
-import swizzle { MemoryStore, Options, Problem, Store, Workspace }
+import swizzle { MemoryStore, Problem, Store, Workspace }
 import ./helpers { StoreDown, TestStore, id, sample, small_options }
 
 data SettlingStore {

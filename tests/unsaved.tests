@@ -1,6 +1,6 @@
 // What a store holds if its workspace is dropped before `save_all`.
 
-import swizzle { MemoryStore, Options, Problem, Store, Workspace }
+import swizzle { MemoryStore, Problem, Store, Workspace }
 import ./helpers { StoreDown, TestStore, id, reached, small_options }
 
 // Keeps what's written apart until it's committed, as a database's transaction does.
