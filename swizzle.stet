@@ -553,11 +553,6 @@ simd fn Workspace.follow_any(edit self, record: Record, number: Int) -> Size? {
       spec located = @buffer
       frame = @find_or_load(id.segment, own.can_still_save).frame
       proof buffer.keeps_stored_link(located, @buffer, id, source, place)
-
-      // Without these three, a caller's release may take a long search.
-      prove if @is_loaded(source) { @buffer.place_of(record.id, number) == place }
-      prove @buffer.keeps_pins_of(old @buffer)
-      prove @buffer.memory().counts_nothing_since((old @buffer).memory())
       @follow_stored(source, place, frame, id)
     }
     :empty => none
