@@ -1,7 +1,7 @@
 #!/bin/sh
 # Releases programs that have added the package. Each such release proves the package's claims
-# again, and doesn't get its saved proofs. Run this from the package's folder. It takes about
-# twenty minutes.
+# again, and doesn't get its saved proofs. Run this from the package's folder. It takes from
+# twenty minutes to an hour.
 set -eu
 
 package=$PWD
